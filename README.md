@@ -1,0 +1,3 @@
+# Motions for the Assembly
+
+An HTTP service that carries citizens' motions through legal review to an open-air vote.

@@ -1,0 +1,43 @@
+// Signing up and logging in, and the registrar's roll of who has which role.
+import error
+import json { Json }
+import server/http { Anyone, NoLimit, Request, Response, SignedIn, Staff }
+import server/members
+import server/verbs { Verbs }
+import /src/person { Person, Role }
+import /src/state { database }
+
+pub fn add_routes(edit router: http.Router<Text>) {
+  // These hash a password, so they get a longer time limit.
+  router.with(members.slow, group => {
+    group.write("POST /join", join)
+    group.write("POST /login", log_in)
+  })
+
+  router.write("POST /logout", log_out)
+  router.write("PUT /people/:name", enroll)
+}
+
+// server/members limits the rate of these two itself.
+fn join(_: Anyone<NoLimit>, request: Request) -> Response {
+  members.sign_up_by_name(request, database)
+}
+
+fn log_in(_: Anyone<NoLimit>, request: Request) -> Response {
+  members.log_in_by_name(request, database)
+}
+
+fn log_out(caller: SignedIn<Text>, request: Request) -> Response {
+  members.log_out(request, caller, database)
+}
+
+data Enrollment is Json { role: Role }
+data PersonView is Json { name: Text, role: Role }
+
+fn enroll(caller: Staff<Text>, request: Request, name: Str, enrollment: Enrollment) -> Response {
+  database.write(request, caller, (state, tx) => {
+    member = error.found(tx.members.any_by_name(name))
+    state.people.put(member.id, Person { name: member.name, role: enrollment.role })
+    http.json_of(200, PersonView { name: member.name, role: enrollment.role })
+  })
+}

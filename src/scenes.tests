@@ -1,0 +1,16 @@
+// Steps that the tests of the running server share.
+import server/scenarios { TestClient, anonymous, as_user }
+
+pub const server_settings: List<Text> = [
+  "REGISTRAR_NAME=registrar",
+  "REGISTRAR_PASSWORD=registrar password",
+]
+
+pub fn sign_up(name: Str) -> TestClient {
+  as_user(name).with_login(anonymous().post("/join", "name={name}&password={name}+password", :form))
+}
+
+pub fn log_in(name: Str) -> TestClient {
+  as_user(name)
+    .with_login(anonymous().post("/login", "name={name}&password={name}+password", :form))
+}
