@@ -6,3 +6,6 @@ pub type Role = citizen | reviewer | court | council | clerk | chair
 pub Role is Json
 
 pub data Person { name: Text, role: Role }
+
+// Who did something, and when.
+pub data Signature { person_id: Text, name: Text, at: Moment }

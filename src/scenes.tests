@@ -1,4 +1,5 @@
 // Steps that the tests of the running server share.
+import json
 import server/scenarios { TestClient, anonymous, as_user }
 
 pub const server_settings: List<Text> = [
@@ -14,3 +15,39 @@ pub fn log_in(name: Str) -> TestClient {
   as_user(name)
     .with_login(anonymous().post("/login", "name={name}&password={name}+password", :form))
 }
+
+pub fn enroll(registrar: TestClient, name: Str, role: Str) -> TestClient {
+  person = sign_up(name)
+  expect registrar.put("/people/{name}", json.object().put("role", role).finish()).status() == 200
+  person
+}
+
+// One person in each role.
+pub data Canton {
+  registrar: TestClient,
+  citizen: TestClient,
+  reviewer: TestClient,
+  court: TestClient,
+  council: TestClient,
+  clerk: TestClient,
+  chair: TestClient,
+}
+
+pub fn Canton.new(prefix: Str = "") -> Canton {
+  registrar = log_in("registrar")
+  Canton {
+    registrar,
+    citizen: enroll(registrar, "{prefix}citizen", "citizen"),
+    reviewer: enroll(registrar, "{prefix}reviewer", "reviewer"),
+    court: enroll(registrar, "{prefix}court", "court"),
+    council: enroll(registrar, "{prefix}council", "council"),
+    clerk: enroll(registrar, "{prefix}clerk", "clerk"),
+    chair: enroll(registrar, "{prefix}chair", "chair"),
+  }
+}
+
+pub const sample_motion =
+  `{"title":"Car-free Sundays","clauses":["Four Sundays a year.","In the valley.","From 2028."]}`
+
+// Returns the motion's id.
+pub fn Canton.submit(self) -> Text { @citizen.post("/motions", sample_motion).text_at("id") }

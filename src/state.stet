@@ -1,13 +1,29 @@
 // The stored data, and the rules that every change to it has to follow.
 import server/saved_state { Tx }
 import server/store
+import ./motion { Motion }
 import ./person { Person }
+import ./wording { Clauses }
+
+pub data MotionIndexes { author: store.Index<Text> }
+
+pub MotionIndexes is store.Indexes<Text, Motion> {
+  fn add_keys(edit self, _id: Text, motion: Motion) { @author.add(motion.author.person_id) }
+}
 
 pub type State {
   pub people: store.Table<Text, Person> = store.Table(),  // by account id
+  pub motions: store.Table<Text, Motion, store.InMemory, MotionIndexes> = store.Table(),
+
+  // By motion id. Long text has its own table, since a change rewrites each row that it touches.
+  pub texts: store.Table<Text, Clauses> = store.Table(),
 }
 
 pub State is store.Tables
+
+pub fn State.clauses_of(self, motion_id: Str) -> Clauses {
+  @texts.get(motion_id) else panic("every motion has a text")
+}
 
 pub const database = saved_state.Database<State>.new()
 
@@ -18,9 +34,12 @@ pub State is saved_state.Stored {
   keeps_members = true
 
   fn rules(before: State, after: State, edit tx: Tx) {
-    State { people } = after  // A new table won't compile until it's listed here.
+    // A new table won't compile until it's listed here.
+    State { people, motions: _, texts } = after
 
     by_registrar = people.all_changes(before.people, (_, _, _) => tx.role >= registrar_role)
     tx.guard_rule("only the registrar gives roles", by_registrar)
+
+    tx.guard_rule("a motion's text never changes", texts.all_old_rows(before.texts, _ => false))
   }
 }
