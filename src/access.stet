@@ -1,14 +1,19 @@
 // Who may do what. The whole record is public, so only writes are restricted.
 import error
 import server/saved_state { Tx }
+import ./motion { Motion }
 import ./person { Role, Signature }
 import ./state { State }
 
-pub type Action = submit_motion
+pub type Action = submit_motion | speak_for_motion | review | judge_appeal | recommend
 
 table may(role: Role, action: Action) -> Bool {
-  :citizen | :submit_motion => true
-  _        | _              => false
+  :citizen  | :submit_motion    => true
+  _         | :speak_for_motion => true  // An author keeps this right on taking office.
+  :reviewer | :review           => true
+  :court    | :judge_appeal     => true
+  :council  | :recommend        => true
+  _         | _                 => false
 }
 
 // Fails unless the person who makes this change has the role for the action.
@@ -20,4 +25,21 @@ pub fn sign(state: State, tx: Tx, action: Action) -> Signature {
   }
 
   Signature { person_id: tx.user_id, name: person.name, at: tx.now }
+}
+
+// Like `sign`, for an action that also depends on the person's own part in the motion.
+pub fn sign_for(state: State, tx: Tx, action: Action, motion: Motion) -> Signature {
+  signature = sign(state, tx, action)
+  is_author = motion.author.person_id == tx.user_id
+  if action is :speak_for_motion and not is_author {
+    fail error.forbidden("only the motion's author may do that", code: "not_author")
+  }
+
+  excluded_it =
+    motion.history.any(entry => entry.step is :exclude and entry.by.person_id == tx.user_id)
+  if (action is :review | :judge_appeal) and (is_author or excluded_it) {
+    fail error.forbidden("nobody rules on their own motion or decision", code: "own_case")
+  }
+
+  signature
 }

@@ -1,6 +1,8 @@
 // These tests run the real server on a simulated network, disk and clock.
 import server/scenarios { anonymous }
-import ./scenes { Canton, log_in, sample_motion, server_settings, sign_up }
+import ./scenes {
+  Canton, admissible, advice, enroll, inadmissible, log_in, sample_motion, server_settings, sign_up,
+}
 
 with scenarios
 
@@ -47,5 +49,47 @@ test "a citizen may submit 100 motions, which are listed in pages" {
     first = anonymous().get("/motions?limit=60")
     expect first.int_at("motions.size") == 60
     expect anonymous().get("/motions?from={first.text_at("next")}").int_at("motions.size") == 40
+  })
+}
+
+const grounds = `{"reason":"These are cantonal roads."}`
+
+test "an excluded motion wins its appeal, and gets a recommendation" {
+  with_server(() => {
+    canton = Canton()
+    path = "/motions/{canton.submit()}"
+    expect canton.reviewer.post("{path}/review", inadmissible).text_at("stage") == "excluded"
+    expect canton.council.post("{path}/recommendation", advice).text_at("error") == "wrong_stage"
+    expect canton.citizen.post("{path}/appeal", grounds).text_at("stage") == "under_appeal"
+    expect canton.court.post("{path}/appeal/ruling", admissible).text_at("stage") == "admissible"
+    expect canton.council.post("{path}/recommendation", advice).text_at("stage") == "recommended"
+
+    shown = anonymous().get(path)
+    expect shown.text_at("history.0.reason") == "Roads are a federal matter."
+    expect shown.text_at("history.2.by") == "court"
+    expect shown.text_at("history.3.step") == "recommend_rejection"
+  })
+}
+
+test "only the author appeals or withdraws, and nobody rules on their own case" {
+  with_server(() => {
+    canton = Canton()
+    path = "/motions/{canton.submit()}"
+    other = enroll(canton.registrar, "other", "citizen")
+    expect other.post("{path}/withdrawal", "").text_at("error") == "not_author"
+
+    _ = canton.registrar.put("/people/citizen", `{"role":"reviewer"}`)
+    expect canton.citizen.post("{path}/review", admissible).text_at("error") == "own_case"
+    _ = canton.reviewer.post("{path}/review", inadmissible)
+    expect other.post("{path}/appeal", grounds).text_at("error") == "not_author"
+    expect canton.citizen.post("{path}/appeal", grounds).status() == 200
+
+    for judge in [canton.citizen, canton.reviewer] {
+      _ = canton.registrar.put("/people/{judge.name}", `{"role":"court"}`)
+      expect judge.post("{path}/appeal/ruling", admissible).text_at("error") == "own_case"
+    }
+
+    ruling = canton.court.post("{path}/appeal/ruling", inadmissible)
+    expect ruling.text_at("stage") == "finally_excluded"
   })
 }

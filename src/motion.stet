@@ -1,4 +1,6 @@
-// A motion's way from its author to the assembly.
+// A motion's way from its author to the assembly: legal review, an appeal if it's excluded, and the
+// council's recommendation.
+import error
 import json { Json }
 import unicode
 import server/store
@@ -7,15 +9,76 @@ import ./person { Signature }
 pub type Title = Text
   where it.size <= 400 and not unicode.trim(it).is_empty(), "must be text of up to 400 bytes"
 
-pub type Stage = submitted
+pub type Reason = Text
+  where it.size <= 20_000 and not unicode.trim(it).is_empty(), "must be text of up to 20,000 bytes"
+
+pub type Stage =
+  | submitted
+  | excluded
+  | under_appeal
+  | finally_excluded
+  | admissible
+  | recommended
+  | withdrawn
+
 pub Stage is Json
+
+pub type Step =
+  | admit
+  | exclude
+  | appeal
+  | uphold_appeal
+  | dismiss_appeal
+  | recommend_acceptance
+  | recommend_amendment
+  | recommend_rejection
+  | withdraw
+
+pub Step is Json
+
+// Returns none if the step can't be taken at that stage.
+table stage_after(stage: Stage, step: Step) -> Stage? {
+  :submitted    | :admit          => :admissible
+  :submitted    | :exclude        => :excluded
+  :excluded     | :appeal         => :under_appeal
+  :under_appeal | :uphold_appeal  => :admissible
+  :under_appeal | :dismiss_appeal => :finally_excluded
+  :admissible   | :recommend_acceptance or :recommend_amendment or :recommend_rejection => :recommended
+  :submitted or :under_appeal or :admissible or :recommended | :withdraw => :withdrawn
+  _             | _               => none
+}
+
+pub data Entry { step: Step, by: Signature, reason: Reason? = none }
 
 pub type Motion {
   pub readonly title: Title,
   pub readonly author: Signature,
   pub readonly stage: Stage = :submitted,
+  pub readonly history: List<Entry> = [],
 }
+  claim if @stage.is_past_review() { @history.any(entry => entry.step is :admit | :uphold_appeal) }
+  claim if @stage.is_past_council() { @history.any(entry => entry.step.is_recommendation()) }
 
 pub Motion is store.Row
 
+pub fn Stage.is_past_review(self) -> Bool { self is :admissible or @is_past_council() }
+
+fn Stage.is_past_council(self) -> Bool { self is :recommended }
+
+pub fn Step.is_recommendation(self) -> Bool {
+  self is :recommend_acceptance | :recommend_amendment | :recommend_rejection
+}
+
 pub fn Motion.new(title: Title, author: Signature) -> Motion { Motion { title, author } }
+
+pub fn Motion.record(edit self, entry: Entry) {
+  claim @history == if succeeds { old @history + [entry] } else { old @history }
+
+  stage = stage_after(@stage, entry.step) else fail error.conflict(
+    "the step {entry.step} can't be taken while the motion's stage is {@stage}",
+    code: "wrong_stage",
+  )
+
+  @history.push(entry)
+  @stage = stage
+}

@@ -49,5 +49,9 @@ pub fn Canton.new(prefix: Str = "") -> Canton {
 pub const sample_motion =
   `{"title":"Car-free Sundays","clauses":["Four Sundays a year.","In the valley.","From 2028."]}`
 
+pub const admissible = `{"admissible":true,"reason":"It's within the canton's powers."}`
+pub const inadmissible = `{"admissible":false,"reason":"Roads are a federal matter."}`
+pub const advice = `{"advice":"reject","reason":"Tourism would suffer."}`
+
 // Returns the motion's id.
 pub fn Canton.submit(self) -> Text { @citizen.post("/motions", sample_motion).text_at("id") }

@@ -3,8 +3,8 @@ import error
 import json { Json }
 import server/http { Anyone, Created, Reply, Request, Response, SignedIn }
 import server/verbs { Verbs }
-import /src/access
-import /src/motion { Motion, Stage, Title }
+import /src/access { Action }
+import /src/motion { Entry, Motion, Reason, Stage, Step, Title }
 import /src/state { database, State }
 import /src/wording { Clauses }
 import ./paging { Wanted }
@@ -15,6 +15,11 @@ pub fn add_routes(edit router: http.Router<Text>) {
   router.read("GET /motions", list)
   router.read("GET /motions/:id", show)
   router.with(http.Options { max_body: 256 << 10 }, group => group.write("POST /motions", submit))
+  router.write("POST /motions/:id/review", review)
+  router.write("POST /motions/:id/appeal", appeal)
+  router.write("POST /motions/:id/appeal/ruling", rule_on_appeal)
+  router.write("POST /motions/:id/recommendation", recommend)
+  router.write("POST /motions/:id/withdrawal", withdraw)
 }
 
 pub data MotionSummary { id: Text, title: Text, author: Text, stage: Stage }
@@ -34,6 +39,8 @@ fn list(_: Anyone, request: Request, wanted: Wanted) -> MotionPage {
   })
 }
 
+data EntryView is Json { step: Step, by: Text, at: Moment, reason: Text? }
+
 data MotionView is Json {
   id: Text,
   title: Text,
@@ -41,6 +48,7 @@ data MotionView is Json {
   submitted_at: Moment,
   stage: Stage,
   clauses: Clauses,
+  history: List<EntryView>,
 }
 
 fn view(state: State, id: Str) -> MotionView {
@@ -52,6 +60,9 @@ fn view(state: State, id: Str) -> MotionView {
     submitted_at: motion.author.at,
     stage: motion.stage,
     clauses: state.clauses_of(id),
+    history: motion.history.map(entry => {
+      EntryView { step: entry.step, by: entry.by.name, at: entry.by.at, reason: entry.reason }
+    }),
   }
 }
 
@@ -77,4 +88,55 @@ fn submit(caller: SignedIn<Text>, request: Request, new: NewMotion) -> Response 
     state.texts.insert(id, new.clauses)
     Created(summarize(id, motion)).respond()
   })
+}
+
+fn take_step(
+  caller: SignedIn<Text>,
+  request: Request,
+  id: Str,
+  action: Action,
+  step: Step,
+  reason: Reason?,
+) -> Response {
+  database.write(request, caller, (state, tx) => {
+    var motion = error.found(state.motions.get(id))
+    motion.record(Entry { step, by: access.sign_for(state, tx, action, motion), reason })
+    state.motions.put(id, motion)
+    http.json_of(200, summarize(id, motion))
+  })
+}
+
+data Review is Json { admissible: Bool, reason: Reason }
+
+fn review(caller: SignedIn<Text>, request: Request, id: Str, body: Review) -> Response {
+  step: Step = if body.admissible { :admit } else { :exclude }
+  take_step(caller, request, id, :review, step, body.reason)
+}
+
+data Appeal is Json { reason: Reason }
+
+fn appeal(caller: SignedIn<Text>, request: Request, id: Str, body: Appeal) -> Response {
+  take_step(caller, request, id, :speak_for_motion, :appeal, body.reason)
+}
+
+// The court answers the same question as the reviewer did.
+fn rule_on_appeal(caller: SignedIn<Text>, request: Request, id: Str, body: Review) -> Response {
+  step: Step = if body.admissible { :uphold_appeal } else { :dismiss_appeal }
+  take_step(caller, request, id, :judge_appeal, step, body.reason)
+}
+
+table Advice | step: Step {
+  accept     | :recommend_acceptance
+  amend      | :recommend_amendment
+  reject     | :recommend_rejection
+}
+
+data Recommendation is Json { advice: Advice, reason: Reason }
+
+fn recommend(caller: SignedIn<Text>, request: Request, id: Str, body: Recommendation) -> Response {
+  take_step(caller, request, id, :recommend, body.advice.step, body.reason)
+}
+
+fn withdraw(caller: SignedIn<Text>, request: Request, id: Str) -> Response {
+  take_step(caller, request, id, :speak_for_motion, :withdraw, none)
 }

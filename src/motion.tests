@@ -1,0 +1,35 @@
+const ann = Signature { person_id: "1", name: "ann", at: Moment.epoch() }
+
+fn after_steps(steps: [Step]) -> Motion {
+  var motion = Motion("Car-free Sundays", ann)
+  for step in steps { motion.record(Entry { step, by: ann }) }
+  motion
+}
+
+expect after_steps([:admit, :recommend_rejection]).stage == :recommended
+expect after_steps([:exclude, :appeal, :uphold_appeal, :recommend_acceptance]).stage == :recommended
+expect after_steps([:exclude, :appeal, :withdraw]).stage == :withdrawn
+
+test "the council waits for the review, and for the appeal" {
+  expect after_steps([:recommend_acceptance]) fails error.Error { status: 409, .. }
+  expect after_steps([:exclude, :recommend_acceptance]) fails error.Error { status: 409, .. }
+  expect after_steps([:exclude, :appeal, :recommend_amendment]) fails error.Error {
+    status: 409,
+    ..,
+  }
+}
+
+test "only an appeal undoes an exclusion" {
+  step = each(Step.all.filter(step => step is not :appeal))
+  expect after_steps([:exclude, step]) fails error.Error { status: 409, .. }
+}
+
+test "a dismissed appeal and a withdrawal are final" {
+  step = each(Step.all)
+  expect after_steps([:exclude, :appeal, :dismiss_appeal, step]) fails error.Error {
+    status: 409,
+    ..,
+  }
+
+  expect after_steps([:withdraw, step]) fails error.Error { status: 409, .. }
+}
