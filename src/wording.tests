@@ -1,0 +1,57 @@
+import random
+
+const original: List<Clause> = ["one", "two", "three"]
+
+fn parse(changes: Str) -> List<Change> { json.decode<List<Change>>(changes) }
+
+expect amended(original, []) == ["one", "two", "three"]
+
+test "each change refers to the clause's number in the submitted motion" {
+  changes = parse("""
+    [\{"action":"insert","after":0,"text":"preamble"},
+     \{"action":"strike","clause":1},
+     \{"action":"insert","after":1,"text":"first"},
+     \{"action":"insert","after":1,"text":"second"},
+     \{"action":"replace","clause":3,"text":"THREE"}]
+    """)
+  expect amended(original, changes) == ["preamble", "first", "second", "two", "THREE"]
+  expect touched_clauses(changes) == [1, 3]
+}
+
+test "changes have to fit the motion" {
+  check_changes(original, parse(`[{"action":"insert","after":3,"text":"a"}]`))
+  refused = each(
+    `[{"action":"strike","clause":4}]`,
+    `[{"action":"insert","after":4,"text":"a"}]`,
+    `[{"action":"strike","clause":2},{"action":"replace","clause":2,"text":"a"}]`,
+  )
+  expect check_changes(original, parse(refused)) fails error.Error { status: 400, .. }
+}
+
+type Treatment = keep | strike | replace
+data Plan { treatment: Treatment, inserts: Bool }
+
+test "the wording is right for any mix of changes, in any order" (plans: [Plan; 6], seed: u64) {
+  var clauses = List<Clause>(), changes = List<Change>(), expected = List<Text>()
+  for index, plan in plans {
+    clause = index + 1
+    clauses.push("old {clause}")
+    match plan.treatment {
+      :keep => expected.push("old {clause}")
+      :strike => changes.push(:strike(Deletion { clause }))
+      :replace => {
+        changes.push(:replace(Replacement { clause, text: "new {clause}" }))
+        expected.push("new {clause}")
+      }
+    }
+
+    if plan.inserts {
+      changes.push(:insert(Insertion { after: clause, text: "after {clause}" }))
+      expected.push("after {clause}")
+    }
+  }
+
+  var rng = random.new(seed)
+  rng.shuffle(edit changes)
+  expect amended(clauses, changes) == expected
+}
