@@ -1,0 +1,168 @@
+// The amendments to one motion: which of them clash, which need others, and what became of each.
+// An amendment is known here by its index, in the order of filing.
+import error
+import graph
+import server/store
+
+pub const max_amendments = 200
+
+// What the procedure has to know about an amendment. Its words are kept elsewhere.
+pub data Amendment {
+  clauses: List<Int>,  // those that it replaces or strikes
+  place: Int,          // the first place in the text that it changes
+  is_from_council: Bool = false,
+
+  // Both of these refer to earlier amendments, so needs can't go round in a circle.
+  needs: List<Size> = [],
+  incompatible_with: List<Size> = [],
+}
+
+pub type Fate =
+  | filed
+  | excluded
+  | admitted
+  | withdrawn
+  | beaten(by: Size)
+  | rejected
+  | adopted
+  | fallen(needed: Size)
+
+pub fn Fate.is_undecided(self) -> Bool { self is :filed | :admitted }
+
+// Whether the amendment can no longer enter the text.
+pub fn Fate.is_lost(self) -> Bool { not @is_undecided() and self is not :adopted }
+
+pub type Slate { pub readonly amendments: List<Amendment>, pub readonly fates: List<Fate> }
+  claim @fates.size == @amendments.size
+
+  // Two incompatible amendments are never both adopted. Nor is one left waiting for a vote that it
+  // can't win.
+  // allow(slow-guard): a motion has at most `max_amendments`.
+  claim every a in 0..@fates.size, b in 0..@fates.size {
+    if @fates[a] is :adopted and clash(@amendments, a, b) { @fates[b].is_lost() }
+  }
+
+  // An amendment is adopted only with all that it needs, and falls as soon as one of those is lost.
+  claim every a in 0..@fates.size, needed in @amendments[a].needs {
+    needed < a
+      and (if @fates[a] is :adopted { @fates[needed] is :adopted })
+      and (if @fates[needed].is_lost() { @fates[a].is_lost() })
+  }
+
+  // It falls for no other reason.
+  claim every a in 0..@fates.size {
+    if @fates[a] is :fallen(needed) {
+      needed < a and @amendments[a].needs.has(needed) and @fates[needed].is_lost()
+    }
+  }
+
+pub Slate is store.Row
+
+pub fn Slate.new() -> Slate { Slate { amendments: [], fates: [] } }
+
+// Whether two amendments are incompatible.
+pub fn clash(amendments: [Amendment], a: Size, b: Size) -> Bool {
+  require a < amendments.size, b < amendments.size
+  claim result == (a != b and are_incompatible(amendments, a, b))
+
+  a != b
+    and (amendments[a].clauses.any(clause => amendments[b].clauses.has(clause))
+      or amendments[a].incompatible_with.has(b)
+      or amendments[b].incompatible_with.has(a))
+}
+
+// They touch the same clause, or one was declared to be incompatible with the other.
+spec fn are_incompatible(amendments: [Amendment], a: Size, b: Size) -> Bool {
+  require a < amendments.size, b < amendments.size
+
+  (any clause in amendments[a].clauses { amendments[b].clauses.has(clause) })
+    or (any other in amendments[a].incompatible_with { other == b })
+    or (any other in amendments[b].incompatible_with { other == a })
+}
+
+// Adds an amendment, and returns its index.
+pub fn Slate.file(edit self, amendment: Amendment) -> Size {
+  require not @fates.has(:adopted)
+  claim @fates == if succeeds { old @fates + [:filed] } else { old @fates }
+
+  index = @amendments.size
+  if index >= max_amendments {
+    fail error.conflict("a motion may have {max_amendments} amendments", code: "too_many")
+  }
+
+  if amendment.needs.any(other => other >= index)
+      or amendment.incompatible_with.any(other => other >= index) {
+    fail error.bad_request(
+      "it refers to an amendment that doesn't exist",
+      code: "no_such_amendment",
+    )
+  }
+
+  if amendment.needs.any(needed => @fates[needed].is_lost()) {
+    fail error.conflict("it needs an amendment that is already out", code: "needs_lost_amendment")
+  }
+
+  if not could_be_adopted(@amendments + [amendment], index) {
+    fail error.conflict("it can't be adopted with all that it needs", code: "contradictory_needs")
+  }
+
+  @amendments.push(amendment)
+  @fates.push(:filed)
+  index
+}
+
+// Whether an amendment and all that it needs, directly or not, could be in the text together.
+fn could_be_adopted(amendments: [Amendment], index: Size) -> Bool {
+  together = graph.reachable<Size>([index], each => amendments[each].needs).keys()
+  together.all(a => together.all(b => not clash(amendments, a, b)))
+}
+
+pub fn Slate.admit(edit self, index: Size) {
+  require index < @fates.size and @fates[index] is :filed
+
+  @fates[index] = :admitted
+}
+
+// Puts an amendment out. Those that need it fall with it, and so on.
+pub fn Slate.lose(edit self, index: Size, fate: Fate) {
+  require index < @fates.size and @fates[index].is_undecided()
+  require fate.is_lost() and fate is not :fallen(_)
+  claim identical(@amendments, old @amendments) and @fates[index] == fate
+  claim every other in 0..@fates.size {
+    other == index or is_same_or_fallen((old @fates)[other], @fates[other])
+  }
+
+  @fates[index] = fate
+
+  // One pass is enough, since an amendment only needs earlier ones.
+  for later in 0..@fates.size {
+    if not @fates[later].is_undecided() { continue }
+    needed = @amendments[later].needs.first_where(each => @fates[each].is_lost()) else continue
+    @fates[later] = :fallen(needed)
+  }
+}
+
+pub spec fn is_same_or_fallen(before: Fate, after: Fate) -> Bool {
+  after == before or (before.is_undecided() and after is :fallen(_))
+}
+
+// Whether all that the amendment needs has been adopted.
+pub fn Slate.is_ready(self, index: Size) -> Bool {
+  @amendments[index].needs.all(needed => @fates[needed] is :adopted)
+}
+
+// The first undecided amendment that clashes with this one.
+pub fn Slate.rival_of(self, index: Size) -> Size? {
+  for other, fate in @fates {
+    if fate.is_undecided() and clash(@amendments, index, other) { return other }
+  }
+
+  none
+}
+
+pub fn Slate.adopt(edit self, index: Size) {
+  require index < @fates.size and @fates[index] is :admitted
+  require @is_ready(index) and @rival_of(index) is none
+
+  @fates[index] = :adopted
+}

@@ -1,0 +1,48 @@
+import ./samples { admitted, touching }
+
+test "amendments clash over a shared clause, or by declaration" {
+  amendments = [
+    touching([1]),
+    touching([1, 2]),
+    touching([2]),
+    touching([], incompatible_with: [0]),
+  ]
+  expect clash(amendments, 0, 1) and clash(amendments, 2, 1)
+  expect clash(amendments, 0, 3) and clash(amendments, 3, 0)
+  expect not clash(amendments, 0, 2) and not clash(amendments, 1, 3) and not clash(amendments, 1, 1)
+}
+
+test "a loss brings down the whole chain of those that need it" {
+  var slate = admitted([
+    touching([1]),
+    touching([2], needs: [0]),
+    touching([3]),
+    touching([4], needs: [2, 1]),
+  ])
+  slate.lose(0, :rejected)
+  expect slate.fates == [:rejected, :fallen(0), :admitted, :fallen(1)]
+}
+
+fn refusal(slate: Slate, amendment: Amendment) -> Text {
+  var trial = slate
+  _ = trial.file(amendment) catch e { return e.client_code() }
+  "filed"
+}
+
+test "an amendment that could never be adopted is refused" {
+  var slate = admitted([touching([1]), touching([1]), touching([2], needs: [0])])
+  expect refusal(slate, touching([3], needs: [3])) == "no_such_amendment"
+  expect refusal(slate, touching([3], incompatible_with: [3])) == "no_such_amendment"
+  expect refusal(slate, touching([1], needs: [2])) == "contradictory_needs"
+  expect refusal(slate, touching([3], needs: [1, 2])) == "contradictory_needs"
+  expect refusal(slate, touching([3], needs: [0], incompatible_with: [0])) == "contradictory_needs"
+  expect refusal(slate, touching([3], needs: [2], incompatible_with: [1])) == "filed"
+
+  slate.lose(0, :withdrawn)
+  expect refusal(slate, touching([3], needs: [2])) == "needs_lost_amendment"
+}
+
+test "a motion may have 200 amendments" {
+  expect refusal(admitted(List.filled(199, touching([1]))), touching([1])) == "filed"
+  expect refusal(admitted(List.filled(200, touching([1]))), touching([1])) == "too_many"
+}
