@@ -5,6 +5,7 @@ pub fn touching(clauses: [Int], needs: [Size] = [], incompatible_with: [Size] = 
   Amendment {
     clauses: copy clauses,
     place: clauses.min() else 0,
+    change_count: clauses.size,
     needs: copy needs,
     incompatible_with: copy incompatible_with,
   }

@@ -10,6 +10,7 @@ pub const max_amendments = 200
 pub data Amendment {
   clauses: List<Int>,  // those that it replaces or strikes
   place: Int,          // the first place in the text that it changes
+  change_count: Size,
   is_from_council: Bool = false,
 
   // Both of these refer to earlier amendments, so needs can't go round in a circle.

@@ -1,0 +1,45 @@
+import ./samples { admitted, touching }
+
+fn order_of(amendments: [Amendment], ranking: Ranking = []) -> List<List<Size>> {
+  running_order(admitted(amendments), Rules { ranking, first_procedural: :postpone })
+}
+
+expect order_of([]) == []
+
+test "amendments are grouped through shared clauses, and the groups follow the text" {
+  amendments = [touching([5]), touching([3]), touching([1]), touching([2]), touching([2, 3])]
+  expect order_of(amendments) == [[2], [1, 3, 4], [0]]
+}
+
+test "a declared incompatibility joins two groups" {
+  expect order_of([touching([1]), touching([2]), touching([3], incompatible_with: [0])])
+    == [[0, 2], [1]]
+}
+
+test "an amendment that isn't admitted joins nothing" {
+  var slate = admitted([touching([1]), touching([2]), touching([1, 2])])
+  slate.lose(2, :withdrawn)
+  _ = slate.file(touching([1, 2]))
+  expect running_order(slate, Rules { ranking: [], first_procedural: :postpone }) == [[0], [1]]
+}
+
+test "the assembly's criteria rank rivals, each breaking the ties of the one before" {
+  councils = Amendment { ..touching([1, 2, 3]), is_from_council: true }
+  amendments = [councils, touching([1]), touching([1, 2]), touching([1])]
+  expect order_of(amendments) == [[0, 1, 2, 3]]
+  expect order_of(amendments, [:latest_first]) == [[3, 2, 1, 0]]
+  expect order_of(amendments, [:council_last]) == [[1, 2, 3, 0]]
+  expect order_of(amendments, [:narrowest_first]) == [[1, 3, 2, 0]]
+  expect order_of(amendments, [:widest_first, :council_last]) == [[0, 2, 1, 3]]
+  expect order_of(amendments, [:council_last, :widest_first, :latest_first]) == [[2, 3, 1, 0]]
+}
+
+test "a group comes ahead of one that needs it" {
+  amendments = [touching([4]), touching([3], needs: [0]), touching([1], needs: [1]), touching([2])]
+  expect order_of(amendments) == [[0], [1], [2], [3]]
+}
+
+test "groups that need each other are both taken up" {
+  amendments = [touching([1]), touching([2]), touching([1], needs: [1]), touching([2], needs: [0])]
+  expect order_of(amendments) == [[1, 3], [0, 2]]
+}
