@@ -149,16 +149,34 @@ pub spec fn is_same_or_fallen(before: Fate, after: Fate) -> Bool {
 
 // Whether all that the amendment needs has been adopted.
 pub fn Slate.is_ready(self, index: Size) -> Bool {
+  claim result == @has_what_it_needs(index)
+
   @amendments[index].needs.all(needed => @fates[needed] is :adopted)
+}
+
+pub spec fn Slate.has_what_it_needs(self, index: Size) -> Bool {
+  index < @fates.size
+    and every needed in @amendments[index].needs { @fates.get(needed) == :adopted }
 }
 
 // The first undecided amendment that clashes with this one.
 pub fn Slate.rival_of(self, index: Size) -> Size? {
+  require index < @fates.size
+  claim (result is none) == @is_unopposed(index)
+
   for other, fate in @fates {
     if fate.is_undecided() and clash(@amendments, index, other) { return other }
   }
 
   none
+}
+
+pub spec fn Slate.is_unopposed(self, index: Size) -> Bool {
+  index < @fates.size and every other in 0..@fates.size {
+    not (other != index
+      and @fates[other].is_undecided()
+      and are_incompatible(@amendments, index, other))
+  }
 }
 
 pub fn Slate.adopt(edit self, index: Size) {

@@ -1,0 +1,37 @@
+import ./samples { admitted, touching }
+
+expect next_on_substance(Slate(), []) == :final_vote
+
+test "the winner of a contest meets the next rival, and the last one left meets the text" {
+  var slate = admitted([touching([1]), touching([1]), touching([1])])
+  order: List<Size> = [2, 0, 1]
+  expect next_on_substance(slate, order) == :contest(2, 0)
+  slate.lose(2, :beaten(0))
+  expect next_on_substance(slate, order) == :contest(0, 1)
+  slate.lose(1, :beaten(0))
+  expect next_on_substance(slate, order) == :amendment(0)
+  slate.adopt(0)
+  expect next_on_substance(slate, order) == :final_vote
+}
+
+test "two amendments that only clash with a third never meet each other" {
+  var slate = admitted([touching([1]), touching([2]), touching([1, 2])])
+  expect next_on_substance(slate, [0, 1, 2]) == :contest(0, 2)
+  slate.lose(2, :beaten(0))
+  expect next_on_substance(slate, [0, 1, 2]) == :amendment(0)
+  slate.adopt(0)
+  expect next_on_substance(slate, [0, 1, 2]) == :amendment(1)
+}
+
+test "an amendment doesn't meet its rival until what it needs is adopted" {
+  var slate = admitted([touching([1]), touching([2]), touching([1], needs: [1])])
+  expect next_on_substance(slate, [0, 2, 1]) == :amendment(1)
+  slate.adopt(1)
+  expect next_on_substance(slate, [0, 2, 1]) == :contest(0, 2)
+}
+
+test "when amendments wait for each other in a circle, the oldest meets its rival" {
+  slate =
+    admitted([touching([1]), touching([2]), touching([1], needs: [1]), touching([2], needs: [0])])
+  expect next_on_substance(slate, [1, 3, 0, 2]) == :contest(0, 2)
+}
