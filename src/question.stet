@@ -36,7 +36,7 @@ pub spec fn may_be_put(slate: Slate, question: Question) -> Bool {
 
 // `order` has the amendments in their running order.
 pub fn next_on_substance(slate: Slate, order: [Size]) -> Question {
-  require not slate.fates.has(:filed)
+  proved require not slate.fates.has(:filed)
   claim may_be_put(slate, result)
 
   oldest = slate.fates.find(:admitted) else return :final_vote

@@ -83,7 +83,7 @@ spec fn are_incompatible(amendments: [Amendment], a: Size, b: Size) -> Bool {
 
 // Adds an amendment, and returns its index.
 pub fn Slate.file(edit self, amendment: Amendment) -> Size {
-  require not @fates.has(:adopted)
+  proved require not @fates.has(:adopted)
   claim @fates == if succeeds { old @fates + [:filed] } else { old @fates }
 
   index = @amendments.size
@@ -181,7 +181,7 @@ pub spec fn Slate.is_unopposed(self, index: Size) -> Bool {
 
 pub fn Slate.adopt(edit self, index: Size) {
   require index < @fates.size and @fates[index] is :admitted
-  require @is_ready(index) and @rival_of(index) is none
+  proved require @has_what_it_needs(index) and @is_unopposed(index)
 
   @fates[index] = :adopted
 }

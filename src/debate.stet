@@ -1,0 +1,203 @@
+// The assembly's business on one motion: the amendments and procedural motions that are moved, the
+// shows of hands on them, and the final vote.
+import error
+import server/store
+import ./order { Delay, Rules, running_order }
+import ./person { Signature }
+import ./question { Question, next_on_substance }
+import ./slate { Amendment, Fate, Slate, is_same_or_fallen }
+
+pub data ProceduralMotion { delay: Delay, mover: Text }
+
+// In a contest, `is_carried` means that the challenger won.
+pub data Vote { question: Question, is_carried: Bool, recorded: Signature }
+
+// The order of voting, which is fixed when the debate closes.
+pub data Schedule { first_procedural: Delay, groups: List<List<Size>> }
+
+pub type Phase = open | voting(Schedule) | decided(is_adopted: Bool)
+
+pub type Debate {
+  pub readonly slate: Slate,
+  pub readonly procedural: List<ProceduralMotion> = [],  // those that are still to be decided
+  pub readonly votes: List<Vote> = [],
+  pub readonly phase: Phase = :open,
+}
+  claim @phase is :open or not @slate.fates.has(:filed)
+
+  // The substance waits until the debate is closed and every procedural motion is decided.
+  claim if @phase is :open or not @procedural.is_empty() {
+    @votes.all(vote => vote.question is :procedural(_))
+  }
+  // allow(slow-guard): there is at most one vote for each amendment, and a few for each sitting.
+  claim every later in 0..@votes.size, earlier in 0..later {
+    if @votes[later].question is :procedural(_) { @votes[earlier].question is :procedural(_) }
+  }
+
+  // Only a show of hands that's in the minutes adopts or defeats an amendment.
+  // allow(slow-guard): as above.
+  claim every index, fate in @slate.fates {
+    if fate is :adopted | :rejected | :beaten(_) { @votes.any(vote => vote.gives(index, fate)) }
+  }
+
+  // No amendment is passed over. Once it's admitted, only a withdrawal spares it a vote or a fall.
+  claim if @phase is :decided(_) { @slate.fates.all(fate => not fate.is_undecided()) }
+  claim every method except [withdraw] {
+    every index, fate in old @slate.fates {
+      if fate is :admitted {
+        @slate.fates.get(index) is some(now) and now is not :filed | :excluded | :withdrawn
+      }
+    }
+  }
+
+  // Nor is a procedural motion.
+  claim every method except [record, withdraw_procedural] {
+    every motion in old @procedural { @procedural.has(motion) }
+  }
+
+  // The minutes only grow, and what has been decided stays so.
+  claim every method { follows(old self, self) }
+
+pub Debate is store.Row
+
+spec fn follows(before: Debate, after: Debate) -> Bool {
+  before.votes.size <= after.votes.size
+    and after.votes[..before.votes.size] == before.votes
+    and (before.phase is not :decided(_) or after.phase == before.phase)
+    and every index, fate in before.slate.fates {
+      fate.is_undecided() or after.slate.fates.get(index) == fate
+    }
+}
+
+// Whether this show of hands gave the amendment that fate.
+fn Vote.gives(self, index: Int, fate: Fate) -> Bool {
+  match @question {
+    :contest(holder, challenger) if @is_carried => index == holder and fate == :beaten(challenger)
+    :contest(holder, challenger) => index == challenger and fate == :beaten(holder)
+    :amendment(put) => index == put
+      and if @is_carried { fate is :adopted } else { fate is :rejected }
+    :procedural(_) | :final_vote => false
+  }
+}
+
+pub fn Debate.new() -> Debate { Debate { slate: Slate() } }
+
+fn Debate.check_open(self) {
+  if @phase is not :open {
+    fail error.conflict("the debate is closed", code: "debate_closed")
+  }
+}
+
+// Returns the amendment's index.
+pub fn Debate.file(edit self, amendment: Amendment) -> Size {
+  @check_open()
+  @slate.file(amendment)
+}
+
+pub fn Debate.rule_on(edit self, index: Size, is_admitted: Bool) {
+  require index < @slate.fates.size
+
+  if @slate.fates[index] is not :filed {
+    fail error.conflict("the amendment isn't waiting for a ruling", code: "not_awaiting_ruling")
+  }
+
+  if is_admitted { @slate.admit(index) } else { @slate.lose(index, :excluded) }
+}
+
+// An amendment that has won a contest has to stay, or its mover could knock out rivals and leave.
+pub fn Debate.withdraw(edit self, index: Size) {
+  require index < @slate.fates.size
+
+  if not @slate.fates[index].is_undecided() or @votes.any(vote => vote.question.is_about(index)) {
+    fail error.conflict("the amendment is out, or has been put to a vote", code: "too_late")
+  }
+
+  @slate.lose(index, :withdrawn)
+}
+
+pub fn Debate.move_procedural(edit self, motion: ProceduralMotion) {
+  @check_open()
+  if @procedural.any(other => other.delay == motion.delay) {
+    fail error.conflict("that has already been moved", code: "already_moved")
+  }
+
+  @procedural.push(motion)
+}
+
+pub fn Debate.withdraw_procedural(edit self, delay: Delay) {
+  @procedural.remove(error.found(@procedural.find_where(motion => motion.delay == delay)))
+}
+
+// Nothing more can be moved after this, and the voting begins.
+pub fn Debate.close(edit self, rules: Rules) {
+  claim succeeds == (old @phase is :open and not (old @slate.fates).has(:filed))
+  claim if succeeds { @phase is :voting(_) }
+
+  @check_open()
+  if @slate.fates.has(:filed) {
+    fail error.conflict("an amendment is waiting for a ruling", code: "awaiting_ruling")
+  }
+
+  groups = running_order(@slate, rules)
+  @phase = :voting(Schedule { first_procedural: rules.first_procedural, groups })
+}
+
+pub fn Debate.next_question(self) -> Question? {
+  claim (result is not none) == (@phase is :voting(_))
+
+  :voting(schedule) = @phase else return none
+  preferred = @procedural.first_where(motion => motion.delay == schedule.first_procedural)
+  if (preferred else @procedural.first()) is some(motion) { return :procedural(motion.delay) }
+
+  next_on_substance(@slate, schedule.groups.flat_map(group => group))
+}
+
+// Records a show of hands. If a procedural motion carries, the debate is open again, with all that
+// is still undecided, for the motion's next assembly.
+pub fn Debate.record(edit self, vote: Vote) {
+  claim succeeds == ((old self).next_question() == vote.question)
+  claim if fails { identical(self, old self) } else { @votes == old @votes + [vote] }
+
+  // It decides what was asked, and otherwise only makes amendments fall.
+  claim if succeeds {
+    every index, before in old @slate.fates {
+      vote.gives(index, @slate.fates[index]) or is_same_or_fallen(before, @slate.fates[index])
+    }
+  }
+
+  claim if succeeds and vote.question is :contest(_, _) | :amendment(_) {
+    any index, fate in @slate.fates { vote.gives(index, fate) }
+  }
+
+  claim every motion in old @procedural {
+    @procedural.has(motion) or vote.question == :procedural(motion.delay)
+  }
+
+  claim if succeeds and vote.question is :procedural(_) { (@phase is :open) == vote.is_carried }
+  claim if succeeds and vote.question is :final_vote { @phase == :decided(vote.is_carried) }
+
+  // The voting comes to an end.
+  claim if succeeds and @phase is :voting(_) { @open_matters() < (old self).open_matters() }
+
+  if @next_question() != vote.question {
+    fail error.conflict("that isn't the question before the assembly", code: "wrong_question")
+  }
+
+  match vote.question {
+    :procedural(delay) => {
+      @procedural.retain(motion => motion.delay != delay)
+      if vote.is_carried { @phase = :open }
+    }
+    :contest(holder, challenger) if vote.is_carried => @slate.lose(holder, :beaten(challenger))
+    :contest(holder, challenger) => @slate.lose(challenger, :beaten(holder))
+    :amendment(index) if vote.is_carried => @slate.adopt(index)
+    :amendment(index) => @slate.lose(index, :rejected)
+    :final_vote => @phase = :decided(vote.is_carried)
+  }
+
+  @votes.push(vote)
+}
+
+spec fn Debate.open_matters(self) -> Int {
+  @procedural.size + @slate.fates.count(fate => fate.is_undecided())
+}
