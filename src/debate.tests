@@ -77,3 +77,125 @@ test "an amendment can be withdrawn until it's first put" {
   expect debate.slate.fates == [:admitted, :beaten(0), :withdrawn, :fallen(2)]
   expect debate.next_question() == :amendment(0)
 }
+
+// The rest of this file plays generated debates to their end, and judges them from the drafts and
+// the shows of hands alone. It asks nothing of the code but the next question.
+type Few = Int where 0 <= it <= 7
+
+// `clauses` has a bit for each of three clauses. The other numbers count only if they name an
+// earlier draft.
+data Draft { clauses: Few, needs: [Few; 2], excludes: Few, is_from_council: Bool }
+
+fn Draft.amendment(self, index: Size) -> Amendment {
+  clauses = [1, 2, 3].filter(clause => ((@clauses >> (clause - 1)) & 1) == 1)
+  needs = @needs.filter(other => other < index).map(other => Size(other))
+  excluded: List<Size> = if @excludes < index { [@excludes] } else { [] }
+  Amendment { ..touching(clauses, needs, excluded), is_from_council: @is_from_council }
+}
+
+type Model { drafts: List<Draft> = [], standing: Set<Int> = Set(), adopted: Set<Int> = Set() }
+
+fn Model.are_rivals(self, a: Int, b: Int) -> Bool {
+  (earlier, later) = (min(a, b), max(a, b))
+  a != b and ((@drafts[a].clauses & @drafts[b].clauses) != 0 or @drafts[later].excludes == earlier)
+}
+
+fn Model.is_ready(self, index: Int) -> Bool {
+  @drafts[index].needs.all(other => other >= index or @adopted.has(other))
+}
+
+fn Model.has_rival(self, index: Int) -> Bool { @standing.any(other => @are_rivals(index, other)) }
+
+// Whether some question can be put without anticipating another.
+fn Model.has_clear_question(self) -> Bool {
+  ready = @standing.filter(index => @is_ready(index))
+  ready.any(a => not @has_rival(a) or ready.any(b => @are_rivals(a, b)))
+}
+
+fn Model.drop(edit self, index: Int) {
+  _ = @standing.swap_remove(index)
+  for other in @standing.keys() {
+    if other > index and @drafts[other].needs.any(needed => needed == index) { @drop(other) }
+  }
+}
+
+fn Model.answer(edit self, question: Question, is_carried: Bool) {
+  match question {
+    :contest(holder, challenger) => {
+      expect @standing.has(holder) and @standing.has(challenger) and @are_rivals(holder, challenger)
+      expect (@is_ready(holder) and @is_ready(challenger)) or not @has_clear_question()
+      @drop(if is_carried { holder } else { challenger })
+    }
+    :amendment(index) => {
+      expect @standing.has(index) and @is_ready(index) and not @has_rival(index)
+      expect not @adopted.any(other => @are_rivals(index, other))
+      if is_carried {
+        _ = @standing.swap_remove(index)
+        @adopted.add(index)
+      } else {
+        @drop(index)
+      }
+    }
+    :final_vote => expect @standing.is_empty()
+    :procedural(_) => panic("none was moved")
+  }
+}
+
+data Turn { is_carried: Bool, withdrawn: Few? }
+
+test "any debate ends, and no question is put before its time" (
+  drafts: [Draft; 8],
+  rules: Rules,
+  turns: [Turn; 9],
+) {
+  var debate = Debate(), model = Model {}
+  for draft in drafts {
+    index = debate.file(draft.amendment(model.drafts.size)) catch e {
+      expect e.client_code() == "contradictory_needs"
+      continue
+    }
+
+    debate.rule_on(index, true)
+    model.drafts.push(draft)
+    model.standing.add(index)
+  }
+
+  debate.close(rules)
+  for turn in turns {
+    if turn.withdrawn is some(index)
+        and model.standing.has(index)
+        and not debate.votes.any(vote => vote.question.is_about(index)) {
+      debate.withdraw(index)
+      model.drop(index)
+    }
+
+    question = debate.next_question() else break
+    model.answer(question, turn.is_carried)
+    debate.put(question, turn.is_carried)
+  }
+
+  expect debate.phase is :decided(_)
+  for index, fate in debate.slate.fates { expect (fate is :adopted) == model.adopted.has(index) }
+}
+
+type OneClause = Int where 1 <= it <= 3
+
+test "amendments to single clauses are taken clause by clause, with the winner staying on" (
+  clauses: [OneClause; 7],
+  answers: [Bool; 7],
+) {
+  var debate = debating(clauses.map(clause => touching([clause])))
+  debate.close(plain_rules)
+  for clause in 1..=3 {
+    var holder: Size? = none
+    for index, touched in clauses {
+      if touched != clause { continue }
+      if holder is some(winner) { debate.put(:contest(winner, index), answers[index]) }
+      if holder is none or answers[index] { holder = index }
+    }
+
+    if holder is some(winner) { debate.put(:amendment(winner), answers[clause]) }
+  }
+
+  expect debate.next_question() == :final_vote
+}
