@@ -5,15 +5,25 @@ import ./motion { Motion }
 import ./person { Role, Signature }
 import ./state { State }
 
-pub type Action = submit_motion | speak_for_motion | review | judge_appeal | recommend
+pub type Action =
+  | submit_motion
+  | speak_for_motion
+  | review
+  | judge_appeal
+  | recommend
+  | file_amendment
+  | keep_minutes
+  | preside
 
 table may(role: Role, action: Action) -> Bool {
-  :citizen  | :submit_motion    => true
-  _         | :speak_for_motion => true  // An author keeps this right on taking office.
-  :reviewer | :review           => true
-  :court    | :judge_appeal     => true
-  :council  | :recommend        => true
-  _         | _                 => false
+  :citizen  | :submit_motion                   => true
+  _         | :speak_for_motion                => true  // An author keeps this right on taking office.
+  :reviewer | :review                          => true
+  :court    | :judge_appeal                    => true
+  :council  | :recommend or :file_amendment    => true
+  :clerk    | :file_amendment or :keep_minutes => true
+  :chair    | :preside                         => true
+  _         | _                                => false
 }
 
 // Fails unless the person who makes this change has the role for the action.
@@ -42,4 +52,8 @@ pub fn sign_for(state: State, tx: Tx, action: Action, motion: Motion) -> Signatu
   }
 
   signature
+}
+
+pub fn speaks_for_council(state: State, tx: Tx) -> Bool {
+  state.people.get(tx.user_id)?.role == :council
 }

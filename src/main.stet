@@ -8,12 +8,14 @@ import server/http
 import server/members
 import server/saved_state
 import ./routes/accounts
+import ./routes/amendments
 import ./routes/motions
 import ./state { database, registrar_role }
 
 fn add_routes(edit router: http.Router<Text>) {
   accounts.add_routes(edit router)
   motions.add_routes(edit router)
+  amendments.add_routes(edit router)
   router.health("/healthz", () => true)
 }
 

@@ -1,7 +1,8 @@
 // These tests run the real server on a simulated network, disk and clock.
 import server/scenarios { anonymous }
 import ./scenes {
-  Canton, admissible, advice, enroll, inadmissible, log_in, sample_motion, server_settings, sign_up,
+  Canton, admissible, advice, enroll, inadmissible, log_in, replacing, sample_motion,
+  server_settings, sign_up,
 }
 
 with scenarios
@@ -91,5 +92,45 @@ test "only the author appeals or withdraws, and nobody rules on their own case" 
 
     ruling = canton.court.post("{path}/appeal/ruling", inadmissible)
     expect ruling.text_at("stage") == "finally_excluded"
+  })
+}
+
+test "an amendment has to fit a motion that has passed review" {
+  with_server(() => {
+    canton = Canton()
+    early = canton.clerk.post("/motions/{canton.submit()}/amendments", replacing(1, "a"))
+    expect early.text_at("error") == "wrong_stage"
+
+    path = "/motions/{canton.prepare()}/amendments"
+    expect canton.clerk.post(path, replacing(4, "a")).text_at("error") == "no_such_clause"
+    expect canton.clerk.post(path, replacing(1, "a", needs: [1])).text_at("error")
+      == "no_such_amendment"
+    expect canton.clerk.post(path, replacing(1, "a")).json_at("from_council") == "false"
+    expect canton.council.post(path, replacing(1, "b")).json_at("from_council") == "true"
+    expect canton.chair.post("{path}/3/ruling", admissible).status() == 404
+    expect canton.chair.post("{path}/2/ruling", `{"admissible":false}`).status() == 400
+    expect canton.chair.post("{path}/2/ruling", inadmissible).text_at("status") == "excluded"
+    expect anonymous().get(path).text_at("amendments.1.reason") == "Roads are a federal matter."
+  })
+}
+
+test "a motion can't be withdrawn from under an admitted amendment" {
+  with_server(() => {
+    canton = Canton()
+    id = canton.prepare()
+    path = "/motions/{id}"
+    canton.amend(id, replacing(1, "a"))
+    canton.amend(id, replacing(2, "b", needs: [1]))
+    _ = canton.clerk.post("{path}/amendments", replacing(3, "c"))
+    expect canton.citizen.post("{path}/withdrawal", "").text_at("error") == "has_amendments"
+
+    expect canton.clerk.post("{path}/amendments/1/withdrawal", "").text_at("status") == "withdrawn"
+    listed = anonymous().get("{path}/amendments")
+    expect listed.text_at("amendments.1.status") == "fallen"
+    expect listed.int_at("amendments.1.fell_with") == 1
+
+    expect canton.citizen.post("{path}/withdrawal", "").text_at("stage") == "withdrawn"
+    expect canton.chair.post("{path}/amendments/3/ruling", admissible).text_at("error")
+      == "wrong_stage"
   })
 }

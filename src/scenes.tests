@@ -1,6 +1,7 @@
 // Steps that the tests of the running server share.
 import json
 import server/scenarios { TestClient, anonymous, as_user }
+import ./wording { Change, Replacement }
 
 pub const server_settings: List<Text> = [
   "REGISTRAR_NAME=registrar",
@@ -55,3 +56,29 @@ pub const advice = `{"advice":"reject","reason":"Tourism would suffer."}`
 
 // Returns the motion's id.
 pub fn Canton.submit(self) -> Text { @citizen.post("/motions", sample_motion).text_at("id") }
+
+// Returns the id of a motion that's ready for an agenda.
+pub fn Canton.prepare(self) -> Text {
+  id = @submit()
+  expect @reviewer.post("/motions/{id}/review", admissible).status() == 200
+  expect @council.post("/motions/{id}/recommendation", advice).status() == 200
+  id
+}
+
+// An amendment that replaces one clause.
+pub fn replacing(clause: Int, text: Str, needs: [Int] = [], incompatible_with: [Int] = []) -> Text {
+  change = Change.replace(Replacement { clause, text })
+  json.object()
+    .put("mover", "Ann")
+    .put("changes", [change])
+    .put("needs", needs)
+    .put("incompatible_with", incompatible_with)
+    .finish()
+}
+
+// Has the clerk file an amendment, and the chair admit it.
+pub fn Canton.amend(self, id: Str, amendment: Str) {
+  number = @clerk.post("/motions/{id}/amendments", amendment).int_at("number")
+  ruling = @chair.post("/motions/{id}/amendments/{number}/ruling", `{"admissible":true}`)
+  expect ruling.text_at("status") == "admitted"
+}

@@ -28,6 +28,17 @@ pub type Fate =
   | adopted
   | fallen(needed: Size)
 
+pub table Fate.label(self) -> Str {
+  :filed     => "filed"
+  :excluded  => "excluded"
+  :admitted  => "admitted"
+  :withdrawn => "withdrawn"
+  :beaten(_) => "beaten"
+  :rejected  => "rejected"
+  :adopted   => "adopted"
+  :fallen(_) => "fallen"
+}
+
 pub fn Fate.is_undecided(self) -> Bool { self is :filed | :admitted }
 
 // Whether the amendment can no longer enter the text.

@@ -4,6 +4,7 @@ import json { Json }
 import server/http { Anyone, Created, Reply, Request, Response, SignedIn }
 import server/verbs { Verbs }
 import /src/access { Action }
+import /src/debate { Debate }
 import /src/motion { Entry, Motion, Reason, Stage, Step, Title }
 import /src/state { database, State }
 import /src/wording { Clauses }
@@ -85,6 +86,7 @@ fn submit(caller: SignedIn<Text>, request: Request, new: NewMotion) -> Response 
     id = tx.new_id()
     motion = Motion(new.title, author)
     state.motions.insert(id, motion)
+    state.debates.insert(id, Debate())
     state.texts.insert(id, new.clauses)
     Created(summarize(id, motion)).respond()
   })
@@ -101,6 +103,10 @@ fn take_step(
   database.write(request, caller, (state, tx) => {
     var motion = error.found(state.motions.get(id))
     motion.record(Entry { step, by: access.sign_for(state, tx, action, motion), reason })
+    if step is :withdraw and state.debate_on(id).slate.fates.has(:admitted) {
+      fail error.conflict("an admitted amendment is waiting for its vote", code: "has_amendments")
+    }
+
     state.motions.put(id, motion)
     http.json_of(200, summarize(id, motion))
   })

@@ -1,0 +1,9 @@
+// An amendment's words, and who moved it. Its part in the procedure is in the motion's Slate.
+import ./motion { Reason, Title }
+import ./person { Signature }
+import ./wording { Changes }
+
+pub data Ruling { by: Signature, reason: Reason? }
+
+// The mover speaks from the floor, and needn't have an account.
+pub data Proposal { mover: Title, changes: Changes, filed: Signature, ruling: Ruling? = none }

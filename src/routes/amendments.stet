@@ -1,0 +1,148 @@
+// The routes for filing amendments, ruling on them and withdrawing them.
+import error
+import json { Json }
+import server/http { Anyone, Created, Reply, Request, Response, SignedIn }
+import server/verbs { Verbs }
+import /src/access
+import /src/debate { Debate }
+import /src/motion { Reason, Title }
+import /src/proposal { Proposal, Ruling }
+import /src/slate { Amendment, max_amendments }
+import /src/state { database, State }
+import /src/wording { Changes, check_changes, touched_clauses }
+import ./paging { Wanted }
+
+pub fn add_routes(edit router: http.Router<Text>) {
+  router.read("GET /motions/:id/amendments", list)
+  router.write("POST /motions/:id/amendments", file)
+  router.write("POST /motions/:id/amendments/:number/ruling", rule_on)
+  router.write("POST /motions/:id/amendments/:number/withdrawal", withdraw)
+}
+
+// People number a motion's amendments from 1.
+type Number = Int where 1 <= it <= max_amendments
+type Numbers = List<Number> where it.size <= max_amendments
+
+pub fn number_of(index: Size) -> Int { index + 1 }
+
+fn index_of(number: Number) -> Size { number - 1 }
+
+pub data AmendmentView {
+  number: Int,
+  mover: Text,
+  from_council: Bool,
+  changes: Changes,
+  needs: List<Int>,
+  incompatible_with: List<Int>,
+  status: Text,
+  beaten_by: Int?,
+  fell_with: Int?,
+  ruled_by: Text?,
+  reason: Text?,
+}
+
+pub AmendmentView is Json
+
+pub fn view(state: State, id: Str, debate: Debate, index: Size) -> AmendmentView {
+  proposal = state.proposal(id, index)
+  (amendment, fate) = (debate.slate.amendments[index], debate.slate.fates[index])
+  AmendmentView {
+    number: number_of(index),
+    mover: proposal.mover,
+    from_council: amendment.is_from_council,
+    changes: proposal.changes,
+    needs: amendment.needs.map(number_of),
+    incompatible_with: amendment.incompatible_with.map(number_of),
+    status: fate.label(),
+    beaten_by: if fate is :beaten(winner) { number_of(winner) } else { none },
+    fell_with: if fate is :fallen(needed) { number_of(needed) } else { none },
+    ruled_by: proposal.ruling?.by.name,
+    reason: proposal.ruling?.reason,
+  }
+}
+
+data AmendmentPage is Json { amendments: List<AmendmentView>, next: Text? }
+
+fn list(_: Anyone, request: Request, id: Str, wanted: Wanted) -> AmendmentPage {
+  database.read(request, state => {
+    debate = error.found(state.debates.get(id))
+    rows = state.proposals.all().under(id)
+    page = rows.page(wanted.from, wanted.limit, ((_, index), _) => view(state, id, debate, index))
+    AmendmentPage { amendments: page.items, next: page.next }
+  })
+}
+
+fn amendable_debate(state: State, id: Str) -> Debate {
+  stage = error.found(state.motions.get(id)).stage
+  if not stage.is_past_review() {
+    fail error.conflict("a motion can't be amended while its stage is {stage}", code: "wrong_stage")
+  }
+
+  state.debate_on(id)
+}
+
+fn find(debate: Debate, number: Number) -> Size {
+  if number > debate.slate.amendments.size { fail error.not_found() }
+  index_of(number)
+}
+
+data NewAmendment is Json {
+  mover: Title,
+  changes: Changes,
+  needs: Numbers = [],
+  incompatible_with: Numbers = [],
+}
+
+fn file(caller: SignedIn<Text>, request: Request, id: Str, new: NewAmendment) -> Response {
+  database.write(request, caller, (state, tx) => {
+    filed = access.sign(state, tx, :file_amendment)
+    var debate = amendable_debate(state, id)
+    check_changes(state.clauses_of(id), new.changes)
+    index = debate.file(Amendment {
+      clauses: touched_clauses(new.changes),
+      place: new.changes.map(change => change.place()).min() else panic("there is a change"),
+      change_count: new.changes.size,
+      is_from_council: access.speaks_for_council(state, tx),
+      needs: new.needs.map(index_of),
+      incompatible_with: new.incompatible_with.map(index_of),
+    })
+
+    state.proposals.insert((id, index), Proposal { mover: new.mover, changes: new.changes, filed })
+    state.debates.put(id, debate)
+    Created(view(state, id, debate, index)).respond()
+  })
+}
+
+data NewRuling is Json { admissible: Bool, reason: Reason? }
+
+fn rule_on(
+  caller: SignedIn<Text>,
+  request: Request,
+  id: Str,
+  number: Number,
+  new: NewRuling,
+) -> Response {
+  database.write(request, caller, (state, tx) => {
+    by = access.sign(state, tx, :preside)
+    error.check(new.admissible or new.reason is not none, "an exclusion needs a reason")
+    var debate = amendable_debate(state, id)
+    index = find(debate, number)
+    debate.rule_on(index, new.admissible)
+
+    ruling = Ruling { by, reason: new.reason }
+    state.proposals.put((id, index), Proposal { ..state.proposal(id, index), ruling })
+    state.debates.put(id, debate)
+    http.json_of(200, view(state, id, debate, index))
+  })
+}
+
+fn withdraw(caller: SignedIn<Text>, request: Request, id: Str, number: Number) -> Response {
+  database.write(request, caller, (state, tx) => {
+    _ = access.sign(state, tx, :keep_minutes)
+    var debate = amendable_debate(state, id)
+    index = find(debate, number)
+    debate.withdraw(index)
+    state.debates.put(id, debate)
+    http.json_of(200, view(state, id, debate, index))
+  })
+}
