@@ -12,18 +12,19 @@ pub type Action =
   | judge_appeal
   | recommend
   | file_amendment
+  | prepare_assembly
   | keep_minutes
   | preside
 
 table may(role: Role, action: Action) -> Bool {
-  :citizen  | :submit_motion                   => true
-  _         | :speak_for_motion                => true  // An author keeps this right on taking office.
-  :reviewer | :review                          => true
-  :court    | :judge_appeal                    => true
-  :council  | :recommend or :file_amendment    => true
-  :clerk    | :file_amendment or :keep_minutes => true
-  :chair    | :preside                         => true
-  _         | _                                => false
+  :citizen  | :submit_motion                => true
+  _         | :speak_for_motion             => true  // An author keeps this right on taking office.
+  :reviewer | :review                       => true
+  :court    | :judge_appeal                 => true
+  :council  | :recommend or :file_amendment => true
+  :clerk    | :file_amendment or :prepare_assembly or :keep_minutes => true
+  :chair    | :preside                      => true
+  _         | _                             => false
 }
 
 // Fails unless the person who makes this change has the role for the action.

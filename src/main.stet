@@ -9,6 +9,7 @@ import server/members
 import server/saved_state
 import ./routes/accounts
 import ./routes/amendments
+import ./routes/assemblies
 import ./routes/motions
 import ./state { database, registrar_role }
 
@@ -16,6 +17,7 @@ fn add_routes(edit router: http.Router<Text>) {
   accounts.add_routes(edit router)
   motions.add_routes(edit router)
   amendments.add_routes(edit router)
+  assemblies.add_routes(edit router)
   router.health("/healthz", () => true)
 }
 

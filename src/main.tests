@@ -1,7 +1,7 @@
 // These tests run the real server on a simulated network, disk and clock.
 import server/scenarios { anonymous }
 import ./scenes {
-  Canton, admissible, advice, enroll, inadmissible, log_in, replacing, sample_motion,
+  Canton, admissible, advice, agenda, enroll, inadmissible, log_in, replacing, sample_motion,
   server_settings, sign_up,
 }
 
@@ -132,5 +132,26 @@ test "a motion can't be withdrawn from under an admitted amendment" {
     expect canton.citizen.post("{path}/withdrawal", "").text_at("stage") == "withdrawn"
     expect canton.chair.post("{path}/amendments/3/ruling", admissible).text_at("error")
       == "wrong_stage"
+  })
+}
+
+fn stage_of(id: Str) -> Text { anonymous().get("/motions/{id}").text_at("stage") }
+
+test "an agenda takes only recommended motions that are on no other" {
+  with_server(() => {
+    canton = Canton()
+    (first, second, unreviewed) = (canton.prepare(), canton.prepare(), canton.submit())
+    (spring, autumn) = (canton.plan([first]), canton.plan([]))
+    expect canton.clerk.put("{autumn}/agenda", agenda([second, unreviewed])).status() == 409
+    expect canton.clerk.put("{autumn}/agenda", agenda([second, first])).status() == 409
+    expect canton.clerk.put("{autumn}/agenda", agenda([second, second])).status() == 400
+    expect canton.clerk.put("{autumn}/agenda", agenda([second, "nothing"])).status() == 400
+    expect stage_of(first) == "on_agenda" and stage_of(second) == "recommended"
+    expect canton.citizen.post("/motions/{first}/withdrawal", "").status() == 409
+
+    expect canton.clerk.put("{spring}/agenda", agenda([second])).status() == 200
+    expect canton.clerk.put("{autumn}/agenda", agenda([first])).status() == 200
+    expect anonymous().get(autumn).text_at("agenda.0.motion") == first
+    expect anonymous().get("/assemblies").int_at("assemblies.size") == 2
   })
 }

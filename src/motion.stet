@@ -19,6 +19,7 @@ pub type Stage =
   | finally_excluded
   | admissible
   | recommended
+  | on_agenda
   | withdrawn
 
 pub Stage is Json
@@ -32,6 +33,8 @@ pub type Step =
   | recommend_acceptance
   | recommend_amendment
   | recommend_rejection
+  | schedule
+  | unschedule
   | withdraw
 
 pub Step is Json
@@ -44,11 +47,13 @@ table stage_after(stage: Stage, step: Step) -> Stage? {
   :under_appeal | :uphold_appeal  => :admissible
   :under_appeal | :dismiss_appeal => :finally_excluded
   :admissible   | :recommend_acceptance or :recommend_amendment or :recommend_rejection => :recommended
+  :recommended  | :schedule       => :on_agenda
+  :on_agenda    | :unschedule     => :recommended
   :submitted or :under_appeal or :admissible or :recommended | :withdraw => :withdrawn
   _             | _               => none
 }
 
-pub data Entry { step: Step, by: Signature, reason: Reason? = none }
+pub data Entry { step: Step, by: Signature, reason: Reason? = none, assembly_id: Text? = none }
 
 pub type Motion {
   pub readonly title: Title,
@@ -63,7 +68,7 @@ pub Motion is store.Row
 
 pub fn Stage.is_past_review(self) -> Bool { self is :admissible or @is_past_council() }
 
-fn Stage.is_past_council(self) -> Bool { self is :recommended }
+fn Stage.is_past_council(self) -> Bool { self is :recommended | :on_agenda }
 
 pub fn Step.is_recommendation(self) -> Bool {
   self is :recommend_acceptance | :recommend_amendment | :recommend_rejection

@@ -82,3 +82,15 @@ pub fn Canton.amend(self, id: Str, amendment: Str) {
   ruling = @chair.post("/motions/{id}/amendments/{number}/ruling", `{"admissible":true}`)
   expect ruling.text_at("status") == "admitted"
 }
+
+pub const sample_assembly =
+  `{"title":"Landsgemeinde","rules":{"ranking":["council_last"],"first_procedural":"send_back"}}`
+
+pub fn agenda(motions: [Text]) -> Text { json.object().put("motions", motions).finish() }
+
+// Returns the path of a new assembly with that agenda.
+pub fn Canton.plan(self, motions: [Text]) -> Text {
+  path = "/assemblies/{@clerk.post("/assemblies", sample_assembly).text_at("id")}"
+  expect @clerk.put("{path}/agenda", agenda(motions)).status() == 200
+  path
+}

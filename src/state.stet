@@ -1,6 +1,7 @@
 // The stored data, and the rules that every change to it has to follow.
 import server/saved_state { Tx }
 import server/store
+import ./assembly { Assembly }
 import ./debate { Debate }
 import ./proposal { Proposal }
 import ./motion { Motion }
@@ -17,6 +18,7 @@ pub type State {
   pub people: store.Table<Text, Person> = store.Table(),  // by account id
   pub motions: store.Table<Text, Motion, store.InMemory, MotionIndexes> = store.Table(),
   pub debates: store.Table<Text, Debate> = store.Table(),  // by motion id
+  pub assemblies: store.Table<Text, Assembly> = store.Table(),
 
   // Long text has its own table, since a change rewrites each row that it touches.
   pub texts: store.Table<Text, Clauses> = store.Table(),               // by motion id
@@ -24,6 +26,11 @@ pub type State {
 }
 
 pub State is store.Tables
+
+// These four are for an id that was found in the store, and not one from a request.
+pub fn State.motion(self, motion_id: Str) -> Motion {
+  @motions.get(motion_id) else panic("a motion is never removed")
+}
 
 pub fn State.clauses_of(self, motion_id: Str) -> Clauses {
   @texts.get(motion_id) else panic("every motion has a text")
@@ -47,7 +54,7 @@ pub State is saved_state.Stored {
 
   fn rules(before: State, after: State, edit tx: Tx) {
     // A new table won't compile until it's listed here.
-    State { people, motions: _, debates: _, texts, proposals: _ } = after
+    State { people, motions: _, debates: _, assemblies: _, texts, proposals: _ } = after
 
     by_registrar = people.all_changes(before.people, (_, _, _) => tx.role >= registrar_role)
     tx.guard_rule("only the registrar gives roles", by_registrar)

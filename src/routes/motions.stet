@@ -40,7 +40,7 @@ fn list(_: Anyone, request: Request, wanted: Wanted) -> MotionPage {
   })
 }
 
-data EntryView is Json { step: Step, by: Text, at: Moment, reason: Text? }
+data EntryView is Json { step: Step, by: Text, at: Moment, reason: Text?, assembly: Text? }
 
 data MotionView is Json {
   id: Text,
@@ -62,7 +62,13 @@ fn view(state: State, id: Str) -> MotionView {
     stage: motion.stage,
     clauses: state.clauses_of(id),
     history: motion.history.map(entry => {
-      EntryView { step: entry.step, by: entry.by.name, at: entry.by.at, reason: entry.reason }
+      EntryView {
+        step: entry.step,
+        by: entry.by.name,
+        at: entry.by.at,
+        reason: entry.reason,
+        assembly: entry.assembly_id,
+      }
     }),
   }
 }
