@@ -2,7 +2,7 @@
 import error
 import json { Json }
 import server/store
-import ./motion { Title }
+import ./motion { Step, Title }
 import ./order { Rules }
 
 pub type Agenda = List<Text> where it.size <= 100, "may have up to 100 motions"
@@ -10,12 +10,25 @@ pub type Agenda = List<Text> where it.size <= 100, "may have up to 100 motions"
 pub type Status = planned | in_session | closed
 pub Status is Json
 
+pub table Outcome | step: Step {
+  postponed       | :postpone
+  sent_back       | :send_back
+  adopted         | :adopt
+  rejected        | :reject
+}
+
+pub Outcome is Json
+
 pub type Assembly {
   pub readonly title: Title,
   pub readonly rules: Rules,
   pub readonly status: Status = :planned,
-  pub readonly agenda: Agenda = [],  // motion ids
+  pub readonly agenda: Agenda = [],           // motion ids
+  pub readonly outcomes: List<Outcome> = [],  // for the first motions on the agenda
 }
+  claim @outcomes.size <= @agenda.size
+  claim if @status is :planned { @outcomes.is_empty() }
+  claim if @status is :in_session { @outcomes.size < @agenda.size }
 
 pub Assembly is store.Row
 
@@ -31,4 +44,25 @@ pub fn Assembly.set_agenda(edit self, agenda: Agenda) {
   @check_status(:planned)
   error.check(Set.of(agenda).size == agenda.size, "a motion is listed twice")
   @agenda = agenda
+}
+
+pub fn Assembly.open(edit self) {
+  @check_status(:planned)
+  if @agenda.is_empty() {
+    fail error.conflict("the agenda is empty", code: "empty_agenda")
+  }
+
+  @status = :in_session
+}
+
+// The id of the motion that's before the assembly.
+pub fn Assembly.current_motion(self) -> Text? {
+  if @status is :in_session { @agenda[@outcomes.size] } else { none }
+}
+
+// Goes on to the next motion, or closes the assembly after the last.
+pub fn Assembly.conclude_motion(edit self, outcome: Outcome) {
+  @check_status(:in_session)
+  @outcomes.push(outcome)
+  if @outcomes.size == @agenda.size { @status = :closed }
 }

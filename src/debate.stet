@@ -1,6 +1,7 @@
 // The assembly's business on one motion: the amendments and procedural motions that are moved, the
 // shows of hands on them, and the final vote.
 import error
+import json { Json }
 import server/store
 import ./order { Delay, Rules, running_order }
 import ./person { Signature }
@@ -8,6 +9,7 @@ import ./question { Question, next_on_substance }
 import ./slate { Amendment, Fate, Slate, is_same_or_fallen }
 
 pub data ProceduralMotion { delay: Delay, mover: Text }
+pub ProceduralMotion is Json
 
 // In a contest, `is_carried` means that the challenger won.
 pub data Vote { question: Question, is_carried: Bool, recorded: Signature }

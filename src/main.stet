@@ -11,6 +11,7 @@ import ./routes/accounts
 import ./routes/amendments
 import ./routes/assemblies
 import ./routes/motions
+import ./routes/session
 import ./state { database, registrar_role }
 
 fn add_routes(edit router: http.Router<Text>) {
@@ -18,6 +19,7 @@ fn add_routes(edit router: http.Router<Text>) {
   motions.add_routes(edit router)
   amendments.add_routes(edit router)
   assemblies.add_routes(edit router)
+  session.add_routes(edit router)
   router.health("/healthz", () => true)
 }
 

@@ -155,3 +155,77 @@ test "an agenda takes only recommended motions that are on no other" {
     expect anonymous().get("/assemblies").int_at("assemblies.size") == 2
   })
 }
+
+test "each show of hands is answered with the next question" {
+  with_server(() => {
+    canton = Canton()
+    (id, next_id) = (canton.prepare(), canton.prepare())
+    _ = canton.council.post("/motions/{id}/amendments", replacing(1, "Two Sundays a year."))
+    _ = canton.chair.post("/motions/{id}/amendments/1/ruling", admissible)
+    assembly = canton.convene([id, next_id])
+    canton.amend(id, replacing(1, "Eight Sundays a year."))
+    canton.amend(id, replacing(1, "Every Sunday."))
+    canton.amend(id, replacing(3, "From 2030.", needs: [3]))
+    expect anonymous().get("{assembly}/floor").json_at("business.groups") == "[[2,3,1],[4]]"
+
+    first = canton.close_debate(assembly, id)
+    expect first.text_at("question.id") == "{id}:contest-2-3"
+    expect first.text_at("question.text") == "Which do you prefer, amendment 2 or amendment 3?"
+    expect first.json_at("question.answers") == `["amendment-2","amendment-3"]`
+    expect first.text_at("question.amendments.1.changes.0.text") == "Every Sunday."
+
+    second = canton.vote(assembly, id, "contest-2-3", "amendment-2")
+    expect second.text_at("floor.question.id") == "{id}:contest-2-1"
+    third = canton.vote(assembly, id, "contest-2-1", "amendment-1")
+    expect third.text_at("floor.question.text") == "Shall amendment 1 be adopted?"
+    fourth = canton.vote(assembly, id, "amendment-1", "yes")
+    expect fourth.text_at("floor.question.text") == "Shall the motion be adopted as amended?"
+    last = canton.vote(assembly, id, "final", "yes")
+    expect last.text_at("concluded.stage") == "adopted"
+    expect last.text_at("floor.business.motion") == next_id
+
+    listed = anonymous().get("/motions/{id}/amendments")
+    expect listed.int_at("amendments.1.beaten_by") == 1
+    expect listed.int_at("amendments.3.fell_with") == 3
+
+    _ = canton.close_debate(assembly, next_id)
+    expect canton.vote(assembly, next_id, "final", "no").text_at("floor.status") == "closed"
+    expect anonymous().get(assembly).text_at("agenda.1.outcome") == "rejected"
+  })
+}
+
+test "a show of hands counts only for the question that's before the assembly" {
+  with_server(() => {
+    canton = Canton()
+    (id, next_id) = (canton.prepare(), canton.prepare())
+    canton.amend(id, replacing(1, "a"))
+    expect canton.chair.post("{canton.plan([])}/open", "").text_at("error") == "empty_agenda"
+    assembly = canton.plan([id, next_id])
+    expect canton.close_debate(assembly, id).text_at("error") == "wrong_status"
+    _ = canton.chair.post("{assembly}/open", "")
+    expect canton.clerk.put("{assembly}/agenda", agenda([id])).text_at("error") == "wrong_status"
+    expect canton.vote(assembly, id, "amendment-1", "yes").text_at("error") == "wrong_question"
+    expect canton.close_debate(assembly, next_id).text_at("error") == "wrong_motion"
+
+    _ = canton.close_debate(assembly, id)
+    expect canton.vote(assembly, id, "final", "yes").text_at("error") == "wrong_question"
+    expect canton.vote(assembly, id, "amendment-1", "maybe").text_at("error") == "wrong_answer"
+    expect canton.vote(assembly, id, "amendment-1", "no").status() == 200
+    expect canton.vote(assembly, id, "amendment-1", "no").text_at("error") == "wrong_question"
+    expect canton.vote(assembly, id, "final", "yes").status() == 200
+    _ = canton.close_debate(assembly, next_id)
+    expect canton.vote(assembly, id, "final", "yes").text_at("error") == "wrong_question"
+  })
+}
+
+test "a contest that anticipates an undecided amendment says so" {
+  with_server(() => {
+    canton = Canton()
+    id = canton.prepare()
+    canton.amend(id, replacing(1, "a"))
+    canton.amend(id, replacing(2, "b"))
+    canton.amend(id, replacing(1, "c", needs: [2]))
+    canton.amend(id, replacing(2, "d", needs: [1]))
+    expect canton.close_debate(canton.convene([id]), id).json_at("question.assumes") == "[2]"
+  })
+}

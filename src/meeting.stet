@@ -1,8 +1,10 @@
 // The changes in which an assembly and its motions have to move together.
 import error
-import ./assembly { Agenda }
+import ./assembly { Agenda, Assembly, Outcome }
+import ./debate { Vote }
 import ./motion { Entry, Step }
 import ./person { Signature }
+import ./question { Question }
 import ./state { State }
 
 pub fn set_agenda(edit state: State, id: Str, agenda: Agenda, by: Signature) {
@@ -25,4 +27,53 @@ fn record_step(edit state: State, assembly_id: Str, motion_id: Str, step: Step, 
     else fail error.bad_request("the agenda lists an unknown motion", code: "no_such_motion")
   motion.record(Entry { step, by, assembly_id: some(assembly_id) })
   state.motions.put(motion_id, motion)
+}
+
+// Returns the assembly, and the id of the motion that's before it.
+fn in_session(state: State, id: Str) -> (Assembly, Text) {
+  assembly = error.found(state.assemblies.get(id))
+  motion_id = assembly.current_motion()
+    else fail error.conflict("the assembly isn't in session", code: "wrong_status")
+  (assembly, motion_id)
+}
+
+pub fn close_debate(edit state: State, id: Str, motion_id: Str) {
+  (assembly, current_id) = in_session(state, id)
+  if motion_id != current_id {
+    fail error.conflict("that isn't the motion before the assembly", code: "wrong_motion")
+  }
+
+  var debate = state.debate_on(motion_id)
+  debate.close(assembly.rules)
+  state.debates.put(motion_id, debate)
+}
+
+// Returns the question that's waiting for a show of hands, and the id of its motion.
+pub fn pending_question(state: State, id: Str) -> (Text, Question) {
+  (_, motion_id) = in_session(state, id)
+  question = state.debate_on(motion_id).next_question()
+    else fail error.conflict("no question is put while the debate is open", code: "wrong_question")
+  (motion_id, question)
+}
+
+pub fn record_vote(edit state: State, id: Str, vote: Vote) {
+  (before, motion_id) = in_session(state, id)
+  var debate = state.debate_on(motion_id)
+  debate.record(vote)
+  state.debates.put(motion_id, debate)
+
+  outcome = outcome_of(vote.question, vote.is_carried) else return
+  var assembly = before
+  assembly.conclude_motion(outcome)
+  state.assemblies.put(id, assembly)
+  record_step(edit state, id, motion_id, outcome.step, vote.recorded)
+}
+
+// Returns none if the voting on the motion goes on.
+table outcome_of(question: Question, is_carried: Bool) -> Outcome? {
+  :procedural(:postpone)  | true  => :postponed
+  :procedural(:send_back) | true  => :sent_back
+  :final_vote             | true  => :adopted
+  :final_vote             | false => :rejected
+  _                       | _     => none
 }

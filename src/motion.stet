@@ -1,5 +1,5 @@
-// A motion's way from its author to the assembly: legal review, an appeal if it's excluded, and the
-// council's recommendation.
+// A motion's way from its author to a decision: legal review, an appeal if it's excluded, the
+// council's recommendation, and then what the assembly does with it.
 import error
 import json { Json }
 import unicode
@@ -20,6 +20,10 @@ pub type Stage =
   | admissible
   | recommended
   | on_agenda
+  | postponed
+  | sent_back
+  | adopted
+  | rejected
   | withdrawn
 
 pub Stage is Json
@@ -35,22 +39,35 @@ pub type Step =
   | recommend_rejection
   | schedule
   | unschedule
+  | postpone
+  | send_back
+  | adopt
+  | reject
   | withdraw
 
 pub Step is Json
 
 // Returns none if the step can't be taken at that stage.
-table stage_after(stage: Stage, step: Step) -> Stage? {
-  :submitted    | :admit          => :admissible
-  :submitted    | :exclude        => :excluded
-  :excluded     | :appeal         => :under_appeal
-  :under_appeal | :uphold_appeal  => :admissible
-  :under_appeal | :dismiss_appeal => :finally_excluded
-  :admissible   | :recommend_acceptance or :recommend_amendment or :recommend_rejection => :recommended
-  :recommended  | :schedule       => :on_agenda
-  :on_agenda    | :unschedule     => :recommended
-  :submitted or :under_appeal or :admissible or :recommended | :withdraw => :withdrawn
-  _             | _               => none
+fn stage_after(stage: Stage, step: Step) -> Stage? {
+  match (stage, step) {
+    (:submitted, :admit) => :admissible
+    (:submitted, :exclude) => :excluded
+    (:excluded, :appeal) => :under_appeal
+    (:under_appeal, :uphold_appeal) => :admissible
+    (:under_appeal, :dismiss_appeal) => :finally_excluded
+    (:admissible | :sent_back, _) if step.is_recommendation() => :recommended
+    (:recommended | :postponed, :schedule) => :on_agenda
+    (:on_agenda, :unschedule) => :recommended
+    (:on_agenda, :postpone) => :postponed
+    (:on_agenda, :send_back) => :sent_back
+    (:on_agenda, :adopt) => :adopted
+    (:on_agenda, :reject) => :rejected
+    (
+      :submitted | :under_appeal | :admissible | :recommended | :postponed | :sent_back,
+      :withdraw,
+    ) => :withdrawn
+    _ => none
+  }
 }
 
 pub data Entry { step: Step, by: Signature, reason: Reason? = none, assembly_id: Text? = none }
@@ -66,9 +83,11 @@ pub type Motion {
 
 pub Motion is store.Row
 
-pub fn Stage.is_past_review(self) -> Bool { self is :admissible or @is_past_council() }
+pub fn Stage.is_past_review(self) -> Bool { self is :admissible | :sent_back or @is_past_council() }
 
-fn Stage.is_past_council(self) -> Bool { self is :recommended | :on_agenda }
+fn Stage.is_past_council(self) -> Bool {
+  self is :recommended | :on_agenda | :postponed | :adopted | :rejected
+}
 
 pub fn Step.is_recommendation(self) -> Bool {
   self is :recommend_acceptance | :recommend_amendment | :recommend_rejection

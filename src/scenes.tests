@@ -1,6 +1,6 @@
 // Steps that the tests of the running server share.
 import json
-import server/scenarios { TestClient, anonymous, as_user }
+import server/scenarios { Reply, TestClient, anonymous, as_user }
 import ./wording { Change, Replacement }
 
 pub const server_settings: List<Text> = [
@@ -93,4 +93,23 @@ pub fn Canton.plan(self, motions: [Text]) -> Text {
   path = "/assemblies/{@clerk.post("/assemblies", sample_assembly).text_at("id")}"
   expect @clerk.put("{path}/agenda", agenda(motions)).status() == 200
   path
+}
+
+// Returns the path of an assembly that's in session.
+pub fn Canton.convene(self, motions: [Text]) -> Text {
+  path = @plan(motions)
+  expect @chair.post("{path}/open", "").text_at("status") == "in_session"
+  path
+}
+
+pub fn Canton.close_debate(self, assembly: Str, id: Str) -> Reply {
+  @chair.post("{assembly}/close-debate", json.object().put("motion", id).finish())
+}
+
+pub fn show_of_hands(id: Str, label: Str, answer: Str) -> Text {
+  json.object().put("question", "{id}:{label}").put("answer", answer).finish()
+}
+
+pub fn Canton.vote(self, assembly: Str, id: Str, label: Str, answer: Str) -> Reply {
+  @chair.post("{assembly}/votes", show_of_hands(id, label, answer))
 }

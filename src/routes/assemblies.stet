@@ -4,7 +4,7 @@ import json { Json }
 import server/http { Anyone, Created, Reply, Request, Response, SignedIn }
 import server/verbs { Verbs }
 import /src/access
-import /src/assembly { Agenda, Assembly, Status }
+import /src/assembly { Agenda, Assembly, Outcome, Status }
 import /src/meeting
 import /src/motion { Title }
 import /src/order { Rules }
@@ -31,7 +31,7 @@ fn list(_: Anyone, request: Request, wanted: Wanted) -> AssemblyPage {
   })
 }
 
-data ItemView is Json { motion: Text, title: Text }
+data ItemView is Json { motion: Text, title: Text, outcome: Outcome? }
 
 data AssemblyView is Json {
   id: Text,
@@ -43,7 +43,12 @@ data AssemblyView is Json {
 
 fn view(state: State, id: Str) -> AssemblyView {
   assembly = error.found(state.assemblies.get(id))
-  agenda = assembly.agenda.map(motion => ItemView { motion, title: state.motion(motion).title })
+  var agenda = List<ItemView>()
+  for position, motion in assembly.agenda {
+    outcome = assembly.outcomes.get(position)
+    agenda.push(ItemView { motion, title: state.motion(motion).title, outcome })
+  }
+
   AssemblyView { id, title: assembly.title, status: assembly.status, rules: assembly.rules, agenda }
 }
 

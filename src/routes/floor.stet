@@ -1,0 +1,106 @@
+// What is before an assembly, worded for the clerk to read out.
+import error
+import json { Json }
+import /src/assembly { Status }
+import /src/debate { Debate, ProceduralMotion }
+import /src/order { running_order }
+import /src/question { Question }
+import /src/state { State }
+import ./amendments { AmendmentView, number_of }
+
+// An answer quotes this, so that it can't be counted for a later question. No id is used twice at
+// one assembly.
+pub fn question_id(motion_id: Str, question: Question) -> Text { "{motion_id}:{label(question)}" }
+
+pub table label(question: Question) -> Text {
+  :procedural(delay)           => delay.name
+  :contest(holder, challenger) => "contest-{number_of(holder)}-{number_of(challenger)}"
+  :amendment(index)            => "amendment-{number_of(index)}"
+  :final_vote                  => "final"
+}
+
+// The word for how a show of hands went.
+pub fn answer(question: Question, is_carried: Bool) -> Text {
+  if question is :contest(holder, challenger) {
+    return "amendment-{number_of(if is_carried { challenger } else { holder })}"
+  }
+
+  if is_carried { "yes" } else { "no" }
+}
+
+fn sentence(debate: Debate, question: Question) -> Text {
+  match question {
+    :procedural(:postpone) => "Shall the motion be postponed?"
+    :procedural(:send_back) => "Shall the motion be sent back to the council?"
+    :contest(holder, challenger) =>
+      "Which do you prefer, amendment {number_of(holder)} or amendment {number_of(challenger)}?"
+    :amendment(index) => "Shall amendment {number_of(index)} be adopted?"
+    :final_vote if debate.slate.fates.has(:adopted) => "Shall the motion be adopted as amended?"
+    :final_vote => "Shall the motion be adopted unchanged?"
+  }
+}
+
+data QuestionView is Json {
+  id: Text,
+  text: Text,
+  answers: List<Text>,
+  amendments: List<AmendmentView>,
+  assumes: List<Int>,  // undecided amendments that a contestant needs
+}
+
+fn view_question(state: State, motion_id: Str, debate: Debate, question: Question) -> QuestionView {
+  put: List<Size> = match question {
+    :contest(holder, challenger) => [holder, challenger]
+    :amendment(index) => [index]
+    :procedural(_) | :final_vote => []
+  }
+
+  needed = Set.of(put.flat_map(index => debate.slate.amendments[index].needs)).keys().sorted()
+  choices = if question is :contest(_, _) { [false, true] } else { [true, false] }
+  QuestionView {
+    id: question_id(motion_id, question),
+    text: sentence(debate, question),
+    answers: choices.map(is_carried => answer(question, is_carried)),
+    amendments: put.map(index => amendments.view(state, motion_id, debate, index)),
+    assumes: needed.filter(index => debate.slate.fates[index].is_undecided()).map(number_of),
+  }
+}
+
+data BusinessView is Json {
+  motion: Text,
+  title: Text,
+  procedural_motions: List<ProceduralMotion>,
+  groups: List<List<Int>>,
+}
+
+// There is `business` while the assembly is in session, and a `question` once its debate is closed.
+pub data FloorView {
+  status: Status,
+  business: BusinessView? = none,
+  question: QuestionView? = none,
+}
+
+pub FloorView is Json
+
+pub fn view(state: State, id: Str) -> FloorView {
+  assembly = error.found(state.assemblies.get(id))
+  motion_id = assembly.current_motion() else return FloorView { status: assembly.status }
+  debate = state.debate_on(motion_id)
+  groups = if debate.phase is :voting(schedule) {
+    schedule.groups
+  } else {
+    running_order(debate.slate, assembly.rules)
+  }
+
+  FloorView {
+    status: assembly.status,
+    business: BusinessView {
+      motion: motion_id,
+      title: state.motion(motion_id).title,
+      procedural_motions: debate.procedural,
+      groups: groups.map(group => group.map(number_of)),
+    },
+    question: debate.next_question()
+      .map(question => view_question(state, motion_id, debate, question)),
+  }
+}

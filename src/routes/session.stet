@@ -1,0 +1,73 @@
+// The routes that are used while an assembly meets.
+import error
+import json { Json }
+import server/http { Anyone, Request, Response, SignedIn }
+import server/verbs { Verbs }
+import /src/access
+import /src/debate { Vote }
+import /src/meeting
+import /src/state { database }
+import ./floor { FloorView }
+import ./motions { MotionSummary }
+
+pub fn add_routes(edit router: http.Router<Text>) {
+  router.read("GET /assemblies/:id/floor", show_floor)
+  router.write("POST /assemblies/:id/open", open)
+  router.write("POST /assemblies/:id/close-debate", close_debate)
+  router.write("POST /assemblies/:id/votes", record_vote)
+}
+
+fn show_floor(_: Anyone, request: Request, id: Str) -> FloorView {
+  database.read(request, state => floor.view(state, id))
+}
+
+fn open(caller: SignedIn<Text>, request: Request, id: Str) -> Response {
+  database.write(request, caller, (state, tx) => {
+    _ = access.sign(state, tx, :preside)
+    var assembly = error.found(state.assemblies.get(id))
+    assembly.open()
+    state.assemblies.put(id, assembly)
+    http.json_of(200, floor.view(state, id))
+  })
+}
+
+// It names the motion, so that a request that's sent again can't close the next one's debate.
+data Closure is Json { motion: Text }
+
+fn close_debate(caller: SignedIn<Text>, request: Request, id: Str, body: Closure) -> Response {
+  database.write(request, caller, (state, tx) => {
+    _ = access.sign(state, tx, :preside)
+    meeting.close_debate(edit state, id, body.motion)
+    http.json_of(200, floor.view(state, id))
+  })
+}
+
+data ShowOfHands is Json { question: Text, answer: Text }
+
+// `concluded` is there if this vote ended the assembly's business on a motion.
+data VoteReply is Json { concluded: MotionSummary?, floor: FloorView }
+
+fn record_vote(caller: SignedIn<Text>, request: Request, id: Str, shown: ShowOfHands) -> Response {
+  database.write(request, caller, (state, tx) => {
+    recorded = access.sign(state, tx, :preside)
+    (motion_id, question) = meeting.pending_question(state, id)
+    if shown.question != floor.question_id(motion_id, question) {
+      fail error.conflict("that isn't the question before the assembly", code: "wrong_question")
+    }
+
+    is_carried = shown.answer == floor.answer(question, true)
+    if shown.answer != floor.answer(question, is_carried) {
+      fail error.bad_request("that isn't one of the question's answers", code: "wrong_answer")
+    }
+
+    meeting.record_vote(edit state, id, Vote { question, is_carried, recorded })
+    motion = state.motion(motion_id)
+    concluded = if motion.stage is :on_agenda {
+      none
+    } else {
+      some(motions.summarize(motion_id, motion))
+    }
+
+    http.json_of(200, VoteReply { concluded, floor: floor.view(state, id) })
+  })
+}
