@@ -66,3 +66,8 @@ pub fn Assembly.conclude_motion(edit self, outcome: Outcome) {
   @outcomes.push(outcome)
   if @outcomes.size == @agenda.size { @status = :closed }
 }
+
+pub fn Assembly.adjourn(edit self) {
+  @check_status(:in_session)
+  @status = :closed
+}

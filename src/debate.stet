@@ -9,7 +9,7 @@ import ./question { Question, next_on_substance }
 import ./slate { Amendment, Fate, Slate, is_same_or_fallen }
 
 pub data ProceduralMotion { delay: Delay, mover: Text }
-pub ProceduralMotion is Json
+pub ProceduralMotion is Json { delay as "kind" }
 
 // In a contest, `is_carried` means that the challenger won.
 pub data Vote { question: Question, is_carried: Bool, recorded: Signature }

@@ -229,3 +229,48 @@ test "a contest that anticipates an undecided amendment says so" {
     expect canton.close_debate(canton.convene([id]), id).json_at("question.assumes") == "[2]"
   })
 }
+
+test "a motion is sent back, then postponed, and its amendment is still put" {
+  with_server(() => {
+    canton = Canton()
+    id = canton.prepare()
+    canton.amend(id, replacing(1, "a"))
+    expect canton.move_to("postpone", id).text_at("error") == "wrong_stage"
+
+    first = canton.convene([id])
+    for kind in ["postpone", "send_back"] { expect canton.move_to(kind, id).status() == 201 }
+    expect canton.close_debate(first, id).text_at("question.id") == "{id}:send_back"
+    expect canton.vote(first, id, "amendment-1", "yes").text_at("error") == "wrong_question"
+    expect canton.vote(first, id, "send_back", "yes").text_at("concluded.stage") == "sent_back"
+
+    expect canton.clerk.put("{canton.plan([])}/agenda", agenda([id])).status() == 409
+    _ = canton.council.post("/motions/{id}/recommendation", advice)
+    second = canton.convene([id])
+    expect canton.close_debate(second, id).text_at("question.id") == "{id}:postpone"
+    expect canton.vote(second, id, "postpone", "yes").text_at("concluded.stage") == "postponed"
+
+    third = canton.convene([id])
+    for kind in ["postpone", "send_back"] { expect canton.move_to(kind, id).status() == 201 }
+    _ = canton.close_debate(third, id)
+    expect canton.clerk.delete("/motions/{id}/procedural-motions/send_back").status() == 204
+    expect canton.clerk.delete("/motions/{id}/procedural-motions/send_back").status() == 404
+    expect canton.move_to("send_back", id).text_at("error") == "debate_closed"
+    last = canton.vote(third, id, "postpone", "no")
+    expect last.text_at("floor.question.id") == "{id}:amendment-1"
+  })
+}
+
+test "an adjournment frees the motions that weren't reached" {
+  with_server(() => {
+    canton = Canton()
+    ids = [canton.prepare(), canton.prepare(), canton.prepare()]
+    assembly = canton.convene(ids)
+    _ = canton.close_debate(assembly, ids[0])
+    expect canton.chair.post("{assembly}/adjourn", "").text_at("error") == "voting"
+    _ = canton.vote(assembly, ids[0], "final", "yes")
+    expect canton.chair.post("{assembly}/adjourn", "").text_at("status") == "closed"
+    expect ids.map(id => stage_of(id)) == ["adopted", "recommended", "recommended"]
+    expect canton.close_debate(assembly, ids[1]).text_at("error") == "wrong_status"
+    expect canton.close_debate(canton.convene(ids[1..]), ids[1]).status() == 200
+  })
+}

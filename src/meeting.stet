@@ -69,6 +69,22 @@ pub fn record_vote(edit state: State, id: Str, vote: Vote) {
   record_step(edit state, id, motion_id, outcome.step, vote.recorded)
 }
 
+// Closes the assembly early, and frees the motions that it hasn't concluded for another.
+pub fn adjourn(edit state: State, id: Str, by: Signature) {
+  (before, current_id) = in_session(state, id)
+  if state.debate_on(current_id).phase is :voting(_) {
+    fail error.conflict("the voting on a motion has to be finished first", code: "voting")
+  }
+
+  var assembly = before
+  assembly.adjourn()
+  for motion_id in assembly.agenda[assembly.outcomes.size..] {
+    record_step(edit state, id, motion_id, :unschedule, by)
+  }
+
+  state.assemblies.put(id, assembly)
+}
+
 // Returns none if the voting on the motion goes on.
 table outcome_of(question: Question, is_carried: Bool) -> Outcome? {
   :procedural(:postpone)  | true  => :postponed

@@ -113,3 +113,8 @@ pub fn show_of_hands(id: Str, label: Str, answer: Str) -> Text {
 pub fn Canton.vote(self, assembly: Str, id: Str, label: Str, answer: Str) -> Reply {
   @chair.post("{assembly}/votes", show_of_hands(id, label, answer))
 }
+
+pub fn Canton.move_to(self, kind: Str, id: Str) -> Reply {
+  body = json.object().put("kind", kind).put("mover", "Bo").finish()
+  @clerk.post("/motions/{id}/procedural-motions", body)
+}

@@ -4,8 +4,10 @@ import json { Json }
 import server/http { Anyone, Request, Response, SignedIn }
 import server/verbs { Verbs }
 import /src/access
-import /src/debate { Vote }
+import /src/debate { ProceduralMotion, Vote }
 import /src/meeting
+import /src/motion { Title }
+import /src/order { Delay }
 import /src/state { database }
 import ./floor { FloorView }
 import ./motions { MotionSummary }
@@ -15,6 +17,9 @@ pub fn add_routes(edit router: http.Router<Text>) {
   router.write("POST /assemblies/:id/open", open)
   router.write("POST /assemblies/:id/close-debate", close_debate)
   router.write("POST /assemblies/:id/votes", record_vote)
+  router.write("POST /assemblies/:id/adjourn", adjourn)
+  router.write("POST /motions/:id/procedural-motions", move_procedural)
+  router.write("DELETE /motions/:id/procedural-motions/:kind", withdraw_procedural)
 }
 
 fn show_floor(_: Anyone, request: Request, id: Str) -> FloorView {
@@ -69,5 +74,44 @@ fn record_vote(caller: SignedIn<Text>, request: Request, id: Str, shown: ShowOfH
     }
 
     http.json_of(200, VoteReply { concluded, floor: floor.view(state, id) })
+  })
+}
+
+fn adjourn(caller: SignedIn<Text>, request: Request, id: Str) -> Response {
+  database.write(request, caller, (state, tx) => {
+    meeting.adjourn(edit state, id, access.sign(state, tx, :preside))
+    http.json_of(200, floor.view(state, id))
+  })
+}
+
+data NewProcedural is Json { kind: Delay, mover: Title }
+
+fn move_procedural(
+  caller: SignedIn<Text>,
+  request: Request,
+  id: Str,
+  new: NewProcedural,
+) -> Response {
+  database.write(request, caller, (state, tx) => {
+    _ = access.sign(state, tx, :keep_minutes)
+    if error.found(state.motions.get(id)).stage is not :on_agenda {
+      fail error.conflict("the motion isn't on an agenda", code: "wrong_stage")
+    }
+
+    moved = ProceduralMotion { delay: new.kind, mover: new.mover }
+    var debate = state.debate_on(id)
+    debate.move_procedural(moved)
+    state.debates.put(id, debate)
+    http.json_of(201, moved)
+  })
+}
+
+fn withdraw_procedural(caller: SignedIn<Text>, request: Request, id: Str, kind: Delay) -> Response {
+  database.write(request, caller, (state, tx) => {
+    _ = access.sign(state, tx, :keep_minutes)
+    var debate = error.found(state.debates.get(id))
+    debate.withdraw_procedural(kind)
+    state.debates.put(id, debate)
+    http.empty(204)
   })
 }
