@@ -11,6 +11,7 @@ import ./routes/accounts
 import ./routes/amendments
 import ./routes/assemblies
 import ./routes/motions
+import ./routes/results
 import ./routes/session
 import ./state { database, registrar_role }
 
@@ -20,6 +21,7 @@ fn add_routes(edit router: http.Router<Text>) {
   amendments.add_routes(edit router)
   assemblies.add_routes(edit router)
   session.add_routes(edit router)
+  results.add_routes(edit router)
   router.health("/healthz", () => true)
 }
 

@@ -274,3 +274,50 @@ test "an adjournment frees the motions that weren't reached" {
     expect canton.close_debate(canton.convene(ids[1..]), ids[1]).status() == 200
   })
 }
+
+test "the final vote returns the wording, with just the amendments that were adopted" {
+  with_server(() => {
+    canton = Canton()
+    id = canton.prepare()
+    canton.amend(id, replacing(1, "Every Sunday."))
+    canton.amend(id, replacing(1, "Two Sundays a year."))
+    canton.amend(
+      id,
+      `{"mover":"Cy","changes":[{"action":"insert","after":1,"text":"Buses run."},{"action":"strike","clause":2}]}`,
+    )
+    canton.amend(id, replacing(3, "From 2030.", incompatible_with: [3]))
+    assembly = canton.convene([id])
+    _ = canton.close_debate(assembly, id)
+    for (question, answer) in [
+      ("contest-1-2", "amendment-2"),
+      ("amendment-2", "yes"),
+      ("contest-3-4", "amendment-3"),
+      ("amendment-3", "yes"),
+    ] {
+      expect canton.vote(assembly, id, question, answer).status() == 200
+    }
+
+    expect anonymous().get("/motions/{id}/wording").text_at("error") == "not_adopted"
+    wording = `{"amendments":[2,3],"clauses":["Two Sundays a year.","Buses run.","From 2028."]}`
+    expect canton.vote(assembly, id, "final", "yes").json_at("wording") == wording
+    expect anonymous().get("/motions/{id}/wording").body == wording
+
+    minutes = anonymous().get("/motions/{id}/minutes")
+    expect minutes.int_at("votes.size") == 5
+    expect minutes.text_at("votes.2.question") == "contest-3-4"
+    expect minutes.text_at("votes.2.answer") == "amendment-3"
+  })
+}
+
+test "a rejected motion has no wording, whatever became of its amendments" {
+  with_server(() => {
+    canton = Canton()
+    id = canton.prepare()
+    canton.amend(id, replacing(1, "a"))
+    assembly = canton.convene([id])
+    _ = canton.close_debate(assembly, id)
+    _ = canton.vote(assembly, id, "amendment-1", "yes")
+    expect not canton.vote(assembly, id, "final", "no").contains("wording")
+    expect anonymous().get("/motions/{id}/wording").text_at("error") == "not_adopted"
+  })
+}

@@ -11,6 +11,7 @@ import /src/order { Delay }
 import /src/state { database }
 import ./floor { FloorView }
 import ./motions { MotionSummary }
+import ./results { WordingView }
 
 pub fn add_routes(edit router: http.Router<Text>) {
   router.read("GET /assemblies/:id/floor", show_floor)
@@ -49,8 +50,9 @@ fn close_debate(caller: SignedIn<Text>, request: Request, id: Str, body: Closure
 
 data ShowOfHands is Json { question: Text, answer: Text }
 
-// `concluded` is there if this vote ended the assembly's business on a motion.
-data VoteReply is Json { concluded: MotionSummary?, floor: FloorView }
+// `concluded` is there if this vote ended the assembly's business on a motion, and `wording` if it
+// adopted the motion.
+data VoteReply is Json { concluded: MotionSummary?, wording: WordingView?, floor: FloorView }
 
 fn record_vote(caller: SignedIn<Text>, request: Request, id: Str, shown: ShowOfHands) -> Response {
   database.write(request, caller, (state, tx) => {
@@ -73,7 +75,8 @@ fn record_vote(caller: SignedIn<Text>, request: Request, id: Str, shown: ShowOfH
       some(motions.summarize(motion_id, motion))
     }
 
-    http.json_of(200, VoteReply { concluded, floor: floor.view(state, id) })
+    wording = results.adopted_wording(state, motion_id)
+    http.json_of(200, VoteReply { concluded, wording, floor: floor.view(state, id) })
   })
 }
 
