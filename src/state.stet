@@ -6,7 +6,7 @@ import ./debate { Debate }
 import ./proposal { Proposal }
 import ./motion { Motion }
 import ./person { Person }
-import ./wording { Clauses }
+import ./wording { Clauses, touched_clauses }
 
 pub data MotionIndexes { author: store.Index<Text> }
 
@@ -54,11 +54,68 @@ pub State is saved_state.Stored {
 
   fn rules(before: State, after: State, edit tx: Tx) {
     // A new table won't compile until it's listed here.
-    State { people, motions: _, debates: _, assemblies: _, texts, proposals: _ } = after
+    // A new table won't compile until it's listed here.
+    State { people, motions, debates, assemblies: _, texts, proposals } = after
 
     by_registrar = people.all_changes(before.people, (_, _, _) => tx.role >= registrar_role)
     tx.guard_rule("only the registrar gives roles", by_registrar)
 
     tx.guard_rule("a motion's text never changes", texts.all_old_rows(before.texts, _ => false))
+
+    keeps_words = proposals.all_changes(
+      before.proposals,
+      (_, was, now) => was is none or was?.changes == now?.changes,
+    )
+    tx.guard_rule("an amendment's words never change", keeps_words)
+
+    // The proofs about incompatible amendments rest on the clauses that the Slate lists.
+    lists_clauses = proposals.all_changes(before.proposals, ((id, index), _, now) => {
+      now is some(proposal)
+        and debates.get(id) is some(debate)
+        and debate.slate.amendments.get(index)?.clauses == touched_clauses(proposal.changes)
+    })
+
+    tx.guard_rule("a debate knows which clauses each amendment touches", lists_clauses)
+
+    keeps_history = motions.all_changes(before.motions, (_, was, now) => {
+      earlier = was else return true
+      now is some(later) and extends(later.history, earlier.history)
+    })
+
+    tx.guard_rule("a motion's history only grows", keeps_history)
+
+    keeps_minutes = debates.all_changes(before.debates, (_, was, now) => {
+      earlier = was else return true
+      now is some(later) and extends(later.votes, earlier.votes)
+    })
+
+    tx.guard_rule("the minutes only grow", keeps_minutes)
+
+    is_chair = before.people.get(tx.user_id)?.role == :chair
+    votes_in_order = debates.all_changes(before.debates, (id, was, now) => {
+      (was?.votes.size else 0) == (now?.votes.size else 0)
+        or (is_chair and before.motions.get(id)?.stage == :on_agenda)
+    })
+
+    tx.guard_rule("only the chair records a vote, on a motion that's on an agenda", votes_in_order)
+
+    in_step = motions.all_changes(before.motions, (id, _, _) => after.stage_matches_debate(id))
+      and debates.all_changes(before.debates, (id, _, _) => after.stage_matches_debate(id))
+    tx.guard_rule("a motion is adopted or rejected by its final vote alone", in_step)
+  }
+}
+
+fn extends<T: Equal>(later: [T], earlier: [T]) -> Bool {
+  later.first_items(earlier.size) == earlier
+}
+
+fn State.stage_matches_debate(self, motion_id: Str) -> Bool {
+  motion = @motions.get(motion_id) else return false
+  debate = @debates.get(motion_id) else return false
+  match debate.phase {
+    :open => motion.stage is not :adopted | :rejected
+    :voting(_) => motion.stage is :on_agenda
+    :decided(true) => motion.stage is :adopted
+    :decided(false) => motion.stage is :rejected
   }
 }

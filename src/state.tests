@@ -1,0 +1,87 @@
+// These tests break each rule in `State.rules` on purpose. The routes never do, so nothing else
+// would notice if a rule were weakened or removed.
+import error
+import ./debate { Vote }
+import ./motion { Entry, Step }
+import ./order { Rules }
+import ./person { Signature }
+import ./samples { touching }
+import ./wording { Change, Deletion }
+
+const ann = Signature { person_id: "ann", name: "ann", at: Moment.epoch() }
+
+fn striking(clause: Int) -> Proposal {
+  Proposal { mover: "Ann", changes: [Change.strike(Deletion { clause })], filed: ann }
+}
+
+fn State.take_step(edit self, step: Step) {
+  _ = @motions.update("m", motion => motion.record(Entry { step, by: ann }))
+}
+
+fn State.carry_next_question(edit self) {
+  _ = @debates.update("m", debate => {
+    question = debate.next_question() else panic("the debate is closed")
+    debate.record(Vote { question, is_carried: true, recorded: ann })
+  })
+}
+
+// Motion "m" has two amendments, and the first has been adopted.
+fn midway() -> State {
+  var state = State {}, debate = Debate()
+  state.people.put("chair", Person { name: "chair", role: :chair })
+  state.people.put("clerk", Person { name: "clerk", role: :clerk })
+  state.motions.put("m", Motion("Sundays", ann))
+  state.texts.put("m", ["one", "two"])
+  for step in [Step.admit, :recommend_acceptance, :schedule] { state.take_step(step) }
+
+  for clause in 1..=2 {
+    index = debate.file(touching([clause]))
+    debate.rule_on(index, true)
+    state.proposals.put(("m", index), striking(clause))
+  }
+
+  debate.close(Rules { ranking: [], first_procedural: :postpone })
+  state.debates.put("m", debate)
+  state.carry_next_question()
+  state
+}
+
+// Returns the name of the rule that the edit breaks, or "".
+fn broken(user_id: Str, make_edit: fn(edit State) fails error.Error) -> Text {
+  before = midway()
+  var after = copy before, tx = saved_state.fake_tx(user_id, Moment.epoch())
+  make_edit(edit after)
+  saved_state.run_rules(before, after, edit tx)
+  tx.broken_rule.map(rule => "{rule}") else ""
+}
+
+test "nobody but the registrar changes the roll" {
+  expect broken("chair", state => state.people.remove("clerk")).contains("registrar")
+}
+
+test "what has been filed stays as it was" {
+  expect broken("clerk", state => state.texts.put("m", ["other"])).contains("text never changes")
+  expect broken("clerk", state => state.proposals.put(("m", 0), striking(2)))
+    .contains("words never")
+  expect broken("clerk", state => state.proposals.put(("m", 2), striking(2)))
+    .contains("which clauses")
+}
+
+test "the record only grows" {
+  expect broken("chair", state => state.motions.put("m", Motion("Sundays", ann)))
+    .contains("history")
+  expect broken("chair", state => state.debates.put("m", Debate())).contains("minutes")
+  expect broken("chair", state => state.debates.remove("m")).contains("minutes")
+}
+
+test "only the chair records a vote" {
+  expect broken("chair", state => state.carry_next_question()) == ""
+  expect broken("clerk", state => state.carry_next_question()).contains("only the chair")
+}
+
+test "a motion's stage follows its debate" {
+  expect broken("chair", state => state.take_step(each(Step.adopt, Step.unschedule)))
+    .contains("final vote")
+  expect broken("chair", state => for _ in 0..2 { state.carry_next_question() })
+    .contains("final vote")
+}
