@@ -1,8 +1,8 @@
 // These tests run the real server on a simulated network, disk and clock.
-import server/scenarios { anonymous }
+import server/scenarios { Reply, anonymous }
 import ./scenes {
-  Canton, admissible, advice, agenda, enroll, inadmissible, log_in, replacing, sample_motion,
-  server_settings, sign_up,
+  Canton, admissible, advice, agenda, enroll, inadmissible, log_in, replacing, sample_assembly,
+  sample_motion, server_settings, show_of_hands, sign_up,
 }
 
 with scenarios
@@ -319,5 +319,58 @@ test "a rejected motion has no wording, whatever became of its amendments" {
     _ = canton.vote(assembly, id, "amendment-1", "yes")
     expect not canton.vote(assembly, id, "final", "no").contains("wording")
     expect anonymous().get("/motions/{id}/wording").text_at("error") == "not_adopted"
+  })
+}
+
+test "someone who is struck off the roll loses their rights at once" {
+  with_server(() => {
+    canton = Canton()
+    id = canton.submit()
+    expect canton.clerk.get("/people").status() == 403
+    expect canton.clerk.delete("/people/reviewer").status() == 403
+    expect canton.registrar.delete("/people/reviewer").status() == 204
+    expect canton.registrar.get("/people").int_at("people.size") == 5
+    expect canton.reviewer.post("/motions/{id}/review", admissible).status() == 403
+  })
+}
+
+// Sends a request as everyone whose name isn't in `allowed`, and then as the first who is.
+fn Canton.only(self, allowed: [Str], method: Str, path: Str, body: Str = "") -> Reply {
+  expect anonymous().call(method, path, body).status() == 401
+  everyone = [@registrar, @citizen, @reviewer, @court, @council, @clerk, @chair]
+  for person in everyone {
+    if not allowed.has(person.name) { expect person.call(method, path, body).status() == 403 }
+  }
+
+  sender = everyone.first_where(person => person.name == allowed[0]) else panic("no such person")
+  reply = sender.call(method, path, body)
+  expect reply.status() < 300
+  reply
+}
+
+test "each step of the procedure is refused to every other role" {
+  with_server(() => {
+    canton = Canton()
+    id = canton.only(["citizen"], "POST", "/motions", sample_motion).text_at("id")
+    motion = "/motions/{id}"
+    _ = canton.only(["citizen"], "POST", "/motions/{canton.submit()}/withdrawal")
+    _ = canton.only(["reviewer"], "POST", "{motion}/review", inadmissible)
+    _ = canton.only(["citizen"], "POST", "{motion}/appeal", grounds)
+    _ = canton.only(["court"], "POST", "{motion}/appeal/ruling", admissible)
+    _ = canton.only(["council"], "POST", "{motion}/recommendation", advice)
+    _ = canton.only(["council", "clerk"], "POST", "{motion}/amendments", replacing(1, "a"))
+    _ = canton.only(["chair"], "POST", "{motion}/amendments/1/ruling", admissible)
+    _ = canton.only(["clerk"], "POST", "{motion}/amendments/1/withdrawal")
+
+    created = canton.only(["clerk"], "POST", "/assemblies", sample_assembly)
+    assembly = "/assemblies/{created.text_at("id")}"
+    _ = canton.only(["clerk"], "PUT", "{assembly}/agenda", agenda([id, canton.prepare()]))
+    _ = canton.only(["chair"], "POST", "{assembly}/open")
+    postponement = `{"kind":"postpone","mover":"Bo"}`
+    _ = canton.only(["clerk"], "POST", "{motion}/procedural-motions", postponement)
+    _ = canton.only(["clerk"], "DELETE", "{motion}/procedural-motions/postpone")
+    _ = canton.only(["chair"], "POST", "{assembly}/close-debate", "\{\"motion\":\"{id}\"}")
+    _ = canton.only(["chair"], "POST", "{assembly}/votes", show_of_hands(id, "final", "yes"))
+    _ = canton.only(["chair"], "POST", "{assembly}/adjourn")
   })
 }

@@ -6,6 +6,7 @@ import server/members
 import server/verbs { Verbs }
 import /src/person { Person, Role }
 import /src/state { database }
+import ./paging { Wanted }
 
 pub fn add_routes(edit router: http.Router<Text>) {
   // These hash a password, so they get a longer time limit.
@@ -15,7 +16,9 @@ pub fn add_routes(edit router: http.Router<Text>) {
   })
 
   router.write("POST /logout", log_out)
+  router.read("GET /people", list)
   router.write("PUT /people/:name", enroll)
+  router.write("DELETE /people/:name", strike_off)
 }
 
 // server/members limits the rate of these two itself.
@@ -39,5 +42,26 @@ fn enroll(caller: Staff<Text>, request: Request, name: Str, enrollment: Enrollme
     member = error.found(tx.members.any_by_name(name))
     state.people.put(member.id, Person { name: member.name, role: enrollment.role })
     http.json_of(200, PersonView { name: member.name, role: enrollment.role })
+  })
+}
+
+// What they did stays in the record.
+fn strike_off(caller: Staff<Text>, request: Request, name: Str) -> Response {
+  database.write(request, caller, (state, tx) => {
+    member = error.found(tx.members.any_by_name(name))
+    state.people.remove(member.id)
+    http.empty(204)
+  })
+}
+
+data PeoplePage is Json { people: List<PersonView>, next: Text? }
+
+fn list(_: Staff<Text>, request: Request, wanted: Wanted) -> PeoplePage {
+  database.read(request, state => {
+    page = state.people.all().page(wanted.from, wanted.limit, (_, person) => {
+      PersonView { name: person.name, role: person.role }
+    })
+
+    PeoplePage { people: page.items, next: page.next }
   })
 }
