@@ -1,5 +1,8 @@
 // These tests run the real server on a simulated network, disk and clock.
-import server/scenarios { Reply, anonymous }
+import tasks
+import server/access_test { Customer }
+import server/request_search
+import server/scenarios { Reply, anonymous, power_loss, start }
 import ./scenes {
   Canton, admissible, advice, agenda, enroll, inadmissible, log_in, replacing, sample_assembly,
   sample_motion, server_settings, show_of_hands, sign_up,
@@ -373,4 +376,122 @@ test "each step of the procedure is refused to every other role" {
     _ = canton.only(["chair"], "POST", "{assembly}/votes", show_of_hands(id, "final", "yes"))
     _ = canton.only(["chair"], "POST", "{assembly}/adjourn")
   })
+}
+
+// Returns the path of an assembly that's about to choose between the motion's two amendments.
+fn Canton.reach_contest(self, id: Str) -> Text {
+  @amend(id, replacing(1, "a"))
+  @amend(id, replacing(1, "b"))
+  assembly = @convene([id])
+  expect @close_debate(assembly, id).status() == 200
+  assembly
+}
+
+// With `only: []` there are no faults, and just the order of the server's tasks changes.
+test "of two results and a withdrawal that arrive together, just one counts" {
+  with_server(() => {
+    canton = Canton()
+    id = canton.prepare()
+    assembly = canton.reach_contest(id)
+    statuses = simulate(only: [], () => tasks.map_index(3, i => match i {
+      0 => canton.clerk.post("/motions/{id}/amendments/1/withdrawal", "").status()
+      else => canton.vote(assembly, id, "contest-1-2", "amendment-{i}").status()
+    }))
+
+    expect statuses.sorted() == [200, 409, 409]
+    survivor = if statuses[1] == 200 { 1 } else { 2 }
+    expect anonymous().get("{assembly}/floor").text_at("question.id") == "{id}:amendment-{survivor}"
+  })
+}
+
+test "a postponement that's moved as the debate closes is either put first or refused" {
+  with_server(() => {
+    canton = Canton()
+    id = canton.prepare()
+    assembly = canton.convene([id])
+    statuses = simulate(only: [], () => tasks.map_index(2, i => match i {
+      0 => canton.move_to("postpone", id).status()
+      else => canton.close_debate(assembly, id).status()
+    }))
+
+    question = anonymous().get("{assembly}/floor").text_at("question.id")
+    expect (statuses == [201, 200] and question == "{id}:postpone")
+      or (statuses == [409, 200] and question == "{id}:final")
+  })
+}
+
+test "whatever fails, an acknowledged show of hands is kept, and none counts twice" {
+  set_time_limit(120s)
+  with_server(() => {
+    canton = Canton()
+    id = canton.prepare()
+    assembly = canton.reach_contest(id)
+    hands = [("contest-1-2", "amendment-2"), ("amendment-2", "yes"), ("final", "yes")]
+    replies =
+      simulate(() => hands.map(((label, answer)) => canton.vote(assembly, id, label, answer)))
+
+    saved = anonymous().get("/motions/{id}/minutes").int_at("votes.size")
+    for position, reply in replies {
+      if reply.end is :status(200) { expect position < saved }
+    }
+
+    // A chair who can't tell what was saved sends them all again.
+    for position, (label, answer) in hands {
+      expect canton.vote(assembly, id, label, answer).status()
+        == if position < saved { 409 } else { 200 }
+    }
+
+    power_loss()
+    start([])
+    expect anonymous().get("/motions/{id}/minutes").int_at("votes.size") == 3
+    expect anonymous().get("/motions/{id}/wording").text_at("clauses.0") == "b"
+    expect anonymous().get(assembly).text_at("agenda.0.outcome") == "adopted"
+  })
+}
+
+// The search replays parts of this as other people, in other orders and with other values.
+fn set_up_canton(name: Str) -> Customer {
+  canton = Canton(name)
+  contested = canton.submit()
+  _ = canton.reviewer.post("/motions/{contested}/review", inadmissible)
+  _ = canton.citizen.post("/motions/{contested}/appeal", grounds)
+  _ = canton.court.post("/motions/{contested}/appeal/ruling", admissible)
+  _ = canton.citizen.post("/motions/{canton.submit()}/withdrawal", "")
+  _ = canton.chair.post("{canton.convene([canton.prepare()])}/adjourn", "")
+
+  id = canton.prepare()
+  canton.amend(id, replacing(1, "a"))
+  canton.amend(id, replacing(1, "b"))
+  canton.amend(id, replacing(2, "c", needs: [1]))
+  _ = canton.clerk.post("/motions/{id}/amendments/3/withdrawal", "")
+  assembly = canton.convene([id, canton.prepare()])
+  for kind in ["postpone", "send_back"] { _ = canton.move_to(kind, id) }
+  _ = canton.clerk.delete("/motions/{id}/procedural-motions/send_back")
+  _ = canton.close_debate(assembly, id)
+  for (label, answer) in [
+    ("postpone", "no"),
+    ("contest-1-2", "amendment-2"),
+    ("amendment-2", "yes"),
+    ("final", "yes"),
+  ] {
+    _ = canton.vote(assembly, id, label, answer)
+  }
+
+  Customer {
+    people: [
+      canton.chair,
+      canton.clerk,
+      canton.council,
+      canton.court,
+      canton.reviewer,
+      canton.citizen,
+    ],
+    staff: [canton.registrar],
+  }
+}
+
+// This fails if a generated request breaks a rule in state.stet, causes a panic or gets a 500.
+test "no sequence of requests breaks a rule" (seed: request_search.Seed) {
+  set_time_limit(5m)
+  request_search.run(with_server, seed, set_up_canton)
 }
