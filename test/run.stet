@@ -1,21 +1,157 @@
-// Runs the built server, with real sockets and files. It starts in an empty folder, with the
-// program's path in PROGRAM, a free port in PORT, and its address in URL.
+// Takes the largest motions that the limits allow through the built server, with real sockets and
+// files. It starts in an empty folder, with the program's path in PROGRAM, a free port in PORT, and
+// its address in URL.
 import exec
+import json { Json }
 import settings
 import web
+
+const size = 200  // the most clauses in a motion, amendments to it, and changes in one of those
+const longest_wait = 2s  // for the next question, with room for a slow and busy machine
 
 // Starts the server, and waits until it says that it's ready.
 fn start() -> exec.Child {
   program = settings.program("PROGRAM") else panic("PROGRAM isn't set")
-  options = exec.Start { output: :pipe, error: :inherit, overrides: exec.any_environment() }
+  options = exec.Start {
+    output: :pipe,
+    error: :inherit,
+    overrides: exec.any_environment(),
+    settings: [
+      exec.EnvVar { name: "REGISTRAR_NAME", value: "registrar" },
+      exec.EnvVar { name: "REGISTRAR_PASSWORD", value: "a long password" },
+    ],
+  }
+
   :started(server) = exec.start(program, options) else panic("the server didn't start")
   if Exec.stream(server, :output)?.next() is none { panic("the server didn't start") }
   server
 }
 
+fn server_url() -> Url { settings.url("URL") else panic("URL isn't set") }
+
+fn guest() -> web.Client { web.Client { site: web.site(server_url()) } }
+
+// Fails unless the reply is a 2xx.
+fn send(client: web.Client, method: Str, path: Url, body: json.Whole = `{}`) -> json.Doc {
+  began = Clock.monotonic()
+  reply = client.request(path, web.Request { method, body: :json(body), max_body: 32 << 20 })
+  waited = Clock.monotonic() - began
+  if waited > longest_wait { panic("a reply took {waited}") }
+  reply.json()
+}
+
+fn sign_in(path: Url, name: Str) -> web.Client {
+  login = json.object().put("name", name).put("password", "a long password").finish()
+  token = guest().post_json<Session>(path, login).token
+  web.Client { ..guest(), auth: web.bearer_from_secret(token, server_url()) }
+}
+
+data Session is Json { token: Text }
+
+// Each person is named for their role.
+fn enroll(registrar: web.Client, role: Str) -> web.Client {
+  person = sign_in("/join", role)
+  _ = send(registrar, "PUT", "/people/{role}", json.object().put("role", role).finish())
+  person
+}
+
+data Canton {
+  citizen: web.Client,
+  reviewer: web.Client,
+  council: web.Client,
+  clerk: web.Client,
+  chair: web.Client,
+}
+
+data Change is Json { action: Text, clause: Int? = none, after: Int? = none, text: Text }
+data Amendment is Json { mover: Text = "Ann", changes: List<Change>, needs: List<Int> = [] }
+
+// Half of them touch the odd clauses and half the even ones, which is the slowest to compare.
+fn rival(index: Int) -> Amendment {
+  clauses = List.filled_by(size / 2, i => 2 * i + 1 + index % 2)
+  Amendment {
+    changes: clauses.map(clause => Change { action: "replace", clause, text: "r".repeat(600) }),
+  }
+}
+
+// Each needs all that came before, and they can all be adopted, which makes the longest wording.
+fn addition(index: Int) -> Amendment {
+  changes = List.filled_by(size, after => Change { action: "insert", after, text: "a".repeat(280) })
+  Amendment { changes, needs: List.filled_by(index, earlier => earlier + 1) }
+}
+
+// Returns the id of a recommended motion, with as many admitted amendments as it may have.
+fn Canton.prepare(self, amendment_at: fn(Int) -> Amendment) -> Text {
+  clauses = List.filled(size, "c".repeat(1_300))
+  motion = json.object().put("title", "Roads").put("clauses", clauses).finish()
+  id = copy send(@citizen, "POST", "/motions", motion).at("id").text()
+  _ = send(@reviewer, "POST", "/motions/{id}/review", `{"admissible":true,"reason":"Yes."}`)
+  _ = send(@council, "POST", "/motions/{id}/recommendation", `{"advice":"amend","reason":"No."}`)
+  for index in 0..size {
+    _ = send(@clerk, "POST", "/motions/{id}/amendments", json.encode(amendment_at(index)))
+    _ = send(@chair, "POST", "/motions/{id}/amendments/{index + 1}/ruling", `{"admissible":true}`)
+  }
+
+  id
+}
+
+data Question is Json { id: Text, answers: List<Text> }
+
+// Gives each question its first answer, and returns how many there were.
+fn Canton.vote_through(self, assembly: Str, id: Str) -> Int {
+  _ = send(guest(), "GET", "/assemblies/{assembly}/floor")
+  closure = json.object().put("motion", id).finish()
+  floor = send(@chair, "POST", "/assemblies/{assembly}/close-debate", closure)
+  var question = floor.at("question").decode<Question>(), count = 0
+  loop {
+    shown = json.object().put("question", question.id).put("answer", question.answers[0]).finish()
+    reply = send(@chair, "POST", "/assemblies/{assembly}/votes", shown)
+    count += 1
+    if question.id == "{id}:final" { return count }
+    question = reply.at("floor").at("question").decode<Question>()
+  }
+}
+
+data Wording is Json { amendments: List<Int>, clauses: List<Text> }
+
+fn wording_of(id: Str) -> Wording {
+  send(guest(), "GET", "/motions/{id}/wording").root().decode<Wording>()
+}
+
 fn main() {
-  url = settings.url("URL") else panic("URL isn't set")
+  var server = start()
+  registrar = sign_in("/login", "registrar")
+  canton = Canton {
+    citizen: enroll(registrar, "citizen"),
+    reviewer: enroll(registrar, "reviewer"),
+    council: enroll(registrar, "council"),
+    clerk: enroll(registrar, "clerk"),
+    chair: enroll(registrar, "chair"),
+  }
+
+  ids = [canton.prepare(rival), canton.prepare(addition)]
+  plan = `{"title":"May","rules":{"ranking":["widest_first"],"first_procedural":"postpone"}}`
+  assembly = copy send(canton.clerk, "POST", "/assemblies", plan).at("id").text()
+  _ = send(
+    canton.clerk,
+    "PUT",
+    "/assemblies/{assembly}/agenda",
+    json.object().put("motions", ids).finish(),
+  )
+  _ = send(canton.chair, "POST", "/assemblies/{assembly}/open")
+  for id in ids {
+    began = Clock.monotonic()
+    if canton.vote_through(assembly, id) != size + 1 { panic("the number of questions is wrong") }
+    Console.print("{size + 1} questions took {Clock.monotonic() - began}")
+    _ = send(guest(), "GET", "/motions/{id}/amendments?limit=200")
+  }
+
+  // The decisions are really on the disk.
+  _ = exec.stop(server, :kill, 0s)
+  began = Clock.monotonic()
   server = start()
-  _ = web.Client { site: web.site(url) }.get("/healthz")
+  Console.print("the restart took {Clock.monotonic() - began}")
+  if wording_of(ids[0]).amendments != [1, 2] { panic("the wrong rivals were adopted") }
+  if wording_of(ids[1]).clauses.size != size + size * size { panic("an addition is missing") }
   if exec.stop(server, :term, 10s) is not :exited(0) { panic("the server didn't stop cleanly") }
 }
