@@ -102,6 +102,12 @@ pub State is saved_state.Stored {
     in_step = motions.all_changes(before.motions, (id, _, _) => after.stage_matches_debate(id))
       and debates.all_changes(before.debates, (id, _, _) => after.stage_matches_debate(id))
     tx.guard_rule("a motion is adopted or rejected by its final vote alone", in_step)
+
+    strands_none = motions.all_changes(
+      before.motions,
+      (id, _, _) => not after.strands_amendment(id),
+    ) and debates.all_changes(before.debates, (id, _, _) => not after.strands_amendment(id))
+    tx.guard_rule("a withdrawn motion leaves no admitted amendment waiting", strands_none)
   }
 }
 
@@ -118,4 +124,10 @@ fn State.stage_matches_debate(self, motion_id: Str) -> Bool {
     :decided(true) => motion.stage is :adopted
     :decided(false) => motion.stage is :rejected
   }
+}
+
+fn State.strands_amendment(self, motion_id: Str) -> Bool {
+  @motions.get(motion_id)?.stage == :withdrawn
+    and @debates.get(motion_id) is some(debate)
+    and debate.slate.fates.has(:admitted)
 }

@@ -85,3 +85,15 @@ test "a motion's stage follows its debate" {
   expect broken("chair", state => for _ in 0..2 { state.carry_next_question() })
     .contains("final vote")
 }
+
+test "a withdrawn motion leaves no admitted amendment waiting" {
+  var motion = Motion("Mondays", ann), debate = Debate()
+  motion.record(Entry { step: :withdraw, by: ann })
+  debate.rule_on(debate.file(touching([1])), true)
+  rule = broken("clerk", state => {
+    state.motions.put("other", motion)
+    state.debates.put("other", debate)
+  })
+
+  expect rule.contains("withdrawn motion")
+}
