@@ -1,3 +1,4 @@
+import graph
 import ./samples { touching }
 
 const chair = Signature { person_id: "1", name: "chair", at: Moment.epoch() }
@@ -112,6 +113,14 @@ fn Model.has_clear_question(self) -> Bool {
   ready.any(a => not @has_rival(a) or ready.any(b => @are_rivals(a, b)))
 }
 
+// An amendment waits for what it needs, or if it has that, for its rivals.
+fn Model.waits_for(self, waiter: Int, awaited: Int) -> Bool {
+  graph.reachable<Int>([waiter], index => @standing.keys().filter(other => {
+    if @is_ready(index) { return @are_rivals(index, other) }
+    other < index and @drafts[index].needs.any(needed => needed == other)
+  })).has(awaited)
+}
+
 fn Model.drop(edit self, index: Int) {
   _ = @standing.swap_remove(index)
   for other in @standing.keys() {
@@ -123,7 +132,8 @@ fn Model.answer(edit self, question: Question, is_carried: Bool) {
   match question {
     :contest(holder, challenger) => {
       expect @standing.has(holder) and @standing.has(challenger) and @are_rivals(holder, challenger)
-      expect (@is_ready(holder) and @is_ready(challenger)) or not @has_clear_question()
+      expect (@is_ready(holder) and @is_ready(challenger))
+        or (not @has_clear_question() and @waits_for(challenger, holder))
       @drop(if is_carried { holder } else { challenger })
     }
     :amendment(index) => {

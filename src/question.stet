@@ -42,9 +42,37 @@ pub fn next_on_substance(slate: Slate, order: [Size]) -> Question {
   oldest = slate.fates.find(:admitted) else return :final_vote
   if next_among_ready(slate, order) is some(question) { return question }
 
-  // Amendments are waiting for each other in a circle. The oldest needs nothing that's undecided,
-  // so it breaks the circle by meeting a rival that might yet fall.
-  if slate.rival_of(oldest) is some(rival) { :contest(oldest, rival) } else { :amendment(oldest) }
+  // Amendments are waiting for each other in a circle: one for its rival, that rival for what it
+  // needs, and so on. Follow that until it comes round. Only there does an amendment have to meet a
+  // rival that might yet fall.
+  var holder = oldest, passed = Set<Size>()
+  loop {
+    invariant holder < slate.fates.size and slate.fates[holder] is :admitted
+    invariant slate.has_what_it_needs(holder)
+
+    rival = slate.rival_of(holder) else return :amendment(holder)
+    if passed.has(holder) { return :contest(holder, rival) }
+    passed.add(holder)
+    holder = first_awaited(slate, rival)
+  }
+}
+
+// Follows an amendment's undecided needs back to one that has none.
+fn first_awaited(slate: Slate, index: Size) -> Size {
+  proved require index < slate.fates.size and slate.fates[index] is :admitted
+  proved require not slate.fates.has(:filed)
+  claim result < slate.fates.size and slate.fates[result] is :admitted
+  claim slate.has_what_it_needs(result)
+
+  var awaited = index
+  while slate.amendments[awaited].needs.first_where(each => slate.fates[each] is :admitted)
+      is some(needed) {
+    invariant awaited < slate.fates.size and slate.fates[awaited] is :admitted
+
+    awaited = needed
+  }
+
+  awaited
 }
 
 // An amendment waits until all that it needs is adopted, so that it can't knock out a rival and

@@ -30,8 +30,20 @@ test "an amendment doesn't meet its rival until what it needs is adopted" {
   expect next_on_substance(slate, [0, 2, 1]) == :contest(0, 2)
 }
 
-test "when amendments wait for each other in a circle, the oldest meets its rival" {
+test "when amendments wait for each other in a circle, one of them meets its rival" {
   slate =
     admitted([touching([1]), touching([2]), touching([1], needs: [1]), touching([2], needs: [0])])
   expect next_on_substance(slate, [1, 3, 0, 2]) == :contest(0, 2)
+}
+
+test "an amendment that only waits for a circle isn't put before the circle is broken" {
+  slate = admitted([
+    touching([3]),
+    touching([1]),
+    touching([2]),
+    touching([1], needs: [2]),
+    touching([2], needs: [1]),
+    touching([3], needs: [1]),
+  ])
+  expect next_on_substance(slate, [2, 4, 1, 3, 0, 5]) == :contest(1, 3)
 }
