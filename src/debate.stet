@@ -118,6 +118,8 @@ pub fn Debate.withdraw(edit self, index: Size) {
 }
 
 pub fn Debate.move_procedural(edit self, motion: ProceduralMotion) {
+  claim if succeeds { @procedural.has(motion) }
+
   @check_open()
   if @procedural.any(other => other.delay == motion.delay) {
     fail error.conflict("that has already been moved", code: "already_moved")

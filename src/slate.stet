@@ -68,6 +68,11 @@ pub type Slate { pub readonly amendments: List<Amendment>, pub readonly fates: L
     }
   }
 
+  // What an amendment touches and needs stays as it was filed.
+  claim every method {
+    every index, amendment in old @amendments { @amendments.get(index) == amendment }
+  }
+
 pub Slate is store.Row
 
 pub fn Slate.new() -> Slate { Slate { amendments: [], fates: [] } }
@@ -96,6 +101,7 @@ spec fn are_incompatible(amendments: [Amendment], a: Size, b: Size) -> Bool {
 pub fn Slate.file(edit self, amendment: Amendment) -> Size {
   proved require not @fates.has(:adopted)
   claim @fates == if succeeds { old @fates + [:filed] } else { old @fates }
+  claim if succeeds { @amendments.get(result) == amendment }
 
   index = @amendments.size
   if index >= max_amendments {
