@@ -15,3 +15,21 @@
 5. The chair always has a next question, until the motion is decided.
 6. A show of hands counts once, for the question that was put, and is never lost or rewritten.
 7. No motion reaches the assembly without passing legal review or an appeal, and receiving the council's recommendation.
+
+## Other rules
+- The record is public, including the names of authors, movers and officers. Only the roll is private to the registrar.
+- A person has one role at a time, and can do nothing without one. An author who takes office can still appeal or withdraw their motion.
+- Nobody reviews their own motion, or judges an appeal on it or against their own exclusion. There's one appeal, and its ruling is final.
+- The council's advice doesn't bind. A motion that it would reject still goes to the assembly.
+- A motion can be withdrawn unless it's excluded, on an agenda or decided, or an admitted amendment to it is still undecided.
+- A motion is on one agenda at a time, and an agenda is fixed once its assembly opens.
+- A postponed motion can go straight onto another agenda. One that's sent back needs a new recommendation first, and keeps its text.
+- Amendments can be filed from when the motion is found admissible until the debate closes. The clerk files those from the floor. The chair's ruling on one can't be appealed.
+- An amendment is refused if it couldn't be in the text together with all that it needs. So a sub-amendment is filed as a rival, with its full wording.
+- Insertions touch no clause, so they compete only if declared incompatible. Those at one place appear in the order of filing.
+- An amendment can be withdrawn until it's first put to a vote.
+- Procedural motions can be moved while the motion is on an agenda, until the debate closes, and one of each kind can be pending.
+- The debate can't close while an amendment is waiting for a ruling.
+- A show of hands has no count and no tie. If it's unclear, the chair repeats it before recording it.
+- An assembly closes after its last motion. The chair can adjourn it earlier, except during the voting on a motion, and the remaining motions are then free for another agenda.
+- Limits: 100 motions for each citizen and on an agenda; 200 clauses and 200 amendments for a motion; 200 changes in an amendment; 400 bytes for a title or a mover, and 20,000 for a clause or a reason; 256 KiB for a motion's request, and 64 KiB for any other.

@@ -1,3 +1,92 @@
 # Motions for the Assembly
 
-An HTTP service that carries citizens' motions through legal review to an open-air vote.
+An HTTP service that carries citizens' motions through legal review, appeal and the council's recommendation to an open-air vote. At the meeting it groups the amendments that compete, and orders their contests under the assembly's rules. The chair records each show of hands and gets back the next question, and at the end the adopted wording.
+
+## Running it
+
+    stet build
+    REGISTRAR_NAME=registrar REGISTRAR_PASSWORD='a long password' tmp/main
+
+It listens on 127.0.0.1:8080 and saves its data in data/. `HOST`, `PORT` and `DATA` change those. The first start creates the registrar, who gives everyone else a role.
+
+This takes one motion with two rival amendments from start to finish:
+
+```sh
+# call TOKEN METHOD PATH [BODY]
+call() { curl -sS -X "$2" "127.0.0.1:8080$3" -H "Authorization: Bearer $1" --json "${4:-}"; echo; }
+field() { python3 -c 'import json, sys; print(json.load(sys.stdin)[sys.argv[1]])' "$1"; }
+token() { curl -sS "127.0.0.1:8080$1" -d "name=$2&password=a+long+password" | field token; }
+
+registrar=$(token /login registrar)
+for role in citizen reviewer council clerk chair; do
+  export "$role=$(token /join $role)"
+  call $registrar PUT /people/$role '{"role": "'$role'"}'
+done
+
+m=$(call $citizen POST /motions '{"title": "Car-free Sundays", "clauses": ["Four Sundays a year.", "From 2028."]}' | field id)
+call $reviewer POST /motions/$m/review '{"admissible": true, "reason": "A cantonal matter."}'
+call $council POST /motions/$m/recommendation '{"advice": "amend", "reason": "Two are enough."}'
+call $council POST /motions/$m/amendments '{"mover": "The council", "changes": [{"action": "replace", "clause": 1, "text": "Two Sundays a year."}]}'
+
+a=$(call $clerk POST /assemblies '{"title": "May 2027", "rules": {"ranking": ["council_last"], "first_procedural": "postpone"}}' | field id)
+call $clerk PUT /assemblies/$a/agenda '{"motions": ["'$m'"]}'
+call $chair POST /assemblies/$a/open
+call $clerk POST /motions/$m/amendments '{"mover": "Anna Luchsinger", "changes": [{"action": "replace", "clause": 1, "text": "Eight Sundays a year."}]}'
+for n in 1 2; do call $chair POST /motions/$m/amendments/$n/ruling '{"admissible": true}'; done
+
+call $chair POST /assemblies/$a/close-debate '{"motion": "'$m'"}'
+call $chair POST /assemblies/$a/votes '{"question": "'$m':contest-2-1", "answer": "amendment-2"}'
+call $chair POST /assemblies/$a/votes '{"question": "'$m':amendment-2", "answer": "yes"}'
+call $chair POST /assemblies/$a/votes '{"question": "'$m':final", "answer": "yes"}'
+```
+
+The last reply has `"wording":{"amendments":[2],"clauses":["Eight Sundays a year.","From 2028."]}`.
+
+## The order of questions
+1. Motions to postpone or send back come first, starting with the assembly's `first_procedural`. If one carries, the assembly goes on to its next motion.
+2. Two amendments are *incompatible* if they replace or strike the same clause, or if one lists the other in `incompatible_with`. Those that are linked that way, directly or through others, make a group. Groups follow the text, except that a group comes ahead of one that needs it.
+3. Within a group, amendments enter in the order of the assembly's `ranking`, a list of `council_last`, `widest_first`, `narrowest_first` and `latest_first`. Width is the number of changes. Each criterion breaks the ties of those before it, and the order of filing breaks the rest.
+4. Each amendment meets those ahead of it that it's incompatible with, two at a time, and the loser is out. One that has no rival left is put against the motion's text.
+5. An amendment waits until those that it `needs` are adopted, and falls if one of them is lost. If amendments wait for each other in a circle, one of them meets its rival anyway, and the question's `assumes` lists what's still undecided.
+6. The final vote adopts or rejects the motion as amended.
+
+## Routes
+Bodies are JSON, and a field with `?` is optional. An error has a code in `error`, and a `message`. Lists take `?limit=` and `?from=`, which is the previous page's `next`.
+
+| Who | Route | Body |
+|-|-|-|
+| anyone | `POST /join`, `/login`, `/logout` | `name`, `password`, for the first two |
+| anyone | `GET /motions`, `/motions/:id`, and its `/amendments`, `/minutes` and `/wording` | |
+| anyone | `GET /assemblies`, `/assemblies/:id`, and its `/floor`, which has the groups and the next question | |
+| registrar | `GET /people`, `PUT` and `DELETE /people/:name` | `role`, for `PUT` |
+| citizen | `POST /motions` | `title`, `clauses` |
+| reviewer | `POST /motions/:id/review` | `admissible`, `reason` |
+| its author | `POST /motions/:id/appeal` | `reason` |
+| court | `POST /motions/:id/appeal/ruling` | `admissible`, `reason` |
+| council | `POST /motions/:id/recommendation` | `advice` (`accept`, `amend` or `reject`), `reason` |
+| its author | `POST /motions/:id/withdrawal` | |
+| clerk, council | `POST /motions/:id/amendments` | `mover`, `changes`, `needs?`, `incompatible_with?` |
+| chair | `POST /motions/:id/amendments/:number/ruling` | `admissible`, and a `reason` if it isn't |
+| clerk | `POST /motions/:id/amendments/:number/withdrawal` | |
+| clerk | `POST /motions/:id/procedural-motions` | `kind` (`postpone` or `send_back`), `mover` |
+| clerk | `DELETE /motions/:id/procedural-motions/:kind` | |
+| clerk | `POST /assemblies` | `title`, `rules` |
+| clerk | `PUT /assemblies/:id/agenda` | `motions` |
+| chair | `POST /assemblies/:id/open`, `/adjourn` | |
+| chair | `POST /assemblies/:id/close-debate` | `motion` |
+| chair | `POST /assemblies/:id/votes` | `question` (its `id`), `answer` (one of its `answers`) |
+
+A change is `{"action": "replace", "clause": 1, "text": "…"}`, `{"action": "strike", "clause": 1}` or `{"action": "insert", "after": 0, "text": "…"}`. Clause numbers are those of the submitted motion. `needs` and `incompatible_with` list the numbers of earlier amendments.
+
+## What's proved, checked and tested
+**Proved,** for every debate:
+- Two incompatible amendments are never both adopted, and none is adopted without those that it needs.
+- By the final vote, every admitted amendment has been decided by a show of hands that's in the minutes, has been withdrawn, or has fallen with a lost amendment that it needed.
+- No vote on the substance is taken while a motion to postpone or send back is pending, and no such motion is put after one.
+- A show of hands is accepted exactly when it answers the next question. It decides that question, and earlier votes stay as they were.
+- Once the debate is closed there's a next question until the motion is decided or put off, and each vote leaves fewer matters open. That working it out never crashes is only tested.
+- No motion is on an agenda without having passed review or an appeal, and received a recommendation.
+
+**Checked on every write,** which is refused otherwise: only the chair records a vote, and only on a motion that's on an agenda. A motion is adopted or rejected by its final vote alone, and isn't withdrawn while an admitted amendment waits. Filed text never changes, and histories and minutes only grow. Each time that a wording is put together, it's checked that no clause is changed twice.
+
+**Only tested:** the grouping and ranking, putting the wording together, turning requests into amendments and votes and the results into JSON, who may do what, and surviving crashes and simultaneous requests. The built server is tested with 200 clauses and 200 amendments, where a vote takes a few milliseconds.
