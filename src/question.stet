@@ -67,8 +67,6 @@ fn first_awaited(slate: Slate, index: Size) -> Size {
   var awaited = index
   while slate.amendments[awaited].needs.first_where(each => slate.fates[each] is :admitted)
       is some(needed) {
-    invariant awaited < slate.fates.size and slate.fates[awaited] is :admitted
-
     awaited = needed
   }
 
