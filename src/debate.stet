@@ -6,7 +6,7 @@ import server/store
 import ./order { Delay, Rules, running_order }
 import ./person { Signature }
 import ./question { Question, next_on_substance }
-import ./slate { Amendment, Fate, Slate, is_same_or_fallen }
+import ./slate { Amendment, Fate, Slate, is_same_or_fallen, only_brings_down }
 
 pub data ProceduralMotion { delay: Delay, mover: Text }
 pub ProceduralMotion is Json { delay as "kind" }
@@ -26,6 +26,10 @@ pub type Debate {
   pub readonly phase: Phase = :open,
 }
   claim @phase is :open or not @slate.fates.has(:filed)
+
+  // One motion of each kind can be pending.
+  claim @procedural.size <= 2
+  claim if @procedural.size == 2 { @procedural[0].delay != @procedural[1].delay }
 
   // The substance waits until the debate is closed and every procedural motion is decided.
   claim if @phase is :open or not @procedural.is_empty() {
@@ -57,6 +61,15 @@ pub type Debate {
     every motion in old @procedural { @procedural.has(motion) }
   }
 
+  // Nobody knocks out a rival and then leaves.
+  // allow(slow-guard): as above.
+  claim every vote in @votes {
+    if vote.question is :contest(holder, challenger) {
+      @slate.fates.get(if vote.is_carried { challenger } else { holder }) is some(fate)
+        and fate is not :filed | :excluded | :withdrawn
+    }
+  }
+
   // The minutes only grow, and what has been decided stays so.
   claim every method { follows(old self, self) }
 
@@ -69,6 +82,28 @@ spec fn follows(before: Debate, after: Debate) -> Bool {
     and every index, fate in before.slate.fates {
       fate.is_undecided() or after.slate.fates.get(index) == fate
     }
+}
+
+spec fn changes_only_slate(before: Debate, after: Debate) -> Bool {
+  after.procedural == before.procedural
+    and after.votes == before.votes
+    and after.phase == before.phase
+}
+
+spec fn changes_only_procedural(before: Debate, after: Debate) -> Bool {
+  after.slate == before.slate and after.votes == before.votes and after.phase == before.phase
+}
+
+spec fn Debate.is_pending(self, delay: Delay) -> Bool {
+  any motion in @procedural { motion.delay == delay }
+}
+
+// Whether the amendment has been put to a vote.
+spec fn Debate.has_put(self, index: Int) -> Bool {
+  any vote in @votes {
+    (vote.question is :contest(holder, challenger) and (holder == index or challenger == index))
+      or (vote.question is :amendment(put) and put == index)
+  }
 }
 
 // Whether this show of hands gave the amendment that fate.
@@ -98,6 +133,16 @@ pub fn Debate.file(edit self, amendment: Amendment) -> Size {
 
 pub fn Debate.rule_on(edit self, index: Size, is_admitted: Bool) {
   require index < @slate.fates.size
+  claim succeeds == (old @slate.fates[index] is :filed)
+  claim if fails { identical(self, old self) } else { changes_only_slate(old self, self) }
+  claim if succeeds and is_admitted {
+    @slate.fates == (old @slate.fates).with_item_at(index, :admitted)
+      and @slate.amendments == old @slate.amendments
+  }
+
+  claim if succeeds and not is_admitted {
+    only_brings_down(old @slate, @slate, index) and @slate.fates[index] is :excluded
+  }
 
   if @slate.fates[index] is not :filed {
     fail error.conflict("the amendment isn't waiting for a ruling", code: "not_awaiting_ruling")
@@ -109,6 +154,12 @@ pub fn Debate.rule_on(edit self, index: Size, is_admitted: Bool) {
 // An amendment that has won a contest has to stay, or its mover could knock out rivals and leave.
 pub fn Debate.withdraw(edit self, index: Size) {
   require index < @slate.fates.size
+  claim succeeds
+    == (old @slate.fates[index] is :filed | :admitted and not (old self).has_put(index))
+  claim if fails { identical(self, old self) } else { changes_only_slate(old self, self) }
+  claim if succeeds {
+    only_brings_down(old @slate, @slate, index) and @slate.fates[index] is :withdrawn
+  }
 
   if not @slate.fates[index].is_undecided() or @votes.any(vote => vote.question.is_about(index)) {
     fail error.conflict("the amendment is out, or has been put to a vote", code: "too_late")
@@ -118,7 +169,9 @@ pub fn Debate.withdraw(edit self, index: Size) {
 }
 
 pub fn Debate.move_procedural(edit self, motion: ProceduralMotion) {
-  claim if succeeds { @procedural.has(motion) }
+  claim succeeds == (old @phase is :open and not (old self).is_pending(motion.delay))
+  claim if fails { identical(self, old self) } else { changes_only_procedural(old self, self) }
+  claim if succeeds { @procedural == old @procedural + [motion] }
 
   @check_open()
   if @procedural.any(other => other.delay == motion.delay) {
@@ -129,6 +182,11 @@ pub fn Debate.move_procedural(edit self, motion: ProceduralMotion) {
 }
 
 pub fn Debate.withdraw_procedural(edit self, delay: Delay) {
+  claim succeeds == (old self).is_pending(delay)
+  claim if fails { identical(self, old self) } else { changes_only_procedural(old self, self) }
+  claim not @is_pending(delay)
+  claim every motion in old @procedural { motion.delay == delay or @procedural.has(motion) }
+
   @procedural.remove(error.found(@procedural.find_where(motion => motion.delay == delay)))
 }
 

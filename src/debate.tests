@@ -69,6 +69,18 @@ test "the debate closes once every amendment has a ruling, and then nothing more
   expect debate.next_question() == :amendment(0)
 }
 
+test "an exclusion brings down what needs the amendment, and nothing else" {
+  var debate = Debate()
+  for amendment in [touching([1]), touching([2], needs: [0]), touching([1])] {
+    _ = debate.file(amendment)
+  }
+
+  debate.rule_on(1, true)
+  expect debate.slate.fates == [:filed, :admitted, :filed]
+  debate.rule_on(0, false)
+  expect debate.slate.fates == [:excluded, :fallen(0), :filed]
+}
+
 test "an amendment can be withdrawn until it's first put" {
   var debate = debating([touching([1]), touching([1]), touching([1]), touching([2], needs: [2])])
   debate.close(plain_rules)

@@ -146,9 +146,7 @@ pub fn Slate.lose(edit self, index: Size, fate: Fate) {
   require index < @fates.size and @fates[index].is_undecided()
   require fate.is_lost() and fate is not :fallen(_)
   claim identical(@amendments, old @amendments) and @fates[index] == fate
-  claim every other in 0..@fates.size {
-    other == index or is_same_or_fallen((old @fates)[other], @fates[other])
-  }
+  claim only_brings_down(old self, self, index)
 
   @fates[index] = fate
 
@@ -158,6 +156,26 @@ pub fn Slate.lose(edit self, index: Size, fate: Fate) {
     needed = @amendments[later].needs.first_where(each => @fates[each].is_lost()) else continue
     @fates[later] = :fallen(needed)
   }
+}
+
+// Every other amendment is as it was, unless it rested on this one and has fallen.
+pub spec fn only_brings_down(before: Slate, after: Slate, index: Int) -> Bool {
+  after.amendments == before.amendments and every other, was in before.fates {
+    other == index
+      or after.fates[other] == was
+      or (was.is_undecided()
+        and after.fates[other] is :fallen(_)
+        and rests_on(before.amendments, other, index))
+  }
+}
+
+// Whether `a` is `b`, or needs it, directly or through others.
+spec fn rests_on(amendments: [Amendment], a: Int, b: Int) -> Bool {
+  decreases a
+
+  a == b
+    or (0 <= a < amendments.size
+      and any needed in amendments[a].needs { needed < a and rests_on(amendments, needed, b) })
 }
 
 pub spec fn is_same_or_fallen(before: Fate, after: Fate) -> Bool {
