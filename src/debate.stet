@@ -6,7 +6,7 @@ import server/store
 import ./order { Delay, Rules, running_order }
 import ./person { Signature }
 import ./question { Question, next_on_substance }
-import ./slate { Amendment, Fate, Slate, is_same_or_fallen, only_brings_down }
+import ./slate { Amendment, Fate, Slate, has_added, is_same_or_fallen, only_brings_down }
 
 pub data ProceduralMotion { delay: Delay, mover: Text }
 pub ProceduralMotion is Json { delay as "kind" }
@@ -127,6 +127,12 @@ fn Debate.check_open(self) {
 
 // Returns the amendment's index.
 pub fn Debate.file(edit self, amendment: Amendment) -> Size {
+  claim succeeds == (old @phase is :open and (old @slate).can_take(amendment))
+  claim if fails { identical(self, old self) } else { changes_only_slate(old self, self) }
+  claim if succeeds {
+    has_added(old @slate, @slate, amendment) and result == old @slate.amendments.size
+  }
+
   @check_open()
   @slate.file(amendment)
 }

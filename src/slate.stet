@@ -1,5 +1,7 @@
 // The amendments to one motion: which of them clash, which need others, and what became of each.
 // An amendment is known here by its index, in the order of filing.
+part proofs/slate
+
 import error
 import graph
 import server/store
@@ -100,8 +102,9 @@ spec fn are_incompatible(amendments: [Amendment], a: Size, b: Size) -> Bool {
 // Adds an amendment, and returns its index.
 pub fn Slate.file(edit self, amendment: Amendment) -> Size {
   proved require not @fates.has(:adopted)
-  claim @fates == if succeeds { old @fates + [:filed] } else { old @fates }
-  claim if succeeds { @amendments.get(result) == amendment }
+  claim succeeds == (old self).can_take(amendment)
+  claim if fails { identical(self, old self) } else { has_added(old self, self, amendment) }
+  claim if succeeds { result == old @amendments.size }
 
   index = @amendments.size
   if index >= max_amendments {
@@ -129,9 +132,36 @@ pub fn Slate.file(edit self, amendment: Amendment) -> Size {
   index
 }
 
+// There's room for it, it refers only to amendments that exist, and it could still be adopted.
+pub spec fn Slate.can_take(self, amendment: Amendment) -> Bool {
+  index = @amendments.size
+  index < 200
+    and (every other in amendment.incompatible_with { other < index })
+    and (every needed in amendment.needs { needed < index and not @fates[needed].is_lost() })
+    and is_consistent(@amendments + [amendment], index)
+}
+
+pub spec fn has_added(before: Slate, after: Slate, amendment: Amendment) -> Bool {
+  after.amendments == before.amendments + [amendment] and after.fates == before.fates + [:filed]
+}
+
+// No two of the amendments that this one rests on are incompatible.
+spec fn is_consistent(amendments: [Amendment], index: Int) -> Bool {
+  every a in 0..amendments.size, b in 0..amendments.size {
+    if a != b and rests_on(amendments, index, a) and rests_on(amendments, index, b) {
+      not are_incompatible(amendments, a, b)
+    }
+  }
+}
+
 // Whether an amendment and all that it needs, directly or not, could be in the text together.
 fn could_be_adopted(amendments: [Amendment], index: Size) -> Bool {
+  proved require index < amendments.size and needs_go_back(amendments)
+  claim result == is_consistent(amendments, index)
+
   together = graph.reachable<Size>([index], each => amendments[each].needs).keys()
+  proof found_rest_on(amendments, index, together, together.size)
+  proof found_all(amendments, index, together)
   together.all(a => together.all(b => not clash(amendments, a, b)))
 }
 

@@ -1,0 +1,71 @@
+// Why a search of an amendment's needs finds just the amendments that it rests on.
+part of slate
+
+spec fn needs_go_back(amendments: [Amendment]) -> Bool {
+  every a in 0..amendments.size, needed in amendments[a].needs { needed < a }
+}
+
+// Whether `found` has all that its members need.
+spec fn is_closed(amendments: [Amendment], found: [Size]) -> Bool {
+  every each in found {
+    each < amendments.size and every needed in amendments[each].needs { found.has(needed) }
+  }
+}
+
+proof fn found_all(amendments: [Amendment], index: Size, found: [Size]) {
+  require is_closed(amendments, found), found.has(index)
+  claim every other in 0..amendments.size {
+    if rests_on(amendments, index, other) {
+      any each in found { each == other }
+    }
+  } by {
+    found_one(amendments, found, index, other)
+  }
+}
+
+proof fn found_one(amendments: [Amendment], found: [Size], a: Size, b: Int) {
+  require is_closed(amendments, found), found.has(a), rests_on(amendments, a, b)
+  claim any each in found { each == b }
+  decreases a
+
+  if amendments[a].needs.first_where(needed => needed < a and rests_on(amendments, needed, b))
+      is some(needed) {
+    found_one(amendments, found, needed, b)
+  }
+}
+
+proof fn found_rest_on(amendments: [Amendment], index: Size, found: [Size], count: Size) {
+  require index < amendments.size, needs_go_back(amendments), count <= found.size
+  require every at, each in found {
+    each == index or any earlier in 0..at {
+      found[earlier] < amendments.size and amendments[found[earlier]].needs.has(each)
+    }
+  }
+
+  claim every at in 0..count {
+    found[at] < amendments.size and rests_on(amendments, index, found[at])
+  }
+
+  if count > 0 {
+    found_rest_on(amendments, index, found, count - 1)
+    prove every earlier in 0..count - 1 {
+      if amendments[found[earlier]].needs.has(found[count - 1]) {
+        rests_on(amendments, index, found[count - 1])
+      }
+    } by {
+      rests_on_need(amendments, index, found[earlier], found[count - 1])
+    }
+  }
+}
+
+proof fn rests_on_need(amendments: [Amendment], a: Int, b: Size, c: Size) {
+  require rests_on(amendments, a, b), c < b < amendments.size, amendments[b].needs.has(c)
+  claim rests_on(amendments, a, c)
+  decreases a
+
+  if a != b
+      and amendments[a].needs.first_where(needed => needed < a and rests_on(amendments, needed, b))
+        is some(needed) {
+    rests_on_need(amendments, needed, b, c)
+  }
+}
