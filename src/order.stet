@@ -1,4 +1,6 @@
 // Groups the amendments that compete, and puts them in order under an assembly's rules.
+part proofs/order
+
 import graph { Graph }
 import json { Json }
 import ./slate { Amendment, Slate, clash }
@@ -30,36 +32,145 @@ fn Criterion.rank(self, index: Size, amendment: Amendment) -> Int {
 // Those that clash, directly or through others, make one group. The groups follow the text, except
 // that a group comes ahead of one that needs it.
 pub fn running_order(slate: Slate, rules: Rules) -> List<List<Size>> {
+  claim is_grouping(slate, result)
+  claim every group in result { is_ranked(slate, rules.ranking, group) }
+
   var groups = competing_groups(slate)
   groups.sort_by(
     group => group.map(index => slate.amendments[index].place).min()
       else panic("a group has members")
   )
-  for edit group in groups {
-    group.sort_by(index => rules.ranking.map(each => each.rank(index, slate.amendments[index])))
-  }
+  for edit group in groups { rank(slate, rules.ranking, edit group) }
 
   needed_first(slate, groups)
 }
 
+// The groups hold each admitted amendment exactly once, and nothing else. Rivals share a group, and
+// no group could be split without parting two of them.
+pub spec fn is_grouping(slate: Slate, groups: [List<Size>]) -> Bool {
+  (every index: Size {
+    groups.sum(group => group.count_of(index)) == if slate.is_admitted(index) { 1 } else { 0 }
+  })
+    and (every group in groups { parts_no_rivals(slate, group) })
+    and every group in groups { is_linked(slate, group) }
+}
+
+// Of any two rivals, `side` has both or neither.
+spec fn parts_no_rivals(slate: Slate, side: [Size]) -> Bool {
+  every a in 0..slate.fates.size, b in 0..slate.fates.size {
+    if slate.is_admitted(a) and slate.is_admitted(b) and clash(slate.amendments, a, b) {
+      side.has(a) == side.has(b)
+    }
+  }
+}
+
+spec fn is_linked(slate: Slate, group: [Size]) -> Bool {
+  every side: List<Size> {
+    if parts_no_rivals(slate, side) {
+      every a in group, b in group { side.has(a) == side.has(b) }
+    }
+  }
+}
+
+pub spec fn is_ranked(slate: Slate, ranking: [Criterion], group: [Size]) -> Bool {
+  every later in 0..group.size, earlier in 0..later {
+    may_precede(slate.amendments, ranking, group[earlier], group[later])
+  }
+}
+
+spec fn may_precede(amendments: [Amendment], ranking: [Criterion], a: Size, b: Size) -> Bool {
+  criterion = ranking.first() else return a <= b
+  prefers(amendments, criterion, a, b)
+    or (not prefers(amendments, criterion, b, a) and may_precede(amendments, ranking[1..], a, b))
+}
+
+spec fn prefers(amendments: [Amendment], criterion: Criterion, a: Size, b: Size) -> Bool {
+  a < amendments.size and b < amendments.size and match criterion {
+    :council_last => amendments[b].is_from_council and not amendments[a].is_from_council
+    :widest_first => amendments[a].change_count > amendments[b].change_count
+    :narrowest_first => amendments[a].change_count < amendments[b].change_count
+    :latest_first => a > b
+  }
+}
+
 // The groups, and the members of each, are in the order of filing.
 fn competing_groups(slate: Slate) -> List<List<Size>> {
+  claim is_grouping(slate, result)
+
+  standing = admitted_on(slate)
+  labels = group_labels(slate, standing)
+  groups = standing.group_by(index => labels[index])
+  prove every index: Size {
+    groups.values().sum(group => group.count_of(index)) == standing.count_of(index)
+  }
+
+  groups.values()
+}
+
+fn admitted_on(slate: Slate) -> List<Size> {
+  claim every index: Size {
+    result.count_of(index) == if slate.is_admitted(index) { 1 } else { 0 }
+  }
+
   var standing = List<Size>()
   for index, fate in slate.fates {
+    invariant every each: Size {
+      standing.count_of(each) == if each < index and slate.is_admitted(each) { 1 } else { 0 }
+    }
+
     if fate is :admitted { standing.push(index) }
   }
 
-  clashes = Graph.filled_by(standing.size, (edit edges, a) => {
-    for b in 0..a {
-      if clash(slate.amendments, standing[a], standing[b]) { edges.add(b) }
-    }
-  })
+  standing
+}
 
-  clashes.connected_components().to_lists().map(members => members.map(member => standing[member]))
+// Gives each amendment a label, which it shares with the rest of its group. The graph library's
+// components would do, but it claims nothing about them.
+fn group_labels(slate: Slate, standing: [Size]) -> List<Int> {
+  proved require every index in standing { slate.is_admitted(index) }
+  claim labels_are_linked(slate, result) and labels_rivals_alike(slate, result, standing)
+
+  var labels = List.filled_by(slate.fates.size, index => index)
+  for done, a in standing {
+    invariant labels_are_linked(slate, labels)
+      and labels_rivals_alike(slate, labels, standing[..done])
+
+    for met, b in standing[..done] {
+      invariant labels_are_linked(slate, labels)
+        and labels_rivals_alike(slate, labels, standing[..done])
+      invariant every other in standing[..met] {
+        if clash(slate.amendments, a, other) { labels[a] == labels[other] }
+      }
+
+      (merged, kept) = (labels[a], labels[b])
+      if merged != kept and clash(slate.amendments, a, b) {
+        labels = labels.map(label => if label == merged { kept } else { label })
+      }
+    }
+  }
+
+  labels
+}
+
+fn rank(slate: Slate, ranking: Ranking, edit group: List<Size>) {
+  proved require every index in group { index < slate.amendments.size }
+  claim is_permutation(group, old group) and is_ranked(slate, ranking, group) by {
+    sorted_is_ranked(slate, ranking, group)
+  }
+
+  group.sort_by(index => sort_key(ranking, index, slate.amendments[index]))
+}
+
+fn sort_key(ranking: Ranking, index: Size, amendment: Amendment) -> List<Int> {
+  claim result == ranks(ranking, index, amendment)
+
+  ranking.map(each => each.rank(index, amendment)) + [index]
 }
 
 // Groups can need each other in a circle, and then one of them has to come ahead of what it needs.
 fn needed_first(slate: Slate, groups: [List<Size>]) -> List<List<Size>> {
+  claim is_permutation(result, groups)
+
   needs = Graph.of(groups, (edit edges, group) => {
     needed = Set.of(group.flat_map(index => slate.amendments[index].needs))
     for position, other in groups {
@@ -67,6 +178,8 @@ fn needed_first(slate: Slate, groups: [List<Size>]) -> List<List<Size>> {
     }
   })
 
-  needs.postorder(List.filled_by(groups.size, position => position))
+  // A sort can't lose a group or repeat one, whatever the search returns.
+  searched = needs.postorder(List.filled_by(groups.size, position => position))
     .map(position => groups[position])
+  groups.sorted_by(group => searched.find(group) else panic("the search starts at every group"))
 }

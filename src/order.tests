@@ -43,3 +43,53 @@ test "groups that need each other are both taken up" {
   amendments = [touching([1]), touching([2]), touching([1], needs: [1]), touching([2], needs: [0])]
   expect order_of(amendments) == [[1, 3], [0, 2]]
 }
+
+type Few = Int where 0 <= it <= 7
+
+// `needs` counts only if it names an earlier draft.
+data Draft { clause: Few, needs: Few }
+
+// Whether one group waits for another, directly or through others.
+fn waits_for(slate: Slate, groups: [List<Size>], waiter: Int, awaited: Int) -> Bool {
+  var reached: List<Int> = [waiter]
+  for _ in groups {
+    for position, group in groups {
+      needed =
+        reached.flat_map(each => groups[each].flat_map(index => slate.amendments[index].needs))
+      if needed.any(index => group.has(index)) { reached.push_unique(position) }
+    }
+  }
+
+  reached.has(awaited)
+}
+
+test "groups leave the order of the text only to come ahead of those that need them" (
+  drafts: [Draft; 8],
+) {
+  var slate = Slate()
+  for draft in drafts {
+    needs: List<Size> = if draft.needs < slate.fates.size { [draft.needs] } else { [] }
+    slate.admit(slate.file(touching([draft.clause + 1], needs)) catch e {
+      expect e.client_code() == "contradictory_needs"
+      continue
+    })
+  }
+
+  groups = running_order(slate, Rules { ranking: [:latest_first], first_procedural: :postpone })
+  places = groups.map(group => slate.amendments[group[0]].place)
+  for later in 0..groups.size {
+    for earlier in 0..later {
+      if groups[earlier].any(
+        index => slate.amendments[index].needs.any(needed => groups[later].has(needed))
+      ) {
+        expect waits_for(slate, groups, later, earlier)
+      }
+
+      if places[earlier] > places[later] {
+        expect any other, place in places {
+          place <= places[later] and waits_for(slate, groups, other, earlier)
+        }
+      }
+    }
+  }
+}

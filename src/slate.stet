@@ -212,6 +212,10 @@ pub spec fn is_same_or_fallen(before: Fate, after: Fate) -> Bool {
   after == before or (before.is_undecided() and after is :fallen(_))
 }
 
+pub spec fn Slate.is_admitted(self, index: Size) -> Bool {
+  index < @fates.size and @fates[index] is :admitted
+}
+
 // Whether all that the amendment needs has been adopted.
 pub fn Slate.is_ready(self, index: Size) -> Bool {
   claim result == @has_what_it_needs(index)
