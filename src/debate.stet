@@ -3,9 +3,11 @@
 import error
 import json { Json }
 import server/store
-import ./order { Delay, Rules, running_order }
+import ./order { Delay, Rules, is_grouping, is_ranked, running_order }
 import ./person { Signature }
-import ./question { Question, next_on_substance }
+import ./question {
+  Question, anticipates_only_if_stuck, follows_order, may_be_put, next_on_substance,
+}
 import ./slate { Amendment, Fate, Slate, has_added, is_same_or_fallen, only_brings_down }
 
 pub data ProceduralMotion { delay: Delay, mover: Text }
@@ -16,6 +18,17 @@ pub data Vote { question: Question, is_carried: Bool, recorded: Signature }
 
 // The order of voting, which is fixed when the debate closes.
 pub data Schedule { first_procedural: Delay, groups: List<List<Size>> }
+
+// Whether the groups have every admitted amendment, and only amendments that exist.
+spec fn Schedule.covers(self, fates: [Fate]) -> Bool {
+  (every group in @groups, index in group { index < fates.size }) and every index in 0..fates.size {
+    if fates[index] is :admitted {
+      any group in @groups {
+        any member in group { member == index }
+      }
+    }
+  }
+}
 
 pub type Phase = open | voting(Schedule) | decided(is_adopted: Bool)
 
@@ -56,7 +69,14 @@ pub type Debate {
     }
   }
 
-  // Nor is a procedural motion.
+  // Nor is it left out of the order of voting, which stays as it was when the debate closed.
+  // allow(slow-guard): as above.
+  claim if @phase is :voting(schedule) { schedule.covers(@slate.fates) }
+  claim every method {
+    if old @phase is :voting(_) and @phase is :voting(_) { @phase == old @phase }
+  }
+
+  // No procedural motion is passed over.
   claim every method except [record, withdraw_procedural] {
     every motion in old @procedural { @procedural.has(motion) }
   }
@@ -196,10 +216,19 @@ pub fn Debate.withdraw_procedural(edit self, delay: Delay) {
   @procedural.remove(error.found(@procedural.find_where(motion => motion.delay == delay)))
 }
 
+// Whether the voting is about to go by these rules.
+pub spec fn Debate.is_scheduled_by(self, rules: Rules) -> Bool {
+  @phase is :voting(schedule)
+    and schedule.first_procedural == rules.first_procedural
+    and is_grouping(@slate, schedule.groups)
+    and every group in schedule.groups { is_ranked(@slate, rules.ranking, group) }
+}
+
 // Nothing more can be moved after this, and the voting begins.
 pub fn Debate.close(edit self, rules: Rules) {
   claim succeeds == (old @phase is :open and not (old @slate.fates).has(:filed))
-  claim if succeeds { @phase is :voting(_) }
+  claim if fails { identical(self, old self) } else { @is_scheduled_by(rules) }
+  claim @slate == old @slate and @procedural == old @procedural and @votes == old @votes
 
   @check_open()
   if @slate.fates.has(:filed) {
@@ -212,6 +241,21 @@ pub fn Debate.close(edit self, rules: Rules) {
 
 pub fn Debate.next_question(self) -> Question? {
   claim (result is not none) == (@phase is :voting(_))
+  claim never panics
+  claim terminates
+
+  // Procedure comes first, beginning with the kind that the assembly puts first.
+  claim if result is some(:procedural(delay)) { @is_pending(delay) }
+  claim if @phase is :voting(schedule) and not @procedural.is_empty() {
+    result is some(:procedural(delay))
+      and (delay == schedule.first_procedural or not @is_pending(schedule.first_procedural))
+  }
+
+  claim if @phase is :voting(schedule) and @procedural.is_empty() and result is some(question) {
+    may_be_put(@slate, question)
+      and follows_order(@slate, schedule.groups.flat_map(group => group), question)
+      and anticipates_only_if_stuck(@slate, question)
+  }
 
   :voting(schedule) = @phase else return none
   preferred = @procedural.first_where(motion => motion.delay == schedule.first_procedural)

@@ -1,4 +1,6 @@
 // The questions that the chair puts, and which one about the substance comes next.
+part proofs/question
+
 import ./order { Delay }
 import ./slate { Slate, clash }
 
@@ -34,25 +36,84 @@ pub spec fn may_be_put(slate: Slate, question: Question) -> Bool {
   }
 }
 
+// Whether `order` has every admitted amendment, and only amendments that exist.
+pub spec fn is_complete(slate: Slate, order: [Size]) -> Bool {
+  (every index in order { index < slate.fates.size }) and every index in 0..slate.fates.size {
+    if slate.is_admitted(index) { order.has(index) }
+  }
+}
+
+// Whether the amendment is admitted, and waits for none that it needs.
+spec fn is_due(slate: Slate, index: Size) -> Bool {
+  slate.is_admitted(index) and slate.has_what_it_needs(index)
+}
+
+// Whether the turn of the amendment at this position has come. It meets a rival that's ahead of it,
+// or the text if it has none left.
+spec fn has_turn(slate: Slate, order: [Size], position: Int) -> Bool {
+  0 <= position < order.size
+    and is_due(slate, order[position])
+    and (slate.is_unopposed(order[position])
+      or any ahead in 0..position { can_meet(slate, order[ahead], order[position]) })
+}
+
+spec fn can_meet(slate: Slate, a: Size, b: Size) -> Bool {
+  is_due(slate, a) and is_due(slate, b) and clash(slate.amendments, a, b)
+}
+
+// Whether the question is for the first amendment in `order` whose turn has come. In a contest, it
+// meets the first of its rivals.
+pub spec fn follows_order(slate: Slate, order: [Size], question: Question) -> Bool {
+  every position, index in order {
+    if has_turn(slate, order, position)
+        and every ahead in 0..position { not has_turn(slate, order, ahead) } {
+      question == match order[..position].first_where(other => can_meet(slate, other, index)) {
+        some(holder) => :contest(holder, index)
+        none => :amendment(index)
+      }
+    }
+  }
+}
+
+// A contest puts an amendment ahead of what it needs only if no other question could be put.
+pub spec fn anticipates_only_if_stuck(slate: Slate, question: Question) -> Bool {
+  if question is :contest(holder, challenger) and not can_meet(slate, holder, challenger) {
+    is_stuck(slate)
+  }
+}
+
+spec fn is_stuck(slate: Slate) -> Bool {
+  every a in 0..slate.fates.size, b in 0..slate.fates.size {
+    not (is_due(slate, a) and slate.is_unopposed(a)) and not can_meet(slate, a, b)
+  }
+}
+
 // `order` has the amendments in their running order.
 pub fn next_on_substance(slate: Slate, order: [Size]) -> Question {
-  proved require not slate.fates.has(:filed)
+  proved require not slate.fates.has(:filed) and is_complete(slate, order)
   claim may_be_put(slate, result)
+  claim follows_order(slate, order, result)
+  claim anticipates_only_if_stuck(slate, result)
+  claim never panics
+  claim terminates
 
   oldest = slate.fates.find(:admitted) else return :final_vote
   if next_among_ready(slate, order) is some(question) { return question }
+  proof no_turn_means_stuck(slate, order)
 
   // Amendments are waiting for each other in a circle: one for its rival, that rival for what it
   // needs, and so on. Follow that until it comes round. Only there does an amendment have to meet a
   // rival that might yet fall.
-  var holder = oldest, passed = Set<Size>()
+  var holder = oldest, passed = List.filled(slate.fates.size, false)
   loop {
     invariant holder < slate.fates.size and slate.fates[holder] is :admitted
     invariant slate.has_what_it_needs(holder)
+    invariant passed.size == slate.fates.size
+    decreases passed.count(is_passed => not is_passed)
 
     rival = slate.rival_of(holder) else return :amendment(holder)
-    if passed.has(holder) { return :contest(holder, rival) }
-    passed.add(holder)
+    if passed[holder] { return :contest(holder, rival) }
+    passed[holder] = true
     holder = first_awaited(slate, rival)
   }
 }
@@ -67,6 +128,8 @@ fn first_awaited(slate: Slate, index: Size) -> Size {
   var awaited = index
   while slate.amendments[awaited].needs.first_where(each => slate.fates[each] is :admitted)
       is some(needed) {
+    decreases awaited
+
     awaited = needed
   }
 
@@ -76,12 +139,27 @@ fn first_awaited(slate: Slate, index: Size) -> Size {
 // An amendment waits until all that it needs is adopted, so that it can't knock out a rival and
 // then fall.
 fn next_among_ready(slate: Slate, order: [Size]) -> Question? {
-  claim if result is some(question) { may_be_put(slate, question) }
+  proved require every index in order { index < slate.fates.size }
+  claim if result is some(question) {
+    may_be_put(slate, question) and follows_order(slate, order, question)
+  }
 
-  ready = order.filter(index => slate.fates[index] is :admitted and slate.is_ready(index))
-  for position, index in ready {
-    if ready[..position].first_where(other => clash(slate.amendments, other, index))
-        is some(holder) {
+  claim if result is some(:contest(holder, challenger)) { can_meet(slate, holder, challenger) }
+  claim if result is none {
+    every position in 0..order.size { not has_turn(slate, order, position) }
+  }
+
+  is_ready = List.filled_by(
+    slate.fates.size,
+    index => slate.fates[index] is :admitted and slate.is_ready(index),
+  )
+  for position, index in order {
+    invariant every ahead in 0..position { not has_turn(slate, order, ahead) }
+
+    if not is_ready[index] { continue }
+    if order[..position].first_where(
+      other => is_ready[other] and clash(slate.amendments, other, index)
+    ) is some(holder) {
       return :contest(holder, index)
     }
 
