@@ -20,6 +20,10 @@ pub data Amendment {
   incompatible_with: List<Size> = [],
 }
 
+fn Amendment.shares_clause_with(self, other: Amendment) -> Bool {
+  @clauses.any(clause => other.clauses.has(clause))
+}
+
 pub type Fate =
   | filed
   | excluded
@@ -50,10 +54,17 @@ pub type Slate { pub readonly amendments: List<Amendment>, pub readonly fates: L
   claim @fates.size == @amendments.size
 
   // Two incompatible amendments are never both adopted. Nor is one left waiting for a vote that it
-  // can't win.
+  // can't win. This doesn't call `clash`, since its `require` would keep the prover from knowing
+  // that a new table of debates is empty.
   // allow(slow-guard): a motion has at most `max_amendments`.
   claim every a in 0..@fates.size, b in 0..@fates.size {
-    if @fates[a] is :adopted and clash(@amendments, a, b) { @fates[b].is_lost() }
+    if @fates[a] is :adopted
+        and a != b
+        and (@amendments[a].shares_clause_with(@amendments[b])
+          or @amendments[a].incompatible_with.has(b)
+          or @amendments[b].incompatible_with.has(a)) {
+      @fates[b].is_lost()
+    }
   }
 
   // An amendment is adopted only with all that it needs, and falls as soon as one of those is lost.

@@ -1,4 +1,6 @@
 // The stored data, and the rules that every change to it has to follow.
+part valid_state
+
 import server/saved_state { Tx }
 import server/store
 import ./assembly { Assembly }
@@ -6,7 +8,7 @@ import ./debate { Debate }
 import ./proposal { Proposal }
 import ./motion { Motion }
 import ./person { Person }
-import ./wording { Clauses, touched_clauses }
+import ./wording { Change, Clauses, can_be_made }
 
 pub data MotionIndexes { author: store.Index<Text> }
 
@@ -54,7 +56,6 @@ pub State is saved_state.Stored {
 
   fn rules(before: State, after: State, edit tx: Tx) {
     // A new table won't compile until it's listed here.
-    // A new table won't compile until it's listed here.
     State { people, motions, debates, assemblies: _, texts, proposals } = after
 
     by_registrar = people.all_changes(before.people, (_, _, _) => tx.role >= registrar_role)
@@ -72,7 +73,8 @@ pub State is saved_state.Stored {
     lists_clauses = proposals.all_changes(before.proposals, ((id, index), _, now) => {
       now is some(proposal)
         and debates.get(id) is some(debate)
-        and debate.slate.amendments.get(index)?.clauses == touched_clauses(proposal.changes)
+        and debate.slate.amendments.get(index) is some(amendment)
+        and are_altered_by(amendment.clauses, proposal.changes)
     })
 
     tx.guard_rule("a debate knows which clauses each amendment touches", lists_clauses)
@@ -91,6 +93,19 @@ pub State is saved_state.Stored {
 
     tx.guard_rule("the minutes only grow", keeps_minutes)
 
+    keeps_slate = debates.all_changes(before.debates, (id, was, now) => {
+      later = now else return true
+      if was is some(earlier) and not extends(later.slate.amendments, earlier.slate.amendments) {
+        return false
+      }
+
+      every index in (was?.slate.amendments.size else 0)..later.slate.amendments.size {
+        proposals.has((id, index))
+      }
+    })
+
+    tx.guard_rule("an amendment comes with its words, and stays as it was filed", keeps_slate)
+
     is_chair = before.people.get(tx.user_id)?.role == :chair
     votes_in_order = debates.all_changes(before.debates, (id, was, now) => {
       (was?.votes.size else 0) == (now?.votes.size else 0)
@@ -108,11 +123,26 @@ pub State is saved_state.Stored {
       (id, _, _) => not after.strands_amendment(id),
     ) and debates.all_changes(before.debates, (id, _, _) => not after.strands_amendment(id))
     tx.guard_rule("a withdrawn motion leaves no admitted amendment waiting", strands_none)
+
+    if not tx.skips_proof {
+      proved require if before.is_valid() { after.is_valid() }
+      proved require if before.is_valid() { lists_clauses and keeps_slate }
+    }
   }
 }
 
 fn extends<T: Equal>(later: [T], earlier: [T]) -> Bool {
   later.first_items(earlier.size) == earlier
+}
+
+// Whether these are just the clauses that the changes replace or strike.
+fn are_altered_by(clauses: [Int], changes: [Change]) -> Bool {
+  clauses.all(number => changes.any(change => change.alters(number)))
+    and changes.all(change => match change {
+      :replace(replacement) => clauses.has(replacement.clause)
+      :strike(deletion) => clauses.has(deletion.clause)
+      :insert(_) => true
+    })
 }
 
 fn State.stage_matches_debate(self, motion_id: Str) -> Bool {

@@ -6,7 +6,7 @@ import ./motion { Entry, Step }
 import ./order { Rules }
 import ./person { Signature }
 import ./samples { touching }
-import ./wording { Change, Deletion }
+import ./wording { Changes, Deletion, Insertion, Replacement }
 
 const ann = Signature { person_id: "ann", name: "ann", at: Moment.epoch() }
 
@@ -67,6 +67,31 @@ test "what has been filed stays as it was" {
     .contains("which clauses")
 }
 
+test "a debate lists just the clauses that an amendment's words alter" {
+  var debate = Debate()
+  listed = each(List<Int>(), [1], [2], [1, 2])
+  _ = debate.file(touching(listed))
+  change =
+    each(Change.strike(Deletion { clause: 2 }), :replace(Replacement { clause: 2, text: "b" }))
+  changes: Changes = [:insert(Insertion { after: 1, text: "a" }), change]
+  rule = broken("clerk", state => {
+    state.motions.put("other", Motion("Mondays", ann))
+    state.debates.put("other", debate)
+    state.proposals.put(("other", 0), Proposal { mover: "Ann", changes, filed: ann })
+  })
+
+  expect if listed == [2] { rule == "" } else { rule.contains("which clauses") }
+}
+
+test "an amendment can't be swapped for another, or filed without its words" {
+  clauses: List<Int> = each([1, 3], [1, 2, 2])
+  var debate = Debate()
+  for clause in clauses { debate.rule_on(debate.file(touching([clause])), true) }
+  debate.close(Rules { ranking: [], first_procedural: :postpone })
+  debate.record(midway().debate_on("m").votes[0])
+  expect broken("clerk", state => state.debates.put("m", debate)).contains("with its words")
+}
+
 test "the record only grows" {
   expect broken("chair", state => state.motions.put("m", Motion("Sundays", ann)))
     .contains("history")
@@ -93,6 +118,7 @@ test "a withdrawn motion leaves no admitted amendment waiting" {
   rule = broken("clerk", state => {
     state.motions.put("other", motion)
     state.debates.put("other", debate)
+    state.proposals.put(("other", 0), striking(1))
   })
 
   expect rule.contains("withdrawn motion")
