@@ -1,11 +1,13 @@
 // What the assembly decided about a motion: the minutes of its votes, and the adopted wording.
+part proofs/results
+
 import error
 import json { Json }
 import server/http { Anyone, Request }
 import server/verbs { Verbs }
-import /src/debate { ProceduralMotion }
+import /src/debate { Debate, ProceduralMotion }
 import /src/state { database, State }
-import /src/wording { Change, amended }
+import /src/wording { Change, Clauses, amended, can_be_made, with_changes }
 import ./amendments { number_of }
 import ./floor
 
@@ -36,11 +38,29 @@ pub WordingView is Json
 
 // Returns none unless the motion has been adopted.
 pub fn adopted_wording(state: State, id: Str) -> WordingView? {
+  claim succeeds == (state.debates.row(id) is not none)
+  claim if succeeds {
+    (result is not none) == (state.debates.row(id)?.phase == :decided(true))
+  }
+
+  // It's the motion with all of the adopted amendments' changes, and no others.
+  claim if succeeds and result is some(wording) {
+    state.debates.row(id) is some(debate)
+      and state.texts.row(id) is some(clauses)
+      and wording.amendments
+        == adopted_among(debate, debate.slate.fates.size).map(index => index + 1)
+      and wording.clauses
+        == with_changes(clauses, adopted_changes(state, id, debate, debate.slate.fates.size))
+  }
+
   debate = error.found(state.debates.get(id))
   if debate.phase is not :decided(true) { return none }
 
   var numbers = List<Int>(), changes = List<Change>()
   for index, fate in debate.slate.fates {
+    invariant numbers == adopted_among(debate, index).map(each => each + 1)
+    invariant changes == adopted_changes(state, id, debate, index)
+
     if fate is not :adopted { continue }
     numbers.push(number_of(index))
     changes.extend(state.proposal(id, index).changes)
@@ -54,4 +74,37 @@ fn show_wording(_: Anyone, request: Request, id: Str) -> WordingView {
     adopted_wording(state, id)
       else fail error.conflict("the motion hasn't been adopted", code: "not_adopted")
   })
+}
+
+// The indexes of the adopted amendments, among the first `count`.
+spec fn adopted_among(debate: Debate, count: Int) -> [Int] {
+  range_list(0, count).filter(index => debate.slate.fates.get(index) == :adopted)
+}
+
+spec fn words_of(state: State, id: Str, index: Int) -> [Change] {
+  if Size.of(index) is some(key) and state.proposals.row((id, key)) is some(proposal) {
+    proposal.changes
+  } else {
+    []
+  }
+}
+
+spec fn adopted_changes(state: State, id: Str, debate: Debate, count: Int) -> [Change] {
+  adopted_among(debate, count).flat_map(index => words_of(state, id, index))
+}
+
+// However the votes went, no change in the wording overwrites another, or is outside the text.
+pub proof fn adopted_changes_fit(state: State, id: Text, debate: Debate, clauses: Clauses) {
+  require state.is_valid(), state.debates.row(id) == debate, state.texts.row(id) == clauses
+  claim can_be_made(adopted_changes(state, id, debate, debate.slate.fates.size), clauses.size)
+
+  prove state.has_words(id)
+
+  prove every number: Int {
+    adopted_changes(state, id, debate, debate.slate.fates.size)
+        .count(change => change.alters(number))
+      <= 1
+  } by {
+    alter_once(state, id, debate, debate.slate.fates.size, number)
+  }
 }
