@@ -78,25 +78,41 @@ pub type Motion {
   pub readonly stage: Stage = :submitted,
   pub readonly history: List<Entry> = [],
 }
-  claim if @stage.is_past_review() { @history.any(entry => entry.step is :admit | :uphold_appeal) }
-  claim if @stage.is_past_council() { @history.any(entry => entry.step.is_recommendation()) }
+  // The last word on its admissibility was in its favor.
+  claim if @stage is not :submitted | :excluded | :under_appeal | :finally_excluded | :withdrawn {
+    @history.last_where(
+      entry => entry.step is :admit | :exclude | :appeal | :uphold_appeal | :dismiss_appeal
+    ) is some(entry) and entry.step is :admit | :uphold_appeal
+  }
+
+  // It has a recommendation, and hasn't been sent back since.
+  claim if @stage is :recommended | :on_agenda | :postponed | :adopted | :rejected {
+    @history.last_where(
+      entry => entry.step is :recommend_acceptance | :recommend_amendment | :recommend_rejection
+        | :send_back
+    ) is some(entry) and entry.step is not :send_back
+  }
+
+  // These stages are final.
+  claim every method {
+    if old @stage is :finally_excluded | :withdrawn | :adopted | :rejected { self == old self }
+  }
 
 pub Motion is store.Row
 
-pub fn Stage.is_past_review(self) -> Bool { self is :admissible | :sent_back or @is_past_council() }
-
-fn Stage.is_past_council(self) -> Bool {
-  self is :recommended | :on_agenda | :postponed | :adopted | :rejected
+pub fn Stage.is_past_review(self) -> Bool {
+  self is :admissible | :recommended | :on_agenda | :postponed | :sent_back | :adopted | :rejected
 }
 
-pub fn Step.is_recommendation(self) -> Bool {
+fn Step.is_recommendation(self) -> Bool {
   self is :recommend_acceptance | :recommend_amendment | :recommend_rejection
 }
 
 pub fn Motion.new(title: Title, author: Signature) -> Motion { Motion { title, author } }
 
 pub fn Motion.record(edit self, entry: Entry) {
-  claim @history == if succeeds { old @history + [entry] } else { old @history }
+  claim if fails { self == old self } else { @history == old @history + [entry] }
+  claim if entry.step is :schedule { succeeds == (old @stage is :recommended | :postponed) }
 
   stage = stage_after(@stage, entry.step) else fail error.conflict(
     "the step {entry.step} can't be taken while the motion's stage is {@stage}",

@@ -19,6 +19,13 @@ test "the council waits for the review, and for the appeal" {
   }
 }
 
+test "a motion that's sent back needs a new recommendation, and one that's postponed doesn't" {
+  heard: List<Step> = [:admit, :recommend_acceptance, :schedule]
+  expect after_steps(heard + [:send_back, :schedule]) fails error.Error { status: 409, .. }
+  expect after_steps(heard + [:send_back, :recommend_amendment, :schedule]).stage == :on_agenda
+  expect after_steps(heard + [:postpone, :schedule]).stage == :on_agenda
+}
+
 test "only an appeal undoes an exclusion" {
   step = each(Step.all.filter(step => step is not :appeal))
   expect after_steps([:exclude, step]) fails error.Error { status: 409, .. }
