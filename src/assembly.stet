@@ -60,6 +60,11 @@ pub fn Assembly.current_motion(self) -> Text? {
   if @status is :in_session { @agenda[@outcomes.size] } else { none }
 }
 
+// Whether the assembly has yet to conclude this motion, and may still do so.
+pub fn Assembly.awaits(self, motion_id: Str) -> Bool {
+  @status is not :closed and @agenda[@outcomes.size..].any(each => each == motion_id)
+}
+
 // Goes on to the next motion, or closes the assembly after the last.
 pub fn Assembly.conclude_motion(edit self, outcome: Outcome) {
   @check_status(:in_session)

@@ -110,6 +110,11 @@ fn Step.is_recommendation(self) -> Bool {
 
 pub fn Motion.new(title: Title, author: Signature) -> Motion { Motion { title, author } }
 
+// The id of the assembly whose agenda it's on.
+pub fn Motion.scheduled_for(self) -> Text? {
+  if @stage is :on_agenda { @history.last()?.assembly_id } else { none }
+}
+
 pub fn Motion.record(edit self, entry: Entry) {
   claim if fails { self == old self } else { @history == old @history + [entry] }
   claim if entry.step is :schedule { succeeds == (old @stage is :recommended | :postponed) }

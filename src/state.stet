@@ -6,7 +6,7 @@ import server/store
 import ./assembly { Assembly }
 import ./debate { Debate }
 import ./proposal { Proposal }
-import ./motion { Motion }
+import ./motion { Entry, Motion }
 import ./person { Person }
 import ./wording { Change, Clauses, can_be_made }
 
@@ -56,7 +56,7 @@ pub State is saved_state.Stored {
 
   fn rules(before: State, after: State, edit tx: Tx) {
     // A new table won't compile until it's listed here.
-    State { people, motions, debates, assemblies: _, texts, proposals } = after
+    State { people, motions, debates, assemblies, texts, proposals } = after
 
     by_registrar = people.all_changes(before.people, (_, _, _) => tx.role >= registrar_role)
     tx.guard_rule("only the registrar gives roles", by_registrar)
@@ -118,11 +118,59 @@ pub State is saved_state.Stored {
       and debates.all_changes(before.debates, (id, _, _) => after.stage_matches_debate(id))
     tx.guard_rule("a motion is adopted or rejected by its final vote alone", in_step)
 
+    delays_voted = motions.all_changes(
+      before.motions,
+      (id, _, _) => is_put_off_by_vote(before, after, id),
+    ) and debates.all_changes(before.debates, (id, _, _) => is_put_off_by_vote(before, after, id))
+    tx.guard_rule("a motion is postponed or sent back just when that carries", delays_voted)
+
     strands_none = motions.all_changes(
       before.motions,
       (id, _, _) => not after.strands_amendment(id),
     ) and debates.all_changes(before.debates, (id, _, _) => not after.strands_amendment(id))
     tx.guard_rule("a withdrawn motion leaves no admitted amendment waiting", strands_none)
+
+    // A motion names one assembly, so this also keeps it to one agenda.
+    agendas_agree = assemblies.all_changes(before.assemblies, (id, was, now) => {
+      after.agrees_with_motions(id, was) and after.agrees_with_motions(id, now)
+    })
+      and motions.all_changes(before.motions, (id, was, now) => {
+        after.agrees_with_assembly(id, was) and after.agrees_with_assembly(id, now)
+      })
+
+    tx.guard_rule(
+      "a motion is at the stage on_agenda just while one agenda awaits it",
+      agendas_agree,
+    )
+
+    keeps_outcomes = assemblies.all_changes(before.assemblies, (_, was, now) => {
+      earlier = was else return true
+      now is some(later)
+        and later.rules == earlier.rules
+        and extends(later.outcomes, earlier.outcomes)
+        and (earlier.status is :planned
+          or (later.status is not :planned and later.agenda == earlier.agenda))
+    })
+
+    tx.guard_rule(
+      "an assembly keeps its rules, its outcomes and, once open, its agenda",
+      keeps_outcomes,
+    )
+
+    outcomes_agree = assemblies.all_changes(before.assemblies, (id, was, now) => {
+      assembly = now else return true
+      every position in (was?.outcomes.size else 0)..assembly.outcomes.size {
+        after.has_in_history(id, assembly, position)
+      }
+    })
+      and motions.all_changes(before.motions, (id, was, now) => {
+        motion = now else return true
+        every position in (was?.history.size else 0)..motion.history.size {
+          after.has_as_outcome(id, motion.history[position])
+        }
+      })
+
+    tx.guard_rule("an assembly's outcomes are those in its motions' histories", outcomes_agree)
 
     if not tx.skips_proof {
       proved require if before.is_valid() { after.is_valid() }
@@ -156,8 +204,58 @@ fn State.stage_matches_debate(self, motion_id: Str) -> Bool {
   }
 }
 
+// Whether the change postpones or sends back the motion exactly if it records a vote to do so.
+fn is_put_off_by_vote(before: State, after: State, motion_id: Str) -> Bool {
+  stage = after.motions.get(motion_id)?.stage
+  is_new_stage = stage != before.motions.get(motion_id)?.stage
+  carried = if after.debates.get(motion_id) is some(debate)
+      and debate.votes.size > (before.debates.get(motion_id)?.votes.size else 0)
+      and debate.votes.last() is some(vote)
+      and vote.is_carried {
+    some(vote.question)
+  } else {
+    none
+  }
+
+  (is_new_stage and stage == :postponed) == (carried == :procedural(:postpone))
+    and (is_new_stage and stage == :sent_back) == (carried == :procedural(:send_back))
+}
+
 fn State.strands_amendment(self, motion_id: Str) -> Bool {
   @motions.get(motion_id)?.stage == :withdrawn
     and @debates.get(motion_id) is some(debate)
     and debate.slate.fates.has(:admitted)
+}
+
+fn State.agree(self, assembly_id: Str, motion_id: Str) -> Bool {
+  (@assemblies.get(assembly_id) is some(assembly) and assembly.awaits(motion_id))
+    == (@motions.get(motion_id) is some(motion) and motion.scheduled_for() == assembly_id)
+}
+
+fn State.agrees_with_motions(self, assembly_id: Str, assembly: Assembly?) -> Bool {
+  listing = assembly else return true
+  listing.agenda.all(motion_id => @agree(assembly_id, motion_id))
+}
+
+fn State.agrees_with_assembly(self, motion_id: Str, motion: Motion?) -> Bool {
+  listed = motion else return true
+  assembly_id = listed.scheduled_for() else return listed.stage is not :on_agenda
+  @agree(assembly_id, motion_id)
+}
+
+// Whether the outcome at this position is in its motion's history.
+fn State.has_in_history(self, assembly_id: Str, assembly: Assembly, position: Int) -> Bool {
+  assembly.outcomes.get(position) is some(outcome)
+    and @motions.get(assembly.agenda[position]) is some(motion)
+    and motion.history.any(entry => entry.step == outcome.step and entry.assembly_id == assembly_id)
+}
+
+// Whether an entry that concludes a motion is among the outcomes of the assembly that it names.
+fn State.has_as_outcome(self, motion_id: Str, entry: Entry) -> Bool {
+  if entry.step is not :postpone | :send_back | :adopt | :reject { return true }
+  entry.assembly_id is some(assembly_id)
+    and @assemblies.get(assembly_id) is some(assembly)
+    and any position, outcome in assembly.outcomes {
+      assembly.agenda[position] == motion_id and outcome.step == entry.step
+    }
 }

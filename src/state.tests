@@ -1,8 +1,9 @@
 // These tests break each rule in `State.rules` on purpose. The routes never do, so nothing else
 // would notice if a rule were weakened or removed.
 import error
-import ./debate { Vote }
-import ./motion { Entry, Step }
+import ./assembly { Agenda, Outcome }
+import ./debate { ProceduralMotion, Vote }
+import ./motion { Step }
 import ./order { Rules }
 import ./person { Signature }
 import ./samples { touching }
@@ -14,8 +15,20 @@ fn striking(clause: Int) -> Proposal {
   Proposal { mover: "Ann", changes: [Change.strike(Deletion { clause })], filed: ann }
 }
 
-fn State.take_step(edit self, step: Step) {
-  _ = @motions.update("m", motion => motion.record(Entry { step, by: ann }))
+const plain_rules = Rules { ranking: [], first_procedural: :postpone }
+
+fn State.take_step(edit self, step: Step, id: Str = "m", assembly_id: Text? = "may") {
+  _ = @motions.update(id, motion => motion.record(Entry { step, by: ann, assembly_id }))
+}
+
+fn State.plan(edit self, id: Str, agenda: Agenda) {
+  var assembly = Assembly("Landsgemeinde", plain_rules)
+  assembly.set_agenda(agenda)
+  @assemblies.put(id, assembly)
+}
+
+fn State.conclude(edit self, outcome: Outcome) {
+  _ = @assemblies.update("may", assembly => assembly.conclude_motion(outcome))
 }
 
 fn State.carry_next_question(edit self) {
@@ -25,14 +38,23 @@ fn State.carry_next_question(edit self) {
   })
 }
 
-// Motion "m" has two amendments, and the first has been adopted.
+// The assembly "may" is voting on motion "m", which has two amendments, and has adopted the first.
+// Motion "next" follows on its agenda, "free" is ready for one, and "new" hasn't been reviewed.
 fn midway() -> State {
   var state = State {}, debate = Debate()
   state.people.put("chair", Person { name: "chair", role: :chair })
   state.people.put("clerk", Person { name: "clerk", role: :clerk })
-  state.motions.put("m", Motion("Sundays", ann))
-  state.texts.put("m", ["one", "two"])
-  for step in [Step.admit, :recommend_acceptance, :schedule] { state.take_step(step) }
+  for id in ["m", "next", "free", "new"] {
+    state.motions.put(id, Motion("Sundays", ann))
+    state.debates.put(id, Debate())
+    state.texts.put(id, ["one", "two"])
+    if id == "new" { continue }
+    for step in [Step.admit, :recommend_acceptance] { state.take_step(step, id, none) }
+    if id != "free" { state.take_step(:schedule, id) }
+  }
+
+  state.plan("may", ["m", "next"])
+  _ = state.assemblies.update("may", assembly => assembly.open())
 
   for clause in 1..=2 {
     index = debate.file(touching([clause]))
@@ -40,7 +62,7 @@ fn midway() -> State {
     state.proposals.put(("m", index), striking(clause))
   }
 
-  debate.close(Rules { ranking: [], first_procedural: :postpone })
+  debate.close(plain_rules)
   state.debates.put("m", debate)
   state.carry_next_question()
   state
@@ -87,7 +109,7 @@ test "an amendment can't be swapped for another, or filed without its words" {
   clauses: List<Int> = each([1, 3], [1, 2, 2])
   var debate = Debate()
   for clause in clauses { debate.rule_on(debate.file(touching([clause])), true) }
-  debate.close(Rules { ranking: [], first_procedural: :postpone })
+  debate.close(plain_rules)
   debate.record(midway().debate_on("m").votes[0])
   expect broken("clerk", state => state.debates.put("m", debate)).contains("with its words")
 }
@@ -122,4 +144,57 @@ test "a withdrawn motion leaves no admitted amendment waiting" {
   })
 
   expect rule.contains("withdrawn motion")
+}
+
+test "an agenda lists a motion only at the stage on_agenda, and no other agenda does" {
+  expect broken("clerk", state => {
+    state.plan("june", ["free"])
+    state.take_step(:schedule, "free", "june")
+  }) == ""
+
+  id = each("new", "free", "next", "unknown")
+  expect broken("clerk", state => state.plan("june", [id])).contains("one agenda")
+}
+
+test "a motion isn't at the stage on_agenda unless an agenda awaits it" {
+  named: Text? = each("may", "june", none)
+  expect broken("clerk", state => state.take_step(:schedule, "free", named)).contains("one agenda")
+  expect broken("clerk", state => state.take_step(:unschedule, "next")).contains("one agenda")
+  expect broken("chair", state => {
+    _ = state.assemblies.update("may", assembly => assembly.adjourn())
+  }).contains("one agenda")
+}
+
+test "an assembly that has opened isn't planned again" {
+  expect broken("clerk", state => state.plan("may", ["m", "next"])).contains("once open")
+}
+
+// Adopts motion "m", and has the assembly record that outcome.
+fn State.finish(edit self, outcome: Outcome, recorded_by: Text? = "may") {
+  for _ in 0..2 { @carry_next_question() }
+  @take_step(:adopt, "m", recorded_by)
+  @conclude(outcome)
+}
+
+test "an assembly's outcome is the one in its motion's history" {
+  expect broken("chair", state => state.finish(:adopted)) == ""
+  expect broken("chair", state => state.finish(each(Outcome.rejected, :postponed, :sent_back)))
+    .contains("histories")
+  expect broken("chair", state => state.finish(:adopted, "june")).contains("histories")
+}
+
+test "a motion is put off by a vote, and by nothing else" {
+  step = each(Step.postpone, :send_back)
+  expect broken("chair", state => state.take_step(step, "next")).contains("just when that carries")
+
+  var debate = Debate()
+  debate.move_procedural(ProceduralMotion { delay: :postpone, mover: "Bo" })
+  debate.close(plain_rules)
+  debate.record(Vote { question: :procedural(:postpone), is_carried: true, recorded: ann })
+  expect broken("chair", state => state.debates.put("next", debate))
+    .contains("just when that carries")
+  expect broken("chair", state => {
+    state.debates.put("next", debate)
+    state.take_step(:send_back, "next")
+  }).contains("just when that carries")
 }
