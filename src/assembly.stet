@@ -27,6 +27,8 @@ pub type Assembly {
   pub readonly outcomes: List<Outcome> = [],  // for the first motions on the agenda
 }
   claim @outcomes.size <= @agenda.size
+  // allow(slow-guard): an agenda has at most 100 motions.
+  claim every later in 0..@agenda.size, earlier in 0..later { @agenda[earlier] != @agenda[later] }
   claim if @status is :planned { @outcomes.is_empty() }
   claim if @status is :in_session { @outcomes.size < @agenda.size }
 

@@ -8,18 +8,68 @@ import ./question { Question }
 import ./state { State }
 
 pub fn set_agenda(edit state: State, id: Str, agenda: Agenda, by: Signature) {
+  claim if succeeds and (old state).is_valid() { state.is_valid() }
+
   var assembly = error.found(state.assemblies.get(id))
   former = copy assembly.agenda
   assembly.set_agenda(agenda)
-  for motion_id in former {
+  for done, motion_id in former {
+    invariant every each: Text {
+      is_stepped(
+        old state,
+        state,
+        id,
+        each,
+        if former[..done].has(each) and not agenda.has(each) { :unschedule } else { none },
+      )
+    }
+
     if not agenda.has(motion_id) { record_step(edit state, id, motion_id, :unschedule, by) }
   }
 
-  for motion_id in agenda {
+  for done, motion_id in agenda {
+    invariant every each: Text {
+      is_stepped(
+        old state,
+        state,
+        id,
+        each,
+        if former.has(each) and not agenda.has(each) {
+          :unschedule
+        } else if agenda[..done].has(each) and not former.has(each) {
+          :schedule
+        } else {
+          none
+        },
+      )
+    }
+
     if not former.has(motion_id) { record_step(edit state, id, motion_id, :schedule, by) }
   }
 
   state.assemblies.put(id, assembly)
+}
+
+// Whether the motion has taken just that step for the assembly, or none at all.
+spec fn is_stepped(
+  before: State,
+  after: State,
+  assembly_id: Str,
+  motion_id: Text,
+  step: Step?,
+) -> Bool {
+  taken = step else return identical(after.motions.row(motion_id), before.motions.row(motion_id))
+  before.motions.row(motion_id) is some(was)
+    and after.motions.row(motion_id) is some(now)
+    and now.history.last() is some(entry)
+    and now.history == was.history + [entry]
+    and entry.step == taken
+    and entry.assembly_id == assembly_id
+    and if taken is :schedule {
+      was.stage is :recommended | :postponed and now.stage is :on_agenda
+    } else {
+      was.stage is :on_agenda and now.stage is :recommended
+    }
 }
 
 fn record_step(edit state: State, assembly_id: Str, motion_id: Str, step: Step, by: Signature) {
@@ -71,6 +121,8 @@ pub fn record_vote(edit state: State, id: Str, vote: Vote) {
 
 // Closes the assembly early, and frees the motions that it hasn't concluded for another.
 pub fn adjourn(edit state: State, id: Str, by: Signature) {
+  claim if succeeds and (old state).is_valid() { state.is_valid() }
+
   (before, current_id) = in_session(state, id)
   if state.debate_on(current_id).phase is :voting(_) {
     fail error.conflict("the voting on a motion has to be finished first", code: "voting")
@@ -78,7 +130,18 @@ pub fn adjourn(edit state: State, id: Str, by: Signature) {
 
   var assembly = before
   assembly.adjourn()
-  for motion_id in assembly.agenda[assembly.outcomes.size..] {
+  unreached = assembly.agenda[assembly.outcomes.size..]
+  for done, motion_id in unreached {
+    invariant every each: Text {
+      is_stepped(
+        old state,
+        state,
+        id,
+        each,
+        if unreached[..done].has(each) { :unschedule } else { none },
+      )
+    }
+
     record_step(edit state, id, motion_id, :unschedule, by)
   }
 

@@ -61,7 +61,8 @@ pub State is saved_state.Stored {
     by_registrar = people.all_changes(before.people, (_, _, _) => tx.role >= registrar_role)
     tx.guard_rule("only the registrar gives roles", by_registrar)
 
-    tx.guard_rule("a motion's text never changes", texts.all_old_rows(before.texts, _ => false))
+    keeps_text = texts.all_old_rows(before.texts, _ => false)
+    tx.guard_rule("a motion's text never changes", keeps_text)
 
     keeps_words = proposals.all_changes(
       before.proposals,
@@ -174,7 +175,14 @@ pub State is saved_state.Stored {
 
     if not tx.skips_proof {
       proved require if before.is_valid() { after.is_valid() }
+      proved require if before.is_valid() { by_registrar and keeps_text and keeps_words }
       proved require if before.is_valid() { lists_clauses and keeps_slate }
+      proved require if before.is_valid() { keeps_history and keeps_minutes and votes_in_order }
+      proved require if before.is_valid() { in_step and strands_none }
+      proved require if before.is_valid() { delays_voted }
+      proved require if before.is_valid() { agendas_agree }
+      proved require if before.is_valid() { keeps_outcomes }
+      proved require if before.is_valid() { outcomes_agree }
     }
   }
 }

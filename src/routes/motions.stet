@@ -106,6 +106,9 @@ fn take_step(
   step: Step,
   reason: Reason?,
 ) -> Response {
+  // These steps are an assembly's, and src/meeting.stet takes them.
+  proved require step is not :schedule | :unschedule | :postpone | :send_back | :adopt | :reject
+
   database.write(request, caller, (state, tx) => {
     var motion = error.found(state.motions.get(id))
     motion.record(Entry { step, by: access.sign_for(state, tx, action, motion), reason })
