@@ -1,7 +1,7 @@
 // The changes in which an assembly and its motions have to move together.
 import error
 import ./assembly { Agenda, Assembly, Outcome }
-import ./debate { Vote }
+import ./debate { Debate, Vote }
 import ./motion { Entry, Step }
 import ./person { Signature }
 import ./question { Question }
@@ -9,6 +9,8 @@ import ./state { State }
 
 pub fn set_agenda(edit state: State, id: Str, agenda: Agenda, by: Signature) {
   claim if succeeds and (old state).is_valid() { state.is_valid() }
+  claim if succeeds { state.assemblies.row(id)?.agenda == agenda }
+  claim if (old state).is_valid() { succeeds == may_be_agenda(old state, id, agenda) }
 
   var assembly = error.found(state.assemblies.get(id))
   former = copy assembly.agenda
@@ -50,6 +52,18 @@ pub fn set_agenda(edit state: State, id: Str, agenda: Agenda, by: Signature) {
   state.assemblies.put(id, assembly)
 }
 
+// The assembly hasn't opened, and each motion is listed once, and is either ready or already here.
+spec fn may_be_agenda(state: State, id: Str, agenda: Agenda) -> Bool {
+  state.assemblies.row(id) is some(assembly)
+    and assembly.status is :planned
+    and (every later in 0..agenda.size, earlier in 0..later { agenda[earlier] != agenda[later] })
+    and every motion_id in agenda {
+      assembly.agenda.has(motion_id)
+        or (state.motions.row(motion_id) is some(motion)
+          and motion.stage is :recommended | :postponed)
+    }
+}
+
 // Whether the motion has taken just that step for the assembly, or none at all.
 spec fn is_stepped(
   before: State,
@@ -87,7 +101,23 @@ fn in_session(state: State, id: Str) -> (Assembly, Text) {
   (assembly, motion_id)
 }
 
+// The debate on the motion that's before the assembly.
+spec fn current_debate(state: State, id: Str) -> Debate? {
+  state.debates.row(try (try state.assemblies.row(id)).current_motion())
+}
+
 pub fn close_debate(edit state: State, id: Str, motion_id: Str) {
+  claim succeeds
+    == ((old state).assemblies.row(id)?.current_motion() == motion_id
+      and current_debate(old state, id) is some(debate)
+      and debate.phase is :open
+      and not debate.slate.fates.has(:filed))
+  claim if succeeds {
+    state.assemblies.row(id) is some(assembly)
+      and current_debate(state, id) is some(debate)
+      and debate.is_scheduled_by(assembly.rules)
+  }
+
   (assembly, current_id) = in_session(state, id)
   if motion_id != current_id {
     fail error.conflict("that isn't the motion before the assembly", code: "wrong_motion")
@@ -107,6 +137,19 @@ pub fn pending_question(state: State, id: Str) -> (Text, Question) {
 }
 
 pub fn record_vote(edit state: State, id: Str, vote: Vote) {
+  claim if (old state).is_valid() {
+    succeeds
+      == (current_debate(old state, id) is some(debate) and debate.next_question() == vote.question)
+  }
+
+  claim if succeeds {
+    (old state).assemblies.row(id)?.current_motion() is some(motion_id)
+      and (old state).debates.row(motion_id) is some(before)
+      and state.debates.row(motion_id) is some(after)
+      and after.votes == before.votes + [vote]
+      and state.debates.differs_only_at((old state).debates, motion_id)
+  }
+
   (before, motion_id) = in_session(state, id)
   var debate = state.debate_on(motion_id)
   debate.record(vote)
@@ -122,6 +165,7 @@ pub fn record_vote(edit state: State, id: Str, vote: Vote) {
 // Closes the assembly early, and frees the motions that it hasn't concluded for another.
 pub fn adjourn(edit state: State, id: Str, by: Signature) {
   claim if succeeds and (old state).is_valid() { state.is_valid() }
+  claim if (old state).is_valid() { succeeds == (current_debate(old state, id)?.phase == :open) }
 
   (before, current_id) = in_session(state, id)
   if state.debate_on(current_id).phase is :voting(_) {
