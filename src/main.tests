@@ -1,4 +1,5 @@
 // These tests run the real server on a simulated network, disk and clock.
+import json { Json }
 import tasks
 import server/access_test { Customer }
 import server/request_search
@@ -312,6 +313,29 @@ test "the final vote returns the wording, with just the amendments that were ado
   })
 }
 
+test "the groups go by each amendment's first place, and its width counts insertions" {
+  with_server(() => {
+    canton = Canton()
+    id = canton.prepare()
+    canton.amend(id, replacing(2, "a"))
+    canton.amend(id, replacing(3, "b"))
+    canton.amend(
+      id,
+      `{"mover":"Cy","changes":[{"action":"strike","clause":3},{"action":"insert","after":0,"text":"c"}]}`,
+    )
+
+    plan = `{"title":"May","rules":{"ranking":["widest_first"],"first_procedural":"postpone"}}`
+    assembly = "/assemblies/{canton.clerk.post("/assemblies", plan).text_at("id")}"
+    _ = canton.clerk.put("{assembly}/agenda", agenda([id]))
+    expect canton.chair.post("{assembly}/open", "").json_at("business.groups") == "[[3,2],[1]]"
+
+    for kind in ["send_back", "postpone"] { _ = canton.move_to(kind, id) }
+    closed = canton.close_debate(assembly, id)
+    expect closed.json_at("business.groups") == "[[3,2],[1]]"
+    expect closed.text_at("question.id") == "{id}:postpone"
+  })
+}
+
 test "a rejected motion has no wording, whatever became of its amendments" {
   with_server(() => {
     canton = Canton()
@@ -446,6 +470,129 @@ test "whatever fails, an acknowledged show of hands is kept, and none counts twi
     expect anonymous().get("/motions/{id}/minutes").int_at("votes.size") == 3
     expect anonymous().get("/motions/{id}/wording").text_at("clauses.0") == "b"
     expect anonymous().get(assembly).text_at("agenda.0.outcome") == "adopted"
+  })
+}
+
+// The next test takes generated amendments through the server, and judges the result from the
+// requests and the replies alone. The proofs stop short of both.
+type Place = Int where 1 <= it <= 3
+type Few = Int where 0 <= it <= 7
+type Edit = replace | strike | insert
+
+// An amendment with one change. `needs` and `excludes` count only if they name an earlier one.
+data Draft { action: Edit, place: Place, needs: Few, excludes: Few, is_excluded: Bool }
+
+data SentChange is Json { action: Text, clause: Int?, after: Int?, text: Text? }
+
+data Sent is Json {
+  mover: Text,
+  changes: [SentChange; 1],
+  needs: List<Int>,
+  incompatible_with: List<Int>,
+}
+
+fn Draft.as_sent(self, number: Int) -> Sent {
+  change = SentChange {
+    action: @action.name,
+    clause: if @action is :insert { none } else { @place },
+    after: if @action is :insert { @place } else { none },
+    text: if @action is :strike { none } else { "text {number}" },
+  }
+
+  earlier = List.filled_by(number - 1, index => index + 1)
+  Sent {
+    mover: "Ann",
+    changes: [change],
+    needs: earlier.filter(other => other == @needs),
+    incompatible_with: earlier.filter(other => other == @excludes),
+  }
+}
+
+// `filed` has the amendments by number, and `adopted` those that won a vote against the text.
+fn check_result(id: Str, filed: Map<Int, Sent>, put: Set<Int>, adopted: List<Int>) {
+  listed = anonymous().get("/motions/{id}/amendments")
+  for number, sent in filed {
+    status = listed.text_at("amendments.{number - 1}.status")
+    expect (status == "adopted") == adopted.has(number)
+    if status == "fallen" {
+      needed = listed.int_at("amendments.{number - 1}.fell_with")
+      expect sent.needs.has(needed) and not adopted.has(needed)
+    } else if status != "excluded" {
+      expect put.has(number)
+    }
+
+    if adopted.has(number) {
+      expect sent.needs.all(other => adopted.has(other))
+      expect not sent.incompatible_with.any(other => adopted.has(other))
+    }
+  }
+
+  changes =
+    adopted.sorted().map(number => (filed.get(number) else panic("it was filed")).changes[0])
+  var expected = List<Text>()
+  for index, clause in ["Four Sundays a year.", "In the valley.", "From 2028."] {
+    altering = changes.filter(change => change.clause == index + 1)
+    expect altering.size <= 1
+    if altering.is_empty() { expected.push(clause) }
+    inserting = changes.filter(change => change.after == index + 1)
+    expected.extend((altering + inserting).filter_map(change => change.text))
+  }
+
+  wording = anonymous().get("/motions/{id}/wording")
+  expect wording.json_at("amendments") == json.encode(adopted.sorted())
+  expect wording.json_at("clauses") == json.encode(expected)
+}
+
+data Put is Json { number: Int }
+data Asked is Json { id: Text, amendments: List<Put> }
+
+test "any amendments, voted on in any way, leave the wording that the hands chose" (
+  drafts: [Draft; 6],
+  dissents: [Bool; 6],
+) {
+  set_time_limit(120s)
+  with_server(() => {
+    canton = Canton()
+    id = canton.prepare()
+    var filed = Map<Int, Sent>()
+    for draft in drafts {
+      number = filed.size + 1
+      sent = draft.as_sent(number)
+      reply = canton.clerk.post("/motions/{id}/amendments", json.encode(sent))
+      if reply.status() != 201 {
+        expect not sent.needs.is_empty()
+        expect reply.text_at("error") is "contradictory_needs" | "needs_lost_amendment"
+        continue
+      }
+
+      filed[number] = sent
+      ruling = if draft.is_excluded { inadmissible } else { admissible }
+      expect canton.chair.post("/motions/{id}/amendments/{number}/ruling", ruling).text_at("status")
+        == if draft.is_excluded { "excluded" } else { "admitted" }
+    }
+
+    assembly = canton.convene([id])
+    var asked = json.decode<Asked>(canton.close_debate(assembly, id).json_at("question"))
+    var put = Set<Int>(), beaten = Set<Int>(), adopted = List<Int>()
+    for is_dissent in dissents {
+      numbers = asked.amendments.map(amendment => amendment.number)
+      if numbers.is_empty() { break }
+      expect not numbers.any(number => beaten.has(number))
+      put.extend(numbers)
+      var answer = if is_dissent { "no" } else { "yes" }
+      if numbers is [first, second] {
+        answer = "amendment-{if is_dissent { first } else { second }}"
+        beaten.add(if is_dissent { second } else { first })
+      } else if not is_dissent {
+        adopted.extend(numbers)
+      }
+
+      reply = canton.vote(assembly, id, asked.id.trim_prefix("{id}:"), answer)
+      asked = json.decode<Asked>(reply.json_at("floor.question"))
+    }
+
+    expect canton.vote(assembly, id, "final", "yes").status() == 200
+    check_result(id, filed, put, adopted)
   })
 }
 

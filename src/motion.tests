@@ -40,3 +40,30 @@ test "a dismissed appeal and a withdrawal are final" {
 
   expect after_steps([:withdraw, step]) fails error.Error { status: 409, .. }
 }
+
+const recommendations: List<Step> = [
+  :recommend_acceptance,
+  :recommend_amendment,
+  :recommend_rejection,
+]
+
+test "each stage allows just the steps that the procedure has there" {
+  heard: List<Step> = [:admit, :recommend_acceptance, :schedule]
+  cases: List<(List<Step>, List<Step>)> = [
+    ([], [:admit, :exclude, :withdraw]),
+    ([:exclude], [:appeal]),
+    ([:exclude, :appeal], [:uphold_appeal, :dismiss_appeal, :withdraw]),
+    ([:admit], recommendations + [:withdraw]),
+    ([:admit, :recommend_acceptance], [:schedule, :withdraw]),
+    (heard, [:unschedule, :postpone, :send_back, :adopt, :reject]),
+    (heard + [:postpone], [:schedule, :withdraw]),
+    (heard + [:send_back], recommendations + [:withdraw]),
+    (heard + [:adopt], []),
+    (heard + [:reject], []),
+  ]
+
+  for (taken, allowed) in cases {
+    stage = after_steps(taken).stage
+    expect Step.all.filter(step => stage_after(stage, step) is not none) == allowed
+  }
+}
