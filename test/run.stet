@@ -7,6 +7,7 @@ import settings
 import web
 
 const size = 200  // the most clauses in a motion, amendments to it, and changes in one of those
+const longest_agenda = 100
 const longest_wait = 2s  // for the next question, with room for a slow and busy machine
 
 // Starts the server, and waits until it says that it's ready.
@@ -80,13 +81,19 @@ fn addition(index: Int) -> Amendment {
   Amendment { changes, needs: List.filled_by(index, earlier => earlier + 1) }
 }
 
-// Returns the id of a recommended motion, with as many admitted amendments as it may have.
-fn Canton.prepare(self, amendment_at: fn(Int) -> Amendment) -> Text {
+// Returns the id of a recommended motion.
+fn Canton.recommend(self) -> Text {
   clauses = List.filled(size, "c".repeat(1_300))
   motion = json.object().put("title", "Roads").put("clauses", clauses).finish()
   id = copy send(@citizen, "POST", "/motions", motion).at("id").text()
   _ = send(@reviewer, "POST", "/motions/{id}/review", `{"admissible":true,"reason":"Yes."}`)
   _ = send(@council, "POST", "/motions/{id}/recommendation", `{"advice":"amend","reason":"No."}`)
+  id
+}
+
+// Like `recommend`, but the motion has as many admitted amendments as it may have.
+fn Canton.prepare(self, amendment_at: fn(Int) -> Amendment) -> Text {
+  id = @recommend()
   for index in 0..size {
     _ = send(@clerk, "POST", "/motions/{id}/amendments", json.encode(amendment_at(index)))
     _ = send(@chair, "POST", "/motions/{id}/amendments/{index + 1}/ruling", `{"admissible":true}`)
@@ -132,12 +139,12 @@ fn main() {
   ids = [canton.prepare(rival), canton.prepare(addition)]
   plan = `{"title":"May","rules":{"ranking":["widest_first"],"first_procedural":"postpone"}}`
   assembly = copy send(canton.clerk, "POST", "/assemblies", plan).at("id").text()
-  _ = send(
-    canton.clerk,
-    "PUT",
-    "/assemblies/{assembly}/agenda",
-    json.object().put("motions", ids).finish(),
-  )
+  var agenda = ids.map(id => id)
+  while agenda.size < longest_agenda { agenda.push(canton.recommend()) }
+
+  // The stored rules check each motion on the agenda, here and whenever one is concluded.
+  listing = json.object().put("motions", agenda).finish()
+  _ = send(canton.clerk, "PUT", "/assemblies/{assembly}/agenda", listing)
   _ = send(canton.chair, "POST", "/assemblies/{assembly}/open")
   for id in ids {
     began = Clock.monotonic()
@@ -145,6 +152,8 @@ fn main() {
     Console.print("{size + 1} questions took {Clock.monotonic() - began}")
     _ = send(guest(), "GET", "/motions/{id}/amendments?limit=200")
   }
+
+  _ = send(canton.chair, "POST", "/assemblies/{assembly}/adjourn")
 
   // The decisions are really on the disk.
   _ = exec.stop(server, :kill, 0s)
