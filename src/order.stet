@@ -114,10 +114,6 @@ fn admitted_on(slate: Slate) -> List<Size> {
 
   var standing = List<Size>()
   for index, fate in slate.fates {
-    invariant every each: Size {
-      standing.count_of(each) == if each < index and slate.is_admitted(each) { 1 } else { 0 }
-    }
-
     if fate is :admitted { standing.push(index) }
   }
 

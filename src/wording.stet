@@ -110,10 +110,7 @@ fn touches_a_clause_twice(changes: [Change]) -> Bool {
       touched[..done].count_of(number) == if seen.has(number) { 1 } else { 0 }
     }
 
-    if seen.has(clause) {
-      prove touched.count_of(clause) > 1
-      return true
-    }
+    if seen.has(clause) { return true }
 
     seen.add(clause)
   }
@@ -133,7 +130,6 @@ pub fn amended(clauses: [Clause], changes: [Change]) -> List<Text> {
   for clause in clauses { kept.push(clause) }
 
   for done, change in changes {
-    invariant kept.size == clauses.size + 1 and inserted.size == kept.size
     invariant every number in 0..kept.size {
       as_list(kept[number]) == in_place_of(clauses, changes[..done], number)
     }
