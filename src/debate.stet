@@ -81,7 +81,7 @@ pub type Debate {
     every motion in old @procedural { @procedural.has(motion) }
   }
 
-  // Nobody knocks out a rival and then leaves.
+  // The winner of a contest is never withdrawn.
   // allow(slow-guard): as above.
   claim every vote in @votes {
     if vote.question is :contest(holder, challenger) {
@@ -210,8 +210,7 @@ pub fn Debate.move_procedural(edit self, motion: ProceduralMotion) {
 pub fn Debate.withdraw_procedural(edit self, delay: Delay) {
   claim succeeds == (old self).is_pending(delay)
   claim if fails { identical(self, old self) } else { changes_only_procedural(old self, self) }
-  claim not @is_pending(delay)
-  claim every motion in old @procedural { motion.delay == delay or @procedural.has(motion) }
+  claim @procedural == (old @procedural).filter(motion => motion.delay != delay)
 
   @procedural.remove(error.found(@procedural.find_where(motion => motion.delay == delay)))
 }
@@ -286,7 +285,10 @@ pub fn Debate.record(edit self, vote: Vote) {
   }
 
   claim if succeeds and vote.question is :procedural(_) { (@phase is :open) == vote.is_carried }
+  claim if succeeds and vote.question is :procedural(delay) { not @is_pending(delay) }
+  claim if succeeds and vote.question is :contest(_, _) | :amendment(_) { @phase is :voting(_) }
   claim if succeeds and vote.question is :final_vote { @phase == :decided(vote.is_carried) }
+  claim if succeeds and @phase is :decided(_) { vote.question is :final_vote }
 
   // The voting comes to an end.
   claim if succeeds and @phase is :voting(_) { @open_matters() < (old self).open_matters() }

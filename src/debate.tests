@@ -91,6 +91,16 @@ test "an amendment can be withdrawn until it's first put" {
   expect debate.next_question() == :amendment(0)
 }
 
+// NOTES.md asks whether this should be so.
+test "in a circle, a winner falls if an amendment that it assumed is then withdrawn" {
+  var debate =
+    debating([touching([1]), touching([2]), touching([1], needs: [1]), touching([2], needs: [0])])
+  debate.close(plain_rules)
+  debate.put(:contest(0, 2), true)
+  debate.withdraw(1)
+  expect debate.slate.fates == [:beaten(2), :withdrawn, :fallen(1), :fallen(0)]
+}
+
 // The rest of this file plays generated debates to their end, and judges them from the drafts and
 // the shows of hands alone. It asks nothing of the code but the next question.
 type Few = Int where 0 <= it <= 7

@@ -173,6 +173,7 @@ pub State is saved_state.Stored {
 
     tx.guard_rule("an assembly's outcomes are those in its motions' histories", outcomes_agree)
 
+    // Each rule above is also proved for every route. Add a new one here too.
     if not tx.skips_proof {
       proved require if before.is_valid() { after.is_valid() }
       proved require if before.is_valid() { by_registrar and keeps_text and keeps_words }

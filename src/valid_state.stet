@@ -44,6 +44,7 @@ spec fn State.votes_by_the_rules(self, motion_id: Text) -> Bool {
   }
 }
 
+// An assembly awaits a motion exactly when the motion is at the stage on_agenda and names it.
 spec fn State.has_true_agendas(self) -> Bool {
   (every assembly_id: Text, motion_id: Text { @agree(assembly_id, motion_id) }) and every id: Text {
     if @motions.row(id) is some(motion) and motion.stage is :on_agenda {
@@ -52,6 +53,7 @@ spec fn State.has_true_agendas(self) -> Bool {
   }
 }
 
+// Each outcome is in both the assembly's list and the motion's history.
 spec fn State.has_true_outcomes(self) -> Bool {
   (every id: Text {
     if @assemblies.row(id) is some(assembly) {

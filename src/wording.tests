@@ -6,6 +6,9 @@ fn parse(changes: Str) -> List<Change> { json.decode<List<Change>>(changes) }
 
 expect amended(original, []) == ["one", "two", "three"]
 
+// NOTES.md asks whether this should be so.
+expect amended(["one"], [:strike(Deletion { clause: 1 })]) == []
+
 test "each change refers to the clause's number in the submitted motion" {
   changes = parse("""
     [\{"action":"insert","after":0,"text":"preamble"},
