@@ -4,6 +4,8 @@
 - **Which rules can an assembly supply?** The spec doesn't say. Here it supplies how rival amendments are ranked, and whether postponing or sending back is put first. Contests are always knock-outs between two amendments, and the survivor is put against the motion's text.
 - **What becomes of amendments when a motion is postponed or sent back?** They can't be voted on that day, so they stay with the motion, and are put when it's next on an agenda. So does a procedural motion that wasn't reached.
 - **Does a beaten amendment come back if the winner later drops out?** Here it doesn't. It had its vote.
+- **May an amendment be withdrawn once a contest has assumed it?** Here it may, until it's put itself. So when amendments wait for each other in a circle, one can beat its rival and then fall by that withdrawal, and neither enters the text.
+- **What if the adopted amendments strike every clause?** Here the final vote is still taken, and the motion can be adopted with no clauses.
 - **Is there a deadline for an appeal?** The spec gives none, so there is none.
 - **Can the chair correct a show of hands that was entered wrongly?** Here nobody can. The minutes are final.
 
@@ -14,7 +16,11 @@
 4. No amendment enters the text without those that it needs.
 5. The chair always has a next question, until the motion is decided.
 6. A show of hands counts once, for the question that was put, and is never lost or rewritten.
-7. No motion reaches the assembly without passing legal review or an appeal, and receiving the council's recommendation.
+7. No motion reaches the assembly without passing legal review or an appeal, and receiving the council's recommendation, which has to be a new one after it's sent back.
+8. The adopted wording is the motion with all of the adopted amendments' changes, and no others.
+9. A motion is on one agenda at a time, and an assembly's agenda and outcomes agree with its motions' stages and histories.
+10. A ruling or a withdrawal changes only that amendment and those that need it. The winner of a contest is never withdrawn.
+11. The groups hold each admitted amendment exactly once, and questions follow the assembly's rules.
 
 ## Other rules
 - The record is public, including the names of authors, movers and officers. Only the roll is private to the registrar.
@@ -22,7 +28,7 @@
 - Nobody reviews their own motion, or judges an appeal on it or against their own exclusion. There's one appeal, and its ruling is final.
 - The council's advice doesn't bind. A motion that it would reject still goes to the assembly.
 - A motion can be withdrawn unless it's excluded, on an agenda or decided, or an admitted amendment to it is still undecided.
-- A motion is on one agenda at a time, and an agenda is fixed once its assembly opens.
+- An agenda is fixed once its assembly opens.
 - A postponed motion can go straight onto another agenda. One that's sent back needs a new recommendation first, and keeps its text.
 - Amendments can be filed from when the motion is found admissible until the debate closes. The clerk files those from the floor. The chair's ruling on one can't be appealed.
 - An amendment is refused if it couldn't be in the text together with all that it needs. So a sub-amendment is filed as a rival, with its full wording.

@@ -79,14 +79,37 @@ Bodies are JSON, and a field with `?` is optional. An error has a code in `error
 A change is `{"action": "replace", "clause": 1, "text": "…"}`, `{"action": "strike", "clause": 1}` or `{"action": "insert", "after": 0, "text": "…"}`. Clause numbers are those of the submitted motion. `needs` and `incompatible_with` list the numbers of earlier amendments.
 
 ## What's proved, checked and tested
-**Proved,** for every debate:
-- Two incompatible amendments are never both adopted, and none is adopted without those that it needs.
+**Proved of the wording:**
+- The adopted wording is the motion with all of the adopted amendments' changes, and no others. None of those changes overwrites another.
+- Two incompatible amendments are never both adopted, and none is adopted without those that it needs. The clauses that count for this are just those that an amendment's words replace or strike.
+
+**Proved of amendments:**
+- While the debate is open, an amendment is accepted unless the motion has 200, it refers to one that doesn't exist, it needs one that's out, or it couldn't be adopted with all that it needs. Its changes are accepted exactly when they're within the text and alter no clause twice.
+- A ruling is accepted exactly when the amendment is waiting for one, and a withdrawal exactly when it's undecided and hasn't been put. An admission admits it and changes nothing else. An exclusion or a withdrawal takes out that amendment and those that need it, and no others.
 - By the final vote, every admitted amendment has been decided by a show of hands that's in the minutes, has been withdrawn, or has fallen with a lost amendment that it needed.
-- No vote on the substance is taken while a motion to postpone or send back is pending, and no such motion is put after one.
+
+**Proved of the order of questions:**
+- No vote on the substance is taken while a motion to postpone or send back is pending, and no such motion is put after one. If both are pending, the assembly's `first_procedural` is put first.
+- When the debate closes, the groups hold each admitted amendment exactly once. They're just the amendments that are linked by incompatibility, each group in the order of the assembly's `ranking`.
+- Questions follow that order. A contest assumes an undecided amendment only when no question could be put without that.
+- Once the debate is closed there's a next question until the motion is decided or put off. Working it out always ends and never crashes, and each vote leaves fewer matters open.
 - A show of hands is accepted exactly when it answers the next question. It decides that question, and earlier votes stay as they were.
-- Once the debate is closed there's a next question until the motion is decided or put off, and each vote leaves fewer matters open. That working it out never crashes is only tested.
-- No motion is on an agenda without having passed review or an appeal, and received a recommendation.
 
-**Checked on every write,** which is refused otherwise: only the chair records a vote, and only on a motion that's on an agenda. A motion is adopted or rejected by its final vote alone, and isn't withdrawn while an admitted amendment waits. Filed text never changes, and histories and minutes only grow. Each time that a wording is put together, it's checked that no clause is changed twice.
+**Proved of motions and agendas:**
+- No motion is on an agenda without having passed review or an appeal, and received a recommendation since it was last sent back.
+- An agenda is accepted exactly when its assembly hasn't opened, and it lists each motion once, and each is recommended, postponed or already on it.
 
-**Only tested:** the grouping and ranking, putting the wording together, turning requests into amendments and votes and the results into JSON, who may do what, and surviving crashes and simultaneous requests. The built server is tested with 200 clauses and 200 amendments, where a vote takes a few milliseconds.
+**Proved for every route, and also checked on every write:**
+- A motion is at the stage `on_agenda` exactly while an assembly that hasn't closed has yet to conclude it, and there's only one such assembly. An assembly's outcomes are those in its motions' histories, and its agenda is fixed once it opens.
+- A motion is adopted or rejected by its final vote alone, and postponed or sent back exactly when a vote for that carries. It isn't withdrawn while an admitted amendment waits.
+- Only the registrar gives roles. Only the chair records a vote, and only on a motion that's on an agenda.
+- Filed text never changes, and histories and minutes only grow.
+
+**Where the proofs stop.** They take the store's word for how it keeps rows. Those that span tables cover data that began empty and was changed by these routes, and rows that an earlier version saved aren't checked against them until they change, though each time that a wording is put together, it's checked that no clause is changed twice. That a step is *accepted* is proved of the procedure's functions, and not of the routes that call them, which also test the caller's role, the request's fields and the motion's stage.
+
+**Only tested:**
+- Turning requests into amendments and votes, and results into JSON. That includes an amendment's `needs`, `incompatible_with`, width and place, and the ids of questions. Generated amendments are taken through the server, and the wording is judged from the requests and replies alone.
+- The order of the groups among themselves, and which contest breaks a circle.
+- Which other steps each stage of a motion allows, and who may take them.
+- Surviving crashes and simultaneous requests.
+- Speed. The built server is tested with 100 motions on an agenda, and 200 clauses and 200 amendments for a motion, where a vote takes a few milliseconds.
