@@ -137,6 +137,7 @@ pub fn pending_question(state: State, id: Str) -> (Text, Question) {
 }
 
 pub fn record_vote(edit state: State, id: Str, vote: Vote) {
+  claim if succeeds and (old state).is_valid() { state.is_valid() }
   claim if (old state).is_valid() {
     succeeds
       == (current_debate(old state, id) is some(debate) and debate.next_question() == vote.question)
@@ -147,7 +148,13 @@ pub fn record_vote(edit state: State, id: Str, vote: Vote) {
       and (old state).debates.row(motion_id) is some(before)
       and state.debates.row(motion_id) is some(after)
       and after.votes == before.votes + [vote]
+      and after.slate.amendments == before.slate.amendments
       and state.debates.differs_only_at((old state).debates, motion_id)
+      and match outcome_of(vote.question, vote.is_carried) {
+        some(outcome) => concludes(old state, state, id, motion_id, outcome)
+        none => identical(state.motions, (old state).motions)
+          and identical(state.assemblies, (old state).assemblies)
+      }
   }
 
   (before, motion_id) = in_session(state, id)
@@ -160,6 +167,28 @@ pub fn record_vote(edit state: State, id: Str, vote: Vote) {
   assembly.conclude_motion(outcome)
   state.assemblies.put(id, assembly)
   record_step(edit state, id, motion_id, outcome.step, vote.recorded)
+}
+
+// Whether the assembly has gained that outcome, and the motion's history an entry that says the
+// same.
+spec fn concludes(before: State, after: State, id: Str, motion_id: Str, outcome: Outcome) -> Bool {
+  after.assemblies.differs_only_at(before.assemblies, id)
+    and after.motions.differs_only_at(before.motions, motion_id)
+    and before.assemblies.row(id) is some(earlier)
+    and after.assemblies.row(id) is some(later)
+    and before.motions.row(motion_id) is some(was)
+    and after.motions.row(motion_id) is some(now)
+    and now.history.last() is some(entry)
+    and later.outcomes == earlier.outcomes + [outcome]
+    and now.history == was.history + [entry]
+    and later.agenda == earlier.agenda
+    and later.rules == earlier.rules
+    and later.status is not :planned
+    and entry.step == outcome.step
+    and entry.assembly_id == id
+    and was.stage is :on_agenda
+    and (now.stage is :postponed) == (outcome is :postponed)
+    and (now.stage is :sent_back) == (outcome is :sent_back)
 }
 
 // Closes the assembly early, and frees the motions that it hasn't concluded for another.
