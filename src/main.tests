@@ -234,6 +234,23 @@ test "a contest that anticipates an undecided amendment says so" {
   })
 }
 
+test "the assembly's rules hold when amendments wait for each other in a circle" {
+  with_server(() => {
+    canton = Canton()
+    id = canton.prepare()
+    _ = canton.council.post("/motions/{id}/amendments", replacing(1, "a"))
+    _ = canton.chair.post("/motions/{id}/amendments/1/ruling", admissible)
+    canton.amend(id, replacing(2, "b"))
+    canton.amend(id, replacing(1, "c", needs: [2]))
+    canton.amend(id, replacing(2, "d", needs: [1]))
+
+    // This assembly takes the council's amendment last.
+    closed = canton.close_debate(canton.convene([id]), id)
+    expect closed.json_at("business.groups") == "[[2,4],[3,1]]"
+    expect closed.text_at("question.id") == "{id}:contest-2-4"
+  })
+}
+
 test "a motion is sent back, then postponed, and its amendment is still put" {
   with_server(() => {
     canton = Canton()
