@@ -6,7 +6,7 @@ import server/store
 import ./order { Delay, Rules, is_grouping, is_ranked, running_order }
 import ./person { Signature }
 import ./question {
-  Question, anticipates_only_if_stuck, follows_order, may_be_put, next_on_substance,
+  Question, anticipates_only_if_stuck, follows_order, keeps_rank, may_be_put, next_on_substance,
 }
 import ./slate { Amendment, Fate, Slate, has_added, is_same_or_fallen, only_brings_down }
 
@@ -253,6 +253,7 @@ pub fn Debate.next_question(self) -> Question? {
   claim if @phase is :voting(schedule) and @procedural.is_empty() and result is some(question) {
     may_be_put(@slate, question)
       and follows_order(@slate, schedule.groups.flat_map(group => group), question)
+      and keeps_rank(@slate, schedule.groups.flat_map(group => group), question)
       and anticipates_only_if_stuck(@slate, question)
   }
 

@@ -88,11 +88,31 @@ spec fn is_stuck(slate: Slate) -> Bool {
   }
 }
 
+// Every contest keeps to `order`, even one that breaks a circle. The holder is ahead of the
+// challenger, and if one of them is still waiting, it's the first of the other's rivals.
+pub spec fn keeps_rank(slate: Slate, order: [Size], question: Question) -> Bool {
+  if question is :contest(holder, challenger) {
+    (any position, index in order { index == holder and not order[..position].has(challenger) })
+      and (can_meet(slate, holder, challenger)
+        or meets_first_rival(slate, order, holder, challenger)
+        or meets_first_rival(slate, order, challenger, holder))
+  }
+}
+
+spec fn meets_first_rival(slate: Slate, order: [Size], index: Size, rival: Size) -> Bool {
+  is_due(slate, index) and any position, each in order {
+    each == rival and every ahead in order[..position] {
+      not (slate.is_admitted(ahead) and clash(slate.amendments, index, ahead))
+    }
+  }
+}
+
 // `order` has the amendments in their running order.
 pub fn next_on_substance(slate: Slate, order: [Size]) -> Question {
   proved require not slate.fates.has(:filed) and is_complete(slate, order)
   claim may_be_put(slate, result)
   claim follows_order(slate, order, result)
+  claim keeps_rank(slate, order, result)
   claim anticipates_only_if_stuck(slate, result)
   claim never panics
   claim terminates

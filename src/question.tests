@@ -47,3 +47,40 @@ test "an amendment that only waits for a circle isn't put before the circle is b
   ])
   expect next_on_substance(slate, [2, 4, 1, 3, 0, 5]) == :contest(1, 3)
 }
+
+type Few = Int where 0 <= it <= 7
+type Offset = Int where 1 <= it <= 2
+
+// Amendments 0 to 2 each replace one of three clauses. The other six are their rivals, and each of
+// those needs the first amendment to another clause, so all nine wait for each other. `filing` has
+// them in the order that they're filed.
+fn circle(offsets: [Offset; 6], filing: [Size]) -> Slate {
+  admitted(filing.map(each => {
+    needs: List<Size> = if each < 3 {
+      []
+    } else {
+      [index_in(filing, (each + offsets[each - 3]) % 3)]
+    }
+
+    touching([each % 3 + 1], needs)
+  }))
+}
+
+fn index_in(filing: [Size], amendment: Size) -> Size {
+  filing.find(amendment) else panic("all nine are filed")
+}
+
+test "the running order chooses the contest that breaks a circle, and the order of filing doesn't" (
+  offsets: [Offset; 6],
+  ranks: [Few; 9],
+  delays: [Few; 9],
+) {
+  all: List<Size> = [0, 1, 2, 3, 4, 5, 6, 7, 8]
+  order = all.sorted_by(each => ranks[each])
+  :contest(holder, challenger) =
+    next_on_substance(circle(offsets, all), order) else panic("each has a rival")
+
+  filing = all.sorted_by(each => (each >= 3, delays[each]))
+  expect next_on_substance(circle(offsets, filing), order.map(each => index_in(filing, each)))
+    == :contest(index_in(filing, holder), index_in(filing, challenger))
+}
