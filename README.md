@@ -47,7 +47,7 @@ The last reply has `"wording":{"amendments":[2],"clauses":["Eight Sundays a year
 2. Two amendments are *incompatible* if they replace or strike the same clause, or if one lists the other in `incompatible_with`. Those that are linked that way, directly or through others, make a group. Groups follow the text, except that a group comes ahead of one that needs it.
 3. Within a group, amendments enter in the order of the assembly's `ranking`, a list of `council_last`, `widest_first`, `narrowest_first` and `latest_first`. Width is the number of changes. Each criterion breaks the ties of those before it, and the order of filing breaks the rest.
 4. Each amendment meets those ahead of it that it's incompatible with, two at a time, and the loser is out. One that has no rival left is put against the motion's text.
-5. An amendment waits until those that it `needs` are adopted, and falls if one of them is lost. If amendments wait for each other in a circle, one of them meets its rival anyway, and the question's `assumes` lists what's still undecided.
+5. An amendment waits until those that it `needs` are adopted, and falls if one of them is lost. If amendments wait for each other in a circle, one of them meets its first rival anyway, and the question's `assumes` lists that rival's `needs` that are still undecided. The circle is traced from the first amendment in the running order that has what it needs.
 6. The final vote adopts or rejects the motion as amended.
 
 ## Routes
@@ -91,7 +91,7 @@ A change is `{"action": "replace", "clause": 1, "text": "…"}`, `{"action": "st
 **Proved of the order of questions:**
 - No vote on the substance is taken while a motion to postpone or send back is pending, and no such motion is put after one. If both are pending, the assembly's `first_procedural` is put first.
 - When the debate closes, the groups hold each admitted amendment exactly once. They're just the amendments that are linked by incompatibility, each group in the order of the assembly's `ranking`.
-- Questions follow that order. A contest assumes an undecided amendment only when no question could be put without that.
+- Questions follow that order. A contest assumes an undecided amendment only when no question could be put without that. It's then between an amendment that has what it needs and the first of its rivals in that order.
 - Once the debate is closed there's a next question until the motion is decided or put off. Working it out always ends and never crashes, and each vote leaves fewer matters open.
 - A show of hands is accepted exactly when it answers the next question. It decides that question, and earlier votes stay as they were.
 
@@ -109,7 +109,7 @@ A change is `{"action": "replace", "clause": 1, "text": "…"}`, `{"action": "st
 
 **Only tested:**
 - Turning requests into amendments and votes, and results into JSON. That includes an amendment's `needs`, `incompatible_with`, width and place, and the ids of questions. Generated amendments are taken through the server, and the wording is judged from the requests and replies alone.
-- The order of the groups among themselves, and which contest breaks a circle.
+- The order of the groups among themselves, and which amendment in a circle is the one to meet its rival.
 - Which other steps each stage of a motion allows, and who may take them.
 - Surviving crashes and simultaneous requests.
 - Speed. The built server is tested with 100 motions on an agenda, and 200 clauses and 200 amendments for a motion, where a vote takes a few milliseconds.

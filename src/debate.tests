@@ -96,9 +96,9 @@ test "in a circle, a winner falls if an amendment that it assumed is then withdr
   var debate =
     debating([touching([1]), touching([2]), touching([1], needs: [1]), touching([2], needs: [0])])
   debate.close(plain_rules)
-  debate.put(:contest(0, 2), true)
-  debate.withdraw(1)
-  expect debate.slate.fates == [:beaten(2), :withdrawn, :fallen(1), :fallen(0)]
+  debate.put(:contest(1, 3), true)
+  debate.withdraw(0)
+  expect debate.slate.fates == [:withdrawn, :beaten(3), :fallen(1), :fallen(0)]
 }
 
 // The rest of this file plays generated debates to their end, and judges them from the drafts and
@@ -155,7 +155,9 @@ fn Model.answer(edit self, question: Question, is_carried: Bool) {
     :contest(holder, challenger) => {
       expect @standing.has(holder) and @standing.has(challenger) and @are_rivals(holder, challenger)
       expect (@is_ready(holder) and @is_ready(challenger))
-        or (not @has_clear_question() and @waits_for(challenger, holder))
+        or (not @has_clear_question()
+          and @waits_for(challenger, holder)
+          and @waits_for(holder, challenger))
       @drop(if is_carried { holder } else { challenger })
     }
     :amendment(index) => {

@@ -230,7 +230,7 @@ test "a contest that anticipates an undecided amendment says so" {
     canton.amend(id, replacing(2, "b"))
     canton.amend(id, replacing(1, "c", needs: [2]))
     canton.amend(id, replacing(2, "d", needs: [1]))
-    expect canton.close_debate(canton.convene([id]), id).json_at("question.assumes") == "[2]"
+    expect canton.close_debate(canton.convene([id]), id).json_at("question.assumes") == "[1]"
   })
 }
 

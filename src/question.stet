@@ -121,21 +121,48 @@ pub fn next_on_substance(slate: Slate, order: [Size]) -> Question {
   if next_among_ready(slate, order) is some(question) { return question }
   proof no_turn_means_stuck(slate, order)
 
-  // Amendments are waiting for each other in a circle: one for its rival, that rival for what it
-  // needs, and so on. Follow that until it comes round. Only there does an amendment have to meet a
-  // rival that might yet fall.
-  var holder = oldest, passed = List.filled(slate.fates.size, false)
+  // Amendments are waiting for each other in a circle: one for its first rival, that rival for what
+  // it needs, and so on. Follow that until it comes round. Only there does an amendment have to
+  // meet a rival that might yet fall.
+  prove is_due(slate, oldest) and order.has(oldest)
+  var waiter = order.first_where(index => is_ready_to_put(slate, index))
+    else panic("the oldest undecided amendment waits for none that it needs")
+  var passed = List.filled(slate.fates.size, false)
   loop {
-    invariant holder < slate.fates.size and slate.fates[holder] is :admitted
-    invariant slate.has_what_it_needs(holder)
+    invariant waiter < slate.fates.size and slate.fates[waiter] is :admitted
+    invariant slate.has_what_it_needs(waiter)
     invariant passed.size == slate.fates.size
     decreases passed.count(is_passed => not is_passed)
 
-    rival = slate.rival_of(holder) else return :amendment(holder)
-    if passed[holder] { return :contest(holder, rival) }
-    passed[holder] = true
-    holder = first_awaited(slate, rival)
+    rival = first_rival(slate, order, waiter) else panic("one with no rival would have been put")
+    if passed[waiter] { return contest_between(order, waiter, rival) }
+    passed[waiter] = true
+    waiter = first_awaited(slate, rival)
   }
+}
+
+fn is_ready_to_put(slate: Slate, index: Size) -> Bool {
+  proved require index < slate.fates.size
+  claim result == is_due(slate, index)
+
+  slate.fates[index] is :admitted and slate.is_ready(index)
+}
+
+// The first undecided amendment in `order` that clashes with this one.
+fn first_rival(slate: Slate, order: [Size], index: Size) -> Size? {
+  proved require index < slate.fates.size
+  proved require not slate.fates.has(:filed) and is_complete(slate, order)
+  claim (result is none) == slate.is_unopposed(index)
+
+  order.first_where(
+    other => slate.fates[other] is :admitted and clash(slate.amendments, index, other)
+  )
+}
+
+// The one that's ahead in `order` is the holder.
+fn contest_between(order: [Size], a: Size, b: Size) -> Question {
+  leader = order.first_where(index => index == a or index == b)
+  if leader == a { :contest(a, b) } else { :contest(b, a) }
 }
 
 // Follows an amendment's undecided needs back to one that has none.
@@ -159,20 +186,18 @@ fn first_awaited(slate: Slate, index: Size) -> Size {
 // An amendment waits until all that it needs is adopted, so that it can't knock out a rival and
 // then fall.
 fn next_among_ready(slate: Slate, order: [Size]) -> Question? {
-  proved require every index in order { index < slate.fates.size }
+  proved require not slate.fates.has(:filed) and is_complete(slate, order)
   claim if result is some(question) {
     may_be_put(slate, question) and follows_order(slate, order, question)
   }
 
+  claim if result is some(question) { keeps_rank(slate, order, question) }
   claim if result is some(:contest(holder, challenger)) { can_meet(slate, holder, challenger) }
   claim if result is none {
     every position in 0..order.size { not has_turn(slate, order, position) }
   }
 
-  is_ready = List.filled_by(
-    slate.fates.size,
-    index => slate.fates[index] is :admitted and slate.is_ready(index),
-  )
+  is_ready = List.filled_by(slate.fates.size, index => is_ready_to_put(slate, index))
   for position, index in order {
     invariant every ahead in 0..position { not has_turn(slate, order, ahead) }
 
@@ -180,10 +205,11 @@ fn next_among_ready(slate: Slate, order: [Size]) -> Question? {
     if order[..position].first_where(
       other => is_ready[other] and clash(slate.amendments, other, index)
     ) is some(holder) {
+      proof holder_is_ahead(slate, order, position, holder)
       return :contest(holder, index)
     }
 
-    if slate.rival_of(index) is none { return :amendment(index) }
+    if first_rival(slate, order, index) is none { return :amendment(index) }
   }
 
   none

@@ -33,7 +33,9 @@ test "an amendment doesn't meet its rival until what it needs is adopted" {
 test "when amendments wait for each other in a circle, one of them meets its rival" {
   slate =
     admitted([touching([1]), touching([2]), touching([1], needs: [1]), touching([2], needs: [0])])
-  expect next_on_substance(slate, [1, 3, 0, 2]) == :contest(0, 2)
+  expect next_on_substance(slate, [1, 3, 0, 2]) == :contest(1, 3)
+  expect next_on_substance(slate, [3, 1, 2, 0]) == :contest(3, 1)
+  expect next_on_substance(slate, [0, 2, 1, 3]) == :contest(0, 2)
 }
 
 test "an amendment that only waits for a circle isn't put before the circle is broken" {
@@ -45,7 +47,8 @@ test "an amendment that only waits for a circle isn't put before the circle is b
     touching([2], needs: [1]),
     touching([3], needs: [1]),
   ])
-  expect next_on_substance(slate, [2, 4, 1, 3, 0, 5]) == :contest(1, 3)
+  expect next_on_substance(slate, [2, 4, 1, 3, 0, 5]) == :contest(2, 4)
+  expect next_on_substance(slate, [0, 5, 1, 3, 2, 4]) == :contest(1, 3)
 }
 
 type Few = Int where 0 <= it <= 7

@@ -239,18 +239,6 @@ pub spec fn Slate.has_what_it_needs(self, index: Size) -> Bool {
     and every needed in @amendments[index].needs { @fates.get(needed) == :adopted }
 }
 
-// The first undecided amendment that clashes with this one.
-pub fn Slate.rival_of(self, index: Size) -> Size? {
-  require index < @fates.size
-  claim (result is none) == @is_unopposed(index)
-
-  for other, fate in @fates {
-    if fate.is_undecided() and clash(@amendments, index, other) { return other }
-  }
-
-  none
-}
-
 pub spec fn Slate.is_unopposed(self, index: Size) -> Bool {
   index < @fates.size and every other in 0..@fates.size {
     not (other != index
