@@ -353,6 +353,16 @@ test "the groups go by each amendment's first place, and its width counts insert
   })
 }
 
+test "a clause is settled before a new one that would follow it" {
+  with_server(() => {
+    canton = Canton()
+    id = canton.prepare()
+    canton.amend(id, `{"mover":"Cy","changes":[{"action":"insert","after":1,"text":"Buses run."}]}`)
+    canton.amend(id, replacing(1, "Every Sunday."))
+    expect canton.close_debate(canton.convene([id]), id).json_at("business.groups") == "[[2],[1]]"
+  })
+}
+
 test "a rejected motion has no wording, whatever became of its amendments" {
   with_server(() => {
     canton = Canton()
