@@ -1,5 +1,6 @@
 // These tests run the real server on a simulated network, disk and clock.
 import json { Json }
+import random
 import tasks
 import server/access_test { Customer }
 import server/request_search
@@ -8,6 +9,7 @@ import ./scenes {
   Canton, admissible, advice, agenda, enroll, inadmissible, log_in, replacing, sample_assembly,
   sample_motion, server_settings, show_of_hands, sign_up,
 }
+import ./wording { Change, Insertion, Replacement }
 
 with scenarios
 
@@ -360,6 +362,42 @@ test "a clause is settled before a new one that would follow it" {
     canton.amend(id, `{"mover":"Cy","changes":[{"action":"insert","after":1,"text":"Buses run."}]}`)
     canton.amend(id, replacing(1, "Every Sunday."))
     expect canton.close_debate(canton.convene([id]), id).json_at("business.groups") == "[[2],[1]]"
+  })
+}
+
+// The sample motion has seven spots for a change: its three clauses, and the four gaps around them.
+fn change_at(spot: Int, text: Str) -> Change {
+  if spot % 2 == 0 { return :insert(Insertion { after: spot / 2, text }) }
+  :replace(Replacement { clause: spot / 2 + 1, text })
+}
+
+test "amendments that are independent are put in the order that they appear in the wording" {
+  with_server(() => {
+    canton = Canton()
+    for seed in 0..12 {
+      var spots = List.filled_by(7, spot => spot), rng = random.new(seed)
+      rng.shuffle(edit spots)
+
+      // Each amendment's words are its label in a question.
+      id = canton.prepare()
+      var count = 0
+      for chunk in spots.chunks(1 + seed % 3) {
+        count += 1
+        changes = chunk.map(spot => change_at(spot, "amendment-{count}"))
+        canton.amend(id, json.object().put("mover", "Ann").put("changes", changes).finish())
+      }
+
+      assembly = canton.convene([id])
+      var asked = canton.close_debate(assembly, id).text_at("question.id"), put = List<Text>()
+      for _ in 0..count {
+        label = copy asked.trim_prefix("{id}:")
+        asked = canton.vote(assembly, id, label, "yes").text_at("floor.question.id")
+        put.push(label)
+      }
+
+      clauses = canton.vote(assembly, id, "final", "yes").json_at("wording.clauses")
+      expect put == Set.of(json.decode<List<Text>>(clauses)).keys()
+    }
   })
 }
 
