@@ -37,12 +37,18 @@ pub fn running_order(slate: Slate, rules: Rules) -> List<List<Size>> {
 
   var groups = competing_groups(slate)
   groups.sort_by(
-    group => group.map(index => slate.amendments[index].place).min()
+    group => group.map(index => position_in_text(slate.amendments[index])).min()
       else panic("a group has members")
   )
   for edit group in groups { rank(slate, rules.ranking, edit group) }
 
   needed_first(slate, groups)
+}
+
+// Lower comes first. A clause shares its place with what's inserted after it, and is ahead of that.
+fn position_in_text(amendment: Amendment) -> (Int, Bool) {
+  is_insertion = not amendment.clauses.has(amendment.place)
+  (amendment.place, is_insertion)
 }
 
 // The groups hold each admitted amendment exactly once, and nothing else. Rivals share a group, and
