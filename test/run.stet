@@ -1,6 +1,6 @@
 // Takes the largest motions that the limits allow through the built server, with real sockets and
-// files. It starts in an empty folder, with the program's path in PROGRAM, a free port in PORT, and
-// its address in URL.
+// files, after citizens have submitted all that it will take. It starts in an empty folder, with
+// the program's path in PROGRAM, a free port in PORT, and its address in URL.
 import exec
 import json { Json }
 import settings
@@ -20,6 +20,7 @@ fn start() -> exec.Child {
     settings: [
       exec.EnvVar { name: "REGISTRAR_NAME", value: "registrar" },
       exec.EnvVar { name: "REGISTRAR_PASSWORD", value: "a long password" },
+      exec.EnvVar { name: "STET_MEMORY", value: "512M" },
     ],
   }
 
@@ -50,9 +51,10 @@ fn sign_in(path: Url, name: Str) -> web.Client {
 data Session is Json { token: Text }
 
 // Each person is named for their role.
-fn enroll(registrar: web.Client, role: Str) -> web.Client {
-  person = sign_in("/join", role)
-  _ = send(registrar, "PUT", "/people/{role}", json.object().put("role", role).finish())
+fn enroll(registrar: web.Client, role: Str, number: Int = 0) -> web.Client {
+  name = "{role}{number}"
+  person = sign_in("/join", name)
+  _ = send(registrar, "PUT", "/people/{name}", json.object().put("role", role).finish())
   person
 }
 
@@ -81,11 +83,32 @@ fn addition(index: Int) -> Amendment {
   Amendment { changes, needs: List.filled_by(index, earlier => earlier + 1) }
 }
 
+fn motion(clause_size: Size = 1_300) -> Text {
+  clauses = List.filled(size, "c".repeat(clause_size))
+  json.object().put("title", "Roads").put("clauses", clauses).finish()
+}
+
+// Has citizens submit long motions, and then short ones, until there's no room for either. None of
+// them goes over their own limit.
+fn fill_store(registrar: web.Client) {
+  citizens = List.filled_by(30, index => enroll(registrar, "citizen", index + 1))
+  var count = 0
+  for clause_size in [1_300, 100, 1] {
+    request = web.Request { method: "POST", body: :json(motion(clause_size)) }
+    loop {
+      :response(reply) = citizens[count / 100].send("/motions", request) else panic("no reply")
+      if reply.status == 507 { break }
+      if reply.status == 201 { count += 1 } else if reply.status != 503 { panic("{reply.status}") }
+    }
+  }
+
+  Console.print("the store took {count} more motions")
+  if count < 500 { panic("motions were refused with half of the room left") }
+}
+
 // Returns the id of a recommended motion.
 fn Canton.recommend(self) -> Text {
-  clauses = List.filled(size, "c".repeat(1_300))
-  motion = json.object().put("title", "Roads").put("clauses", clauses).finish()
-  id = copy send(@citizen, "POST", "/motions", motion).at("id").text()
+  id = copy send(@citizen, "POST", "/motions", motion()).at("id").text()
   _ = send(@reviewer, "POST", "/motions/{id}/review", `{"admissible":true,"reason":"Yes."}`)
   _ = send(@council, "POST", "/motions/{id}/recommendation", `{"advice":"amend","reason":"No."}`)
   id
@@ -146,6 +169,7 @@ fn main() {
   listing = json.object().put("motions", agenda).finish()
   _ = send(canton.clerk, "PUT", "/assemblies/{assembly}/agenda", listing)
   _ = send(canton.chair, "POST", "/assemblies/{assembly}/open")
+  fill_store(registrar)
   for id in ids {
     began = Clock.monotonic()
     if canton.vote_through(assembly, id) != size + 1 { panic("the number of questions is wrong") }
