@@ -61,6 +61,7 @@ fn enroll(registrar: web.Client, role: Str, number: Int = 0) -> web.Client {
 data Canton {
   citizen: web.Client,
   reviewer: web.Client,
+  court: web.Client,
   council: web.Client,
   clerk: web.Client,
   chair: web.Client,
@@ -106,23 +107,33 @@ fn fill_store(registrar: web.Client) {
   if count < 500 { panic("motions were refused with half of the room left") }
 }
 
-// Returns the id of a recommended motion.
-fn Canton.recommend(self) -> Text {
-  id = copy send(@citizen, "POST", "/motions", motion()).at("id").text()
-  _ = send(@reviewer, "POST", "/motions/{id}/review", `{"admissible":true,"reason":"Yes."}`)
-  _ = send(@council, "POST", "/motions/{id}/recommendation", `{"advice":"amend","reason":"No."}`)
-  id
+// Returns the new motion's id.
+fn Canton.submit(self) -> Text {
+  copy send(@citizen, "POST", "/motions", motion()).at("id").text()
 }
 
-// Like `recommend`, but the motion has as many admitted amendments as it may have.
-fn Canton.prepare(self, amendment_at: fn(Int) -> Amendment) -> Text {
-  id = @recommend()
+// Takes the motion through an exclusion and an appeal to its recommendation.
+fn Canton.recommend(self, id: Str) {
+  _ = send(@reviewer, "POST", "/motions/{id}/review", `{"admissible":false,"reason":"No."}`)
+  _ = send(@citizen, "POST", "/motions/{id}/appeal", `{"reason":"Please."}`)
+  _ = send(@court, "POST", "/motions/{id}/appeal/ruling", `{"admissible":true,"reason":"Yes."}`)
+  _ = send(@council, "POST", "/motions/{id}/recommendation", `{"advice":"amend","reason":"No."}`)
+}
+
+// Gives the motion as many admitted amendments as it may have.
+fn Canton.amend(self, id: Str, amendment_at: fn(Int) -> Amendment) {
   for index in 0..size {
     _ = send(@clerk, "POST", "/motions/{id}/amendments", json.encode(amendment_at(index)))
     _ = send(@chair, "POST", "/motions/{id}/amendments/{index + 1}/ruling", `{"admissible":true}`)
   }
+}
 
-  id
+// Moves a postponement and an amendment, and withdraws both.
+fn Canton.move_and_withdraw(self, id: Str) {
+  _ = send(@clerk, "POST", "/motions/{id}/procedural-motions", `{"kind":"postpone","mover":"Bo"}`)
+  _ = @clerk.request("/motions/{id}/procedural-motions/postpone", web.Request { method: "DELETE" })
+  _ = send(@council, "POST", "/motions/{id}/amendments", json.encode(rival(0)))
+  _ = send(@clerk, "POST", "/motions/{id}/amendments/1/withdrawal")
 }
 
 data Question is Json { id: Text, answers: List<Text> }
@@ -154,22 +165,28 @@ fn main() {
   canton = Canton {
     citizen: enroll(registrar, "citizen"),
     reviewer: enroll(registrar, "reviewer"),
+    court: enroll(registrar, "court"),
     council: enroll(registrar, "council"),
     clerk: enroll(registrar, "clerk"),
     chair: enroll(registrar, "chair"),
   }
 
-  ids = [canton.prepare(rival), canton.prepare(addition)]
+  agenda = List.filled_by(longest_agenda, _ => canton.submit())
+  fill_store(registrar)
+
+  // Every later step has to work, however much the public has stored.
+  for id in agenda { canton.recommend(id) }
+  ids = agenda[..2]
+  canton.amend(ids[0], rival)
+  canton.amend(ids[1], addition)
   plan = `{"title":"May","rules":{"ranking":["widest_first"],"first_procedural":"postpone"}}`
   assembly = copy send(canton.clerk, "POST", "/assemblies", plan).at("id").text()
-  var agenda = ids.map(id => id)
-  while agenda.size < longest_agenda { agenda.push(canton.recommend()) }
 
   // The stored rules check each motion on the agenda, here and whenever one is concluded.
   listing = json.object().put("motions", agenda).finish()
   _ = send(canton.clerk, "PUT", "/assemblies/{assembly}/agenda", listing)
   _ = send(canton.chair, "POST", "/assemblies/{assembly}/open")
-  fill_store(registrar)
+  canton.move_and_withdraw(agenda[2])
   for id in ids {
     began = Clock.monotonic()
     if canton.vote_through(assembly, id) != size + 1 { panic("the number of questions is wrong") }
