@@ -21,6 +21,7 @@
 9. A motion is on one agenda at a time, and an assembly's agenda and outcomes agree with its motions' stages and histories.
 10. A ruling or a withdrawal changes only that amendment and those that need it. The winner of a contest is never withdrawn.
 11. The groups hold each admitted amendment exactly once, and questions follow the assembly's rules.
+12. What the public stores never leaves an assembly without room to vote.
 
 ## Other rules
 - The record is public, including the names of authors, movers and officers. Only the roll is private to the registrar.

@@ -9,6 +9,8 @@ An HTTP service that carries citizens' motions through legal review, appeal and 
 
 It listens on 127.0.0.1:8080 and saves its data in data/. `HOST`, `PORT` and `DATA` change those. The first start creates the registrar, who gives everyone else a role.
 
+The record is held in memory, which `STET_MEMORY` limits, as in `STET_MEMORY=2G`. Once half of that is used, new motions and accounts get 507 `no_room` until it's raised, so that the motions already submitted can still be taken to their vote.
+
 This takes one motion with two rival amendments from start to finish:
 
 ```sh
@@ -113,3 +115,4 @@ A change is `{"action": "replace", "clause": 1, "text": "…"}`, `{"action": "st
 - Which other steps each stage of a motion allows, and who may take them.
 - Surviving crashes and simultaneous requests.
 - Speed. The built server is tested with 100 motions on an agenda, and 200 clauses and 200 amendments for a motion, where a vote takes a few milliseconds.
+- Room. That test has 512 MB of memory, and runs after citizens have submitted all that the server will take.

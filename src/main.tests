@@ -1,6 +1,7 @@
 // These tests run the real server on a simulated network, disk and clock.
 import json { Json }
 import random
+import runtime
 import tasks
 import server/access_test { Customer }
 import server/request_search
@@ -56,6 +57,24 @@ test "a citizen may submit 100 motions, which are listed in pages" {
     first = anonymous().get("/motions?limit=60")
     expect first.int_at("motions.size") == 60
     expect anonymous().get("/motions?from={first.text_at("next")}").int_at("motions.size") == 40
+  })
+}
+
+// test/run.stet checks that this leaves room for the procedure.
+test "new motions and accounts are refused while memory is short" {
+  with_server(() => {
+    canton = Canton()
+    keyed = canton.citizen.with_header("idempotency-key", "first motion")
+    id = keyed.post("/motions", sample_motion).text_at("id")
+
+    runtime.simulate_memory_shortage(true)
+    expect canton.citizen.post("/motions", sample_motion).text_at("error") == "no_room"
+    expect anonymous().post("/join", "name=ann&password=ann+password", :form).text_at("error")
+      == "no_room"
+    expect keyed.post("/motions", sample_motion).text_at("id") == id
+
+    runtime.simulate_memory_shortage(false)
+    expect canton.citizen.post("/motions", sample_motion).status() == 201
   })
 }
 

@@ -99,12 +99,13 @@ fn fill_store(registrar: web.Client) {
     loop {
       :response(reply) = citizens[count / 100].send("/motions", request) else panic("no reply")
       if reply.status == 507 { break }
-      if reply.status == 201 { count += 1 } else if reply.status != 503 { panic("{reply.status}") }
+      if reply.status != 201 { panic("a motion got {reply.status}") }
+      count += 1
     }
   }
 
   Console.print("the store took {count} more motions")
-  if count < 500 { panic("motions were refused with half of the room left") }
+  if count < 500 { panic("motions were refused while there was plenty of room") }
 }
 
 // Returns the new motion's id.

@@ -5,6 +5,7 @@ import server/http { Anyone, NoLimit, Request, Response, SignedIn, Staff }
 import server/members
 import server/verbs { Verbs }
 import /src/person { Person, Role }
+import /src/room
 import /src/state { database }
 import ./paging { Wanted }
 
@@ -23,6 +24,7 @@ pub fn add_routes(edit router: http.Router<Text>) {
 
 // server/members limits the rate of these two itself.
 fn join(_: Anyone<NoLimit>, request: Request) -> Response {
+  if not room.is_left_for_public() { fail room.refusal() }
   members.sign_up_by_name(request, database)
 }
 

@@ -6,6 +6,7 @@ import server/verbs { Verbs }
 import /src/access { Action }
 import /src/debate { Debate }
 import /src/motion { Entry, Motion, Reason, Stage, Step, Title }
+import /src/room
 import /src/state { database, State }
 import /src/wording { Clauses }
 import ./paging { Wanted }
@@ -80,6 +81,7 @@ fn show(_: Anyone, request: Request, id: Str) -> MotionView {
 data NewMotion is Json { title: Title, clauses: Clauses }
 
 fn submit(caller: SignedIn<Text>, request: Request, new: NewMotion) -> Response {
+  has_room = room.is_left_for_public()
   database.write(request, caller, (state, tx) => {
     author = access.sign(state, tx, :submit_motion)
     if state.motions.count_by(it => it.author, author.person_id) >= max_motions_per_citizen {
@@ -88,6 +90,9 @@ fn submit(caller: SignedIn<Text>, request: Request, new: NewMotion) -> Response 
         code: "too_many",
       )
     }
+
+    // This is inside the change, so that a repeat of one that was saved still gets its reply.
+    if not has_room { fail room.refusal() }
 
     id = tx.new_id()
     motion = Motion(new.title, author)
