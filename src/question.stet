@@ -131,7 +131,6 @@ pub fn next_on_substance(slate: Slate, order: [Size]) -> Question {
   loop {
     invariant waiter < slate.fates.size and slate.fates[waiter] is :admitted
     invariant slate.has_what_it_needs(waiter)
-    invariant passed.size == slate.fates.size
     decreases passed.count(is_passed => not is_passed)
 
     rival = first_rival(slate, order, waiter) else panic("one with no rival would have been put")

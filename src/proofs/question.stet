@@ -13,10 +13,4 @@ proof fn holder_is_ahead(slate: Slate, order: [Size], position: Int, holder: Siz
   require can_meet(slate, holder, order[position])
   require every ahead in 0..position { not has_turn(slate, order, ahead) }
   claim keeps_rank(slate, order, :contest(holder, order[position]))
-
-  if order[..position].find(holder) is some(at) {
-    prove order[at] == holder and not has_turn(slate, order, at)
-    prove can_meet(slate, order[position], holder)
-    prove not order[..at].has(order[position])
-  }
 }
