@@ -6,6 +6,8 @@
 - **Does a beaten amendment come back if the winner later drops out?** Here it doesn't. It had its vote.
 - **May an amendment be withdrawn once a contest has assumed it?** Here it may, until it's put itself. So when amendments wait for each other in a circle, one can beat its rival and then fall by that withdrawal, and neither enters the text.
 - **What if the adopted amendments strike every clause?** Here the final vote is still taken, and the motion can be adopted with no clauses.
+- **Can two amendments be declared incompatible after both are filed?** Here they can't. If they contradict each other without sharing a clause, and the later one didn't say so, both can be adopted. The clerk has to withdraw one and file it again before the debate closes.
+- **Should excluded and withdrawn amendments count toward a motion's 200?** Here they do. So the council could use them all up before the meeting, and leave none for the floor.
 - **Is there a deadline for an appeal?** The spec gives none, so there is none.
 - **Can the chair correct a show of hands that was entered wrongly?** Here nobody can. The minutes are final.
 

@@ -105,9 +105,9 @@ A change is `{"action": "replace", "clause": 1, "text": "…"}`, `{"action": "st
 - A motion is at the stage `on_agenda` exactly while an assembly that hasn't closed has yet to conclude it, and there's only one such assembly. An assembly's outcomes are those in its motions' histories, and its agenda is fixed once it opens.
 - A motion is adopted or rejected by its final vote alone, and postponed or sent back exactly when a vote for that carries. It isn't withdrawn while an admitted amendment waits.
 - Only the registrar gives roles. Only the chair records a vote, and only on a motion that's on an agenda.
-- Filed text never changes, and histories and minutes only grow.
+- A motion's clauses and an amendment's changes stay as they were filed, and histories and recorded votes only grow.
 
-**Where the proofs stop.** They take the store's word for how it keeps rows. Those that span tables cover data that began empty and was changed by these routes, and rows that an earlier version saved aren't checked against them until they change, though each time that a wording is put together, it's checked that no clause is changed twice. That a step is *accepted* is proved of the procedure's functions, and not of the routes that call them, which also test the caller's role, the request's fields and the motion's stage.
+**Where the proofs stop.** They take the store's word for how it keeps rows, and assume that memory doesn't run out. No stored rule protects a motion's title or author, or an amendment's mover, though no route edits them. Those that span tables cover data that began empty and was changed by these routes, and rows that an earlier version saved aren't checked against them until they change, though each time that a wording is put together, it's checked that no clause is changed twice. That a step is *accepted* is proved of the procedure's functions, and not of the routes that call them, which also test the caller's role, the request's fields and the motion's stage.
 
 **Only tested:**
 - Turning requests into amendments and votes, and results into JSON. That includes an amendment's `needs`, `incompatible_with`, width and place, and the ids of questions. Generated amendments are taken through the server, and the wording is judged from the requests and replies alone.
