@@ -272,6 +272,123 @@ test "the assembly's rules hold when amendments wait for each other in a circle"
   })
 }
 
+// A motion with the clauses "A", "B" and "C", before an open assembly.
+data Sitting { canton: Canton, id: Text, assembly: Text }
+
+// The amendments are filed by the clerk, and admitted.
+fn Sitting.new(amendments: [Text], ranking: [Text] = []) -> Sitting {
+  canton = Canton()
+  id = canton.prepare(`{"title":"Letters","clauses":["A","B","C"]}`)
+  rules = json.object().put("ranking", ranking).put("first_procedural", "postpone")
+  assembly = canton.convene([id], json.object().put("title", "May").object("rules", rules).finish())
+  for amendment in amendments { canton.amend(id, amendment) }
+  Sitting { canton, id, assembly }
+}
+
+fn Sitting.close_debate(self) { expect @canton.close_debate(@assembly, @id).status() == 200 }
+
+fn Sitting.vote(self, label: Str, answer: Str) {
+  expect @canton.vote(@assembly, @id, label, answer).status() == 200
+}
+
+fn Sitting.withdraw(self, number: Int) -> Reply {
+  @canton.clerk.post("/motions/{@id}/amendments/{number}/withdrawal", "")
+}
+
+// Reads the motion's "amendments", "minutes" or "wording".
+fn Sitting.show(self, page: Str) -> Reply { anonymous().get("/motions/{@id}/{page}") }
+
+fn Sitting.question(self) -> Text {
+  copy anonymous().get("{@assembly}/floor").text_at("question.id").trim_prefix("{@id}:")
+}
+
+// Returns the code of a reply that has to be a 409.
+fn conflict(reply: Reply) -> Text {
+  expect reply.status() == 409
+  reply.text_at("error")
+}
+
+// 1 and 3 are rivals, and so are 2 and 4. Each pair waits for the other.
+fn circle() -> List<Text> {
+  [
+    replacing(1, "a"),
+    replacing(2, "b"),
+    replacing(1, "c", needs: [2]),
+    replacing(2, "d", needs: [1]),
+  ]
+}
+
+test "what a winner needs can't be withdrawn, but can be voted down" {
+  with_server(() => {
+    sitting = Sitting(circle())
+    sitting.close_debate()
+    sitting.vote("contest-2-4", "amendment-4")
+    listed = sitting.show("amendments")
+    expect conflict(sitting.withdraw(4)) == "too_late"
+    expect conflict(sitting.withdraw(1)) == "too_late"
+    expect sitting.show("amendments").body == listed.body
+    expect sitting.question() == "amendment-1"
+
+    sitting.vote("amendment-1", "no")
+    expect sitting.show("amendments").int_at("amendments.3.fell_with") == 1
+    expect sitting.question() == "final"
+  })
+}
+
+test "what only the loser of a contest needed can be withdrawn" {
+  with_server(() => {
+    sitting = Sitting(circle())
+    sitting.close_debate()
+    sitting.vote("contest-2-4", "amendment-2")
+    expect sitting.withdraw(1).status() == 200
+    expect sitting.question() == "amendment-2"
+  })
+}
+
+test "what a contestant needs can be withdrawn until the contest is answered" {
+  with_server(() => {
+    sitting = Sitting(circle())
+    sitting.close_debate()
+    expect sitting.question() == "contest-2-4"
+    expect sitting.withdraw(1).status() == 200
+    expect sitting.show("amendments").text_at("amendments.3.status") == "fallen"
+  })
+}
+
+test "what a winner needs through another amendment can't be withdrawn" {
+  with_server(() => {
+    sitting = Sitting([
+      replacing(1, "a"),
+      replacing(2, "b"),
+      replacing(3, "c", needs: [1]),
+      replacing(1, "d", needs: [2]),
+      replacing(2, "e", needs: [3]),
+    ])
+    sitting.close_debate()
+    sitting.vote("contest-2-5", "amendment-5")
+    for number in [3, 1] { expect conflict(sitting.withdraw(number)) == "too_late" }
+  })
+}
+
+test "what a winner needed can be withdrawn once that winner is beaten" {
+  with_server(() => {
+    sitting = Sitting([
+      replacing(1, "a"),
+      replacing(2, "b", needs: [1]),
+      replacing(2, "c"),
+      replacing(1, "d", needs: [3]),
+      replacing(3, "e", incompatible_with: [2]),
+      replacing(1, "f", needs: [5]),
+    ])
+    sitting.close_debate()
+    sitting.vote("contest-2-3", "amendment-2")
+    expect conflict(sitting.withdraw(1)) == "too_late"
+    sitting.vote("contest-2-5", "amendment-5")
+    expect sitting.withdraw(1).status() == 200
+    expect sitting.question() == "amendment-5"
+  })
+}
+
 test "a motion is sent back, then postponed, and its amendment is still put" {
   with_server(() => {
     canton = Canton()

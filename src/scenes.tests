@@ -55,11 +55,13 @@ pub const inadmissible = `{"admissible":false,"reason":"Roads are a federal matt
 pub const advice = `{"advice":"reject","reason":"Tourism would suffer."}`
 
 // Returns the motion's id.
-pub fn Canton.submit(self) -> Text { @citizen.post("/motions", sample_motion).text_at("id") }
+pub fn Canton.submit(self, motion: Str = sample_motion) -> Text {
+  @citizen.post("/motions", motion).text_at("id")
+}
 
 // Returns the id of a motion that's ready for an agenda.
-pub fn Canton.prepare(self) -> Text {
-  id = @submit()
+pub fn Canton.prepare(self, motion: Str = sample_motion) -> Text {
+  id = @submit(motion)
   expect @reviewer.post("/motions/{id}/review", admissible).status() == 200
   expect @council.post("/motions/{id}/recommendation", advice).status() == 200
   id
@@ -89,15 +91,15 @@ pub const sample_assembly =
 pub fn agenda(motions: [Text]) -> Text { json.object().put("motions", motions).finish() }
 
 // Returns the path of a new assembly with that agenda.
-pub fn Canton.plan(self, motions: [Text]) -> Text {
-  path = "/assemblies/{@clerk.post("/assemblies", sample_assembly).text_at("id")}"
+pub fn Canton.plan(self, motions: [Text], assembly: Str = sample_assembly) -> Text {
+  path = "/assemblies/{@clerk.post("/assemblies", assembly).text_at("id")}"
   expect @clerk.put("{path}/agenda", agenda(motions)).status() == 200
   path
 }
 
 // Returns the path of an assembly that's in session.
-pub fn Canton.convene(self, motions: [Text]) -> Text {
-  path = @plan(motions)
+pub fn Canton.convene(self, motions: [Text], assembly: Str = sample_assembly) -> Text {
+  path = @plan(motions, assembly)
   expect @chair.post("{path}/open", "").text_at("status") == "in_session"
   path
 }
