@@ -90,6 +90,13 @@ pub type Debate {
     }
   }
 
+  // Nor does it fall, unless by a show of hands.
+  claim every method except [record] {
+    every index, fate in old @slate.fates {
+      if (old self).has_won(index) { @slate.fates.get(index) == fate }
+    }
+  }
+
   // The minutes only grow, and what has been decided stays so.
   claim every method { follows(old self, self) }
 
@@ -123,6 +130,14 @@ spec fn Debate.has_put(self, index: Int) -> Bool {
   any vote in @votes {
     (vote.question is :contest(holder, challenger) and (holder == index or challenger == index))
       or (vote.question is :amendment(put) and put == index)
+  }
+}
+
+// Whether the citizens have preferred the amendment to a rival.
+spec fn Debate.has_won(self, index: Int) -> Bool {
+  any vote in @votes {
+    vote.question is :contest(holder, challenger)
+      and index == if vote.is_carried { challenger } else { holder }
   }
 }
 
