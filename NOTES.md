@@ -4,7 +4,6 @@
 - **Which rules can an assembly supply?** The spec doesn't say. Here it supplies how rival amendments are ranked, and whether postponing or sending back is put first. Contests are always knock-outs between two amendments, and the survivor is put against the motion's text.
 - **What becomes of amendments when a motion is postponed or sent back?** They can't be voted on that day, so they stay with the motion, and are put when it's next on an agenda. So does a procedural motion that wasn't reached.
 - **Does a beaten amendment come back if the winner later drops out?** Here it doesn't. It had its vote.
-- **May an amendment be withdrawn once a contest has assumed it?** Here it may, until it's put itself. So when amendments wait for each other in a circle, one can beat its rival and then fall by that withdrawal, and neither enters the text.
 - **What if the adopted amendments strike every clause?** Here the final vote is still taken, and the motion can be adopted with no clauses.
 - **Can two amendments be declared incompatible after both are filed?** Here they can't. If they contradict each other without sharing a clause, and the later one didn't say so, both can be adopted. The clerk has to withdraw one and file it again before the debate closes.
 - **Should excluded and withdrawn amendments count toward a motion's 200?** Here they do. So the council could use them all up before the meeting, and leave none for the floor.
@@ -21,7 +20,7 @@
 7. No motion reaches the assembly without passing legal review or an appeal, and receiving the council's recommendation, which has to be a new one after it's sent back.
 8. The adopted wording is the motion with all of the adopted amendments' changes, and no others.
 9. A motion is on one agenda at a time, and an assembly's agenda and outcomes agree with its motions' stages and histories.
-10. A ruling or a withdrawal changes only that amendment and those that need it. The winner of a contest is never withdrawn.
+10. A ruling or a withdrawal changes only that amendment and those that need it. No withdrawal takes out the winner of a contest, by any chain of needs.
 11. The groups hold each admitted amendment exactly once, and questions follow the assembly's rules.
 12. What the public stores never leaves an assembly without room to vote.
 
@@ -36,7 +35,7 @@
 - Amendments can be filed from when the motion is found admissible until the debate closes. The clerk files those from the floor. The chair's ruling on one can't be appealed.
 - An amendment is refused if it couldn't be in the text together with all that it needs. So a sub-amendment is filed as a rival, with its full wording.
 - Insertions touch no clause, so they compete only if declared incompatible. Those at one place appear in the order of filing.
-- An amendment can be withdrawn until it's first put to a vote.
+- An amendment can be withdrawn until it's first put to a vote, except while an undecided amendment that has won a contest needs it, directly or through others. That winner still falls if a show of hands defeats what it needs.
 - Procedural motions can be moved while the motion is on an agenda, until the debate closes, and one of each kind can be pending.
 - The debate can't close while an amendment is waiting for a ruling.
 - A show of hands has no count and no tie. If it's unclear, the chair repeats it before recording it.

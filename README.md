@@ -87,7 +87,8 @@ A change is `{"action": "replace", "clause": 1, "text": "…"}`, `{"action": "st
 
 **Proved of amendments:**
 - While the debate is open, an amendment is accepted unless the motion has 200, it refers to one that doesn't exist, it needs one that's out, or it couldn't be adopted with all that it needs. Its changes are accepted exactly when they're within the text and alter no clause twice.
-- A ruling is accepted exactly when the amendment is waiting for one, and a withdrawal exactly when it's undecided and hasn't been put. An admission admits it and changes nothing else. An exclusion or a withdrawal takes out that amendment and those that need it, and no others.
+- A ruling is accepted exactly when the amendment is waiting for one, and a withdrawal exactly when it's undecided, hasn't been put, and no undecided winner of a contest needs it, directly or through others. An admission admits it and changes nothing else. An exclusion or a withdrawal takes out that amendment and those that need it, and no others.
+- Once an amendment has won a contest, only a show of hands can take it out.
 - By the final vote, every admitted amendment has been decided by a show of hands that's in the minutes, has been withdrawn, or has fallen with a lost amendment that it needed.
 
 **Proved of the order of questions:**

@@ -8,7 +8,7 @@ import ./person { Signature }
 import ./question {
   Question, anticipates_only_if_stuck, follows_order, keeps_rank, may_be_put, next_on_substance,
 }
-import ./slate { Amendment, Fate, Slate, has_added, is_same_or_fallen, only_brings_down }
+import ./slate { Amendment, Fate, Slate, has_added, is_same_or_fallen, only_brings_down, rests_on }
 
 pub data ProceduralMotion { delay: Delay, mover: Text }
 pub ProceduralMotion is Json { delay as "kind" }
@@ -141,6 +141,19 @@ spec fn Debate.has_won(self, index: Int) -> Bool {
   }
 }
 
+// Whether an undecided amendment that has won a contest rests on this one.
+spec fn Debate.holds_up_winner(self, index: Int) -> Bool {
+  any winner, fate in @slate.fates {
+    fate is :filed | :admitted and @has_won(winner) and rests_on(@slate.amendments, winner, index)
+  }
+}
+
+// Returns none unless it was a contest.
+fn Vote.winner(self) -> Size? {
+  :contest(holder, challenger) = @question else return none
+  if @is_carried { challenger } else { holder }
+}
+
 // Whether this show of hands gave the amendment that fate.
 fn Vote.gives(self, index: Int, fate: Fate) -> Bool {
   match @question {
@@ -193,10 +206,13 @@ pub fn Debate.rule_on(edit self, index: Size, is_admitted: Bool) {
 }
 
 // An amendment that has won a contest has to stay, or its mover could knock out rivals and leave.
+// So does all that it needs, for as long as it's undecided.
 pub fn Debate.withdraw(edit self, index: Size) {
   require index < @slate.fates.size
   claim succeeds
-    == (old @slate.fates[index] is :filed | :admitted and not (old self).has_put(index))
+    == (old @slate.fates[index] is :filed | :admitted
+      and not (old self).has_put(index)
+      and not (old self).holds_up_winner(index))
   claim if fails { identical(self, old self) } else { changes_only_slate(old self, self) }
   claim if succeeds {
     only_brings_down(old @slate, @slate, index) and @slate.fates[index] is :withdrawn
@@ -204,6 +220,15 @@ pub fn Debate.withdraw(edit self, index: Size) {
 
   if not @slate.fates[index].is_undecided() or @votes.any(vote => vote.question.is_about(index)) {
     fail error.conflict("the amendment is out, or has been put to a vote", code: "too_late")
+  }
+
+  resting = @slate.resting_on(index)
+  if @votes.any(
+    vote => vote.winner() is some(winner)
+      and resting[winner]
+      and @slate.fates[winner].is_undecided()
+  ) {
+    fail error.conflict("the winner of a contest needs the amendment", code: "too_late")
   }
 
   @slate.lose(index, :withdrawn)

@@ -91,14 +91,13 @@ test "an amendment can be withdrawn until it's first put" {
   expect debate.next_question() == :amendment(0)
 }
 
-// NOTES.md asks whether this should be so.
-test "in a circle, a winner falls if an amendment that it assumed is then withdrawn" {
+test "in a circle, an amendment that a winner assumed can't be withdrawn" {
   var debate =
     debating([touching([1]), touching([2]), touching([1], needs: [1]), touching([2], needs: [0])])
   debate.close(plain_rules)
   debate.put(:contest(1, 3), true)
-  debate.withdraw(0)
-  expect debate.slate.fates == [:withdrawn, :beaten(3), :fallen(1), :fallen(0)]
+  expect refusal(debate, it => it.withdraw(0)) == "too_late"
+  expect debate.slate.fates == [:admitted, :beaten(3), :fallen(1), :admitted]
 }
 
 // The rest of this file plays generated debates to their end, and judges them from the drafts and
@@ -116,7 +115,12 @@ fn Draft.amendment(self, index: Size) -> Amendment {
   Amendment { ..touching(clauses, needs, excluded), is_from_council: @is_from_council }
 }
 
-type Model { drafts: List<Draft> = [], standing: Set<Int> = Set(), adopted: Set<Int> = Set() }
+type Model {
+  drafts: List<Draft> = [],
+  standing: Set<Int> = Set(),
+  adopted: Set<Int> = Set(),
+  winners: Set<Int> = Set(),
+}
 
 fn Model.are_rivals(self, a: Int, b: Int) -> Bool {
   (earlier, later) = (min(a, b), max(a, b))
@@ -150,6 +154,13 @@ fn Model.drop(edit self, index: Int) {
   }
 }
 
+fn Model.may_withdraw(self, index: Int) -> Bool {
+  var after = copy self
+  after.drop(index)
+  @standing.has(index)
+    and @winners.all(winner => after.standing.has(winner) == @standing.has(winner))
+}
+
 fn Model.answer(edit self, question: Question, is_carried: Bool) {
   match question {
     :contest(holder, challenger) => {
@@ -159,6 +170,7 @@ fn Model.answer(edit self, question: Question, is_carried: Bool) {
           and @waits_for(challenger, holder)
           and @waits_for(holder, challenger))
       @drop(if is_carried { holder } else { challenger })
+      @winners.add(if is_carried { challenger } else { holder })
     }
     :amendment(index) => {
       expect @standing.has(index) and @is_ready(index) and not @has_rival(index)
@@ -196,11 +208,13 @@ test "any debate ends, and no question is put before its time" (
 
   debate.close(rules)
   for turn in turns {
-    if turn.withdrawn is some(index)
-        and model.standing.has(index)
-        and not debate.votes.any(vote => vote.question.is_about(index)) {
-      debate.withdraw(index)
-      model.drop(index)
+    if turn.withdrawn is some(index) and index < model.drafts.size {
+      if model.may_withdraw(index) {
+        debate.withdraw(index)
+        model.drop(index)
+      } else {
+        expect refusal(debate, it => it.withdraw(index)) == "too_late"
+      }
     }
 
     question = debate.next_question() else break

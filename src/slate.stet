@@ -211,12 +211,26 @@ pub spec fn only_brings_down(before: Slate, after: Slate, index: Int) -> Bool {
 }
 
 // Whether `a` is `b`, or needs it, directly or through others.
-spec fn rests_on(amendments: [Amendment], a: Int, b: Int) -> Bool {
+pub spec fn rests_on(amendments: [Amendment], a: Int, b: Int) -> Bool {
   decreases a
 
   a == b
     or (0 <= a < amendments.size
       and any needed in amendments[a].needs { needed < a and rests_on(amendments, needed, b) })
+}
+
+// Says of each amendment whether it rests on this one.
+pub fn Slate.resting_on(self, index: Size) -> List<Bool> {
+  claim result.size == @amendments.size
+  claim every other, rests in result { rests == rests_on(@amendments, other, index) }
+
+  // One pass is enough, since an amendment only needs earlier ones.
+  var resting = List<Bool>()
+  for other, amendment in @amendments {
+    resting.push(other == index or amendment.needs.any(needed => resting[needed]))
+  }
+
+  resting
 }
 
 pub spec fn is_same_or_fallen(before: Fate, after: Fate) -> Bool {
