@@ -1,17 +1,10 @@
 # Notes
 
 ## Open questions about the spec
-- **Which rules can an assembly supply?** The spec doesn't say. Here it supplies how rival amendments are ranked, and whether postponing or sending back is put first. Contests are always knock-outs between two amendments, and the survivor is put against the motion's text.
-- **What becomes of amendments when a motion is postponed or sent back?** They can't be voted on that day, so they stay with the motion, and are put when it's next on an agenda. So does a procedural motion that wasn't reached.
-- **Does a beaten amendment come back if the winner later drops out?** Here it doesn't. It had its vote.
-- **What if the adopted amendments strike every clause?** Here the final vote is still taken, and the motion can be adopted with no clauses.
-- **Can two amendments be declared incompatible after both are filed?** Here they can't. If they contradict each other without sharing a clause, and the later one didn't say so, both can be adopted. The clerk has to withdraw one and file it again before the debate closes.
-- **Should excluded and withdrawn amendments count toward a motion's 200?** Here they do. So the council could use them all up before the meeting, and leave none for the floor.
-- **Is there a deadline for an appeal?** The spec gives none, so there is none.
-- **Can the chair correct a show of hands that was entered wrongly?** Here nobody can. The minutes are final.
+None.
 
 ## Rules that must always hold
-1. Two incompatible amendments never both enter the final text.
+1. Two incompatible amendments never both enter the final text, whether they were filed as such or the chair ruled so later.
 2. No admitted amendment is passed over. Before the final vote, each is voted on, withdrawn, or shown to have fallen with another that it needed.
 3. Motions to postpone or send back are decided before the substance.
 4. No amendment enters the text without those that it needs.
@@ -20,24 +13,32 @@
 7. No motion reaches the assembly without passing legal review or an appeal, and receiving the council's recommendation, which has to be a new one after it's sent back.
 8. The adopted wording is the motion with all of the adopted amendments' changes, and no others.
 9. A motion is on one agenda at a time, and an assembly's agenda and outcomes agree with its motions' stages and histories.
-10. A ruling or a withdrawal changes only that amendment and those that need it. No withdrawal takes out the winner of a contest, by any chain of needs.
+10. An admission, an exclusion or a withdrawal changes only that amendment and those that need it. No withdrawal takes out the winner of a contest, by any chain of needs.
 11. The groups hold each admitted amendment exactly once, and questions follow the assembly's rules.
 12. What the public stores never leaves an assembly without room to vote.
+13. A ruling that two amendments are incompatible is final. It changes no amendment's status or words, and leaves each undecided amendment able to be adopted with all that it needs.
 
 ## Other rules
 - The record is public, including the names of authors, movers and officers. Only the roll is private to the registrar.
 - A person has one role at a time, and can do nothing without one. An author who takes office can still appeal or withdraw their motion.
-- Nobody reviews their own motion, or judges an appeal on it or against their own exclusion. There's one appeal, and its ruling is final.
+- Nobody reviews their own motion, or judges an appeal on it or against their own exclusion. There's one appeal, which has no deadline, and its ruling is final.
 - The council's advice doesn't bind. A motion that it would reject still goes to the assembly.
 - A motion can be withdrawn unless it's excluded, on an agenda or decided, or an admitted amendment to it is still undecided.
+- An assembly's rules say how rival amendments are ranked, and whether postponing or sending back is put first. Contests are always knock-outs between two amendments, and the survivor is put against the motion's text.
 - An agenda is fixed once its assembly opens.
 - A postponed motion can go straight onto another agenda. One that's sent back needs a new recommendation first, and keeps its text.
+- When a motion is postponed or sent back, its amendments stay with it, and are put when it's next on an agenda. So does a procedural motion that wasn't reached. The chair's rulings still stand.
 - Amendments can be filed from when the motion is found admissible until the debate closes. The clerk files those from the floor. The chair's ruling on one can't be appealed.
 - An amendment is refused if it couldn't be in the text together with all that it needs. So a sub-amendment is filed as a rival, with its full wording.
+- The chair can rule two undecided amendments incompatible whenever one could be filed. It's then as if the later had been filed with the earlier at the end of its `incompatible_with`.
 - Insertions touch no clause, so they compete only if declared incompatible. Those at one place appear in the order of filing.
 - An amendment can be withdrawn until it's first put to a vote, except while an undecided amendment that has won a contest needs it, directly or through others. That winner still falls if a show of hands defeats what it needs.
+- A withdrawn amendment shows which clerk withdrew it, and when, unless it was withdrawn before that was recorded.
+- A beaten amendment doesn't come back, even if the winner later drops out.
+- A motion with every clause struck still goes to its final vote, since only the citizens may end it.
 - Procedural motions can be moved while the motion is on an agenda, until the debate closes, and one of each kind can be pending.
 - The debate can't close while an amendment is waiting for a ruling.
-- A show of hands has no count and no tie. If it's unclear, the chair repeats it before recording it.
+- A show of hands has no count and no tie. If it's unclear, the chair repeats it before recording it. Once recorded, it's never rewritten, even if it was entered wrongly.
 - An assembly closes after its last motion. The chair can adjourn it earlier, except during the voting on a motion, and the remaining motions are then free for another agenda.
-- Limits: 100 motions for each citizen and on an agenda; 200 clauses and 200 amendments for a motion; 200 changes in an amendment; 400 bytes for a title or a mover, and 20,000 for a clause or a reason; 256 KiB for a motion's request, and 64 KiB for any other.
+- Limits: 100 motions for each citizen and on an agenda; 200 clauses, 200 amendments and 200 rulings of incompatibility for a motion; 200 changes in an amendment; 400 bytes for a title or a mover, and 20,000 for a clause or a reason; 256 KiB for a motion's request, and 64 KiB for any other.
+- Excluded and withdrawn amendments count toward the 200, since the limit bounds what's stored.
