@@ -5,7 +5,7 @@ import runtime
 import tasks
 import server/access_test { Customer }
 import server/request_search
-import server/scenarios { Reply, anonymous, power_loss, start }
+import server/scenarios { Reply, anonymous, power_loss, start, wait }
 import ./scenes {
   Canton, admissible, advice, agenda, enroll, inadmissible, log_in, replacing, sample_assembly,
   sample_motion, server_settings, show_of_hands, sign_up,
@@ -335,13 +335,26 @@ test "what a winner needs can't be withdrawn, but can be voted down" {
   })
 }
 
-test "what only the loser of a contest needed can be withdrawn" {
+test "what only a loser needed can be withdrawn, and the record says by whom and when" {
   with_server(() => {
     sitting = Sitting(circle())
     sitting.close_debate()
     sitting.vote("contest-2-4", "amendment-2")
-    expect sitting.withdraw(1).status() == 200
+
+    // This isn't the clerk who filed it, or the time when it was filed.
+    deputy = enroll(sitting.canton.registrar, "deputy", "clerk")
+    wait(5m)
+    began = Clock.now()
+    reply = deputy.post("/motions/{sitting.id}/amendments/1/withdrawal", "")
+    expect reply.status() == 200
+    expect reply.text_at("withdrawn_by") == "deputy" and reply.text_at("ruled_by") == "chair"
+    expect began <= json.decode<Moment>(reply.json_at("withdrawn_at")) <= Clock.now()
     expect sitting.question() == "amendment-2"
+
+    expect conflict(sitting.withdraw(1)) == "too_late"
+    power_loss()
+    start([])
+    expect sitting.show("amendments").json_at("amendments.0") == reply.body
   })
 }
 
@@ -352,6 +365,9 @@ test "what a contestant needs can be withdrawn until the contest is answered" {
     expect sitting.question() == "contest-2-4"
     expect sitting.withdraw(1).status() == 200
     expect sitting.show("amendments").text_at("amendments.3.status") == "fallen"
+    for index in 1..=3 {
+      expect not sitting.show("amendments").json_at("amendments.{index}").contains("withdrawn")
+    }
   })
 }
 

@@ -6,4 +6,10 @@ import ./wording { Changes }
 pub data Ruling { by: Signature, reason: Reason? }
 
 // The mover speaks from the floor, and needn't have an account.
-pub data Proposal { mover: Title, changes: Changes, filed: Signature, ruling: Ruling? = none }
+pub data Proposal {
+  mover: Title,
+  changes: Changes,
+  filed: Signature,
+  ruling: Ruling? = none,
+  withdrawn: Signature? = none,  // Early versions saved withdrawals without this.
+}

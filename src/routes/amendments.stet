@@ -39,6 +39,8 @@ pub data AmendmentView {
   fell_with: Int?,
   ruled_by: Text?,
   reason: Text?,
+  withdrawn_by: Text?,
+  withdrawn_at: Moment?,
 }
 
 pub AmendmentView is Json
@@ -58,6 +60,8 @@ pub fn view(state: State, id: Str, debate: Debate, index: Size) -> AmendmentView
     fell_with: if fate is :fallen(needed) { number_of(needed) } else { none },
     ruled_by: proposal.ruling?.by.name,
     reason: proposal.ruling?.reason,
+    withdrawn_by: proposal.withdrawn?.name,
+    withdrawn_at: proposal.withdrawn?.at,
   }
 }
 
@@ -138,10 +142,12 @@ fn rule_on(
 
 fn withdraw(caller: SignedIn<Text>, request: Request, id: Str, number: Number) -> Response {
   database.write(request, caller, (state, tx) => {
-    _ = access.sign(state, tx, :keep_minutes)
+    withdrawn = access.sign(state, tx, :keep_minutes)
     var debate = amendable_debate(state, id)
     index = find(debate, number)
     debate.withdraw(index)
+
+    state.proposals.put((id, index), Proposal { ..state.proposal(id, index), withdrawn })
     state.debates.put(id, debate)
     http.json_of(200, view(state, id, debate, index))
   })
