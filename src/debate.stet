@@ -8,7 +8,9 @@ import ./person { Signature }
 import ./question {
   Question, anticipates_only_if_stuck, follows_order, keeps_rank, may_be_put, next_on_substance,
 }
-import ./slate { Amendment, Fate, Slate, has_added, is_same_or_fallen, only_brings_down, rests_on }
+import ./slate {
+  Amendment, Fate, Slate, has_added, has_set_apart, is_same_or_fallen, only_brings_down, rests_on,
+}
 
 pub data ProceduralMotion { delay: Delay, mover: Text }
 pub ProceduralMotion is Json { delay as "kind" }
@@ -203,6 +205,16 @@ pub fn Debate.rule_on(edit self, index: Size, is_admitted: Bool) {
   }
 
   if is_admitted { @slate.admit(index) } else { @slate.lose(index, :excluded) }
+}
+
+// The groups are fixed when the debate closes, so this can't be done after that.
+pub fn Debate.rule_incompatible(edit self, earlier: Size, later: Size) {
+  claim succeeds == (old @phase is :open and (old @slate).can_set_apart(earlier, later))
+  claim if fails { identical(self, old self) } else { changes_only_slate(old self, self) }
+  claim if succeeds { has_set_apart(old @slate, @slate, earlier, later) }
+
+  @check_open()
+  @slate.rule_incompatible(earlier, later)
 }
 
 // An amendment that has won a contest has to stay, or its mover could knock out rivals and leave.

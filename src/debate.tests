@@ -117,6 +117,7 @@ fn Draft.amendment(self, index: Size) -> Amendment {
 
 type Model {
   drafts: List<Draft> = [],
+  ruled: Set<(Int, Int)> = Set(),  // incompatible, with the earlier first
   standing: Set<Int> = Set(),
   adopted: Set<Int> = Set(),
   winners: Set<Int> = Set(),
@@ -124,7 +125,10 @@ type Model {
 
 fn Model.are_rivals(self, a: Int, b: Int) -> Bool {
   (earlier, later) = (min(a, b), max(a, b))
-  a != b and ((@drafts[a].clauses & @drafts[b].clauses) != 0 or @drafts[later].excludes == earlier)
+  a != b
+    and ((@drafts[a].clauses & @drafts[b].clauses) != 0
+      or @drafts[later].excludes == earlier
+      or @ruled.has((earlier, later)))
 }
 
 fn Model.is_ready(self, index: Int) -> Bool {
@@ -161,6 +165,22 @@ fn Model.may_withdraw(self, index: Int) -> Bool {
     and @winners.all(winner => after.standing.has(winner) == @standing.has(winner))
 }
 
+// Whether the amendment could be in the text together with all that it needs.
+fn Model.is_adoptable(self, index: Int) -> Bool {
+  together = graph.reachable<Int>(
+    [index],
+    each => @drafts[each].needs.filter(needed => needed < each).map(needed => Int(needed)),
+  )
+  not together.any(a => together.any(b => @are_rivals(a, b)))
+}
+
+fn Model.may_rule(self, earlier: Int, later: Int) -> Bool {
+  if earlier == later or not @standing.has(earlier) or not @standing.has(later) { return false }
+  var after = copy self
+  after.ruled.add((earlier, later))
+  not @are_rivals(earlier, later) and @standing.all(index => after.is_adoptable(index))
+}
+
 fn Model.answer(edit self, question: Question, is_carried: Bool) {
   match question {
     :contest(holder, challenger) => {
@@ -191,6 +211,7 @@ data Turn { is_carried: Bool, withdrawn: Few? }
 
 test "any debate ends, and no question is put before its time" (
   drafts: [Draft; 8],
+  rulings: [(Few, Few); 3],
   rules: Rules,
   turns: [Turn; 9],
 ) {
@@ -204,6 +225,16 @@ test "any debate ends, and no question is put before its time" (
     debate.rule_on(index, true)
     model.drafts.push(draft)
     model.standing.add(index)
+  }
+
+  for (a, b) in rulings {
+    (earlier, later) = (min(a, b), max(a, b))
+    if model.may_rule(earlier, later) {
+      debate.rule_incompatible(earlier, later)
+      model.ruled.add((earlier, later))
+    } else {
+      expect refusal(debate, it => it.rule_incompatible(earlier, later)) != "allowed"
+    }
   }
 
   debate.close(rules)

@@ -17,7 +17,7 @@ pub data Amendment {
 
   // Both of these refer to earlier amendments, so needs can't go round in a circle.
   needs: List<Size> = [],
-  incompatible_with: List<Size> = [],
+  incompatible_with: List<Size> = [],  // as filed, and then as the chair has ruled
 }
 
 fn Amendment.shares_clause_with(self, other: Amendment) -> Bool {
@@ -81,8 +81,9 @@ pub type Slate { pub readonly amendments: List<Amendment>, pub readonly fates: L
     }
   }
 
-  // What an amendment touches and needs stays as it was filed.
-  claim every method {
+  // What an amendment touches and needs stays as it was filed. Only `rule_incompatible` adds to
+  // its rivals, and that claims to change nothing else.
+  claim every method except [rule_incompatible] {
     every index, amendment in old @amendments { @amendments.get(index) == amendment }
   }
 
@@ -174,6 +175,66 @@ fn could_be_adopted(amendments: [Amendment], index: Size) -> Bool {
   proof found_rest_on(amendments, index, together, together.size)
   proof found_all(amendments, index, together)
   together.all(a => together.all(b => not clash(amendments, a, b)))
+}
+
+// Makes it as if the later amendment had been filed as incompatible with the earlier.
+pub fn Slate.rule_incompatible(edit self, earlier: Size, later: Size) {
+  claim succeeds == (old self).can_set_apart(earlier, later)
+  claim if fails {
+    identical(self, old self)
+  } else {
+    has_set_apart(old self, self, earlier, later)
+  }
+
+  if not (earlier < later < @amendments.size) {
+    fail error.bad_request(
+      "it has to name two different amendments that exist",
+      code: "no_such_amendment",
+    )
+  }
+
+  if not @fates[earlier].is_undecided() or not @fates[later].is_undecided() {
+    fail error.conflict("one of the amendments is already out", code: "too_late")
+  }
+
+  if clash(@amendments, earlier, later) {
+    fail error.conflict("the amendments are already incompatible", code: "already_incompatible")
+  }
+
+  (on_earlier, on_later) = (@resting_on(earlier), @resting_on(later))
+  if any index, fate in @fates {
+    fate.is_undecided() and on_earlier[index] and on_later[index]
+  } {
+    fail error.conflict(
+      "an amendment couldn't then be adopted with all that it needs",
+      code: "contradictory_needs",
+    )
+  }
+
+  @amendments[later].incompatible_with.push(earlier)
+}
+
+// Both are undecided, they aren't incompatible yet, and no undecided amendment rests on both.
+pub spec fn Slate.can_set_apart(self, earlier: Size, later: Size) -> Bool {
+  earlier < later < @amendments.size
+    and @fates[earlier] is :filed | :admitted
+    and @fates[later] is :filed | :admitted
+    and not are_incompatible(@amendments, earlier, later)
+    and every index, fate in @fates {
+      not (fate is :filed | :admitted
+        and rests_on(@amendments, index, earlier)
+        and rests_on(@amendments, index, later))
+    }
+}
+
+// The later amendment lists the earlier as incompatible, and nothing else has changed.
+pub spec fn has_set_apart(before: Slate, after: Slate, earlier: Size, later: Size) -> Bool {
+  before.amendments.get(later) is some(was)
+    and after.amendments.get(later) is some(now)
+    and now.incompatible_with == was.incompatible_with + [earlier]
+    and now == Amendment { ..was, incompatible_with: now.incompatible_with }
+    and after.amendments == before.amendments.with_item_at(later, now)
+    and after.fates == before.fates
 }
 
 pub fn Slate.admit(edit self, index: Size) {

@@ -46,3 +46,10 @@ test "a motion may have 200 amendments" {
   expect refusal(admitted(List.filled(199, touching([1]))), touching([1])) == "filed"
   expect refusal(admitted(List.filled(200, touching([1]))), touching([1])) == "too_many"
 }
+
+test "a ruling leaves the slate as if the later amendment had been filed as incompatible" {
+  var slate = admitted([touching([1]), touching([2]), touching([3], incompatible_with: [1])])
+  slate.rule_incompatible(0, 2)
+  expect slate == admitted([touching([1]), touching([2]), touching([3], incompatible_with: [1, 0])])
+  expect refusal(slate, touching([4], needs: [0, 2])) == "contradictory_needs"
+}
