@@ -70,6 +70,7 @@ Bodies are JSON, and a field with `?` is optional. An error has a code in `error
 | clerk, council | `POST /motions/:id/amendments` | `mover`, `changes`, `needs?`, `incompatible_with?` |
 | chair | `POST /motions/:id/amendments/:number/ruling` | `admissible`, and a `reason` if it isn't |
 | clerk | `POST /motions/:id/amendments/:number/withdrawal` | |
+| chair | `POST /motions/:id/incompatibilities` | `amendments` (two numbers), `reason` |
 | clerk | `POST /motions/:id/procedural-motions` | `kind` (`postpone` or `send_back`), `mover` |
 | clerk | `DELETE /motions/:id/procedural-motions/:kind` | |
 | clerk | `POST /assemblies` | `title`, `rules` |
@@ -79,6 +80,8 @@ Bodies are JSON, and a field with `?` is optional. An error has a code in `error
 | chair | `POST /assemblies/:id/votes` | `question` (its `id`), `answer` (one of its `answers`) |
 
 A change is `{"action": "replace", "clause": 1, "text": "…"}`, `{"action": "strike", "clause": 1}` or `{"action": "insert", "after": 0, "text": "…"}`. Clause numbers are those of the submitted motion. `needs` and `incompatible_with` list the numbers of earlier amendments.
+
+If two undecided amendments turn out to contradict each other, the chair can rule them incompatible until the debate closes. The later one's `incompatible_with` then lists the earlier, and the minutes list these rulings under `incompatibilities`, oldest first. A withdrawn amendment shows `withdrawn_by` and `withdrawn_at`.
 
 ## What's proved, checked and tested
 **Proved of the wording:**

@@ -7,8 +7,8 @@ import server/access_test { Customer }
 import server/request_search
 import server/scenarios { Reply, anonymous, power_loss, start, wait }
 import ./scenes {
-  Canton, admissible, advice, agenda, enroll, inadmissible, log_in, replacing, sample_assembly,
-  sample_motion, server_settings, show_of_hands, sign_up,
+  Canton, admissible, advice, agenda, enroll, inadmissible, incompatibility, inserting, log_in,
+  replacing, sample_assembly, sample_motion, server_settings, show_of_hands, sign_up,
 }
 import ./wording { Change, Insertion, Replacement }
 
@@ -295,6 +295,12 @@ fn Sitting.withdraw(self, number: Int) -> Reply {
   @canton.clerk.post("/motions/{@id}/amendments/{number}/withdrawal", "")
 }
 
+fn Sitting.rule(self, numbers: [Int]) -> Reply { @canton.rule_incompatible(@id, numbers) }
+
+fn Sitting.groups(self) -> Text {
+  anonymous().get("{@assembly}/floor").json_at("business.groups")
+}
+
 // Reads the motion's "amendments", "minutes" or "wording".
 fn Sitting.show(self, page: Str) -> Reply { anonymous().get("/motions/{@id}/{page}") }
 
@@ -306,6 +312,11 @@ fn Sitting.question(self) -> Text {
 fn conflict(reply: Reply) -> Text {
   expect reply.status() == 409
   reply.text_at("error")
+}
+
+// The record's times are in whole milliseconds.
+fn is_since(began: Moment, time_json: Str) -> Bool {
+  began.ms() <= json.decode<Moment>(time_json).ms() <= Clock.now().ms()
 }
 
 // 1 and 3 are rivals, and so are 2 and 4. Each pair waits for the other.
@@ -348,7 +359,7 @@ test "what only a loser needed can be withdrawn, and the record says by whom and
     reply = deputy.post("/motions/{sitting.id}/amendments/1/withdrawal", "")
     expect reply.status() == 200
     expect reply.text_at("withdrawn_by") == "deputy" and reply.text_at("ruled_by") == "chair"
-    expect began <= json.decode<Moment>(reply.json_at("withdrawn_at")) <= Clock.now()
+    expect is_since(began, reply.json_at("withdrawn_at"))
     expect sitting.question() == "amendment-2"
 
     expect conflict(sitting.withdraw(1)) == "too_late"
@@ -402,6 +413,108 @@ test "what a winner needed can be withdrawn once that winner is beaten" {
     sitting.vote("contest-2-5", "amendment-5")
     expect sitting.withdraw(1).status() == 200
     expect sitting.question() == "amendment-5"
+  })
+}
+
+test "of two amendments that the chair rules incompatible, just one enters the text" {
+  with_server(() => {
+    sitting = Sitting([], ranking: ["council_last"])
+    (canton, path) = (sitting.canton, "/motions/{sitting.id}")
+    _ = canton.council.post("{path}/amendments", inserting(1, "Buses may run."))
+    _ = canton.chair.post("{path}/amendments/1/ruling", admissible)
+    canton.amend(sitting.id, inserting(2, "No buses run."))
+    expect sitting.groups() == "[[1],[2]]"
+    expect canton.clerk.post("{path}/incompatibilities", incompatibility([2, 1])).status() == 403
+
+    wait(5m)
+    began = Clock.now()
+    ruling = sitting.rule([2, 1])
+    expect ruling.status() == 201 and ruling.json_at("amendments") == "[1,2]"
+    expect ruling.text_at("reason") == "They contradict each other."
+    expect ruling.text_at("ruled_by") == "chair"
+    expect is_since(began, ruling.json_at("at"))
+    expect sitting.show("amendments").json_at("amendments.0.incompatible_with") == "[]"
+    expect sitting.show("amendments").json_at("amendments.1.incompatible_with") == "[1]"
+    expect sitting.groups() == "[[2,1]]"
+
+    power_loss()
+    start([])
+    expect sitting.show("minutes").json_at("incompatibilities") == "[{ruling.body}]"
+    sitting.close_debate()
+    sitting.vote("contest-2-1", "amendment-1")
+    for label in ["amendment-1", "final"] { sitting.vote(label, "yes") }
+    expect sitting.show("wording").json_at("clauses") == `["A","Buses may run.","B","C"]`
+  })
+}
+
+test "two amendments can't be ruled incompatible while an undecided one rests on both" {
+  with_server(() => {
+    sitting = Sitting([
+      replacing(1, "a"),
+      replacing(2, "b"),
+      replacing(3, "c", needs: [1]),
+      inserting(3, "d", needs: [2, 3]),
+    ])
+    for other in [3, 4, 2] {
+      expect conflict(sitting.rule([1, other])) == "contradictory_needs"
+    }
+
+    expect sitting.show("minutes").json_at("incompatibilities") == "[]"
+
+    expect sitting.withdraw(4).status() == 200
+    expect sitting.rule([1, 2]).status() == 201
+    expect conflict(sitting.rule([2, 1])) == "already_incompatible"
+    expect conflict(sitting.rule([2, 4])) == "too_late"
+  })
+}
+
+test "an incompatibility needs two amendments that aren't yet rivals, a reason and an open debate" {
+  with_server(() => {
+    wide = `{"mover":"Cy","changes":[{"action":"replace","clause":1,"text":"b"},{"action":"replace","clause":2,"text":"b"}]}`
+    sitting = Sitting([replacing(1, "a"), wide, replacing(2, "c")])
+    (canton, path) = (sitting.canton, "/motions/{sitting.id}")
+    _ = canton.clerk.post("{path}/amendments", replacing(3, "d"))
+
+    malformed: List<List<Int>> = [[], [1], [1, 1], [1, 3, 4], [1, 9], [5, 1], [0, 1], [1, 201]]
+    for numbers in malformed { expect sitting.rule(numbers).status() == 400 }
+    expect canton.chair.post("{path}/incompatibilities", `{"amendments":[1,3]}`).status() == 400
+    for reason in [" ", "r".repeat(20_001)] {
+      expect canton.chair.post("{path}/incompatibilities", incompatibility([1, 3], reason)).status()
+        == 400
+    }
+
+    expect conflict(sitting.rule([1, 2])) == "already_incompatible"
+    expect sitting.rule([1, 3]).status() == 201 and sitting.rule([3, 4]).status() == 201
+    expect sitting.show("amendments").text_at("amendments.3.status") == "filed"
+
+    _ = canton.chair.post("{path}/amendments/4/ruling", admissible)
+    sitting.close_debate()
+    expect conflict(sitting.rule([1, 4])) == "debate_closed"
+    expect conflict(canton.rule_incompatible(canton.submit(), [1, 2])) == "wrong_stage"
+    expect canton.rule_incompatible("nothing", [1, 2]).status() == 404
+  })
+}
+
+test "incompatibilities are listed oldest first, and still stand after the motion is put off" {
+  delay = each("postpone", "send_back")
+  with_server(() => {
+    first = Sitting([replacing(1, "a"), replacing(2, "b"), replacing(3, "c")])
+    (canton, id) = (first.canton, first.id)
+    rulings = "[{first.rule([2, 3]).body},{first.rule([1, 2]).body}]"
+    _ = canton.move_to(delay, id)
+    first.close_debate()
+    first.vote(delay, "yes")
+    if delay == "send_back" {
+      _ = canton.council.post("/motions/{id}/recommendation", advice)
+    }
+
+    second = Sitting { ..first, assembly: canton.convene([id]) }
+    expect second.show("minutes").json_at("incompatibilities") == rulings
+    second.close_debate()
+    second.vote("contest-1-2", "amendment-2")
+    expect second.question() == "contest-2-3"
+    expect anonymous().get("/motions/{canton.submit()}/minutes").json_at("incompatibilities")
+      == "[]"
   })
 }
 
@@ -604,6 +717,8 @@ test "each step of the procedure is refused to every other role" {
     _ = canton.only(["council"], "POST", "{motion}/recommendation", advice)
     _ = canton.only(["council", "clerk"], "POST", "{motion}/amendments", replacing(1, "a"))
     _ = canton.only(["chair"], "POST", "{motion}/amendments/1/ruling", admissible)
+    canton.amend(id, replacing(2, "b"))
+    _ = canton.only(["chair"], "POST", "{motion}/incompatibilities", incompatibility([1, 2]))
     _ = canton.only(["clerk"], "POST", "{motion}/amendments/1/withdrawal")
 
     created = canton.only(["clerk"], "POST", "/assemblies", sample_assembly)
@@ -614,6 +729,7 @@ test "each step of the procedure is refused to every other role" {
     _ = canton.only(["clerk"], "POST", "{motion}/procedural-motions", postponement)
     _ = canton.only(["clerk"], "DELETE", "{motion}/procedural-motions/postpone")
     _ = canton.only(["chair"], "POST", "{assembly}/close-debate", "\{\"motion\":\"{id}\"}")
+    _ = canton.vote(assembly, id, "amendment-2", "no")
     _ = canton.only(["chair"], "POST", "{assembly}/votes", show_of_hands(id, "final", "yes"))
     _ = canton.only(["chair"], "POST", "{assembly}/adjourn")
   })
@@ -751,8 +867,8 @@ fn check_result(id: Str, filed: Map<Int, Sent>, put: Set<Int>, adopted: List<Int
     altering = changes.filter(change => change.clause == index + 1)
     expect altering.size <= 1
     if altering.is_empty() { expected.push(clause) }
-    inserting = changes.filter(change => change.after == index + 1)
-    expected.extend((altering + inserting).filter_map(change => change.text))
+    adding = changes.filter(change => change.after == index + 1)
+    expected.extend((altering + adding).filter_map(change => change.text))
   }
 
   wording = anonymous().get("/motions/{id}/wording")
@@ -827,6 +943,7 @@ fn set_up_canton(name: Str) -> Customer {
   canton.amend(id, replacing(1, "a"))
   canton.amend(id, replacing(1, "b"))
   canton.amend(id, replacing(2, "c", needs: [1]))
+  _ = canton.rule_incompatible(id, [2, 3])
   _ = canton.clerk.post("/motions/{id}/amendments/3/withdrawal", "")
   assembly = canton.convene([id, canton.prepare()])
   for kind in ["postpone", "send_back"] { _ = canton.move_to(kind, id) }

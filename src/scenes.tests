@@ -1,7 +1,7 @@
 // Steps that the tests of the running server share.
 import json
 import server/scenarios { Reply, TestClient, anonymous, as_user }
-import ./wording { Change, Replacement }
+import ./wording { Change, Insertion, Replacement }
 
 pub const server_settings: List<Text> = [
   "REGISTRAR_NAME=registrar",
@@ -76,6 +76,20 @@ pub fn replacing(clause: Int, text: Str, needs: [Int] = [], incompatible_with: [
     .put("needs", needs)
     .put("incompatible_with", incompatible_with)
     .finish()
+}
+
+// An amendment that adds one clause.
+pub fn inserting(after: Int, text: Str, needs: [Int] = []) -> Text {
+  change = Change.insert(Insertion { after, text })
+  json.object().put("mover", "Ann").put("changes", [change]).put("needs", needs).finish()
+}
+
+pub fn incompatibility(numbers: [Int], reason: Str = "They contradict each other.") -> Text {
+  json.object().put("amendments", numbers).put("reason", reason).finish()
+}
+
+pub fn Canton.rule_incompatible(self, id: Str, numbers: [Int]) -> Reply {
+  @chair.post("/motions/{id}/incompatibilities", incompatibility(numbers))
 }
 
 // Has the clerk file an amendment, and the chair admit it.

@@ -5,9 +5,11 @@ import server/saved_state { Tx }
 import server/store
 import ./assembly { Assembly }
 import ./debate { Debate }
+import ./incompatibility { Incompatibility }
 import ./proposal { Proposal }
 import ./motion { Entry, Motion }
 import ./person { Person }
+import ./slate { Amendment }
 import ./wording { Change, Clauses, can_be_made }
 
 pub data MotionIndexes { author: store.Index<Text> }
@@ -25,6 +27,9 @@ pub type State {
   // Long text has its own table, since a change rewrites each row that it touches.
   pub texts: store.Table<Text, Clauses> = store.Table(),               // by motion id
   pub proposals: store.Table<(Text, Size), Proposal> = store.Table(),  // by motion id and index
+
+  // by motion id, and the indexes of the earlier and the later amendment
+  pub incompatibilities: store.Table<(Text, Size, Size), Incompatibility> = store.Table(),
 }
 
 pub State is store.Tables
@@ -56,7 +61,7 @@ pub State is saved_state.Stored {
 
   fn rules(before: State, after: State, edit tx: Tx) {
     // A new table won't compile until it's listed here.
-    State { people, motions, debates, assemblies, texts, proposals } = after
+    State { people, motions, debates, assemblies, texts, proposals, incompatibilities } = after
 
     by_registrar = people.all_changes(before.people, (_, _, _) => tx.role >= registrar_role)
     tx.guard_rule("only the registrar gives roles", by_registrar)
@@ -96,7 +101,8 @@ pub State is saved_state.Stored {
 
     keeps_slate = debates.all_changes(before.debates, (id, was, now) => {
       later = now else return true
-      if was is some(earlier) and not extends(later.slate.amendments, earlier.slate.amendments) {
+      if was is some(earlier)
+          and not after.keeps_as_filed(id, earlier.slate.amendments, later.slate.amendments) {
         return false
       }
 
@@ -114,6 +120,18 @@ pub State is saved_state.Stored {
     })
 
     tx.guard_rule("only the chair records a vote, on a motion that's on an agenda", votes_in_order)
+
+    chair_rules = incompatibilities.all_changes(
+      before.incompatibilities,
+      (_, was, _) => is_chair and was is none,
+    )
+    tx.guard_rule("only the chair rules amendments incompatible, and that is final", chair_rules)
+
+    rulings_bind = incompatibilities.all_changes(
+      before.incompatibilities,
+      ((id, earlier, later), _, _) => after.lists_as_incompatible(id, earlier, later),
+    )
+    tx.guard_rule("a debate knows which amendments were ruled incompatible", rulings_bind)
 
     in_step = motions.all_changes(before.motions, (id, _, _) => after.stage_matches_debate(id))
       and debates.all_changes(before.debates, (id, _, _) => after.stage_matches_debate(id))
@@ -178,6 +196,7 @@ pub State is saved_state.Stored {
       proved require if before.is_valid() { after.is_valid() }
       proved require if before.is_valid() { by_registrar and keeps_text and keeps_words }
       proved require if before.is_valid() { lists_clauses and keeps_slate }
+      proved require if before.is_valid() { chair_rules and rulings_bind }
       proved require if before.is_valid() { keeps_history and keeps_minutes and votes_in_order }
       proved require if before.is_valid() { in_step and strands_none }
       proved require if before.is_valid() { delays_voted }
@@ -190,6 +209,35 @@ pub State is saved_state.Stored {
 
 fn extends<T: Equal>(later: [T], earlier: [T]) -> Bool {
   later.first_items(earlier.size) == earlier
+}
+
+// Whether each amendment is as it was, but for those that it has been ruled incompatible with.
+fn State.keeps_as_filed(self, motion_id: Text, before: [Amendment], after: [Amendment]) -> Bool {
+  every index, was in before {
+    after.get(index) is some(now)
+      and (now == was or @differs_by_rulings(motion_id, index, was, now))
+  }
+}
+
+fn State.differs_by_rulings(
+  self,
+  motion_id: Text,
+  index: Size,
+  was: Amendment,
+  now: Amendment,
+) -> Bool {
+  now == Amendment { ..was, incompatible_with: now.incompatible_with }
+    and extends(now.incompatible_with, was.incompatible_with)
+    and now.incompatible_with[was.incompatible_with.size..].all(
+      other => @incompatibilities.has((motion_id, other, index))
+    )
+}
+
+fn State.lists_as_incompatible(self, motion_id: Str, earlier: Size, later: Size) -> Bool {
+  earlier < later
+    and @debates.get(motion_id) is some(debate)
+    and debate.slate.amendments.get(later) is some(amendment)
+    and amendment.incompatible_with.has(earlier)
 }
 
 // Whether these are just the clauses that the changes replace or strike.

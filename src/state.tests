@@ -70,7 +70,10 @@ fn midway() -> State {
 
 // Returns the name of the rule that the edit breaks, or "".
 fn broken(user_id: Str, make_edit: fn(edit State) fails error.Error) -> Text {
-  before = midway()
+  broken_from(midway(), user_id, make_edit)
+}
+
+fn broken_from(before: State, user_id: Str, make_edit: fn(edit State) fails error.Error) -> Text {
   var after = copy before, tx = saved_state.fake_tx(user_id, Moment.epoch())
   make_edit(edit after)
   saved_state.run_rules(before, after, edit tx)
@@ -112,6 +115,49 @@ test "an amendment can't be swapped for another, or filed without its words" {
   debate.close(plain_rules)
   debate.record(midway().debate_on("m").votes[0])
   expect broken("clerk", state => state.debates.put("m", debate)).contains("with its words")
+}
+
+const contradiction = Incompatibility { position: 0, reason: "They contradict.", by: ann }
+
+// Gives motion "free" two amendments, which have been ruled incompatible or not.
+fn with_pair(is_ruled: Bool) -> State {
+  var state = midway(), debate = Debate()
+  for clause in 1..=2 {
+    state.proposals.put(("free", debate.file(touching([clause]))), striking(clause))
+  }
+
+  state.debates.put("free", debate)
+  if is_ruled { state.rule_on_pair() }
+  state
+}
+
+fn State.rule_on_pair(edit self) {
+  _ = @debates.update("free", debate => debate.rule_incompatible(0, 1))
+  @incompatibilities.put(("free", 0, 1), contradiction)
+}
+
+test "only the chair rules amendments incompatible, in both the minutes and the debate" {
+  (unruled, ruled) = (with_pair(false), with_pair(true))
+  expect broken_from(unruled, "chair", state => state.rule_on_pair()) == ""
+  expect broken_from(unruled, "clerk", state => state.rule_on_pair()).contains("only the chair")
+  expect broken_from(unruled, "chair", state => state.debates.put("free", ruled.debate_on("free")))
+    .contains("as it was filed")
+  expect broken_from(
+    unruled,
+    "chair",
+    state => state.incompatibilities.put(("free", 0, 1), contradiction),
+  ).contains("were ruled incompatible")
+}
+
+test "a ruling that amendments are incompatible is final" {
+  (unruled, ruled) = (with_pair(false), with_pair(true))
+  reworded = Incompatibility { ..contradiction, reason: "Another." }
+  expect broken_from(ruled, "chair", state => state.incompatibilities.put(("free", 0, 1), reworded))
+    .contains("final")
+  expect broken_from(ruled, "chair", state => state.incompatibilities.remove(("free", 0, 1)))
+    .contains("final")
+  expect broken_from(ruled, "chair", state => state.debates.put("free", unruled.debate_on("free")))
+    .contains("as it was filed")
 }
 
 test "the record only grows" {

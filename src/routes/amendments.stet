@@ -5,6 +5,7 @@ import server/http { Anyone, Created, Reply, Request, Response, SignedIn }
 import server/verbs { Verbs }
 import /src/access
 import /src/debate { Debate }
+import /src/incompatibility { Incompatibility }
 import /src/motion { Reason, Title }
 import /src/proposal { Proposal, Ruling }
 import /src/slate { Amendment, max_amendments }
@@ -12,11 +13,14 @@ import /src/state { database, State }
 import /src/wording { Changes, check_changes, touched_clauses }
 import ./paging { Wanted }
 
+const max_incompatibilities = 200
+
 pub fn add_routes(edit router: http.Router<Text>) {
   router.read("GET /motions/:id/amendments", list)
   router.write("POST /motions/:id/amendments", file)
   router.write("POST /motions/:id/amendments/:number/ruling", rule_on)
   router.write("POST /motions/:id/amendments/:number/withdrawal", withdraw)
+  router.write("POST /motions/:id/incompatibilities", rule_incompatible)
 }
 
 // People number a motion's amendments from 1.
@@ -150,5 +154,51 @@ fn withdraw(caller: SignedIn<Text>, request: Request, id: Str, number: Number) -
     state.proposals.put((id, index), Proposal { ..state.proposal(id, index), withdrawn })
     state.debates.put(id, debate)
     http.json_of(200, view(state, id, debate, index))
+  })
+}
+
+pub data IncompatibilityView { amendments: [Int; 2], reason: Text, ruled_by: Text, at: Moment }
+pub IncompatibilityView is Json
+
+pub fn view_incompatibility(
+  earlier: Size,
+  later: Size,
+  ruling: Incompatibility,
+) -> IncompatibilityView {
+  IncompatibilityView {
+    amendments: [number_of(earlier), number_of(later)],
+    reason: ruling.reason,
+    ruled_by: ruling.by.name,
+    at: ruling.by.at,
+  }
+}
+
+data NewIncompatibility is Json { amendments: [Number; 2], reason: Reason }
+
+fn rule_incompatible(
+  caller: SignedIn<Text>,
+  request: Request,
+  id: Str,
+  new: NewIncompatibility,
+) -> Response {
+  database.write(request, caller, (state, tx) => {
+    by = access.sign(state, tx, :preside)
+    var debate = amendable_debate(state, id)
+    [a, b] = new.amendments
+    (earlier, later) = (index_of(min(a, b)), index_of(max(a, b)))
+    debate.rule_incompatible(earlier, later)
+
+    position = state.incompatibilities.count_under(id)
+    if position >= max_incompatibilities {
+      fail error.conflict(
+        "a motion may have {max_incompatibilities} such rulings",
+        code: "too_many",
+      )
+    }
+
+    ruling = Incompatibility { position, reason: new.reason, by }
+    state.incompatibilities.insert((id, earlier, later), ruling)
+    state.debates.put(id, debate)
+    Created(view_incompatibility(earlier, later, ruling)).respond()
   })
 }

@@ -8,7 +8,7 @@ import server/verbs { Verbs }
 import /src/debate { Debate, ProceduralMotion }
 import /src/state { database, State }
 import /src/wording { Change, Clauses, amended, can_be_made, with_changes }
-import ./amendments { number_of }
+import ./amendments { IncompatibilityView, number_of, view_incompatibility }
 import ./floor
 
 pub fn add_routes(edit router: http.Router<Text>) {
@@ -17,7 +17,12 @@ pub fn add_routes(edit router: http.Router<Text>) {
 }
 
 data VoteView is Json { question: Text, answer: Text, recorded_by: Text, at: Moment }
-data MinutesView is Json { votes: List<VoteView>, procedural_motions: List<ProceduralMotion> }
+
+data MinutesView is Json {
+  votes: List<VoteView>,
+  procedural_motions: List<ProceduralMotion>,
+  incompatibilities: List<IncompatibilityView>,
+}
 
 fn show_minutes(_: Anyone, request: Request, id: Str) -> MinutesView {
   database.read(request, state => {
@@ -29,7 +34,11 @@ fn show_minutes(_: Anyone, request: Request, id: Str) -> MinutesView {
       at: vote.recorded.at,
     })
 
-    MinutesView { votes, procedural_motions: debate.procedural }
+    var rulings = state.incompatibilities.all().under(id).to_list()
+    rulings.sort_by(((_, ruling)) => ruling.position)
+    incompatibilities =
+      rulings.map((((_, earlier, later), ruling)) => view_incompatibility(earlier, later, ruling))
+    MinutesView { votes, procedural_motions: debate.procedural, incompatibilities }
   })
 }
 
