@@ -777,6 +777,35 @@ test "a postponement that's moved as the debate closes is either put first or re
   })
 }
 
+test "of a win and a withdrawal that would undo it, just one counts" {
+  with_server(() => {
+    sitting = Sitting(circle())
+    sitting.close_debate()
+    statuses = simulate(only: [], () => tasks.map_index(2, i => match i {
+      0 => sitting.withdraw(1).status()
+      else =>
+        sitting.canton.vote(sitting.assembly, sitting.id, "contest-2-4", "amendment-4").status()
+    }))
+
+    expect (statuses == [200, 409] and sitting.question() == "amendment-2")
+      or (statuses == [409, 200] and sitting.question() == "amendment-1")
+  })
+}
+
+test "an incompatibility that's ruled as the debate closes either makes a contest or is refused" {
+  with_server(() => {
+    sitting = Sitting([replacing(1, "a"), replacing(2, "b")])
+    statuses = simulate(only: [], () => tasks.map_index(2, i => match i {
+      0 => sitting.rule([1, 2]).status()
+      else => sitting.canton.close_debate(sitting.assembly, sitting.id).status()
+    }))
+
+    listed = sitting.show("minutes").int_at("incompatibilities.size")
+    expect (statuses == [201, 200] and sitting.question() == "contest-1-2" and listed == 1)
+      or (statuses == [409, 200] and sitting.question() == "amendment-1" and listed == 0)
+  })
+}
+
 test "whatever fails, an acknowledged show of hands is kept, and none counts twice" {
   set_time_limit(120s)
   with_server(() => {
@@ -847,6 +876,8 @@ fn check_result(id: Str, filed: Map<Int, Sent>, put: Set<Int>, adopted: List<Int
   for number, sent in filed {
     status = listed.text_at("amendments.{number - 1}.status")
     expect (status == "adopted") == adopted.has(number)
+    expect listed.json_at("amendments.{number - 1}.incompatible_with")
+      == json.encode(sent.incompatible_with)
     if status == "fallen" {
       needed = listed.int_at("amendments.{number - 1}.fell_with")
       expect sent.needs.has(needed) and not adopted.has(needed)
@@ -881,6 +912,7 @@ data Asked is Json { id: Text, amendments: List<Put> }
 
 test "any amendments, voted on in any way, leave the wording that the hands chose" (
   drafts: [Draft; 6],
+  rulings: [(Few, Few); 3],
   dissents: [Bool; 6],
 ) {
   set_time_limit(120s)
@@ -902,6 +934,18 @@ test "any amendments, voted on in any way, leave the wording that the hands chos
       ruling = if draft.is_excluded { inadmissible } else { admissible }
       expect canton.chair.post("/motions/{id}/amendments/{number}/ruling", ruling).text_at("status")
         == if draft.is_excluded { "excluded" } else { "admitted" }
+    }
+
+    for (a, b) in rulings {
+      reply = canton.rule_incompatible(id, [a, b])
+      if a == b or not filed.has(a) or not filed.has(b) {
+        expect reply.status() == 400
+      } else if reply.status() == 201 {
+        edit later = filed.get(max(a, b)) else panic("it was filed")
+        later.incompatible_with.push(min(a, b))
+      } else {
+        expect conflict(reply) is "too_late" | "already_incompatible" | "contradictory_needs"
+      }
     }
 
     assembly = canton.convene([id])

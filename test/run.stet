@@ -6,7 +6,7 @@ import json { Json }
 import settings
 import web
 
-const size = 200  // the most clauses in a motion, amendments to it, and changes in one of those
+const size = 200  // the most clauses, amendments or incompatibilities, and changes in an amendment
 const longest_agenda = 100
 const longest_wait = 2s  // for the next question, with room for a slow and busy machine
 
@@ -129,6 +129,25 @@ fn Canton.amend(self, id: Str, amendment_at: fn(Int) -> Amendment) {
   }
 }
 
+fn incompatibility(a: Int, b: Int) -> Text {
+  json.object().put("amendments", [a, b]).put("reason", "r".repeat(20_000)).finish()
+}
+
+// Rules as many of the odd rivals incompatible with even ones as the chair may, and tries one more.
+// It leaves out amendments 1 and 2, which are to win.
+fn Canton.rule_incompatible(self, id: Str) {
+  path: Url = "/motions/{id}/incompatibilities"
+  for index in 0..size {
+    _ = send(@chair, "POST", path, incompatibility(3 + 2 * (index / 50), size - 2 * (index % 50)))
+  }
+
+  request = web.Request { method: "POST", body: :json(incompatibility(1, 2)) }
+  :response(reply) = @chair.send(path, request) else panic("no reply")
+  if reply.status != 409 or reply.json().at("error").text() != "too_many" {
+    panic("a ruling over the limit got {reply.status}")
+  }
+}
+
 // Moves a postponement and an amendment, and withdraws both.
 fn Canton.move_and_withdraw(self, id: Str) {
   _ = send(@clerk, "POST", "/motions/{id}/procedural-motions", `{"kind":"postpone","mover":"Bo"}`)
@@ -160,6 +179,13 @@ fn wording_of(id: Str) -> Wording {
   send(guest(), "GET", "/motions/{id}/wording").root().decode<Wording>()
 }
 
+data Ruling is Json { amendments: List<Int> }
+data Minutes is Json { incompatibilities: List<Ruling> }
+
+fn minutes_of(id: Str) -> Minutes {
+  send(guest(), "GET", "/motions/{id}/minutes").root().decode<Minutes>()
+}
+
 fn main() {
   var server = start()
   registrar = sign_in("/login", "registrar")
@@ -179,6 +205,7 @@ fn main() {
   for id in agenda { canton.recommend(id) }
   ids = agenda[..2]
   canton.amend(ids[0], rival)
+  canton.rule_incompatible(ids[0])
   canton.amend(ids[1], addition)
   plan = `{"title":"May","rules":{"ranking":["widest_first"],"first_procedural":"postpone"}}`
   assembly = copy send(canton.clerk, "POST", "/assemblies", plan).at("id").text()
@@ -204,5 +231,6 @@ fn main() {
   Console.print("the restart took {Clock.monotonic() - began}")
   if wording_of(ids[0]).amendments != [1, 2] { panic("the wrong rivals were adopted") }
   if wording_of(ids[1]).clauses.size != size + size * size { panic("an addition is missing") }
+  if minutes_of(ids[0]).incompatibilities.size != size { panic("the number of rulings is wrong") }
   if exec.stop(server, :term, 10s) is not :exited(0) { panic("the server didn't stop cleanly") }
 }
