@@ -99,19 +99,23 @@ pub State is saved_state.Stored {
 
     tx.guard_rule("the minutes only grow", keeps_minutes)
 
-    keeps_slate = debates.all_changes(before.debates, (id, was, now) => {
-      later = now else return true
-      if was is some(earlier)
-          and not after.keeps_as_filed(id, earlier.slate.amendments, later.slate.amendments) {
-        return false
-      }
+    stays_as_filed = debates.all_changes(before.debates, (id, was, now) => {
+      earlier = was else return true
+      now is some(later)
+        and after.keeps_as_filed(id, earlier.slate.amendments, later.slate.amendments)
+    })
 
+    comes_with_words = debates.all_changes(before.debates, (id, was, now) => {
+      later = now else return true
       every index in (was?.slate.amendments.size else 0)..later.slate.amendments.size {
         proposals.has((id, index))
       }
     })
 
-    tx.guard_rule("an amendment comes with its words, and stays as it was filed", keeps_slate)
+    tx.guard_rule(
+      "an amendment comes with its words, and stays as it was filed",
+      comes_with_words and stays_as_filed,
+    )
 
     is_chair = before.people.get(tx.user_id)?.role == :chair
     votes_in_order = debates.all_changes(before.debates, (id, was, now) => {
@@ -195,7 +199,8 @@ pub State is saved_state.Stored {
     if not tx.skips_proof {
       proved require if before.is_valid() { after.is_valid() }
       proved require if before.is_valid() { by_registrar and keeps_text and keeps_words }
-      proved require if before.is_valid() { lists_clauses and keeps_slate }
+      proved require if before.is_valid() { lists_clauses and comes_with_words }
+      proved require if before.is_valid() { stays_as_filed }
       proved require if before.is_valid() { chair_rules and rulings_bind }
       proved require if before.is_valid() { keeps_history and keeps_minutes and votes_in_order }
       proved require if before.is_valid() { in_step and strands_none }
