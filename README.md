@@ -90,7 +90,9 @@ If two undecided amendments turn out to contradict each other, the chair can rul
 
 **Proved of amendments:**
 - While the debate is open, an amendment is accepted unless the motion has 200, it refers to one that doesn't exist, it needs one that's out, or it couldn't be adopted with all that it needs. Its changes are accepted exactly when they're within the text and alter no clause twice.
-- A ruling is accepted exactly when the amendment is waiting for one, and a withdrawal exactly when it's undecided, hasn't been put, and no undecided winner of a contest needs it, directly or through others. An admission admits it and changes nothing else. An exclusion or a withdrawal takes out that amendment and those that need it, and no others.
+- An admission or an exclusion is accepted exactly when the amendment is waiting for one, and a withdrawal exactly when it's undecided, hasn't been put, and no undecided winner of a contest needs it, directly or through others. An admission admits it and changes nothing else. An exclusion or a withdrawal takes out that amendment and those that need it, and no others.
+- A ruling that two amendments are incompatible is accepted exactly when the debate is open, both are undecided, they aren't incompatible yet, and no undecided amendment would need both in the text. It adds the earlier to the later's `incompatible_with`, and changes nothing else in the debate. The limit of 200 such rulings is only tested.
+- After any of these steps or a vote, each undecided amendment can still be adopted with all that it needs.
 - Once an amendment has won a contest, only a show of hands can take it out.
 - By the final vote, every admitted amendment has been decided by a show of hands that's in the minutes, has been withdrawn, or has fallen with a lost amendment that it needed.
 

@@ -87,9 +87,18 @@ pub type Slate { pub readonly amendments: List<Amendment>, pub readonly fates: L
     every index, amendment in old @amendments { @amendments.get(index) == amendment }
   }
 
+  // Each undecided amendment can always be adopted with all that it needs.
+  claim every method {
+    if (old self).all_are_adoptable() { @all_are_adoptable() }
+  }
+
 pub Slate is store.Row
 
-pub fn Slate.new() -> Slate { Slate { amendments: [], fates: [] } }
+pub fn Slate.new() -> Slate {
+  claim result.all_are_adoptable()
+
+  Slate { amendments: [], fates: [] }
+}
 
 // Whether two amendments are incompatible.
 pub fn clash(amendments: [Amendment], a: Size, b: Size) -> Bool {
@@ -141,6 +150,7 @@ pub fn Slate.file(edit self, amendment: Amendment) -> Size {
 
   @amendments.push(amendment)
   @fates.push(:filed)
+  proof all_rest_as_before(old @amendments, @amendments)
   index
 }
 
@@ -163,6 +173,12 @@ spec fn is_consistent(amendments: [Amendment], index: Int) -> Bool {
     if a != b and rests_on(amendments, index, a) and rests_on(amendments, index, b) {
       not are_incompatible(amendments, a, b)
     }
+  }
+}
+
+pub spec fn Slate.all_are_adoptable(self) -> Bool {
+  every index, fate in @fates {
+    if fate is :filed | :admitted { is_consistent(@amendments, index) }
   }
 }
 
@@ -212,6 +228,7 @@ pub fn Slate.rule_incompatible(edit self, earlier: Size, later: Size) {
   }
 
   @amendments[later].incompatible_with.push(earlier)
+  proof all_rest_as_before(old @amendments, @amendments)
 }
 
 // Both are undecided, they aren't incompatible yet, and no undecided amendment rests on both.

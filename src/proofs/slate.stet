@@ -1,4 +1,5 @@
-// Why a search of an amendment's needs finds just the amendments that it rests on.
+// Why a search of an amendment's needs finds just the amendments that it rests on, and why
+// those stay the same.
 part of slate
 
 spec fn needs_go_back(amendments: [Amendment]) -> Bool {
@@ -67,5 +68,29 @@ proof fn rests_on_need(amendments: [Amendment], a: Int, b: Size, c: Size) {
       and amendments[a].needs.first_where(needed => needed < a and rests_on(amendments, needed, b))
         is some(needed) {
     rests_on_need(amendments, needed, b, c)
+  }
+}
+
+spec fn keeps_needs(before: [Amendment], after: [Amendment]) -> Bool {
+  before.size <= after.size and every a in 0..before.size { after[a].needs == before[a].needs }
+}
+
+proof fn all_rest_as_before(before: [Amendment], after: [Amendment]) {
+  require keeps_needs(before, after)
+  claim every a in 0..before.size, b in 0..after.size {
+    if rests_on(after, a, b) { b <= a and rests_on(before, a, b) }
+  } by {
+    rests_as_before(before, after, a, b)
+  }
+}
+
+proof fn rests_as_before(before: [Amendment], after: [Amendment], a: Size, b: Int) {
+  require keeps_needs(before, after), a < before.size, rests_on(after, a, b)
+  claim b <= a and rests_on(before, a, b)
+  decreases a
+
+  if after[a].needs.first_where(needed => needed < a and rests_on(after, needed, b))
+      is some(needed) {
+    rests_as_before(before, after, needed, b)
   }
 }
