@@ -86,7 +86,7 @@ If two undecided amendments turn out to contradict each other, the chair can rul
 ## What's proved, checked and tested
 **Proved of the wording:**
 - The adopted wording is the motion with all of the adopted amendments' changes, and no others. None of those changes overwrites another.
-- Two incompatible amendments are never both adopted, and none is adopted without those that it needs. The clauses that count for this are just those that an amendment's words replace or strike.
+- Two incompatible amendments are never both adopted, whether they were filed as such or the chair ruled so later, and none is adopted without those that it needs. The clauses that count for this are just those that an amendment's words replace or strike.
 
 **Proved of amendments:**
 - While the debate is open, an amendment is accepted unless the motion has 200, it refers to one that doesn't exist, it needs one that's out, or it couldn't be adopted with all that it needs. Its changes are accepted exactly when they're within the text and alter no clause twice.
@@ -111,14 +111,16 @@ If two undecided amendments turn out to contradict each other, the chair can rul
 - A motion is at the stage `on_agenda` exactly while an assembly that hasn't closed has yet to conclude it, and there's only one such assembly. An assembly's outcomes are those in its motions' histories, and its agenda is fixed once it opens.
 - A motion is adopted or rejected by its final vote alone, and postponed or sent back exactly when a vote for that carries. It isn't withdrawn while an admitted amendment waits.
 - Only the registrar gives roles. Only the chair records a vote, and only on a motion that's on an agenda.
-- A motion's clauses and an amendment's changes stay as they were filed, and histories and recorded votes only grow.
+- Only the chair rules two amendments incompatible, and that ruling is never changed or removed. An amendment's `incompatible_with` changes only by such a ruling.
+- A motion's clauses and an amendment's changes and needs stay as they were filed, and histories and recorded votes only grow.
 
-**Where the proofs stop.** They take the store's word for how it keeps rows, and assume that memory doesn't run out. No stored rule protects a motion's title or author, or an amendment's mover, though no route edits them. Those that span tables cover data that began empty and was changed by these routes, and rows that an earlier version saved aren't checked against them until they change, though each time that a wording is put together, it's checked that no clause is changed twice. That a step is *accepted* is proved of the procedure's functions, and not of the routes that call them, which also test the caller's role, the request's fields and the motion's stage.
+**Where the proofs stop.** They take the store's word for how it keeps rows, and assume that memory doesn't run out. No stored rule protects a motion's title or author, or an amendment's mover or the record of who withdrew it, though no route edits them. Those that span tables cover data that began empty and was changed by these routes, and rows that an earlier version saved aren't checked against them until they change, though each time that a wording is put together, it's checked that no clause is changed twice. That a step is *accepted* is proved of the procedure's functions, and not of the routes that call them, which also test the caller's role, the request's fields and the motion's stage.
 
 **Only tested:**
 - Turning requests into amendments and votes, and results into JSON. That includes an amendment's `needs`, `incompatible_with`, width and place, and the ids of questions. Generated amendments are taken through the server, and the wording is judged from the requests and replies alone.
+- That a withdrawal shows its clerk and its time, and that the minutes list incompatibilities oldest first.
 - The order of the groups among themselves, and which amendment in a circle is the one to meet its rival.
 - Which other steps each stage of a motion allows, and who may take them.
 - Surviving crashes and simultaneous requests.
-- Speed. The built server is tested with 100 motions on an agenda, and 200 clauses and 200 amendments for a motion, where a vote takes a few milliseconds.
+- Speed. The built server is tested with 100 motions on an agenda, and 200 clauses, 200 amendments and 200 rulings of incompatibility for a motion, where a vote takes a few milliseconds.
 - Room. That test has 512 MB of memory, and runs after citizens have submitted all that the server will take.

@@ -6,6 +6,7 @@ pub spec fn State.is_valid(self) -> Bool {
   (every id: Text { @has_words(id) })
     and (every id: Text { @is_in_step(id) })
     and (every id: Text { @votes_by_the_rules(id) })
+    and @has_binding_rulings()
     and @has_true_agendas()
     and @has_true_outcomes()
 }
@@ -21,6 +22,15 @@ pub spec fn State.has_words(self, motion_id: Text) -> Bool {
     @proposals.row((motion_id, index)) is some(proposal)
       and can_be_made(proposal.changes, clauses.size)
       and are_altered_by(amendment.clauses, proposal.changes)
+  }
+}
+
+// Each incompatibility that's in the minutes is in the Slate too.
+spec fn State.has_binding_rulings(self) -> Bool {
+  every id: Text, earlier: Size, later: Size {
+    if @incompatibilities.row((id, earlier, later)) is not none {
+      @lists_as_incompatible(id, earlier, later)
+    }
   }
 }
 

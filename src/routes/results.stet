@@ -117,3 +117,12 @@ pub proof fn adopted_changes_fit(state: State, id: Text, debate: Debate, clauses
     alter_once(state, id, debate, debate.slate.fates.size, number)
   }
 }
+
+// Two amendments that the chair has ruled incompatible are never both in the wording.
+pub proof fn ruled_pair_is_never_adopted(state: State, id: Text, earlier: Size, later: Size) {
+  require state.is_valid(), state.incompatibilities.row((id, earlier, later)) is not none
+  claim if state.debates.row(id) is some(debate) {
+    adopted = adopted_among(debate, debate.slate.fates.size)
+    not (adopted.has(earlier) and adopted.has(later))
+  }
+}
