@@ -79,18 +79,5 @@ proof fn all_rest_as_before(before: [Amendment], after: [Amendment]) {
   require keeps_needs(before, after)
   claim every a in 0..before.size, b in 0..after.size {
     if rests_on(after, a, b) { b <= a and rests_on(before, a, b) }
-  } by {
-    rests_as_before(before, after, a, b)
-  }
-}
-
-proof fn rests_as_before(before: [Amendment], after: [Amendment], a: Size, b: Int) {
-  require keeps_needs(before, after), a < before.size, rests_on(after, a, b)
-  claim b <= a and rests_on(before, a, b)
-  decreases a
-
-  if after[a].needs.first_where(needed => needed < a and rests_on(after, needed, b))
-      is some(needed) {
-    rests_as_before(before, after, needed, b)
   }
 }
