@@ -1,22 +1,25 @@
 # Notes
 
 ## Open questions about the spec
-None.
+1. Is a question's `parent` the whole amendment, or its number? It's the whole amendment, shown as under `amendments`, since the clerk needs its words to read out a sub-amendment.
+2. Where in `sub_groups` does a parent go that's still waiting for its own ruling, and so has no place in the running order? It's listed last, in the order of filing. This only arises while the debate is open.
+3. Which refusal does a request get if it's at the wrong level and also names an amendment that's out? It gets 400 `wrong_level`, and not the 409.
 
 ## Rules that must always hold
-1. Two incompatible amendments never both enter the final text, whether they were filed as such or the chair ruled so later.
-2. No admitted amendment is passed over. Before the final vote, each is voted on, withdrawn, or shown to have fallen with another that it needed.
+1. Two incompatible amendments, or sub-amendments, never both enter the final text, whether they were filed as such or the chair ruled so later.
+2. No admitted amendment or sub-amendment is passed over. Before the final vote, each is voted on, withdrawn, or shown to have fallen with its parent or with another that it needed.
 3. Motions to postpone or send back are decided before the substance.
 4. No amendment enters the text without those that it needs.
 5. The chair always has a next question, until the motion is decided.
 6. A show of hands counts once, for the question that was put, and is never lost or rewritten.
 7. No motion reaches the assembly without passing legal review or an appeal, and receiving the council's recommendation, which has to be a new one after it's sent back.
-8. The adopted wording is the motion with all of the adopted amendments' changes, and no others.
+8. The adopted wording is the motion with all of the adopted amendments' changes, and no others. It has each exactly as it stood when first put, and nothing from a sub-amendment that wasn't merged or whose parent wasn't adopted.
 9. A motion is on one agenda at a time, and an assembly's agenda and outcomes agree with its motions' stages and histories.
-10. An admission, an exclusion or a withdrawal changes only that amendment and those that need it. No withdrawal takes out the winner of a contest, by any chain of needs.
-11. The groups hold each admitted amendment exactly once, and questions follow the assembly's rules.
+10. An admission, an exclusion or a withdrawal changes only that amendment, those that need it, and their undecided sub-amendments. No withdrawal takes out the winner of a contest, or a parent whose sub-amendment has been put, by any chain of needs.
+11. The groups and sub-groups hold each admitted amendment or sub-amendment exactly once, and questions follow the assembly's rules.
 12. What the public stores never leaves an assembly without room to vote.
 13. A ruling that two amendments are incompatible is final. It changes no amendment's status or words, and leaves each undecided amendment able to be adopted with all that it needs.
+14. No amendment is put while one of its sub-amendments is undecided. A merged sub-amendment stays merged, whatever becomes of its parent.
 
 ## Other rules
 - The record is public, including the names of authors, movers and officers. Only the roll is private to the registrar.
@@ -29,16 +32,19 @@ None.
 - A postponed motion can go straight onto another agenda. One that's sent back needs a new recommendation first, and keeps its text.
 - When a motion is postponed or sent back, its amendments stay with it, and are put when it's next on an agenda. So does a procedural motion that wasn't reached. The chair's rulings still stand.
 - Amendments can be filed from when the motion is found admissible until the debate closes. The clerk files those from the floor. The chair's ruling on one can't be appealed.
-- An amendment is refused if it couldn't be in the text together with all that it needs. So a sub-amendment is filed as a rival, with its full wording.
-- The chair can rule two undecided amendments incompatible whenever one could be filed. It's then as if the later had been filed with the earlier at the end of its `incompatible_with`.
-- Insertions touch no clause, so they compete only if declared incompatible. Those at one place appear in the order of filing.
-- An amendment can be withdrawn until it's first put to a vote, except while an undecided amendment that has won a contest needs it, directly or through others. That winner still falls if a show of hands defeats what it needs.
+- An amendment is refused if it couldn't be in the text together with all that it needs. That goes by the words as filed, even if a sub-amendment might drop the clause that's shared.
+- A sub-amendment is filed, numbered, ruled on, withdrawn and carried over like any other amendment. It can be filed and admitted while its parent is still waiting for a ruling.
+- A sub-amendment needs nothing, and nothing needs it or amends it. It can be incompatible only with another of the same parent. So its question `assumes` nothing, even if its parent is still waiting.
+- The chair can rule two undecided amendments incompatible whenever one could be filed. It's then as if the later had been filed with the earlier at the end of its `incompatible_with`. Two that share a clause can be ruled so only while one of them has an undecided sub-amendment, admitted or not.
+- Insertions touch no clause, so they compete only if declared incompatible. Those at one place appear in the order of filing, and a reworded one keeps its parent's place.
+- An amendment can be withdrawn until it's first put to a vote, except while an undecided amendment that has won a contest needs it, directly or through others. That winner still falls if a show of hands defeats what it needs. Once a show of hands on any of its sub-amendments is recorded, an undecided parent is protected as such a winner is.
 - A withdrawn amendment shows which clerk withdrew it, and when, unless it was withdrawn before that was recorded.
 - A beaten amendment doesn't come back, even if the winner later drops out.
+- The final question says "as amended" if any amendment was adopted, even one with no changes left. A merged sub-amendment alone doesn't count.
 - A motion with every clause struck still goes to its final vote, since only the citizens may end it.
 - Procedural motions can be moved while the motion is on an agenda, until the debate closes, and one of each kind can be pending.
 - The debate can't close while an amendment is waiting for a ruling.
 - A show of hands has no count and no tie. If it's unclear, the chair repeats it before recording it. Once recorded, it's never rewritten, even if it was entered wrongly.
 - An assembly closes after its last motion. The chair can adjourn it earlier, except during the voting on a motion, and the remaining motions are then free for another agenda.
-- Limits: 100 motions for each citizen and on an agenda; 200 clauses, 200 amendments and 200 rulings of incompatibility for a motion; 200 changes in an amendment; 400 bytes for a title or a mover, and 20,000 for a clause or a reason; 256 KiB for a motion's request, and 64 KiB for any other.
+- Limits: 100 motions for each citizen and on an agenda; 200 clauses, 200 amendments (counting sub-amendments) and 200 rulings of incompatibility for a motion; 200 changes in an amendment; 400 bytes for a title or a mover, and 20,000 for a clause or a reason; 256 KiB for a motion's request, and 64 KiB for any other.
 - Excluded and withdrawn amendments count toward the 200, since the limit bounds what's stored.
