@@ -245,13 +245,16 @@ fn State.lists_as_incompatible(self, motion_id: Str, earlier: Size, later: Size)
     and amendment.incompatible_with.has(earlier)
 }
 
-// Whether these are just the clauses that the changes replace or strike.
+// Whether these are just the clauses that the changes replace or strike, or for a sub-amendment,
+// the changes that it names.
 fn are_altered_by(clauses: [Int], changes: [Change]) -> Bool {
   clauses.all(number => changes.any(change => change.alters(number)))
     and changes.all(change => match change {
       :replace(replacement) => clauses.has(replacement.clause)
       :strike(deletion) => clauses.has(deletion.clause)
       :insert(_) => true
+      :reword(rewording) => clauses.has(rewording.change)
+      :drop(omission) => clauses.has(omission.change)
     })
 }
 

@@ -1,4 +1,5 @@
-// The text of a motion, and the changes that amendments make to it.
+// The text of a motion, the changes that amendments make to it, and the revisions that
+// sub-amendments make to those changes.
 import error
 import json { Json }
 import unicode
@@ -20,17 +21,35 @@ pub data Replacement { clause: ClauseNumber, text: Clause }
 pub data Deletion { clause: ClauseNumber }
 pub data Insertion { after: Gap, text: Clause }
 
-pub type Change = replace(Replacement) | strike(Deletion) | insert(Insertion)
+// An amendment's changes are numbered from 1, as they were filed.
+pub type ChangeNumber = Int where 1 <= it <= max_clauses
+
+pub data Rewording { change: ChangeNumber, text: Clause }
+pub data Omission { change: ChangeNumber }
+
+// The last two are revisions, which only a sub-amendment makes. Its parent's changes are to it what
+// the clauses are to an amendment.
+pub type Change =
+  | replace(Replacement)
+  | strike(Deletion)
+  | insert(Insertion)
+  | reword(Rewording)
+  | drop(Omission)
+
 pub Change is Json { tag = :member("action") }
 
 pub type Changes = List<Change> where 1 <= it.size <= max_clauses, "must have 1 to 200 changes"
 
-// The clause that's changed, or that the new one follows.
+fn Change.is_revision(self) -> Bool { self is :reword(_) | :drop(_) }
+
+// The clause that's changed, the one that a new clause follows, or the change that's revised.
 pub fn Change.place(self) -> Int {
   match self {
     :replace(replacement) => replacement.clause
     :strike(deletion) => deletion.clause
     :insert(insertion) => insertion.after
+    :reword(rewording) => rewording.change
+    :drop(omission) => omission.change
   }
 }
 
@@ -38,6 +57,8 @@ pub fn Change.place(self) -> Int {
 pub fn Change.alters(self, number: Int) -> Bool {
   (self is :replace(replacement) and replacement.clause == number)
     or (self is :strike(deletion) and deletion.clause == number)
+    or (self is :reword(rewording) and rewording.change == number)
+    or (self is :drop(omission) and omission.change == number)
 }
 
 // Whether the changes are all within a motion of that many clauses, and no two alter the same one.
@@ -50,6 +71,15 @@ spec fn is_within(change: Change, clause_count: Int) -> Bool {
     :replace(replacement) => replacement.clause <= clause_count
     :strike(deletion) => deletion.clause <= clause_count
     :insert(insertion) => insertion.after <= clause_count
+    :reword(_) | :drop(_) => false
+  }
+}
+
+// Whether they all revise one of that many changes, and no two revise the same one.
+pub spec fn can_revise(revisions: [Change], change_count: Int) -> Bool {
+  are_apart(revisions) and every revision in revisions {
+    (revision is :reword(rewording) and rewording.change <= change_count)
+      or (revision is :drop(omission) and omission.change <= change_count)
   }
 }
 
@@ -78,7 +108,8 @@ spec fn inserted_after(changes: [Change], number: Int) -> [Text] {
   })
 }
 
-// The clauses that these changes replace or strike. An insertion touches none.
+// The clauses that these changes replace or strike, or the changes that they revise. An insertion
+// touches none.
 pub fn touched_clauses(changes: [Change]) -> List<Int> {
   claim every number: Int {
     result.count_of(number) == changes.count(change => change.alters(number))
@@ -91,12 +122,33 @@ pub fn touched_clauses(changes: [Change]) -> List<Int> {
 pub fn check_changes(clauses: [Clause], changes: [Change]) {
   claim succeeds == can_be_made(changes, clauses.size)
 
+  if changes.any(change => change.is_revision()) {
+    fail error.bad_request("only a sub-amendment can reword or drop", code: "wrong_action")
+  }
+
   if changes.first_where(change => change.place() > clauses.size) is some(change) {
     fail error.bad_request("the motion has no clause {change.place()}", code: "no_such_clause")
   }
 
   if touches_a_clause_twice(changes) {
     fail error.bad_request("an amendment may change a clause only once", code: "repeated_clause")
+  }
+}
+
+// Fails unless one sub-amendment can make all of these revisions to its parent's changes.
+pub fn check_revisions(changes: [Change], revisions: [Change]) {
+  claim succeeds == can_revise(revisions, changes.size)
+
+  if not revisions.all(revision => revision.is_revision()) {
+    fail error.bad_request("a sub-amendment can only reword or drop", code: "wrong_action")
+  }
+
+  if revisions.first_where(revision => revision.place() > changes.size) is some(revision) {
+    fail error.bad_request("the parent has no change {revision.place()}", code: "no_such_change")
+  }
+
+  if touches_a_clause_twice(revisions) {
+    fail error.bad_request("a sub-amendment may name a change only once", code: "repeated_change")
   }
 }
 
@@ -121,7 +173,7 @@ fn touches_a_clause_twice(changes: [Change]) -> Bool {
 // Returns the clauses with the changes made. Insertions at one place keep the order that they have
 // in `changes`.
 pub fn amended(clauses: [Clause], changes: [Change]) -> List<Text> {
-  require changes.all(change => change.place() <= clauses.size)
+  require changes.all(change => not change.is_revision() and change.place() <= clauses.size)
   require not touches_a_clause_twice(changes)
   claim result == with_changes(clauses, changes)
 
@@ -142,6 +194,7 @@ pub fn amended(clauses: [Clause], changes: [Change]) -> List<Text> {
       :replace(replacement) => kept[replacement.clause] = replacement.text
       :strike(deletion) => kept[deletion.clause] = none
       :insert(insertion) => inserted[insertion.after].push(insertion.text)
+      :reword(_) | :drop(_) => panic("there are no revisions")
     }
   }
 
@@ -159,4 +212,75 @@ pub fn amended(clauses: [Clause], changes: [Change]) -> List<Text> {
 
 spec fn as_list(clause: Text?) -> [Text] {
   if clause is some(text) { [text] } else { [] }
+}
+
+// Returns an amendment's changes, in order, with the revisions made.
+pub fn revised(changes: [Change], revisions: [Change]) -> List<Change> {
+  claim result == with_revisions(changes, revisions, changes.size)
+
+  var current = List<Change>()
+  for index, change in changes {
+    invariant current == with_revisions(changes, revisions, index)
+
+    if is_dropped(revisions, index + 1) { continue }
+    current.push(
+      match revisions.first_where(each => each.is_revision() and each.place() == index + 1) {
+        some(:reword(rewording)) => change.with_text(rewording.text)
+        else => change
+      }
+    )
+  }
+
+  current
+}
+
+fn is_dropped(revisions: [Change], number: Int) -> Bool {
+  revisions.any(revision => revision is :drop(omission) and omission.change == number)
+}
+
+fn Change.with_text(self, text: Clause) -> Change {
+  match self {
+    :replace(_) | :strike(_) => :replace(Replacement { clause: @place(), text })
+    :insert(insertion) => :insert(Insertion { ..insertion, text })
+    :reword(_) | :drop(_) => panic("a sub-amendment has no sub-amendments")
+  }
+}
+
+// The clauses that an amendment no longer replaces or strikes once the revisions are made.
+pub fn freed_clauses(changes: [Change], revisions: [Change]) -> List<Int> {
+  claim every number: Int { result.has(number) == frees(changes, revisions, number) }
+
+  var freed = List<Int>()
+  for index, change in changes {
+    if is_dropped(revisions, index + 1) and change is not :insert(_) { freed.push(change.place()) }
+  }
+
+  freed
+}
+
+// Whether the revisions drop a change to that clause. Only claims and stored rules use this.
+pub fn frees(changes: [Change], revisions: [Change], number: Int) -> Bool {
+  revisions.any(revision => {
+    revision is :drop(omission)
+      and changes.get(omission.change - 1) is some(change)
+      and change.alters(number)
+  })
+}
+
+// What the revisions leave of the first `count` changes.
+pub spec fn with_revisions(changes: [Change], revisions: [Change], count: Int) -> [Change] {
+  range_list(0, count).flat_map(index => as_revised(changes, revisions, index))
+}
+
+spec fn as_revised(changes: [Change], revisions: [Change], index: Int) -> [Change] {
+  change = changes.get(index) else return []
+  if any revision in revisions { revision is :drop(_) and revision.alters(index + 1) } { return [] }
+  some(:reword(new)) =
+    revisions.first_where(revision => revision.alters(index + 1)) else return [change]
+  match change {
+    :replace(replacement) => [:replace(Replacement { clause: replacement.clause, text: new.text })]
+    :strike(deletion) => [:replace(Replacement { clause: deletion.clause, text: new.text })]
+    :insert(insertion) => [:insert(Insertion { after: insertion.after, text: new.text })]
+    :reword(_) | :drop(_) => [change]
+  }
 }

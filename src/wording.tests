@@ -27,8 +27,50 @@ test "changes have to fit the motion" {
     `[{"action":"strike","clause":4}]`,
     `[{"action":"insert","after":4,"text":"a"}]`,
     `[{"action":"strike","clause":2},{"action":"replace","clause":2,"text":"a"}]`,
+    `[{"action":"drop","change":1}]`,
+    `[{"action":"strike","clause":2},{"action":"reword","change":1,"text":"a"}]`,
   )
   expect check_changes(original, parse(refused)) fails error.Error { status: 400, .. }
+}
+
+fn mixed_changes() -> List<Change> {
+  parse("""
+    [\{"action":"strike","clause":3},
+     \{"action":"insert","after":2,"text":"new"},
+     \{"action":"replace","clause":1,"text":"ONE"}]
+    """)
+}
+
+test "a rewording keeps its change's place, and makes a strike a replacement" {
+  revisions = parse("""
+    [\{"action":"reword","change":3,"text":"c"},
+     \{"action":"reword","change":1,"text":"a"},
+     \{"action":"reword","change":2,"text":"b"}]
+    """)
+  expect amended(original, revised(mixed_changes(), revisions)) == ["c", "two", "b", "a"]
+  expect freed_clauses(mixed_changes(), revisions) == []
+}
+
+test "each revision refers to the change's number as it was filed" {
+  revisions = parse("""
+    [\{"action":"drop","change":1},
+     \{"action":"drop","change":2},
+     \{"action":"reword","change":3,"text":"c"}]
+    """)
+  expect revised(mixed_changes(), revisions) == [:replace(Replacement { clause: 1, text: "c" })]
+  expect freed_clauses(mixed_changes(), revisions) == [3]
+}
+
+test "revisions have to fit the parent" {
+  check_revisions(mixed_changes(), parse(`[{"action":"drop","change":3}]`))
+  refused = each(
+    `[{"action":"drop","change":4}]`,
+    `[{"action":"reword","change":4,"text":"a"}]`,
+    `[{"action":"drop","change":2},{"action":"reword","change":2,"text":"a"}]`,
+    `[{"action":"drop","change":2},{"action":"strike","clause":1}]`,
+    `[{"action":"insert","after":1,"text":"a"}]`,
+  )
+  expect check_revisions(mixed_changes(), parse(refused)) fails error.Error { status: 400, .. }
 }
 
 type Treatment = keep | strike | replace
