@@ -11,6 +11,11 @@ pub fn touching(clauses: [Int], needs: [Size] = [], incompatible_with: [Size] = 
   }
 }
 
+// A sub-amendment that names those of its parent's changes.
+pub fn amending(parent: Size, changes: [Int], incompatible_with: [Size] = []) -> Amendment {
+  Amendment { ..touching(changes, [], incompatible_with), amends: parent }
+}
+
 pub fn admitted(amendments: [Amendment]) -> Slate {
   var slate = Slate()
   for amendment in amendments { slate.admit(slate.file(amendment)) }

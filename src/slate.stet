@@ -1,5 +1,5 @@
 // The amendments to one motion: which of them clash, which need others, and what became of each.
-// An amendment is known here by its index, in the order of filing.
+// An amendment is known here by its index, in the order of filing. So is a sub-amendment.
 part proofs/slate
 
 import error
@@ -10,7 +10,7 @@ pub const max_amendments = 200
 
 // What the procedure has to know about an amendment. Its words are kept elsewhere.
 pub data Amendment {
-  clauses: List<Int>,  // those that it replaces or strikes
+  clauses: List<Int>,  // those that it replaces or strikes, as it was filed
   place: Int,          // the first place in the text that it changes
   change_count: Size,
   is_from_council: Bool = false,
@@ -18,10 +18,13 @@ pub data Amendment {
   // Both of these refer to earlier amendments, so needs can't go round in a circle.
   needs: List<Size> = [],
   incompatible_with: List<Size> = [],  // as filed, and then as the chair has ruled
+
+  // A sub-amendment's parent. Its `clauses` and `place` then number the parent's changes.
+  amends: Size? = none,
 }
 
 fn Amendment.shares_clause_with(self, other: Amendment) -> Bool {
-  @clauses.any(clause => other.clauses.has(clause))
+  @amends == other.amends and @clauses.any(clause => other.clauses.has(clause))
 }
 
 pub type Fate =
@@ -74,11 +77,32 @@ pub type Slate { pub readonly amendments: List<Amendment>, pub readonly fates: L
       and (if @fates[needed].is_lost() { @fates[a].is_lost() })
   }
 
-  // It falls for no other reason.
+  // It falls for no other reason, except that a sub-amendment falls with its parent.
   claim every a in 0..@fates.size {
     if @fates[a] is :fallen(needed) {
-      needed < a and @amendments[a].needs.has(needed) and @fates[needed].is_lost()
+      needed < a
+        and (@amendments[a].needs.has(needed) or @amendments[a].amends == needed)
+        and @fates[needed].is_lost()
     }
+  }
+
+  // There are just two levels. A sub-amendment is undecided only while its parent is.
+  claim every a in 0..@fates.size {
+    if @amendments[a].amends is some(parent) {
+      parent < a
+        and @amendments[parent].amends is none
+        and @amendments[a].needs.is_empty()
+        and (if @fates[a].is_undecided() { @fates[parent].is_undecided() })
+    }
+  }
+
+  // Nothing needs a sub-amendment, and only those of one parent are incompatible.
+  claim every a in 0..@fates.size, needed in @amendments[a].needs {
+    needed < a and @amendments[needed].amends is none
+  }
+
+  claim every a in 0..@fates.size, other in @amendments[a].incompatible_with {
+    other < a and @amendments[other].amends == @amendments[a].amends
   }
 
   // What an amendment touches and needs stays as it was filed. Only `rule_incompatible` adds to
@@ -100,22 +124,24 @@ pub fn Slate.new() -> Slate {
   Slate { amendments: [], fates: [] }
 }
 
-// Whether two amendments are incompatible.
+// Whether two amendments are incompatible, by their words as filed.
 pub fn clash(amendments: [Amendment], a: Size, b: Size) -> Bool {
   require a < amendments.size, b < amendments.size
   claim result == (a != b and are_incompatible(amendments, a, b))
 
   a != b
-    and (amendments[a].clauses.any(clause => amendments[b].clauses.has(clause))
+    and (amendments[a].shares_clause_with(amendments[b])
       or amendments[a].incompatible_with.has(b)
       or amendments[b].incompatible_with.has(a))
 }
 
-// They touch the same clause, or one was declared to be incompatible with the other.
+// They touch the same clause, or the same change of one parent, or one was declared to be
+// incompatible with the other.
 spec fn are_incompatible(amendments: [Amendment], a: Size, b: Size) -> Bool {
   require a < amendments.size, b < amendments.size
 
-  (any clause in amendments[a].clauses { amendments[b].clauses.has(clause) })
+  (amendments[a].amends == amendments[b].amends
+      and any clause in amendments[a].clauses { amendments[b].clauses.has(clause) })
     or (any other in amendments[a].incompatible_with { other == b })
     or (any other in amendments[b].incompatible_with { other == a })
 }
@@ -133,14 +159,14 @@ pub fn Slate.file(edit self, amendment: Amendment) -> Size {
   }
 
   if amendment.needs.any(other => other >= index)
-      or amendment.incompatible_with.any(other => other >= index) {
-    fail error.bad_request(
-      "it refers to an amendment that doesn't exist",
-      code: "no_such_amendment",
-    )
+      or amendment.incompatible_with.any(other => other >= index)
+      or (amendment.amends is some(parent) and parent >= index) {
+    fail no_such_amendment()
   }
 
-  if amendment.needs.any(needed => @fates[needed].is_lost()) {
+  @check_level(amendment)
+  if amendment.needs.any(needed => @fates[needed].is_lost())
+      or (amendment.amends is some(parent) and @fates[parent].is_lost()) {
     fail error.conflict("it needs an amendment that is already out", code: "needs_lost_amendment")
   }
 
@@ -154,13 +180,51 @@ pub fn Slate.file(edit self, amendment: Amendment) -> Size {
   index
 }
 
-// There's room for it, it refers only to amendments that exist, and it could still be adopted.
+pub fn no_such_amendment() -> error.Error {
+  error.bad_request("it refers to an amendment that doesn't exist", code: "no_such_amendment")
+}
+
+fn Slate.check_level(self, amendment: Amendment) {
+  if amendment.amends is some(parent) and @is_sub(parent) {
+    fail error.bad_request("a sub-amendment can't be amended", code: "wrong_level")
+  }
+
+  if amendment.needs.any(needed => amendment.amends is not none or @is_sub(needed)) {
+    fail error.bad_request("a sub-amendment can't need or be needed", code: "wrong_level")
+  }
+
+  for other in amendment.incompatible_with { check_same_parent(amendment, @amendments[other]) }
+}
+
+fn check_same_parent(a: Amendment, b: Amendment) {
+  if a.amends != b.amends {
+    fail error.bad_request(
+      "a sub-amendment can be incompatible only with another of the same parent",
+      code: "wrong_level",
+    )
+  }
+}
+
+pub fn Slate.is_sub(self, index: Size) -> Bool { @amendments[index].amends is not none }
+
+// There's room for it, it refers only to amendments that exist and are at the right level, and it
+// could still be adopted.
 pub spec fn Slate.can_take(self, amendment: Amendment) -> Bool {
   index = @amendments.size
   index < 200
-    and (every other in amendment.incompatible_with { other < index })
-    and (every needed in amendment.needs { needed < index and not @fates[needed].is_lost() })
+    and (every other in amendment.incompatible_with {
+      other < index and @amendments[other].amends == amendment.amends
+    })
+    and (every needed in amendment.needs { @can_be_built_on(needed) })
+    and (if amendment.amends is some(parent) {
+      @can_be_built_on(parent) and amendment.needs.is_empty()
+    })
     and is_consistent(@amendments + [amendment], index)
+}
+
+// It exists, and is neither a sub-amendment nor out.
+spec fn Slate.can_be_built_on(self, index: Size) -> Bool {
+  index < @fates.size and @amendments[index].amends is none and not @fates[index].is_lost()
 }
 
 pub spec fn has_added(before: Slate, after: Slate, amendment: Amendment) -> Bool {
@@ -209,6 +273,7 @@ pub fn Slate.rule_incompatible(edit self, earlier: Size, later: Size) {
     )
   }
 
+  check_same_parent(@amendments[earlier], @amendments[later])
   if not @fates[earlier].is_undecided() or not @fates[later].is_undecided() {
     fail error.conflict("one of the amendments is already out", code: "too_late")
   }
@@ -231,9 +296,11 @@ pub fn Slate.rule_incompatible(edit self, earlier: Size, later: Size) {
   proof all_rest_as_before(old @amendments, @amendments)
 }
 
-// Both are undecided, they aren't incompatible yet, and no undecided amendment rests on both.
+// Both are undecided, they have the same parent or none, they aren't incompatible yet, and no
+// undecided amendment rests on both.
 pub spec fn Slate.can_set_apart(self, earlier: Size, later: Size) -> Bool {
   earlier < later < @amendments.size
+    and @amendments[earlier].amends == @amendments[later].amends
     and @fates[earlier] is :filed | :admitted
     and @fates[later] is :filed | :admitted
     and not are_incompatible(@amendments, earlier, later)
@@ -260,7 +327,7 @@ pub fn Slate.admit(edit self, index: Size) {
   @fates[index] = :admitted
 }
 
-// Puts an amendment out. Those that need it fall with it, and so on.
+// Puts an amendment out. Those that need it or amend it fall with it, and so on.
 pub fn Slate.lose(edit self, index: Size, fate: Fate) {
   require index < @fates.size and @fates[index].is_undecided()
   require fate.is_lost() and fate is not :fallen(_)
@@ -269,22 +336,25 @@ pub fn Slate.lose(edit self, index: Size, fate: Fate) {
 
   @fates[index] = fate
 
-  // One pass is enough, since an amendment only needs earlier ones.
+  // One pass is enough, since an amendment only needs or amends earlier ones.
   for later in 0..@fates.size {
     if not @fates[later].is_undecided() { continue }
-    needed = @amendments[later].needs.first_where(each => @fates[each].is_lost()) else continue
-    @fates[later] = :fallen(needed)
+    amendment = @amendments[later]
+    needed = (amendment.amends else amendment.needs.first_where(each => @fates[each].is_lost()))
+      else continue
+    if @fates[needed].is_lost() { @fates[later] = :fallen(needed) }
   }
 }
 
-// Every other amendment is as it was, unless it rested on this one and has fallen.
+// Every other amendment is as it was, unless it or its parent rested on this one, and it has
+// fallen.
 pub spec fn only_brings_down(before: Slate, after: Slate, index: Int) -> Bool {
   after.amendments == before.amendments and every other, was in before.fates {
     other == index
       or after.fates[other] == was
       or (was.is_undecided()
         and after.fates[other] is :fallen(_)
-        and rests_on(before.amendments, other, index))
+        and rests_on(before.amendments, before.amendments[other].amends else other, index))
   }
 }
 

@@ -1,4 +1,4 @@
-import ./samples { admitted, touching }
+import ./samples { admitted, amending, touching }
 
 test "amendments clash over a shared clause, or by declaration" {
   amendments = [
@@ -52,4 +52,46 @@ test "a ruling leaves the slate as if the later amendment had been filed as inco
   slate.rule_incompatible(0, 2)
   expect slate == admitted([touching([1]), touching([2]), touching([3], incompatible_with: [1, 0])])
   expect refusal(slate, touching([4], needs: [0, 2])) == "contradictory_needs"
+}
+
+test "a sub-amendment clashes only with another of the same parent" {
+  amendments = [
+    touching([1, 2]),
+    touching([3]),
+    amending(0, [1]),
+    amending(0, [1, 2]),
+    amending(0, [2], incompatible_with: [2]),
+    amending(1, [1]),
+  ]
+  expect clash(amendments, 2, 3) and clash(amendments, 3, 4) and clash(amendments, 2, 4)
+  expect not clash(amendments, 0, 2) and not clash(amendments, 2, 5)
+}
+
+test "a sub-amendment needs a parent that's still in, and keeps to its own level" {
+  var slate = admitted([touching([1]), touching([2]), amending(0, [1])])
+  expect refusal(slate, amending(3, [1])) == "no_such_amendment"
+  expect refusal(slate, amending(0, [1], incompatible_with: [2])) == "filed"
+  for amendment in [
+    amending(2, [1]),
+    Amendment { ..amending(0, [1]), needs: [1] },
+    amending(0, [1], incompatible_with: [0]),
+    amending(1, [1], incompatible_with: [2]),
+    touching([3], needs: [2]),
+    touching([3], incompatible_with: [2]),
+  ] {
+    expect refusal(slate, amendment) == "wrong_level"
+  }
+
+  slate.lose(0, :withdrawn)
+  expect refusal(slate, amending(0, [1])) == "needs_lost_amendment"
+  expect refusal(slate, amending(2, [1])) == "wrong_level"
+}
+
+test "undecided sub-amendments fall with their parent, and take nothing with them" {
+  var slate = admitted([touching([1]), touching([2], needs: [0]), amending(1, [1])])
+  for _ in 0..2 { _ = slate.file(amending(1, [1])) }
+  slate.lose(4, :excluded)
+  expect slate.fates == [:admitted, :admitted, :admitted, :filed, :excluded]
+  slate.lose(0, :withdrawn)
+  expect slate.fates == [:withdrawn, :fallen(0), :fallen(1), :fallen(1), :excluded]
 }
