@@ -21,6 +21,7 @@ pub data Amendment {
 
   // A sub-amendment's parent. Its `clauses` and `place` then number the parent's changes.
   amends: Size? = none,
+  frees: List<Int> = [],  // the clauses that its parent no longer touches if it's merged
 }
 
 fn Amendment.shares_clause_with(self, other: Amendment) -> Bool {
@@ -36,6 +37,7 @@ pub type Fate =
   | rejected
   | adopted
   | fallen(needed: Size)
+  | merged  // a sub-amendment, into its parent
 
 pub table Fate.label(self) -> Str {
   :filed     => "filed"
@@ -46,27 +48,30 @@ pub table Fate.label(self) -> Str {
   :rejected  => "rejected"
   :adopted   => "adopted"
   :fallen(_) => "fallen"
+  :merged    => "merged"
 }
 
 pub fn Fate.is_undecided(self) -> Bool { self is :filed | :admitted }
 
-// Whether the amendment can no longer enter the text.
-pub fn Fate.is_lost(self) -> Bool { not @is_undecided() and self is not :adopted }
+// Whether the amendment is out. A merged one never is, even if its parent is.
+pub fn Fate.is_lost(self) -> Bool { not @is_undecided() and self is not :adopted | :merged }
 
 pub type Slate { pub readonly amendments: List<Amendment>, pub readonly fates: List<Fate> }
   claim @fates.size == @amendments.size
 
-  // Two incompatible amendments are never both adopted. Nor is one left waiting for a vote that it
-  // can't win. This doesn't call `clash`, since its `require` would keep the prover from knowing
-  // that a new table of debates is empty.
+  // Two incompatible amendments are never both adopted or merged. Nor is one left waiting for a
+  // vote that it can't win. This doesn't call `are_rivals`, since its `require` would keep the
+  // prover from knowing that a new table of debates is empty.
   // allow(slow-guard): a motion has at most `max_amendments`.
   claim every a in 0..@fates.size, b in 0..@fates.size {
-    if @fates[a] is :adopted
-        and a != b
-        and (@amendments[a].shares_clause_with(@amendments[b])
-          or @amendments[a].incompatible_with.has(b)
-          or @amendments[b].incompatible_with.has(a)) {
-      @fates[b].is_lost()
+    if @fates[a] is :adopted | :merged and a != b and not @fates[b].is_lost() {
+      not @amendments[a].incompatible_with.has(b)
+        and not @amendments[b].incompatible_with.has(a)
+        and every clause in @amendments[a].clauses {
+          if @amendments[a].amends == @amendments[b].amends and @amendments[b].clauses.has(clause) {
+            is_freed(@amendments, @fates, a, clause) or is_freed(@amendments, @fates, b, clause)
+          }
+        }
     }
   }
 
@@ -86,13 +91,17 @@ pub type Slate { pub readonly amendments: List<Amendment>, pub readonly fates: L
     }
   }
 
-  // There are just two levels. A sub-amendment is undecided only while its parent is.
+  // There are just two levels. A sub-amendment is undecided only while its parent is, and is merged
+  // where another amendment would be adopted.
   claim every a in 0..@fates.size {
     if @amendments[a].amends is some(parent) {
       parent < a
         and @amendments[parent].amends is none
         and @amendments[a].needs.is_empty()
         and (if @fates[a].is_undecided() { @fates[parent].is_undecided() })
+        and @fates[a] is not :adopted
+    } else {
+      @fates[a] is not :merged
     }
   }
 
@@ -129,10 +138,13 @@ pub fn clash(amendments: [Amendment], a: Size, b: Size) -> Bool {
   require a < amendments.size, b < amendments.size
   claim result == (a != b and are_incompatible(amendments, a, b))
 
-  a != b
-    and (amendments[a].shares_clause_with(amendments[b])
-      or amendments[a].incompatible_with.has(b)
-      or amendments[b].incompatible_with.has(a))
+  a != b and (amendments[a].shares_clause_with(amendments[b]) or lists_other(amendments, a, b))
+}
+
+fn lists_other(amendments: [Amendment], a: Size, b: Size) -> Bool {
+  require a < amendments.size, b < amendments.size
+
+  amendments[a].incompatible_with.has(b) or amendments[b].incompatible_with.has(a)
 }
 
 // They touch the same clause, or the same change of one parent, or one was declared to be
@@ -142,13 +154,87 @@ spec fn are_incompatible(amendments: [Amendment], a: Size, b: Size) -> Bool {
 
   (amendments[a].amends == amendments[b].amends
       and any clause in amendments[a].clauses { amendments[b].clauses.has(clause) })
-    or (any other in amendments[a].incompatible_with { other == b })
+    or are_declared_apart(amendments, a, b)
+}
+
+spec fn are_declared_apart(amendments: [Amendment], a: Size, b: Size) -> Bool {
+  require a < amendments.size, b < amendments.size
+
+  (any other in amendments[a].incompatible_with { other == b })
     or (any other in amendments[b].incompatible_with { other == a })
+}
+
+// Whether two amendments are incompatible by their current changes, which contests go by.
+pub fn Slate.are_rivals(self, a: Size, b: Size) -> Bool {
+  require a < @fates.size, b < @fates.size
+  claim result == @still_clash(a, b)
+
+  if not clash(@amendments, a, b) { return false }
+  if lists_other(@amendments, a, b) { return true }
+  (freed_from_a, freed_from_b) = (@freed_from(a), @freed_from(b))
+  @amendments[a].clauses.any(
+    clause => not freed_from_a.has(clause)
+      and not freed_from_b.has(clause)
+      and @amendments[b].clauses.has(clause)
+  )
+}
+
+pub spec fn Slate.still_clash(self, a: Size, b: Size) -> Bool {
+  a != b
+    and a < @fates.size
+    and b < @fates.size
+    and (are_declared_apart(@amendments, a, b)
+      or (@amendments[a].amends == @amendments[b].amends and any clause in @amendments[a].clauses {
+        @amendments[b].clauses.has(clause)
+          and not is_freed(@amendments, @fates, a, clause)
+          and not is_freed(@amendments, @fates, b, clause)
+      }))
+}
+
+// The clauses that the amendment touched as it was filed, and no longer does.
+fn Slate.freed_from(self, parent: Size) -> List<Int> {
+  claim every clause: Int {
+    result.has(clause) == is_freed(@amendments, @fates, parent, clause)
+  }
+
+  var freed = List<Int>()
+  for index, amendment in @amendments {
+    if @is_merged_into(index, parent) { freed.extend(amendment.frees) }
+  }
+
+  freed
+}
+
+// Whether a merged sub-amendment has dropped the parent's change to that clause. Only claims use
+// this.
+pub fn is_freed(amendments: [Amendment], fates: [Fate], parent: Size, clause: Int) -> Bool {
+  any index, amendment in amendments {
+    amendment.amends == parent and fates.get(index) == :merged and amendment.frees.has(clause)
+  }
+}
+
+pub fn Slate.is_merged_into(self, index: Size, parent: Size) -> Bool {
+  @fates[index] is :merged and @amendments[index].amends == parent
+}
+
+pub fn Slate.has_undecided_sub(self, parent: Size) -> Bool {
+  claim result == not @is_settled(parent)
+
+  any index, amendment in @amendments {
+    amendment.amends == parent and @fates[index].is_undecided()
+  }
+}
+
+// Whether the amendment's words can't be changed by any sub-amendment that has been filed.
+pub spec fn Slate.is_settled(self, parent: Size) -> Bool {
+  every index, fate in @fates {
+    if @amendments[index].amends == parent { fate is not :filed | :admitted }
+  }
 }
 
 // Adds an amendment, and returns its index.
 pub fn Slate.file(edit self, amendment: Amendment) -> Size {
-  proved require not @fates.has(:adopted)
+  proved require not @fates.has(:adopted) and not @fates.has(:merged)
   claim succeeds == (old self).can_take(amendment)
   claim if fails { identical(self, old self) } else { has_added(old self, self, amendment) }
   claim if succeeds { result == old @amendments.size }
@@ -278,7 +364,9 @@ pub fn Slate.rule_incompatible(edit self, earlier: Size, later: Size) {
     fail error.conflict("one of the amendments is already out", code: "too_late")
   }
 
-  if clash(@amendments, earlier, later) {
+  // A sub-amendment might yet drop a clause that they share, and the ruling would outlast that.
+  might_part = @has_undecided_sub(earlier) or @has_undecided_sub(later)
+  if lists_other(@amendments, earlier, later) or (@are_rivals(earlier, later) and not might_part) {
     fail error.conflict("the amendments are already incompatible", code: "already_incompatible")
   }
 
@@ -296,14 +384,15 @@ pub fn Slate.rule_incompatible(edit self, earlier: Size, later: Size) {
   proof all_rest_as_before(old @amendments, @amendments)
 }
 
-// Both are undecided, they have the same parent or none, they aren't incompatible yet, and no
-// undecided amendment rests on both.
+// Both are undecided, they have the same parent or none, they aren't yet incompatible for
+// good, and no undecided amendment rests on both.
 pub spec fn Slate.can_set_apart(self, earlier: Size, later: Size) -> Bool {
   earlier < later < @amendments.size
     and @amendments[earlier].amends == @amendments[later].amends
     and @fates[earlier] is :filed | :admitted
     and @fates[later] is :filed | :admitted
-    and not are_incompatible(@amendments, earlier, later)
+    and not are_declared_apart(@amendments, earlier, later)
+    and not (@still_clash(earlier, later) and @is_settled(earlier) and @is_settled(later))
     and every index, fate in @fates {
       not (fate is :filed | :admitted
         and rests_on(@amendments, index, earlier)
@@ -403,15 +492,14 @@ pub spec fn Slate.has_what_it_needs(self, index: Size) -> Bool {
 
 pub spec fn Slate.is_unopposed(self, index: Size) -> Bool {
   index < @fates.size and every other in 0..@fates.size {
-    not (other != index
-      and @fates[other].is_undecided()
-      and are_incompatible(@amendments, index, other))
+    not (@fates[other].is_undecided() and @still_clash(index, other))
   }
 }
 
+// Adopts an amendment, or merges a sub-amendment into its parent.
 pub fn Slate.adopt(edit self, index: Size) {
   require index < @fates.size and @fates[index] is :admitted
-  proved require @has_what_it_needs(index) and @is_unopposed(index)
+  proved require @has_what_it_needs(index) and @is_unopposed(index) and @is_settled(index)
 
-  @fates[index] = :adopted
+  @fates[index] = if @is_sub(index) { :merged } else { :adopted }
 }

@@ -95,3 +95,56 @@ test "undecided sub-amendments fall with their parent, and take nothing with the
   slate.lose(0, :withdrawn)
   expect slate.fates == [:withdrawn, :fallen(0), :fallen(1), :fallen(1), :excluded]
 }
+
+// The third amendment would take the first's change to clause 2 out.
+fn overlapping(incompatible_with: [Size] = []) -> Slate {
+  dropping = Amendment { ..amending(0, [2]), frees: [2] }
+  admitted([touching([1, 2]), touching([2], [], incompatible_with), dropping])
+}
+
+test "amendments stop being rivals when the clause that they share is dropped, unless declared so" {
+  var slate = overlapping(), declared = overlapping([0]), rejected = overlapping()
+  expect slate.are_rivals(0, 1)
+  slate.adopt(2)
+  expect not slate.are_rivals(0, 1) and not slate.are_rivals(1, 0)
+  declared.adopt(2)
+  expect declared.are_rivals(0, 1)
+  rejected.lose(2, :rejected)
+  expect rejected.are_rivals(0, 1)
+}
+
+test "a merged sub-amendment stays so when its parent goes out" {
+  var slate = overlapping()
+  slate.adopt(2)
+  slate.lose(0, :rejected)
+  expect slate.fates == [:rejected, :admitted, :merged]
+}
+
+fn ruling_refusal(slate: Slate, earlier: Size, later: Size) -> Text {
+  var trial = slate
+  trial.rule_incompatible(earlier, later) catch e { return e.client_code() }
+  "ruled"
+}
+
+test "amendments that share a clause can be ruled incompatible while a sub-amendment is undecided" {
+  var slate = admitted([touching([1]), touching([1])])
+  sub = slate.file(amending(each(0, 1), [1]))
+  expect ruling_refusal(slate, 0, 1) == "ruled"
+  expect ruling_refusal(overlapping([0]), 0, 1) == "already_incompatible"
+  slate.lose(sub, :withdrawn)
+  expect ruling_refusal(slate, 0, 1) == "already_incompatible"
+}
+
+test "a sub-amendment can be ruled incompatible only with another of the same parent" {
+  slate = admitted([
+    touching([1, 2]),
+    touching([3]),
+    amending(0, [1]),
+    amending(0, [2]),
+    amending(0, [2]),
+    amending(1, [1]),
+  ])
+  expect ruling_refusal(slate, 2, 3) == "ruled"
+  expect ruling_refusal(slate, 3, 4) == "already_incompatible"
+  expect ruling_refusal(slate, each(0, 1, 2), 5) == "wrong_level"
+}
