@@ -5,9 +5,7 @@ import json { Json }
 import server/store
 import ./order { Delay, Rules, is_grouping, is_ranked, running_order }
 import ./person { Signature }
-import ./question {
-  Question, anticipates_only_if_stuck, follows_order, keeps_rank, may_be_put, next_on_substance,
-}
+import ./question { Question, is_next, may_be_put, next_on_substance, puts_only_settled }
 import ./slate {
   Amendment, Fate, Slate, has_added, has_set_apart, is_same_or_fallen, only_brings_down, rests_on,
 }
@@ -18,7 +16,8 @@ pub ProceduralMotion is Json { delay as "kind" }
 // In a contest, `is_carried` means that the challenger won.
 pub data Vote { question: Question, is_carried: Bool, recorded: Signature }
 
-// The order of voting, which is fixed when the debate closes.
+// The order of voting, which is fixed when the debate closes. The groups of sub-amendments are
+// among the others.
 pub data Schedule { first_procedural: Delay, groups: List<List<Size>> }
 
 // Whether the groups have every admitted amendment, and only amendments that exist.
@@ -55,10 +54,12 @@ pub type Debate {
     if @votes[later].question is :procedural(_) { @votes[earlier].question is :procedural(_) }
   }
 
-  // Only a show of hands that's in the minutes adopts or defeats an amendment.
+  // Only a show of hands that's in the minutes adopts, merges or defeats an amendment.
   // allow(slow-guard): as above.
   claim every index, fate in @slate.fates {
-    if fate is :adopted | :rejected | :beaten(_) { @votes.any(vote => vote.gives(index, fate)) }
+    if fate is :adopted | :merged | :rejected | :beaten(_) {
+      @votes.any(vote => vote.gives(index, fate))
+    }
   }
 
   // No amendment is passed over. Once it's admitted, only a withdrawal spares it a vote or a fall.
@@ -76,6 +77,14 @@ pub type Debate {
   claim if @phase is :voting(schedule) { schedule.covers(@slate.fates) }
   claim every method {
     if old @phase is :voting(_) and @phase is :voting(_) { @phase == old @phase }
+  }
+
+  // No amendment is put while one of its sub-amendments is undecided.
+  // allow(slow-guard): as above.
+  claim every index, amendment in @slate.amendments {
+    if amendment.amends is some(parent) and @slate.fates[index].is_undecided() {
+      not @votes.any(vote => vote.question.is_about(parent))
+    }
   }
 
   // No procedural motion is passed over.
@@ -162,7 +171,7 @@ fn Vote.gives(self, index: Int, fate: Fate) -> Bool {
     :contest(holder, challenger) if @is_carried => index == holder and fate == :beaten(challenger)
     :contest(holder, challenger) => index == challenger and fate == :beaten(holder)
     :amendment(put) => index == put
-      and if @is_carried { fate is :adopted } else { fate is :rejected }
+      and if @is_carried { fate is :adopted | :merged } else { fate is :rejected }
     :procedural(_) | :final_vote => false
   }
 }
@@ -304,9 +313,8 @@ pub fn Debate.next_question(self) -> Question? {
 
   claim if @phase is :voting(schedule) and @procedural.is_empty() and result is some(question) {
     may_be_put(@slate, question)
-      and follows_order(@slate, schedule.groups.flat_map(group => group), question)
-      and keeps_rank(@slate, schedule.groups.flat_map(group => group), question)
-      and anticipates_only_if_stuck(@slate, question)
+      and puts_only_settled(@slate, question)
+      and is_next(@slate, schedule.groups.flat_map(group => group), question)
   }
 
   :voting(schedule) = @phase else return none

@@ -30,7 +30,8 @@ fn Criterion.rank(self, index: Size, amendment: Amendment) -> Int {
 
 // Returns the admitted amendments that are still undecided, in the order that they're taken up.
 // Those that clash, directly or through others, make one group. The groups follow the text, except
-// that a group comes ahead of one that needs it.
+// that a group comes ahead of one that needs it. The sub-amendments of one parent make groups of
+// their own, which follow its changes. It means nothing where those come among the others.
 pub fn running_order(slate: Slate, rules: Rules) -> List<List<Size>> {
   claim is_grouping(slate, result)
   claim every group in result { is_ranked(slate, rules.ranking, group) }

@@ -1,4 +1,4 @@
-import ./samples { admitted, touching }
+import ./samples { admitted, amending, touching }
 
 fn order_of(amendments: [Amendment], ranking: Ranking = []) -> List<List<Size>> {
   running_order(admitted(amendments), Rules { ranking, first_procedural: :postpone })
@@ -42,6 +42,11 @@ test "a group comes ahead of one that needs it" {
 test "groups that need each other are both taken up" {
   amendments = [touching([1]), touching([2]), touching([1], needs: [1]), touching([2], needs: [0])]
   expect order_of(amendments) == [[1, 3], [0, 2]]
+}
+
+test "sub-amendments are grouped by their parent's changes, and ranked as amendments are" {
+  amendments = [touching([2, 3]), amending(0, [2]), amending(0, [1]), amending(0, [2])]
+  expect order_of(amendments, [:latest_first]).filter(group => group != [0]) == [[2], [3, 1]]
 }
 
 type Few = Int where 0 <= it <= 7

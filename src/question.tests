@@ -1,4 +1,5 @@
-import ./samples { admitted, touching }
+import ./slate { Amendment }
+import ./samples { admitted, amending, touching }
 
 expect next_on_substance(Slate(), []) == :final_vote
 
@@ -49,6 +50,39 @@ test "an amendment that only waits for a circle isn't put before the circle is b
   ])
   expect next_on_substance(slate, [2, 4, 1, 3, 0, 5]) == :contest(2, 4)
   expect next_on_substance(slate, [0, 5, 1, 3, 2, 4]) == :contest(1, 3)
+}
+
+test "sub-amendments are put before their parent, taking the contestant that's ahead first" {
+  var slate =
+    admitted([touching([1]), touching([1]), amending(0, [1]), amending(1, [1]), amending(1, [1])])
+  order: List<Size> = [2, 1, 0, 4, 3]
+  expect next_on_substance(slate, order) == :contest(4, 3)
+  slate.lose(4, :beaten(3))
+  expect next_on_substance(slate, order) == :amendment(3)
+  slate.adopt(3)
+  expect next_on_substance(slate, order) == :amendment(2)
+  slate.lose(2, :rejected)
+  expect next_on_substance(slate, order) == :contest(1, 0)
+}
+
+test "a sub-amendment waits for as long as its parent does" {
+  var slate = admitted([touching([2]), touching([1], needs: [0]), amending(1, [1])])
+  expect next_on_substance(slate, [2, 1, 0]) == :amendment(0)
+  slate.adopt(0)
+  expect next_on_substance(slate, [2, 1, 0]) == :amendment(2)
+}
+
+test "a merged sub-amendment that drops a shared clause breaks a circle without a contest" {
+  var slate = admitted([
+    touching([1]),
+    touching([2]),
+    touching([1], needs: [1]),
+    touching([2], needs: [0]),
+    Amendment { ..amending(3, [1]), frees: [2] },
+  ])
+  expect next_on_substance(slate, [1, 3, 0, 2, 4]) == :amendment(4)
+  slate.adopt(4)
+  expect next_on_substance(slate, [1, 3, 0, 2, 4]) == :amendment(1)
 }
 
 type Few = Int where 0 <= it <= 7

@@ -1,10 +1,10 @@
 // Why the running order misses no question that could be put, and keeps a contest's two in rank.
 part of question
 
-proof fn no_turn_means_stuck(slate: Slate, order: [Size]) {
-  require is_complete(slate, order)
+proof fn no_turn_means_stuck(slate: Slate, order: [Size], parent: Size?) {
+  require is_complete(slate, order, parent)
   require every position in 0..order.size { not has_turn(slate, order, position) }
-  claim is_stuck(slate)
+  claim is_stuck(slate, parent)
 }
 
 // If the challenger came ahead of the holder too, the holder would have had its turn.

@@ -49,12 +49,7 @@ data QuestionView is Json {
 }
 
 fn view_question(state: State, motion_id: Str, debate: Debate, question: Question) -> QuestionView {
-  put: List<Size> = match question {
-    :contest(holder, challenger) => [holder, challenger]
-    :amendment(index) => [index]
-    :procedural(_) | :final_vote => []
-  }
-
+  put = question.amendments()
   needed = Set.of(put.flat_map(index => debate.slate.amendments[index].needs)).keys().sorted()
   choices = if question is :contest(_, _) { [false, true] } else { [true, false] }
   QuestionView {
