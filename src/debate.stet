@@ -101,10 +101,10 @@ pub type Debate {
     }
   }
 
-  // Nor does it fall, unless by a show of hands.
+  // Nor does it go out, unless by a show of hands. Nor does a parent whose sub-amendment was put.
   claim every method except [record] {
     every index, fate in old @slate.fates {
-      if (old self).has_won(index) { @slate.fates.get(index) == fate }
+      if (old self).is_protected(index) { @slate.fates.get(index) == fate }
     }
   }
 
@@ -152,10 +152,19 @@ spec fn Debate.has_won(self, index: Int) -> Bool {
   }
 }
 
-// Whether an undecided amendment that has won a contest rests on this one.
-spec fn Debate.holds_up_winner(self, index: Int) -> Bool {
-  any winner, fate in @slate.fates {
-    fate is :filed | :admitted and @has_won(winner) and rests_on(@slate.amendments, winner, index)
+// Whether the amendment has won a contest, or one of its sub-amendments has been put.
+spec fn Debate.is_protected(self, index: Int) -> Bool {
+  @has_won(index) or any sub, amendment in @slate.amendments {
+    amendment.amends is some(parent) and parent == index and @has_put(sub)
+  }
+}
+
+// Whether an undecided amendment that's protected rests on this one.
+spec fn Debate.holds_up_protected(self, index: Int) -> Bool {
+  any other, fate in @slate.fates {
+    fate is :filed | :admitted
+      and @is_protected(other)
+      and rests_on(@slate.amendments, other, index)
   }
 }
 
@@ -227,13 +236,14 @@ pub fn Debate.rule_incompatible(edit self, earlier: Size, later: Size) {
 }
 
 // An amendment that has won a contest has to stay, or its mover could knock out rivals and leave.
-// So does all that it needs, for as long as it's undecided.
+// So does one whose sub-amendment has been put, and all that either needs, for as long as it's
+// undecided.
 pub fn Debate.withdraw(edit self, index: Size) {
   require index < @slate.fates.size
   claim succeeds
     == (old @slate.fates[index] is :filed | :admitted
       and not (old self).has_put(index)
-      and not (old self).holds_up_winner(index))
+      and not (old self).holds_up_protected(index))
   claim if fails { identical(self, old self) } else { changes_only_slate(old self, self) }
   claim if succeeds {
     only_brings_down(old @slate, @slate, index) and @slate.fates[index] is :withdrawn
@@ -250,6 +260,18 @@ pub fn Debate.withdraw(edit self, index: Size) {
       and @slate.fates[winner].is_undecided()
   ) {
     fail error.conflict("the winner of a contest needs the amendment", code: "too_late")
+  }
+
+  if any sub, amendment in @slate.amendments {
+    amendment.amends is some(parent)
+      and resting[parent]
+      and @slate.fates[parent].is_undecided()
+      and @votes.any(vote => vote.question.is_about(sub))
+  } {
+    fail error.conflict(
+      "a sub-amendment of the amendment, or of one that needs it, has been put to a vote",
+      code: "too_late",
+    )
   }
 
   @slate.lose(index, :withdrawn)

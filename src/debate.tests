@@ -1,5 +1,5 @@
 import graph
-import ./samples { touching }
+import ./samples { amending, touching }
 
 const chair = Signature { person_id: "1", name: "chair", at: Moment.epoch() }
 const plain_rules = Rules { ranking: [], first_procedural: :postpone }
@@ -100,6 +100,15 @@ test "in a circle, an amendment that a winner assumed can't be withdrawn" {
   expect debate.slate.fates == [:admitted, :beaten(3), :fallen(1), :admitted]
 }
 
+test "once a sub-amendment is put, its parent can't be withdrawn, but its other ones can" {
+  var debate = debating([touching([1, 2]), amending(0, [1]), amending(0, [1]), amending(0, [2])])
+  debate.close(plain_rules)
+  expect refusal(debate, it => it.withdraw(0)) == "allowed"
+  debate.put(:contest(1, 2), each(false, true))
+  expect refusal(debate, it => it.withdraw(each(0, 1, 2))) == "too_late"
+  debate.withdraw(3)
+}
+
 // The rest of this file plays generated debates to their end, and judges them from the drafts and
 // the shows of hands alone. It asks nothing of the code but the next question.
 type Few = Int where 0 <= it <= 7
@@ -108,27 +117,43 @@ type Few = Int where 0 <= it <= 7
 // earlier draft.
 data Draft { clauses: Few, needs: [Few; 2], excludes: Few, is_from_council: Bool }
 
+fn clauses_in(bits: Int) -> List<Int> {
+  [1, 2, 3].filter(clause => ((bits >> (clause - 1)) & 1) == 1)
+}
+
 fn Draft.amendment(self, index: Size) -> Amendment {
-  clauses = [1, 2, 3].filter(clause => ((@clauses >> (clause - 1)) & 1) == 1)
+  clauses = clauses_in(@clauses)
   needs = @needs.filter(other => other < index).map(other => Size(other))
   excluded: List<Size> = if @excludes < index { [@excludes] } else { [] }
   Amendment { ..touching(clauses, needs, excluded), is_from_council: @is_from_council }
 }
 
+// Makes a draft a sub-amendment. A parent's changes have the numbers of the clauses that they
+// touch, and `drops` has a bit for each that's dropped if the draft names it.
+data Revision { parent: Few, drops: Few }
+
 type Model {
-  drafts: List<Draft> = [],
-  ruled: Set<(Int, Int)> = Set(),  // incompatible, with the earlier first
+  drafts: List<Draft> = [],               // with their current clauses
+  revisions: Map<Int, Revision> = Map(),  // for those that are sub-amendments
+  ruled: Set<(Int, Int)> = Set(),         // incompatible, with the earlier first
   standing: Set<Int> = Set(),
-  adopted: Set<Int> = Set(),
-  winners: Set<Int> = Set(),
+  adopted: Set<Int> = Set(),  // or merged
+  protected: Set<Int> = Set(),
+}
+
+fn Model.parent(self, index: Int) -> Int? { @revisions.get(index)?.parent }
+
+fn Model.has_sub(self, index: Int) -> Bool { @standing.any(other => @parent(other) == index) }
+
+fn Model.are_declared_rivals(self, a: Int, b: Int) -> Bool {
+  (earlier, later) = (min(a, b), max(a, b))
+  @drafts[later].excludes == earlier or @ruled.has((earlier, later))
 }
 
 fn Model.are_rivals(self, a: Int, b: Int) -> Bool {
-  (earlier, later) = (min(a, b), max(a, b))
   a != b
-    and ((@drafts[a].clauses & @drafts[b].clauses) != 0
-      or @drafts[later].excludes == earlier
-      or @ruled.has((earlier, later)))
+    and @parent(a) == @parent(b)
+    and ((@drafts[a].clauses & @drafts[b].clauses) != 0 or @are_declared_rivals(a, b))
 }
 
 fn Model.is_ready(self, index: Int) -> Bool {
@@ -139,7 +164,7 @@ fn Model.has_rival(self, index: Int) -> Bool { @standing.any(other => @are_rival
 
 // Whether some question can be put without anticipating another.
 fn Model.has_clear_question(self) -> Bool {
-  ready = @standing.filter(index => @is_ready(index))
+  ready = @standing.filter(index => @parent(index) is none and @is_ready(index))
   ready.any(a => not @has_rival(a) or ready.any(b => @are_rivals(a, b)))
 }
 
@@ -154,7 +179,8 @@ fn Model.waits_for(self, waiter: Int, awaited: Int) -> Bool {
 fn Model.drop(edit self, index: Int) {
   _ = @standing.swap_remove(index)
   for other in @standing.keys() {
-    if other > index and @drafts[other].needs.any(needed => needed == index) { @drop(other) }
+    is_needed = other > index and @drafts[other].needs.any(needed => needed == index)
+    if is_needed or @parent(other) == index { @drop(other) }
   }
 }
 
@@ -162,7 +188,7 @@ fn Model.may_withdraw(self, index: Int) -> Bool {
   var after = copy self
   after.drop(index)
   @standing.has(index)
-    and @winners.all(winner => after.standing.has(winner) == @standing.has(winner))
+    and @protected.all(other => after.standing.has(other) == @standing.has(other))
 }
 
 // Whether the amendment could be in the text together with all that it needs.
@@ -176,12 +202,22 @@ fn Model.is_adoptable(self, index: Int) -> Bool {
 
 fn Model.may_rule(self, earlier: Int, later: Int) -> Bool {
   if earlier == later or not @standing.has(earlier) or not @standing.has(later) { return false }
+  if @parent(earlier) != @parent(later) or @are_declared_rivals(earlier, later) { return false }
   var after = copy self
   after.ruled.add((earlier, later))
-  not @are_rivals(earlier, later) and @standing.all(index => after.is_adoptable(index))
+  (not @are_rivals(earlier, later) or @has_sub(earlier) or @has_sub(later))
+    and @standing.all(index => after.is_adoptable(index))
 }
 
 fn Model.answer(edit self, question: Question, is_carried: Bool) {
+  for index in 0..@drafts.size {
+    if not question.is_about(index) { continue }
+    expect not @has_sub(index)
+    parent = @parent(index) else continue
+    expect @standing.has(parent) and (@is_ready(parent) or not @has_clear_question())
+    @protected.add(parent)
+  }
+
   match question {
     :contest(holder, challenger) => {
       expect @standing.has(holder) and @standing.has(challenger) and @are_rivals(holder, challenger)
@@ -190,7 +226,7 @@ fn Model.answer(edit self, question: Question, is_carried: Bool) {
           and @waits_for(challenger, holder)
           and @waits_for(holder, challenger))
       @drop(if is_carried { holder } else { challenger })
-      @winners.add(if is_carried { challenger } else { holder })
+      @protected.add(if is_carried { challenger } else { holder })
     }
     :amendment(index) => {
       expect @standing.has(index) and @is_ready(index) and not @has_rival(index)
@@ -198,6 +234,9 @@ fn Model.answer(edit self, question: Question, is_carried: Bool) {
       if is_carried {
         _ = @standing.swap_remove(index)
         @adopted.add(index)
+        if @revisions.get(index) is some(revision) {
+          @drafts[revision.parent].clauses &= ~(revision.drops & @drafts[index].clauses)
+        }
       } else {
         @drop(index)
       }
@@ -215,6 +254,26 @@ test "any debate ends, and no question is put before its time" (
   rules: Rules,
   turns: [Turn; 9],
 ) {
+  play(drafts, [], rulings, rules, turns)
+}
+
+test "any debate with sub-amendments ends, and no question is put before its time" (
+  drafts: [Draft; 4],
+  subs: [(Draft, Revision); 4],
+  rulings: [(Few, Few); 3],
+  rules: Rules,
+  turns: [Turn; 9],
+) {
+  play(drafts, subs, rulings, rules, turns)
+}
+
+fn play(
+  drafts: [Draft],
+  subs: [(Draft, Revision)],
+  rulings: [(Few, Few)],
+  rules: Rules,
+  turns: [Turn],
+) {
   var debate = Debate(), model = Model {}
   for draft in drafts {
     index = debate.file(draft.amendment(model.drafts.size)) catch e {
@@ -224,6 +283,18 @@ test "any debate ends, and no question is put before its time" (
 
     debate.rule_on(index, true)
     model.drafts.push(draft)
+    model.standing.add(index)
+  }
+
+  parent_count = model.drafts.size
+  for (drawn, revision) in subs {
+    (index, parent) = (model.drafts.size, revision.parent % parent_count)
+    excludes = if model.parent(drawn.excludes) == parent { drawn.excludes } else { 7 }
+    draft = Draft { ..drawn, needs: [7, 7], excludes }
+    frees = clauses_in(draft.clauses & revision.drops & model.drafts[parent].clauses)
+    debate.rule_on(debate.file(Amendment { ..draft.amendment(index), amends: parent, frees }), true)
+    model.drafts.push(draft)
+    model.revisions[index] = Revision { ..revision, parent }
     model.standing.add(index)
   }
 
@@ -254,7 +325,10 @@ test "any debate ends, and no question is put before its time" (
   }
 
   expect debate.phase is :decided(_)
-  for index, fate in debate.slate.fates { expect (fate is :adopted) == model.adopted.has(index) }
+  for index, fate in debate.slate.fates {
+    expect (fate is :adopted) == (model.adopted.has(index) and model.parent(index) is none)
+    expect (fate is :merged) == (model.adopted.has(index) and model.parent(index) is not none)
+  }
 }
 
 type OneClause = Int where 1 <= it <= 3
