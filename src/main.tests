@@ -7,8 +7,9 @@ import server/access_test { Customer }
 import server/request_search
 import server/scenarios { Reply, anonymous, power_loss, start, wait }
 import ./scenes {
-  Canton, admissible, advice, agenda, enroll, inadmissible, incompatibility, inserting, log_in,
-  replacing, sample_assembly, sample_motion, server_settings, show_of_hands, sign_up,
+  Canton, admissible, advice, agenda, amending, changing, dropping, enroll, inadmissible,
+  incompatibility, inserting, log_in, replacement, replacing, rewording, sample_assembly,
+  sample_motion, server_settings, show_of_hands, sign_up,
 }
 import ./wording { Change, Insertion, Replacement }
 
@@ -515,6 +516,133 @@ test "incompatibilities are listed oldest first, and still stand after the motio
     expect second.question() == "contest-2-3"
     expect anonymous().get("/motions/{canton.submit()}/minutes").json_at("incompatibilities")
       == "[]"
+  })
+}
+
+fn Sitting.file(self, amendment: Str) -> Reply {
+  @canton.clerk.post("/motions/{@id}/amendments", amendment)
+}
+
+fn Sitting.carry(self, labels: [Str]) {
+  for label in labels { @vote(label, "yes") }
+}
+
+// Reads one field of an amendment, as JSON.
+fn Sitting.field(self, number: Int, name: Str) -> Text {
+  @show("amendments").json_at("amendments.{number - 1}.{name}")
+}
+
+// Returns the code of a reply that has to be a 400.
+fn bad_request(reply: Reply) -> Text {
+  expect reply.status() == 400
+  reply.text_at("error")
+}
+
+test "a sub-amendment has to fit its parent, and keep to its level" {
+  with_server(() => {
+    drop_first = [dropping(1)]
+    sitting = Sitting([replacing(1, "a"), replacing(2, "b"), amending(1, drop_first)])
+    listed = sitting.show("amendments")
+    expect listed.int_at("amendments.2.amends") == 1
+    expect listed.json_at("amendments.2.changes") == `[{"action":"drop","change":1}]`
+    expect not listed.json_at("amendments.0").contains("amends")
+
+    for (amendment, code) in [
+      (amending(9, drop_first), "no_such_amendment"),
+      (amending(4, drop_first), "no_such_amendment"),
+      (amending(1, [dropping(2)]), "no_such_change"),
+      (amending(1, [dropping(1), rewording(1, "c")]), "repeated_change"),
+      (amending(1, [replacement(1, "c")]), "wrong_action"),
+      (changing(drop_first), "wrong_action"),
+      (changing([rewording(1, "c")]), "wrong_action"),
+      (amending(3, drop_first), "wrong_level"),
+      (amending(1, drop_first, needs: [2]), "wrong_level"),
+      (amending(1, drop_first, incompatible_with: [2]), "wrong_level"),
+      (replacing(3, "c", needs: [3]), "wrong_level"),
+      (replacing(3, "c", incompatible_with: [3]), "wrong_level"),
+    ] {
+      expect bad_request(sitting.file(amendment)) == code
+    }
+
+    for amendment in [amending(0, drop_first), amending(201, drop_first), amending(1, [])] {
+      expect sitting.file(amendment).status() == 400
+    }
+
+    for other in [1, 2] {
+      expect bad_request(sitting.rule([other, 3])) == "wrong_level"
+    }
+
+    expect sitting.show("amendments").body == listed.body
+    expect sitting.show("minutes").json_at("incompatibilities") == "[]"
+
+    expect sitting.withdraw(2).status() == 200
+    expect conflict(sitting.file(amending(2, drop_first))) == "needs_lost_amendment"
+    expect sitting.file(amending(1, drop_first)).int_at("number") == 4
+    expect conflict(sitting.canton.close_debate(sitting.assembly, sitting.id)) == "awaiting_ruling"
+  })
+}
+
+// 2 needs 1, and 3 amends 2.
+fn waiting_parent() -> Sitting {
+  sitting =
+    Sitting([replacing(1, "a"), replacing(2, "b", needs: [1]), amending(2, [rewording(1, "c")])])
+  sitting.close_debate()
+  expect sitting.question() == "amendment-1"
+  sitting
+}
+
+test "a sub-amendment falls with a parent that falls" {
+  with_server(() => {
+    sitting = waiting_parent()
+    sitting.vote("amendment-1", "no")
+    expect sitting.field(2, "fell_with") == "1" and sitting.field(3, "fell_with") == "2"
+    expect sitting.question() == "final"
+  })
+}
+
+test "a parent can be withdrawn until the question on its sub-amendment is answered" {
+  is_answered = each(false, true)
+  with_server(() => {
+    sitting = waiting_parent()
+    sitting.vote("amendment-1", "yes")
+    expect sitting.question() == "amendment-3"
+    if is_answered {
+      sitting.vote("amendment-3", "no")
+      expect conflict(sitting.withdraw(2)) == "too_late"
+      expect not sitting.show("amendments").contains("current_changes")
+    } else {
+      expect sitting.withdraw(2).status() == 200
+      expect sitting.field(3, "status") == `"fallen"` and sitting.field(3, "fell_with") == "2"
+    }
+  })
+}
+
+test "what a parent needs can't be withdrawn once its sub-amendment has been put" {
+  with_server(() => {
+    sitting = Sitting(circle() + [amending(4, [rewording(1, "e")])])
+    sitting.close_debate()
+    sitting.vote("amendment-5", "yes")
+    for number in [4, 1] { expect conflict(sitting.withdraw(number)) == "too_late" }
+    expect sitting.question() == "contest-2-4"
+
+    sitting.vote("contest-2-4", "amendment-2")
+    expect sitting.withdraw(1).status() == 200
+  })
+}
+
+test "a sub-amendment is carried over, and a parent with no changes left is still put" {
+  with_server(() => {
+    first = Sitting([replacing(1, "a"), amending(1, [dropping(1)])])
+    _ = first.canton.move_to("postpone", first.id)
+    first.close_debate()
+    first.vote("postpone", "yes")
+
+    second = Sitting { ..first, assembly: first.canton.convene([first.id]) }
+    second.close_debate()
+    second.vote("amendment-2", "yes")
+    expect second.field(1, "current_changes") == "[]"
+    second.carry(["amendment-1", "final"])
+    expect second.show("wording").body == `{"amendments":[1,2],"clauses":["A","B","C"]}`
   })
 }
 

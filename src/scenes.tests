@@ -1,7 +1,7 @@
 // Steps that the tests of the running server share.
 import json
 import server/scenarios { Reply, TestClient, anonymous, as_user }
-import ./wording { Change, Insertion, Replacement }
+import ./wording { Change, Insertion, Omission, Replacement, Rewording }
 
 pub const server_settings: List<Text> = [
   "REGISTRAR_NAME=registrar",
@@ -83,6 +83,29 @@ pub fn inserting(after: Int, text: Str, needs: [Int] = []) -> Text {
   change = Change.insert(Insertion { after, text })
   json.object().put("mover", "Ann").put("changes", [change]).put("needs", needs).finish()
 }
+
+pub fn changing(changes: [Change]) -> Text {
+  json.object().put("mover", "Ann").put("changes", changes).finish()
+}
+
+pub fn amending(
+  parent: Int,
+  changes: [Change],
+  needs: [Int] = [],
+  incompatible_with: [Int] = [],
+) -> Text {
+  json.object()
+    .put("mover", "Bo")
+    .put("amends", parent)
+    .put("changes", changes)
+    .put("needs", needs)
+    .put("incompatible_with", incompatible_with)
+    .finish()
+}
+
+pub fn replacement(clause: Int, text: Str) -> Change { :replace(Replacement { clause, text }) }
+pub fn rewording(change: Int, text: Str) -> Change { :reword(Rewording { change, text }) }
+pub fn dropping(change: Int) -> Change { :drop(Omission { change }) }
 
 pub fn incompatibility(numbers: [Int], reason: Str = "They contradict each other.") -> Text {
   json.object().put("amendments", numbers).put("reason", reason).finish()

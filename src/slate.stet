@@ -217,6 +217,10 @@ pub fn Slate.is_merged_into(self, index: Size, parent: Size) -> Bool {
   @fates[index] is :merged and @amendments[index].amends == parent
 }
 
+pub spec fn Slate.parent_is(self, index: Int, parent: Int) -> Bool {
+  @amendments.get(index)?.amends is some(amended) and amended == parent
+}
+
 pub fn Slate.has_undecided_sub(self, parent: Size) -> Bool {
   claim result == not @is_settled(parent)
 

@@ -9,8 +9,8 @@ import ./incompatibility { Incompatibility }
 import ./proposal { Proposal }
 import ./motion { Entry, Motion }
 import ./person { Person }
-import ./slate { Amendment }
-import ./wording { Change, Clauses, can_be_made }
+import ./slate { Amendment, Slate }
+import ./wording { Change, Clauses, can_be_made, can_revise, frees, max_clauses }
 
 pub data MotionIndexes { author: store.Index<Text> }
 
@@ -51,6 +51,44 @@ pub fn State.proposal(self, motion_id: Str, index: Size) -> Proposal {
   @proposals.get((motion_id, index)) else panic("every amendment has its words")
 }
 
+// The revisions that have been merged into the amendment.
+pub fn State.merged_revisions(self, motion_id: Str, slate: Slate, parent: Size) -> List<Change> {
+  claim result == @revisions_among(motion_id, slate, parent, slate.fates.size)
+
+  var revisions = List<Change>()
+  for index in 0..slate.fates.size {
+    invariant revisions == @revisions_among(motion_id, slate, parent, index)
+
+    if slate.is_merged_into(index, parent) { revisions.extend(@proposal(motion_id, index).changes) }
+  }
+
+  revisions
+}
+
+// Those of its merged sub-amendments that are among the first `count` amendments.
+pub spec fn State.revisions_among(
+  self,
+  motion_id: Str,
+  slate: Slate,
+  parent: Int,
+  count: Int,
+) -> [Change] {
+  range_list(0, count)
+    .flat_map(index => if slate.fates.get(index) == :merged and slate.parent_is(index, parent) {
+      @words_of(motion_id, index)
+    } else {
+      []
+    })
+}
+
+pub spec fn State.words_of(self, motion_id: Str, index: Int) -> [Change] {
+  if Size.of(index) is some(key) and @proposals.row((motion_id, key)) is some(proposal) {
+    proposal.changes
+  } else {
+    []
+  }
+}
+
 pub const database = saved_state.Database<State>.new()
 
 // The account role of the registrar, who enrolls everyone else.
@@ -81,6 +119,7 @@ pub State is saved_state.Stored {
         and debates.get(id) is some(debate)
         and debate.slate.amendments.get(index) is some(amendment)
         and are_altered_by(amendment.clauses, proposal.changes)
+        and after.lists_freed(id, amendment, proposal.changes)
     })
 
     tx.guard_rule("a debate knows which clauses each amendment touches", lists_clauses)
@@ -256,6 +295,15 @@ fn are_altered_by(clauses: [Int], changes: [Change]) -> Bool {
       :reword(rewording) => clauses.has(rewording.change)
       :drop(omission) => clauses.has(omission.change)
     })
+}
+
+// Whether a sub-amendment lists just the clauses whose changes its revisions drop.
+fn State.lists_freed(self, motion_id: Text, amendment: Amendment, revisions: [Change]) -> Bool {
+  parent = amendment.amends else return true
+  original = @proposals.get((motion_id, parent)) else return false
+  every number in 1..=max_clauses {
+    amendment.frees.has(number) == frees(original.changes, revisions, number)
+  }
 }
 
 fn State.stage_matches_debate(self, motion_id: Str) -> Bool {

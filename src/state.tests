@@ -6,8 +6,8 @@ import ./debate { ProceduralMotion, Vote }
 import ./motion { Step }
 import ./order { Rules }
 import ./person { Signature }
-import ./samples { touching }
-import ./wording { Changes, Deletion, Insertion, Replacement }
+import ./samples { amending, touching }
+import ./wording { Changes, Deletion, Insertion, Omission, Replacement }
 
 const ann = Signature { person_id: "ann", name: "ann", at: Moment.epoch() }
 
@@ -103,6 +103,21 @@ test "a debate lists just the clauses that an amendment's words alter" {
     state.motions.put("other", Motion("Mondays", ann))
     state.debates.put("other", debate)
     state.proposals.put(("other", 0), Proposal { mover: "Ann", changes, filed: ann })
+  })
+
+  expect if listed == [2] { rule == "" } else { rule.contains("which clauses") }
+}
+
+test "a debate lists just the clauses that a sub-amendment's words would free" {
+  var debate = Debate()
+  listed = each(List<Int>(), [1], [2], [1, 2])
+  _ = debate.file(touching([2]))
+  _ = debate.file(Amendment { ..amending(0, [1]), frees: listed })
+  changes: Changes = [:drop(Omission { change: 1 })]
+  rule = broken("clerk", state => {
+    state.debates.put("free", debate)
+    state.proposals.put(("free", 0), striking(2))
+    state.proposals.put(("free", 1), Proposal { mover: "Bo", changes, filed: ann })
   })
 
   expect if listed == [2] { rule == "" } else { rule.contains("which clauses") }

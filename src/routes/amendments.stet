@@ -8,9 +8,11 @@ import /src/debate { Debate }
 import /src/incompatibility { Incompatibility }
 import /src/motion { Reason, Title }
 import /src/proposal { Proposal, Ruling }
-import /src/slate { Amendment, max_amendments }
+import /src/slate { Amendment, max_amendments, no_such_amendment }
 import /src/state { database, State }
-import /src/wording { Changes, check_changes, touched_clauses }
+import /src/wording {
+  Change, Changes, check_changes, check_revisions, freed_clauses, revised, touched_clauses,
+}
 import ./paging { Wanted }
 
 const max_incompatibilities = 200
@@ -35,7 +37,9 @@ pub data AmendmentView {
   number: Int,
   mover: Text,
   from_council: Bool,
+  amends: Int?,
   changes: Changes,
+  current_changes: List<Change>?,  // once a sub-amendment has been merged into it
   needs: List<Int>,
   incompatible_with: List<Int>,
   status: Text,
@@ -52,11 +56,14 @@ pub AmendmentView is Json
 pub fn view(state: State, id: Str, debate: Debate, index: Size) -> AmendmentView {
   proposal = state.proposal(id, index)
   (amendment, fate) = (debate.slate.amendments[index], debate.slate.fates[index])
+  revisions = state.merged_revisions(id, debate.slate, index)
   AmendmentView {
     number: number_of(index),
     mover: proposal.mover,
     from_council: amendment.is_from_council,
+    amends: amendment.amends.map(number_of),
     changes: proposal.changes,
+    current_changes: if revisions.is_empty() { none } else { revised(proposal.changes, revisions) },
     needs: amendment.needs.map(number_of),
     incompatible_with: amendment.incompatible_with.map(number_of),
     status: fate.label(),
@@ -96,6 +103,7 @@ fn find(debate: Debate, number: Number) -> Size {
 
 data NewAmendment is Json {
   mover: Title,
+  amends: Number? = none,
   changes: Changes,
   needs: Numbers = [],
   incompatible_with: Numbers = [],
@@ -105,7 +113,16 @@ fn file(caller: SignedIn<Text>, request: Request, id: Str, new: NewAmendment) ->
   database.write(request, caller, (state, tx) => {
     filed = access.sign(state, tx, :file_amendment)
     var debate = amendable_debate(state, id)
-    check_changes(state.clauses_of(id), new.changes)
+    amends = new.amends.map(index_of)
+    var frees = List<Int>()
+    if amends is some(parent) {
+      original = state.proposals.get((id, parent)) else fail no_such_amendment()
+      check_revisions(original.changes, new.changes)
+      frees = freed_clauses(original.changes, new.changes)
+    } else {
+      check_changes(state.clauses_of(id), new.changes)
+    }
+
     index = debate.file(Amendment {
       clauses: touched_clauses(new.changes),
       place: new.changes.map(change => change.place()).min() else panic("there is a change"),
@@ -113,6 +130,8 @@ fn file(caller: SignedIn<Text>, request: Request, id: Str, new: NewAmendment) ->
       is_from_council: access.speaks_for_council(state, tx),
       needs: new.needs.map(index_of),
       incompatible_with: new.incompatible_with.map(index_of),
+      amends,
+      frees,
     })
 
     state.proposals.insert((id, index), Proposal { mover: new.mover, changes: new.changes, filed })

@@ -7,7 +7,7 @@ import server/http { Anyone, Request }
 import server/verbs { Verbs }
 import /src/debate { Debate, ProceduralMotion }
 import /src/state { database, State }
-import /src/wording { Change, Clauses, amended, can_be_made, with_changes }
+import /src/wording { Change, Clauses, amended, can_be_made, revised, with_changes, with_revisions }
 import ./amendments { IncompatibilityView, number_of, view_incompatibility }
 import ./floor
 
@@ -52,12 +52,12 @@ pub fn adopted_wording(state: State, id: Str) -> WordingView? {
     (result is not none) == (state.debates.row(id)?.phase == :decided(true))
   }
 
-  // It's the motion with all of the adopted amendments' changes, and no others.
+  // It's the motion with all of the adopted amendments' current changes, and no others.
   claim if succeeds and result is some(wording) {
     state.debates.row(id) is some(debate)
       and state.texts.row(id) is some(clauses)
       and wording.amendments
-        == adopted_among(debate, debate.slate.fates.size).map(index => index + 1)
+        == entered_among(debate, debate.slate.fates.size).map(index => index + 1)
       and wording.clauses
         == with_changes(clauses, adopted_changes(state, id, debate, debate.slate.fates.size))
   }
@@ -67,12 +67,18 @@ pub fn adopted_wording(state: State, id: Str) -> WordingView? {
 
   var numbers = List<Int>(), changes = List<Change>()
   for index, fate in debate.slate.fates {
-    invariant numbers == adopted_among(debate, index).map(each => each + 1)
+    invariant numbers == entered_among(debate, index).map(each => each + 1)
     invariant changes == adopted_changes(state, id, debate, index)
 
-    if fate is not :adopted { continue }
-    numbers.push(number_of(index))
-    changes.extend(state.proposal(id, index).changes)
+    if fate is :adopted {
+      numbers.push(number_of(index))
+      revisions = state.merged_revisions(id, debate.slate, index)
+      changes.extend(revised(state.proposal(id, index).changes, revisions))
+    } else if fate is :merged
+        and debate.slate.amendments[index].amends is some(parent)
+        and debate.slate.fates[parent] is :adopted {
+      numbers.push(number_of(index))
+    }
   }
 
   WordingView { amendments: numbers, clauses: amended(state.clauses_of(id), changes) }
@@ -90,16 +96,25 @@ spec fn adopted_among(debate: Debate, count: Int) -> [Int] {
   range_list(0, count).filter(index => debate.slate.fates.get(index) == :adopted)
 }
 
-spec fn words_of(state: State, id: Str, index: Int) -> [Change] {
-  if Size.of(index) is some(key) and state.proposals.row((id, key)) is some(proposal) {
-    proposal.changes
-  } else {
-    []
-  }
+// The same, with the sub-amendments that were merged into those.
+spec fn entered_among(debate: Debate, count: Int) -> [Int] {
+  range_list(0, count).filter(
+    index => debate.slate.fates.get(index) == :adopted
+      or (debate.slate.fates.get(index) == :merged
+        and debate.slate.amendments.get(index)?.amends is some(parent)
+        and debate.slate.fates.get(parent) == :adopted)
+  )
+}
+
+// The amendment's changes, with its merged sub-amendments made.
+spec fn current_changes(state: State, id: Str, debate: Debate, index: Int) -> [Change] {
+  filed = state.words_of(id, index)
+  revisions = state.revisions_among(id, debate.slate, index, debate.slate.fates.size)
+  with_revisions(filed, revisions, filed.size)
 }
 
 spec fn adopted_changes(state: State, id: Str, debate: Debate, count: Int) -> [Change] {
-  adopted_among(debate, count).flat_map(index => words_of(state, id, index))
+  adopted_among(debate, count).flat_map(index => current_changes(state, id, debate, index))
 }
 
 // However the votes went, no change in the wording overwrites another, or is outside the text.
@@ -122,7 +137,7 @@ pub proof fn adopted_changes_fit(state: State, id: Text, debate: Debate, clauses
 pub proof fn ruled_pair_is_never_adopted(state: State, id: Text, earlier: Size, later: Size) {
   require state.is_valid(), state.incompatibilities.row((id, earlier, later)) is not none
   claim if state.debates.row(id) is some(debate) {
-    adopted = adopted_among(debate, debate.slate.fates.size)
-    not (adopted.has(earlier) and adopted.has(later))
+    entered = entered_among(debate, debate.slate.fates.size)
+    not (entered.has(earlier) and entered.has(later))
   }
 }

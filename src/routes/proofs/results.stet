@@ -17,9 +17,14 @@ proof fn alter_once(state: State, id: Text, debate: Debate, count: Size, number:
     alter_once(state, id, debate, last, number)
     prove adopted_changes(state, id, debate, count)
       == adopted_changes(state, id, debate, last)
-        + if debate.slate.fates[last] is :adopted { words_of(state, id, last) } else { [] }
-    prove words_of(state, id, last).count(change => change.alters(number)) <= 1
-    prove if words_of(state, id, last).count(change => change.alters(number)) > 0 {
+        + if debate.slate.fates[last] is :adopted {
+          current_changes(state, id, debate, last)
+        } else {
+          []
+        }
+
+    prove current_changes(state, id, debate, last).count(change => change.alters(number)) <= 1
+    prove if current_changes(state, id, debate, last).count(change => change.alters(number)) > 0 {
       debate.slate.amendments[last].clauses.has(number)
     }
   }
