@@ -11,7 +11,7 @@ import ./scenes {
   incompatibility, inserting, log_in, replacement, replacing, rewording, sample_assembly,
   sample_motion, server_settings, show_of_hands, sign_up,
 }
-import ./wording { Change, Insertion, Replacement }
+import ./wording { Change, Deletion, Insertion, Replacement }
 
 with scenarios
 
@@ -579,6 +579,177 @@ test "a sub-amendment has to fit its parent, and keep to its level" {
     expect conflict(sitting.file(amending(2, drop_first))) == "needs_lost_amendment"
     expect sitting.file(amending(1, drop_first)).int_at("number") == 4
     expect conflict(sitting.canton.close_debate(sitting.assembly, sitting.id)) == "awaiting_ruling"
+  })
+}
+
+fn Sitting.floor(self) -> Reply { anonymous().get("{@assembly}/floor") }
+
+fn Sitting.sub_groups(self) -> Text { @floor().json_at("business.sub_groups") }
+
+// The council's 1 is a rival of 2, which 3 and 4 amend and 5 needs.
+fn sundays() -> Sitting {
+  sitting = Sitting([], ranking: ["council_last"])
+  (canton, path) = (sitting.canton, "/motions/{sitting.id}/amendments")
+  _ = canton.council.post(path, replacing(1, "Two Sundays."))
+  _ = canton.chair.post("{path}/1/ruling", admissible)
+  for amendment in [
+    changing([replacement(1, "Eight Sundays."), replacement(3, "From 2029.")]),
+    amending(2, [rewording(1, "Six Sundays.")]),
+    amending(2, [rewording(2, "From 2030.")]),
+    inserting(2, "Buses may run.", needs: [2]),
+  ] {
+    canton.amend(sitting.id, amendment)
+  }
+
+  sitting.close_debate()
+  sitting
+}
+
+test "two corrections to different parts of an amendment both pass, and what needs it stays" {
+  with_server(() => {
+    sitting = sundays()
+    filed = sitting.field(2, "changes")
+    expect sitting.groups() == "[[2,1],[5]]"
+    expect sitting.sub_groups() == `[{"amends":2,"groups":[[3],[4]]}]`
+    first = sitting.floor()
+    expect first.text_at("question.text") == "Shall sub-amendment 3 be merged into amendment 2?"
+    expect first.json_at("question.parent") == sitting.show("amendments").json_at("amendments.1")
+    sitting.carry(["amendment-3", "amendment-4"])
+
+    power_loss()
+    start([])
+    expect sitting.question() == "contest-2-1"
+    contest = sitting.floor()
+    expect not contest.json_at("question").contains("parent")
+    expect contest.json_at("question.amendments.0.changes") == filed
+    expect contest.json_at("question.amendments.0.current_changes")
+      == json.encode([replacement(1, "Six Sundays."), replacement(3, "From 2030.")])
+    expect contest.json_at("business") == first.json_at("business")
+
+    sitting.vote("contest-2-1", "amendment-2")
+    sitting.carry(["amendment-2", "amendment-5", "final"])
+    expect sitting.show("wording").body
+      == `{"amendments":[2,3,4,5],"clauses":["Six Sundays.","B","Buses may run.","From 2030."]}`
+  })
+}
+
+test "a sub-amendment stays merged when its parent is beaten, and doesn't enter the wording" {
+  with_server(() => {
+    sitting = sundays()
+    sitting.vote("amendment-3", "yes")
+    sitting.vote("amendment-4", "no")
+    sitting.vote("contest-2-1", "amendment-1")
+    sitting.vote("amendment-1", "no")
+    expect sitting.field(3, "status") == `"merged"` and sitting.field(4, "status") == `"rejected"`
+    expect sitting.field(5, "fell_with") == "2"
+    expect sitting.floor().text_at("question.text") == "Shall the motion be adopted unchanged?"
+    sitting.vote("final", "yes")
+    expect sitting.show("wording").body == `{"amendments":[],"clauses":["A","B","C"]}`
+  })
+}
+
+// 2 and 4 name the same change of 1, and 3 names the other.
+fn rival_subs() -> Sitting {
+  Sitting(
+    [
+      changing([:strike(Deletion { clause: 1 }), :insert(Insertion { after: 2, text: "X" })]),
+      amending(1, [rewording(2, "Y")]),
+      amending(1, [rewording(1, "Z")]),
+      amending(1, [dropping(2)]),
+    ],
+    ranking: ["latest_first"],
+  )
+}
+
+test "sub-amendments that name the same change meet in a contest" {
+  with_server(() => {
+    sitting = rival_subs()
+    expect sitting.sub_groups() == `[{"amends":1,"groups":[[3],[4,2]]}]`
+    sitting.close_debate()
+    sitting.vote("amendment-3", "yes")
+    contest = sitting.floor()
+    expect contest.text_at("question.text")
+      == "For amendment 1, which do you prefer, sub-amendment 4 or sub-amendment 2?"
+    expect contest.json_at("question.answers") == `["amendment-4","amendment-2"]`
+    expect contest.int_at("question.parent.number") == 1
+    sitting.vote("contest-4-2", "amendment-2")
+    sitting.carry(["amendment-2", "amendment-1", "final"])
+    expect sitting.show("wording").json_at("clauses") == `["Z","B","Y","C"]`
+  })
+}
+
+test "so do sub-amendments that the chair rules incompatible" {
+  with_server(() => {
+    sitting = rival_subs()
+    expect sitting.rule([2, 3]).status() == 201
+    expect sitting.sub_groups() == `[{"amends":1,"groups":[[4,3,2]]}]`
+    sitting.close_debate()
+    for label in ["contest-4-2", "contest-3-2"] { sitting.vote(label, "amendment-2") }
+    sitting.carry(["amendment-2", "amendment-1", "final"])
+    expect sitting.show("wording").json_at("clauses") == `["B","Y","C"]`
+  })
+}
+
+// 1 and 2 share a clause, which 3 would drop from 1.
+fn overlapping() -> Sitting {
+  Sitting([
+    changing([replacement(1, "P"), replacement(2, "Q")]),
+    replacing(2, "R"),
+    amending(1, [dropping(2)]),
+    amending(2, [rewording(1, "S")]),
+  ])
+}
+
+test "amendments that no longer share a clause don't meet, and are both adopted" {
+  with_server(() => {
+    sitting = overlapping()
+    sitting.close_debate()
+    for label in ["amendment-3", "amendment-1", "amendment-4", "amendment-2", "final"] {
+      expect sitting.groups() == "[[1,2]]"
+      sitting.vote(label, "yes")
+    }
+
+    expect sitting.show("wording").json_at("clauses") == `["P","S","C"]`
+  })
+}
+
+test "they still meet if the clause isn't dropped, or the chair has ruled them incompatible" {
+  is_ruled = each(false, true)
+  with_server(() => {
+    sitting = overlapping()
+    if is_ruled {
+      expect sitting.rule([1, 2]).status() == 201
+      expect conflict(sitting.rule([1, 2])) == "already_incompatible"
+    }
+
+    sitting.close_debate()
+    sitting.vote("amendment-3", if is_ruled { "yes" } else { "no" })
+    sitting.vote("amendment-4", "yes")
+    expect sitting.question() == "contest-1-2"
+  })
+}
+
+test "sub-groups follow their parents' running order, and a parent that has no ruling comes last" {
+  with_server(() => {
+    sitting = Sitting([replacing(3, "a"), replacing(2, "b")])
+    expect sitting.sub_groups() == "[]"
+    expect sitting.file(replacing(1, "c")).int_at("number") == 3
+    for parent in [3, 1] {
+      sitting.canton.amend(sitting.id, amending(parent, [dropping(1)]))
+    }
+
+    expect sitting.file(amending(2, [dropping(1)])).int_at("number") == 6
+    expect sitting.sub_groups() == `[{"amends":1,"groups":[[5]]},{"amends":3,"groups":[[4]]}]`
+
+    for number in [3, 6] {
+      _ = sitting.canton.chair.post("/motions/{sitting.id}/amendments/{number}/ruling", admissible)
+    }
+
+    fixed = `[{"amends":3,"groups":[[4]]},{"amends":2,"groups":[[6]]},{"amends":1,"groups":[[5]]}]`
+    expect sitting.sub_groups() == fixed
+    sitting.close_debate()
+    expect sitting.withdraw(3).status() == 200
+    expect sitting.sub_groups() == fixed and sitting.question() == "amendment-6"
   })
 }
 

@@ -5,6 +5,7 @@ import /src/assembly { Status }
 import /src/debate { Debate, ProceduralMotion }
 import /src/order { running_order }
 import /src/question { Question }
+import /src/slate { Slate }
 import /src/state { State }
 import ./amendments { AmendmentView, number_of }
 
@@ -28,10 +29,16 @@ pub fn answer(question: Question, is_carried: Bool) -> Text {
   if is_carried { "yes" } else { "no" }
 }
 
-fn sentence(debate: Debate, question: Question) -> Text {
+// `parent` is the amendment whose sub-amendments the question puts.
+fn sentence(debate: Debate, question: Question, parent: Size?) -> Text {
   match question {
     :procedural(:postpone) => "Shall the motion be postponed?"
     :procedural(:send_back) => "Shall the motion be sent back to the council?"
+    :contest(holder, challenger) if parent is some(amended) =>
+      "For amendment {number_of(amended)}, which do you prefer, "
+        + "sub-amendment {number_of(holder)} or sub-amendment {number_of(challenger)}?"
+    :amendment(index) if parent is some(amended) =>
+      "Shall sub-amendment {number_of(index)} be merged into amendment {number_of(amended)}?"
     :contest(holder, challenger) =>
       "Which do you prefer, amendment {number_of(holder)} or amendment {number_of(challenger)}?"
     :amendment(index) => "Shall amendment {number_of(index)} be adopted?"
@@ -45,20 +52,44 @@ data QuestionView is Json {
   text: Text,
   answers: List<Text>,
   amendments: List<AmendmentView>,
-  assumes: List<Int>,  // undecided amendments that a contestant needs
+  parent: AmendmentView?,  // if those are sub-amendments
+  assumes: List<Int>,      // undecided amendments that a contestant needs
 }
 
 fn view_question(state: State, motion_id: Str, debate: Debate, question: Question) -> QuestionView {
   put = question.amendments()
+  parent = if put.first() is some(index) { debate.slate.amendments[index].amends } else { none }
   needed = Set.of(put.flat_map(index => debate.slate.amendments[index].needs)).keys().sorted()
   choices = if question is :contest(_, _) { [false, true] } else { [true, false] }
   QuestionView {
     id: question_id(motion_id, question),
-    text: sentence(debate, question),
+    text: sentence(debate, question, parent),
     answers: choices.map(is_carried => answer(question, is_carried)),
     amendments: put.map(index => amendments.view(state, motion_id, debate, index)),
+    parent: parent.map(index => amendments.view(state, motion_id, debate, index)),
     assumes: needed.filter(index => debate.slate.fates[index].is_undecided()).map(number_of),
   }
+}
+
+data SubGroupsView is Json { amends: Int, groups: List<List<Int>> }
+
+// The groups of that parent's sub-amendments, or with no parent, of the amendments to the motion.
+fn view_groups(slate: Slate, groups: [List<Size>], parent: Size?) -> List<List<Int>> {
+  groups
+    .filter(group => slate.amendments[group[0]].amends == parent)
+    .map(group => group.map(number_of))
+}
+
+// A parent that's still waiting for its ruling has no place in the running order, and comes last.
+fn view_sub_groups(slate: Slate, groups: [List<Size>]) -> List<SubGroupsView> {
+  order = groups.flat_map(group => group)
+  Set.of(order.filter_map(index => slate.amendments[index].amends))
+    .keys()
+    .sorted_by(parent => (order.find(parent) else order.size, parent))
+    .map(parent => SubGroupsView {
+      amends: number_of(parent),
+      groups: view_groups(slate, groups, parent),
+    })
 }
 
 data BusinessView is Json {
@@ -66,6 +97,7 @@ data BusinessView is Json {
   title: Text,
   procedural_motions: List<ProceduralMotion>,
   groups: List<List<Int>>,
+  sub_groups: List<SubGroupsView>,
 }
 
 // There is `business` while the assembly is in session, and a `question` once its debate is closed.
@@ -93,7 +125,8 @@ pub fn view(state: State, id: Str) -> FloorView {
       motion: motion_id,
       title: state.motion(motion_id).title,
       procedural_motions: debate.procedural,
-      groups: groups.map(group => group.map(number_of)),
+      groups: view_groups(debate.slate, groups, none),
+      sub_groups: view_sub_groups(debate.slate, groups),
     },
     question: debate.next_question()
       .map(question => view_question(state, motion_id, debate, question)),
