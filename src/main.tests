@@ -1105,6 +1105,21 @@ test "an incompatibility that's ruled as the debate closes either makes a contes
   })
 }
 
+test "of a merger and a withdrawal of the parent that arrive together, just one counts" {
+  with_server(() => {
+    sitting = Sitting([replacing(1, "a"), amending(1, [rewording(1, "b")])])
+    sitting.close_debate()
+    statuses = simulate(only: [], () => tasks.map_index(2, i => match i {
+      0 => sitting.withdraw(1).status()
+      else => sitting.canton.vote(sitting.assembly, sitting.id, "amendment-2", "yes").status()
+    }))
+
+    status = sitting.field(2, "status")
+    expect (statuses == [200, 409] and status == `"fallen"` and sitting.question() == "final")
+      or (statuses == [409, 200] and status == `"merged"` and sitting.question() == "amendment-1")
+  })
+}
+
 test "whatever fails, an acknowledged show of hands is kept, and none counts twice" {
   set_time_limit(120s)
   with_server(() => {
@@ -1152,14 +1167,17 @@ data Sent is Json {
   incompatible_with: List<Int>,
 }
 
-fn Draft.as_sent(self, number: Int) -> Sent {
-  change = SentChange {
-    action: @action.name,
-    clause: if @action is :insert { none } else { @place },
-    after: if @action is :insert { @place } else { none },
-    text: if @action is :strike { none } else { "text {number}" },
+fn sent_change(action: Edit, place: Int, text: Text) -> SentChange {
+  SentChange {
+    action: action.name,
+    clause: if action is :insert { none } else { place },
+    after: if action is :insert { place } else { none },
+    text: if action is :strike { none } else { text },
   }
+}
 
+fn Draft.as_sent(self, number: Int) -> Sent {
+  change = sent_change(@action, @place, "text {number}")
   earlier = List.filled_by(number - 1, index => index + 1)
   Sent {
     mover: "Ann",
@@ -1167,6 +1185,19 @@ fn Draft.as_sent(self, number: Int) -> Sent {
     needs: earlier.filter(other => other == @needs),
     incompatible_with: earlier.filter(other => other == @excludes),
   }
+}
+
+fn clauses_after(clauses: [Str], changes: [SentChange]) -> List<Text> {
+  var expected = List<Text>()
+  for index, clause in clauses {
+    altering = changes.filter(change => change.clause == index + 1)
+    expect altering.size <= 1
+    if altering.is_empty() { expected.push(clause) }
+    adding = changes.filter(change => change.after == index + 1)
+    expected.extend((altering + adding).filter_map(change => change.text))
+  }
+
+  expected
 }
 
 // `filed` has the amendments by number, and `adopted` those that won a vote against the text.
@@ -1192,15 +1223,7 @@ fn check_result(id: Str, filed: Map<Int, Sent>, put: Set<Int>, adopted: List<Int
 
   changes =
     adopted.sorted().map(number => (filed.get(number) else panic("it was filed")).changes[0])
-  var expected = List<Text>()
-  for index, clause in ["Four Sundays a year.", "In the valley.", "From 2028."] {
-    altering = changes.filter(change => change.clause == index + 1)
-    expect altering.size <= 1
-    if altering.is_empty() { expected.push(clause) }
-    adding = changes.filter(change => change.after == index + 1)
-    expected.extend((altering + adding).filter_map(change => change.text))
-  }
-
+  expected = clauses_after(["Four Sundays a year.", "In the valley.", "From 2028."], changes)
   wording = anonymous().get("/motions/{id}/wording")
   expect wording.json_at("amendments") == json.encode(adopted.sorted())
   expect wording.json_at("clauses") == json.encode(expected)
@@ -1272,6 +1295,158 @@ test "any amendments, voted on in any way, leave the wording that the hands chos
   })
 }
 
+// The next test does the same for sub-amendments. It works out each question from the groups, and
+// the wording from the shows of hands.
+type Pair = Int where 1 <= it <= 2
+
+// An amendment with two changes, to `place` and to the clause after it.
+data ParentDraft { actions: [Edit; 2], place: Place }
+
+// It names the change `first`, and the other too if `also_drops` says what to do with that.
+data SubDraft { parent: Place, first: Pair, drops: Bool, also_drops: Bool? }
+
+// Amendments are known by their numbers, and 0 is the parent of those that have none.
+type Hall {
+  parents: Map<Int, Int> = Map(),
+  // the current ones, with none for one that's dropped
+  changes: Map<Int, List<SentChange?>> = Map(),
+  revisions: Map<Int, Map<Int, Text?>> = Map(),  // a new text for each change, or none to drop it
+  ruled: Set<(Int, Int)> = Set(),
+  orders: Map<Int, List<Int>> = Map(),  // the undecided amendments, by parent
+  carried: List<Int> = [],
+}
+
+fn Hall.parent(self, number: Int) -> Int { @parents.get(number) else 0 }
+fn Hall.undecided(self, parent: Int) -> List<Int> { @orders.get(parent) else [] }
+
+fn Hall.current(self, number: Int) -> List<SentChange> {
+  (@changes.get(number) else panic("it was filed")).filter_map(change => change)
+}
+
+fn Hall.touched(self, number: Int) -> List<Int> {
+  if @revisions.get(number) is some(named) { return named.keys() }
+  @current(number).filter_map(change => change.clause)
+}
+
+fn Hall.are_rivals(self, a: Int, b: Int) -> Bool {
+  a != b and (@ruled.has((min(a, b), max(a, b))) or @touched(a).any(each => @touched(b).has(each)))
+}
+
+// Returns the amendments that the next question puts.
+fn Hall.next(self, parent: Int = 0) -> List<Int> {
+  order = @undecided(parent)
+  for position, number in order {
+    holder = order[..position].first_where(other => @are_rivals(other, number))
+    if holder is none and order.any(other => @are_rivals(other, number)) { continue }
+    put: List<Int> = if holder is some(ahead) { [ahead, number] } else { [number] }
+    return @next(put.first_where(each => not @undecided(each).is_empty()) else return put)
+  }
+
+  []
+}
+
+fn Hall.decide(edit self, number: Int, is_carried: Bool) {
+  parent = @parent(number)
+  @orders[parent] = @undecided(parent).filter(other => other != number)
+  if not is_carried { return }
+  @carried.push(number)
+  named = @revisions.get(number) else return
+  edit changes = @changes.get(parent) else panic("it was filed")
+  for position, text in named {
+    was = changes[position - 1] else panic("two merged sub-amendments name one change")
+    action = if was.action == "strike" { "replace" } else { was.action }
+    changes[position - 1] = if text is none { none } else { SentChange { ..was, action, text } }
+  }
+}
+
+fn Hall.wording(self) -> Text {
+  entered = @carried.filter(number => @carried.has(@parents.get(number) else number)).sorted()
+  changes = entered.filter(number => @parent(number) == 0).flat_map(number => @current(number))
+  json.object()
+    .put("amendments", entered)
+    .put("clauses", clauses_after(["A", "B", "C"], changes))
+    .finish()
+}
+
+fn Hall.file(edit self, sitting: Sitting, parents: [ParentDraft], subs: [SubDraft]) {
+  for index, draft in parents {
+    changes = List.filled_by(
+      2,
+      i => sent_change(draft.actions[i], (draft.place + i - 1) % 3 + 1, "text {index + 1}.{i}"),
+    )
+    sitting.canton.amend(
+      sitting.id,
+      json.object().put("mover", "Ann").put("changes", changes).finish(),
+    )
+    @changes[index + 1] = changes.map(change => some(change))
+  }
+
+  for index, draft in subs {
+    number = parents.size + index + 1
+    var named = Map<Int, Text?>()
+    named[draft.first] = if draft.drops { none } else { "first of {number}" }
+    if draft.also_drops is some(drops) {
+      named[3 - draft.first] = if drops { none } else { "second of {number}" }
+    }
+
+    revisions = named.map((change, text) => if text is some(new) {
+      rewording(change, new)
+    } else {
+      dropping(change)
+    })
+
+    sitting.canton.amend(sitting.id, amending(draft.parent, revisions))
+    @parents[number] = draft.parent
+    @revisions[number] = named
+  }
+}
+
+data SubGroups is Json { amends: Int, groups: List<List<Int>> }
+data Business is Json { groups: List<List<Int>>, sub_groups: List<SubGroups> }
+
+test "any sub-amendments are put in their turn, and leave the wording that the hands chose" (
+  parents: [ParentDraft; 3],
+  subs: [SubDraft; 4],
+  rulings: [(Few, Few); 2],
+  dissents: [Bool; 7],
+) {
+  set_time_limit(120s)
+  with_server(() => {
+    sitting = Sitting([], ranking: ["widest_first"])
+    var hall = Hall {}
+    hall.file(sitting, parents, subs)
+    for (a, b) in rulings {
+      if sitting.rule([a, b]).status() == 201 { hall.ruled.add((min(a, b), max(a, b))) }
+    }
+
+    sitting.close_debate()
+    business = json.decode<Business>(sitting.floor().json_at("business"))
+    hall.orders[0] = business.groups.flat_map(group => group)
+    for each in business.sub_groups {
+      hall.orders[each.amends] = each.groups.flat_map(group => group)
+    }
+
+    // Each show of hands decides one of the seven.
+    for is_dissent in dissents {
+      match hall.next() {
+        [holder, challenger] => {
+          (winner, loser) = if is_dissent { (holder, challenger) } else { (challenger, holder) }
+          sitting.vote("contest-{holder}-{challenger}", "amendment-{winner}")
+          hall.decide(loser, false)
+        }
+        [number] => {
+          sitting.vote("amendment-{number}", if is_dissent { "no" } else { "yes" })
+          hall.decide(number, not is_dissent)
+        }
+        else => panic("an amendment is in no group")
+      }
+    }
+
+    sitting.vote("final", "yes")
+    expect sitting.show("wording").body == hall.wording()
+  })
+}
+
 // The search replays parts of this as other people, in other orders and with other values.
 fn set_up_canton(name: Str) -> Customer {
   canton = Canton(name)
@@ -1286,6 +1461,7 @@ fn set_up_canton(name: Str) -> Customer {
   canton.amend(id, replacing(1, "a"))
   canton.amend(id, replacing(1, "b"))
   canton.amend(id, replacing(2, "c", needs: [1]))
+  canton.amend(id, amending(2, [rewording(1, "d")]))
   _ = canton.rule_incompatible(id, [2, 3])
   _ = canton.clerk.post("/motions/{id}/amendments/3/withdrawal", "")
   assembly = canton.convene([id, canton.prepare()])
@@ -1294,6 +1470,7 @@ fn set_up_canton(name: Str) -> Customer {
   _ = canton.close_debate(assembly, id)
   for (label, answer) in [
     ("postpone", "no"),
+    ("amendment-4", "yes"),
     ("contest-1-2", "amendment-2"),
     ("amendment-2", "yes"),
     ("final", "yes"),
