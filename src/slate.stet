@@ -59,19 +59,29 @@ pub fn Fate.is_lost(self) -> Bool { not @is_undecided() and self is not :adopted
 pub type Slate { pub readonly amendments: List<Amendment>, pub readonly fates: List<Fate> }
   claim @fates.size == @amendments.size
 
-  // Two incompatible amendments are never both adopted or merged. Nor is one left waiting for a
-  // vote that it can't win. This doesn't call `are_rivals`, since its `require` would keep the
-  // prover from knowing that a new table of debates is empty.
+  // Two amendments that were declared or ruled incompatible are never both adopted or merged. Nor
+  // is one left waiting for a vote that it can't win. This doesn't call `are_rivals`, since its
+  // `require` would keep the prover from knowing that a new table of debates is empty.
   // allow(slow-guard): a motion has at most `max_amendments`.
   claim every a in 0..@fates.size, b in 0..@fates.size {
     if @fates[a] is :adopted | :merged and a != b and not @fates[b].is_lost() {
-      not @amendments[a].incompatible_with.has(b)
-        and not @amendments[b].incompatible_with.has(a)
-        and every clause in @amendments[a].clauses {
-          if @amendments[a].amends == @amendments[b].amends and @amendments[b].clauses.has(clause) {
-            is_freed(@amendments, @fates, a, clause) or is_freed(@amendments, @fates, b, clause)
-          }
+      not @amendments[a].incompatible_with.has(b) and not @amendments[b].incompatible_with.has(a)
+    }
+  }
+
+  // The same goes for two that still share a clause. This is tested whenever a slate is saved, and
+  // is only quick because it passes over a freed clause before it looks at the other amendments.
+  // allow(slow-guard): as above.
+  claim every a in 0..@fates.size, clause in @amendments[a].clauses {
+    if @fates[a] is :adopted | :merged and not is_freed(@amendments, @fates, a, clause) {
+      every b in 0..@fates.size {
+        if a != b
+            and not @fates[b].is_lost()
+            and @amendments[a].amends == @amendments[b].amends
+            and @amendments[b].clauses.has(clause) {
+          is_freed(@amendments, @fates, b, clause)
         }
+      }
     }
   }
 

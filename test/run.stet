@@ -67,8 +67,20 @@ data Canton {
   chair: web.Client,
 }
 
-data Change is Json { action: Text, clause: Int? = none, after: Int? = none, text: Text }
-data Amendment is Json { mover: Text = "Ann", changes: List<Change>, needs: List<Int> = [] }
+data Change is Json {
+  action: Text,
+  clause: Int? = none,
+  after: Int? = none,
+  change: Int? = none,
+  text: Text? = none,
+}
+
+data Amendment is Json {
+  mover: Text = "Ann",
+  amends: Int? = none,
+  changes: List<Change>,
+  needs: List<Int> = [],
+}
 
 // Half of them touch the odd clauses and half the even ones, which is the slowest to compare.
 fn rival(index: Int) -> Amendment {
@@ -82,6 +94,30 @@ fn rival(index: Int) -> Amendment {
 fn addition(index: Int) -> Amendment {
   changes = List.filled_by(size, after => Change { action: "insert", after, text: "a".repeat(280) })
   Amendment { changes, needs: List.filled_by(index, earlier => earlier + 1) }
+}
+
+fn replacing_all() -> Amendment {
+  Amendment {
+    changes: List.filled_by(size, i => Change { action: "replace", clause: i + 1, text: "p" }),
+  }
+}
+
+// Each of the first half touches every clause, and has a sub-amendment that drops all of its
+// changes but one. So they stop being rivals, which is the slowest to find out.
+fn parting(index: Int) -> Amendment {
+  if index < size / 2 { return replacing_all() }
+  parent = index - size / 2 + 1
+  dropped = List.filled_by(size, i => i + 1).filter(change => change != parent)
+  Amendment { amends: parent, changes: dropped.map(change => Change { action: "drop", change }) }
+}
+
+// All the rest reword the first, which makes the longest current changes.
+fn lengthening(index: Int) -> Amendment {
+  if index == 0 { return replacing_all() }
+  Amendment {
+    amends: 1,
+    changes: [Change { action: "reword", change: index, text: "w".repeat(20_000) }],
+  }
 }
 
 fn motion(clause_size: Size = 1_300) -> Text {
@@ -203,10 +239,12 @@ fn main() {
 
   // Every later step has to work, however much the public has stored.
   for id in agenda { canton.recommend(id) }
-  ids = agenda[..2]
+  ids = agenda[..4]
   canton.amend(ids[0], rival)
   canton.rule_incompatible(ids[0])
   canton.amend(ids[1], addition)
+  canton.amend(ids[2], parting)
+  canton.amend(ids[3], lengthening)
   plan = `{"title":"May","rules":{"ranking":["widest_first"],"first_procedural":"postpone"}}`
   assembly = copy send(canton.clerk, "POST", "/assemblies", plan).at("id").text()
 
@@ -214,7 +252,7 @@ fn main() {
   listing = json.object().put("motions", agenda).finish()
   _ = send(canton.clerk, "PUT", "/assemblies/{assembly}/agenda", listing)
   _ = send(canton.chair, "POST", "/assemblies/{assembly}/open")
-  canton.move_and_withdraw(agenda[2])
+  canton.move_and_withdraw(agenda[4])
   for id in ids {
     began = Clock.monotonic()
     if canton.vote_through(assembly, id) != size + 1 { panic("the number of questions is wrong") }
@@ -231,6 +269,14 @@ fn main() {
   Console.print("the restart took {Clock.monotonic() - began}")
   if wording_of(ids[0]).amendments != [1, 2] { panic("the wrong rivals were adopted") }
   if wording_of(ids[1]).clauses.size != size + size * size { panic("an addition is missing") }
+  if wording_of(ids[2]).clauses.count(clause => clause == "p") != size / 2 {
+    panic("a parent is missing")
+  }
+
+  if wording_of(ids[3]).clauses.count(clause => clause.size == 20_000) != size - 1 {
+    panic("a rewording is missing")
+  }
+
   if minutes_of(ids[0]).incompatibilities.size != size { panic("the number of rulings is wrong") }
   if exec.stop(server, :term, 10s) is not :exited(0) { panic("the server didn't stop cleanly") }
 }
