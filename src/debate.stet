@@ -87,6 +87,15 @@ pub type Debate {
     }
   }
 
+  // So an amendment stays as it stood when it was first put.
+  claim every method {
+    every index, amendment in @slate.amendments {
+      if amendment.amends is some(parent) and (old self).has_put(parent) {
+        (old @slate.fates).get(index) == @slate.fates[index]
+      }
+    }
+  }
+
   // No procedural motion is passed over.
   claim every method except [record, withdraw_procedural] {
     every motion in old @procedural { @procedural.has(motion) }

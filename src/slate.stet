@@ -195,10 +195,14 @@ pub spec fn Slate.still_clash(self, a: Size, b: Size) -> Bool {
     and b < @fates.size
     and (are_declared_apart(@amendments, a, b)
       or (@amendments[a].amends == @amendments[b].amends and any clause in @amendments[a].clauses {
-        @amendments[b].clauses.has(clause)
-          and not is_freed(@amendments, @fates, a, clause)
-          and not is_freed(@amendments, @fates, b, clause)
+        @still_touches(a, clause) and @still_touches(b, clause)
       }))
+}
+
+pub spec fn Slate.still_touches(self, index: Size, clause: Int) -> Bool {
+  index < @fates.size
+    and @amendments[index].clauses.has(clause)
+    and not is_freed(@amendments, @fates, index, clause)
 }
 
 // The clauses that the amendment touched as it was filed, and no longer does.
@@ -217,7 +221,7 @@ fn Slate.freed_from(self, parent: Size) -> List<Int> {
 
 // Whether a merged sub-amendment has dropped the parent's change to that clause. Only claims use
 // this.
-pub fn is_freed(amendments: [Amendment], fates: [Fate], parent: Size, clause: Int) -> Bool {
+fn is_freed(amendments: [Amendment], fates: [Fate], parent: Size, clause: Int) -> Bool {
   any index, amendment in amendments {
     amendment.amends == parent and fates.get(index) == :merged and amendment.frees.has(clause)
   }

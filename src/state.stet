@@ -68,7 +68,7 @@ pub fn State.merged_revisions(self, motion_id: Str, slate: Slate, parent: Size) 
 // Those of its merged sub-amendments that are among the first `count` amendments.
 pub spec fn State.revisions_among(
   self,
-  motion_id: Str,
+  motion_id: Text,
   slate: Slate,
   parent: Int,
   count: Int,
@@ -81,7 +81,7 @@ pub spec fn State.revisions_among(
     })
 }
 
-pub spec fn State.words_of(self, motion_id: Str, index: Int) -> [Change] {
+pub spec fn State.words_of(self, motion_id: Text, index: Int) -> [Change] {
   if Size.of(index) is some(key) and @proposals.row((motion_id, key)) is some(proposal) {
     proposal.changes
   } else {

@@ -1,5 +1,7 @@
 // The text of a motion, the changes that amendments make to it, and the revisions that
 // sub-amendments make to those changes.
+part proofs/wording
+
 import error
 import json { Json }
 import unicode
@@ -224,7 +226,7 @@ pub fn revised(changes: [Change], revisions: [Change]) -> List<Change> {
 
     if is_dropped(revisions, index + 1) { continue }
     current.push(
-      match revisions.first_where(each => each.is_revision() and each.place() == index + 1) {
+      match revisions.first_where(each => each is :reword(_) and each.place() == index + 1) {
         some(:reword(rewording)) => change.with_text(rewording.text)
         else => change
       }
@@ -274,13 +276,18 @@ pub spec fn with_revisions(changes: [Change], revisions: [Change], count: Int) -
 
 spec fn as_revised(changes: [Change], revisions: [Change], index: Int) -> [Change] {
   change = changes.get(index) else return []
-  if any revision in revisions { revision is :drop(_) and revision.alters(index + 1) } { return [] }
-  some(:reword(new)) =
-    revisions.first_where(revision => revision.alters(index + 1)) else return [change]
+  if drops(revisions, index + 1) { return [] }
+  some(:reword(new)) = revisions.first_where(
+    each => each is :reword(rewording) and rewording.change == index + 1
+  ) else return [change]
   match change {
     :replace(replacement) => [:replace(Replacement { clause: replacement.clause, text: new.text })]
     :strike(deletion) => [:replace(Replacement { clause: deletion.clause, text: new.text })]
     :insert(insertion) => [:insert(Insertion { after: insertion.after, text: new.text })]
     :reword(_) | :drop(_) => [change]
   }
+}
+
+pub spec fn drops(revisions: [Change], number: Int) -> Bool {
+  any revision in revisions { revision is :drop(omission) and omission.change == number }
 }

@@ -7,7 +7,10 @@ import server/http { Anyone, Request }
 import server/verbs { Verbs }
 import /src/debate { Debate, ProceduralMotion }
 import /src/state { database, State }
-import /src/wording { Change, Clauses, amended, can_be_made, revised, with_changes, with_revisions }
+import /src/wording {
+  Change, Clauses, amended, can_be_made, can_revise, drops_change_to, frees, frees_by_dropping,
+  revised, revised_alters, revised_fit, with_changes, with_revisions,
+}
 import ./amendments { IncompatibilityView, number_of, view_incompatibility }
 import ./floor
 
@@ -107,13 +110,13 @@ spec fn entered_among(debate: Debate, count: Int) -> [Int] {
 }
 
 // The amendment's changes, with its merged sub-amendments made.
-spec fn current_changes(state: State, id: Str, debate: Debate, index: Int) -> [Change] {
+spec fn current_changes(state: State, id: Text, debate: Debate, index: Int) -> [Change] {
   filed = state.words_of(id, index)
   revisions = state.revisions_among(id, debate.slate, index, debate.slate.fates.size)
   with_revisions(filed, revisions, filed.size)
 }
 
-spec fn adopted_changes(state: State, id: Str, debate: Debate, count: Int) -> [Change] {
+spec fn adopted_changes(state: State, id: Text, debate: Debate, count: Int) -> [Change] {
   adopted_among(debate, count).flat_map(index => current_changes(state, id, debate, index))
 }
 
@@ -123,6 +126,17 @@ pub proof fn adopted_changes_fit(state: State, id: Text, debate: Debate, clauses
   claim can_be_made(adopted_changes(state, id, debate, debate.slate.fates.size), clauses.size)
 
   prove state.has_words(id)
+  prove every index, fate in debate.slate.fates {
+    if fate is :adopted {
+      can_be_made(current_changes(state, id, debate, index), clauses.size)
+    }
+  } by {
+    revised_fit(
+      state.words_of(id, index),
+      state.revisions_among(id, debate.slate, index, debate.slate.fates.size),
+      clauses.size,
+    )
+  }
 
   prove every number: Int {
     adopted_changes(state, id, debate, debate.slate.fates.size)
@@ -130,6 +144,47 @@ pub proof fn adopted_changes_fit(state: State, id: Text, debate: Debate, clauses
       <= 1
   } by {
     alter_once(state, id, debate, debate.slate.fates.size, number)
+  }
+}
+
+// Nor does one merged sub-amendment overwrite another, or name a change that its parent lacks.
+pub proof fn merged_revisions_fit(state: State, id: Text, debate: Debate, parent: Size) {
+  require state.is_valid(), state.debates.row(id) == debate
+  claim can_revise(
+    state.revisions_among(id, debate.slate, parent, debate.slate.fates.size),
+    state.words_of(id, parent).size,
+  )
+
+  prove state.has_words(id)
+  prove every number: Int {
+    state.revisions_among(id, debate.slate, parent, debate.slate.fates.size)
+        .count(revision => revision.alters(number))
+      <= 1
+  } by {
+    revise_once(state, id, debate, parent, debate.slate.fates.size, number)
+  }
+}
+
+// The clauses that contests go by are just those that an amendment's current changes alter.
+pub proof fn contests_go_by_current_changes(
+  state: State,
+  id: Text,
+  debate: Debate,
+  index: Size,
+  number: Int,
+) {
+  require state.has_words(id), state.debates.row(id) == debate
+  require index < debate.slate.fates.size, debate.slate.amendments[index].amends is none
+  claim current_changes(state, id, debate, index).count(change => change.alters(number))
+    == if debate.slate.still_touches(index, number) { 1 } else { 0 }
+
+  filed = state.words_of(id, index)
+  revisions = state.revisions_among(id, debate.slate, index, debate.slate.fates.size)
+  prove filed.count(change => change.alters(number))
+    == if debate.slate.amendments[index].clauses.has(number) { 1 } else { 0 }
+  revised_alters(filed, revisions, filed.size, number)
+  if debate.slate.amendments[index].clauses.has(number) {
+    freed_by_merged(state, id, debate, index, debate.slate.fates.size, number)
   }
 }
 
