@@ -286,7 +286,7 @@ fn State.lists_as_incompatible(self, motion_id: Str, earlier: Size, later: Size)
 
 // Whether these are just the clauses that the changes replace or strike, or for a sub-amendment,
 // the changes that it names.
-fn are_altered_by(clauses: [Int], changes: [Change]) -> Bool {
+pub fn are_altered_by(clauses: [Int], changes: [Change]) -> Bool {
   clauses.all(number => changes.any(change => change.alters(number)))
     and changes.all(change => match change {
       :replace(replacement) => clauses.has(replacement.clause)
@@ -298,7 +298,7 @@ fn are_altered_by(clauses: [Int], changes: [Change]) -> Bool {
 }
 
 // Whether a sub-amendment lists just the clauses whose changes its revisions drop.
-fn State.lists_freed(self, motion_id: Text, amendment: Amendment, revisions: [Change]) -> Bool {
+pub fn State.lists_freed(self, motion_id: Text, amendment: Amendment, revisions: [Change]) -> Bool {
   parent = amendment.amends else return true
   original = @proposals.get((motion_id, parent)) else return false
   every number in 1..=max_clauses {

@@ -9,7 +9,7 @@ import /src/incompatibility { Incompatibility }
 import /src/motion { Reason, Title }
 import /src/proposal { Proposal, Ruling }
 import /src/slate { Amendment, max_amendments, no_such_amendment }
-import /src/state { database, State }
+import /src/state { are_altered_by, database, State }
 import /src/wording {
   Change, Changes, check_changes, check_revisions, freed_clauses, revised, touched_clauses,
 }
@@ -109,31 +109,38 @@ data NewAmendment is Json {
   incompatible_with: Numbers = [],
 }
 
+// Fails unless the changes fit the motion's text, or for a sub-amendment, its parent's changes.
+fn describe(state: State, id: Str, new: NewAmendment, is_from_council: Bool) -> Amendment {
+  claim if succeeds { are_altered_by(result.clauses, new.changes) }
+  claim if succeeds { state.lists_freed(id, result, new.changes) }
+
+  amends = new.amends.map(index_of)
+  var frees = List<Int>()
+  if amends is some(parent) {
+    original = state.proposals.get((id, parent)) else fail no_such_amendment()
+    check_revisions(original.changes, new.changes)
+    frees = freed_clauses(original.changes, new.changes)
+  } else {
+    check_changes(state.clauses_of(id), new.changes)
+  }
+
+  Amendment {
+    clauses: touched_clauses(new.changes),
+    place: new.changes.map(change => change.place()).min() else panic("there is a change"),
+    change_count: new.changes.size,
+    is_from_council,
+    needs: new.needs.map(index_of),
+    incompatible_with: new.incompatible_with.map(index_of),
+    amends,
+    frees,
+  }
+}
+
 fn file(caller: SignedIn<Text>, request: Request, id: Str, new: NewAmendment) -> Response {
   database.write(request, caller, (state, tx) => {
     filed = access.sign(state, tx, :file_amendment)
     var debate = amendable_debate(state, id)
-    amends = new.amends.map(index_of)
-    var frees = List<Int>()
-    if amends is some(parent) {
-      original = state.proposals.get((id, parent)) else fail no_such_amendment()
-      check_revisions(original.changes, new.changes)
-      frees = freed_clauses(original.changes, new.changes)
-    } else {
-      check_changes(state.clauses_of(id), new.changes)
-    }
-
-    index = debate.file(Amendment {
-      clauses: touched_clauses(new.changes),
-      place: new.changes.map(change => change.place()).min() else panic("there is a change"),
-      change_count: new.changes.size,
-      is_from_council: access.speaks_for_council(state, tx),
-      needs: new.needs.map(index_of),
-      incompatible_with: new.incompatible_with.map(index_of),
-      amends,
-      frees,
-    })
-
+    index = debate.file(describe(state, id, new, access.speaks_for_council(state, tx)))
     state.proposals.insert((id, index), Proposal { mover: new.mover, changes: new.changes, filed })
     state.debates.put(id, debate)
     Created(view(state, id, debate, index)).respond()
