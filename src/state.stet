@@ -57,8 +57,6 @@ pub fn State.merged_revisions(self, motion_id: Str, slate: Slate, parent: Size) 
 
   var revisions = List<Change>()
   for index in 0..slate.fates.size {
-    invariant revisions == @revisions_among(motion_id, slate, parent, index)
-
     if slate.is_merged_into(index, parent) { revisions.extend(@proposal(motion_id, index).changes) }
   }
 

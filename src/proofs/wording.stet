@@ -20,12 +20,7 @@ pub proof fn revised_alters(changes: [Change], revisions: [Change], count: Size,
       + (if drops_change_to(changes, revisions, count, number) { 1 } else { 0 })
     == changes[..count].count(change => change.alters(number))
 
-  if count > 0 {
-    revised_alters(changes, revisions, count - 1, number)
-    prove with_revisions(changes, revisions, count)
-      == with_revisions(changes, revisions, count - 1) + as_revised(changes, revisions, count - 1)
-    prove changes[..count].count(change => change.alters(number)) <= 1
-  }
+  if count > 0 { revised_alters(changes, revisions, count - 1, number) }
 }
 
 pub proof fn revised_fit(changes: [Change], revisions: [Change], clause_count: Int) {
