@@ -98,7 +98,7 @@ The floor's `groups` leaves them out, and `sub_groups` has `{"amends": 2, "group
 
 **Proved of amendments, including sub-amendments:**
 - While the debate is open, an amendment is accepted unless the motion has 200, it refers to one that doesn't exist, it refers to one at the wrong level, it needs or amends one that's out, or it couldn't be adopted with all that it needs. Its changes are accepted exactly when they're within the text and alter no clause twice, or for a sub-amendment, when they reword or drop changes that its parent has, and name none twice.
-- An admission or an exclusion is accepted exactly when the amendment is waiting for one, and a withdrawal exactly when it's undecided, hasn't been put, and neither is nor is needed by an undecided amendment that's protected, directly or through others. One is protected once it has won a contest, or one of its sub-amendments has been put. An admission admits it and changes nothing else. An exclusion or a withdrawal takes out that amendment, those that need it and their undecided sub-amendments, and no others.
+- An admission or an exclusion is accepted exactly when the amendment is waiting for one, and a withdrawal exactly when it's undecided, hasn't been put, isn't protected, and no undecided amendment that's protected needs it, directly or through others. An amendment is *protected* once it has won a contest, or one of its sub-amendments has been put. An admission admits it and changes nothing else. An exclusion or a withdrawal takes out that amendment, those that need it and their undecided sub-amendments, and no others.
 - A ruling that two amendments are incompatible is accepted exactly when the debate is open, both are undecided, they have the same parent or none, they aren't incompatible yet, and no undecided amendment would need both in the text. A shared clause doesn't count against it while either has an undecided sub-amendment. It adds the earlier to the later's `incompatible_with`, and changes nothing else in the debate. The limit of 200 such rulings is only tested.
 - After any of these steps or a vote, each undecided amendment can still be adopted with all that it needs.
 - Once an amendment is protected, only a show of hands can take it out.
