@@ -1,9 +1,10 @@
 # Notes
 
 ## Open questions about the spec
-1. Is a question's `parent` the whole amendment, or its number? It's the whole amendment, shown as under `amendments`, since the clerk needs its words to read out a sub-amendment.
-2. Where in `sub_groups` does a parent go that's still waiting for its own ruling, and so has no place in the running order? It's listed last, in the order of filing. This only arises while the debate is open.
-3. Which refusal does a request get if it's at the wrong level and also names an amendment that's out? It gets 400 `wrong_level`, and not the 409.
+1. What becomes of an amendment that fell with the one that's taken up, but needs another that has gone out since? Rule 4 keeps it from coming back, so it stays `fallen`, and the take-up goes ahead. Its `fell_with` then names that other, as rule 2 requires. That's the one exception to rule 16.
+2. Should a take-up be refused because of one that would come back with it, as when that one's rival has been adopted? It is, since that one could be neither put nor shown to have fallen.
+3. Can an amendment that never had its ruling come back during the voting? It can't, since it would be `filed`, and the chair could be left without a question. So nor can the one that it fell with.
+4. Where does an amendment go that was withdrawn before the debate closed, and is taken up during the voting? The groups become what they would have been if it had been in at the close. The chair can no longer rule it incompatible with another.
 
 ## Rules that must always hold
 1. Two incompatible amendments, or sub-amendments, never both enter the final text, whether they were filed as such or the chair ruled so later.
@@ -20,6 +21,8 @@
 12. What the public stores never leaves an assembly without room to vote.
 13. A ruling that two amendments are incompatible is final. It changes no amendment's status or words, and leaves each undecided amendment able to be adopted with all that it needs.
 14. No amendment is put while one of its sub-amendments is undecided. A merged sub-amendment stays merged, whatever becomes of its parent.
+15. An amendment that's taken up has the number and the words that it had when it was withdrawn.
+16. Taking one up changes no other amendment, except those that come back with it, and the `fell_with` of one that would have but for another that it needs. A refused request changes nothing.
 
 ## Other rules
 - The record is public, including the names of authors, movers and officers. Only the roll is private to the registrar.
@@ -35,10 +38,15 @@
 - An amendment is refused if it couldn't be in the text together with all that it needs. That goes by the words as filed, even if a sub-amendment might drop the clause that's shared.
 - A sub-amendment is filed, numbered, ruled on, withdrawn and carried over like any other amendment. It can be filed and admitted while its parent is still waiting for a ruling.
 - A sub-amendment needs nothing, and nothing needs it or amends it. It can be incompatible only with another of the same parent. So its question `assumes` nothing, even if its parent is still waiting.
+- A request that's at the wrong level gets 400 `wrong_level`, even if it also names an amendment that's out.
+- A question's `parent` is the whole amendment, shown as under `amendments`.
+- A parent that's still waiting for its own ruling comes last in `sub_groups`, in the order of filing.
 - The chair can rule two undecided amendments incompatible whenever one could be filed. It's then as if the later had been filed with the earlier at the end of its `incompatible_with`. Two that share a clause can be ruled so only while one of them has an undecided sub-amendment, admitted or not.
 - Insertions touch no clause, so they compete only if declared incompatible. Those at one place appear in the order of filing, and a reworded one keeps its parent's place.
 - An amendment can be withdrawn until it's first put to a vote, except while an undecided amendment that has won a contest needs it, directly or through others. That winner still falls if a show of hands defeats what it needs. Once a show of hands on any of its sub-amendments is recorded, an undecided parent is protected as such a winner is.
-- A withdrawn amendment shows which clerk withdrew it, and when, unless it was withdrawn before that was recorded.
+- A withdrawn amendment shows which clerk withdrew it, and when, unless it was withdrawn before that was recorded. That stays on record if it's taken up, and one that's withdrawn and taken up more than once shows the latest of each.
+- The clerk can record that a citizen takes up a withdrawn amendment, until its motion is decided or withdrawn. It keeps its mover and its rank. It and what fell because of the withdrawal come back, each with the status that it had.
+- A take-up is refused while the amendment needs or amends one that's out. It's also refused if any that would come back is incompatible with one that's adopted or merged, amends one that has been put, couldn't be adopted with all that it needs, or would be waiting for a ruling after the debate has closed.
 - A beaten amendment doesn't come back, even if the winner later drops out.
 - The final question says "as amended" if any amendment was adopted, even one with no changes left. A merged sub-amendment alone doesn't count.
 - A motion with every clause struck still goes to its final vote, since only the citizens may end it.
