@@ -8,6 +8,9 @@ import server/store
 
 pub const max_amendments = 200
 
+// People number a motion's amendments from 1.
+pub fn number_of(index: Size) -> Int { index + 1 }
+
 // What the procedure has to know about an amendment. Its words are kept elsewhere.
 pub data Amendment {
   clauses: List<Int>,  // those that it replaces or strikes, as it was filed
@@ -462,6 +465,135 @@ pub spec fn only_brings_down(before: Slate, after: Slate, index: Int) -> Bool {
       or (was.is_undecided()
         and after.fates[other] is :fallen(_)
         and rests_on(before.amendments, before.amendments[other].amends else other, index))
+  }
+}
+
+// Brings back a withdrawn amendment, and those that fell with it. `was_admitted` says of each
+// amendment whether the chair has admitted it.
+pub fn Slate.take_up(edit self, index: Size, was_admitted: [Bool]) {
+  require index < @fates.size and was_admitted.size == @fates.size
+  claim succeeds == (old self).can_take_up(index)
+  claim if fails {
+    identical(self, old self)
+  } else {
+    only_brings_back(old self, self, index, was_admitted)
+  }
+
+  if @fates[index] is not :withdrawn {
+    fail cannot_take_up("amendment {number_of(index)} isn't withdrawn")
+  }
+
+  if first_lost_support(@amendments[index], @fates) is some(lost) {
+    fail cannot_take_up(
+      "amendment {number_of(index)} depends on amendment {number_of(lost)}, which is out"
+    )
+  }
+
+  fates = @fates_with(index, was_admitted)
+  for other, fate in fates {
+    if fate.is_undecided() and @fates[other].is_lost() { @check_can_stand(other) }
+  }
+
+  @fates = fates
+}
+
+pub fn cannot_take_up(reason: error.Sentence) -> error.Error {
+  error.conflict(reason, code: "cannot_take_up")
+}
+
+// The amendment's parent if that's out, or the first that it needs which is.
+fn first_lost_support(amendment: Amendment, fates: [Fate]) -> Size? {
+  if amendment.amends is some(parent) and fates[parent].is_lost() { return parent }
+  amendment.needs.first_where(needed => fates[needed].is_lost())
+}
+
+// The fates as they would be with the amendment back. One that fell with it stays out if another
+// that it needs has gone out since, and has then fallen with that.
+fn Slate.fates_with(self, index: Size, was_admitted: [Bool]) -> List<Fate> {
+  // One pass is enough, since an amendment only needs or amends earlier ones.
+  var fates = List<Fate>()
+  for other, fate in @fates {
+    fates.push(
+      if other != index and not (fate is :fallen(needed) and not fates[needed].is_lost()) {
+        fate
+      } else if first_lost_support(@amendments[other], fates) is some(lost) {
+        :fallen(lost)
+      } else if was_admitted[other] {
+        :admitted
+      } else {
+        :filed
+      }
+    )
+  }
+
+  fates
+}
+
+// Fails if a vote or a ruling has left an amendment that's out with no way into the text.
+fn Slate.check_can_stand(self, index: Size) {
+  for rival, fate in @fates {
+    if fate is :adopted | :merged and @are_rivals(index, rival) {
+      fail cannot_take_up(
+        "amendment {number_of(index)} would come back, but is incompatible with amendment {number_of(rival)}, which has been carried"
+      )
+    }
+  }
+
+  if not could_be_adopted(@amendments, index) {
+    fail cannot_take_up(
+      "amendment {number_of(index)} would come back, but couldn't be adopted with all that it needs"
+    )
+  }
+}
+
+// Whether `other` is the amendment that's taken up, or has fallen and would then lack nothing.
+pub spec fn Slate.returns_with(self, index: Int, other: Int) -> Bool {
+  decreases other
+
+  other == index
+    or (0 <= other < @fates.size and @fates[other] is :fallen(_) and every support in 0..other {
+      if @depends_on(other, support) and @fates[support].is_lost() { @returns_with(index, support) }
+    })
+}
+
+// Whether `a` itself needs `b`, or amends it.
+pub spec fn Slate.depends_on(self, a: Int, b: Int) -> Bool {
+  @parent_is(a, b)
+    or (0 <= a < @amendments.size and any needed in @amendments[a].needs { needed == b })
+}
+
+// It's withdrawn, and lacks nothing. Neither it nor any that would come back with it is
+// incompatible with one that has been carried, or with what it needs.
+pub spec fn Slate.can_take_up(self, index: Size) -> Bool {
+  @fates.get(index) == :withdrawn
+    and (every support, fate in @fates { not (@depends_on(index, support) and fate.is_lost()) })
+    and every other in 0..@fates.size {
+      if @returns_with(index, other) { @can_stand(other) }
+    }
+}
+
+spec fn Slate.can_stand(self, index: Size) -> Bool {
+  is_consistent(@amendments, index) and every rival, fate in @fates {
+    not (fate is :adopted | :merged and @still_clash(index, rival))
+  }
+}
+
+// Those that come back are undecided again. Every other amendment is as it was, unless it had
+// fallen with one of those, and is now shown to have fallen with another.
+pub spec fn only_brings_back(
+  before: Slate,
+  after: Slate,
+  index: Int,
+  was_admitted: [Bool],
+) -> Bool {
+  after.amendments == before.amendments and every other, was in before.fates {
+    if before.returns_with(index, other) {
+      after.fates[other] == if was_admitted.get(other) == true { :admitted } else { :filed }
+    } else if was is :fallen(needed) and before.returns_with(index, needed) {
+      after.fates[other] is :fallen(_)
+    } else {
+      after.fates[other] == was
+    }
   }
 }
 

@@ -8,7 +8,7 @@ import /src/debate { Debate }
 import /src/incompatibility { Incompatibility }
 import /src/motion { Reason, Title }
 import /src/proposal { Proposal, Ruling }
-import /src/slate { Amendment, max_amendments, no_such_amendment }
+import /src/slate { Amendment, max_amendments, no_such_amendment, number_of }
 import /src/state { are_altered_by, database, State }
 import /src/wording {
   Change, Changes, check_changes, check_revisions, freed_clauses, revised, touched_clauses,
@@ -25,11 +25,8 @@ pub fn add_routes(edit router: http.Router<Text>) {
   router.write("POST /motions/:id/incompatibilities", rule_incompatible)
 }
 
-// People number a motion's amendments from 1.
 type Number = Int where 1 <= it <= max_amendments
 type Numbers = List<Number> where it.size <= max_amendments
-
-pub fn number_of(index: Size) -> Int { index + 1 }
 
 fn index_of(number: Number) -> Size { number - 1 }
 

@@ -5,9 +5,9 @@ import /src/assembly { Status }
 import /src/debate { Debate, ProceduralMotion }
 import /src/order { running_order }
 import /src/question { Question }
-import /src/slate { Slate }
+import /src/slate { Slate, number_of }
 import /src/state { State }
-import ./amendments { AmendmentView, number_of }
+import ./amendments { AmendmentView }
 
 // An answer quotes this, so that it can't be counted for a later question. No id is used twice at
 // one assembly.

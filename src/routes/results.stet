@@ -6,12 +6,13 @@ import json { Json }
 import server/http { Anyone, Request }
 import server/verbs { Verbs }
 import /src/debate { Debate, ProceduralMotion }
+import /src/slate { number_of }
 import /src/state { database, State }
 import /src/wording {
   Change, Clauses, amended, can_be_made, can_revise, drops_change_to, frees, frees_by_dropping,
   revised, revised_alters, revised_fit, with_changes, with_revisions,
 }
-import ./amendments { IncompatibilityView, number_of, view_incompatibility }
+import ./amendments { IncompatibilityView, view_incompatibility }
 import ./floor
 
 pub fn add_routes(edit router: http.Router<Text>) {
