@@ -311,7 +311,7 @@ pub fn Debate.withdraw_procedural(edit self, delay: Delay) {
 pub spec fn Debate.is_scheduled_by(self, rules: Rules) -> Bool {
   @phase is :voting(schedule)
     and schedule.first_procedural == rules.first_procedural
-    and is_grouping(@slate, schedule.groups)
+    and is_grouping(@slate, [], schedule.groups)
     and every group in schedule.groups { is_ranked(@slate, rules.ranking, group) }
 }
 

@@ -28,15 +28,16 @@ fn Criterion.rank(self, index: Size, amendment: Amendment) -> Int {
   }
 }
 
-// Returns the admitted amendments that are still undecided, in the order that they're taken up.
-// Those that clash, directly or through others, make one group. The groups follow the text, except
-// that a group comes ahead of one that needs it. The sub-amendments of one parent make groups of
-// their own, which follow its changes. It means nothing where those come among the others.
-pub fn running_order(slate: Slate, rules: Rules) -> List<List<Size>> {
-  claim is_grouping(slate, result)
+// Returns the admitted amendments that are still undecided, and those in `kept` whatever has become
+// of them, in the order that they're put. Those that clash, directly or through others, make one
+// group. The groups follow the text, except that a group comes ahead of one that needs it. The
+// sub-amendments of one parent make groups of their own, which follow its changes. It means nothing
+// where those come among the others.
+pub fn running_order(slate: Slate, rules: Rules, kept: [Size] = []) -> List<List<Size>> {
+  claim is_grouping(slate, kept, result)
   claim every group in result { is_ranked(slate, rules.ranking, group) }
 
-  var groups = competing_groups(slate)
+  var groups = competing_groups(slate, kept)
   groups.sort_by(
     group => group.map(index => position_in_text(slate.amendments[index])).min()
       else panic("a group has members")
@@ -52,28 +53,32 @@ fn position_in_text(amendment: Amendment) -> (Int, Bool) {
   (amendment.place, is_insertion)
 }
 
-// The groups hold each admitted amendment exactly once, and nothing else. Rivals share a group, and
-// no group could be split without parting two of them.
-pub spec fn is_grouping(slate: Slate, groups: [List<Size>]) -> Bool {
+spec fn is_listed(slate: Slate, kept: [Size], index: Size) -> Bool {
+  slate.is_admitted(index) or (index < slate.fates.size and kept.has(index))
+}
+
+// The groups hold each admitted or kept amendment exactly once, and nothing else. Rivals share a
+// group, and no group could be split without parting two of them.
+pub spec fn is_grouping(slate: Slate, kept: [Size], groups: [List<Size>]) -> Bool {
   (every index: Size {
-    groups.sum(group => group.count_of(index)) == if slate.is_admitted(index) { 1 } else { 0 }
+    groups.sum(group => group.count_of(index)) == if is_listed(slate, kept, index) { 1 } else { 0 }
   })
-    and (every group in groups { parts_no_rivals(slate, group) })
-    and every group in groups { is_linked(slate, group) }
+    and (every group in groups { parts_no_rivals(slate, kept, group) })
+    and every group in groups { is_linked(slate, kept, group) }
 }
 
 // Of any two rivals, `side` has both or neither.
-spec fn parts_no_rivals(slate: Slate, side: [Size]) -> Bool {
+spec fn parts_no_rivals(slate: Slate, kept: [Size], side: [Size]) -> Bool {
   every a in 0..slate.fates.size, b in 0..slate.fates.size {
-    if slate.is_admitted(a) and slate.is_admitted(b) and clash(slate.amendments, a, b) {
+    if is_listed(slate, kept, a) and is_listed(slate, kept, b) and clash(slate.amendments, a, b) {
       side.has(a) == side.has(b)
     }
   }
 }
 
-spec fn is_linked(slate: Slate, group: [Size]) -> Bool {
+spec fn is_linked(slate: Slate, kept: [Size], group: [Size]) -> Bool {
   every side: List<Size> {
-    if parts_no_rivals(slate, side) {
+    if parts_no_rivals(slate, kept, side) {
       every a in group, b in group { side.has(a) == side.has(b) }
     }
   }
@@ -101,11 +106,11 @@ spec fn prefers(amendments: [Amendment], criterion: Criterion, a: Size, b: Size)
 }
 
 // The groups, and the members of each, are in the order of filing.
-fn competing_groups(slate: Slate) -> List<List<Size>> {
-  claim is_grouping(slate, result)
+fn competing_groups(slate: Slate, kept: [Size]) -> List<List<Size>> {
+  claim is_grouping(slate, kept, result)
 
-  standing = admitted_on(slate)
-  labels = group_labels(slate, standing)
+  standing = listed_on(slate, kept)
+  labels = group_labels(slate, kept, standing)
   groups = standing.group_by(index => labels[index])
   prove every index: Size {
     groups.values().sum(group => group.count_of(index)) == standing.count_of(index)
@@ -114,14 +119,14 @@ fn competing_groups(slate: Slate) -> List<List<Size>> {
   groups.values()
 }
 
-fn admitted_on(slate: Slate) -> List<Size> {
+fn listed_on(slate: Slate, kept: [Size]) -> List<Size> {
   claim every index: Size {
-    result.count_of(index) == if slate.is_admitted(index) { 1 } else { 0 }
+    result.count_of(index) == if is_listed(slate, kept, index) { 1 } else { 0 }
   }
 
   var standing = List<Size>()
   for index, fate in slate.fates {
-    if fate is :admitted { standing.push(index) }
+    if fate is :admitted or kept.has(index) { standing.push(index) }
   }
 
   standing
@@ -129,25 +134,25 @@ fn admitted_on(slate: Slate) -> List<Size> {
 
 // Gives each amendment a label, which it shares with the rest of its group. The graph library's
 // components would do, but it claims nothing about them.
-fn group_labels(slate: Slate, standing: [Size]) -> List<Int> {
-  proved require every index in standing { slate.is_admitted(index) }
-  claim labels_are_linked(slate, result) and labels_rivals_alike(slate, result, standing)
+fn group_labels(slate: Slate, kept: [Size], standing: [Size]) -> List<Int> {
+  proved require every index in standing { is_listed(slate, kept, index) }
+  claim labels_are_linked(slate, kept, result) and labels_rivals_alike(slate, result, standing)
 
   var labels = List.filled_by(slate.fates.size, index => index)
   for done, a in standing {
-    invariant labels_are_linked(slate, labels)
+    invariant labels_are_linked(slate, kept, labels)
       and labels_rivals_alike(slate, labels, standing[..done])
 
     for met, b in standing[..done] {
-      invariant labels_are_linked(slate, labels)
+      invariant labels_are_linked(slate, kept, labels)
         and labels_rivals_alike(slate, labels, standing[..done])
       invariant every other in standing[..met] {
         if clash(slate.amendments, a, other) { labels[a] == labels[other] }
       }
 
-      (merged, kept) = (labels[a], labels[b])
-      if merged != kept and clash(slate.amendments, a, b) {
-        labels = labels.map(label => if label == merged { kept } else { label })
+      (merged, joined) = (labels[a], labels[b])
+      if merged != joined and clash(slate.amendments, a, b) {
+        labels = labels.map(label => if label == merged { joined } else { label })
       }
     }
   }

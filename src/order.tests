@@ -23,6 +23,13 @@ test "an amendment that isn't admitted joins nothing" {
   expect running_order(slate, Rules { ranking: [], first_procedural: :postpone }) == [[0], [1]]
 }
 
+test "an amendment that's kept has its place, even though it's out" {
+  var slate = admitted([touching([1]), touching([2]), touching([1, 2]), touching([3])])
+  for index in [2, 3] { slate.lose(index, :withdrawn) }
+  rules = Rules { ranking: [:widest_first], first_procedural: :postpone }
+  expect running_order(slate, rules, kept: [2, 0]) == [[2, 0, 1]]
+}
+
 test "the assembly's criteria rank rivals, each breaking the ties of the one before" {
   councils = Amendment { ..touching([1, 2, 3]), is_from_council: true }
   amendments = [councils, touching([1]), touching([1, 2]), touching([1])]

@@ -2,9 +2,9 @@
 part of order
 
 // Two amendments share a label only if no split could part them without parting rivals.
-spec fn labels_are_linked(slate: Slate, labels: [Int]) -> Bool {
+spec fn labels_are_linked(slate: Slate, kept: [Size], labels: [Int]) -> Bool {
   labels.size == slate.fates.size and every side: List<Size> {
-    if parts_no_rivals(slate, side) {
+    if parts_no_rivals(slate, kept, side) {
       every a in 0..labels.size, b in 0..labels.size {
         if labels[a] == labels[b] { side.has(a) == side.has(b) }
       }
