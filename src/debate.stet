@@ -7,7 +7,8 @@ import ./order { Delay, Rules, is_grouping, is_ranked, running_order }
 import ./person { Signature }
 import ./question { Question, is_next, may_be_put, next_on_substance, puts_only_settled }
 import ./slate {
-  Amendment, Fate, Slate, has_added, has_set_apart, is_same_or_fallen, only_brings_down, rests_on,
+  Amendment, Fate, Slate, cannot_take_up, has_added, has_set_apart, is_same_or_fallen, number_of,
+  only_brings_back, only_brings_down, rests_on,
 }
 
 pub data ProceduralMotion { delay: Delay, mover: Text }
@@ -16,9 +17,31 @@ pub ProceduralMotion is Json { delay as "kind" }
 // In a contest, `is_carried` means that the challenger won.
 pub data Vote { question: Question, is_carried: Bool, recorded: Signature }
 
-// The order of voting, which is fixed when the debate closes. The groups of sub-amendments are
-// among the others.
+// The order of voting, which is fixed when the debate closes, except to let in an amendment that's
+// taken up. The groups of sub-amendments are among the others.
 pub data Schedule { first_procedural: Delay, groups: List<List<Size>> }
+
+// Gives a place to each admitted amendment that has none, as if it had been in at the close.
+fn Schedule.extended(self, slate: Slate, rules: Rules) -> Schedule {
+  claim result.extends(self, slate, rules)
+
+  order = @groups.flat_map(group => group)
+  if every index, fate in slate.fates { fate is not :admitted or order.has(index) } { return self }
+  Schedule { ..self, groups: running_order(slate, rules, kept: order) }
+}
+
+// It's the same if the earlier one had every admitted amendment. Otherwise it groups and ranks all
+// of those, together with all that the earlier one had.
+pub spec fn Schedule.extends(self, earlier: Schedule, slate: Slate, rules: Rules) -> Bool {
+  order = earlier.groups.flat_map(group => group)
+  if every index in 0..slate.fates.size { not slate.is_admitted(index) or order.has(index) } {
+    return self == earlier
+  }
+
+  @first_procedural == earlier.first_procedural
+    and is_grouping(slate, order, @groups)
+    and every group in @groups { is_ranked(slate, rules.ranking, group) }
+}
 
 // Whether the groups have every admitted amendment, and only amendments that exist.
 spec fn Schedule.covers(self, fates: [Fate]) -> Bool {
@@ -72,10 +95,10 @@ pub type Debate {
     }
   }
 
-  // Nor is it left out of the order of voting, which stays as it was when the debate closed.
+  // Nor is it left out of the order of voting, which only a take-up changes once the debate closes.
   // allow(slow-guard): as above.
   claim if @phase is :voting(schedule) { schedule.covers(@slate.fates) }
-  claim every method {
+  claim every method except [take_up] {
     if old @phase is :voting(_) and @phase is :voting(_) { @phase == old @phase }
   }
 
@@ -113,12 +136,21 @@ pub type Debate {
   // Nor does it go out, unless by a show of hands. Nor does a parent whose sub-amendment was put.
   claim every method except [record] {
     every index, fate in old @slate.fates {
-      if (old self).is_protected(index) { @slate.fates.get(index) == fate }
+      if (old self).is_protected(index) and fate is not :withdrawn | :fallen(_) {
+        @slate.fates.get(index) == fate
+      }
     }
   }
 
-  // The minutes only grow, and what has been decided stays so.
+  // The minutes only grow, and what a show of hands or the chair has decided stays so.
   claim every method { follows(old self, self) }
+
+  // Only a take-up brings back an amendment that was withdrawn, or has fallen.
+  claim every method except [take_up] {
+    every index, fate in old @slate.fates {
+      if fate is :withdrawn | :fallen(_) { @slate.fates.get(index) == fate }
+    }
+  }
 
 pub Debate is store.Row
 
@@ -127,7 +159,7 @@ spec fn follows(before: Debate, after: Debate) -> Bool {
     and after.votes[..before.votes.size] == before.votes
     and (before.phase is not :decided(_) or after.phase == before.phase)
     and every index, fate in before.slate.fates {
-      fate.is_undecided() or after.slate.fates.get(index) == fate
+      fate is :filed | :admitted | :withdrawn | :fallen(_) or after.slate.fates.get(index) == fate
     }
 }
 
@@ -284,6 +316,67 @@ pub fn Debate.withdraw(edit self, index: Size) {
   }
 
   @slate.lose(index, :withdrawn)
+}
+
+// Undoes a withdrawal, unless the business has gone past the amendment or one that fell with it.
+// `was_admitted` says of each amendment whether the chair has admitted it, and `rules` are those of
+// the assembly whose agenda the motion is on.
+pub fn Debate.take_up(edit self, index: Size, was_admitted: [Bool], rules: Rules?) {
+  require index < @slate.fates.size and was_admitted.size == @slate.fates.size
+  require @phase is not :voting(_) or rules is not none
+  claim succeeds == (old self).can_take_up(index, was_admitted)
+  claim if fails {
+    identical(self, old self)
+  } else {
+    only_brings_back(old @slate, @slate, index, was_admitted)
+  }
+
+  claim @procedural == old @procedural and @votes == old @votes
+  claim if succeeds and old @phase is :voting(earlier) {
+    @phase is :voting(schedule)
+      and rules is some(given)
+      and schedule.extends(earlier, @slate, given)
+  } else {
+    @phase == old @phase
+  }
+
+  if @phase is :decided(_) { fail cannot_take_up("the motion has been decided") }
+
+  var slate = copy @slate
+  slate.take_up(index, was_admitted)
+  for sub, amendment in slate.amendments {
+    if amendment.amends is some(parent)
+        and slate.fates[sub].is_undecided()
+        and @votes.any(vote => vote.question.is_about(parent)) {
+      fail cannot_take_up(
+        "amendment {number_of(sub)} amends amendment {number_of(parent)}, which has been put to a vote"
+      )
+    }
+  }
+
+  if @phase is :voting(schedule) {
+    if slate.fates.find(:filed) is some(waiting) {
+      fail cannot_take_up(
+        "amendment {number_of(waiting)} would come back without a ruling, and the debate is closed"
+      )
+    }
+
+    @phase = :voting(schedule.extended(slate, rules else panic("an assembly is voting")))
+  }
+
+  @slate = slate
+}
+
+// The slate allows it, and none that would come back is too late for its ruling or its parent.
+pub spec fn Debate.can_take_up(self, index: Size, was_admitted: [Bool]) -> Bool {
+  @phase is not :decided(_)
+    and @slate.can_take_up(index)
+    and every other, amendment in @slate.amendments {
+      if @slate.returns_with(index, other) {
+        (@phase is :open or was_admitted.get(other) == true)
+          and not (amendment.amends is some(parent) and @has_put(parent))
+      }
+    }
 }
 
 pub fn Debate.move_procedural(edit self, motion: ProceduralMotion) {

@@ -109,6 +109,48 @@ test "once a sub-amendment is put, its parent can't be withdrawn, but its other 
   debate.withdraw(3)
 }
 
+// For a debate whose amendments have all been admitted.
+fn Debate.restore(edit self, index: Size, rules: Rules = plain_rules) {
+  @take_up(index, List.filled(@slate.fates.size, true), rules)
+}
+
+test "an amendment that was out when the debate closed gets the place that it would have had" {
+  amendments = [touching([1]), touching([2]), touching([1, 2]), touching([3]), amending(2, [1])]
+  rules = Rules { ranking: [:widest_first], first_procedural: :send_back }
+  var debate = debating(amendments), undisturbed = debating(amendments)
+  debate.withdraw(2)
+  debate.close(rules)
+  undisturbed.close(rules)
+  debate.withdraw(3)
+  debate.restore(2, rules)
+  expect debate.phase == undisturbed.phase and debate.next_question() == :amendment(4)
+}
+
+test "a sub-amendment can't be taken up once its parent has been put" {
+  var debate = debating([touching([1]), touching([1]), amending(0, [1])])
+  debate.close(plain_rules)
+  debate.withdraw(2)
+  expect refusal(debate, it => it.restore(2)) == "allowed"
+  debate.put(:contest(0, 1), false)
+  expect refusal(debate, it => it.restore(2)) == "cannot_take_up"
+  debate.put(:amendment(0), true)
+  expect refusal(debate, it => it.restore(2)) == "cannot_take_up"
+}
+
+test "an amendment that never had its ruling comes back only while the debate is open" {
+  var debate = debating([touching([1])], [:postpone])
+  _ = debate.file(touching([2], needs: [0]))
+  withdrawn = each(0, 1)
+  debate.withdraw(withdrawn)
+  debate.close(plain_rules)
+  expect refusal(debate, it => it.take_up(withdrawn, [true, false], plain_rules))
+    == "cannot_take_up"
+
+  debate.put(:procedural(:postpone), true)
+  debate.take_up(withdrawn, [true, false], none)
+  expect debate.slate.fates == [:admitted, :filed]
+}
+
 // The rest of this file plays generated debates to their end, and judges them from the drafts and
 // the shows of hands alone. It asks nothing of the code but the next question.
 type Few = Int where 0 <= it <= 7
@@ -139,6 +181,9 @@ type Model {
   standing: Set<Int> = Set(),
   adopted: Set<Int> = Set(),  // or merged
   protected: Set<Int> = Set(),
+  withdrawn: List<Int> = [],
+  put: Set<Int> = Set(),
+  defeated: Set<Int> = Set(),
 }
 
 fn Model.parent(self, index: Int) -> Int? { @revisions.get(index)?.parent }
@@ -200,6 +245,61 @@ fn Model.is_adoptable(self, index: Int) -> Bool {
   not together.any(a => together.any(b => @are_rivals(a, b)))
 }
 
+// Works out afresh which amendments would be undecided if this one had never been withdrawn.
+fn Model.without_withdrawal(self, index: Int) -> Model {
+  var after = Model {
+    ..self,
+    withdrawn: @withdrawn.filter(other => other != index),
+    standing: Set(),
+  }
+
+  for other, draft in @drafts {
+    if after.withdrawn.has(other) or @defeated.has(other) or @adopted.has(other) { continue }
+    var supports = draft.needs.filter(needed => needed < other).map(needed => Int(needed))
+    if @parent(other) is some(parent) { supports.push(parent) }
+    if supports.all(support => after.standing.has(support) or @adopted.has(support)) {
+      after.standing.add(other)
+    }
+  }
+
+  after
+}
+
+// Whether every undecided amendment could still be put, and enter the text.
+fn Model.is_sound(self) -> Bool {
+  @standing.all(
+    index => @is_adoptable(index)
+      and not @adopted.any(other => @are_rivals(index, other))
+      and not (@parent(index) is some(parent) and @put.has(parent))
+  )
+}
+
+fn Model.try_withdrawal(edit self, edit debate: Debate, index: Size) {
+  if index >= @drafts.size { return }
+  if @may_withdraw(index) {
+    debate.withdraw(index)
+    @drop(index)
+    @withdrawn.push(index)
+  } else {
+    expect refusal(debate, it => it.withdraw(index)) == "too_late"
+  }
+}
+
+// `choice` picks one of the withdrawn amendments.
+fn Model.try_take_up(edit self, edit debate: Debate, choice: Few, rules: Rules) {
+  if @withdrawn.is_empty() { return }
+  index = @withdrawn[choice % @withdrawn.size]
+  after = @without_withdrawal(index)
+  if after.standing.has(index) and after.is_sound() {
+    debate.restore(index, rules)
+    self = after
+  } else {
+    expect refusal(debate, it => it.restore(index, rules)) == "cannot_take_up"
+  }
+
+  for other, fate in debate.slate.fates { expect fate.is_undecided() == @standing.has(other) }
+}
+
 fn Model.may_rule(self, earlier: Int, later: Int) -> Bool {
   if earlier == later or not @standing.has(earlier) or not @standing.has(later) { return false }
   if @parent(earlier) != @parent(later) or @are_declared_rivals(earlier, later) { return false }
@@ -213,6 +313,7 @@ fn Model.answer(edit self, question: Question, is_carried: Bool) {
   for index in 0..@drafts.size {
     if not question.is_about(index) { continue }
     expect not @has_sub(index)
+    @put.add(index)
     parent = @parent(index) else continue
     expect @standing.has(parent) and (@is_ready(parent) or not @has_clear_question())
     @protected.add(parent)
@@ -226,6 +327,7 @@ fn Model.answer(edit self, question: Question, is_carried: Bool) {
           and @waits_for(challenger, holder)
           and @waits_for(holder, challenger))
       @drop(if is_carried { holder } else { challenger })
+      @defeated.add(if is_carried { holder } else { challenger })
       @protected.add(if is_carried { challenger } else { holder })
     }
     :amendment(index) => {
@@ -239,6 +341,7 @@ fn Model.answer(edit self, question: Question, is_carried: Bool) {
         }
       } else {
         @drop(index)
+        @defeated.add(index)
       }
     }
     :final_vote => expect @standing.is_empty()
@@ -267,12 +370,27 @@ test "any debate with sub-amendments ends, and no question is put before its tim
   play(drafts, subs, rulings, rules, turns)
 }
 
+test "any debate with take-ups ends, and each is accepted just when it does no harm" (
+  drafts: [Draft; 5],
+  subs: [(Draft, Revision); 3],
+  rulings: [(Few, Few); 3],
+  rules: Rules,
+  turns: [Turn; 9],
+  withdrawn_early: [Few; 2],
+  take_ups: [Few?; 9],
+) {
+  play(drafts, subs, rulings, rules, turns, withdrawn_early, take_ups)
+}
+
+// `withdrawn_early` go before the rulings, and `take_ups` has a choice for each turn.
 fn play(
   drafts: [Draft],
   subs: [(Draft, Revision)],
   rulings: [(Few, Few)],
   rules: Rules,
   turns: [Turn],
+  withdrawn_early: [Few] = [],
+  take_ups: [Few?] = [],
 ) {
   var debate = Debate(), model = Model {}
   for draft in drafts {
@@ -298,6 +416,7 @@ fn play(
     model.standing.add(index)
   }
 
+  for index in withdrawn_early { model.try_withdrawal(edit debate, index) }
   for (a, b) in rulings {
     (earlier, later) = (min(a, b), max(a, b))
     if model.may_rule(earlier, later) {
@@ -309,14 +428,10 @@ fn play(
   }
 
   debate.close(rules)
-  for turn in turns {
-    if turn.withdrawn is some(index) and index < model.drafts.size {
-      if model.may_withdraw(index) {
-        debate.withdraw(index)
-        model.drop(index)
-      } else {
-        expect refusal(debate, it => it.withdraw(index)) == "too_late"
-      }
+  for position, turn in turns {
+    if turn.withdrawn is some(index) { model.try_withdrawal(edit debate, index) }
+    if debate.phase is :voting(_) and take_ups.get(position) is some(some(choice)) {
+      model.try_take_up(edit debate, choice, rules)
     }
 
     question = debate.next_question() else break
