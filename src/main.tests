@@ -817,6 +817,167 @@ test "a sub-amendment is carried over, and a parent with no changes left is stil
   })
 }
 
+fn maintaining(mover: Str = "Anna Luchsinger") -> Text {
+  json.object().put("mover", mover).finish()
+}
+
+fn Sitting.take_up(self, number: Int, mover: Str = "Anna Luchsinger") -> Reply {
+  @canton.clerk.post("/motions/{@id}/amendments/{number}/take-up", maintaining(mover))
+}
+
+// Returns the message of a refusal, which has to leave the amendments and the floor as they were.
+fn Sitting.refuse_take_up(self, number: Int) -> Text {
+  (listed, floor) = (@show("amendments"), @floor())
+  reply = @take_up(number)
+  expect conflict(reply) == "cannot_take_up"
+  expect @show("amendments").body == listed.body and @floor().body == floor.body
+  reply.text_at("message")
+}
+
+test "an amendment that's taken up meets its rival after all" {
+  with_server(() => {
+    sitting = Sitting([replacing(1, "P"), replacing(1, "Q")])
+    sitting.close_debate()
+    withdrawn = sitting.withdraw(2)
+    expect sitting.question() == "amendment-1"
+
+    wait(5m)
+    began = Clock.now()
+    reply = sitting.take_up(2)
+    expect reply.status() == 200 and reply.text_at("status") == "admitted"
+    expect reply.text_at("taken_up_by") == "Anna Luchsinger"
+    expect is_since(began, reply.json_at("taken_up_at"))
+    for name in ["number", "changes", "mover", "withdrawn_by", "withdrawn_at"] {
+      expect reply.json_at(name) == withdrawn.json_at(name)
+    }
+
+    expect conflict(sitting.canton.vote(sitting.assembly, sitting.id, "amendment-1", "yes"))
+      == "wrong_question"
+
+    power_loss()
+    start([])
+    expect sitting.show("amendments").json_at("amendments.1") == reply.body
+    expect sitting.question() == "contest-1-2"
+    sitting.vote("contest-1-2", "amendment-2")
+    sitting.carry(["amendment-2", "final"])
+    expect sitting.show("wording").body == `{"amendments":[2],"clauses":["Q","B","C"]}`
+  })
+}
+
+test "what fell with a withdrawn amendment comes back when it's taken up" {
+  with_server(() => {
+    sitting =
+      Sitting([replacing(1, "P"), inserting(2, "X", needs: [1]), amending(1, [rewording(1, "Z")])])
+    sitting.close_debate()
+    _ = sitting.withdraw(1)
+    for number in [2, 3] { expect sitting.field(number, "status") == `"fallen"` }
+    expect sitting.question() == "final"
+
+    expect sitting.take_up(1).status() == 200
+    for number in 1..=3 { expect sitting.field(number, "status") == `"admitted"` }
+    for index in [1, 2] {
+      shown = sitting.show("amendments").json_at("amendments.{index}")
+      expect not shown.contains("fell_with") and not shown.contains("taken_up")
+    }
+
+    sitting.carry(["amendment-3", "amendment-1", "amendment-2", "final"])
+    expect sitting.show("wording").body == `{"amendments":[1,2,3],"clauses":["Z","B","X","C"]}`
+  })
+}
+
+test "an amendment that was withdrawn before its ruling still needs one" {
+  with_server(() => {
+    sitting = Sitting([])
+    _ = sitting.file(replacing(1, "P"))
+    _ = sitting.withdraw(1)
+    expect sitting.take_up(1).text_at("status") == "filed"
+    expect conflict(sitting.canton.close_debate(sitting.assembly, sitting.id)) == "awaiting_ruling"
+    _ = sitting.canton.chair.post("/motions/{sitting.id}/amendments/1/ruling", admissible)
+    expect sitting.groups() == "[[1]]"
+  })
+}
+
+test "an amendment can be taken up after its turn, and more than once" {
+  with_server(() => {
+    sitting = Sitting([replacing(1, "P"), replacing(2, "Q")])
+    sitting.close_debate()
+    _ = sitting.withdraw(1)
+    sitting.vote("amendment-2", "yes")
+    expect sitting.take_up(1).status() == 200 and sitting.question() == "amendment-1"
+
+    wait(5m)
+    began = Clock.now()
+    expect sitting.withdraw(1).text_at("taken_up_by") == "Anna Luchsinger"
+    expect sitting.question() == "final"
+    again = sitting.take_up(1, "Fritz Jenny")
+    expect again.text_at("taken_up_by") == "Fritz Jenny"
+    for name in ["withdrawn_at", "taken_up_at"] { expect is_since(began, again.json_at(name)) }
+
+    sitting.vote("amendment-1", "no")
+    sitting.vote("final", "yes")
+    expect sitting.show("minutes").int_at("votes.size") == 3
+    expect sitting.show("wording").json_at("clauses") == `["A","Q","C"]`
+  })
+}
+
+test "a sub-amendment that's taken up is put before its parent" {
+  with_server(() => {
+    sitting = Sitting([replacing(1, "P"), amending(1, [rewording(1, "Z")])])
+    sitting.close_debate()
+    _ = sitting.withdraw(2)
+    expect sitting.question() == "amendment-1"
+    expect sitting.take_up(2).status() == 200 and sitting.question() == "amendment-2"
+    sitting.carry(["amendment-2", "amendment-1", "final"])
+    expect sitting.show("wording").json_at("clauses") == `["Z","B","C"]`
+  })
+}
+
+test "only the clerk takes up an amendment, and only one that's withdrawn, until the final vote" {
+  with_server(() => {
+    sitting = Sitting([replacing(1, "P")])
+    (canton, path) = (sitting.canton, "/motions/{sitting.id}/amendments")
+    _ = sitting.file(replacing(2, "Q"))
+    _ = canton.chair.post("{path}/2/ruling", inadmissible)
+    canton.amend(sitting.id, replacing(2, "R"))
+    canton.amend(sitting.id, replacing(3, "S", needs: [3]))
+    _ = sitting.withdraw(3)
+
+    listed = sitting.show("amendments")
+    for number in [1, 2, 4] {
+      expect sitting.refuse_take_up(number) == "amendment {number} isn't withdrawn"
+    }
+
+    for number in [9, 5, 0, 201] { expect sitting.take_up(number).status() == 404 }
+    expect canton.clerk.post("/motions/nothing/amendments/3/take-up", maintaining()).status() == 404
+    for person in [canton.chair, canton.council] {
+      expect person.post("{path}/3/take-up", maintaining()).status() == 403
+    }
+
+    for mover in ["", " ", "m".repeat(401)] { expect sitting.take_up(3, mover).status() == 400 }
+    expect sitting.show("amendments").body == listed.body
+
+    sitting.close_debate()
+    sitting.carry(["amendment-1"])
+    sitting.vote("final", each("yes", "no"))
+    expect sitting.refuse_take_up(3) == "the motion has been decided"
+  })
+}
+
+test "an amendment can be taken up between assemblies, but not once its motion is withdrawn" {
+  with_server(() => {
+    sitting = Sitting([replacing(1, "P")])
+    _ = sitting.withdraw(1)
+    _ = sitting.canton.chair.post("{sitting.assembly}/adjourn", "")
+    expect sitting.take_up(1).text_at("status") == "admitted"
+    withdrawal = "/motions/{sitting.id}/withdrawal"
+    expect conflict(sitting.canton.citizen.post(withdrawal, "")) == "has_amendments"
+
+    _ = sitting.withdraw(1)
+    expect sitting.canton.citizen.post(withdrawal, "").status() == 200
+    expect sitting.refuse_take_up(1) == "the motion has been withdrawn"
+  })
+}
+
 test "a motion is sent back, then postponed, and its amendment is still put" {
   with_server(() => {
     canton = Canton()
@@ -1019,6 +1180,8 @@ test "each step of the procedure is refused to every other role" {
     canton.amend(id, replacing(2, "b"))
     _ = canton.only(["chair"], "POST", "{motion}/incompatibilities", incompatibility([1, 2]))
     _ = canton.only(["clerk"], "POST", "{motion}/amendments/1/withdrawal")
+    _ = canton.only(["clerk"], "POST", "{motion}/amendments/1/take-up", maintaining())
+    _ = canton.clerk.post("{motion}/amendments/1/withdrawal", "")
 
     created = canton.only(["clerk"], "POST", "/assemblies", sample_assembly)
     assembly = "/assemblies/{created.text_at("id")}"

@@ -5,6 +5,9 @@ import ./wording { Changes }
 
 pub data Ruling { by: Signature, reason: Reason? }
 
+// A citizen's call to maintain a withdrawn amendment, and the clerk who recorded it.
+pub data TakeUp { mover: Title, recorded: Signature }
+
 // The mover speaks from the floor, and needn't have an account.
 pub data Proposal {
   mover: Title,
@@ -12,4 +15,5 @@ pub data Proposal {
   filed: Signature,
   ruling: Ruling? = none,
   withdrawn: Signature? = none,  // Early versions saved withdrawals without this.
+  taken_up: TakeUp? = none,
 }

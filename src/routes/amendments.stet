@@ -1,4 +1,4 @@
-// The routes for filing amendments, ruling on them and withdrawing them.
+// The routes for filing amendments, ruling on them, withdrawing them and taking them up again.
 import error
 import json { Json }
 import server/http { Anyone, Created, Reply, Request, Response, SignedIn }
@@ -7,8 +7,8 @@ import /src/access
 import /src/debate { Debate }
 import /src/incompatibility { Incompatibility }
 import /src/motion { Reason, Title }
-import /src/proposal { Proposal, Ruling }
-import /src/slate { Amendment, max_amendments, no_such_amendment, number_of }
+import /src/proposal { Proposal, Ruling, TakeUp }
+import /src/slate { Amendment, cannot_take_up, max_amendments, no_such_amendment, number_of }
 import /src/state { are_altered_by, database, State }
 import /src/wording {
   Change, Changes, check_changes, check_revisions, freed_clauses, revised, touched_clauses,
@@ -22,6 +22,7 @@ pub fn add_routes(edit router: http.Router<Text>) {
   router.write("POST /motions/:id/amendments", file)
   router.write("POST /motions/:id/amendments/:number/ruling", rule_on)
   router.write("POST /motions/:id/amendments/:number/withdrawal", withdraw)
+  router.write("POST /motions/:id/amendments/:number/take-up", take_up)
   router.write("POST /motions/:id/incompatibilities", rule_incompatible)
 }
 
@@ -46,6 +47,8 @@ pub data AmendmentView {
   reason: Text?,
   withdrawn_by: Text?,
   withdrawn_at: Moment?,
+  taken_up_by: Text?,
+  taken_up_at: Moment?,
 }
 
 pub AmendmentView is Json
@@ -70,6 +73,8 @@ pub fn view(state: State, id: Str, debate: Debate, index: Size) -> AmendmentView
     reason: proposal.ruling?.reason,
     withdrawn_by: proposal.withdrawn?.name,
     withdrawn_at: proposal.withdrawn?.at,
+    taken_up_by: proposal.taken_up?.mover,
+    taken_up_at: proposal.taken_up?.recorded.at,
   }
 }
 
@@ -175,6 +180,42 @@ fn withdraw(caller: SignedIn<Text>, request: Request, id: Str, number: Number) -
     debate.withdraw(index)
 
     state.proposals.put((id, index), Proposal { ..state.proposal(id, index), withdrawn })
+    state.debates.put(id, debate)
+    http.json_of(200, view(state, id, debate, index))
+  })
+}
+
+data NewTakeUp is Json { mover: Title }
+
+fn take_up(
+  caller: SignedIn<Text>,
+  request: Request,
+  id: Str,
+  number: Number,
+  new: NewTakeUp,
+) -> Response {
+  database.write(request, caller, (state, tx) => {
+    taken_up = TakeUp { mover: new.mover, recorded: access.sign(state, tx, :keep_minutes) }
+    motion = error.found(state.motions.get(id))
+    var debate = state.debate_on(id)
+    index = find(debate, number)
+    if motion.stage is :withdrawn { fail cannot_take_up("the motion has been withdrawn") }
+
+    // A withdrawal or a fall replaces an amendment's fate, but leaves its ruling on record.
+    was_admitted = List.filled_by(
+      debate.slate.fates.size,
+      each => state.proposal(id, each).ruling is not none
+        and debate.slate.fates[each] is not :excluded,
+    )
+    rules = if motion.scheduled_for() is some(assembly_id) {
+      state.assemblies.get(assembly_id)?.rules
+    } else {
+      none
+    }
+
+    debate.take_up(index, was_admitted, rules)
+
+    state.proposals.put((id, index), Proposal { ..state.proposal(id, index), taken_up })
     state.debates.put(id, debate)
     http.json_of(200, view(state, id, debate, index))
   })
