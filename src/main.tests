@@ -978,6 +978,65 @@ test "an amendment can be taken up between assemblies, but not once its motion i
   })
 }
 
+test "an amendment that was withdrawn before the debate closed is ranked by the assembly's rules" {
+  with_server(() => {
+    sitting = Sitting(
+      [replacing(1, "P"), replacing(1, "Q"), amending(2, [rewording(1, "Z")]), replacing(1, "R")],
+      ranking: ["latest_first"],
+    )
+    _ = sitting.withdraw(2)
+    sitting.close_debate()
+    expect sitting.groups() == "[[4,1]]" and sitting.sub_groups() == "[]"
+    sitting.vote("contest-4-1", "amendment-4")
+
+    expect sitting.take_up(2).status() == 200
+    expect sitting.groups() == "[[4,2,1]]"
+    expect sitting.sub_groups() == `[{"amends":2,"groups":[[3]]}]`
+    sitting.vote("amendment-3", "yes")
+    sitting.vote("contest-4-2", "amendment-2")
+    sitting.carry(["amendment-2", "final"])
+    expect sitting.show("wording").json_at("clauses") == `["Z","B","C"]`
+  })
+}
+
+test "the clerk is told why it's too late to take up an amendment" {
+  with_server(() => {
+    sitting = Sitting([
+      replacing(1, "P"),
+      replacing(1, "Q"),
+      amending(1, [rewording(1, "Z")]),
+      replacing(2, "R"),
+      replacing(3, "S", needs: [4]),
+      inserting(3, "X"),
+    ])
+    _ = sitting.file(inserting(3, "Y", needs: [6]))
+    for number in [2, 3, 5, 6] { expect sitting.withdraw(number).status() == 200 }
+    sitting.close_debate()
+    sitting.vote("amendment-1", "yes")
+    sitting.vote("amendment-4", "no")
+
+    expect [2, 3, 5, 6].map(number => sitting.refuse_take_up(number)) == [
+      "amendment 2 would come back, but is incompatible with amendment 1, which has been carried",
+      "amendment 3 amends amendment 1, which has been put to a vote",
+      "amendment 5 depends on amendment 4, which is out",
+      "amendment 7 would come back without a ruling, and the debate is closed",
+    ]
+  })
+}
+
+test "what fell with a withdrawn amendment stays out if another that it needs was voted down" {
+  with_server(() => {
+    sitting = Sitting([replacing(1, "P"), replacing(2, "Q"), replacing(3, "R", needs: [1, 2])])
+    sitting.close_debate()
+    _ = sitting.withdraw(1)
+    sitting.vote("amendment-2", "no")
+    expect sitting.take_up(1).status() == 200
+    expect sitting.field(3, "status") == `"fallen"` and sitting.field(3, "fell_with") == "2"
+    sitting.carry(["amendment-1", "final"])
+    expect sitting.show("wording").json_at("clauses") == `["P","B","C"]`
+  })
+}
+
 test "a motion is sent back, then postponed, and its amendment is still put" {
   with_server(() => {
     canton = Canton()
@@ -1283,6 +1342,26 @@ test "of a merger and a withdrawal of the parent that arrive together, just one 
   })
 }
 
+test "of two take-ups and a vote that would rule them out, just one counts" {
+  with_server(() => {
+    sitting = Sitting([replacing(1, "a"), replacing(1, "b")])
+    sitting.close_debate()
+    _ = sitting.withdraw(2)
+    statuses = simulate(only: [], () => tasks.map_index(3, i => match i {
+      0 => sitting.canton.vote(sitting.assembly, sitting.id, "amendment-1", "yes").status()
+      else => sitting.take_up(2, "Citizen {i}").status()
+    }))
+
+    expect statuses.sorted() == [200, 409, 409]
+    if statuses.find(200) is some(winner) and winner > 0 {
+      expect sitting.field(2, "taken_up_by") == "\"Citizen {winner}\""
+      expect sitting.question() == "contest-1-2"
+    } else {
+      expect sitting.field(2, "status") == `"withdrawn"` and sitting.question() == "final"
+    }
+  })
+}
+
 test "whatever fails, an acknowledged show of hands is kept, and none counts twice" {
   set_time_limit(120s)
   with_server(() => {
@@ -1458,8 +1537,46 @@ test "any amendments, voted on in any way, leave the wording that the hands chos
   })
 }
 
-// The next test does the same for sub-amendments. It works out each question from the groups, and
-// the wording from the shows of hands.
+// An amendment as it's listed, but for who withdrew it and who took it up.
+data Listed is Json { number: Int, changes: [SentChange; 1], status: Text, fell_with: Int? }
+
+fn Sitting.listed(self) -> List<Listed> {
+  json.decode<List<Listed>>(@show("amendments").json_at("amendments"))
+}
+
+test "any withdrawals that are all taken up leave the amendments and the groups as they were" (
+  drafts: [(Draft, Bool); 6],
+  withdrawals: [Few; 3],
+) {
+  set_time_limit(120s)
+  with_server(() => {
+    sitting = Sitting([])
+    var count = 0
+    for (draft, has_ruling) in drafts {
+      if sitting.file(json.encode(draft.as_sent(count + 1))).status() != 201 { continue }
+      count += 1
+      ruling = if draft.is_excluded { inadmissible } else { admissible }
+      path = "/motions/{sitting.id}/amendments/{count}/ruling"
+      if has_ruling {
+        expect sitting.canton.chair.post(path, ruling).status() == 200
+      }
+    }
+
+    (listed, groups) = (sitting.listed(), sitting.groups())
+    var withdrawn = List<Int>()
+    for choice in withdrawals {
+      number = choice % count + 1
+      if sitting.withdraw(number).status() == 200 { withdrawn.push(number) }
+    }
+
+    // What an amendment needs has a lower number, and has to be back first.
+    for number in withdrawn.sorted() { expect sitting.take_up(number).status() == 200 }
+    expect sitting.listed() == listed and sitting.groups() == groups
+  })
+}
+
+// The next test takes generated sub-amendments through the server. It works out each question from
+// the groups, and the wording from the shows of hands.
 type Pair = Int where 1 <= it <= 2
 
 // An amendment with two changes, to `place` and to the clause after it.
@@ -1630,7 +1747,9 @@ fn set_up_canton(name: Str) -> Customer {
   assembly = canton.convene([id, canton.prepare()])
   for kind in ["postpone", "send_back"] { _ = canton.move_to(kind, id) }
   _ = canton.clerk.delete("/motions/{id}/procedural-motions/send_back")
+  _ = canton.clerk.post("/motions/{id}/amendments/2/withdrawal", "")
   _ = canton.close_debate(assembly, id)
+  _ = canton.clerk.post("/motions/{id}/amendments/2/take-up", maintaining())
   for (label, answer) in [
     ("postpone", "no"),
     ("amendment-4", "yes"),

@@ -194,11 +194,20 @@ fn Canton.move_and_withdraw(self, id: Str) {
 
 data Question is Json { id: Text, answers: List<Text> }
 
-// Gives each question its first answer, and returns how many there were.
+// Gives each question its first answer, and returns how many there were. The first amendment is out
+// when the debate closes and is then taken up, so the groups are worked out again.
 fn Canton.vote_through(self, assembly: Str, id: Str) -> Int {
   _ = send(guest(), "GET", "/assemblies/{assembly}/floor")
   closure = json.object().put("motion", id).finish()
-  floor = send(@chair, "POST", "/assemblies/{assembly}/close-debate", closure)
+  _ = send(@clerk, "POST", "/motions/{id}/amendments/1/withdrawal")
+  _ = send(@chair, "POST", "/assemblies/{assembly}/close-debate", closure)
+
+  began = Clock.monotonic()
+  maintaining = json.object().put("mover", "m".repeat(400)).finish()
+  _ = send(@clerk, "POST", "/motions/{id}/amendments/1/take-up", maintaining)
+  Console.print("the take-up took {Clock.monotonic() - began}")
+
+  floor = send(guest(), "GET", "/assemblies/{assembly}/floor")
   var question = floor.at("question").decode<Question>(), count = 0
   loop {
     shown = json.object().put("question", question.id).put("answer", question.answers[0]).finish()
