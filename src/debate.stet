@@ -23,7 +23,8 @@ pub data Schedule { first_procedural: Delay, groups: List<List<Size>> }
 
 // Gives a place to each admitted amendment that has none, as if it had been in at the close.
 fn Schedule.extended(self, slate: Slate, rules: Rules) -> Schedule {
-  claim result.extends(self, slate, rules)
+  proved require every group in @groups, index in group { index < slate.fates.size }
+  claim result.extends(self, slate, rules) and result.covers(slate.fates)
 
   order = @groups.flat_map(group => group)
   if every index, fate in slate.fates { fate is not :admitted or order.has(index) } { return self }

@@ -1017,10 +1017,21 @@ test "the clerk is told why it's too late to take up an amendment" {
 
     expect [2, 3, 5, 6].map(number => sitting.refuse_take_up(number)) == [
       "amendment 2 would come back, but is incompatible with amendment 1, which has been carried",
-      "amendment 3 amends amendment 1, which has been put to a vote",
+      "amendment 3 amends amendment 1, which has been adopted",
       "amendment 5 depends on amendment 4, which is out",
       "amendment 7 would come back without a ruling, and the debate is closed",
     ]
+  })
+}
+
+test "an amendment that has won a contest keeps the words that it won with" {
+  with_server(() => {
+    sitting = Sitting([replacing(1, "P"), replacing(1, "Q"), amending(1, [rewording(1, "Z")])])
+    sitting.close_debate()
+    _ = sitting.withdraw(3)
+    sitting.vote("contest-1-2", "amendment-1")
+    expect sitting.refuse_take_up(3)
+      == "amendment 3 amends amendment 1, which has been put to a vote"
   })
 }
 

@@ -42,8 +42,10 @@ pub fn running_order(slate: Slate, rules: Rules, kept: [Size] = []) -> List<List
     group => group.map(index => position_in_text(slate.amendments[index])).min()
       else panic("a group has members")
   )
+  prove is_grouping(slate, kept, groups)
   for edit group in groups { rank(slate, rules.ranking, edit group) }
 
+  prove is_grouping(slate, kept, groups)
   needed_first(slate, groups)
 }
 

@@ -494,6 +494,24 @@ pub fn Slate.take_up(edit self, index: Size, was_admitted: [Bool]) {
     if fate.is_undecided() and @fates[other].is_lost() { @check_can_stand(other) }
   }
 
+  prove every other, fate in fates { (fate is :merged) == (@fates[other] is :merged) }
+  prove every parent: Size, clause: Int {
+    is_freed(@amendments, fates, parent, clause) == is_freed(@amendments, @fates, parent, clause)
+  }
+
+  prove every other, fate in fates {
+    if not fate.is_lost() and @fates[other].is_lost() { @can_stand(other) }
+  }
+
+  prove every a in 0..fates.size, b in 0..fates.size, clause in @amendments[b].clauses {
+    if fates[a] is :adopted | :merged
+        and a != b
+        and not fates[b].is_lost()
+        and @amendments[a].amends == @amendments[b].amends {
+      not (@still_touches(a, clause) and @still_touches(b, clause))
+    }
+  }
+
   @fates = fates
 }
 
@@ -510,9 +528,16 @@ fn first_lost_support(amendment: Amendment, fates: [Fate]) -> Size? {
 // The fates as they would be with the amendment back. One that fell with it stays out if another
 // that it needs has gone out since, and has then fallen with that.
 fn Slate.fates_with(self, index: Size, was_admitted: [Bool]) -> List<Fate> {
+  proved require was_admitted.size == @fates.size and @is_recoverable(index)
+  claim result.size == @fates.size
+  claim every other in 0..result.size { @is_fate_with(index, was_admitted, result, other) }
+
   // One pass is enough, since an amendment only needs or amends earlier ones.
   var fates = List<Fate>()
   for other, fate in @fates {
+    invariant fates.size == other
+    invariant every done in 0..other { @is_fate_with(index, was_admitted, fates, done) }
+
     fates.push(
       if other != index and not (fate is :fallen(needed) and not fates[needed].is_lost()) {
         fate
@@ -531,6 +556,15 @@ fn Slate.fates_with(self, index: Size, was_admitted: [Bool]) -> List<Fate> {
 
 // Fails if a vote or a ruling has left an amendment that's out with no way into the text.
 fn Slate.check_can_stand(self, index: Size) {
+  proved require index < @fates.size
+  claim succeeds == @can_stand(index)
+
+  if @amendments[index].amends is some(parent) and @fates[parent] is :adopted {
+    fail cannot_take_up(
+      "amendment {number_of(index)} amends amendment {number_of(parent)}, which has been adopted"
+    )
+  }
+
   for rival, fate in @fates {
     if fate is :adopted | :merged and @are_rivals(index, rival) {
       fail cannot_take_up(
@@ -562,19 +596,22 @@ pub spec fn Slate.depends_on(self, a: Int, b: Int) -> Bool {
     or (0 <= a < @amendments.size and any needed in @amendments[a].needs { needed == b })
 }
 
-// It's withdrawn, and lacks nothing. Neither it nor any that would come back with it is
-// incompatible with one that has been carried, or with what it needs.
 pub spec fn Slate.can_take_up(self, index: Size) -> Bool {
-  @fates.get(index) == :withdrawn
-    and (every support, fate in @fates { not (@depends_on(index, support) and fate.is_lost()) })
-    and every other in 0..@fates.size {
-      if @returns_with(index, other) { @can_stand(other) }
-    }
+  @is_recoverable(index) and every other in 0..@fates.size {
+    if @returns_with(index, other) { @can_stand(other) }
+  }
 }
 
+// It's withdrawn, and nothing that it needs or amends is out.
+spec fn Slate.is_recoverable(self, index: Size) -> Bool {
+  @fates.get(index) == :withdrawn
+    and every support, fate in @fates { not (@depends_on(index, support) and fate.is_lost()) }
+}
+
+// It could be adopted with all that it needs, and neither its parent nor a rival has been carried.
 spec fn Slate.can_stand(self, index: Size) -> Bool {
-  is_consistent(@amendments, index) and every rival, fate in @fates {
-    not (fate is :adopted | :merged and @still_clash(index, rival))
+  is_consistent(@amendments, index) and every other, fate in @fates {
+    not (fate is :adopted | :merged and (@still_clash(index, other) or @parent_is(index, other)))
   }
 }
 

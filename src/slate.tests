@@ -206,6 +206,13 @@ test "nothing comes back to meet a rival that has been carried" {
   expect take_up_refusal(subs, 1).contains("incompatible with amendment 3")
 }
 
+test "a sub-amendment doesn't come back once its parent is adopted" {
+  var slate = admitted([touching([1]), amending(0, [1])])
+  slate.lose(1, :withdrawn)
+  slate.adopt(0)
+  expect take_up_refusal(slate, 1) == "amendment 2 amends amendment 1, which has been adopted"
+}
+
 test "an adopted amendment that has dropped the shared clause is no rival, unless declared so" {
   is_declared = each(false, true)
   var slate = if is_declared { overlapping([0]) } else { overlapping() }

@@ -81,3 +81,26 @@ proof fn all_rest_as_before(before: [Amendment], after: [Amendment]) {
     if rests_on(after, a, b) { b <= a and rests_on(before, a, b) }
   }
 }
+
+// Whether `fates` has the right one for `other`, once the amendment at `index` is taken up.
+spec fn Slate.is_fate_with(
+  self,
+  index: Int,
+  was_admitted: [Bool],
+  fates: [Fate],
+  other: Int,
+) -> Bool {
+  was = @fates.get(other) else return false
+  now = fates.get(other) else return false
+  if @returns_with(index, other) {
+    now == if was_admitted.get(other) == true { :admitted } else { :filed }
+  } else if was is :fallen(needed) and @returns_with(index, needed) {
+    now is :fallen(lost)
+      and lost < other
+      and @depends_on(other, lost)
+      and @fates[lost].is_lost()
+      and not @returns_with(index, lost)
+  } else {
+    now == was
+  }
+}
