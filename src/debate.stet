@@ -7,8 +7,8 @@ import ./order { Delay, Rules, is_grouping, is_ranked, running_order }
 import ./person { Signature }
 import ./question { Question, is_next, may_be_put, next_on_substance, puts_only_settled }
 import ./slate {
-  Amendment, Fate, Slate, cannot_take_up, has_added, has_set_apart, is_same_or_fallen, number_of,
-  only_brings_back, only_brings_down, rests_on,
+  Amendment, Fate, Slate, cannot_take_up, withdrawn_can_return, has_added, has_set_apart,
+  is_same_or_fallen, number_of, only_brings_back, only_brings_down, rests_on,
 }
 
 pub data ProceduralMotion { delay: Delay, mover: Text }
@@ -378,6 +378,30 @@ pub spec fn Debate.can_take_up(self, index: Size, was_admitted: [Bool]) -> Bool 
           and not (amendment.amends is some(parent) and @has_put(parent))
       }
     }
+}
+
+// A mover alone can't keep an amendment from its vote. Straight after any withdrawal it can be
+// taken up, and the debate is then as it was. This is here for its claim, and nothing calls it.
+pub fn take_up_undoes_withdrawal(
+  before: Debate,
+  index: Size,
+  was_admitted: [Bool],
+  rules: Rules,
+) -> Bool {
+  proved require index < before.slate.fates.size and before.slate.all_are_adoptable()
+  proved require was_admitted.size == before.slate.fates.size
+  proved require every other, fate in before.slate.fates {
+    if fate.is_undecided() { was_admitted[other] == (fate is :admitted) }
+  }
+
+  claim succeeds and result
+
+  var debate = copy before
+  debate.withdraw(index) catch _ { return true }
+  proof withdrawn_can_return(before.slate, debate.slate, index)
+  prove debate.can_take_up(index, was_admitted)
+  debate.take_up(index, was_admitted, rules)
+  debate == before
 }
 
 pub fn Debate.move_procedural(edit self, motion: ProceduralMotion) {

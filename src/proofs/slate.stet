@@ -1,5 +1,5 @@
-// Why a search of an amendment's needs finds just the amendments that it rests on, and why
-// those stay the same.
+// Why a search of an amendment's needs finds just the amendments that it rests on, why those stay
+// the same, and why a take-up brings back just what a withdrawal took out.
 part of slate
 
 spec fn needs_go_back(amendments: [Amendment]) -> Bool {
@@ -103,4 +103,43 @@ spec fn Slate.is_fate_with(
   } else {
     now == was
   }
+}
+
+pub proof fn withdrawn_can_return(before: Slate, after: Slate, index: Size) {
+  require index < before.fates.size, before.fates[index].is_undecided(), before.all_are_adoptable()
+  require only_brings_down(before, after, index), after.fates[index] is :withdrawn
+  claim after.can_take_up(index)
+  claim every other in 0..before.fates.size {
+    after.returns_with(index, other) == (after.fates[other] != before.fates[other])
+  }
+
+  fallen_return(before, after, index, before.fates.size)
+  all_rest_as_before(before.amendments, after.amendments)
+  prove every earlier in 0..index { after.fates[earlier] == before.fates[earlier] }
+  prove after.is_recoverable(index)
+  prove every parent: Size, clause: Int {
+    is_freed(after.amendments, after.fates, parent, clause)
+      == is_freed(before.amendments, before.fates, parent, clause)
+  }
+
+  prove every a in 0..before.fates.size, b in 0..before.fates.size {
+    if before.fates[a] is :adopted | :merged and before.fates[b].is_undecided() {
+      not after.still_clash(b, a)
+    }
+  }
+
+  prove every other, fate in before.fates {
+    if fate.is_undecided() { after.can_stand(other) }
+  }
+}
+
+// Among the first `count` amendments, those that would come back are those that went out.
+proof fn fallen_return(before: Slate, after: Slate, index: Size, count: Size) {
+  require index < before.fates.size, count <= before.fates.size, before.fates[index].is_undecided()
+  require only_brings_down(before, after, index), after.fates[index] is :withdrawn
+  claim every other in 0..count {
+    after.returns_with(index, other) == (after.fates[other] != before.fates[other])
+  }
+
+  if count > 0 { fallen_return(before, after, index, count - 1) }
 }
