@@ -45,7 +45,6 @@ pub fn running_order(slate: Slate, rules: Rules, kept: [Size] = []) -> List<List
   prove is_grouping(slate, kept, groups)
   for edit group in groups { rank(slate, rules.ranking, edit group) }
 
-  prove is_grouping(slate, kept, groups)
   needed_first(slate, groups)
 }
 
@@ -142,6 +141,7 @@ fn group_labels(slate: Slate, kept: [Size], standing: [Size]) -> List<Int> {
 
   var labels = List.filled_by(slate.fates.size, index => index)
   for done, a in standing {
+    // The labels are right for the amendments that are done.
     invariant labels_are_linked(slate, kept, labels)
       and labels_rivals_alike(slate, labels, standing[..done])
 

@@ -536,7 +536,6 @@ fn Slate.fates_with(self, index: Size, was_admitted: [Bool]) -> List<Fate> {
   var fates = List<Fate>()
   for other, fate in @fates {
     invariant fates.size == other
-    invariant every done in 0..other { @is_fate_with(index, was_admitted, fates, done) }
 
     fates.push(
       if other != index and not (fate is :fallen(needed) and not fates[needed].is_lost()) {

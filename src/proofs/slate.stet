@@ -115,21 +115,9 @@ pub proof fn withdrawn_can_return(before: Slate, after: Slate, index: Size) {
 
   fallen_return(before, after, index, before.fates.size)
   all_rest_as_before(before.amendments, after.amendments)
-  prove every earlier in 0..index { after.fates[earlier] == before.fates[earlier] }
-  prove after.is_recoverable(index)
   prove every parent: Size, clause: Int {
     is_freed(after.amendments, after.fates, parent, clause)
       == is_freed(before.amendments, before.fates, parent, clause)
-  }
-
-  prove every a in 0..before.fates.size, b in 0..before.fates.size {
-    if before.fates[a] is :adopted | :merged and before.fates[b].is_undecided() {
-      not after.still_clash(b, a)
-    }
-  }
-
-  prove every other, fate in before.fates {
-    if fate.is_undecided() { after.can_stand(other) }
   }
 }
 
