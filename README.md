@@ -51,7 +51,7 @@ The last reply has `"wording":{"amendments":[2],"clauses":["Eight Sundays a year
 4. Each amendment meets those ahead of it that it's incompatible with, two at a time, and the loser is out. One that has no rival left is put against the motion's text.
 5. An amendment waits until those that it `needs` are adopted, and falls if one of them is lost. If amendments wait for each other in a circle, one of them meets its first rival anyway, and the question's `assumes` lists that rival's `needs` that are still undecided. The circle is traced from the first amendment in the running order that has what it needs.
 6. If that question would put an amendment with undecided sub-amendments, the next question among those is put instead, taking the contestant that's ahead first. They're grouped and ranked as amendments are, with their parent's changes in place of the clauses.
-7. The groups are fixed when the debate closes, by the words as filed. But each question is worked out afresh, by the current changes, so two amendments that no longer share a clause don't meet unless one lists the other.
+7. The groups are fixed when the debate closes, by the words as filed, and change only to let in an amendment that's taken up. But each question is worked out afresh, by the current changes, so two amendments that no longer share a clause don't meet unless one lists the other.
 8. The final vote adopts or rejects the motion as amended.
 
 ## Routes
@@ -72,6 +72,7 @@ Bodies are JSON, and a field with `?` is optional. An error has a code in `error
 | clerk, council | `POST /motions/:id/amendments` | `mover`, `changes`, `amends?`, `needs?`, `incompatible_with?` |
 | chair | `POST /motions/:id/amendments/:number/ruling` | `admissible`, and a `reason` if it isn't |
 | clerk | `POST /motions/:id/amendments/:number/withdrawal` | |
+| clerk | `POST /motions/:id/amendments/:number/take-up` | `mover` |
 | chair | `POST /motions/:id/incompatibilities` | `amendments` (two numbers), `reason` |
 | clerk | `POST /motions/:id/procedural-motions` | `kind` (`postpone` or `send_back`), `mover` |
 | clerk | `DELETE /motions/:id/procedural-motions/:kind` | |
@@ -90,6 +91,15 @@ An amendment with `"amends": 2` is a sub-amendment of amendment 2, its parent. I
 
 The floor's `groups` leaves them out, and `sub_groups` has `{"amends": 2, "groups": [[3], [4]]}` for each parent. A question on them shows the parent under `parent`. On "yes" a sub-amendment is `merged`, and from then on its parent also shows `current_changes`, which are what enter the wording. The wording's `amendments` includes the merged sub-amendments of adopted parents. Undecided sub-amendments fall when their parent goes out.
 
+### Taking up a withdrawn amendment
+If a citizen maintains an amendment or a sub-amendment that its mover has withdrawn, the clerk records a take-up, while the debate is open or during the voting. The amendment gets back the status that it had, and so does what fell with it. It shows `taken_up_by` and `taken_up_at`, beside `withdrawn_by` and `withdrawn_at`. If it was out when the debate closed, the groups become what they would have been with it in. One that fell with it stays fallen if it also needs another that's out, and its `fell_with` then names that one.
+
+It's 409 `cannot_take_up`, with a message to read out, if the amendment isn't withdrawn, its motion is decided or withdrawn, or it needs or amends one that's out. The same goes if it, or one that would come back with it:
+- is incompatible with one that has been adopted or merged
+- amends one that has been put to a vote
+- couldn't be adopted with all that it needs, after a later ruling of incompatibility
+- never had its ruling, and the debate is closed.
+
 ## What's proved, checked and tested
 **Proved of the wording:**
 - The adopted wording is the motion with all of the adopted amendments' current changes, and no others. Those are the changes as filed, with just the amendment's own merged sub-amendments made. None of those changes overwrites another, and no merged sub-amendment overwrites another.
@@ -100,13 +110,15 @@ The floor's `groups` leaves them out, and `sub_groups` has `{"amends": 2, "group
 - While the debate is open, an amendment is accepted unless the motion has 200, it refers to one that doesn't exist, it refers to one at the wrong level, it needs or amends one that's out, or it couldn't be adopted with all that it needs. Its changes are accepted exactly when they're within the text and alter no clause twice, or for a sub-amendment, when they reword or drop changes that its parent has, and name none twice.
 - An admission or an exclusion is accepted exactly when the amendment is waiting for one, and a withdrawal exactly when it's undecided, hasn't been put, isn't protected, and no undecided amendment that's protected needs it, directly or through others. An amendment is *protected* once it has won a contest, or one of its sub-amendments has been put. An admission admits it and changes nothing else. An exclusion or a withdrawal takes out that amendment, those that need it and their undecided sub-amendments, and no others.
 - A ruling that two amendments are incompatible is accepted exactly when the debate is open, both are undecided, they have the same parent or none, they aren't incompatible yet, and no undecided amendment would need both in the text. A shared clause doesn't count against it while either has an undecided sub-amendment. It adds the earlier to the later's `incompatible_with`, and changes nothing else in the debate. The limit of 200 such rulings is only tested.
+- A take-up is accepted exactly when the debate isn't decided and none of the reasons above applies, of which the motion's withdrawal is only tested. It brings back that amendment, and the fallen ones that then lack nothing. It changes no other, except for the `fell_with` of one that had fallen with those and stays out. One that's refused changes nothing in the debate.
+- Straight after any withdrawal, a take-up is accepted and leaves the debate exactly as it was, provided that it's told rightly which amendments had been admitted. Nothing else brings back an amendment that's withdrawn or has fallen, and nothing at all brings back one that was excluded, beaten or rejected.
 - After any of these steps or a vote, each undecided amendment can still be adopted with all that it needs.
 - Once an amendment is protected, only a show of hands can take it out.
 - By the final vote, every admitted amendment has been decided by a show of hands that's in the minutes, has been withdrawn, or has fallen with a lost amendment that it needed or amended.
 
 **Proved of the order of questions:**
 - No vote on the substance is taken while a motion to postpone or send back is pending, and no such motion is put after one. If both are pending, the assembly's `first_procedural` is put first.
-- When the debate closes, the groups hold each admitted amendment or sub-amendment exactly once. They're just the amendments that are linked by incompatibility, each group in the order of the assembly's `ranking`.
+- When the debate closes, the groups hold each admitted amendment or sub-amendment exactly once. They're just the amendments that are linked by incompatibility, each group in the order of the assembly's `ranking`. After that they change only when a take-up brings back an amendment that they lack. The same then holds of all that they had and all that came back.
 - Questions follow that order. A contest assumes an undecided amendment only when no question could be put without that. It's then between an amendment that has what it needs and the first of its rivals in that order.
 - No amendment is put while one of its sub-amendments is undecided. Those are put just when their parent would be, in their own order, and the holder's before the challenger's.
 - Once the debate is closed there's a next question until the motion is decided or put off. Working it out always ends and never crashes, and each vote leaves fewer matters open.
@@ -121,15 +133,16 @@ The floor's `groups` leaves them out, and `sub_groups` has `{"amends": 2, "group
 - A motion is adopted or rejected by its final vote alone, and postponed or sent back exactly when a vote for that carries. It isn't withdrawn while an admitted amendment waits.
 - Only the registrar gives roles. Only the chair records a vote, and only on a motion that's on an agenda.
 - Only the chair rules two amendments incompatible, and that ruling is never changed or removed. An amendment's `incompatible_with` changes only by such a ruling.
-- A motion's clauses and an amendment's changes, needs and parent stay as they were filed, and histories and recorded votes only grow.
+- A motion's clauses and an amendment's number, changes, needs and parent stay as they were filed, even if it's withdrawn and taken up, and histories and recorded votes only grow.
 
-**Where the proofs stop.** They take the store's word for how it keeps rows, and assume that memory doesn't run out. No stored rule protects a motion's title or author, or an amendment's mover or the record of who withdrew it, though no route edits them. Those that span tables cover data that began empty and was changed by these routes, and rows that an earlier version saved aren't checked against them until they change, though each time that a wording is put together, it's checked that no clause is changed twice. That a step is *accepted* is proved of the procedure's functions, and not of the routes that call them, which also test the caller's role, the request's fields and the motion's stage.
+**Where the proofs stop.** They take the store's word for how it keeps rows, and assume that memory doesn't run out. No stored rule protects a motion's title or author, or an amendment's mover or the record of who withdrew it or took it up, though no route edits them, except to record a later withdrawal or take-up. Those that span tables cover data that began empty and was changed by these routes, and rows that an earlier version saved aren't checked against them until they change, though each time that a wording is put together, it's checked that no clause is changed twice. That a step is *accepted* is proved of the procedure's functions, and not of the routes that call them, which also test the caller's role, the request's fields and the motion's stage.
 
 **Only tested:**
 - Turning requests into amendments and votes, and results into JSON. That includes an amendment's `amends`, `needs`, `incompatible_with`, width and place, showing its `current_changes`, and the ids and words of questions. Generated amendments and sub-amendments are taken through the server, and the wording is judged from the requests and replies alone.
-- That a withdrawal shows its clerk and its time, and that the minutes list incompatibilities oldest first.
+- Finding from the chair's rulings whether an amendment that comes back had been admitted, and finding the assembly whose rules rank it.
+- That a withdrawal shows its clerk and its time, that a take-up shows its citizen and its time, and that the minutes list incompatibilities oldest first.
 - The order of the groups among themselves, how they're divided between `groups` and `sub_groups`, and which amendment in a circle is the one to meet its rival.
 - Which other steps each stage of a motion allows, and who may take them.
 - Surviving crashes and simultaneous requests.
-- Speed. The built server is tested with 100 motions on an agenda, and 200 clauses, 200 amendments and 200 rulings of incompatibility for a motion, where a vote takes a few milliseconds, or some tens of them if half of the amendments are sub-amendments that drop 199 changes each.
+- Speed. The built server is tested with 100 motions on an agenda, and 200 clauses, 200 amendments and 200 rulings of incompatibility for a motion, where a vote takes a few milliseconds, or some tens of them if half of the amendments are sub-amendments that drop 199 changes each. A take-up that brings back all 200 takes under 0.1 s.
 - Room. That test has 512 MB of memory, and runs after citizens have submitted all that the server will take.
