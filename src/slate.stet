@@ -494,24 +494,7 @@ pub fn Slate.take_up(edit self, index: Size, was_admitted: [Bool]) {
     if fate.is_undecided() and @fates[other].is_lost() { @check_can_stand(other) }
   }
 
-  prove every other, fate in fates { (fate is :merged) == (@fates[other] is :merged) }
-  prove every parent: Size, clause: Int {
-    is_freed(@amendments, fates, parent, clause) == is_freed(@amendments, @fates, parent, clause)
-  }
-
-  prove every other, fate in fates {
-    if not fate.is_lost() and @fates[other].is_lost() { @can_stand(other) }
-  }
-
-  prove every a in 0..fates.size, b in 0..fates.size, clause in @amendments[b].clauses {
-    if fates[a] is :adopted | :merged
-        and a != b
-        and not fates[b].is_lost()
-        and @amendments[a].amends == @amendments[b].amends {
-      not (@still_touches(a, clause) and @still_touches(b, clause))
-    }
-  }
-
+  proof carried_stay_unopposed(self, fates)
   @fates = fates
 }
 

@@ -131,3 +131,30 @@ proof fn fallen_return(before: Slate, after: Slate, index: Size, count: Size) {
 
   if count > 0 { fallen_return(before, after, index, count - 1) }
 }
+
+// If all that come back can stand, none that's in shares a clause with one that has been carried.
+proof fn carried_stay_unopposed(slate: Slate, fates: [Fate]) {
+  require fates.size == slate.fates.size
+  require every other, fate in fates {
+    (fate is :merged) == (slate.fates[other] is :merged)
+      and (fate is :adopted) == (slate.fates[other] is :adopted)
+  }
+
+  require every other, fate in fates {
+    if not fate.is_lost() and slate.fates[other].is_lost() { slate.can_stand(other) }
+  }
+
+  claim every parent: Size, clause: Int {
+    is_freed(slate.amendments, fates, parent, clause)
+      == is_freed(slate.amendments, slate.fates, parent, clause)
+  }
+
+  claim every a in 0..fates.size, b in 0..fates.size, clause in slate.amendments[b].clauses {
+    if fates[a] is :adopted | :merged
+        and a != b
+        and not fates[b].is_lost()
+        and slate.amendments[a].amends == slate.amendments[b].amends {
+      not (slate.still_touches(a, clause) and slate.still_touches(b, clause))
+    }
+  }
+}
