@@ -104,22 +104,29 @@ It's 409 `cannot_take_up`, with a message to read out, if the amendment isn't wi
 **Proved of the wording:**
 - The adopted wording is the motion with all of the adopted amendments' current changes, and no others. Those are the changes as filed, with just the amendment's own merged sub-amendments made. None of those changes overwrites another, and no merged sub-amendment overwrites another.
 - Once an amendment has been put, nothing more is merged into it, and what was merged stays so.
-- Two incompatible amendments are never both adopted, nor two incompatible sub-amendments both merged, whether they were filed as such or the chair ruled so later, and none is adopted without those that it needs. The clauses that count for this are just those that an amendment's current changes replace or strike.
+- Two amendments are never both adopted if their current changes replace or strike the same clause, or if one lists the other in `incompatible_with`, whether it was filed so or the chair's ruling was accepted. Nor are two incompatible sub-amendments both merged.
+- That doesn't cover a ruling that was refused, even as `already_incompatible`. Two amendments that only shared a clause can both be adopted once a sub-amendment drops it, and a withdrawn sub-amendment can be taken up when it's too late for the chair to rule.
+- No amendment is adopted without those that it needs.
 
 **Proved of amendments, including sub-amendments:**
 - While the debate is open, an amendment is accepted unless the motion has 200, it refers to one that doesn't exist, it refers to one at the wrong level, it needs or amends one that's out, or it couldn't be adopted with all that it needs. Its changes are accepted exactly when they're within the text and alter no clause twice, or for a sub-amendment, when they reword or drop changes that its parent has, and name none twice.
-- An admission or an exclusion is accepted exactly when the amendment is waiting for one, and a withdrawal exactly when it's undecided, hasn't been put, isn't protected, and no undecided amendment that's protected needs it, directly or through others. An amendment is *protected* once it has won a contest, or one of its sub-amendments has been put. An admission admits it and changes nothing else. An exclusion or a withdrawal takes out that amendment, those that need it and their undecided sub-amendments, and no others.
+- An admission or an exclusion is accepted exactly when the amendment is waiting for one. An admission admits it and changes nothing else.
+- An amendment is *protected* once it has won a contest, or one of its sub-amendments has been put. Only a show of hands can then take it out.
+- A withdrawal is accepted exactly when the amendment is undecided, hasn't been put, isn't protected, and isn't needed by an undecided one that's protected, directly or through others.
+- An exclusion or a withdrawal takes out that amendment, those that need it and their undecided sub-amendments, and no others.
 - A ruling that two amendments are incompatible is accepted exactly when the debate is open, both are undecided, they have the same parent or none, they aren't incompatible yet, and no undecided amendment would need both in the text. A shared clause doesn't count against it while either has an undecided sub-amendment. It adds the earlier to the later's `incompatible_with`, and changes nothing else in the debate. The limit of 200 such rulings is only tested.
-- A take-up is accepted exactly when the debate isn't decided and none of the reasons above applies, of which the motion's withdrawal is only tested. It brings back that amendment, and the fallen ones that then lack nothing. It changes no other, except for the `fell_with` of one that had fallen with those and stays out. One that's refused changes nothing in the debate.
-- Straight after any withdrawal, a take-up is accepted and leaves the debate exactly as it was, provided that it's told rightly which amendments had been admitted. Nothing else brings back an amendment that's withdrawn or has fallen, and nothing at all brings back one that was excluded, beaten or rejected.
+- A take-up is refused just for the reasons under "Taking up a withdrawn amendment", and then changes nothing in the debate. The refusal for a withdrawn motion is only tested.
+- A take-up brings back that amendment, and each that fell with it, unless that still needs or amends one that's out. It changes no other, except for the `fell_with` of one that stays out.
+- Straight after any withdrawal, a take-up is accepted and leaves the debate exactly as it was. Finding whether each amendment had been admitted, which decides the status that it gets back, is only tested.
+- Only a take-up brings back an amendment that's withdrawn or has fallen. Nothing brings back one that was excluded, beaten or rejected.
 - After any of these steps or a vote, each undecided amendment can still be adopted with all that it needs.
-- Once an amendment is protected, only a show of hands can take it out.
 - By the final vote, every admitted amendment has been decided by a show of hands that's in the minutes, has been withdrawn, or has fallen with a lost amendment that it needed or amended.
 
 **Proved of the order of questions:**
 - No vote on the substance is taken while a motion to postpone or send back is pending, and no such motion is put after one. If both are pending, the assembly's `first_procedural` is put first.
-- When the debate closes, the groups hold each admitted amendment or sub-amendment exactly once. They're just the amendments that are linked by incompatibility, each group in the order of the assembly's `ranking`. After that they change only when a take-up brings back an amendment that they lack. The same then holds of all that they had and all that came back.
-- Questions follow that order. A contest assumes an undecided amendment only when no question could be put without that. It's then between an amendment that has what it needs and the first of its rivals in that order.
+- When the debate closes, the groups hold each admitted amendment or sub-amendment exactly once. A group has just the amendments that are linked by incompatibility, in the order of the assembly's `ranking`.
+- During the voting, the groups change only when a take-up brings back an amendment that they lack. They're then made again in the same way, from all that they had and all that came back.
+- Questions follow the order of the groups and their members. A contest assumes an undecided amendment only when no question could be put without that. It's then between an amendment that has what it needs and the first of its rivals in that order.
 - No amendment is put while one of its sub-amendments is undecided. Those are put just when their parent would be, in their own order, and the holder's before the challenger's.
 - Once the debate is closed there's a next question until the motion is decided or put off. Working it out always ends and never crashes, and each vote leaves fewer matters open.
 - A show of hands is accepted exactly when it answers the next question. It decides that question, and earlier votes stay as they were.
@@ -135,11 +142,15 @@ It's 409 `cannot_take_up`, with a message to read out, if the amendment isn't wi
 - Only the chair rules two amendments incompatible, and that ruling is never changed or removed. An amendment's `incompatible_with` changes only by such a ruling.
 - A motion's clauses and an amendment's number, changes, needs and parent stay as they were filed, even if it's withdrawn and taken up, and histories and recorded votes only grow.
 
-**Where the proofs stop.** They take the store's word for how it keeps rows, and assume that memory doesn't run out. No stored rule protects a motion's title or author, or an amendment's mover or the record of who withdrew it or took it up, though no route edits them, except to record a later withdrawal or take-up. Those that span tables cover data that began empty and was changed by these routes, and rows that an earlier version saved aren't checked against them until they change, though each time that a wording is put together, it's checked that no clause is changed twice. That a step is *accepted* is proved of the procedure's functions, and not of the routes that call them, which also test the caller's role, the request's fields and the motion's stage.
+**Where the proofs stop:**
+- When a step is *accepted*, and what it changes, are proved of the procedure's functions. It's only tested that each route takes the step that was asked for, on the right amendment, and saves the result. A route can also refuse a request for the caller's role, its fields or the motion's stage.
+- It isn't proved that a motion's title and author stay the same, or an amendment's mover, or the record of who withdrew it or took it up. No route edits them, except to record a later withdrawal or take-up.
+- The proofs that span tables cover data that began empty and was changed by these routes. Rows that an earlier version saved aren't checked against those rules until they change. But each time that a wording is put together, it's checked that no clause is changed twice.
+- The proofs take the store's word for how it keeps rows, and assume that memory doesn't run out.
 
 **Only tested:**
 - Turning requests into amendments and votes, and results into JSON. That includes an amendment's `amends`, `needs`, `incompatible_with`, width and place, showing its `current_changes`, and the ids and words of questions. Generated amendments and sub-amendments are taken through the server, and the wording is judged from the requests and replies alone.
-- Finding from the chair's rulings whether an amendment that comes back had been admitted, and finding the assembly whose rules rank it.
+- Finding the assembly whose rules rank an amendment that's taken up.
 - That a withdrawal shows its clerk and its time, that a take-up shows its citizen and its time, and that the minutes list incompatibilities oldest first.
 - The order of the groups among themselves, how they're divided between `groups` and `sub_groups`, and which amendment in a circle is the one to meet its rival.
 - Which other steps each stage of a motion allows, and who may take them.
