@@ -39,3 +39,38 @@ I saw each of these. Most follow from a choice that NOTES.md names, but they cou
 6. **The council can use up a motion's 200 amendments.** After 200 of its own, all excluded, one from the floor gets 409 `too_many`.
 7. **A show of hands that's entered wrongly can't be corrected,** even if it's the final vote.
 8. **A motion with every clause struck can be adopted,** and its wording is then empty.
+
+## 2027-01-09, a second review, at b7c9a55
+
+### What I tried
+I looked where the review above didn't, again on the built server. The code hasn't changed, so its bug is still open.
+- Ten steps at each of a motion's twelve stages, people who change roles, and two agendas racing a withdrawal.
+- What the public can still store once new motions are refused, which showed the bug below. 55,000 logins and logouts by strangers did no harm, nor did 300 readers who stalled on a long wording.
+- The data folder with a file cut short, corrupted or missing, reached through a link, replaced while in use, shared by two servers, or unable to grow. Only a journal that was cut short lost an acknowledged vote (gap 6).
+- Odd account names, misplaced and repeated fields, every list at several page sizes, and a repeated final vote with a reply of over 1 MiB.
+- Other large motions. The slowest vote took 0.25 s, with 100 amendments that each touch all 200 clauses, and a sub-amendment to each that drops 199. The slowest take-up took 0.22 s.
+
+### Bug: citizens' appeals can leave an assembly without room to vote
+**Input.** The server runs with `STET_MEMORY=256M`. An assembly is open with ten motions, each with ten admitted amendments that replace clause 1.
+1. 35 citizens each submit 100 motions, with the title "Roads" and the one clause "A".
+2. Four more submit motions with 200 clauses of 1,300 bytes, until one gets 507 `no_room`. That takes about 350.
+3. The reviewer excludes the 3,500 short motions, with the reason "No.".
+4. Their authors appeal each, with a reason of 20,000 bytes. About 3,160 get 200, and the rest get 507 `memory`.
+5. The chair closes the debate on the first motion, and gives each question its first answer.
+
+**The right answer.** Every show of hands is recorded. Rule 12 in NOTES.md says that what the public stores never leaves an assembly without room to vote, and README.md says that the motions already submitted can still be taken to their vote. Every request here is within the limits.
+
+**What the program did.** It recorded ten votes, and then answered `final` with 507 `memory`, "there's no room to save it". Adjourning got 409 `voting`, so the assembly could neither go on nor close. That happened in three runs of three. Twenty seconds later it took some more votes and stuck again, and a restart let it finish.
+
+In another run, the refused appeals were sent again with a reason of one letter, and got 200. Votes then stayed refused even after a restart, until `STET_MEMORY` was raised. That also happened with 512 MB and 70 citizens.
+
+It can happen without the reviewer, too. 590 citizens each submitted 100 motions whose title was 400 quotation marks. After step 2 they withdrew them, each request with its own `Idempotency-Key`. `final` then got the same 507, though it was accepted twenty seconds later. With titles of 400 letters, the voting went through.
+
+### For the owner to decide
+I saw each of these. No rule forbids them, but they could hurt a user.
+1. **A mover alone can keep a postponement from its vote.** It can be withdrawn even while it's the question before the assembly. Moving it again gets 409 `debate_closed`, and it can't be taken up as an amendment can. The same goes for sending back.
+2. **The record forgets procedural motions.** One that's withdrawn leaves no trace in the minutes or the history, and one that's voted on loses its mover's name.
+3. **An amendment that's sent twice is filed twice,** unless it has an `Idempotency-Key`. Two copies of an insertion aren't rivals, so if both are admitted and get "yes", the wording has that clause twice.
+4. **People who change roles can still act on their own business.** An author who joins the council can recommend their own motion, and a councillor who becomes the chair can admit their own amendment. The registrar can make themselves the chair.
+5. **A name or a text needn't be what it seems.** A stranger can join as "chаir", with a Cyrillic "а", and the registrar and the record go by names alone. A title or a mover can be just a zero-width space, and a clause can be a NUL or hold a right-to-left override.
+6. **A journal that's cut short loses votes, and only the log says so.** With 300 bytes cut from the last entries in `state.1`, the server started with three of four acknowledged votes. That's the store's way of recovering, but README.md doesn't mention backups.
