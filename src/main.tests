@@ -1048,6 +1048,46 @@ test "what fell with a withdrawn amendment stays out if another that it needs wa
   })
 }
 
+// The two share clause 1, but it's their insertions that contradict each other.
+fn open_and_shut() -> Sitting {
+  Sitting([
+    changing([replacement(1, "P"), :insert(Insertion { after: 3, text: "Open." })]),
+    changing([replacement(1, "Q"), :insert(Insertion { after: 3, text: "Shut." })]),
+  ])
+}
+
+test "a ruling on two that share a clause outlasts a sub-amendment that's filed later" {
+  with_server(() => {
+    sitting = open_and_shut()
+    expect sitting.rule([1, 2]).status() == 201
+    expect sitting.field(2, "incompatible_with") == "[1]"
+    expect conflict(sitting.rule([1, 2])) == "already_incompatible"
+
+    sitting.canton.amend(sitting.id, amending(1, [dropping(1)]))
+    sitting.close_debate()
+    sitting.vote("amendment-3", "yes")
+    sitting.vote("contest-1-2", "amendment-2")
+    sitting.carry(["amendment-2", "final"])
+    expect sitting.show("wording").body == `{"amendments":[2],"clauses":["Q","B","C","Shut."]}`
+  })
+}
+
+test "a ruling on two that share a clause outlasts a sub-amendment that's taken up" {
+  with_server(() => {
+    sitting = open_and_shut()
+    sitting.canton.amend(sitting.id, amending(1, [dropping(1)]))
+    expect sitting.withdraw(3).status() == 200
+    expect sitting.rule([1, 2]).status() == 201
+
+    sitting.close_debate()
+    expect sitting.take_up(3).status() == 200
+    sitting.vote("amendment-3", "yes")
+    sitting.vote("contest-1-2", "amendment-1")
+    sitting.carry(["amendment-1", "final"])
+    expect sitting.show("wording").body == `{"amendments":[1,3],"clauses":["A","B","C","Open."]}`
+  })
+}
+
 test "a motion is sent back, then postponed, and its amendment is still put" {
   with_server(() => {
     canton = Canton()
