@@ -373,6 +373,11 @@ pub fn Slate.rule_incompatible(edit self, earlier: Size, later: Size) {
     has_set_apart(old self, self, earlier, later)
   }
 
+  // Whether the ruling is accepted or found needless, the two can't both enter the text.
+  claim if (old self).is_for_chair_to_part(earlier, later) {
+    are_apart_for_good(@amendments, earlier, later)
+  }
+
   if not (earlier < later < @amendments.size) {
     fail error.bad_request(
       "it has to name two different amendments that exist",
@@ -419,6 +424,35 @@ pub spec fn Slate.can_set_apart(self, earlier: Size, later: Size) -> Bool {
         and rests_on(@amendments, index, earlier)
         and rests_on(@amendments, index, later))
     }
+}
+
+// Both are undecided, they have the same parent or none, and no undecided amendment rests on both.
+spec fn Slate.is_for_chair_to_part(self, earlier: Size, later: Size) -> Bool {
+  earlier < later < @amendments.size
+    and @amendments[earlier].amends == @amendments[later].amends
+    and @fates[earlier] is :filed | :admitted
+    and @fates[later] is :filed | :admitted
+    and every index, fate in @fates {
+      not (fate is :filed | :admitted
+        and rests_on(@amendments, index, earlier)
+        and rests_on(@amendments, index, later))
+    }
+}
+
+// One lists the other, or they're sub-amendments that name the same change. Two that share a clause
+// aren't, since a sub-amendment may drop it.
+spec fn are_apart_for_good(amendments: [Amendment], a: Size, b: Size) -> Bool {
+  a != b
+    and a < amendments.size
+    and b < amendments.size
+    and (are_declared_apart(amendments, a, b)
+      or (amendments[a].amends is not none and are_incompatible(amendments, a, b)))
+}
+
+// That holds of any slate, and so whatever has been filed, withdrawn or taken up.
+pub proof fn apart_for_good_are_never_both_carried(slate: Slate, a: Size, b: Size) {
+  require are_apart_for_good(slate.amendments, a, b)
+  claim not (slate.fates[a] is :adopted | :merged and slate.fates[b] is :adopted | :merged)
 }
 
 // The later amendment lists the earlier as incompatible, and nothing else has changed.
