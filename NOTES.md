@@ -7,7 +7,7 @@
 4. Where does an amendment go that was withdrawn before the debate closed, and is taken up during the voting? The groups become what they would have been if it had been in at the close. The chair can no longer rule it incompatible with another.
 
 ## Rules that must always hold
-1. Two incompatible amendments, or sub-amendments, never both enter the final text, whether they were filed as such or the chair ruled so later.
+1. Two incompatible amendments, or sub-amendments, never both enter the final text, whether they were filed as such or the chair ruled so later, and whatever is filed, withdrawn or taken up afterwards.
 2. No admitted amendment or sub-amendment is passed over. Before the final vote, each is voted on, withdrawn, or shown to have fallen with its parent or with another that it needed.
 3. Motions to postpone or send back are decided before the substance.
 4. No amendment enters the text without those that it needs.
@@ -41,7 +41,7 @@
 - A request that's at the wrong level gets 400 `wrong_level`, even if it also names an amendment that's out.
 - A question's `parent` is the whole amendment, shown as under `amendments`.
 - A parent that's still waiting for its own ruling comes last in `sub_groups`, in the order of filing.
-- The chair can rule two undecided amendments incompatible whenever one could be filed. It's then as if the later had been filed with the earlier at the end of its `incompatible_with`. Two that share a clause can be ruled so only while one of them has an undecided sub-amendment, admitted or not.
+- The chair can rule two undecided amendments incompatible whenever one could be filed. It's then as if the later had been filed with the earlier at the end of its `incompatible_with`. That's refused as `already_incompatible` only if one lists the other, or they're sub-amendments that name the same change.
 - Insertions touch no clause, so they compete only if declared incompatible. Those at one place appear in the order of filing, and a reworded one keeps its parent's place.
 - An amendment can be withdrawn until it's first put to a vote, except while an undecided amendment that has won a contest needs it, directly or through others. That winner still falls if a show of hands defeats what it needs. Once a show of hands on any of its sub-amendments is recorded, an undecided parent is protected as such a winner is.
 - A withdrawn amendment shows which clerk withdrew it, and when, unless it was withdrawn before that was recorded. That stays on record if it's taken up, and one that's withdrawn and taken up more than once shows the latest of each.

@@ -305,7 +305,7 @@ fn Model.may_rule(self, earlier: Int, later: Int) -> Bool {
   if @parent(earlier) != @parent(later) or @are_declared_rivals(earlier, later) { return false }
   var after = copy self
   after.ruled.add((earlier, later))
-  (not @are_rivals(earlier, later) or @has_sub(earlier) or @has_sub(later))
+  (@parent(later) is none or not @are_rivals(earlier, later))
     and @standing.all(index => after.is_adoptable(index))
 }
 

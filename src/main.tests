@@ -469,7 +469,7 @@ test "two amendments can't be ruled incompatible while an undecided one rests on
   })
 }
 
-test "an incompatibility needs two amendments that aren't yet rivals, a reason and an open debate" {
+test "an incompatibility needs two different amendments, a reason and an open debate" {
   with_server(() => {
     wide = `{"mover":"Cy","changes":[{"action":"replace","clause":1,"text":"b"},{"action":"replace","clause":2,"text":"b"}]}`
     sitting = Sitting([replacing(1, "a"), wide, replacing(2, "c")])
@@ -484,7 +484,7 @@ test "an incompatibility needs two amendments that aren't yet rivals, a reason a
         == 400
     }
 
-    expect conflict(sitting.rule([1, 2])) == "already_incompatible"
+    expect sitting.rule([1, 2]).status() == 201
     expect sitting.rule([1, 3]).status() == 201 and sitting.rule([3, 4]).status() == 201
     expect sitting.show("amendments").text_at("amendments.3.status") == "filed"
 
@@ -681,6 +681,7 @@ test "sub-amendments that name the same change meet in a contest" {
 test "so do sub-amendments that the chair rules incompatible" {
   with_server(() => {
     sitting = rival_subs()
+    expect conflict(sitting.rule([2, 4])) == "already_incompatible"
     expect sitting.rule([2, 3]).status() == 201
     expect sitting.sub_groups() == `[{"amends":1,"groups":[[4,3,2]]}]`
     sitting.close_debate()
@@ -1558,8 +1559,10 @@ test "any amendments, voted on in any way, leave the wording that the hands chos
       } else if reply.status() == 201 {
         edit later = filed.get(max(a, b)) else panic("it was filed")
         later.incompatible_with.push(min(a, b))
+      } else if conflict(reply) == "already_incompatible" {
+        expect (filed.get(max(a, b)) else panic("it was filed")).incompatible_with.has(min(a, b))
       } else {
-        expect conflict(reply) is "too_late" | "already_incompatible" | "contradictory_needs"
+        expect conflict(reply) is "too_late" | "contradictory_needs"
       }
     }
 

@@ -390,9 +390,8 @@ pub fn Slate.rule_incompatible(edit self, earlier: Size, later: Size) {
     fail error.conflict("one of the amendments is already out", code: "too_late")
   }
 
-  // A sub-amendment might yet drop a clause that they share, and the ruling would outlast that.
-  might_part = @has_undecided_sub(earlier) or @has_undecided_sub(later)
-  if lists_other(@amendments, earlier, later) or (@are_rivals(earlier, later) and not might_part) {
+  // Sharing a clause isn't enough, since a sub-amendment may yet be filed or taken up to drop it.
+  if lists_other(@amendments, earlier, later) or (@is_sub(later) and @are_rivals(earlier, later)) {
     fail error.conflict("the amendments are already incompatible", code: "already_incompatible")
   }
 
@@ -410,20 +409,8 @@ pub fn Slate.rule_incompatible(edit self, earlier: Size, later: Size) {
   proof all_rest_as_before(old @amendments, @amendments)
 }
 
-// Both are undecided, they have the same parent or none, they aren't yet incompatible for
-// good, and no undecided amendment rests on both.
 pub spec fn Slate.can_set_apart(self, earlier: Size, later: Size) -> Bool {
-  earlier < later < @amendments.size
-    and @amendments[earlier].amends == @amendments[later].amends
-    and @fates[earlier] is :filed | :admitted
-    and @fates[later] is :filed | :admitted
-    and not are_declared_apart(@amendments, earlier, later)
-    and not (@still_clash(earlier, later) and @is_settled(earlier) and @is_settled(later))
-    and every index, fate in @fates {
-      not (fate is :filed | :admitted
-        and rests_on(@amendments, index, earlier)
-        and rests_on(@amendments, index, later))
-    }
+  @is_for_chair_to_part(earlier, later) and not are_apart_for_good(@amendments, earlier, later)
 }
 
 // Both are undecided, they have the same parent or none, and no undecided amendment rests on both.

@@ -126,13 +126,14 @@ fn ruling_refusal(slate: Slate, earlier: Size, later: Size) -> Text {
   "ruled"
 }
 
-test "amendments that share a clause can be ruled incompatible while a sub-amendment is undecided" {
+test "amendments that share a clause can be ruled incompatible, whatever sub-amendments they have" {
   var slate = admitted([touching([1]), touching([1])])
+  expect ruling_refusal(slate, 0, 1) == "ruled"
   sub = slate.file(amending(each(0, 1), [1]))
   expect ruling_refusal(slate, 0, 1) == "ruled"
   expect ruling_refusal(overlapping([0]), 0, 1) == "already_incompatible"
   slate.lose(sub, :withdrawn)
-  expect ruling_refusal(slate, 0, 1) == "already_incompatible"
+  expect ruling_refusal(slate, 0, 1) == "ruled"
 }
 
 test "a sub-amendment can be ruled incompatible only with another of the same parent" {
