@@ -1089,6 +1089,55 @@ test "a ruling on two that share a clause outlasts a sub-amendment that's taken 
   })
 }
 
+// The chair rules on 1 and 2 while 1 is withdrawn, and the debate closes.
+fn ruled_while_withdrawn() -> Sitting {
+  sitting = Sitting([inserting(1, "The fee is 10.")])
+  expect sitting.withdraw(1).status() == 200
+  sitting.canton.amend(sitting.id, inserting(1, "The fee is 20."))
+  expect sitting.rule([1, 2]).status() == 201
+  expect sitting.field(1, "status") == `"withdrawn"`
+  sitting.close_debate()
+  sitting
+}
+
+test "a ruling on a withdrawn amendment holds when it's taken up" {
+  with_server(() => {
+    sitting = ruled_while_withdrawn()
+    expect sitting.take_up(1).status() == 200
+    expect sitting.groups() == "[[1,2]]"
+    sitting.vote("contest-1-2", "amendment-1")
+    sitting.carry(["amendment-1", "final"])
+    expect sitting.show("wording").json_at("clauses") == `["A","The fee is 10.","B","C"]`
+  })
+}
+
+test "a ruling on a withdrawn amendment keeps it out once the other is adopted" {
+  with_server(() => {
+    sitting = ruled_while_withdrawn()
+    sitting.vote("amendment-2", "yes")
+    expect sitting.refuse_take_up(1).contains("incompatible with amendment 2")
+  })
+}
+
+test "a ruling on a withdrawn and a fallen amendment holds, but an excluded one gets none" {
+  with_server(() => {
+    sitting = Sitting([inserting(1, "X"), replacing(2, "P"), inserting(3, "Y", needs: [2])])
+    _ = sitting.file(inserting(1, "Z"))
+    _ = sitting.canton.chair.post("/motions/{sitting.id}/amendments/4/ruling", inadmissible)
+    expect conflict(sitting.rule([1, 4])) == "too_late"
+
+    for number in [1, 2] { expect sitting.withdraw(number).status() == 200 }
+    expect sitting.rule([1, 3]).status() == 201
+    expect conflict(sitting.rule([1, 3])) == "already_incompatible"
+
+    sitting.close_debate()
+    expect conflict(sitting.rule([1, 2])) == "debate_closed"
+    for number in [1, 2] { expect sitting.take_up(number).status() == 200 }
+    sitting.vote("amendment-2", "yes")
+    expect sitting.question() == "contest-1-3"
+  })
+}
+
 test "a motion is sent back, then postponed, and its amendment is still put" {
   with_server(() => {
     canton = Canton()
