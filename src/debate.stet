@@ -7,7 +7,7 @@ import ./order { Delay, Rules, is_grouping, is_ranked, running_order }
 import ./person { Signature }
 import ./question { Question, is_next, may_be_put, next_on_substance, puts_only_settled }
 import ./slate {
-  Amendment, Fate, Slate, cannot_take_up, withdrawn_can_return, has_added, has_set_apart,
+  Amendment, Fate, Slate, cannot_take_up, withdrawn_can_return, has_added, has_set_apart, is_final,
   is_same_or_fallen, number_of, only_brings_back, only_brings_down, rests_on,
 }
 
@@ -160,7 +160,7 @@ spec fn follows(before: Debate, after: Debate) -> Bool {
     and after.votes[..before.votes.size] == before.votes
     and (before.phase is not :decided(_) or after.phase == before.phase)
     and every index, fate in before.slate.fates {
-      fate is :filed | :admitted | :withdrawn | :fallen(_) or after.slate.fates.get(index) == fate
+      not is_final(fate) or after.slate.fates.get(index) == fate
     }
 }
 

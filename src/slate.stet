@@ -59,6 +59,11 @@ pub fn Fate.is_undecided(self) -> Bool { self is :filed | :admitted }
 // Whether the amendment is out. A merged one never is, even if its parent is.
 pub fn Fate.is_lost(self) -> Bool { not @is_undecided() and self is not :adopted | :merged }
 
+// A debate claims that no step changes such a fate, so any other amendment may yet enter the text.
+pub spec fn is_final(fate: Fate) -> Bool {
+  fate is not :filed | :admitted | :withdrawn | :fallen(_)
+}
+
 pub type Slate { pub readonly amendments: List<Amendment>, pub readonly fates: List<Fate> }
   claim @fates.size == @amendments.size
 
@@ -413,12 +418,13 @@ pub spec fn Slate.can_set_apart(self, earlier: Size, later: Size) -> Bool {
   @is_for_chair_to_part(earlier, later) and not are_apart_for_good(@amendments, earlier, later)
 }
 
-// Both are undecided, they have the same parent or none, and no undecided amendment rests on both.
+// Each is undecided or might be again, they have the same parent or none, and no undecided
+// amendment rests on both.
 spec fn Slate.is_for_chair_to_part(self, earlier: Size, later: Size) -> Bool {
   earlier < later < @amendments.size
     and @amendments[earlier].amends == @amendments[later].amends
-    and @fates[earlier] is :filed | :admitted
-    and @fates[later] is :filed | :admitted
+    and not is_final(@fates[earlier])
+    and not is_final(@fates[later])
     and every index, fate in @fates {
       not (fate is :filed | :admitted
         and rests_on(@amendments, index, earlier)
