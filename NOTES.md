@@ -4,7 +4,7 @@
 1. What becomes of an amendment that fell with the one that's taken up, but needs another that has gone out since? Rule 4 keeps it from coming back, so it stays `fallen`, and the take-up goes ahead. Its `fell_with` then names that other, as rule 2 requires. That's the one exception to rule 16.
 2. Should a take-up be refused because of one that would come back with it, as when that one's rival has been adopted? It is, since that one could be neither put nor shown to have fallen.
 3. Can an amendment that never had its ruling come back during the voting? It can't, since it would be `filed`, and the chair could be left without a question. So nor can the one that it fell with.
-4. Where does an amendment go that was withdrawn before the debate closed, and is taken up during the voting? The groups become what they would have been if it had been in at the close. The chair can no longer rule it incompatible with another.
+4. Where does an amendment go that was withdrawn before the debate closed, and is taken up during the voting? The groups become what they would have been if it had been in at the close. The chair has to have ruled on it by then.
 
 ## Rules that must always hold
 1. Two incompatible amendments, or sub-amendments, never both enter the final text, whether they were filed as such or the chair ruled so later, and whatever is filed, withdrawn or taken up afterwards.
@@ -41,7 +41,7 @@
 - A request that's at the wrong level gets 400 `wrong_level`, even if it also names an amendment that's out.
 - A question's `parent` is the whole amendment, shown as under `amendments`.
 - A parent that's still waiting for its own ruling comes last in `sub_groups`, in the order of filing.
-- The chair can rule two undecided amendments incompatible whenever one could be filed. It's then as if the later had been filed with the earlier at the end of its `incompatible_with`. That's refused as `already_incompatible` only if one lists the other, or they're sub-amendments that name the same change.
+- The chair can rule two amendments incompatible whenever one could be filed, if each is undecided, withdrawn or fallen. Only an undecided amendment that needs both counts against it. It's then as if the later had been filed with the earlier at the end of its `incompatible_with`. That's refused as `already_incompatible` only if one lists the other, or they're sub-amendments that name the same change.
 - Insertions touch no clause, so they compete only if declared incompatible. Those at one place appear in the order of filing, and a reworded one keeps its parent's place.
 - An amendment can be withdrawn until it's first put to a vote, except while an undecided amendment that has won a contest needs it, directly or through others. That winner still falls if a show of hands defeats what it needs. Once a show of hands on any of its sub-amendments is recorded, an undecided parent is protected as such a winner is.
 - A withdrawn amendment shows which clerk withdrew it, and when, unless it was withdrawn before that was recorded. That stays on record if it's taken up, and one that's withdrawn and taken up more than once shows the latest of each.

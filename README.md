@@ -84,7 +84,7 @@ Bodies are JSON, and a field with `?` is optional. An error has a code in `error
 
 A change is `{"action": "replace", "clause": 1, "text": "…"}`, `{"action": "strike", "clause": 1}` or `{"action": "insert", "after": 0, "text": "…"}`. Clause numbers are those of the submitted motion. `needs` and `incompatible_with` list the numbers of earlier amendments.
 
-If two undecided amendments turn out to contradict each other, the chair can rule them incompatible until the debate closes. That's worth doing even if they share a clause, since a sub-amendment may drop it. The later one's `incompatible_with` then lists the earlier, and the minutes list these rulings under `incompatibilities`, oldest first. A withdrawn amendment shows `withdrawn_by` and `withdrawn_at`.
+If two amendments turn out to contradict each other, the chair can rule them incompatible until the debate closes. **Before closing it, the chair should consider the withdrawn and fallen amendments too,** since they can be taken up during the voting, when it's too late to rule. A ruling is also worth making on two that share a clause, since a sub-amendment may drop it. The later one's `incompatible_with` then lists the earlier, and the minutes list these rulings under `incompatibilities`, oldest first. A withdrawn amendment shows `withdrawn_by` and `withdrawn_at`.
 
 ### Sub-amendments
 An amendment with `"amends": 2` is a sub-amendment of amendment 2, its parent. Its `changes` name the parent's changes as filed, counting from 1, and are `{"action": "reword", "change": 1, "text": "…"}` or `{"action": "drop", "change": 2}`. A reworded strike becomes a replacement. Two sub-amendments of one parent are incompatible if they name the same change, or are declared or ruled so. It's 400 `wrong_level` to make one incompatible with anything else, to amend or need one, or for one to need anything.
@@ -114,7 +114,7 @@ It's 409 `cannot_take_up`, with a message to read out, if the amendment isn't wi
 - An amendment is *protected* once it has won a contest, or one of its sub-amendments has been put. Only a show of hands can then take it out.
 - A withdrawal is accepted exactly when the amendment is undecided, hasn't been put, isn't protected, and isn't needed by an undecided one that's protected, directly or through others.
 - An exclusion or a withdrawal takes out that amendment, those that need it and their undecided sub-amendments, and no others.
-- A ruling that two amendments are incompatible is accepted exactly when the debate is open, both are undecided, they have the same parent or none, neither lists the other, they aren't sub-amendments that name the same change, and no undecided amendment would need both in the text. It adds the earlier to the later's `incompatible_with`, and changes nothing else in the debate. The limit of 200 such rulings is only tested.
+- A ruling that two amendments are incompatible is accepted exactly when the debate is open, each is undecided, withdrawn or fallen, they have the same parent or none, neither lists the other, they aren't sub-amendments that name the same change, and no undecided amendment would need both in the text. It adds the earlier to the later's `incompatible_with`, and changes nothing else in the debate. The limit of 200 such rulings is only tested.
 - A take-up is refused just for the reasons under "Taking up a withdrawn amendment", and then changes nothing in the debate. The refusal for a withdrawn motion is only tested.
 - A take-up brings back that amendment, and each that fell with it, unless that still needs or amends one that's out. It changes no other, except for the `fell_with` of one that stays out.
 - Straight after any withdrawal, a take-up is accepted and leaves the debate exactly as it was. Finding whether each amendment had been admitted, which decides the status that it gets back, is only tested.

@@ -300,8 +300,9 @@ fn Model.try_take_up(edit self, edit debate: Debate, choice: Few, rules: Rules) 
   for other, fate in debate.slate.fates { expect fate.is_undecided() == @standing.has(other) }
 }
 
+// Before the voting, an amendment that isn't standing is withdrawn or has fallen.
 fn Model.may_rule(self, earlier: Int, later: Int) -> Bool {
-  if earlier == later or not @standing.has(earlier) or not @standing.has(later) { return false }
+  if earlier == later or later >= @drafts.size { return false }
   if @parent(earlier) != @parent(later) or @are_declared_rivals(earlier, later) { return false }
   var after = copy self
   after.ruled.add((earlier, later))

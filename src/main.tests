@@ -465,7 +465,7 @@ test "two amendments can't be ruled incompatible while an undecided one rests on
     expect sitting.withdraw(4).status() == 200
     expect sitting.rule([1, 2]).status() == 201
     expect conflict(sitting.rule([2, 1])) == "already_incompatible"
-    expect conflict(sitting.rule([2, 4])) == "too_late"
+    expect sitting.rule([2, 4]).status() == 201
   })
 }
 

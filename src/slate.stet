@@ -59,6 +59,9 @@ pub fn Fate.is_undecided(self) -> Bool { self is :filed | :admitted }
 // Whether the amendment is out. A merged one never is, even if its parent is.
 pub fn Fate.is_lost(self) -> Bool { not @is_undecided() and self is not :adopted | :merged }
 
+// A take-up can bring back one that's withdrawn or has fallen.
+fn Fate.may_yet_be_put(self) -> Bool { @is_undecided() or self is :withdrawn | :fallen(_) }
+
 // A debate claims that no step changes such a fate, so any other amendment may yet enter the text.
 pub spec fn is_final(fate: Fate) -> Bool {
   fate is not :filed | :admitted | :withdrawn | :fallen(_)
@@ -391,7 +394,7 @@ pub fn Slate.rule_incompatible(edit self, earlier: Size, later: Size) {
   }
 
   check_same_parent(@amendments[earlier], @amendments[later])
-  if not @fates[earlier].is_undecided() or not @fates[later].is_undecided() {
+  if not @fates[earlier].may_yet_be_put() or not @fates[later].may_yet_be_put() {
     fail error.conflict("one of the amendments is already out", code: "too_late")
   }
 
