@@ -1138,6 +1138,62 @@ test "a ruling on a withdrawn and a fallen amendment holds, but an excluded one 
   })
 }
 
+fn Sitting.statuses(self) -> List<Text> { @listed().map(amendment => amendment.status) }
+
+// 1 is withdrawn. 2 amends it and 3 needs it, and neither has a ruling. 4 is admitted, and needs 3.
+fn withdrawn_under_unruled() -> Sitting {
+  sitting = Sitting([replacing(1, "P")])
+  for amendment in [amending(1, [rewording(1, "Z")]), replacing(2, "Q", needs: [1])] {
+    expect sitting.file(amendment).status() == 201
+  }
+
+  sitting.canton.amend(sitting.id, inserting(3, "X", needs: [3]))
+  expect sitting.withdraw(1).status() == 200
+  sitting
+}
+
+test "what never had a ruling lapses in a take-up during the voting, and doesn't block it" {
+  with_server(() => {
+    sitting = withdrawn_under_unruled()
+    sitting.close_debate()
+    expect sitting.take_up(1).status() == 200
+
+    power_loss()
+    start([])
+    expect sitting.statuses() == ["admitted", "lapsed", "lapsed", "fallen"]
+    expect sitting.listed().map(amendment => amendment.fell_with) == [none, none, none, 3]
+    expect sitting.refuse_take_up(2) == "amendment 2 isn't withdrawn"
+    sitting.carry(["amendment-1", "final"])
+    expect sitting.show("wording").json_at("clauses") == `["P","B","C"]`
+  })
+}
+
+test "nothing lapses in a take-up while the debate is open" {
+  with_server(() => {
+    sitting = withdrawn_under_unruled()
+    expect sitting.take_up(1).status() == 200
+    expect sitting.statuses() == ["admitted", "filed", "filed", "admitted"]
+  })
+}
+
+test "what has lapsed is still out when the debate opens again" {
+  with_server(() => {
+    sitting = withdrawn_under_unruled()
+    _ = sitting.canton.move_to("postpone", sitting.id)
+    sitting.close_debate()
+    expect sitting.take_up(1).status() == 200
+    sitting.vote("postpone", "yes")
+
+    ruling = sitting.canton.chair.post("/motions/{sitting.id}/amendments/3/ruling", admissible)
+    expect conflict(ruling) == "not_awaiting_ruling"
+    expect conflict(sitting.rule([1, 3])) == "too_late"
+    expect conflict(sitting.withdraw(3)) == "too_late"
+    expect conflict(sitting.file(replacing(3, "R", needs: [3]))) == "needs_lost_amendment"
+    expect sitting.withdraw(1).status() == 200 and sitting.take_up(1).status() == 200
+    expect sitting.statuses() == ["admitted", "lapsed", "lapsed", "fallen"]
+  })
+}
+
 test "a motion is sent back, then postponed, and its amendment is still put" {
   with_server(() => {
     canton = Canton()
