@@ -447,6 +447,65 @@ fn play(
   }
 }
 
+// Files the drafts, each as a sub-amendment if it names a parent, and admits those that have a
+// ruling. Returns which those are.
+fn Debate.file_all(edit self, drafts: [(Draft, Few?, Bool)]) -> List<Bool> {
+  var was_admitted = List<Bool>()
+  for (draft, parent, has_ruling) in drafts {
+    var amendment = draft.amendment(was_admitted.size)
+    if parent is some(index) and index < was_admitted.size {
+      amendment = amending(index, amendment.clauses)
+    }
+
+    index = @file(amendment) catch _ { continue }
+    if has_ruling { @rule_on(index, true) }
+    was_admitted.push(has_ruling)
+  }
+
+  was_admitted
+}
+
+// Whoever files an amendment that's never admitted gains nothing by it. The same steps are taken in
+// a second debate, where the chair has excluded each of those.
+test "an amendment that never had a ruling has no more say in the voting than an excluded one" (
+  drafts: [(Draft, Few?, Bool); 6],
+  withdrawn_early: [Few; 2],
+  rules: Rules,
+  turns: [(Few, Bool); 6],
+) {
+  var debate = Debate()
+  was_admitted = debate.file_all(drafts)
+  var excluding = copy debate
+  count = was_admitted.size
+  for index in 0..count {
+    if excluding.slate.fates[index] is :filed { excluding.rule_on(index, false) }
+  }
+
+  for index in withdrawn_early.map(choice => Size(choice % count)) {
+    if debate.slate.fates[index].is_undecided() { debate.withdraw(index) }
+    if excluding.slate.fates[index].is_undecided() { excluding.withdraw(index) }
+  }
+
+  while debate.slate.fates.find(:filed) is some(index) { debate.withdraw(index) }
+  debate.close(rules)
+  excluding.close(rules)
+
+  for (choice, is_carried) in turns {
+    index = Size(choice % count)
+    outcome = refusal(debate, it => it.take_up(index, was_admitted, rules))
+    expect outcome == refusal(excluding, it => it.take_up(index, was_admitted, rules))
+    if outcome == "allowed" {
+      debate.take_up(index, was_admitted, rules)
+      excluding.take_up(index, was_admitted, rules)
+    }
+
+    question = debate.next_question() else break
+    expect excluding.next_question() == question
+    debate.put(question, is_carried)
+    excluding.put(question, is_carried)
+  }
+}
+
 type OneClause = Int where 1 <= it <= 3
 
 test "amendments to single clauses are taken clause by clause, with the winner staying on" (
