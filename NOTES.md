@@ -1,10 +1,8 @@
 # Notes
 
 ## Open questions about the spec
-1. What becomes of an amendment that fell with the one that's taken up, but needs another that has gone out since? Rule 4 keeps it from coming back, so it stays `fallen`, and the take-up goes ahead. Its `fell_with` then names that other, as rule 2 requires. That's the one exception to rule 16.
-2. Should a take-up be refused because of one that would come back with it, as when that one's rival has been adopted? It is, since that one could be neither put nor shown to have fallen.
-3. Can an amendment that never had its ruling come back during the voting? It can't, since it would be `filed`, and the chair could be left without a question. So nor can the one that it fell with.
-4. Where does an amendment go that was withdrawn before the debate closed, and is taken up during the voting? The groups become what they would have been if it had been in at the close. The chair has to have ruled on it by then.
+1. Should a ruling be accepted on a withdrawn amendment and a fallen one that needs it? It is, since only an undecided amendment counts against a ruling. But the fallen one then couldn't be adopted with all that it needs, so if it would come back with the withdrawn one, that can't be taken up.
+2. What becomes of an amendment that has no ruling, and needs or amends one that lapses? It stays `fallen`, as an admitted one does, since it wouldn't have come back.
 
 ## Rules that must always hold
 1. Two incompatible amendments, or sub-amendments, never both enter the final text, whether they were filed as such or the chair ruled so later, and whatever is filed, withdrawn or taken up afterwards.
@@ -22,7 +20,7 @@
 13. A ruling that two amendments are incompatible is final. It changes no amendment's status or words, and leaves each undecided amendment able to be adopted with all that it needs.
 14. No amendment is put while one of its sub-amendments is undecided. A merged sub-amendment stays merged, whatever becomes of its parent.
 15. An amendment that's taken up has the number and the words that it had when it was withdrawn.
-16. Taking one up changes no other amendment, except those that come back with it, and the `fell_with` of one that would have but for another that it needs. A refused request changes nothing.
+16. Taking one up changes no other amendment, except those that come back with it or lapse instead, and the `fell_with` of one that would have come back but for another that it needs. A refused request changes nothing.
 
 ## Other rules
 - The record is public, including the names of authors, movers and officers. Only the roll is private to the registrar.
@@ -46,7 +44,10 @@
 - An amendment can be withdrawn until it's first put to a vote, except while an undecided amendment that has won a contest needs it, directly or through others. That winner still falls if a show of hands defeats what it needs. Once a show of hands on any of its sub-amendments is recorded, an undecided parent is protected as such a winner is.
 - A withdrawn amendment shows which clerk withdrew it, and when, unless it was withdrawn before that was recorded. That stays on record if it's taken up, and one that's withdrawn and taken up more than once shows the latest of each.
 - The clerk can record that a citizen takes up a withdrawn amendment, until its motion is decided or withdrawn. It keeps its mover and its rank. It and what fell because of the withdrawal come back, each with the status that it had.
-- A take-up is refused while the amendment needs or amends one that's out. It's also refused if any that would come back is incompatible with one that's adopted or merged, amends one that has been put, couldn't be adopted with all that it needs, or would be waiting for a ruling after the debate has closed.
+- One that fell with it, but needs another that's out, stays `fallen`, and the take-up goes ahead. Its `fell_with` then names that other.
+- During the voting, one that would come back with it but never had a ruling is `lapsed` instead, and never blocks the take-up. It's out for good, as an excluded one is, even if the debate opens again. What needs or amends it stays `fallen`.
+- A take-up is refused while the amendment needs or amends one that's out, or if it never had a ruling and the debate has closed. It's also refused if any that would come back is incompatible with one that's adopted or merged, amends one that has been put, or couldn't be adopted with all that it needs.
+- If an amendment that was out when the debate closed is taken up during the voting, the groups become what they would have been with it in. The chair can no longer rule it incompatible with another.
 - A beaten amendment doesn't come back, even if the winner later drops out.
 - The final question says "as amended" if any amendment was adopted, even one with no changes left. A merged sub-amendment alone doesn't count.
 - A motion with every clause struck still goes to its final vote, since only the citizens may end it.

@@ -94,11 +94,12 @@ The floor's `groups` leaves them out, and `sub_groups` has `{"amends": 2, "group
 ### Taking up a withdrawn amendment
 If a citizen maintains an amendment or a sub-amendment that its mover has withdrawn, the clerk records a take-up, while the debate is open or during the voting. The amendment gets back the status that it had, and so does what fell with it. It shows `taken_up_by` and `taken_up_at`, beside `withdrawn_by` and `withdrawn_at`. If it was out when the debate closed, the groups become what they would have been with it in. One that fell with it stays fallen if it also needs another that's out, and its `fell_with` then names that one.
 
-It's 409 `cannot_take_up`, with a message to read out, if the amendment isn't withdrawn, its motion is decided or withdrawn, or it needs or amends one that's out. The same goes if it, or one that would come back with it:
+During the voting, one that would come back with it but never had a ruling gets the status `lapsed` instead, and can't block the take-up. It's out for good, as an excluded one is, and shows no `fell_with`. What needs or amends it stays fallen.
+
+It's 409 `cannot_take_up`, with a message to read out, if the amendment isn't withdrawn, its motion is decided or withdrawn, it needs or amends one that's out, or it never had its ruling and the debate is closed. The same goes if it, or one that would come back with it:
 - is incompatible with one that has been adopted or merged
 - amends one that has been put to a vote
-- couldn't be adopted with all that it needs, after a later ruling of incompatibility
-- never had its ruling, and the debate is closed.
+- couldn't be adopted with all that it needs, after a later ruling of incompatibility.
 
 ## What's proved, checked and tested
 **Proved of the wording:**
@@ -116,11 +117,11 @@ It's 409 `cannot_take_up`, with a message to read out, if the amendment isn't wi
 - An exclusion or a withdrawal takes out that amendment, those that need it and their undecided sub-amendments, and no others.
 - A ruling that two amendments are incompatible is accepted exactly when the debate is open, each is undecided, withdrawn or fallen, they have the same parent or none, neither lists the other, they aren't sub-amendments that name the same change, and no undecided amendment would need both in the text. It adds the earlier to the later's `incompatible_with`, and changes nothing else in the debate. The limit of 200 such rulings is only tested.
 - A take-up is refused just for the reasons under "Taking up a withdrawn amendment", and then changes nothing in the debate. The refusal for a withdrawn motion is only tested.
-- A take-up brings back that amendment, and each that fell with it, unless that still needs or amends one that's out. It changes no other, except for the `fell_with` of one that stays out.
-- Straight after any withdrawal, a take-up is accepted and leaves the debate exactly as it was. Finding whether each amendment had been admitted, which decides the status that it gets back, is only tested.
-- Only a take-up brings back an amendment that's withdrawn or has fallen. Nothing brings back one that was excluded, beaten or rejected.
+- A take-up brings back that amendment, and each that fell with it, unless that still needs or amends one that's out. During the voting, one of those that wasn't admitted lapses instead. It changes no other, except for the `fell_with` of one that stays out.
+- Straight after any withdrawal, a take-up is accepted and leaves the debate exactly as it was. Finding whether each amendment had been admitted, which decides the status that it gets back and whether it lapses, is only tested.
+- Only a take-up brings back an amendment that's withdrawn or has fallen. Nothing brings back one that was excluded, beaten or rejected, or has lapsed.
 - After any of these steps or a vote, each undecided amendment can still be adopted with all that it needs.
-- By the final vote, every admitted amendment has been decided by a show of hands that's in the minutes, has been withdrawn, or has fallen with a lost amendment that it needed or amended.
+- By the final vote, every admitted amendment has been decided by a show of hands that's in the minutes, has been withdrawn, or has fallen with a lost amendment that it needed or amended. That one which has fallen doesn't lapse later rests on finding that it had been admitted.
 
 **Proved of the order of questions:**
 - No vote on the substance is taken while a motion to postpone or send back is pending, and no such motion is put after one. If both are pending, the assembly's `first_procedural` is put first.

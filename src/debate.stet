@@ -7,8 +7,9 @@ import ./order { Delay, Rules, is_grouping, is_ranked, running_order }
 import ./person { Signature }
 import ./question { Question, is_next, may_be_put, next_on_substance, puts_only_settled }
 import ./slate {
-  Amendment, Fate, Slate, cannot_take_up, withdrawn_can_return, has_added, has_set_apart, is_final,
-  is_same_or_fallen, number_of, only_brings_back, only_brings_down, rests_on,
+  Admissions, Amendment, Fate, Slate, cannot_take_up, withdrawn_can_return, has_added,
+  has_set_apart, is_final, is_same_or_fallen, number_of, only_brings_back, only_brings_down,
+  rests_on,
 }
 
 pub data ProceduralMotion { delay: Delay, mover: Text }
@@ -91,7 +92,8 @@ pub type Debate {
   claim every method except [withdraw] {
     every index, fate in old @slate.fates {
       if fate is :admitted {
-        @slate.fates.get(index) is some(now) and now is not :filed | :excluded | :withdrawn
+        @slate.fates.get(index) is some(now)
+          and now is not :filed | :excluded | :withdrawn | :lapsed
       }
     }
   }
@@ -103,10 +105,10 @@ pub type Debate {
     if old @phase is :voting(_) and @phase is :voting(_) { @phase == old @phase }
   }
 
-  // No amendment is put while one of its sub-amendments is undecided.
+  // No amendment is put while one of its sub-amendments is undecided, so none falls after that.
   // allow(slow-guard): as above.
   claim every index, amendment in @slate.amendments {
-    if amendment.amends is some(parent) and @slate.fates[index].is_undecided() {
+    if amendment.amends is some(parent) and @slate.fates[index] is :filed | :admitted | :fallen(_) {
       not @votes.any(vote => vote.question.is_about(parent))
     }
   }
@@ -319,17 +321,17 @@ pub fn Debate.withdraw(edit self, index: Size) {
   @slate.lose(index, :withdrawn)
 }
 
-// Undoes a withdrawal, unless the business has gone past the amendment or one that fell with it.
+// Undoes a withdrawal, unless the business has gone past the amendment or one that comes back too.
 // `was_admitted` says of each amendment whether the chair has admitted it, and `rules` are those of
 // the assembly whose agenda the motion is on.
-pub fn Debate.take_up(edit self, index: Size, was_admitted: [Bool], rules: Rules?) {
+pub fn Debate.take_up(edit self, index: Size, was_admitted: List<Bool>, rules: Rules?) {
   require index < @slate.fates.size and was_admitted.size == @slate.fates.size
   require @phase is not :voting(_) or rules is not none
   claim succeeds == (old self).can_take_up(index, was_admitted)
   claim if fails {
     identical(self, old self)
   } else {
-    only_brings_back(old @slate, @slate, index, was_admitted)
+    only_brings_back(old @slate, @slate, index, (old self).admissions(was_admitted))
   }
 
   claim @procedural == old @procedural and @votes == old @votes
@@ -344,7 +346,7 @@ pub fn Debate.take_up(edit self, index: Size, was_admitted: [Bool], rules: Rules
   if @phase is :decided(_) { fail cannot_take_up("the motion has been decided") }
 
   var slate = copy @slate
-  slate.take_up(index, was_admitted)
+  slate.take_up(index, Admissions { was_admitted, are_closed: @phase is not :open })
   for sub, amendment in slate.amendments {
     if amendment.amends is some(parent)
         and slate.fates[sub].is_undecided()
@@ -356,26 +358,24 @@ pub fn Debate.take_up(edit self, index: Size, was_admitted: [Bool], rules: Rules
   }
 
   if @phase is :voting(schedule) {
-    if slate.fates.find(:filed) is some(waiting) {
-      fail cannot_take_up(
-        "amendment {number_of(waiting)} would come back without a ruling, and the debate is closed"
-      )
-    }
-
     @phase = :voting(schedule.extended(slate, rules else panic("an assembly is voting")))
   }
 
   @slate = slate
 }
 
-// The slate allows it, and none that would come back is too late for its ruling or its parent.
-pub spec fn Debate.can_take_up(self, index: Size, was_admitted: [Bool]) -> Bool {
+// The chair rules on amendments only while the debate is open.
+spec fn Debate.admissions(self, was_admitted: List<Bool>) -> Admissions {
+  Admissions { was_admitted, are_closed: @phase is not :open }
+}
+
+// The slate allows it, and none that would come back is too late for its parent.
+pub spec fn Debate.can_take_up(self, index: Size, was_admitted: List<Bool>) -> Bool {
   @phase is not :decided(_)
-    and @slate.can_take_up(index)
+    and @slate.can_take_up(index, @admissions(was_admitted))
     and every other, amendment in @slate.amendments {
-      if @slate.returns_with(index, other) {
-        (@phase is :open or was_admitted.get(other) == true)
-          and not (amendment.amends is some(parent) and @has_put(parent))
+      if @slate.returns_with(index, @admissions(was_admitted), other) {
+        not (amendment.amends is some(parent) and @has_put(parent))
       }
     }
 }
@@ -385,7 +385,7 @@ pub spec fn Debate.can_take_up(self, index: Size, was_admitted: [Bool]) -> Bool 
 pub fn take_up_undoes_withdrawal(
   before: Debate,
   index: Size,
-  was_admitted: [Bool],
+  was_admitted: List<Bool>,
   rules: Rules,
 ) -> Bool {
   proved require index < before.slate.fates.size and before.slate.all_are_adoptable()
@@ -398,7 +398,7 @@ pub fn take_up_undoes_withdrawal(
 
   var debate = copy before
   debate.withdraw(index) catch _ { return true }
-  proof withdrawn_can_return(before.slate, debate.slate, index)
+  proof withdrawn_can_return(before.slate, debate.slate, index, before.admissions(was_admitted))
   prove debate.can_take_up(index, was_admitted)
   debate.take_up(index, was_admitted, rules)
   debate == before

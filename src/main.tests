@@ -1011,12 +1011,12 @@ test "the clerk is told why it's too late to take up an amendment" {
       inserting(3, "X"),
     ])
     _ = sitting.file(inserting(3, "Y", needs: [6]))
-    for number in [2, 3, 5, 6] { expect sitting.withdraw(number).status() == 200 }
+    for number in [2, 3, 5, 7] { expect sitting.withdraw(number).status() == 200 }
     sitting.close_debate()
     sitting.vote("amendment-1", "yes")
     sitting.vote("amendment-4", "no")
 
-    expect [2, 3, 5, 6].map(number => sitting.refuse_take_up(number)) == [
+    expect [2, 3, 5, 7].map(number => sitting.refuse_take_up(number)) == [
       "amendment 2 would come back, but is incompatible with amendment 1, which has been carried",
       "amendment 3 amends amendment 1, which has been adopted",
       "amendment 5 depends on amendment 4, which is out",

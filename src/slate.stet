@@ -41,6 +41,7 @@ pub type Fate =
   | adopted
   | fallen(needed: Size)
   | merged  // a sub-amendment, into its parent
+  | lapsed  // It would have come back in a take-up, when it was too late for its ruling.
 
 pub table Fate.label(self) -> Str {
   :filed     => "filed"
@@ -52,6 +53,7 @@ pub table Fate.label(self) -> Str {
   :adopted   => "adopted"
   :fallen(_) => "fallen"
   :merged    => "merged"
+  :lapsed    => "lapsed"
 }
 
 pub fn Fate.is_undecided(self) -> Bool { self is :filed | :admitted }
@@ -498,15 +500,28 @@ pub spec fn only_brings_down(before: Slate, after: Slate, index: Int) -> Bool {
   }
 }
 
-// Brings back a withdrawn amendment, and those that fell with it. `was_admitted` says of each
-// amendment whether the chair has admitted it.
-pub fn Slate.take_up(edit self, index: Size, was_admitted: [Bool]) {
-  require index < @fates.size and was_admitted.size == @fates.size
-  claim succeeds == (old self).can_take_up(index)
+// Says of each amendment whether the chair has admitted it, and whether any more can be.
+pub data Admissions { was_admitted: List<Bool>, are_closed: Bool }
+
+// Whether the amendment never had its ruling, and it's too late for one.
+pub spec fn Admissions.has_missed(self, index: Int) -> Bool {
+  @are_closed and @was_admitted.get(index) != true
+}
+
+// The fate that a take-up gives the amendment, if nothing that it needs or amends stays out.
+pub spec fn Admissions.fate_on_return(self, index: Int) -> Fate {
+  if @has_missed(index) { return :lapsed }
+  if @was_admitted.get(index) == true { :admitted } else { :filed }
+}
+
+// Brings back a withdrawn amendment, and those that fell with it.
+pub fn Slate.take_up(edit self, index: Size, admissions: Admissions) {
+  require index < @fates.size and admissions.was_admitted.size == @fates.size
+  claim succeeds == (old self).can_take_up(index, admissions)
   claim if fails {
     identical(self, old self)
   } else {
-    only_brings_back(old self, self, index, was_admitted)
+    only_brings_back(old self, self, index, admissions)
   }
 
   if @fates[index] is not :withdrawn {
@@ -519,7 +534,13 @@ pub fn Slate.take_up(edit self, index: Size, was_admitted: [Bool]) {
     )
   }
 
-  fates = @fates_with(index, was_admitted)
+  if admissions.are_closed and not admissions.was_admitted[index] {
+    fail cannot_take_up(
+      "amendment {number_of(index)} would come back without a ruling, and the debate is closed"
+    )
+  }
+
+  fates = @fates_with(index, admissions)
   for other, fate in fates {
     if fate.is_undecided() and @fates[other].is_lost() { @check_can_stand(other) }
   }
@@ -539,11 +560,11 @@ fn first_lost_support(amendment: Amendment, fates: [Fate]) -> Size? {
 }
 
 // The fates as they would be with the amendment back. One that fell with it stays out if another
-// that it needs has gone out since, and has then fallen with that.
-fn Slate.fates_with(self, index: Size, was_admitted: [Bool]) -> List<Fate> {
-  proved require was_admitted.size == @fates.size and @is_recoverable(index)
+// that it needs has gone out since or lapses now, and has then fallen with that.
+fn Slate.fates_with(self, index: Size, admissions: Admissions) -> List<Fate> {
+  proved require admissions.was_admitted.size == @fates.size and @is_recoverable(index)
   claim result.size == @fates.size
-  claim every other in 0..result.size { @is_fate_with(index, was_admitted, result, other) }
+  claim every other in 0..result.size { @is_fate_with(index, admissions, result, other) }
 
   // One pass is enough, since an amendment only needs or amends earlier ones.
   var fates = List<Fate>()
@@ -555,8 +576,10 @@ fn Slate.fates_with(self, index: Size, was_admitted: [Bool]) -> List<Fate> {
         fate
       } else if first_lost_support(@amendments[other], fates) is some(lost) {
         :fallen(lost)
-      } else if was_admitted[other] {
+      } else if admissions.was_admitted[other] {
         :admitted
+      } else if admissions.are_closed {
+        :lapsed
       } else {
         :filed
       }
@@ -593,13 +616,20 @@ fn Slate.check_can_stand(self, index: Size) {
 }
 
 // Whether `other` is the amendment that's taken up, or has fallen and would then lack nothing.
-pub spec fn Slate.returns_with(self, index: Int, other: Int) -> Bool {
+spec fn Slate.would_return(self, index: Int, admissions: Admissions, other: Int) -> Bool {
   decreases other
 
   other == index
     or (0 <= other < @fates.size and @fates[other] is :fallen(_) and every support in 0..other {
-      if @depends_on(other, support) and @fates[support].is_lost() { @returns_with(index, support) }
+      if @depends_on(other, support) and @fates[support].is_lost() {
+        @would_return(index, admissions, support) and not admissions.has_missed(support)
+      }
     })
+}
+
+// It would return, and doesn't lapse instead.
+pub spec fn Slate.returns_with(self, index: Int, admissions: Admissions, other: Int) -> Bool {
+  @would_return(index, admissions, other) and not admissions.has_missed(other)
 }
 
 // Whether `a` itself needs `b`, or amends it.
@@ -608,9 +638,9 @@ pub spec fn Slate.depends_on(self, a: Int, b: Int) -> Bool {
     or (0 <= a < @amendments.size and any needed in @amendments[a].needs { needed == b })
 }
 
-pub spec fn Slate.can_take_up(self, index: Size) -> Bool {
-  @is_recoverable(index) and every other in 0..@fates.size {
-    if @returns_with(index, other) { @can_stand(other) }
+pub spec fn Slate.can_take_up(self, index: Size, admissions: Admissions) -> Bool {
+  @is_recoverable(index) and not admissions.has_missed(index) and every other in 0..@fates.size {
+    if @returns_with(index, admissions, other) { @can_stand(other) }
   }
 }
 
@@ -627,18 +657,18 @@ spec fn Slate.can_stand(self, index: Size) -> Bool {
   }
 }
 
-// Those that come back are undecided again. Every other amendment is as it was, unless it had
-// fallen with one of those, and is now shown to have fallen with another.
+// Those that would return are undecided again, or have lapsed. Every other amendment is as it was,
+// unless it had fallen with one that's back, and is now shown to have fallen with another.
 pub spec fn only_brings_back(
   before: Slate,
   after: Slate,
   index: Int,
-  was_admitted: [Bool],
+  admissions: Admissions,
 ) -> Bool {
   after.amendments == before.amendments and every other, was in before.fates {
-    if before.returns_with(index, other) {
-      after.fates[other] == if was_admitted.get(other) == true { :admitted } else { :filed }
-    } else if was is :fallen(needed) and before.returns_with(index, needed) {
+    if before.would_return(index, admissions, other) {
+      after.fates[other] == admissions.fate_on_return(other)
+    } else if was is :fallen(needed) and before.returns_with(index, admissions, needed) {
       after.fates[other] is :fallen(_)
     } else {
       after.fates[other] == was

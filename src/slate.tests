@@ -151,7 +151,9 @@ test "a sub-amendment can be ruled incompatible only with another of the same pa
 }
 
 // For a slate whose amendments have all been admitted.
-fn Slate.restore(edit self, index: Size) { @take_up(index, List.filled(@fates.size, true)) }
+fn Slate.restore(edit self, index: Size) {
+  @take_up(index, Admissions { was_admitted: List.filled(@fates.size, true), are_closed: false })
+}
 
 test "what fell with an amendment comes back with it, and nothing else does" {
   var slate = admitted([touching([1]), touching([2], needs: [0]), touching([3], needs: [0])])
@@ -159,8 +161,32 @@ test "what fell with an amendment comes back with it, and nothing else does" {
   slate.lose(2, :withdrawn)
   before = copy slate
   slate.lose(0, :withdrawn)
-  slate.take_up(0, [true, true, true, false, false])
+  slate.take_up(0, Admissions { was_admitted: [true, true, true, false, false], are_closed: false })
   expect slate == before and slate.fates == [:admitted, :admitted, :withdrawn, :filed, :fallen(2)]
+}
+
+test "what lapses blocks nothing, and what needs or amends it stays fallen, ruled on or not" {
+  var slate = admitted([touching([1]), touching([2])])
+  for amendment in [touching([2], needs: [0]), touching([], needs: [0, 2]), amending(2, [1])] {
+    _ = slate.file(amendment)
+  }
+
+  slate.admit(3)
+  slate.lose(0, :withdrawn)
+  slate.adopt(1)
+  slate.take_up(0, Admissions { was_admitted: [true, true, false, true, false], are_closed: true })
+  expect slate.fates == [:admitted, :adopted, :lapsed, :fallen(2), :fallen(2)]
+}
+
+test "an amendment with no ruling doesn't lapse while another that it needs is out" {
+  var slate = admitted([touching([1]), touching([2])])
+  _ = slate.file(touching([3], needs: [0, 1]))
+  for index in 0..2 { slate.lose(index, :withdrawn) }
+  admissions = Admissions { was_admitted: [true, true, false], are_closed: true }
+  slate.take_up(0, admissions)
+  expect slate.fates[2] == :fallen(1)
+  slate.take_up(1, admissions)
+  expect slate.fates[2] == :lapsed
 }
 
 test "an amendment that needs two that were withdrawn comes back with the last of them" {

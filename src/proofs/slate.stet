@@ -86,34 +86,43 @@ proof fn all_rest_as_before(before: [Amendment], after: [Amendment]) {
 spec fn Slate.is_fate_with(
   self,
   index: Int,
-  was_admitted: [Bool],
+  admissions: Admissions,
   fates: [Fate],
   other: Int,
 ) -> Bool {
   was = @fates.get(other) else return false
   now = fates.get(other) else return false
-  if @returns_with(index, other) {
-    now == if was_admitted.get(other) == true { :admitted } else { :filed }
-  } else if was is :fallen(needed) and @returns_with(index, needed) {
+  if @would_return(index, admissions, other) {
+    now == admissions.fate_on_return(other)
+  } else if was is :fallen(needed) and @returns_with(index, admissions, needed) {
     now is :fallen(lost)
       and lost < other
       and @depends_on(other, lost)
       and @fates[lost].is_lost()
-      and not @returns_with(index, lost)
+      and not @returns_with(index, admissions, lost)
   } else {
     now == was
   }
 }
 
-pub proof fn withdrawn_can_return(before: Slate, after: Slate, index: Size) {
+pub proof fn withdrawn_can_return(
+  before: Slate,
+  after: Slate,
+  index: Size,
+  admissions: Admissions,
+) {
   require index < before.fates.size, before.fates[index].is_undecided(), before.all_are_adoptable()
   require only_brings_down(before, after, index), after.fates[index] is :withdrawn
-  claim after.can_take_up(index)
-  claim every other in 0..before.fates.size {
-    after.returns_with(index, other) == (after.fates[other] != before.fates[other])
+  require every other, fate in before.fates {
+    not (fate.is_undecided() and admissions.has_missed(other))
   }
 
-  fallen_return(before, after, index, before.fates.size)
+  claim after.can_take_up(index, admissions)
+  claim every other in 0..before.fates.size {
+    after.would_return(index, admissions, other) == (after.fates[other] != before.fates[other])
+  }
+
+  fallen_return(before, after, index, admissions, before.fates.size)
   all_rest_as_before(before.amendments, after.amendments)
   prove every parent: Size, clause: Int {
     is_freed(after.amendments, after.fates, parent, clause)
@@ -122,14 +131,24 @@ pub proof fn withdrawn_can_return(before: Slate, after: Slate, index: Size) {
 }
 
 // Among the first `count` amendments, those that would come back are those that went out.
-proof fn fallen_return(before: Slate, after: Slate, index: Size, count: Size) {
+proof fn fallen_return(
+  before: Slate,
+  after: Slate,
+  index: Size,
+  admissions: Admissions,
+  count: Size,
+) {
   require index < before.fates.size, count <= before.fates.size, before.fates[index].is_undecided()
   require only_brings_down(before, after, index), after.fates[index] is :withdrawn
-  claim every other in 0..count {
-    after.returns_with(index, other) == (after.fates[other] != before.fates[other])
+  require every other, fate in before.fates {
+    not (fate.is_undecided() and admissions.has_missed(other))
   }
 
-  if count > 0 { fallen_return(before, after, index, count - 1) }
+  claim every other in 0..count {
+    after.would_return(index, admissions, other) == (after.fates[other] != before.fates[other])
+  }
+
+  if count > 0 { fallen_return(before, after, index, admissions, count - 1) }
 }
 
 // If all that come back can stand, none that's in shares a clause with one that has been carried.
