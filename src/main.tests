@@ -1224,6 +1224,52 @@ test "a motion is sent back, then postponed, and its amendment is still put" {
   })
 }
 
+fn Sitting.move_to(self, kind: Str, mover: Str = "Anna Luchsinger") -> Reply {
+  body = json.object().put("kind", kind).put("mover", mover).finish()
+  @canton.clerk.post("/motions/{@id}/procedural-motions", body)
+}
+
+fn Sitting.withdraw_procedural(self, kind: Str) {
+  expect @canton.clerk.delete("/motions/{@id}/procedural-motions/{kind}").status() == 204
+}
+
+// Fritz Jenny moves to postpone, and withdraws that once the debate has closed.
+fn postponement_withdrawn() -> Sitting {
+  sitting = Sitting([replacing(1, "P")])
+  expect sitting.move_to("postpone", "Fritz Jenny").status() == 201
+  expect conflict(sitting.move_to("postpone")) == "already_moved"
+  sitting.close_debate()
+  sitting.withdraw_procedural("postpone")
+  expect sitting.question() == "amendment-1"
+  sitting
+}
+
+test "a postponement that's withdrawn after the close can be moved again, once" {
+  with_server(() => {
+    sitting = postponement_withdrawn()
+    expect conflict(sitting.move_to("send_back")) == "debate_closed"
+
+    power_loss()
+    start([])
+    expect sitting.move_to("postpone").status() == 201
+    expect sitting.floor().json_at("business.procedural_motions")
+      == `[{"kind":"postpone","mover":"Anna Luchsinger"}]`
+    expect sitting.question() == "postpone"
+    expect conflict(sitting.move_to("postpone")) == "debate_closed"
+    sitting.vote("postpone", "no")
+    expect conflict(sitting.move_to("postpone")) == "debate_closed"
+  })
+}
+
+test "a postponement can't be moved again after a show of hands on the substance" {
+  with_server(() => {
+    sitting = postponement_withdrawn()
+    sitting.vote("amendment-1", "yes")
+    expect conflict(sitting.move_to("postpone")) == "debate_closed"
+    expect sitting.question() == "final"
+  })
+}
+
 test "an adjournment frees the motions that weren't reached" {
   with_server(() => {
     canton = Canton()
@@ -1452,6 +1498,19 @@ test "a postponement that's moved as the debate closes is either put first or re
     question = anonymous().get("{assembly}/floor").text_at("question.id")
     expect (statuses == [201, 200] and question == "{id}:postpone")
       or (statuses == [409, 200] and question == "{id}:final")
+  })
+}
+
+test "of two postponements that are moved again and a vote on the substance, just one counts" {
+  with_server(() => {
+    sitting = postponement_withdrawn()
+    statuses = simulate(only: [], () => tasks.map_index(3, i => match i {
+      0 => sitting.canton.vote(sitting.assembly, sitting.id, "amendment-1", "yes").status()
+      else => sitting.move_to("postpone", "Citizen {i}").status()
+    }))
+
+    expect (statuses == [200, 409, 409] and sitting.question() == "final")
+      or (statuses.sorted() == [201, 409, 409] and sitting.question() == "postpone")
   })
 }
 
