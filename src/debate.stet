@@ -425,6 +425,18 @@ pub fn Debate.withdraw_procedural(edit self, delay: Delay) {
   @procedural.remove(error.found(@procedural.find_where(motion => motion.delay == delay)))
 }
 
+// A mover alone can't keep a procedural motion from its vote either. Straight after any withdrawal
+// someone else can move it, and it's then pending. This is here for its claim, and nothing calls
+// it.
+pub fn withdrawn_procedural_can_be_moved(before: Debate, motion: ProceduralMotion) -> Bool {
+  claim succeeds and result
+
+  var debate = copy before
+  debate.withdraw_procedural(motion.delay) catch _ { return true }
+  debate.move_procedural(motion)
+  debate.procedural.has(motion)
+}
+
 // Whether the voting is about to go by these rules.
 pub spec fn Debate.is_scheduled_by(self, rules: Rules) -> Bool {
   @phase is :voting(schedule)
