@@ -52,6 +52,7 @@
 - The final question says "as amended" if any amendment was adopted, even one with no changes left. A merged sub-amendment alone doesn't count.
 - A motion with every clause struck still goes to its final vote, since only the citizens may end it.
 - Procedural motions can be moved while the motion is on an agenda, until the debate closes, and one of each kind can be pending.
+- One that was withdrawn since the debate last closed can be moved again, once for each withdrawal, until a show of hands on the substance is recorded. Any other gets `debate_closed`, even if it's pending. Earlier versions kept no trace of a withdrawal, so theirs don't count.
 - The debate can't close while an amendment is waiting for a ruling.
 - A show of hands has no count and no tie. If it's unclear, the chair repeats it before recording it. Once recorded, it's never rewritten, even if it was entered wrongly.
 - An assembly closes after its last motion. The chair can adjourn it earlier, except during the voting on a motion, and the remaining motions are then free for another agenda.

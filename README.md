@@ -45,7 +45,7 @@ call $chair POST /assemblies/$a/votes '{"question": "'$m':final", "answer": "yes
 The last reply has `"wording":{"amendments":[2],"clauses":["Eight Sundays a year.","From 2028."]}`.
 
 ## The order of questions
-1. Motions to postpone or send back come first, starting with the assembly's `first_procedural`. If one carries, the assembly goes on to its next motion.
+1. Motions to postpone or send back come first, starting with the assembly's `first_procedural`. If one carries, the assembly goes on to its next motion. One that's withdrawn after the debate has closed can be moved again, once for each withdrawal, until a show of hands on the substance is recorded.
 2. Two amendments are *incompatible* if they replace or strike the same clause, or if one lists the other in `incompatible_with`. Those that are linked that way, directly or through others, make a group. Groups follow the text, except that a group comes ahead of one that needs it.
 3. Within a group, amendments enter in the order of the assembly's `ranking`, a list of `council_last`, `widest_first`, `narrowest_first` and `latest_first`. Width is the number of changes. Each criterion breaks the ties of those before it, and the order of filing breaks the rest.
 4. Each amendment meets those ahead of it that it's incompatible with, two at a time, and the loser is out. One that has no rival left is put against the motion's text.
@@ -125,6 +125,7 @@ It's 409 `cannot_take_up`, with a message to read out, if the amendment isn't wi
 
 **Proved of the order of questions:**
 - No vote on the substance is taken while a motion to postpone or send back is pending, and no such motion is put after one. If both are pending, the assembly's `first_procedural` is put first.
+- Such a motion is accepted exactly when it isn't pending, and either the debate is open, or it was withdrawn since the debate last closed, hasn't been moved again, and there has been no show of hands on the substance. So straight after any withdrawal, someone else can move it.
 - When the debate closes, the groups hold each admitted amendment or sub-amendment exactly once. A group has just the amendments that are linked by incompatibility, in the order of the assembly's `ranking`.
 - During the voting, the groups change only when a take-up brings back an amendment that they lack. They're then made again in the same way, from all that they had and all that came back.
 - Questions follow the order of the groups and their members. A contest assumes an undecided amendment only when no question could be put without that. It's then between an amendment that has what it needs and the first of its rivals in that order.

@@ -63,6 +63,9 @@ pub type Debate {
   pub readonly procedural: List<ProceduralMotion> = [],  // those that are still to be decided
   pub readonly votes: List<Vote> = [],
   pub readonly phase: Phase = :open,
+
+  // The kinds that were withdrawn since the debate last closed, and haven't been moved again.
+  pub readonly withdrawn_delays: List<Delay> = [],
 }
   claim @phase is :open or not @slate.fates.has(:filed)
 
@@ -125,6 +128,11 @@ pub type Debate {
   // No procedural motion is passed over.
   claim every method except [record, withdraw_procedural] {
     every motion in old @procedural { @procedural.has(motion) }
+  }
+
+  // Only a withdrawal lets one be moved after the close.
+  claim every method except [move_procedural, withdraw_procedural, close] {
+    @withdrawn_delays == old @withdrawn_delays
   }
 
   // The winner of a contest is never withdrawn.
@@ -405,24 +413,43 @@ pub fn take_up_undoes_withdrawal(
 }
 
 pub fn Debate.move_procedural(edit self, motion: ProceduralMotion) {
-  claim succeeds == (old @phase is :open and not (old self).is_pending(motion.delay))
+  claim succeeds == (old self).can_move(motion.delay)
   claim if fails { identical(self, old self) } else { changes_only_procedural(old self, self) }
   claim if succeeds { @procedural == old @procedural + [motion] }
+  claim if succeeds {
+    @withdrawn_delays == (old @withdrawn_delays).filter(delay => delay != motion.delay)
+  }
 
-  @check_open()
+  may_move_again =
+    @withdrawn_delays.has(motion.delay) and @votes.all(vote => vote.question is :procedural(_))
+  if not may_move_again { @check_open() }
   if @procedural.any(other => other.delay == motion.delay) {
     fail error.conflict("that has already been moved", code: "already_moved")
   }
 
   @procedural.push(motion)
+  @withdrawn_delays.retain(delay => delay != motion.delay)
+}
+
+// It isn't pending, and either the debate is open, or it was withdrawn since the close and there
+// has been no show of hands on the substance.
+spec fn Debate.can_move(self, delay: Delay) -> Bool {
+  has_reached_substance = any vote in @votes {
+    vote.question is :contest(_, _) | :amendment(_) | :final_vote
+  }
+
+  not @is_pending(delay)
+    and (@phase is :open or (@withdrawn_delays.has(delay) and not has_reached_substance))
 }
 
 pub fn Debate.withdraw_procedural(edit self, delay: Delay) {
   claim succeeds == (old self).is_pending(delay)
   claim if fails { identical(self, old self) } else { changes_only_procedural(old self, self) }
   claim @procedural == (old @procedural).filter(motion => motion.delay != delay)
+  claim if succeeds { @withdrawn_delays == old @withdrawn_delays + [delay] }
 
   @procedural.remove(error.found(@procedural.find_where(motion => motion.delay == delay)))
+  @withdrawn_delays.push(delay)
 }
 
 // A mover alone can't keep a procedural motion from its vote either. Straight after any withdrawal
@@ -445,11 +472,12 @@ pub spec fn Debate.is_scheduled_by(self, rules: Rules) -> Bool {
     and every group in schedule.groups { is_ranked(@slate, rules.ranking, group) }
 }
 
-// Nothing more can be moved after this, and the voting begins.
+// Nothing new can be moved after this, and the voting begins.
 pub fn Debate.close(edit self, rules: Rules) {
   claim succeeds == (old @phase is :open and not (old @slate.fates).has(:filed))
   claim if fails { identical(self, old self) } else { @is_scheduled_by(rules) }
   claim @slate == old @slate and @procedural == old @procedural and @votes == old @votes
+  claim if succeeds { @withdrawn_delays.is_empty() }
 
   @check_open()
   if @slate.fates.has(:filed) {
@@ -458,6 +486,7 @@ pub fn Debate.close(edit self, rules: Rules) {
 
   groups = running_order(@slate, rules)
   @phase = :voting(Schedule { first_procedural: rules.first_procedural, groups })
+  @withdrawn_delays.clear()
 }
 
 pub fn Debate.next_question(self) -> Question? {

@@ -69,6 +69,38 @@ test "the debate closes once every amendment has a ruling, and then nothing more
   expect debate.next_question() == :amendment(0)
 }
 
+fn Debate.move_again(edit self, delay: Delay) {
+  @move_procedural(ProceduralMotion { delay, mover: "Bo" })
+}
+
+test "a procedural motion can be moved again for each withdrawal, even after a vote on the other" {
+  var debate = debating([touching([1])], [:postpone, :send_back])
+  debate.close(plain_rules)
+  debate.withdraw_procedural(:postpone)
+  debate.put(:procedural(:send_back), false)
+  for _ in 0..2 {
+    debate.move_again(:postpone)
+    expect debate.next_question() == :procedural(:postpone)
+    debate.withdraw_procedural(:postpone)
+  }
+
+  expect refusal(debate, it => it.move_again(:send_back)) == "debate_closed"
+}
+
+test "a withdrawal counts only since the debate last closed" {
+  var debate = debating([], [:postpone, :send_back])
+  is_before_close = each(false, true)
+  if is_before_close { debate.withdraw_procedural(:send_back) }
+  debate.close(plain_rules)
+  if not is_before_close {
+    debate.withdraw_procedural(:send_back)
+    debate.put(:procedural(:postpone), true)
+    debate.close(plain_rules)
+  }
+
+  expect refusal(debate, it => it.move_again(:send_back)) == "debate_closed"
+}
+
 test "an exclusion brings down what needs the amendment, and nothing else" {
   var debate = Debate()
   for amendment in [touching([1]), touching([2], needs: [0]), touching([1])] {

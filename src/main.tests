@@ -1218,6 +1218,8 @@ test "a motion is sent back, then postponed, and its amendment is still put" {
     _ = canton.close_debate(third, id)
     expect canton.clerk.delete("/motions/{id}/procedural-motions/send_back").status() == 204
     expect canton.clerk.delete("/motions/{id}/procedural-motions/send_back").status() == 404
+    expect canton.move_to("send_back", id).status() == 201
+    expect canton.vote(third, id, "send_back", "no").status() == 200
     expect canton.move_to("send_back", id).text_at("error") == "debate_closed"
     last = canton.vote(third, id, "postpone", "no")
     expect last.text_at("floor.question.id") == "{id}:amendment-1"
