@@ -1,71 +1,12 @@
 // Takes the largest motions that the limits allow through the built server, with real sockets and
-// files, after citizens have submitted all that it will take. It starts in an empty folder, with
-// the program's path in PROGRAM, a free port in PORT, and its address in URL.
+// files, after citizens have submitted all that it will take.
 import exec
 import json { Json }
-import settings
 import web
+import ./canton { Canton, enroll, guest, motion, send, start }
 
 const size = 200  // the most clauses, amendments or incompatibilities, and changes in an amendment
 const longest_agenda = 100
-const longest_wait = 2s  // for the next question, with room for a slow and busy machine
-
-// Starts the server, and waits until it says that it's ready.
-fn start() -> exec.Child {
-  program = settings.program("PROGRAM") else panic("PROGRAM isn't set")
-  options = exec.Start {
-    output: :pipe,
-    error: :inherit,
-    overrides: exec.any_environment(),
-    settings: [
-      exec.EnvVar { name: "REGISTRAR_NAME", value: "registrar" },
-      exec.EnvVar { name: "REGISTRAR_PASSWORD", value: "a long password" },
-      exec.EnvVar { name: "STET_MEMORY", value: "512M" },
-    ],
-  }
-
-  :started(server) = exec.start(program, options) else panic("the server didn't start")
-  if Exec.stream(server, :output)?.next() is none { panic("the server didn't start") }
-  server
-}
-
-fn server_url() -> Url { settings.url("URL") else panic("URL isn't set") }
-
-fn guest() -> web.Client { web.Client { site: web.site(server_url()) } }
-
-// Fails unless the reply is a 2xx.
-fn send(client: web.Client, method: Str, path: Url, body: json.Whole = `{}`) -> json.Doc {
-  began = Clock.monotonic()
-  reply = client.request(path, web.Request { method, body: :json(body), max_body: 32 << 20 })
-  waited = Clock.monotonic() - began
-  if waited > longest_wait { panic("a reply took {waited}") }
-  reply.json()
-}
-
-fn sign_in(path: Url, name: Str) -> web.Client {
-  login = json.object().put("name", name).put("password", "a long password").finish()
-  token = guest().post_json<Session>(path, login).token
-  web.Client { ..guest(), auth: web.bearer_from_secret(token, server_url()) }
-}
-
-data Session is Json { token: Text }
-
-// Each person is named for their role.
-fn enroll(registrar: web.Client, role: Str, number: Int = 0) -> web.Client {
-  name = "{role}{number}"
-  person = sign_in("/join", name)
-  _ = send(registrar, "PUT", "/people/{name}", json.object().put("role", role).finish())
-  person
-}
-
-data Canton {
-  citizen: web.Client,
-  reviewer: web.Client,
-  court: web.Client,
-  council: web.Client,
-  clerk: web.Client,
-  chair: web.Client,
-}
 
 data Change is Json {
   action: Text,
@@ -120,11 +61,6 @@ fn lengthening(index: Int) -> Amendment {
   }
 }
 
-fn motion(clause_size: Size = 1_300) -> Text {
-  clauses = List.filled(size, "c".repeat(clause_size))
-  json.object().put("title", "Roads").put("clauses", clauses).finish()
-}
-
 // Has citizens submit long motions, and then short ones, until there's no room for either. None of
 // them goes over their own limit.
 fn fill_store(registrar: web.Client) {
@@ -145,23 +81,38 @@ fn fill_store(registrar: web.Client) {
 }
 
 // Returns the new motion's id.
-fn Canton.submit(self) -> Text {
-  copy send(@citizen, "POST", "/motions", motion()).at("id").text()
+fn submit(canton: Canton) -> Text {
+  copy send(canton.citizen, "POST", "/motions", motion()).at("id").text()
 }
 
 // Takes the motion through an exclusion and an appeal to its recommendation.
-fn Canton.recommend(self, id: Str) {
-  _ = send(@reviewer, "POST", "/motions/{id}/review", `{"admissible":false,"reason":"No."}`)
-  _ = send(@citizen, "POST", "/motions/{id}/appeal", `{"reason":"Please."}`)
-  _ = send(@court, "POST", "/motions/{id}/appeal/ruling", `{"admissible":true,"reason":"Yes."}`)
-  _ = send(@council, "POST", "/motions/{id}/recommendation", `{"advice":"amend","reason":"No."}`)
+fn recommend(canton: Canton, id: Str) {
+  _ = send(canton.reviewer, "POST", "/motions/{id}/review", `{"admissible":false,"reason":"No."}`)
+  _ = send(canton.citizen, "POST", "/motions/{id}/appeal", `{"reason":"Please."}`)
+  _ = send(
+    canton.court,
+    "POST",
+    "/motions/{id}/appeal/ruling",
+    `{"admissible":true,"reason":"Yes."}`,
+  )
+  _ = send(
+    canton.council,
+    "POST",
+    "/motions/{id}/recommendation",
+    `{"advice":"amend","reason":"No."}`,
+  )
 }
 
 // Gives the motion as many admitted amendments as it may have.
-fn Canton.amend(self, id: Str, amendment_at: fn(Int) -> Amendment) {
+fn amend(canton: Canton, id: Str, amendment_at: fn(Int) -> Amendment) {
   for index in 0..size {
-    _ = send(@clerk, "POST", "/motions/{id}/amendments", json.encode(amendment_at(index)))
-    _ = send(@chair, "POST", "/motions/{id}/amendments/{index + 1}/ruling", `{"admissible":true}`)
+    _ = send(canton.clerk, "POST", "/motions/{id}/amendments", json.encode(amendment_at(index)))
+    _ = send(
+      canton.chair,
+      "POST",
+      "/motions/{id}/amendments/{index + 1}/ruling",
+      `{"admissible":true}`,
+    )
   }
 }
 
@@ -171,51 +122,54 @@ fn incompatibility(a: Int, b: Int) -> Text {
 
 // Rules as many of the odd rivals incompatible with even ones as the chair may, and tries one more.
 // It leaves out amendments 1 and 2, which are to win.
-fn Canton.rule_incompatible(self, id: Str) {
+fn rule_incompatible(canton: Canton, id: Str) {
   path: Url = "/motions/{id}/incompatibilities"
   for index in 0..size {
-    _ = send(@chair, "POST", path, incompatibility(3 + 2 * (index / 50), size - 2 * (index % 50)))
+    _ = send(
+      canton.chair,
+      "POST",
+      path,
+      incompatibility(3 + 2 * (index / 50), size - 2 * (index % 50)),
+    )
   }
 
   request = web.Request { method: "POST", body: :json(incompatibility(1, 2)) }
-  :response(reply) = @chair.send(path, request) else panic("no reply")
+  :response(reply) = canton.chair.send(path, request) else panic("no reply")
   if reply.status != 409 or reply.json().at("error").text() != "too_many" {
     panic("a ruling over the limit got {reply.status}")
   }
 }
 
 // Moves a postponement and an amendment, and withdraws both.
-fn Canton.move_and_withdraw(self, id: Str) {
-  _ = send(@clerk, "POST", "/motions/{id}/procedural-motions", `{"kind":"postpone","mover":"Bo"}`)
-  _ = @clerk.request("/motions/{id}/procedural-motions/postpone", web.Request { method: "DELETE" })
-  _ = send(@council, "POST", "/motions/{id}/amendments", json.encode(rival(0)))
-  _ = send(@clerk, "POST", "/motions/{id}/amendments/1/withdrawal")
-}
+fn move_and_withdraw(canton: Canton, id: Str) {
+  _ = send(
+    canton.clerk,
+    "POST",
+    "/motions/{id}/procedural-motions",
+    `{"kind":"postpone","mover":"Bo"}`,
+  )
+  _ = canton.clerk.request("/motions/{id}/procedural-motions/postpone", web.Request {
+    method: "DELETE",
+  })
 
-data Question is Json { id: Text, answers: List<Text> }
+  _ = send(canton.council, "POST", "/motions/{id}/amendments", json.encode(rival(0)))
+  _ = send(canton.clerk, "POST", "/motions/{id}/amendments/1/withdrawal")
+}
 
 // Gives each question its first answer, and returns how many there were. The first amendment is out
 // when the debate closes and is then taken up, so the groups are worked out again.
-fn Canton.vote_through(self, assembly: Str, id: Str) -> Int {
+fn vote_through(canton: Canton, assembly: Str, id: Str) -> Int {
   _ = send(guest(), "GET", "/assemblies/{assembly}/floor")
   closure = json.object().put("motion", id).finish()
-  _ = send(@clerk, "POST", "/motions/{id}/amendments/1/withdrawal")
-  _ = send(@chair, "POST", "/assemblies/{assembly}/close-debate", closure)
+  _ = send(canton.clerk, "POST", "/motions/{id}/amendments/1/withdrawal")
+  _ = send(canton.chair, "POST", "/assemblies/{assembly}/close-debate", closure)
 
   began = Clock.monotonic()
   maintaining = json.object().put("mover", "m".repeat(400)).finish()
-  _ = send(@clerk, "POST", "/motions/{id}/amendments/1/take-up", maintaining)
+  _ = send(canton.clerk, "POST", "/motions/{id}/amendments/1/take-up", maintaining)
   Console.print("the take-up took {Clock.monotonic() - began}")
 
-  floor = send(guest(), "GET", "/assemblies/{assembly}/floor")
-  var question = floor.at("question").decode<Question>(), count = 0
-  loop {
-    shown = json.object().put("question", question.id).put("answer", question.answers[0]).finish()
-    reply = send(@chair, "POST", "/assemblies/{assembly}/votes", shown)
-    count += 1
-    if question.id == "{id}:final" { return count }
-    question = reply.at("floor").at("question").decode<Question>()
-  }
+  canton.answer_all(assembly, id)
 }
 
 data Wording is Json { amendments: List<Int>, clauses: List<Text> }
@@ -232,28 +186,19 @@ fn minutes_of(id: Str) -> Minutes {
 }
 
 fn main() {
-  var server = start()
-  registrar = sign_in("/login", "registrar")
-  canton = Canton {
-    citizen: enroll(registrar, "citizen"),
-    reviewer: enroll(registrar, "reviewer"),
-    court: enroll(registrar, "court"),
-    council: enroll(registrar, "council"),
-    clerk: enroll(registrar, "clerk"),
-    chair: enroll(registrar, "chair"),
-  }
-
-  agenda = List.filled_by(longest_agenda, _ => canton.submit())
-  fill_store(registrar)
+  var server = start("512M")
+  canton = Canton()
+  agenda = List.filled_by(longest_agenda, _ => submit(canton))
+  fill_store(canton.registrar)
 
   // Every later step has to work, however much the public has stored.
-  for id in agenda { canton.recommend(id) }
+  for id in agenda { recommend(canton, id) }
   ids = agenda[..4]
-  canton.amend(ids[0], rival)
-  canton.rule_incompatible(ids[0])
-  canton.amend(ids[1], addition)
-  canton.amend(ids[2], parting)
-  canton.amend(ids[3], lengthening)
+  amend(canton, ids[0], rival)
+  rule_incompatible(canton, ids[0])
+  amend(canton, ids[1], addition)
+  amend(canton, ids[2], parting)
+  amend(canton, ids[3], lengthening)
   plan = `{"title":"May","rules":{"ranking":["widest_first"],"first_procedural":"postpone"}}`
   assembly = copy send(canton.clerk, "POST", "/assemblies", plan).at("id").text()
 
@@ -261,10 +206,10 @@ fn main() {
   listing = json.object().put("motions", agenda).finish()
   _ = send(canton.clerk, "PUT", "/assemblies/{assembly}/agenda", listing)
   _ = send(canton.chair, "POST", "/assemblies/{assembly}/open")
-  canton.move_and_withdraw(agenda[4])
+  move_and_withdraw(canton, agenda[4])
   for id in ids {
     began = Clock.monotonic()
-    if canton.vote_through(assembly, id) != size + 1 { panic("the number of questions is wrong") }
+    if vote_through(canton, assembly, id) != size + 1 { panic("the number of questions is wrong") }
     Console.print("{size + 1} questions took {Clock.monotonic() - began}")
     _ = send(guest(), "GET", "/motions/{id}/amendments?limit=200")
   }
@@ -274,7 +219,7 @@ fn main() {
   // The decisions are really on the disk.
   _ = exec.stop(server, :kill, 0s)
   began = Clock.monotonic()
-  server = start()
+  server = start("512M")
   Console.print("the restart took {Clock.monotonic() - began}")
   if wording_of(ids[0]).amendments != [1, 2] { panic("the wrong rivals were adopted") }
   if wording_of(ids[1]).clauses.size != size + size * size { panic("an addition is missing") }
