@@ -61,7 +61,9 @@ test "a citizen may submit 100 motions, which are listed in pages" {
   })
 }
 
-// test/run.stet checks that this leaves room for the procedure.
+const grounds = `{"reason":"These are cantonal roads."}`
+
+// The scripts in test/ check that this leaves room for the procedure.
 test "new motions and accounts are refused while memory is short" {
   with_server(() => {
     canton = Canton()
@@ -79,7 +81,66 @@ test "new motions and accounts are refused while memory is short" {
   })
 }
 
-const grounds = `{"reason":"These are cantonal roads."}`
+test "so are appeals and withdrawals, which change nothing and can be sent again" {
+  step = each("appeal", "withdrawal")
+  with_server(() => {
+    canton = Canton()
+    path = "/motions/{canton.submit()}"
+    if step == "appeal" { _ = canton.reviewer.post("{path}/review", inadmissible) }
+    body = if step == "appeal" { grounds } else { "" }
+    (keyed, shown) = (canton.citizen.with_header("idempotency-key", "step"), anonymous().get(path))
+
+    runtime.simulate_memory_shortage(true)
+    for citizen in [canton.citizen, keyed] {
+      refused = citizen.post("{path}/{step}", body)
+      expect refused.status() == 507 and refused.text_at("error") == "no_room"
+    }
+
+    expect anonymous().get(path).body == shown.body
+
+    runtime.simulate_memory_shortage(false)
+    accepted = keyed.post("{path}/{step}", body)
+    expect accepted.status() == 200
+
+    runtime.simulate_memory_shortage(true)
+    expect keyed.post("{path}/{step}", body).body == accepted.body
+    expect conflict(canton.citizen.post("{path}/{step}", body)) == "wrong_stage"
+  })
+}
+
+test "so is the session of a citizen or a stranger, who can still log out" {
+  with_server(() => {
+    people = [Canton().citizen, sign_up("ann")]
+    runtime.simulate_memory_shortage(true)
+    for person in people {
+      login = "name={person.name}&password={person.name}+password"
+      expect anonymous().post("/login", login, :form).text_at("error") == "no_room"
+      expect person.post("/logout", "").status() == 204
+    }
+  })
+}
+
+test "the chair can take an assembly to its close while memory is short" {
+  with_server(() => {
+    canton = Canton()
+    ids = [canton.prepare(), canton.prepare()]
+    for text in ["a", "b"] { canton.amend(ids[0], replacing(1, text)) }
+    assembly = canton.plan(ids)
+
+    runtime.simulate_memory_shortage(true)
+    expect canton.chair.post("{assembly}/open", "").status() == 200
+    expect canton.close_debate(assembly, ids[0]).status() == 200
+    for (label, answer) in [
+      ("contest-1-2", "amendment-2"),
+      ("amendment-2", "yes"),
+      ("final", "yes"),
+    ] {
+      expect canton.vote(assembly, ids[0], label, answer).status() == 200
+    }
+
+    expect canton.chair.post("{assembly}/adjourn", "").status() == 200
+  })
+}
 
 test "an excluded motion wins its appeal, and gets a recommendation" {
   with_server(() => {
