@@ -6,5 +6,7 @@ limits src/main.stet
   may read $BACKUP_SENT
   // `including` lets an operator link a subfolder to another disk, which they name in MORE_DATA.
   may edit ($DATA or data) including $MORE_DATA
+  // So no route can let the public use up the room that the voting needs.
+  only src/room may use saved_state.Database.write, saved_state.Database.change
   // So the proofs in src/state.stet cover every change.
   nobody may use saved_state.Tx.skip_proof
