@@ -16,7 +16,7 @@
 9. A motion is on one agenda at a time, and an assembly's agenda and outcomes agree with its motions' stages and histories.
 10. An admission, an exclusion or a withdrawal changes only that amendment, those that need it, and their undecided sub-amendments. No withdrawal takes out the winner of a contest, or a parent whose sub-amendment has been put, by any chain of needs.
 11. The groups and sub-groups hold each admitted amendment or sub-amendment exactly once, and questions follow the assembly's rules.
-12. What the public stores never leaves an assembly without room to vote.
+12. Nothing that citizens or strangers send leaves an assembly without room to vote.
 13. A ruling that two amendments are incompatible is final. It changes no amendment's status or words, and leaves each undecided amendment able to be adopted with all that it needs.
 14. No amendment is put while one of its sub-amendments is undecided. A merged sub-amendment stays merged, whatever becomes of its parent.
 15. An amendment that's taken up has the number and the words that it had when it was withdrawn.
@@ -56,5 +56,6 @@
 - The debate can't close while an amendment is waiting for a ruling.
 - A show of hands has no count and no tie. If it's unclear, the chair repeats it before recording it. Once recorded, it's never rewritten, even if it was entered wrongly.
 - An assembly closes after its last motion. The chair can adjourn it earlier, except during the voting on a motion, and the remaining motions are then free for another agenda.
+- When room is short, a request that's wrong for another reason still gets that refusal, and a repeat under an `Idempotency-Key` its first reply. Anyone can still log out. An author who has taken office counts as an officer.
 - Limits: 100 motions for each citizen and on an agenda; 200 clauses, 200 amendments (counting sub-amendments) and 200 rulings of incompatibility for a motion; 200 changes in an amendment; 400 bytes for a title or a mover, and 20,000 for a clause or a reason; 256 KiB for a motion's request, and 64 KiB for any other.
 - Excluded and withdrawn amendments count toward the 200, since the limit bounds what's stored.

@@ -9,7 +9,7 @@ An HTTP service that carries citizens' motions through legal review, appeal and 
 
 It listens on 127.0.0.1:8080 and saves its data in data/. `HOST`, `PORT` and `DATA` change those. The first start creates the registrar, who gives everyone else a role.
 
-The record is held in memory, which `STET_MEMORY` limits, as in `STET_MEMORY=2G`. Once half of that is used, new motions and accounts get 507 `no_room` until it's raised, so that the motions already submitted can still be taken to their vote.
+The record is held in memory, which `STET_MEMORY` limits, as in `STET_MEMORY=2G`. Once half of that is used, whatever a citizen or a stranger would store gets 507 `no_room`: a new account, a login, a motion, an appeal or a withdrawal. That changes nothing, so it can be sent again once the limit is raised. The rest is kept for the officers. If they fill three quarters, most of their writes get 507 `memory`, and a small reserve lets the chair go on opening, closing debates, recording votes and adjourning.
 
 This takes one motion with two rival amendments from start to finish:
 
@@ -158,4 +158,4 @@ It's 409 `cannot_take_up`, with a message to read out, if the amendment isn't wi
 - Which other steps each stage of a motion allows, and who may take them.
 - Surviving crashes and simultaneous requests.
 - Speed. The built server is tested with 100 motions on an agenda, and 200 clauses, 200 amendments and 200 rulings of incompatibility for a motion, where a vote takes a few milliseconds, or some tens of them if half of the amendments are sub-amendments that drop 199 changes each. A take-up that brings back all 200 takes under 0.1 s.
-- Room. That test has 512 MB of memory, and runs after citizens have submitted all that the server will take.
+- Room. That test has 512 MB of memory, and runs after citizens have submitted all that the server will take. Two more scripts flood a server of 256 MB with appeals and with withdrawals, and then take assemblies through their votes, with and without a restart. Another has the chair vote after the clerk has filled the store. The compiler checks that every route saves through src/room.stet, except for joining, logging in and logging out.

@@ -3,7 +3,7 @@ import error
 import server/saved_state { Tx }
 import ./motion { Motion }
 import ./person { Role, Signature }
-import ./state { State }
+import ./state { State, registrar_role }
 
 pub type Action =
   | submit_motion
@@ -53,6 +53,12 @@ pub fn sign_for(state: State, tx: Tx, action: Action, motion: Motion) -> Signatu
   }
 
   signature
+}
+
+// Citizens and strangers are the public. Everyone else holds an office.
+pub fn holds_office(state: State, tx: Tx) -> Bool {
+  tx.role >= registrar_role
+    or (state.people.get(tx.user_id) is some(person) and person.role is not :citizen)
 }
 
 pub fn speaks_for_council(state: State, tx: Tx) -> Bool {

@@ -120,28 +120,6 @@ test "so is the session of a citizen or a stranger, who can still log out" {
   })
 }
 
-test "the chair can take an assembly to its close while memory is short" {
-  with_server(() => {
-    canton = Canton()
-    ids = [canton.prepare(), canton.prepare()]
-    for text in ["a", "b"] { canton.amend(ids[0], replacing(1, text)) }
-    assembly = canton.plan(ids)
-
-    runtime.simulate_memory_shortage(true)
-    expect canton.chair.post("{assembly}/open", "").status() == 200
-    expect canton.close_debate(assembly, ids[0]).status() == 200
-    for (label, answer) in [
-      ("contest-1-2", "amendment-2"),
-      ("amendment-2", "yes"),
-      ("final", "yes"),
-    ] {
-      expect canton.vote(assembly, ids[0], label, answer).status() == 200
-    }
-
-    expect canton.chair.post("{assembly}/adjourn", "").status() == 200
-  })
-}
-
 test "an excluded motion wins its appeal, and gets a recommendation" {
   with_server(() => {
     canton = Canton()

@@ -1,7 +1,32 @@
-// Keeps the public from filling the store. That's in memory, and refuses everyone's writes once
-// three quarters of it is in use, even a show of hands. So what the public may add stops at half.
+// Keeps the public from filling the store. That's in memory, and refuses writes once three
+// quarters of it is in use, but for a small reserve. So what the public may add stops at half.
 import error
 import runtime
+import server/http { Request, Response }
+import server/saved_state { Author, Edit, Tx }
+import ./access
+import ./state { State, database }
+
+// Every route saves through this, so that none lets the public store anything while room is short.
+pub inline fn write(
+  request: Request,
+  caller: any Author,
+  change: Edit<State, Response>,
+) -> Response {
+  has_room = is_left_for_public()
+  database.write(request, caller, (state, tx) => {
+    response = change(edit state, edit tx)
+
+    // This is last, so that a repeat still gets its reply, and a wrong request its own refusal.
+    check(state, tx, has_room)
+    response
+  })
+}
+
+// Fails if room is short, unless the change is an officer's.
+pub fn check(state: State, tx: Tx, has_room: Bool) {
+  if not has_room and not access.holds_office(state, tx) { fail refusal() }
+}
 
 // This reads the process's memory, so call it before a change and not inside one.
 pub fn is_left_for_public() -> Bool {

@@ -2,7 +2,7 @@
 // restart.
 import exec
 import json
-import ./canton { Canton, guest, send, start }
+import ./canton { Canton, guest, send, sign_in, start }
 import ./flood { Flood, Sitting, restart }
 
 fn main() {
@@ -17,6 +17,7 @@ fn main() {
 
   appeal = json.object().put("reason", "r".repeat(20_000)).finish()
   refused = flood.send_for_each("appeal", appeal).last() else panic("every appeal was taken")
+  for officer in ["registrar", "chair0"] { _ = sign_in("/login", officer) }
   first.vote_through(canton)
   server = restart(server, "256M")
   second.vote_through(canton)

@@ -39,7 +39,7 @@ pub fn send(client: web.Client, method: Str, path: Url, body: json.Whole = `{}`)
   reply.json()
 }
 
-fn sign_in(path: Url, name: Str) -> web.Client {
+pub fn sign_in(path: Url, name: Str) -> web.Client {
   login = json.object().put("name", name).put("password", "a long password").finish()
   token = guest().post_json<Session>(path, login).token
   web.Client { ..guest(), auth: web.bearer_from_secret(token, server_url()) }

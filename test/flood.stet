@@ -72,7 +72,8 @@ pub fn Sitting.new(canton: Canton) -> Sitting {
   Sitting { assembly, agenda }
 }
 
-fn prepare(canton: Canton) -> Text {
+// Returns the id of a motion that's ready for an agenda.
+pub fn prepare(canton: Canton) -> Text {
   letters = `{"title":"Letters","clauses":["A","B","C"]}`
   id = copy send(canton.citizen, "POST", "/motions", letters).at("id").text()
   _ = send(canton.reviewer, "POST", "/motions/{id}/review", `{"admissible":true,"reason":"Yes."}`)

@@ -85,10 +85,13 @@ fn submit(canton: Canton) -> Text {
   copy send(canton.citizen, "POST", "/motions", motion()).at("id").text()
 }
 
-// Takes the motion through an exclusion and an appeal to its recommendation.
-fn recommend(canton: Canton, id: Str) {
+fn exclude_and_appeal(canton: Canton, id: Str) {
   _ = send(canton.reviewer, "POST", "/motions/{id}/review", `{"admissible":false,"reason":"No."}`)
   _ = send(canton.citizen, "POST", "/motions/{id}/appeal", `{"reason":"Please."}`)
+}
+
+// Takes the motion from its appeal to its recommendation.
+fn recommend(canton: Canton, id: Str) {
   _ = send(
     canton.court,
     "POST",
@@ -189,9 +192,10 @@ fn main() {
   var server = start("512M")
   canton = Canton()
   agenda = List.filled_by(longest_agenda, _ => submit(canton))
+  for id in agenda { exclude_and_appeal(canton, id) }
   fill_store(canton.registrar)
 
-  // Every later step has to work, however much the public has stored.
+  // Every later step is an officer's, and has to work, however much the public has stored.
   for id in agenda { recommend(canton, id) }
   ids = agenda[..4]
   amend(canton, ids[0], rival)

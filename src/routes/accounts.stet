@@ -3,6 +3,7 @@ import error
 import json { Json }
 import server/http { Anyone, NoLimit, Request, Response, SignedIn, Staff }
 import server/members
+import server/saved_state { Draft }
 import server/verbs { Verbs }
 import /src/person { Person, Role }
 import /src/room
@@ -28,8 +29,18 @@ fn join(_: Anyone<NoLimit>, request: Request) -> Response {
   members.sign_up_by_name(request, database)
 }
 
+// A login stores a session.
 fn log_in(_: Anyone<NoLimit>, request: Request) -> Response {
-  members.log_in_by_name(request, database)
+  has_room = room.is_left_for_public()
+  members.log_in(
+    request,
+    members.login_in(request, "name"),
+    database,
+    (Draft { state, tx }, member) => {
+      room.check(state, tx, has_room)
+      member.to_response()
+    },
+  )
 }
 
 fn log_out(caller: SignedIn<Text>, request: Request) -> Response {
@@ -40,7 +51,7 @@ data Enrollment is Json { role: Role }
 data PersonView is Json { name: Text, role: Role }
 
 fn enroll(caller: Staff<Text>, request: Request, name: Str, enrollment: Enrollment) -> Response {
-  database.write(request, caller, (state, tx) => {
+  room.write(request, caller, (state, tx) => {
     member = error.found(tx.members.any_by_name(name))
     state.people.put(member.id, Person { name: member.name, role: enrollment.role })
     http.json_of(200, PersonView { name: member.name, role: enrollment.role })
@@ -49,7 +60,7 @@ fn enroll(caller: Staff<Text>, request: Request, name: Str, enrollment: Enrollme
 
 // What they did stays in the record.
 fn strike_off(caller: Staff<Text>, request: Request, name: Str) -> Response {
-  database.write(request, caller, (state, tx) => {
+  room.write(request, caller, (state, tx) => {
     member = error.found(tx.members.any_by_name(name))
     state.people.remove(member.id)
     http.empty(204)

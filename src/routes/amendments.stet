@@ -9,6 +9,7 @@ import /src/incompatibility { Incompatibility }
 import /src/motion { Reason, Title }
 import /src/proposal { Proposal, Ruling, TakeUp }
 import /src/slate { Amendment, cannot_take_up, max_amendments, no_such_amendment, number_of }
+import /src/room
 import /src/state { are_altered_by, database, State }
 import /src/wording {
   Change, Changes, check_changes, check_revisions, freed_clauses, revised, touched_clauses,
@@ -139,7 +140,7 @@ fn describe(state: State, id: Str, new: NewAmendment, is_from_council: Bool) -> 
 }
 
 fn file(caller: SignedIn<Text>, request: Request, id: Str, new: NewAmendment) -> Response {
-  database.write(request, caller, (state, tx) => {
+  room.write(request, caller, (state, tx) => {
     filed = access.sign(state, tx, :file_amendment)
     var debate = amendable_debate(state, id)
     index = debate.file(describe(state, id, new, access.speaks_for_council(state, tx)))
@@ -158,7 +159,7 @@ fn rule_on(
   number: Number,
   new: NewRuling,
 ) -> Response {
-  database.write(request, caller, (state, tx) => {
+  room.write(request, caller, (state, tx) => {
     by = access.sign(state, tx, :preside)
     error.check(new.admissible or new.reason is not none, "an exclusion needs a reason")
     var debate = amendable_debate(state, id)
@@ -173,7 +174,7 @@ fn rule_on(
 }
 
 fn withdraw(caller: SignedIn<Text>, request: Request, id: Str, number: Number) -> Response {
-  database.write(request, caller, (state, tx) => {
+  room.write(request, caller, (state, tx) => {
     withdrawn = access.sign(state, tx, :keep_minutes)
     var debate = amendable_debate(state, id)
     index = find(debate, number)
@@ -194,7 +195,7 @@ fn take_up(
   number: Number,
   new: NewTakeUp,
 ) -> Response {
-  database.write(request, caller, (state, tx) => {
+  room.write(request, caller, (state, tx) => {
     taken_up = TakeUp { mover: new.mover, recorded: access.sign(state, tx, :keep_minutes) }
     motion = error.found(state.motions.get(id))
     var debate = state.debate_on(id)
@@ -245,7 +246,7 @@ fn rule_incompatible(
   id: Str,
   new: NewIncompatibility,
 ) -> Response {
-  database.write(request, caller, (state, tx) => {
+  room.write(request, caller, (state, tx) => {
     by = access.sign(state, tx, :preside)
     var debate = amendable_debate(state, id)
     [a, b] = new.amendments

@@ -8,6 +8,7 @@ import /src/assembly { Agenda, Assembly, Outcome, Status }
 import /src/meeting
 import /src/motion { Title }
 import /src/order { Rules }
+import /src/room
 import /src/state { database, State }
 import ./paging { Wanted }
 
@@ -59,7 +60,7 @@ fn show(_: Anyone, request: Request, id: Str) -> AssemblyView {
 data NewAssembly is Json { title: Title, rules: Rules }
 
 fn create(caller: SignedIn<Text>, request: Request, new: NewAssembly) -> Response {
-  database.write(request, caller, (state, tx) => {
+  room.write(request, caller, (state, tx) => {
     _ = access.sign(state, tx, :prepare_assembly)
     id = tx.new_id()
     state.assemblies.insert(id, Assembly(new.title, new.rules))
@@ -70,7 +71,7 @@ fn create(caller: SignedIn<Text>, request: Request, new: NewAssembly) -> Respons
 data NewAgenda is Json { motions: Agenda }
 
 fn set_agenda(caller: SignedIn<Text>, request: Request, id: Str, new: NewAgenda) -> Response {
-  database.write(request, caller, (state, tx) => {
+  room.write(request, caller, (state, tx) => {
     meeting.set_agenda(edit state, id, new.motions, access.sign(state, tx, :prepare_assembly))
     http.json_of(200, view(state, id))
   })

@@ -81,8 +81,7 @@ fn show(_: Anyone, request: Request, id: Str) -> MotionView {
 data NewMotion is Json { title: Title, clauses: Clauses }
 
 fn submit(caller: SignedIn<Text>, request: Request, new: NewMotion) -> Response {
-  has_room = room.is_left_for_public()
-  database.write(request, caller, (state, tx) => {
+  room.write(request, caller, (state, tx) => {
     author = access.sign(state, tx, :submit_motion)
     if state.motions.count_by(it => it.author, author.person_id) >= max_motions_per_citizen {
       fail error.conflict(
@@ -90,9 +89,6 @@ fn submit(caller: SignedIn<Text>, request: Request, new: NewMotion) -> Response 
         code: "too_many",
       )
     }
-
-    // This is inside the change, so that a repeat of one that was saved still gets its reply.
-    if not has_room { fail room.refusal() }
 
     id = tx.new_id()
     motion = Motion(new.title, author)
@@ -114,7 +110,7 @@ fn take_step(
   // These steps are an assembly's, and src/meeting.stet takes them.
   proved require step is not :schedule | :unschedule | :postpone | :send_back | :adopt | :reject
 
-  database.write(request, caller, (state, tx) => {
+  room.write(request, caller, (state, tx) => {
     var motion = error.found(state.motions.get(id))
     motion.record(Entry { step, by: access.sign_for(state, tx, action, motion), reason })
     if step is :withdraw and state.debate_on(id).slate.fates.has(:admitted) {

@@ -1,4 +1,5 @@
-// The routes that are used while an assembly meets.
+// The routes that are used while an assembly meets. The chair's go through even if the store is
+// otherwise full.
 import error
 import json { Json }
 import server/http { Anyone, Request, Response, SignedIn }
@@ -8,6 +9,7 @@ import /src/debate { ProceduralMotion, Vote }
 import /src/meeting
 import /src/motion { Title }
 import /src/order { Delay }
+import /src/room
 import /src/state { database }
 import ./floor { FloorView }
 import ./motions { MotionSummary }
@@ -28,8 +30,9 @@ fn show_floor(_: Anyone, request: Request, id: Str) -> FloorView {
 }
 
 fn open(caller: SignedIn<Text>, request: Request, id: Str) -> Response {
-  database.write(request, caller, (state, tx) => {
+  room.write(request, caller, (state, tx) => {
     _ = access.sign(state, tx, :preside)
+    tx.allow_when_full()
     var assembly = error.found(state.assemblies.get(id))
     assembly.open()
     state.assemblies.put(id, assembly)
@@ -41,8 +44,9 @@ fn open(caller: SignedIn<Text>, request: Request, id: Str) -> Response {
 data Closure is Json { motion: Text }
 
 fn close_debate(caller: SignedIn<Text>, request: Request, id: Str, body: Closure) -> Response {
-  database.write(request, caller, (state, tx) => {
+  room.write(request, caller, (state, tx) => {
     _ = access.sign(state, tx, :preside)
+    tx.allow_when_full()
     meeting.close_debate(edit state, id, body.motion)
     http.json_of(200, floor.view(state, id))
   })
@@ -55,8 +59,9 @@ data ShowOfHands is Json { question: Text, answer: Text }
 data VoteReply is Json { concluded: MotionSummary?, wording: WordingView?, floor: FloorView }
 
 fn record_vote(caller: SignedIn<Text>, request: Request, id: Str, shown: ShowOfHands) -> Response {
-  database.write(request, caller, (state, tx) => {
+  room.write(request, caller, (state, tx) => {
     recorded = access.sign(state, tx, :preside)
+    tx.allow_when_full()
     (motion_id, question) = meeting.pending_question(state, id)
     if shown.question != floor.question_id(motion_id, question) {
       fail error.conflict("that isn't the question before the assembly", code: "wrong_question")
@@ -81,7 +86,8 @@ fn record_vote(caller: SignedIn<Text>, request: Request, id: Str, shown: ShowOfH
 }
 
 fn adjourn(caller: SignedIn<Text>, request: Request, id: Str) -> Response {
-  database.write(request, caller, (state, tx) => {
+  room.write(request, caller, (state, tx) => {
+    tx.allow_when_full()
     meeting.adjourn(edit state, id, access.sign(state, tx, :preside))
     http.json_of(200, floor.view(state, id))
   })
@@ -95,7 +101,7 @@ fn move_procedural(
   id: Str,
   new: NewProcedural,
 ) -> Response {
-  database.write(request, caller, (state, tx) => {
+  room.write(request, caller, (state, tx) => {
     _ = access.sign(state, tx, :keep_minutes)
     if error.found(state.motions.get(id)).stage is not :on_agenda {
       fail error.conflict("the motion isn't on an agenda", code: "wrong_stage")
@@ -110,7 +116,7 @@ fn move_procedural(
 }
 
 fn withdraw_procedural(caller: SignedIn<Text>, request: Request, id: Str, kind: Delay) -> Response {
-  database.write(request, caller, (state, tx) => {
+  room.write(request, caller, (state, tx) => {
     _ = access.sign(state, tx, :keep_minutes)
     var debate = error.found(state.debates.get(id))
     debate.withdraw_procedural(kind)

@@ -1,8 +1,8 @@
 // Floods the built server with withdrawals, whose idempotency keys store their long replies. One
-// assembly then votes at once, and one after a restart. README.md says how to run it.
+// assembly then votes at once, and one after a restart.
 import exec
-import /test/canton { Canton, start }
-import /test/flood { Flood, Sitting, restart }
+import ./canton { Canton, start }
+import ./flood { Flood, Sitting, restart }
 
 fn main() {
   var server = start("256M")
