@@ -158,4 +158,4 @@ It's 409 `cannot_take_up`, with a message to read out, if the amendment isn't wi
 - Which other steps each stage of a motion allows, and who may take them.
 - Surviving crashes and simultaneous requests.
 - Speed. The built server is tested with 100 motions on an agenda, and 200 clauses, 200 amendments and 200 rulings of incompatibility for a motion, where a vote takes a few milliseconds, or some tens of them if half of the amendments are sub-amendments that drop 199 changes each. A take-up that brings back all 200 takes under 0.1 s.
-- Room. That test has 512 MB of memory, and runs after citizens have submitted all that the server will take. Two more scripts flood a server of 256 MB with appeals and with withdrawals, and then take assemblies through their votes, with and without a restart. Another has the chair vote after the clerk has filled the store. The compiler checks that every route saves through src/room.stet, except for joining, logging in and logging out.
+- Room. That test has 512 MB of memory, and runs after citizens have submitted all that the server will take. Two more scripts flood a server of 256 MB with appeals and with withdrawals, and then take assemblies through their votes, with and without a restart. Another checks that a burst of long motions leaves the officers their room, and has the chair vote after the clerk has filled that too. The compiler checks that every route saves through src/room.stet, except for joining, logging in and logging out.

@@ -1,5 +1,6 @@
 // A service that carries citizens' motions through legal review to an open-air vote.
 import cores
+import semaphore { Semaphore }
 import settings
 import system
 import server/auth
@@ -7,6 +8,7 @@ import server/config
 import server/http
 import server/members
 import server/saved_state
+import ./room
 import ./routes/accounts
 import ./routes/amendments
 import ./routes/assemblies
@@ -38,7 +40,7 @@ fn main() {
 
   // Check the settings first, since opening the data may upgrade it, and that can't be undone.
   http_config.validate(host)
-  with saved_state.Store = database.open() {
+  with saved_state.Store = database.open(), room.LongWrites = Semaphore.new(room.max_long_writes) {
     members.add_admin_from_env("REGISTRAR_NAME", "REGISTRAR_PASSWORD", database, registrar_role)
     cores.each(config.core_count(port), _ => {
       http.serve(

@@ -2,6 +2,8 @@
 // quarters of it is in use, but for a small reserve. So what the public may add stops at half.
 import error
 import runtime
+import semaphore { Semaphore }
+import tasks
 import server/http { Request, Response }
 import server/saved_state { Author, Edit, Tx }
 import ./access
@@ -21,6 +23,19 @@ pub inline fn write(
     check(state, tx, has_room)
     response
   })
+}
+
+// Each write that's under way has seen the same room, so a burst of long ones could go far past it.
+// With this many, that's a few megabytes.
+pub const max_long_writes = 16
+
+pub locked port LongWrites = Semaphore
+
+// Runs a write that may be long, once few enough others are under way.
+pub inline fn in_turn(long_write: fn() -> Response fails error.Error) -> Response {
+  semaphore.with_permit(LongWrites, long_write) catch tasks.CancelReason(_) {
+    fail error.unavailable("the write was canceled while it waited for its turn")
+  }
 }
 
 // Fails if room is short, unless the change is an officer's.

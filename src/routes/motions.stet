@@ -81,7 +81,7 @@ fn show(_: Anyone, request: Request, id: Str) -> MotionView {
 data NewMotion is Json { title: Title, clauses: Clauses }
 
 fn submit(caller: SignedIn<Text>, request: Request, new: NewMotion) -> Response {
-  room.write(request, caller, (state, tx) => {
+  room.in_turn(() => room.write(request, caller, (state, tx) => {
     author = access.sign(state, tx, :submit_motion)
     if state.motions.count_by(it => it.author, author.person_id) >= max_motions_per_citizen {
       fail error.conflict(
@@ -96,7 +96,7 @@ fn submit(caller: SignedIn<Text>, request: Request, new: NewMotion) -> Response 
     state.debates.insert(id, Debate())
     state.texts.insert(id, new.clauses)
     Created(summarize(id, motion)).respond()
-  })
+  }))
 }
 
 fn take_step(
