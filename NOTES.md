@@ -56,6 +56,6 @@
 - The debate can't close while an amendment is waiting for a ruling.
 - A show of hands has no count and no tie. If it's unclear, the chair repeats it before recording it. Once recorded, it's never rewritten, even if it was entered wrongly.
 - An assembly closes after its last motion. The chair can adjourn it earlier, except during the voting on a motion, and the remaining motions are then free for another agenda.
-- When room is short, a request that's wrong for another reason still gets that refusal, and a repeat under an `Idempotency-Key` its first reply. Anyone can still log out. An author who has taken office counts as an officer.
+- When room is short, a motion, an appeal or a withdrawal that's wrong for another reason still gets that refusal, and a repeat under an `Idempotency-Key` its first reply. Anyone can still log out. An author who has taken office counts as an officer.
 - Limits: 100 motions for each citizen and on an agenda; 200 clauses, 200 amendments (counting sub-amendments) and 200 rulings of incompatibility for a motion; 200 changes in an amendment; 400 bytes for a title or a mover, and 20,000 for a clause or a reason; 256 KiB for a motion's request, and 64 KiB for any other.
 - Excluded and withdrawn amendments count toward the 200, since the limit bounds what's stored.

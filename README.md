@@ -106,7 +106,7 @@ It's 409 `cannot_take_up`, with a message to read out, if the amendment isn't wi
 - The adopted wording is the motion with all of the adopted amendments' current changes, and no others. Those are the changes as filed, with just the amendment's own merged sub-amendments made. None of those changes overwrites another, and no merged sub-amendment overwrites another.
 - Once an amendment has been put, nothing more is merged into it, and what was merged stays so.
 - Two amendments are never both adopted if their current changes replace or strike the same clause, or if one lists the other in `incompatible_with`, whether it was filed so or the chair's ruling was accepted. Nor are two incompatible sub-amendments both merged.
-- Nor can two both be carried if the chair's ruling on them was refused as `already_incompatible`. But two that only share a clause, and have no ruling, can both be adopted once a sub-amendment drops it.
+- The chair's ruling is refused as needless only for two that can never both be adopted or merged. But two that only share a clause, and have no ruling, can both be adopted once a sub-amendment drops it.
 - No amendment is adopted without those that it needs.
 
 **Proved of amendments, including sub-amendments:**
@@ -115,13 +115,13 @@ It's 409 `cannot_take_up`, with a message to read out, if the amendment isn't wi
 - An amendment is *protected* once it has won a contest, or one of its sub-amendments has been put. Only a show of hands can then take it out.
 - A withdrawal is accepted exactly when the amendment is undecided, hasn't been put, isn't protected, and isn't needed by an undecided one that's protected, directly or through others.
 - An exclusion or a withdrawal takes out that amendment, those that need it and their undecided sub-amendments, and no others.
-- A ruling that two amendments are incompatible is accepted exactly when the debate is open, each is undecided, withdrawn or fallen, they have the same parent or none, neither lists the other, they aren't sub-amendments that name the same change, and no undecided amendment would need both in the text. It adds the earlier to the later's `incompatible_with`, and changes nothing else in the debate. The limit of 200 such rulings is only tested.
+- A ruling that two amendments are incompatible is accepted exactly when the debate is open, each is undecided, withdrawn or fallen, they have the same parent or none, neither lists the other, they aren't sub-amendments that name the same change, and no undecided amendment would need both in the text. It adds the earlier to the later's `incompatible_with`, and changes nothing else in the debate. The limit of 200 such rulings, and which code a refusal has, are only tested.
 - A take-up is refused just for the reasons under "Taking up a withdrawn amendment", and then changes nothing in the debate. The refusal for a withdrawn motion is only tested.
 - A take-up brings back that amendment, and each that fell with it, unless that still needs or amends one that's out. During the voting, one of those that wasn't admitted lapses instead. It changes no other, except for the `fell_with` of one that stays out.
 - Straight after any withdrawal, a take-up is accepted and leaves the debate exactly as it was. Finding whether each amendment had been admitted, which decides the status that it gets back and whether it lapses, is only tested.
 - Only a take-up brings back an amendment that's withdrawn or has fallen. Nothing brings back one that was excluded, beaten or rejected, or has lapsed.
 - After any of these steps or a vote, each undecided amendment can still be adopted with all that it needs.
-- By the final vote, every admitted amendment has been decided by a show of hands that's in the minutes, has been withdrawn, or has fallen with a lost amendment that it needed or amended. That one which has fallen doesn't lapse later rests on finding that it had been admitted.
+- By the final vote, every admitted amendment has been decided by a show of hands that's in the minutes, has been withdrawn, or has fallen with a lost amendment that it needed or amended. It's only tested that an admitted one which has fallen never lapses in a later take-up.
 
 **Proved of the order of questions:**
 - No vote on the substance is taken while a motion to postpone or send back is pending, and no such motion is put after one. If both are pending, the assembly's `first_procedural` is put first.
