@@ -7,6 +7,7 @@ import server/access_test { Customer }
 import server/request_search
 import server/scenarios { Reply, anonymous, power_loss, start, wait }
 import ./scenes {
+  Sitting, SentChange, bad_request, circle, conflict, grounds, is_since, maintaining, stage_of,
   Canton, admissible, advice, agenda, amending, changing, dropping, enroll, inadmissible,
   incompatibility, inserting, log_in, replacement, replacing, rewording, sample_assembly,
   sample_motion, server_settings, show_of_hands, sign_up,
@@ -60,8 +61,6 @@ test "a citizen may submit 100 motions, which are listed in pages" {
     expect anonymous().get("/motions?from={first.text_at("next")}").int_at("motions.size") == 40
   })
 }
-
-const grounds = `{"reason":"These are cantonal roads."}`
 
 // The scripts in test/ check that this leaves room for the procedure.
 test "new motions and accounts are refused while memory is short" {
@@ -163,7 +162,7 @@ test "only the author appeals or withdraws, and nobody rules on their own case" 
 test "an amendment has to fit a motion that has passed review" {
   with_server(() => {
     canton = Canton()
-    early = canton.clerk.post("/motions/{canton.submit()}/amendments", replacing(1, "a"))
+    early = canton.file(canton.submit(), replacing(1, "a"))
     expect early.text_at("error") == "wrong_stage"
 
     path = "/motions/{canton.prepare()}/amendments"
@@ -186,7 +185,7 @@ test "a motion can't be withdrawn from under an admitted amendment" {
     path = "/motions/{id}"
     canton.amend(id, replacing(1, "a"))
     canton.amend(id, replacing(2, "b", needs: [1]))
-    _ = canton.clerk.post("{path}/amendments", replacing(3, "c"))
+    _ = canton.file(id, replacing(3, "c"))
     expect canton.citizen.post("{path}/withdrawal", "").text_at("error") == "has_amendments"
 
     expect canton.clerk.post("{path}/amendments/1/withdrawal", "").text_at("status") == "withdrawn"
@@ -195,12 +194,9 @@ test "a motion can't be withdrawn from under an admitted amendment" {
     expect listed.int_at("amendments.1.fell_with") == 1
 
     expect canton.citizen.post("{path}/withdrawal", "").text_at("stage") == "withdrawn"
-    expect canton.chair.post("{path}/amendments/3/ruling", admissible).text_at("error")
-      == "wrong_stage"
+    expect canton.rule_on(id, 3, admissible).text_at("error") == "wrong_stage"
   })
 }
-
-fn stage_of(id: Str) -> Text { anonymous().get("/motions/{id}").text_at("stage") }
 
 test "an agenda takes only recommended motions that are on no other" {
   with_server(() => {
@@ -225,8 +221,7 @@ test "each show of hands is answered with the next question" {
   with_server(() => {
     canton = Canton()
     (id, next_id) = (canton.prepare(), canton.prepare())
-    _ = canton.council.post("/motions/{id}/amendments", replacing(1, "Two Sundays a year."))
-    _ = canton.chair.post("/motions/{id}/amendments/1/ruling", admissible)
+    canton.amend_for_council(id, replacing(1, "Two Sundays a year."))
     assembly = canton.convene([id, next_id])
     canton.amend(id, replacing(1, "Eight Sundays a year."))
     canton.amend(id, replacing(1, "Every Sunday."))
@@ -299,8 +294,7 @@ test "the assembly's rules hold when amendments wait for each other in a circle"
   with_server(() => {
     canton = Canton()
     id = canton.prepare()
-    _ = canton.council.post("/motions/{id}/amendments", replacing(1, "a"))
-    _ = canton.chair.post("/motions/{id}/amendments/1/ruling", admissible)
+    canton.amend_for_council(id, replacing(1, "a"))
     canton.amend(id, replacing(2, "b"))
     canton.amend(id, replacing(1, "c", needs: [2]))
     canton.amend(id, replacing(2, "d", needs: [1]))
@@ -310,63 +304,6 @@ test "the assembly's rules hold when amendments wait for each other in a circle"
     expect closed.json_at("business.groups") == "[[2,4],[3,1]]"
     expect closed.text_at("question.id") == "{id}:contest-2-4"
   })
-}
-
-// A motion with the clauses "A", "B" and "C", before an open assembly.
-data Sitting { canton: Canton, id: Text, assembly: Text }
-
-// The amendments are filed by the clerk, and admitted.
-fn Sitting.new(amendments: [Text], ranking: [Text] = []) -> Sitting {
-  canton = Canton()
-  id = canton.prepare(`{"title":"Letters","clauses":["A","B","C"]}`)
-  rules = json.object().put("ranking", ranking).put("first_procedural", "postpone")
-  assembly = canton.convene([id], json.object().put("title", "May").object("rules", rules).finish())
-  for amendment in amendments { canton.amend(id, amendment) }
-  Sitting { canton, id, assembly }
-}
-
-fn Sitting.close_debate(self) { expect @canton.close_debate(@assembly, @id).status() == 200 }
-
-fn Sitting.vote(self, label: Str, answer: Str) {
-  expect @canton.vote(@assembly, @id, label, answer).status() == 200
-}
-
-fn Sitting.withdraw(self, number: Int) -> Reply {
-  @canton.clerk.post("/motions/{@id}/amendments/{number}/withdrawal", "")
-}
-
-fn Sitting.rule(self, numbers: [Int]) -> Reply { @canton.rule_incompatible(@id, numbers) }
-
-fn Sitting.groups(self) -> Text {
-  anonymous().get("{@assembly}/floor").json_at("business.groups")
-}
-
-// Reads the motion's "amendments", "minutes" or "wording".
-fn Sitting.show(self, page: Str) -> Reply { anonymous().get("/motions/{@id}/{page}") }
-
-fn Sitting.question(self) -> Text {
-  copy anonymous().get("{@assembly}/floor").text_at("question.id").trim_prefix("{@id}:")
-}
-
-// Returns the code of a reply that has to be a 409.
-fn conflict(reply: Reply) -> Text {
-  expect reply.status() == 409
-  reply.text_at("error")
-}
-
-// The record's times are in whole milliseconds.
-fn is_since(began: Moment, time_json: Str) -> Bool {
-  began.ms() <= json.decode<Moment>(time_json).ms() <= Clock.now().ms()
-}
-
-// 1 and 3 are rivals, and so are 2 and 4. Each pair waits for the other.
-fn circle() -> List<Text> {
-  [
-    replacing(1, "a"),
-    replacing(2, "b"),
-    replacing(1, "c", needs: [2]),
-    replacing(2, "d", needs: [1]),
-  ]
 }
 
 test "what a winner needs can't be withdrawn, but can be voted down" {
@@ -460,9 +397,8 @@ test "of two amendments that the chair rules incompatible, just one enters the t
   with_server(() => {
     sitting = Sitting([], ranking: ["council_last"])
     (canton, path) = (sitting.canton, "/motions/{sitting.id}")
-    _ = canton.council.post("{path}/amendments", inserting(1, "Buses may run."))
-    _ = canton.chair.post("{path}/amendments/1/ruling", admissible)
-    canton.amend(sitting.id, inserting(2, "No buses run."))
+    canton.amend_for_council(sitting.id, inserting(1, "Buses may run."))
+    sitting.amend(inserting(2, "No buses run."))
     expect sitting.groups() == "[[1],[2]]"
     expect canton.clerk.post("{path}/incompatibilities", incompatibility([2, 1])).status() == 403
 
@@ -513,7 +449,7 @@ test "an incompatibility needs two different amendments, a reason and an open de
     wide = `{"mover":"Cy","changes":[{"action":"replace","clause":1,"text":"b"},{"action":"replace","clause":2,"text":"b"}]}`
     sitting = Sitting([replacing(1, "a"), wide, replacing(2, "c")])
     (canton, path) = (sitting.canton, "/motions/{sitting.id}")
-    _ = canton.clerk.post("{path}/amendments", replacing(3, "d"))
+    _ = sitting.file(replacing(3, "d"))
 
     malformed: List<List<Int>> = [[], [1], [1, 1], [1, 3, 4], [1, 9], [5, 1], [0, 1], [1, 201]]
     for numbers in malformed { expect sitting.rule(numbers).status() == 400 }
@@ -527,7 +463,7 @@ test "an incompatibility needs two different amendments, a reason and an open de
     expect sitting.rule([1, 3]).status() == 201 and sitting.rule([3, 4]).status() == 201
     expect sitting.show("amendments").text_at("amendments.3.status") == "filed"
 
-    _ = canton.chair.post("{path}/amendments/4/ruling", admissible)
+    sitting.admit(4)
     sitting.close_debate()
     expect conflict(sitting.rule([1, 4])) == "debate_closed"
     expect conflict(canton.rule_incompatible(canton.submit(), [1, 2])) == "wrong_stage"
@@ -556,25 +492,6 @@ test "incompatibilities are listed oldest first, and still stand after the motio
     expect anonymous().get("/motions/{canton.submit()}/minutes").json_at("incompatibilities")
       == "[]"
   })
-}
-
-fn Sitting.file(self, amendment: Str) -> Reply {
-  @canton.clerk.post("/motions/{@id}/amendments", amendment)
-}
-
-fn Sitting.carry(self, labels: [Str]) {
-  for label in labels { @vote(label, "yes") }
-}
-
-// Reads one field of an amendment, as JSON.
-fn Sitting.field(self, number: Int, name: Str) -> Text {
-  @show("amendments").json_at("amendments.{number - 1}.{name}")
-}
-
-// Returns the code of a reply that has to be a 400.
-fn bad_request(reply: Reply) -> Text {
-  expect reply.status() == 400
-  reply.text_at("error")
 }
 
 test "a sub-amendment has to fit its parent, and keep to its level" {
@@ -621,23 +538,17 @@ test "a sub-amendment has to fit its parent, and keep to its level" {
   })
 }
 
-fn Sitting.floor(self) -> Reply { anonymous().get("{@assembly}/floor") }
-
-fn Sitting.sub_groups(self) -> Text { @floor().json_at("business.sub_groups") }
-
 // The council's 1 is a rival of 2, which 3 and 4 amend and 5 needs.
 fn sundays() -> Sitting {
   sitting = Sitting([], ranking: ["council_last"])
-  (canton, path) = (sitting.canton, "/motions/{sitting.id}/amendments")
-  _ = canton.council.post(path, replacing(1, "Two Sundays."))
-  _ = canton.chair.post("{path}/1/ruling", admissible)
+  sitting.canton.amend_for_council(sitting.id, replacing(1, "Two Sundays."))
   for amendment in [
     changing([replacement(1, "Eight Sundays."), replacement(3, "From 2029.")]),
     amending(2, [rewording(1, "Six Sundays.")]),
     amending(2, [rewording(2, "From 2030.")]),
     inserting(2, "Buses may run.", needs: [2]),
   ] {
-    canton.amend(sitting.id, amendment)
+    sitting.amend(amendment)
   }
 
   sitting.close_debate()
@@ -774,16 +685,12 @@ test "sub-groups follow their parents' running order, and a parent that has no r
     sitting = Sitting([replacing(3, "a"), replacing(2, "b")])
     expect sitting.sub_groups() == "[]"
     expect sitting.file(replacing(1, "c")).int_at("number") == 3
-    for parent in [3, 1] {
-      sitting.canton.amend(sitting.id, amending(parent, [dropping(1)]))
-    }
+    for parent in [3, 1] { sitting.amend(amending(parent, [dropping(1)])) }
 
     expect sitting.file(amending(2, [dropping(1)])).int_at("number") == 6
     expect sitting.sub_groups() == `[{"amends":1,"groups":[[5]]},{"amends":3,"groups":[[4]]}]`
 
-    for number in [3, 6] {
-      _ = sitting.canton.chair.post("/motions/{sitting.id}/amendments/{number}/ruling", admissible)
-    }
+    for number in [3, 6] { sitting.admit(number) }
 
     fixed = `[{"amends":3,"groups":[[4]]},{"amends":2,"groups":[[6]]},{"amends":1,"groups":[[5]]}]`
     expect sitting.sub_groups() == fixed
@@ -857,23 +764,6 @@ test "a sub-amendment is carried over, and a parent with no changes left is stil
   })
 }
 
-fn maintaining(mover: Str = "Anna Luchsinger") -> Text {
-  json.object().put("mover", mover).finish()
-}
-
-fn Sitting.take_up(self, number: Int, mover: Str = "Anna Luchsinger") -> Reply {
-  @canton.clerk.post("/motions/{@id}/amendments/{number}/take-up", maintaining(mover))
-}
-
-// Returns the message of a refusal, which has to leave the amendments and the floor as they were.
-fn Sitting.refuse_take_up(self, number: Int) -> Text {
-  (listed, floor) = (@show("amendments"), @floor())
-  reply = @take_up(number)
-  expect conflict(reply) == "cannot_take_up"
-  expect @show("amendments").body == listed.body and @floor().body == floor.body
-  reply.text_at("message")
-}
-
 test "an amendment that's taken up meets its rival after all" {
   with_server(() => {
     sitting = Sitting([replacing(1, "P"), replacing(1, "Q")])
@@ -932,7 +822,7 @@ test "an amendment that was withdrawn before its ruling still needs one" {
     _ = sitting.withdraw(1)
     expect sitting.take_up(1).text_at("status") == "filed"
     expect conflict(sitting.canton.close_debate(sitting.assembly, sitting.id)) == "awaiting_ruling"
-    _ = sitting.canton.chair.post("/motions/{sitting.id}/amendments/1/ruling", admissible)
+    sitting.admit(1)
     expect sitting.groups() == "[[1]]"
   })
 }
@@ -977,9 +867,9 @@ test "only the clerk takes up an amendment, and only one that's withdrawn, until
     sitting = Sitting([replacing(1, "P")])
     (canton, path) = (sitting.canton, "/motions/{sitting.id}/amendments")
     _ = sitting.file(replacing(2, "Q"))
-    _ = canton.chair.post("{path}/2/ruling", inadmissible)
-    canton.amend(sitting.id, replacing(2, "R"))
-    canton.amend(sitting.id, replacing(3, "S", needs: [3]))
+    sitting.exclude(2)
+    sitting.amend(replacing(2, "R"))
+    sitting.amend(replacing(3, "S", needs: [3]))
     _ = sitting.withdraw(3)
 
     listed = sitting.show("amendments")
@@ -1103,7 +993,7 @@ test "a ruling on two that share a clause outlasts a sub-amendment that's filed 
     expect sitting.field(2, "incompatible_with") == "[1]"
     expect conflict(sitting.rule([1, 2])) == "already_incompatible"
 
-    sitting.canton.amend(sitting.id, amending(1, [dropping(1)]))
+    sitting.amend(amending(1, [dropping(1)]))
     sitting.close_debate()
     sitting.vote("amendment-3", "yes")
     sitting.vote("contest-1-2", "amendment-2")
@@ -1115,7 +1005,7 @@ test "a ruling on two that share a clause outlasts a sub-amendment that's filed 
 test "a ruling on two that share a clause outlasts a sub-amendment that's taken up" {
   with_server(() => {
     sitting = open_and_shut()
-    sitting.canton.amend(sitting.id, amending(1, [dropping(1)]))
+    sitting.amend(amending(1, [dropping(1)]))
     expect sitting.withdraw(3).status() == 200
     expect sitting.rule([1, 2]).status() == 201
 
@@ -1132,7 +1022,7 @@ test "a ruling on two that share a clause outlasts a sub-amendment that's taken 
 fn ruled_while_withdrawn() -> Sitting {
   sitting = Sitting([inserting(1, "The fee is 10.")])
   expect sitting.withdraw(1).status() == 200
-  sitting.canton.amend(sitting.id, inserting(1, "The fee is 20."))
+  sitting.amend(inserting(1, "The fee is 20."))
   expect sitting.rule([1, 2]).status() == 201
   expect sitting.field(1, "status") == `"withdrawn"`
   sitting.close_debate()
@@ -1162,7 +1052,7 @@ test "a ruling on a withdrawn and a fallen amendment holds, but an excluded one 
   with_server(() => {
     sitting = Sitting([inserting(1, "X"), replacing(2, "P"), inserting(3, "Y", needs: [2])])
     _ = sitting.file(inserting(1, "Z"))
-    _ = sitting.canton.chair.post("/motions/{sitting.id}/amendments/4/ruling", inadmissible)
+    sitting.exclude(4)
     expect conflict(sitting.rule([1, 4])) == "too_late"
 
     for number in [1, 2] { expect sitting.withdraw(number).status() == 200 }
@@ -1177,8 +1067,6 @@ test "a ruling on a withdrawn and a fallen amendment holds, but an excluded one 
   })
 }
 
-fn Sitting.statuses(self) -> List<Text> { @listed().map(amendment => amendment.status) }
-
 // 1 is withdrawn. 2 amends it and 3 needs it, and neither has a ruling. 4 is admitted, and needs 3.
 fn withdrawn_under_unruled() -> Sitting {
   sitting = Sitting([replacing(1, "P")])
@@ -1186,7 +1074,7 @@ fn withdrawn_under_unruled() -> Sitting {
     expect sitting.file(amendment).status() == 201
   }
 
-  sitting.canton.amend(sitting.id, inserting(3, "X", needs: [3]))
+  sitting.amend(inserting(3, "X", needs: [3]))
   expect sitting.withdraw(1).status() == 200
   sitting
 }
@@ -1223,8 +1111,7 @@ test "what has lapsed is still out when the debate opens again" {
     expect sitting.take_up(1).status() == 200
     sitting.vote("postpone", "yes")
 
-    ruling = sitting.canton.chair.post("/motions/{sitting.id}/amendments/3/ruling", admissible)
-    expect conflict(ruling) == "not_awaiting_ruling"
+    expect conflict(sitting.canton.rule_on(sitting.id, 3, admissible)) == "not_awaiting_ruling"
     expect conflict(sitting.rule([1, 3])) == "too_late"
     expect conflict(sitting.withdraw(3)) == "too_late"
     expect conflict(sitting.file(replacing(3, "R", needs: [3]))) == "needs_lost_amendment"
@@ -1265,20 +1152,11 @@ test "a motion is sent back, then postponed, and its amendment is still put" {
   })
 }
 
-fn Sitting.move_to(self, kind: Str, mover: Str = "Anna Luchsinger") -> Reply {
-  body = json.object().put("kind", kind).put("mover", mover).finish()
-  @canton.clerk.post("/motions/{@id}/procedural-motions", body)
-}
-
-fn Sitting.withdraw_procedural(self, kind: Str) {
-  expect @canton.clerk.delete("/motions/{@id}/procedural-motions/{kind}").status() == 204
-}
-
 // Fritz Jenny moves to postpone, and withdraws that once the debate has closed.
 fn postponement_withdrawn() -> Sitting {
   sitting = Sitting([replacing(1, "P")])
-  expect sitting.move_to("postpone", "Fritz Jenny").status() == 201
-  expect conflict(sitting.move_to("postpone")) == "already_moved"
+  expect sitting.canton.move_to("postpone", sitting.id, "Fritz Jenny").status() == 201
+  expect conflict(sitting.canton.move_to("postpone", sitting.id)) == "already_moved"
   sitting.close_debate()
   sitting.withdraw_procedural("postpone")
   expect sitting.question() == "amendment-1"
@@ -1288,17 +1166,17 @@ fn postponement_withdrawn() -> Sitting {
 test "a postponement that's withdrawn after the close can be moved again, once" {
   with_server(() => {
     sitting = postponement_withdrawn()
-    expect conflict(sitting.move_to("send_back")) == "debate_closed"
+    expect conflict(sitting.canton.move_to("send_back", sitting.id)) == "debate_closed"
 
     power_loss()
     start([])
-    expect sitting.move_to("postpone").status() == 201
+    expect sitting.canton.move_to("postpone", sitting.id).status() == 201
     expect sitting.floor().json_at("business.procedural_motions")
       == `[{"kind":"postpone","mover":"Anna Luchsinger"}]`
     expect sitting.question() == "postpone"
-    expect conflict(sitting.move_to("postpone")) == "debate_closed"
+    expect conflict(sitting.canton.move_to("postpone", sitting.id)) == "debate_closed"
     sitting.vote("postpone", "no")
-    expect conflict(sitting.move_to("postpone")) == "debate_closed"
+    expect conflict(sitting.canton.move_to("postpone", sitting.id)) == "debate_closed"
   })
 }
 
@@ -1306,7 +1184,7 @@ test "a postponement can't be moved again after a show of hands on the substance
   with_server(() => {
     sitting = postponement_withdrawn()
     sitting.vote("amendment-1", "yes")
-    expect conflict(sitting.move_to("postpone")) == "debate_closed"
+    expect conflict(sitting.canton.move_to("postpone", sitting.id)) == "debate_closed"
     expect sitting.question() == "final"
   })
 }
@@ -1372,8 +1250,7 @@ test "the groups go by each amendment's first place, and its width counts insert
     )
 
     plan = `{"title":"May","rules":{"ranking":["widest_first"],"first_procedural":"postpone"}}`
-    assembly = "/assemblies/{canton.clerk.post("/assemblies", plan).text_at("id")}"
-    _ = canton.clerk.put("{assembly}/agenda", agenda([id]))
+    assembly = canton.plan([id], plan)
     expect canton.chair.post("{assembly}/open", "").json_at("business.groups") == "[[3,2],[1]]"
 
     for kind in ["send_back", "postpone"] { _ = canton.move_to(kind, id) }
@@ -1547,7 +1424,7 @@ test "of two postponements that are moved again and a vote on the substance, jus
     sitting = postponement_withdrawn()
     statuses = simulate(only: [], () => tasks.map_index(3, i => match i {
       0 => sitting.canton.vote(sitting.assembly, sitting.id, "amendment-1", "yes").status()
-      else => sitting.move_to("postpone", "Citizen {i}").status()
+      else => sitting.canton.move_to("postpone", sitting.id, "Citizen {i}").status()
     }))
 
     expect (statuses == [200, 409, 409] and sitting.question() == "final")
@@ -1657,8 +1534,6 @@ type Edit = replace | strike | insert
 // An amendment with one change. `needs` and `excludes` count only if they name an earlier one.
 data Draft { action: Edit, place: Place, needs: Few, excludes: Few, is_excluded: Bool }
 
-data SentChange is Json { action: Text, clause: Int?, after: Int?, text: Text? }
-
 data Sent is Json {
   mover: Text,
   changes: [SentChange; 1],
@@ -1744,7 +1619,7 @@ test "any amendments, voted on in any way, leave the wording that the hands chos
     for draft in drafts {
       number = filed.size + 1
       sent = draft.as_sent(number)
-      reply = canton.clerk.post("/motions/{id}/amendments", json.encode(sent))
+      reply = canton.file(id, json.encode(sent))
       if reply.status() != 201 {
         expect not sent.needs.is_empty()
         expect reply.text_at("error") is "contradictory_needs" | "needs_lost_amendment"
@@ -1753,7 +1628,7 @@ test "any amendments, voted on in any way, leave the wording that the hands chos
 
       filed[number] = sent
       ruling = if draft.is_excluded { inadmissible } else { admissible }
-      expect canton.chair.post("/motions/{id}/amendments/{number}/ruling", ruling).text_at("status")
+      expect canton.rule_on(id, number, ruling).text_at("status")
         == if draft.is_excluded { "excluded" } else { "admitted" }
     }
 
@@ -1796,13 +1671,6 @@ test "any amendments, voted on in any way, leave the wording that the hands chos
   })
 }
 
-// An amendment as it's listed, but for who withdrew it and who took it up.
-data Listed is Json { number: Int, changes: [SentChange; 1], status: Text, fell_with: Int? }
-
-fn Sitting.listed(self) -> List<Listed> {
-  json.decode<List<Listed>>(@show("amendments").json_at("amendments"))
-}
-
 test "any withdrawals that are all taken up leave the amendments and the groups as they were" (
   drafts: [(Draft, Bool); 6],
   withdrawals: [Few; 3],
@@ -1815,9 +1683,8 @@ test "any withdrawals that are all taken up leave the amendments and the groups 
       if sitting.file(json.encode(draft.as_sent(count + 1))).status() != 201 { continue }
       count += 1
       ruling = if draft.is_excluded { inadmissible } else { admissible }
-      path = "/motions/{sitting.id}/amendments/{count}/ruling"
       if has_ruling {
-        expect sitting.canton.chair.post(path, ruling).status() == 200
+        expect sitting.canton.rule_on(sitting.id, count, ruling).status() == 200
       }
     }
 
@@ -1913,10 +1780,7 @@ fn Hall.file(edit self, sitting: Sitting, parents: [ParentDraft], subs: [SubDraf
       2,
       i => sent_change(draft.actions[i], (draft.place + i - 1) % 3 + 1, "text {index + 1}.{i}"),
     )
-    sitting.canton.amend(
-      sitting.id,
-      json.object().put("mover", "Ann").put("changes", changes).finish(),
-    )
+    sitting.amend(json.object().put("mover", "Ann").put("changes", changes).finish())
     @changes[index + 1] = changes.map(change => some(change))
   }
 
@@ -1934,7 +1798,7 @@ fn Hall.file(edit self, sitting: Sitting, parents: [ParentDraft], subs: [SubDraf
       dropping(change)
     })
 
-    sitting.canton.amend(sitting.id, amending(draft.parent, revisions))
+    sitting.amend(amending(draft.parent, revisions))
     @parents[number] = draft.parent
     @revisions[number] = named
   }
