@@ -1,221 +1,20 @@
 // These tests run the real server on a simulated network, disk and clock.
 import json { Json }
 import random
-import runtime
 import tasks
 import server/access_test { Customer }
 import server/request_search
-import server/scenarios { Reply, anonymous, power_loss, start, wait }
+import server/scenarios { anonymous, power_loss, start, wait }
 import ./scenes {
-  Sitting, SentChange, bad_request, circle, conflict, grounds, is_since, maintaining, stage_of,
-  Canton, admissible, advice, agenda, amending, changing, dropping, enroll, inadmissible,
-  incompatibility, inserting, log_in, replacement, replacing, rewording, sample_assembly,
-  sample_motion, server_settings, show_of_hands, sign_up,
+  Canton, SentChange, Sitting, admissible, advice, agenda, amending, bad_request, changing, circle,
+  conflict, dropping, enroll, grounds, inadmissible, incompatibility, inserting, is_since,
+  maintaining, replacement, replacing, rewording, server_settings,
 }
 import ./wording { Change, Deletion, Insertion, Replacement }
 
 with scenarios
 
-fn with_server(scene: fn()) { scenarios.run(main, settings: server_settings, scene) }
-
-test "only the registrar gives roles" {
-  with_server(() => {
-    (registrar, ann) = (log_in("registrar"), sign_up("ann"))
-    expect ann.put("/people/ann", `{"role":"chair"}`).status() == 403
-    expect registrar.put("/people/ann", `{"role":"king"}`).status() == 400
-    expect registrar.put("/people/nobody", `{"role":"chair"}`).status() == 404
-    expect registrar.put("/people/ann", `{"role":"chair"}`).text_at("role") == "chair"
-  })
-}
-
-test "an enrolled citizen submits a motion, and anyone can read it" {
-  with_server(() => {
-    canton = Canton()
-    expect sign_up("stranger").post("/motions", sample_motion).text_at("error") == "not_enrolled"
-    expect canton.chair.post("/motions", sample_motion).text_at("error") == "wrong_role"
-
-    shown = anonymous().get("/motions/{canton.submit()}")
-    expect shown.text_at("stage") == "submitted" and shown.text_at("author") == "citizen"
-    expect shown.text_at("clauses.1") == "In the valley."
-    expect anonymous().get("/motions/nothing").status() == 404
-  })
-}
-
-test "a motion needs a title and clauses that say something" {
-  with_server(() => {
-    citizen = Canton().citizen
-    expect citizen.post("/motions", `{"title":" ","clauses":["a"]}`).status() == 400
-    expect citizen.post("/motions", `{"title":"a","clauses":[]}`).status() == 400
-    expect citizen.post("/motions", `{"title":"a","clauses":["a","\u00a0"]}`).status() == 400
-  })
-}
-
-test "a citizen may submit 100 motions, which are listed in pages" {
-  with_server(() => {
-    canton = Canton()
-    for _ in 0..100 { _ = canton.submit() }
-    expect canton.citizen.post("/motions", sample_motion).text_at("error") == "too_many"
-
-    first = anonymous().get("/motions?limit=60")
-    expect first.int_at("motions.size") == 60
-    expect anonymous().get("/motions?from={first.text_at("next")}").int_at("motions.size") == 40
-  })
-}
-
-// The scripts in test/ check that this leaves room for the procedure.
-test "new motions and accounts are refused while memory is short" {
-  with_server(() => {
-    canton = Canton()
-    keyed = canton.citizen.with_header("idempotency-key", "first motion")
-    id = keyed.post("/motions", sample_motion).text_at("id")
-
-    runtime.simulate_memory_shortage(true)
-    expect canton.citizen.post("/motions", sample_motion).text_at("error") == "no_room"
-    expect anonymous().post("/join", "name=ann&password=ann+password", :form).text_at("error")
-      == "no_room"
-    expect keyed.post("/motions", sample_motion).text_at("id") == id
-
-    runtime.simulate_memory_shortage(false)
-    expect canton.citizen.post("/motions", sample_motion).status() == 201
-  })
-}
-
-test "so are appeals and withdrawals, which change nothing and can be sent again" {
-  step = each("appeal", "withdrawal")
-  with_server(() => {
-    canton = Canton()
-    path = "/motions/{canton.submit()}"
-    if step == "appeal" { _ = canton.reviewer.post("{path}/review", inadmissible) }
-    body = if step == "appeal" { grounds } else { "" }
-    (keyed, shown) = (canton.citizen.with_header("idempotency-key", "step"), anonymous().get(path))
-
-    runtime.simulate_memory_shortage(true)
-    for citizen in [canton.citizen, keyed] {
-      refused = citizen.post("{path}/{step}", body)
-      expect refused.status() == 507 and refused.text_at("error") == "no_room"
-    }
-
-    expect anonymous().get(path).body == shown.body
-
-    runtime.simulate_memory_shortage(false)
-    accepted = keyed.post("{path}/{step}", body)
-    expect accepted.status() == 200
-
-    runtime.simulate_memory_shortage(true)
-    expect keyed.post("{path}/{step}", body).body == accepted.body
-    expect conflict(canton.citizen.post("{path}/{step}", body)) == "wrong_stage"
-  })
-}
-
-test "so is the session of a citizen or a stranger, who can still log out" {
-  with_server(() => {
-    people = [Canton().citizen, sign_up("ann")]
-    runtime.simulate_memory_shortage(true)
-    for person in people {
-      login = "name={person.name}&password={person.name}+password"
-      expect anonymous().post("/login", login, :form).text_at("error") == "no_room"
-      expect person.post("/logout", "").status() == 204
-    }
-  })
-}
-
-test "an excluded motion wins its appeal, and gets a recommendation" {
-  with_server(() => {
-    canton = Canton()
-    path = "/motions/{canton.submit()}"
-    expect canton.reviewer.post("{path}/review", inadmissible).text_at("stage") == "excluded"
-    expect canton.council.post("{path}/recommendation", advice).text_at("error") == "wrong_stage"
-    expect canton.citizen.post("{path}/appeal", grounds).text_at("stage") == "under_appeal"
-    expect canton.court.post("{path}/appeal/ruling", admissible).text_at("stage") == "admissible"
-    expect canton.council.post("{path}/recommendation", advice).text_at("stage") == "recommended"
-
-    shown = anonymous().get(path)
-    expect shown.text_at("history.0.reason") == "Roads are a federal matter."
-    expect shown.text_at("history.2.by") == "court"
-    expect shown.text_at("history.3.step") == "recommend_rejection"
-  })
-}
-
-test "only the author appeals or withdraws, and nobody rules on their own case" {
-  with_server(() => {
-    canton = Canton()
-    path = "/motions/{canton.submit()}"
-    other = enroll(canton.registrar, "other", "citizen")
-    expect other.post("{path}/withdrawal", "").text_at("error") == "not_author"
-
-    _ = canton.registrar.put("/people/citizen", `{"role":"reviewer"}`)
-    expect canton.citizen.post("{path}/review", admissible).text_at("error") == "own_case"
-    _ = canton.reviewer.post("{path}/review", inadmissible)
-    expect other.post("{path}/appeal", grounds).text_at("error") == "not_author"
-    expect canton.citizen.post("{path}/appeal", grounds).status() == 200
-
-    for judge in [canton.citizen, canton.reviewer] {
-      _ = canton.registrar.put("/people/{judge.name}", `{"role":"court"}`)
-      expect judge.post("{path}/appeal/ruling", admissible).text_at("error") == "own_case"
-    }
-
-    ruling = canton.court.post("{path}/appeal/ruling", inadmissible)
-    expect ruling.text_at("stage") == "finally_excluded"
-  })
-}
-
-test "an amendment has to fit a motion that has passed review" {
-  with_server(() => {
-    canton = Canton()
-    early = canton.file(canton.submit(), replacing(1, "a"))
-    expect early.text_at("error") == "wrong_stage"
-
-    path = "/motions/{canton.prepare()}/amendments"
-    expect canton.clerk.post(path, replacing(4, "a")).text_at("error") == "no_such_clause"
-    expect canton.clerk.post(path, replacing(1, "a", needs: [1])).text_at("error")
-      == "no_such_amendment"
-    expect canton.clerk.post(path, replacing(1, "a")).json_at("from_council") == "false"
-    expect canton.council.post(path, replacing(1, "b")).json_at("from_council") == "true"
-    expect canton.chair.post("{path}/3/ruling", admissible).status() == 404
-    expect canton.chair.post("{path}/2/ruling", `{"admissible":false}`).status() == 400
-    expect canton.chair.post("{path}/2/ruling", inadmissible).text_at("status") == "excluded"
-    expect anonymous().get(path).text_at("amendments.1.reason") == "Roads are a federal matter."
-  })
-}
-
-test "a motion can't be withdrawn from under an admitted amendment" {
-  with_server(() => {
-    canton = Canton()
-    id = canton.prepare()
-    path = "/motions/{id}"
-    canton.amend(id, replacing(1, "a"))
-    canton.amend(id, replacing(2, "b", needs: [1]))
-    _ = canton.file(id, replacing(3, "c"))
-    expect canton.citizen.post("{path}/withdrawal", "").text_at("error") == "has_amendments"
-
-    expect canton.clerk.post("{path}/amendments/1/withdrawal", "").text_at("status") == "withdrawn"
-    listed = anonymous().get("{path}/amendments")
-    expect listed.text_at("amendments.1.status") == "fallen"
-    expect listed.int_at("amendments.1.fell_with") == 1
-
-    expect canton.citizen.post("{path}/withdrawal", "").text_at("stage") == "withdrawn"
-    expect canton.rule_on(id, 3, admissible).text_at("error") == "wrong_stage"
-  })
-}
-
-test "an agenda takes only recommended motions that are on no other" {
-  with_server(() => {
-    canton = Canton()
-    (first, second, unreviewed) = (canton.prepare(), canton.prepare(), canton.submit())
-    (spring, autumn) = (canton.plan([first]), canton.plan([]))
-    expect canton.clerk.put("{autumn}/agenda", agenda([second, unreviewed])).status() == 409
-    expect canton.clerk.put("{autumn}/agenda", agenda([second, first])).status() == 409
-    expect canton.clerk.put("{autumn}/agenda", agenda([second, second])).status() == 400
-    expect canton.clerk.put("{autumn}/agenda", agenda([second, "nothing"])).status() == 400
-    expect stage_of(first) == "on_agenda" and stage_of(second) == "recommended"
-    expect canton.citizen.post("/motions/{first}/withdrawal", "").status() == 409
-
-    expect canton.clerk.put("{spring}/agenda", agenda([second])).status() == 200
-    expect canton.clerk.put("{autumn}/agenda", agenda([first])).status() == 200
-    expect anonymous().get(autumn).text_at("agenda.0.motion") == first
-    expect anonymous().get("/assemblies").int_at("assemblies.size") == 2
-  })
-}
+pub fn with_server(scene: fn()) { scenarios.run(main, settings: server_settings, scene) }
 
 test "each show of hands is answered with the next question" {
   with_server(() => {
@@ -1189,21 +988,6 @@ test "a postponement can't be moved again after a show of hands on the substance
   })
 }
 
-test "an adjournment frees the motions that weren't reached" {
-  with_server(() => {
-    canton = Canton()
-    ids = [canton.prepare(), canton.prepare(), canton.prepare()]
-    assembly = canton.convene(ids)
-    _ = canton.close_debate(assembly, ids[0])
-    expect canton.chair.post("{assembly}/adjourn", "").text_at("error") == "voting"
-    _ = canton.vote(assembly, ids[0], "final", "yes")
-    expect canton.chair.post("{assembly}/adjourn", "").text_at("status") == "closed"
-    expect ids.map(id => stage_of(id)) == ["adopted", "recommended", "recommended"]
-    expect canton.close_debate(assembly, ids[1]).text_at("error") == "wrong_status"
-    expect canton.close_debate(canton.convene(ids[1..]), ids[1]).status() == 200
-  })
-}
-
 test "the final vote returns the wording, with just the amendments that were adopted" {
   with_server(() => {
     canton = Canton()
@@ -1316,64 +1100,6 @@ test "a rejected motion has no wording, whatever became of its amendments" {
     _ = canton.vote(assembly, id, "amendment-1", "yes")
     expect not canton.vote(assembly, id, "final", "no").contains("wording")
     expect anonymous().get("/motions/{id}/wording").text_at("error") == "not_adopted"
-  })
-}
-
-test "someone who is struck off the roll loses their rights at once" {
-  with_server(() => {
-    canton = Canton()
-    id = canton.submit()
-    expect canton.clerk.get("/people").status() == 403
-    expect canton.clerk.delete("/people/reviewer").status() == 403
-    expect canton.registrar.delete("/people/reviewer").status() == 204
-    expect canton.registrar.get("/people").int_at("people.size") == 5
-    expect canton.reviewer.post("/motions/{id}/review", admissible).status() == 403
-  })
-}
-
-// Sends a request as everyone whose name isn't in `allowed`, and then as the first who is.
-fn Canton.only(self, allowed: [Str], method: Str, path: Str, body: Str = "") -> Reply {
-  expect anonymous().call(method, path, body).status() == 401
-  everyone = [@registrar, @citizen, @reviewer, @court, @council, @clerk, @chair]
-  for person in everyone {
-    if not allowed.has(person.name) { expect person.call(method, path, body).status() == 403 }
-  }
-
-  sender = everyone.first_where(person => person.name == allowed[0]) else panic("no such person")
-  reply = sender.call(method, path, body)
-  expect reply.status() < 300
-  reply
-}
-
-test "each step of the procedure is refused to every other role" {
-  with_server(() => {
-    canton = Canton()
-    id = canton.only(["citizen"], "POST", "/motions", sample_motion).text_at("id")
-    motion = "/motions/{id}"
-    _ = canton.only(["citizen"], "POST", "/motions/{canton.submit()}/withdrawal")
-    _ = canton.only(["reviewer"], "POST", "{motion}/review", inadmissible)
-    _ = canton.only(["citizen"], "POST", "{motion}/appeal", grounds)
-    _ = canton.only(["court"], "POST", "{motion}/appeal/ruling", admissible)
-    _ = canton.only(["council"], "POST", "{motion}/recommendation", advice)
-    _ = canton.only(["council", "clerk"], "POST", "{motion}/amendments", replacing(1, "a"))
-    _ = canton.only(["chair"], "POST", "{motion}/amendments/1/ruling", admissible)
-    canton.amend(id, replacing(2, "b"))
-    _ = canton.only(["chair"], "POST", "{motion}/incompatibilities", incompatibility([1, 2]))
-    _ = canton.only(["clerk"], "POST", "{motion}/amendments/1/withdrawal")
-    _ = canton.only(["clerk"], "POST", "{motion}/amendments/1/take-up", maintaining())
-    _ = canton.clerk.post("{motion}/amendments/1/withdrawal", "")
-
-    created = canton.only(["clerk"], "POST", "/assemblies", sample_assembly)
-    assembly = "/assemblies/{created.text_at("id")}"
-    _ = canton.only(["clerk"], "PUT", "{assembly}/agenda", agenda([id, canton.prepare()]))
-    _ = canton.only(["chair"], "POST", "{assembly}/open")
-    postponement = `{"kind":"postpone","mover":"Bo"}`
-    _ = canton.only(["clerk"], "POST", "{motion}/procedural-motions", postponement)
-    _ = canton.only(["clerk"], "DELETE", "{motion}/procedural-motions/postpone")
-    _ = canton.only(["chair"], "POST", "{assembly}/close-debate", "\{\"motion\":\"{id}\"}")
-    _ = canton.vote(assembly, id, "amendment-2", "no")
-    _ = canton.only(["chair"], "POST", "{assembly}/votes", show_of_hands(id, "final", "yes"))
-    _ = canton.only(["chair"], "POST", "{assembly}/adjourn")
   })
 }
 
