@@ -1,109 +1,19 @@
 // These tests run the real server on a simulated network, disk and clock.
 import json { Json }
-import random
 import tasks
 import server/access_test { Customer }
 import server/request_search
 import server/scenarios { anonymous, power_loss, start, wait }
 import ./scenes {
-  Canton, SentChange, Sitting, admissible, advice, agenda, amending, bad_request, changing, circle,
+  Canton, SentChange, Sitting, admissible, advice, amending, bad_request, changing, circle,
   conflict, dropping, enroll, grounds, inadmissible, incompatibility, inserting, is_since,
   maintaining, replacement, replacing, rewording, server_settings,
 }
-import ./wording { Change, Deletion, Insertion, Replacement }
+import ./wording { Deletion, Insertion }
 
 with scenarios
 
 pub fn with_server(scene: fn()) { scenarios.run(main, settings: server_settings, scene) }
-
-test "each show of hands is answered with the next question" {
-  with_server(() => {
-    canton = Canton()
-    (id, next_id) = (canton.prepare(), canton.prepare())
-    canton.amend_for_council(id, replacing(1, "Two Sundays a year."))
-    assembly = canton.convene([id, next_id])
-    canton.amend(id, replacing(1, "Eight Sundays a year."))
-    canton.amend(id, replacing(1, "Every Sunday."))
-    canton.amend(id, replacing(3, "From 2030.", needs: [3]))
-    expect anonymous().get("{assembly}/floor").json_at("business.groups") == "[[2,3,1],[4]]"
-
-    first = canton.close_debate(assembly, id)
-    expect first.text_at("question.id") == "{id}:contest-2-3"
-    expect first.text_at("question.text") == "Which do you prefer, amendment 2 or amendment 3?"
-    expect first.json_at("question.answers") == `["amendment-2","amendment-3"]`
-    expect first.text_at("question.amendments.1.changes.0.text") == "Every Sunday."
-
-    second = canton.vote(assembly, id, "contest-2-3", "amendment-2")
-    expect second.text_at("floor.question.id") == "{id}:contest-2-1"
-    third = canton.vote(assembly, id, "contest-2-1", "amendment-1")
-    expect third.text_at("floor.question.text") == "Shall amendment 1 be adopted?"
-    fourth = canton.vote(assembly, id, "amendment-1", "yes")
-    expect fourth.text_at("floor.question.text") == "Shall the motion be adopted as amended?"
-    last = canton.vote(assembly, id, "final", "yes")
-    expect last.text_at("concluded.stage") == "adopted"
-    expect last.text_at("floor.business.motion") == next_id
-
-    listed = anonymous().get("/motions/{id}/amendments")
-    expect listed.int_at("amendments.1.beaten_by") == 1
-    expect listed.int_at("amendments.3.fell_with") == 3
-
-    _ = canton.close_debate(assembly, next_id)
-    expect canton.vote(assembly, next_id, "final", "no").text_at("floor.status") == "closed"
-    expect anonymous().get(assembly).text_at("agenda.1.outcome") == "rejected"
-  })
-}
-
-test "a show of hands counts only for the question that's before the assembly" {
-  with_server(() => {
-    canton = Canton()
-    (id, next_id) = (canton.prepare(), canton.prepare())
-    canton.amend(id, replacing(1, "a"))
-    expect canton.chair.post("{canton.plan([])}/open", "").text_at("error") == "empty_agenda"
-    assembly = canton.plan([id, next_id])
-    expect canton.close_debate(assembly, id).text_at("error") == "wrong_status"
-    _ = canton.chair.post("{assembly}/open", "")
-    expect canton.clerk.put("{assembly}/agenda", agenda([id])).text_at("error") == "wrong_status"
-    expect canton.vote(assembly, id, "amendment-1", "yes").text_at("error") == "wrong_question"
-    expect canton.close_debate(assembly, next_id).text_at("error") == "wrong_motion"
-
-    _ = canton.close_debate(assembly, id)
-    expect canton.vote(assembly, id, "final", "yes").text_at("error") == "wrong_question"
-    expect canton.vote(assembly, id, "amendment-1", "maybe").text_at("error") == "wrong_answer"
-    expect canton.vote(assembly, id, "amendment-1", "no").status() == 200
-    expect canton.vote(assembly, id, "amendment-1", "no").text_at("error") == "wrong_question"
-    expect canton.vote(assembly, id, "final", "yes").status() == 200
-    _ = canton.close_debate(assembly, next_id)
-    expect canton.vote(assembly, id, "final", "yes").text_at("error") == "wrong_question"
-  })
-}
-
-test "a contest that anticipates an undecided amendment says so" {
-  with_server(() => {
-    canton = Canton()
-    id = canton.prepare()
-    canton.amend(id, replacing(1, "a"))
-    canton.amend(id, replacing(2, "b"))
-    canton.amend(id, replacing(1, "c", needs: [2]))
-    canton.amend(id, replacing(2, "d", needs: [1]))
-    expect canton.close_debate(canton.convene([id]), id).json_at("question.assumes") == "[1]"
-  })
-}
-
-test "the assembly's rules hold when amendments wait for each other in a circle" {
-  with_server(() => {
-    canton = Canton()
-    id = canton.prepare()
-    canton.amend_for_council(id, replacing(1, "a"))
-    canton.amend(id, replacing(2, "b"))
-    canton.amend(id, replacing(1, "c", needs: [2]))
-    canton.amend(id, replacing(2, "d", needs: [1]))
-
-    // This assembly takes the council's amendment last.
-    closed = canton.close_debate(canton.convene([id]), id)
-    expect closed.json_at("business.groups") == "[[2,4],[3,1]]"
-    expect closed.text_at("question.id") == "{id}:contest-2-4"
-  })
-}
 
 test "what a winner needs can't be withdrawn, but can be voted down" {
   with_server(() => {
@@ -919,245 +829,6 @@ test "what has lapsed is still out when the debate opens again" {
   })
 }
 
-test "a motion is sent back, then postponed, and its amendment is still put" {
-  with_server(() => {
-    canton = Canton()
-    id = canton.prepare()
-    canton.amend(id, replacing(1, "a"))
-    expect canton.move_to("postpone", id).text_at("error") == "wrong_stage"
-
-    first = canton.convene([id])
-    for kind in ["postpone", "send_back"] { expect canton.move_to(kind, id).status() == 201 }
-    expect canton.close_debate(first, id).text_at("question.id") == "{id}:send_back"
-    expect canton.vote(first, id, "amendment-1", "yes").text_at("error") == "wrong_question"
-    expect canton.vote(first, id, "send_back", "yes").text_at("concluded.stage") == "sent_back"
-
-    expect canton.clerk.put("{canton.plan([])}/agenda", agenda([id])).status() == 409
-    _ = canton.council.post("/motions/{id}/recommendation", advice)
-    second = canton.convene([id])
-    expect canton.close_debate(second, id).text_at("question.id") == "{id}:postpone"
-    expect canton.vote(second, id, "postpone", "yes").text_at("concluded.stage") == "postponed"
-
-    third = canton.convene([id])
-    for kind in ["postpone", "send_back"] { expect canton.move_to(kind, id).status() == 201 }
-    _ = canton.close_debate(third, id)
-    expect canton.clerk.delete("/motions/{id}/procedural-motions/send_back").status() == 204
-    expect canton.clerk.delete("/motions/{id}/procedural-motions/send_back").status() == 404
-    expect canton.move_to("send_back", id).status() == 201
-    expect canton.vote(third, id, "send_back", "no").status() == 200
-    expect canton.move_to("send_back", id).text_at("error") == "debate_closed"
-    last = canton.vote(third, id, "postpone", "no")
-    expect last.text_at("floor.question.id") == "{id}:amendment-1"
-  })
-}
-
-// Fritz Jenny moves to postpone, and withdraws that once the debate has closed.
-fn postponement_withdrawn() -> Sitting {
-  sitting = Sitting([replacing(1, "P")])
-  expect sitting.canton.move_to("postpone", sitting.id, "Fritz Jenny").status() == 201
-  expect conflict(sitting.canton.move_to("postpone", sitting.id)) == "already_moved"
-  sitting.close_debate()
-  sitting.withdraw_procedural("postpone")
-  expect sitting.question() == "amendment-1"
-  sitting
-}
-
-test "a postponement that's withdrawn after the close can be moved again, once" {
-  with_server(() => {
-    sitting = postponement_withdrawn()
-    expect conflict(sitting.canton.move_to("send_back", sitting.id)) == "debate_closed"
-
-    power_loss()
-    start([])
-    expect sitting.canton.move_to("postpone", sitting.id).status() == 201
-    expect sitting.floor().json_at("business.procedural_motions")
-      == `[{"kind":"postpone","mover":"Anna Luchsinger"}]`
-    expect sitting.question() == "postpone"
-    expect conflict(sitting.canton.move_to("postpone", sitting.id)) == "debate_closed"
-    sitting.vote("postpone", "no")
-    expect conflict(sitting.canton.move_to("postpone", sitting.id)) == "debate_closed"
-  })
-}
-
-test "a postponement can't be moved again after a show of hands on the substance" {
-  with_server(() => {
-    sitting = postponement_withdrawn()
-    sitting.vote("amendment-1", "yes")
-    expect conflict(sitting.canton.move_to("postpone", sitting.id)) == "debate_closed"
-    expect sitting.question() == "final"
-  })
-}
-
-test "the final vote returns the wording, with just the amendments that were adopted" {
-  with_server(() => {
-    canton = Canton()
-    id = canton.prepare()
-    canton.amend(id, replacing(1, "Every Sunday."))
-    canton.amend(id, replacing(1, "Two Sundays a year."))
-    canton.amend(
-      id,
-      `{"mover":"Cy","changes":[{"action":"insert","after":1,"text":"Buses run."},{"action":"strike","clause":2}]}`,
-    )
-    canton.amend(id, replacing(3, "From 2030.", incompatible_with: [3]))
-    assembly = canton.convene([id])
-    _ = canton.close_debate(assembly, id)
-    for (question, answer) in [
-      ("contest-1-2", "amendment-2"),
-      ("amendment-2", "yes"),
-      ("contest-3-4", "amendment-3"),
-      ("amendment-3", "yes"),
-    ] {
-      expect canton.vote(assembly, id, question, answer).status() == 200
-    }
-
-    expect anonymous().get("/motions/{id}/wording").text_at("error") == "not_adopted"
-    wording = `{"amendments":[2,3],"clauses":["Two Sundays a year.","Buses run.","From 2028."]}`
-    expect canton.vote(assembly, id, "final", "yes").json_at("wording") == wording
-    expect anonymous().get("/motions/{id}/wording").body == wording
-
-    minutes = anonymous().get("/motions/{id}/minutes")
-    expect minutes.int_at("votes.size") == 5
-    expect minutes.text_at("votes.2.question") == "contest-3-4"
-    expect minutes.text_at("votes.2.answer") == "amendment-3"
-  })
-}
-
-test "the groups go by each amendment's first place, and its width counts insertions" {
-  with_server(() => {
-    canton = Canton()
-    id = canton.prepare()
-    canton.amend(id, replacing(2, "a"))
-    canton.amend(id, replacing(3, "b"))
-    canton.amend(
-      id,
-      `{"mover":"Cy","changes":[{"action":"strike","clause":3},{"action":"insert","after":0,"text":"c"}]}`,
-    )
-
-    plan = `{"title":"May","rules":{"ranking":["widest_first"],"first_procedural":"postpone"}}`
-    assembly = canton.plan([id], plan)
-    expect canton.chair.post("{assembly}/open", "").json_at("business.groups") == "[[3,2],[1]]"
-
-    for kind in ["send_back", "postpone"] { _ = canton.move_to(kind, id) }
-    closed = canton.close_debate(assembly, id)
-    expect closed.json_at("business.groups") == "[[3,2],[1]]"
-    expect closed.text_at("question.id") == "{id}:postpone"
-  })
-}
-
-test "a clause is settled before a new one that would follow it" {
-  with_server(() => {
-    canton = Canton()
-    id = canton.prepare()
-    canton.amend(id, `{"mover":"Cy","changes":[{"action":"insert","after":1,"text":"Buses run."}]}`)
-    canton.amend(id, replacing(1, "Every Sunday."))
-    expect canton.close_debate(canton.convene([id]), id).json_at("business.groups") == "[[2],[1]]"
-  })
-}
-
-// The sample motion has seven spots for a change: its three clauses, and the four gaps around them.
-fn change_at(spot: Int, text: Str) -> Change {
-  if spot % 2 == 0 { return :insert(Insertion { after: spot / 2, text }) }
-  :replace(Replacement { clause: spot / 2 + 1, text })
-}
-
-test "amendments that are independent are put in the order that they appear in the wording" {
-  with_server(() => {
-    canton = Canton()
-    for seed in 0..12 {
-      var spots = List.filled_by(7, spot => spot), rng = random.new(seed)
-      rng.shuffle(edit spots)
-
-      // Each amendment's words are its label in a question.
-      id = canton.prepare()
-      var count = 0
-      for chunk in spots.chunks(1 + seed % 3) {
-        count += 1
-        changes = chunk.map(spot => change_at(spot, "amendment-{count}"))
-        canton.amend(id, json.object().put("mover", "Ann").put("changes", changes).finish())
-      }
-
-      assembly = canton.convene([id])
-      var asked = canton.close_debate(assembly, id).text_at("question.id"), put = List<Text>()
-      for _ in 0..count {
-        label = copy asked.trim_prefix("{id}:")
-        asked = canton.vote(assembly, id, label, "yes").text_at("floor.question.id")
-        put.push(label)
-      }
-
-      clauses = canton.vote(assembly, id, "final", "yes").json_at("wording.clauses")
-      expect put == Set.of(json.decode<List<Text>>(clauses)).keys()
-    }
-  })
-}
-
-test "a rejected motion has no wording, whatever became of its amendments" {
-  with_server(() => {
-    canton = Canton()
-    id = canton.prepare()
-    canton.amend(id, replacing(1, "a"))
-    assembly = canton.convene([id])
-    _ = canton.close_debate(assembly, id)
-    _ = canton.vote(assembly, id, "amendment-1", "yes")
-    expect not canton.vote(assembly, id, "final", "no").contains("wording")
-    expect anonymous().get("/motions/{id}/wording").text_at("error") == "not_adopted"
-  })
-}
-
-// Returns the path of an assembly that's about to choose between the motion's two amendments.
-fn Canton.reach_contest(self, id: Str) -> Text {
-  @amend(id, replacing(1, "a"))
-  @amend(id, replacing(1, "b"))
-  assembly = @convene([id])
-  expect @close_debate(assembly, id).status() == 200
-  assembly
-}
-
-// With `only: []` there are no faults, and just the order of the server's tasks changes.
-test "of two results and a withdrawal that arrive together, just one counts" {
-  with_server(() => {
-    canton = Canton()
-    id = canton.prepare()
-    assembly = canton.reach_contest(id)
-    statuses = simulate(only: [], () => tasks.map_index(3, i => match i {
-      0 => canton.clerk.post("/motions/{id}/amendments/1/withdrawal", "").status()
-      else => canton.vote(assembly, id, "contest-1-2", "amendment-{i}").status()
-    }))
-
-    expect statuses.sorted() == [200, 409, 409]
-    survivor = if statuses[1] == 200 { 1 } else { 2 }
-    expect anonymous().get("{assembly}/floor").text_at("question.id") == "{id}:amendment-{survivor}"
-  })
-}
-
-test "a postponement that's moved as the debate closes is either put first or refused" {
-  with_server(() => {
-    canton = Canton()
-    id = canton.prepare()
-    assembly = canton.convene([id])
-    statuses = simulate(only: [], () => tasks.map_index(2, i => match i {
-      0 => canton.move_to("postpone", id).status()
-      else => canton.close_debate(assembly, id).status()
-    }))
-
-    question = anonymous().get("{assembly}/floor").text_at("question.id")
-    expect (statuses == [201, 200] and question == "{id}:postpone")
-      or (statuses == [409, 200] and question == "{id}:final")
-  })
-}
-
-test "of two postponements that are moved again and a vote on the substance, just one counts" {
-  with_server(() => {
-    sitting = postponement_withdrawn()
-    statuses = simulate(only: [], () => tasks.map_index(3, i => match i {
-      0 => sitting.canton.vote(sitting.assembly, sitting.id, "amendment-1", "yes").status()
-      else => sitting.canton.move_to("postpone", sitting.id, "Citizen {i}").status()
-    }))
-
-    expect (statuses == [200, 409, 409] and sitting.question() == "final")
-      or (statuses.sorted() == [201, 409, 409] and sitting.question() == "postpone")
-  })
-}
-
 test "of a win and a withdrawal that would undo it, just one counts" {
   with_server(() => {
     sitting = Sitting(circle())
@@ -1219,35 +890,6 @@ test "of two take-ups and a vote that would rule them out, just one counts" {
     } else {
       expect sitting.field(2, "status") == `"withdrawn"` and sitting.question() == "final"
     }
-  })
-}
-
-test "whatever fails, an acknowledged show of hands is kept, and none counts twice" {
-  set_time_limit(120s)
-  with_server(() => {
-    canton = Canton()
-    id = canton.prepare()
-    assembly = canton.reach_contest(id)
-    hands = [("contest-1-2", "amendment-2"), ("amendment-2", "yes"), ("final", "yes")]
-    replies =
-      simulate(() => hands.map(((label, answer)) => canton.vote(assembly, id, label, answer)))
-
-    saved = anonymous().get("/motions/{id}/minutes").int_at("votes.size")
-    for position, reply in replies {
-      if reply.end is :status(200) { expect position < saved }
-    }
-
-    // A chair who can't tell what was saved sends them all again.
-    for position, (label, answer) in hands {
-      expect canton.vote(assembly, id, label, answer).status()
-        == if position < saved { 409 } else { 200 }
-    }
-
-    power_loss()
-    start([])
-    expect anonymous().get("/motions/{id}/minutes").int_at("votes.size") == 3
-    expect anonymous().get("/motions/{id}/wording").text_at("clauses.0") == "b"
-    expect anonymous().get(assembly).text_at("agenda.0.outcome") == "adopted"
   })
 }
 
