@@ -1,10 +1,13 @@
 // Taking up a withdrawn amendment.
+import json
 import tasks
 import server/scenarios { power_loss, start, wait }
 import /src/main { with_server }
 import /src/scenes {
-  Sitting, admissible, amending, conflict, inserting, is_since, maintaining, replacing, rewording,
+  Sitting, admissible, amending, conflict, inadmissible, inserting, is_since, maintaining,
+  replacing, rewording,
 }
+import ./drafts { Draft, Few }
 
 with scenarios
 
@@ -292,5 +295,35 @@ test "of two take-ups and a vote that would rule them out, just one counts" {
     } else {
       expect sitting.field(2, "status") == `"withdrawn"` and sitting.question() == "final"
     }
+  })
+}
+
+test "any withdrawals that are all taken up leave the amendments and the groups as they were" (
+  drafts: [(Draft, Bool); 6],
+  withdrawals: [Few; 3],
+) {
+  set_time_limit(120s)
+  with_server(() => {
+    sitting = Sitting([])
+    var count = 0
+    for (draft, has_ruling) in drafts {
+      if sitting.file(json.encode(draft.as_sent(count + 1))).status() != 201 { continue }
+      count += 1
+      ruling = if draft.is_excluded { inadmissible } else { admissible }
+      if has_ruling {
+        expect sitting.canton.rule_on(sitting.id, count, ruling).status() == 200
+      }
+    }
+
+    (listed, groups) = (sitting.listed(), sitting.groups())
+    var withdrawn = List<Int>()
+    for choice in withdrawals {
+      number = choice % count + 1
+      if sitting.withdraw(number).status() == 200 { withdrawn.push(number) }
+    }
+
+    // What an amendment needs has a lower number, and has to be back first.
+    for number in withdrawn.sorted() { expect sitting.take_up(number).status() == 200 }
+    expect sitting.listed() == listed and sitting.groups() == groups
   })
 }
