@@ -213,3 +213,15 @@ test "a ruling on a withdrawn and a fallen amendment holds, but an excluded one 
     expect sitting.question() == "contest-1-3"
   })
 }
+
+test "a ruling on a withdrawn amendment and a fallen one that needs it blocks the take-up" {
+  with_server(() => {
+    sitting = Sitting([replacing(1, "P"), replacing(2, "Q", needs: [1])])
+    expect conflict(sitting.rule([1, 2])) == "contradictory_needs"
+    expect sitting.withdraw(1).status() == 200
+    expect sitting.rule([1, 2]).status() == 201
+    expect sitting.refuse_take_up(1)
+      == "amendment 2 would come back, but couldn't be adopted with all that it needs"
+    expect sitting.statuses() == ["withdrawn", "fallen"]
+  })
+}

@@ -2,7 +2,7 @@
 import tasks
 import server/scenarios { anonymous, power_loss, start }
 import /src/main { with_server }
-import /src/scenes { Canton, Sitting, advice, agenda, conflict, replacing }
+import /src/scenes { Canton, Sitting, advice, agenda, conflict, replacing, stage_of }
 
 with scenarios
 
@@ -35,6 +35,31 @@ test "a motion is sent back, then postponed, and its amendment is still put" {
     expect canton.move_to("send_back", id).text_at("error") == "debate_closed"
     last = canton.vote(third, id, "postpone", "no")
     expect last.text_at("floor.question.id") == "{id}:amendment-1"
+  })
+}
+
+test "procedural motions outlast an adjournment, and the next assembly's rules order them" {
+  with_server(() => {
+    first = Sitting([])
+    (canton, id) = (first.canton, first.id)
+    expect canton.move_to("send_back", id, "Fritz Jenny").status() == 201
+    expect canton.move_to("postpone", id, "Anna Luchsinger").status() == 201
+    expect canton.chair.post("{first.assembly}/adjourn", "").status() == 200
+    expect stage_of(id) == "recommended"
+    expect first.show("minutes").json_at("procedural_motions")
+      == `[{"kind":"send_back","mover":"Fritz Jenny"},{"kind":"postpone","mover":"Anna Luchsinger"}]`
+
+    plan = `{"title":"June","rules":{"ranking":[],"first_procedural":"send_back"}}`
+    second = Sitting { ..first, assembly: canton.convene([id], plan) }
+    second.close_debate()
+    for (label, text) in [
+      ("send_back", "Shall the motion be sent back to the council?"),
+      ("postpone", "Shall the motion be postponed?"),
+      ("final", "Shall the motion be adopted unchanged?"),
+    ] {
+      expect second.floor().text_at("question.text") == text
+      second.vote(label, "no")
+    }
   })
 }
 

@@ -253,6 +253,21 @@ test "what never had a ruling lapses in a take-up during the voting, and doesn't
   })
 }
 
+test "what has no ruling, and amends one that lapses, stays fallen" {
+  with_server(() => {
+    sitting = Sitting([replacing(1, "P")])
+    for amendment in [replacing(2, "Q", needs: [1]), amending(2, [rewording(1, "Z")])] {
+      expect sitting.file(amendment).status() == 201
+    }
+
+    expect sitting.withdraw(1).status() == 200
+    sitting.close_debate()
+    expect sitting.take_up(1).status() == 200
+    expect sitting.statuses() == ["admitted", "lapsed", "fallen"]
+    expect sitting.field(3, "fell_with") == "2" and sitting.question() == "amendment-1"
+  })
+}
+
 test "nothing lapses in a take-up while the debate is open" {
   with_server(() => {
     sitting = withdrawn_under_unruled()

@@ -4,8 +4,8 @@ import random
 import tasks
 import server/scenarios { anonymous, power_loss, start }
 import /src/main { with_server }
-import /src/scenes { Canton, agenda, replacing }
-import /src/wording { Change, Insertion, Replacement }
+import /src/scenes { Canton, Sitting, agenda, changing, replacing, stage_of }
+import /src/wording { Change, Deletion, Insertion, Replacement }
 
 with scenarios
 
@@ -197,6 +197,19 @@ test "the final vote returns the wording, with just the amendments that were ado
     expect minutes.int_at("votes.size") == 5
     expect minutes.text_at("votes.2.question") == "contest-3-4"
     expect minutes.text_at("votes.2.answer") == "amendment-3"
+  })
+}
+
+test "a motion with every clause struck goes to its final vote, and can be adopted" {
+  with_server(() => {
+    strikes = List.filled_by(3, index => Change.strike(Deletion { clause: index + 1 }))
+    sitting = Sitting([changing(strikes)])
+    sitting.close_debate()
+    sitting.vote("amendment-1", "yes")
+    expect sitting.floor().text_at("question.text") == "Shall the motion be adopted as amended?"
+    sitting.vote("final", "yes")
+    expect stage_of(sitting.id) == "adopted"
+    expect sitting.show("wording").body == `{"amendments":[1],"clauses":[]}`
   })
 }
 
