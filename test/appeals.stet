@@ -1,19 +1,15 @@
 // Floods the built server with long appeals. One assembly then votes at once, and one after a
 // restart.
-import exec
 import json
-import ./canton { Canton, guest, send, sign_in, start }
-import ./flood { Flood, Sitting, restart }
+import ./canton { Canton, OpenAssembly, guest, restart, send, sign_in, start, stop }
+import ./flood { Flood }
 
 fn main() {
   var server = start("256M")
   canton = Canton()
-  (first, second) = (Sitting(canton), Sitting(canton))
+  (first, second) = (OpenAssembly(canton), OpenAssembly(canton))
   flood = Flood(canton, 35, "Roads")
-  exclusion = `{"admissible":false,"reason":"No."}`
-  for motion in flood.motions {
-    _ = send(canton.reviewer, "POST", "/motions/{motion.id}/review", exclusion)
-  }
+  for motion in flood.motions { canton.review(motion.id, false) }
 
   appeal = json.object().put("reason", "r".repeat(20_000)).finish()
   refused = flood.send_for_each("appeal", appeal).last() else panic("every appeal was taken")
@@ -28,5 +24,5 @@ fn main() {
 
   server = restart(server, "1G")
   _ = send(flood.citizens[refused.author], "POST", "/motions/{refused.id}/appeal", appeal)
-  if exec.stop(server, :term, 10s) is not :exited(0) { panic("the server didn't stop cleanly") }
+  stop(server)
 }

@@ -1,9 +1,9 @@
 // Takes the largest motions that the limits allow through the built server, with real sockets and
 // files, after citizens have submitted all that it will take.
-import exec
 import json { Json }
 import web
-import ./canton { Canton, enroll, guest, motion, send, start }
+import ./canton { Canton, enroll_citizens, guest, motion, posting, restart, send, start, stop }
+import ./flood { fill_store }
 
 const size = 200  // the most clauses, amendments or incompatibilities, and changes in an amendment
 const longest_agenda = 100
@@ -61,62 +61,14 @@ fn lengthening(index: Int) -> Amendment {
   }
 }
 
-// Has citizens submit long motions, and then short ones, until there's no room for either. None of
-// them goes over their own limit.
-fn fill_store(registrar: web.Client) {
-  citizens = List.filled_by(30, index => enroll(registrar, "citizen", index + 1))
-  var count = 0
-  for clause_size in [1_300, 100, 1] {
-    request = web.Request { method: "POST", body: :json(motion(clause_size)) }
-    loop {
-      :response(reply) = citizens[count / 100].send("/motions", request) else panic("no reply")
-      if reply.status == 507 { break }
-      if reply.status != 201 { panic("a motion got {reply.status}") }
-      count += 1
-    }
-  }
-
-  Console.print("the store took {count} more motions")
-  if count < 500 { panic("motions were refused while there was plenty of room") }
-}
-
-// Returns the new motion's id.
-fn submit(canton: Canton) -> Text {
-  copy send(canton.citizen, "POST", "/motions", motion()).at("id").text()
-}
-
 fn exclude_and_appeal(canton: Canton, id: Str) {
-  _ = send(canton.reviewer, "POST", "/motions/{id}/review", `{"admissible":false,"reason":"No."}`)
+  canton.review(id, false)
   _ = send(canton.citizen, "POST", "/motions/{id}/appeal", `{"reason":"Please."}`)
 }
 
-// Takes the motion from its appeal to its recommendation.
-fn recommend(canton: Canton, id: Str) {
-  _ = send(
-    canton.court,
-    "POST",
-    "/motions/{id}/appeal/ruling",
-    `{"admissible":true,"reason":"Yes."}`,
-  )
-  _ = send(
-    canton.council,
-    "POST",
-    "/motions/{id}/recommendation",
-    `{"advice":"amend","reason":"No."}`,
-  )
-}
-
 // Gives the motion as many admitted amendments as it may have.
-fn amend(canton: Canton, id: Str, amendment_at: fn(Int) -> Amendment) {
-  for index in 0..size {
-    _ = send(canton.clerk, "POST", "/motions/{id}/amendments", json.encode(amendment_at(index)))
-    _ = send(
-      canton.chair,
-      "POST",
-      "/motions/{id}/amendments/{index + 1}/ruling",
-      `{"admissible":true}`,
-    )
-  }
+fn amend_fully(canton: Canton, id: Str, amendment_at: fn(Int) -> Amendment) {
+  for index in 0..size { canton.amend(id, json.encode(amendment_at(index))) }
 }
 
 fn incompatibility(a: Int, b: Int) -> Text {
@@ -136,7 +88,7 @@ fn rule_incompatible(canton: Canton, id: Str) {
     )
   }
 
-  request = web.Request { method: "POST", body: :json(incompatibility(1, 2)) }
+  request = posting(incompatibility(1, 2))
   :response(reply) = canton.chair.send(path, request) else panic("no reply")
   if reply.status != 409 or reply.json().at("error").text() != "too_many" {
     panic("a ruling over the limit got {reply.status}")
@@ -163,9 +115,8 @@ fn move_and_withdraw(canton: Canton, id: Str) {
 // when the debate closes and is then taken up, so the groups are worked out again.
 fn vote_through(canton: Canton, assembly: Str, id: Str) -> Int {
   _ = send(guest(), "GET", "/assemblies/{assembly}/floor")
-  closure = json.object().put("motion", id).finish()
   _ = send(canton.clerk, "POST", "/motions/{id}/amendments/1/withdrawal")
-  _ = send(canton.chair, "POST", "/assemblies/{assembly}/close-debate", closure)
+  canton.close_debate(assembly, id)
 
   began = Clock.monotonic()
   maintaining = json.object().put("mover", "m".repeat(400)).finish()
@@ -191,25 +142,27 @@ fn minutes_of(id: Str) -> Minutes {
 fn main() {
   var server = start("512M")
   canton = Canton()
-  agenda = List.filled_by(longest_agenda, _ => submit(canton))
+  agenda = List.filled_by(longest_agenda, _ => canton.submit(motion()))
   for id in agenda { exclude_and_appeal(canton, id) }
-  fill_store(canton.registrar)
+  count = fill_store(enroll_citizens(canton.registrar, 30), [1_300, 100, 1])
+  Console.print("the store took {count} more motions")
+  if count < 500 { panic("motions were refused while there was plenty of room") }
 
   // Every later step is an officer's, and has to work, however much the public has stored.
-  for id in agenda { recommend(canton, id) }
+  for id in agenda {
+    canton.uphold_appeal(id)
+    canton.recommend(id)
+  }
+
   ids = agenda[..4]
-  amend(canton, ids[0], rival)
+  amend_fully(canton, ids[0], rival)
   rule_incompatible(canton, ids[0])
-  amend(canton, ids[1], addition)
-  amend(canton, ids[2], parting)
-  amend(canton, ids[3], lengthening)
-  plan = `{"title":"May","rules":{"ranking":["widest_first"],"first_procedural":"postpone"}}`
-  assembly = copy send(canton.clerk, "POST", "/assemblies", plan).at("id").text()
+  amend_fully(canton, ids[1], addition)
+  amend_fully(canton, ids[2], parting)
+  amend_fully(canton, ids[3], lengthening)
 
   // The stored rules check each motion on the agenda, here and whenever one is concluded.
-  listing = json.object().put("motions", agenda).finish()
-  _ = send(canton.clerk, "PUT", "/assemblies/{assembly}/agenda", listing)
-  _ = send(canton.chair, "POST", "/assemblies/{assembly}/open")
+  assembly = canton.convene(agenda, ranking: ["widest_first"])
   move_and_withdraw(canton, agenda[4])
   for id in ids {
     began = Clock.monotonic()
@@ -221,9 +174,8 @@ fn main() {
   _ = send(canton.chair, "POST", "/assemblies/{assembly}/adjourn")
 
   // The decisions are really on the disk.
-  _ = exec.stop(server, :kill, 0s)
   began = Clock.monotonic()
-  server = start("512M")
+  server = restart(server, "512M")
   Console.print("the restart took {Clock.monotonic() - began}")
   if wording_of(ids[0]).amendments != [1, 2] { panic("the wrong rivals were adopted") }
   if wording_of(ids[1]).clauses.size != size + size * size { panic("an addition is missing") }
@@ -236,5 +188,5 @@ fn main() {
   }
 
   if minutes_of(ids[0]).incompatibilities.size != size { panic("the number of rulings is wrong") }
-  if exec.stop(server, :term, 10s) is not :exited(0) { panic("the server didn't stop cleanly") }
+  stop(server)
 }

@@ -1,17 +1,16 @@
 // Floods the built server with withdrawals, whose idempotency keys store their long replies. One
 // assembly then votes at once, and one after a restart.
-import exec
-import ./canton { Canton, start }
-import ./flood { Flood, Sitting, restart }
+import ./canton { Canton, OpenAssembly, restart, start, stop }
+import ./flood { Flood }
 
 fn main() {
   var server = start("256M")
   canton = Canton()
-  (first, second) = (Sitting(canton), Sitting(canton))
+  (first, second) = (OpenAssembly(canton), OpenAssembly(canton))
   flood = Flood(canton, 590, "\"".repeat(400))
   if flood.send_for_each("withdrawal", `{}`).is_empty() { panic("every withdrawal was taken") }
   first.vote_through(canton)
   server = restart(server, "256M")
   second.vote_through(canton)
-  if exec.stop(server, :term, 10s) is not :exited(0) { panic("the server didn't stop cleanly") }
+  stop(server)
 }
