@@ -1,8 +1,5 @@
 import graph
-import ./samples { amending, touching }
-
-const chair = Signature { person_id: "1", name: "chair", at: Moment.epoch() }
-const plain_rules = Rules { ranking: [], first_procedural: :postpone }
+import ./samples { amending, ann, plain_rules, refusal, touching }
 
 fn debating(amendments: [Amendment], delays: [Delay] = []) -> Debate {
   var debate = Debate()
@@ -17,13 +14,7 @@ fn debating(amendments: [Amendment], delays: [Delay] = []) -> Debate {
 
 // This fails unless it's the next question.
 fn Debate.put(edit self, question: Question, is_carried: Bool) {
-  @record(Vote { question, is_carried, recorded: chair })
-}
-
-fn refusal(debate: Debate, attempt: fn(edit Debate) fails error.Error) -> Text {
-  var trial = debate
-  attempt(edit trial) catch e { return e.client_code() }
-  "allowed"
+  @record(Vote { question, is_carried, recorded: ann })
 }
 
 test "procedure comes first, then each group, and then the final vote" {
@@ -55,16 +46,16 @@ test "a postponement leaves everything else for the next assembly" {
 test "the debate closes once every amendment has a ruling, and then nothing more is moved" {
   var debate = debating([touching([1])], [:postpone])
   late = ProceduralMotion { delay: :postpone, mover: "Bo" }
-  expect refusal(debate, it => it.move_procedural(late)) == "already_moved"
+  expect refusal(debate, it => it.move_procedural(late))?.code == "already_moved"
   index = debate.file(touching([2]))
-  expect refusal(debate, it => it.close(plain_rules)) == "awaiting_ruling"
+  expect refusal(debate, it => it.close(plain_rules))?.code == "awaiting_ruling"
   debate.rule_on(index, false)
-  expect refusal(debate, it => it.rule_on(index, true)) == "not_awaiting_ruling"
+  expect refusal(debate, it => it.rule_on(index, true))?.code == "not_awaiting_ruling"
 
   debate.close(plain_rules)
-  expect refusal(debate, it => { _ = it.file(touching([3])) }) == "debate_closed"
-  expect refusal(debate, it => it.move_procedural(late)) == "debate_closed"
-  expect refusal(debate, it => it.put(:amendment(0), true)) == "wrong_question"
+  expect refusal(debate, it => { _ = it.file(touching([3])) })?.code == "debate_closed"
+  expect refusal(debate, it => it.move_procedural(late))?.code == "debate_closed"
+  expect refusal(debate, it => it.put(:amendment(0), true))?.code == "wrong_question"
   debate.withdraw_procedural(:postpone)
   expect debate.next_question() == :amendment(0)
 }
@@ -84,7 +75,7 @@ test "a procedural motion can be moved again for each withdrawal, even after a v
     debate.withdraw_procedural(:postpone)
   }
 
-  expect refusal(debate, it => it.move_again(:send_back)) == "debate_closed"
+  expect refusal(debate, it => it.move_again(:send_back))?.code == "debate_closed"
 }
 
 test "a withdrawal counts only since the debate last closed" {
@@ -98,7 +89,7 @@ test "a withdrawal counts only since the debate last closed" {
     debate.close(plain_rules)
   }
 
-  expect refusal(debate, it => it.move_again(:send_back)) == "debate_closed"
+  expect refusal(debate, it => it.move_again(:send_back))?.code == "debate_closed"
 }
 
 test "an exclusion brings down what needs the amendment, and nothing else" {
@@ -117,7 +108,7 @@ test "an amendment can be withdrawn until it's first put" {
   var debate = debating([touching([1]), touching([1]), touching([1]), touching([2], needs: [2])])
   debate.close(plain_rules)
   debate.put(:contest(0, 1), false)
-  expect refusal(debate, it => it.withdraw(each(0, 1))) == "too_late"
+  expect refusal(debate, it => it.withdraw(each(0, 1)))?.code == "too_late"
   debate.withdraw(2)
   expect debate.slate.fates == [:admitted, :beaten(0), :withdrawn, :fallen(2)]
   expect debate.next_question() == :amendment(0)
@@ -128,16 +119,16 @@ test "in a circle, an amendment that a winner assumed can't be withdrawn" {
     debating([touching([1]), touching([2]), touching([1], needs: [1]), touching([2], needs: [0])])
   debate.close(plain_rules)
   debate.put(:contest(1, 3), true)
-  expect refusal(debate, it => it.withdraw(0)) == "too_late"
+  expect refusal(debate, it => it.withdraw(0))?.code == "too_late"
   expect debate.slate.fates == [:admitted, :beaten(3), :fallen(1), :admitted]
 }
 
 test "once a sub-amendment is put, its parent can't be withdrawn, but its other ones can" {
   var debate = debating([touching([1, 2]), amending(0, [1]), amending(0, [1]), amending(0, [2])])
   debate.close(plain_rules)
-  expect refusal(debate, it => it.withdraw(0)) == "allowed"
+  expect refusal(debate, it => it.withdraw(0)) is none
   debate.put(:contest(1, 2), each(false, true))
-  expect refusal(debate, it => it.withdraw(each(0, 1, 2))) == "too_late"
+  expect refusal(debate, it => it.withdraw(each(0, 1, 2)))?.code == "too_late"
   debate.withdraw(3)
 }
 
@@ -162,11 +153,11 @@ test "a sub-amendment can't be taken up once its parent has been put" {
   var debate = debating([touching([1]), touching([1]), amending(0, [1])])
   debate.close(plain_rules)
   debate.withdraw(2)
-  expect refusal(debate, it => it.restore(2)) == "allowed"
+  expect refusal(debate, it => it.restore(2)) is none
   debate.put(:contest(0, 1), false)
-  expect refusal(debate, it => it.restore(2)) == "cannot_take_up"
+  expect refusal(debate, it => it.restore(2))?.code == "cannot_take_up"
   debate.put(:amendment(0), true)
-  expect refusal(debate, it => it.restore(2)) == "cannot_take_up"
+  expect refusal(debate, it => it.restore(2))?.code == "cannot_take_up"
 }
 
 test "an amendment that never had its ruling comes back only while the debate is open" {
@@ -176,7 +167,8 @@ test "an amendment that never had its ruling comes back only while the debate is
   debate.withdraw(withdrawn)
   debate.close(plain_rules)
   if withdrawn == 1 {
-    expect refusal(debate, it => it.take_up(1, [true, false], plain_rules)) == "cannot_take_up"
+    expect refusal(debate, it => it.take_up(1, [true, false], plain_rules))?.code
+      == "cannot_take_up"
   } else {
     var voting = copy debate
     voting.take_up(0, [true, false], plain_rules)
@@ -318,7 +310,7 @@ fn Model.try_withdrawal(edit self, edit debate: Debate, index: Size) {
     @drop(index)
     @withdrawn.push(index)
   } else {
-    expect refusal(debate, it => it.withdraw(index)) == "too_late"
+    expect refusal(debate, it => it.withdraw(index))?.code == "too_late"
   }
 }
 
@@ -331,7 +323,7 @@ fn Model.try_take_up(edit self, edit debate: Debate, choice: Few, rules: Rules) 
     debate.restore(index, rules)
     self = after
   } else {
-    expect refusal(debate, it => it.restore(index, rules)) == "cannot_take_up"
+    expect refusal(debate, it => it.restore(index, rules))?.code == "cannot_take_up"
   }
 
   for other, fate in debate.slate.fates { expect fate.is_undecided() == @standing.has(other) }
@@ -461,7 +453,7 @@ fn play(
       debate.rule_incompatible(earlier, later)
       model.ruled.add((earlier, later))
     } else {
-      expect refusal(debate, it => it.rule_incompatible(earlier, later)) != "allowed"
+      expect refusal(debate, it => it.rule_incompatible(earlier, later)) is not none
     }
   }
 
@@ -529,9 +521,9 @@ test "an amendment that never had a ruling has no more say in the voting than an
 
   for (choice, is_carried) in turns {
     index = Size(choice % count)
-    outcome = refusal(debate, it => it.take_up(index, was_admitted, rules))
-    expect outcome == refusal(excluding, it => it.take_up(index, was_admitted, rules))
-    if outcome == "allowed" {
+    code = refusal(debate, it => it.take_up(index, was_admitted, rules))?.code
+    expect code == refusal(excluding, it => it.take_up(index, was_admitted, rules))?.code
+    if code is none {
       debate.take_up(index, was_admitted, rules)
       excluding.take_up(index, was_admitted, rules)
     }

@@ -1,4 +1,4 @@
-const ann = Signature { person_id: "1", name: "ann", at: Moment.epoch() }
+import ./samples { ann }
 
 fn after_steps(steps: [Step]) -> Motion {
   var motion = Motion("Car-free Sundays", ann)

@@ -1,4 +1,4 @@
-import ./samples { admitted, amending, touching }
+import ./samples { admitted, amending, plain_rules, touching }
 
 fn order_of(amendments: [Amendment], ranking: Ranking = []) -> List<List<Size>> {
   running_order(admitted(amendments), Rules { ranking, first_procedural: :postpone })
@@ -20,7 +20,7 @@ test "an amendment that isn't admitted joins nothing" {
   var slate = admitted([touching([1]), touching([2]), touching([1, 2])])
   slate.lose(2, :withdrawn)
   _ = slate.file(touching([1, 2]))
-  expect running_order(slate, Rules { ranking: [], first_procedural: :postpone }) == [[0], [1]]
+  expect running_order(slate, plain_rules) == [[0], [1]]
 }
 
 test "an amendment that's kept has its place, even though it's out" {

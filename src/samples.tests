@@ -1,5 +1,11 @@
-// Amendments for the tests of the procedure.
+// Values and helpers that the tests of the procedure share.
+import error
+import ./order { Rules }
+import ./person { Signature }
 import ./slate { Amendment, Slate }
+
+pub const ann = Signature { person_id: "ann", name: "ann", at: Moment.epoch() }
+pub const plain_rules = Rules { ranking: [], first_procedural: :postpone }
 
 pub fn touching(clauses: [Int], needs: [Size] = [], incompatible_with: [Size] = []) -> Amendment {
   Amendment {
@@ -20,4 +26,18 @@ pub fn admitted(amendments: [Amendment]) -> Slate {
   var slate = Slate()
   for amendment in amendments { slate.admit(slate.file(amendment)) }
   slate
+}
+
+pub data Refusal { code: Text, message: Text }
+
+// Tries a step on a copy of the value, and returns none if it's accepted. A step that's refused has
+// to change nothing.
+pub fn refusal<T: Copy + Equal>(value: T, step: fn(edit T) fails error.Error) -> Refusal? {
+  var trial = copy value
+  step(edit trial) catch e {
+    expect trial == value
+    return Refusal { code: e.client_code(), message: e.public_message() }
+  }
+
+  none
 }

@@ -1,4 +1,4 @@
-import ./samples { admitted, amending, touching }
+import ./samples { admitted, amending, refusal, touching }
 
 test "amendments clash over a shared clause, or by declaration" {
   amendments = [
@@ -23,35 +23,34 @@ test "a loss brings down the whole chain of those that need it" {
   expect slate.fates == [:rejected, :fallen(0), :admitted, :fallen(1)]
 }
 
-fn refusal(slate: Slate, amendment: Amendment) -> Text {
-  var trial = slate
-  _ = trial.file(amendment) catch e { return e.client_code() }
-  "filed"
+fn filing_refusal(slate: Slate, amendment: Amendment) -> Text? {
+  refusal(slate, it => { _ = it.file(amendment) })?.code
 }
 
 test "an amendment that could never be adopted is refused" {
   var slate = admitted([touching([1]), touching([1]), touching([2], needs: [0])])
-  expect refusal(slate, touching([3], needs: [3])) == "no_such_amendment"
-  expect refusal(slate, touching([3], incompatible_with: [3])) == "no_such_amendment"
-  expect refusal(slate, touching([1], needs: [2])) == "contradictory_needs"
-  expect refusal(slate, touching([3], needs: [1, 2])) == "contradictory_needs"
-  expect refusal(slate, touching([3], needs: [0], incompatible_with: [0])) == "contradictory_needs"
-  expect refusal(slate, touching([3], needs: [2], incompatible_with: [1])) == "filed"
+  expect filing_refusal(slate, touching([3], needs: [3])) == "no_such_amendment"
+  expect filing_refusal(slate, touching([3], incompatible_with: [3])) == "no_such_amendment"
+  expect filing_refusal(slate, touching([1], needs: [2])) == "contradictory_needs"
+  expect filing_refusal(slate, touching([3], needs: [1, 2])) == "contradictory_needs"
+  expect filing_refusal(slate, touching([3], needs: [0], incompatible_with: [0]))
+    == "contradictory_needs"
+  expect filing_refusal(slate, touching([3], needs: [2], incompatible_with: [1])) is none
 
   slate.lose(0, :withdrawn)
-  expect refusal(slate, touching([3], needs: [2])) == "needs_lost_amendment"
+  expect filing_refusal(slate, touching([3], needs: [2])) == "needs_lost_amendment"
 }
 
 test "a motion may have 200 amendments" {
-  expect refusal(admitted(List.filled(199, touching([1]))), touching([1])) == "filed"
-  expect refusal(admitted(List.filled(200, touching([1]))), touching([1])) == "too_many"
+  expect filing_refusal(admitted(List.filled(199, touching([1]))), touching([1])) is none
+  expect filing_refusal(admitted(List.filled(200, touching([1]))), touching([1])) == "too_many"
 }
 
 test "a ruling leaves the slate as if the later amendment had been filed as incompatible" {
   var slate = admitted([touching([1]), touching([2]), touching([3], incompatible_with: [1])])
   slate.rule_incompatible(0, 2)
   expect slate == admitted([touching([1]), touching([2]), touching([3], incompatible_with: [1, 0])])
-  expect refusal(slate, touching([4], needs: [0, 2])) == "contradictory_needs"
+  expect filing_refusal(slate, touching([4], needs: [0, 2])) == "contradictory_needs"
 }
 
 test "a sub-amendment clashes only with another of the same parent" {
@@ -69,8 +68,8 @@ test "a sub-amendment clashes only with another of the same parent" {
 
 test "a sub-amendment needs a parent that's still in, and keeps to its own level" {
   var slate = admitted([touching([1]), touching([2]), amending(0, [1])])
-  expect refusal(slate, amending(3, [1])) == "no_such_amendment"
-  expect refusal(slate, amending(0, [1], incompatible_with: [2])) == "filed"
+  expect filing_refusal(slate, amending(3, [1])) == "no_such_amendment"
+  expect filing_refusal(slate, amending(0, [1], incompatible_with: [2])) is none
   for amendment in [
     amending(2, [1]),
     Amendment { ..amending(0, [1]), needs: [1] },
@@ -79,12 +78,12 @@ test "a sub-amendment needs a parent that's still in, and keeps to its own level
     touching([3], needs: [2]),
     touching([3], incompatible_with: [2]),
   ] {
-    expect refusal(slate, amendment) == "wrong_level"
+    expect filing_refusal(slate, amendment) == "wrong_level"
   }
 
   slate.lose(0, :withdrawn)
-  expect refusal(slate, amending(0, [1])) == "needs_lost_amendment"
-  expect refusal(slate, amending(2, [1])) == "wrong_level"
+  expect filing_refusal(slate, amending(0, [1])) == "needs_lost_amendment"
+  expect filing_refusal(slate, amending(2, [1])) == "wrong_level"
 }
 
 test "undecided sub-amendments fall with their parent, and take nothing with them" {
@@ -120,20 +119,18 @@ test "a merged sub-amendment stays so when its parent goes out" {
   expect slate.fates == [:rejected, :admitted, :merged]
 }
 
-fn ruling_refusal(slate: Slate, earlier: Size, later: Size) -> Text {
-  var trial = slate
-  trial.rule_incompatible(earlier, later) catch e { return e.client_code() }
-  "ruled"
+fn ruling_refusal(slate: Slate, earlier: Size, later: Size) -> Text? {
+  refusal(slate, it => it.rule_incompatible(earlier, later))?.code
 }
 
 test "amendments that share a clause can be ruled incompatible, whatever sub-amendments they have" {
   var slate = admitted([touching([1]), touching([1])])
-  expect ruling_refusal(slate, 0, 1) == "ruled"
+  expect ruling_refusal(slate, 0, 1) is none
   sub = slate.file(amending(each(0, 1), [1]))
-  expect ruling_refusal(slate, 0, 1) == "ruled"
+  expect ruling_refusal(slate, 0, 1) is none
   expect ruling_refusal(overlapping([0]), 0, 1) == "already_incompatible"
   slate.lose(sub, :withdrawn)
-  expect ruling_refusal(slate, 0, 1) == "ruled"
+  expect ruling_refusal(slate, 0, 1) is none
 }
 
 test "a sub-amendment can be ruled incompatible only with another of the same parent" {
@@ -145,7 +142,7 @@ test "a sub-amendment can be ruled incompatible only with another of the same pa
     amending(0, [2]),
     amending(1, [1]),
   ])
-  expect ruling_refusal(slate, 2, 3) == "ruled"
+  expect ruling_refusal(slate, 2, 3) is none
   expect ruling_refusal(slate, 3, 4) == "already_incompatible"
   expect ruling_refusal(slate, each(0, 1, 2), 5) == "wrong_level"
 }
@@ -200,14 +197,11 @@ test "an amendment that needs two that were withdrawn comes back with the last o
   expect slate == whole
 }
 
-fn take_up_refusal(slate: Slate, index: Size) -> Text {
-  var trial = slate
-  trial.restore(index) catch e {
-    expect e.client_code() == "cannot_take_up" and trial == slate
-    return e.public_message()
-  }
-
-  "taken up"
+// Returns the message, since every refusal of a take-up has the same code.
+fn take_up_refusal(slate: Slate, index: Size) -> Text? {
+  refused = try refusal(slate, it => it.restore(index))
+  expect refused.code == "cannot_take_up"
+  refused.message
 }
 
 test "only a withdrawn amendment is taken up, and only if what it needs or amends is in" {
@@ -217,7 +211,7 @@ test "only a withdrawn amendment is taken up, and only if what it needs or amend
   expect take_up_refusal(slate, 1) == "amendment 2 depends on amendment 1, which is out"
   expect take_up_refusal(slate, 2) == "amendment 3 depends on amendment 1, which is out"
   slate.restore(0)
-  expect take_up_refusal(slate, each(1, 2)) == "taken up"
+  expect take_up_refusal(slate, each(1, 2)) is none
 }
 
 test "nothing comes back to meet a rival that has been carried" {
@@ -230,7 +224,8 @@ test "nothing comes back to meet a rival that has been carried" {
   var subs = admitted([touching([1]), amending(0, [1]), amending(0, [1])])
   subs.lose(1, :withdrawn)
   subs.adopt(2)
-  expect take_up_refusal(subs, 1).contains("incompatible with amendment 3")
+  expect take_up_refusal(subs, 1)
+    == "amendment 2 would come back, but is incompatible with amendment 3, which has been carried"
 }
 
 test "a sub-amendment doesn't come back once its parent is adopted" {
@@ -245,7 +240,7 @@ test "an adopted amendment that has dropped the shared clause is no rival, unles
   var slate = if is_declared { overlapping([0]) } else { overlapping() }
   slate.lose(1, :withdrawn)
   for index in [2, 0] { slate.adopt(index) }
-  expect (take_up_refusal(slate, 1) == "taken up") == not is_declared
+  expect (take_up_refusal(slate, 1) is none) == not is_declared
 }
 
 test "nothing comes back if what it needs has been ruled incompatible since" {

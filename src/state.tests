@@ -4,18 +4,12 @@ import error
 import ./assembly { Agenda, Outcome }
 import ./debate { ProceduralMotion, Vote }
 import ./motion { Step }
-import ./order { Rules }
-import ./person { Signature }
-import ./samples { amending, touching }
+import ./samples { amending, ann, plain_rules, touching }
 import ./wording { Changes, Deletion, Insertion, Omission, Replacement }
-
-const ann = Signature { person_id: "ann", name: "ann", at: Moment.epoch() }
 
 fn striking(clause: Int) -> Proposal {
   Proposal { mover: "Ann", changes: [Change.strike(Deletion { clause })], filed: ann }
 }
-
-const plain_rules = Rules { ranking: [], first_procedural: :postpone }
 
 fn State.take_step(edit self, step: Step, id: Str = "m", assembly_id: Text? = "may") {
   _ = @motions.update(id, motion => motion.record(Entry { step, by: ann, assembly_id }))
