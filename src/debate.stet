@@ -472,7 +472,8 @@ pub spec fn Debate.is_scheduled_by(self, rules: Rules) -> Bool {
     and every group in schedule.groups { is_ranked(@slate, rules.ranking, group) }
 }
 
-// Nothing new can be moved after this, and the voting begins.
+// Begins the voting. No amendment can be filed after this, and a procedural motion can be moved
+// only in place of one that has been withdrawn since.
 pub fn Debate.close(edit self, rules: Rules) {
   claim succeeds == (old @phase is :open and not (old @slate.fates).has(:filed))
   claim if fails { identical(self, old self) } else { @is_scheduled_by(rules) }

@@ -46,7 +46,7 @@ test "a group comes ahead of one that needs it" {
   expect order_of(amendments) == [[0], [1], [2], [3]]
 }
 
-test "groups that need each other are both taken up" {
+test "groups that need each other both get a place in the order" {
   amendments = [touching([1]), touching([2]), touching([1], needs: [1]), touching([2], needs: [0])]
   expect order_of(amendments) == [[1, 3], [0, 2]]
 }

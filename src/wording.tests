@@ -6,7 +6,7 @@ fn parse(changes: Str) -> List<Change> { json.decode<List<Change>>(changes) }
 
 expect amended(original, []) == ["one", "two", "three"]
 
-// NOTES.md asks whether this should be so.
+// Every clause may be struck, since only the citizens may end a motion.
 expect amended(["one"], [:strike(Deletion { clause: 1 })]) == []
 
 test "each change refers to the clause's number in the submitted motion" {
