@@ -3,7 +3,7 @@ part proofs/order
 
 import graph { Graph }
 import json { Json }
-import ./slate { Amendment, Slate, clash }
+import ./slate { Amendment, Slate, are_rivals_as_filed }
 
 // A motion on procedure, which would put off the substance.
 pub type Delay = postpone | send_back
@@ -29,7 +29,7 @@ fn Criterion.rank(self, index: Size, amendment: Amendment) -> Int {
 }
 
 // Returns the admitted amendments that are still undecided, and those in `kept` whatever has become
-// of them, in the order that they're put. Those that clash, directly or through others, make one
+// of them, in the order that they're put. Rivals as filed, directly or through others, make one
 // group. The groups follow the text, except that a group comes ahead of one that needs it. The
 // sub-amendments of one parent make groups of their own, which follow its changes. It means nothing
 // where those come among the others.
@@ -71,7 +71,9 @@ pub spec fn is_grouping(slate: Slate, kept: [Size], groups: [List<Size>]) -> Boo
 // Of any two rivals, `side` has both or neither.
 spec fn parts_no_rivals(slate: Slate, kept: [Size], side: [Size]) -> Bool {
   every a in 0..slate.fates.size, b in 0..slate.fates.size {
-    if is_listed(slate, kept, a) and is_listed(slate, kept, b) and clash(slate.amendments, a, b) {
+    if is_listed(slate, kept, a)
+        and is_listed(slate, kept, b)
+        and are_rivals_as_filed(slate.amendments, a, b) {
       side.has(a) == side.has(b)
     }
   }
@@ -149,11 +151,11 @@ fn group_labels(slate: Slate, kept: [Size], standing: [Size]) -> List<Int> {
       invariant labels_are_linked(slate, kept, labels)
         and labels_rivals_alike(slate, labels, standing[..done])
       invariant every other in standing[..met] {
-        if clash(slate.amendments, a, other) { labels[a] == labels[other] }
+        if are_rivals_as_filed(slate.amendments, a, other) { labels[a] == labels[other] }
       }
 
       (merged, joined) = (labels[a], labels[b])
-      if merged != joined and clash(slate.amendments, a, b) {
+      if merged != joined and are_rivals_as_filed(slate.amendments, a, b) {
         labels = labels.map(label => if label == merged { joined } else { label })
       }
     }

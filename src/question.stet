@@ -36,10 +36,10 @@ pub spec fn may_be_put(slate: Slate, question: Question) -> Bool {
       and b < size
       and slate.fates[a] is :admitted
       and slate.fates[b] is :admitted
-      and slate.still_clash(a, b)
+      and slate.are_rivals_now_spec(a, b)
     :amendment(a) => a < size
       and slate.fates[a] is :admitted
-      and slate.has_what_it_needs(a)
+      and slate.has_what_it_needs_spec(a)
       and slate.is_unopposed(a)
     :final_vote => every fate in slate.fates { not fate.is_undecided() }
   }
@@ -81,22 +81,17 @@ spec fn is_complete(slate: Slate, order: [Size], parent: Size?) -> Bool {
   }
 }
 
-// Whether the amendment is admitted, and waits for none that it needs.
-spec fn is_due(slate: Slate, index: Size) -> Bool {
-  slate.is_admitted(index) and slate.has_what_it_needs(index)
-}
-
 // Whether the turn of the amendment at this position has come. It meets a rival that's ahead of it,
 // or the text if it has none left.
 spec fn has_turn(slate: Slate, order: [Size], position: Int) -> Bool {
   0 <= position < order.size
-    and is_due(slate, order[position])
+    and is_due_spec(slate, order[position])
     and (slate.is_unopposed(order[position])
       or any ahead in 0..position { can_meet(slate, order[ahead], order[position]) })
 }
 
 spec fn can_meet(slate: Slate, a: Size, b: Size) -> Bool {
-  is_due(slate, a) and is_due(slate, b) and slate.still_clash(a, b)
+  is_due_spec(slate, a) and is_due_spec(slate, b) and slate.are_rivals_now_spec(a, b)
 }
 
 // Whether the question is for the first amendment in `order` whose turn has come. In a contest, it
@@ -123,7 +118,7 @@ spec fn anticipates_only_if_stuck(slate: Slate, parent: Size?, question: Questio
 spec fn is_stuck(slate: Slate, parent: Size?) -> Bool {
   every a in 0..slate.fates.size, b in 0..slate.fates.size {
     if is_under(slate, a, parent) {
-      not (is_due(slate, a) and slate.is_unopposed(a)) and not can_meet(slate, a, b)
+      not (is_due_spec(slate, a) and slate.is_unopposed(a)) and not can_meet(slate, a, b)
     }
   }
 }
@@ -140,9 +135,9 @@ spec fn keeps_rank(slate: Slate, order: [Size], question: Question) -> Bool {
 }
 
 spec fn meets_first_rival(slate: Slate, order: [Size], index: Size, rival: Size) -> Bool {
-  is_due(slate, index) and any position, each in order {
+  is_due_spec(slate, index) and any position, each in order {
     each == rival and every ahead in order[..position] {
-      not (slate.is_admitted(ahead) and slate.still_clash(index, ahead))
+      not (slate.is_admitted(ahead) and slate.are_rivals_now_spec(index, ahead))
     }
   }
 }
@@ -214,19 +209,19 @@ fn next_among(slate: Slate, order: [Size], parent: Size?) -> Question {
   claim terminates
 
   oldest = order.filter(index => slate.fates[index] is :admitted).min() else return :final_vote
-  if next_among_ready(slate, order, parent) is some(question) { return question }
+  if next_among_due(slate, order, parent) is some(question) { return question }
   proof no_turn_means_stuck(slate, order, parent)
 
   // Amendments are waiting for each other in a circle: one for its first rival, that rival for what
   // it needs, and so on. Follow that until it comes round. Only there does an amendment have to
   // meet a rival that might yet fall.
-  prove is_due(slate, oldest) and order.has(oldest)
-  var waiter = order.first_where(index => is_ready_to_put(slate, index))
+  prove is_due_spec(slate, oldest) and order.has(oldest)
+  var waiter = order.first_where(index => is_due(slate, index))
     else panic("the oldest undecided amendment waits for none that it needs")
   var passed = List.filled(slate.fates.size, false)
   loop {
     invariant waiter < slate.fates.size and slate.fates[waiter] is :admitted
-    invariant slate.has_what_it_needs(waiter) and is_under(slate, waiter, parent)
+    invariant slate.has_what_it_needs_spec(waiter) and is_under(slate, waiter, parent)
     decreases passed.count(is_passed => not is_passed)
 
     rival = first_rival(slate, order, waiter) else panic("one with no rival would have been put")
@@ -236,20 +231,25 @@ fn next_among(slate: Slate, order: [Size], parent: Size?) -> Question {
   }
 }
 
-fn is_ready_to_put(slate: Slate, index: Size) -> Bool {
+// Whether the amendment is admitted, and waits for none that it needs.
+fn is_due(slate: Slate, index: Size) -> Bool {
   proved require index < slate.fates.size
-  claim result == is_due(slate, index)
+  claim result == is_due_spec(slate, index)
 
-  slate.fates[index] is :admitted and slate.is_ready(index)
+  slate.fates[index] is :admitted and slate.has_what_it_needs(index)
 }
 
-// The first undecided amendment in `order` that clashes with this one.
+spec fn is_due_spec(slate: Slate, index: Size) -> Bool {
+  slate.is_admitted(index) and slate.has_what_it_needs_spec(index)
+}
+
+// The first undecided amendment in `order` that's now a rival of this one.
 fn first_rival(slate: Slate, order: [Size], index: Size) -> Size? {
   proved require index < slate.fates.size and not slate.fates.has(:filed)
   proved require is_complete(slate, order, slate.amendments[index].amends)
   claim (result is none) == slate.is_unopposed(index)
 
-  order.first_where(other => slate.fates[other] is :admitted and slate.are_rivals(index, other))
+  order.first_where(other => slate.fates[other] is :admitted and slate.are_rivals_now(index, other))
 }
 
 // The one that's ahead in `order` is the holder.
@@ -263,7 +263,8 @@ fn first_awaited(slate: Slate, index: Size) -> Size {
   proved require index < slate.fates.size and slate.fates[index] is :admitted
   proved require not slate.fates.has(:filed)
   claim result < slate.fates.size and slate.fates[result] is :admitted
-  claim slate.has_what_it_needs(result) and is_under(slate, result, slate.amendments[index].amends)
+  claim slate.has_what_it_needs_spec(result)
+    and is_under(slate, result, slate.amendments[index].amends)
 
   var awaited = index
   while slate.amendments[awaited].needs.first_where(each => slate.fates[each] is :admitted)
@@ -278,7 +279,7 @@ fn first_awaited(slate: Slate, index: Size) -> Size {
 
 // An amendment waits until all that it needs is adopted, so that it can't knock out a rival and
 // then fall.
-fn next_among_ready(slate: Slate, order: [Size], parent: Size?) -> Question? {
+fn next_among_due(slate: Slate, order: [Size], parent: Size?) -> Question? {
   proved require not slate.fates.has(:filed) and is_complete(slate, order, parent)
   claim if result is some(question) {
     may_be_put(slate, question) and follows_order(slate, order, question)
@@ -292,12 +293,12 @@ fn next_among_ready(slate: Slate, order: [Size], parent: Size?) -> Question? {
     every position in 0..order.size { not has_turn(slate, order, position) }
   }
 
-  is_ready = List.filled_by(slate.fates.size, index => is_ready_to_put(slate, index))
+  due = List.filled_by(slate.fates.size, index => is_due(slate, index))
   for position, index in order {
     invariant every ahead in 0..position { not has_turn(slate, order, ahead) }
 
-    if not is_ready[index] { continue }
-    if order[..position].first_where(other => is_ready[other] and slate.are_rivals(other, index))
+    if not due[index] { continue }
+    if order[..position].first_where(other => due[other] and slate.are_rivals_now(other, index))
         is some(holder) {
       proof holder_is_ahead(slate, order, position, holder)
       return :contest(holder, index)

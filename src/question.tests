@@ -15,7 +15,7 @@ test "the winner of a contest meets the next rival, and the last one left meets 
   expect next_on_substance(slate, order) == :final_vote
 }
 
-test "two amendments that only clash with a third never meet each other" {
+test "two amendments that are only rivals of a third never meet each other" {
   var slate = admitted([touching([1]), touching([2]), touching([1, 2])])
   expect next_on_substance(slate, [0, 1, 2]) == :contest(0, 2)
   slate.lose(2, :beaten(0))

@@ -1,5 +1,5 @@
-// The amendments to one motion: which of them clash, which need others, and what became of each.
-// An amendment is known here by its index, in the order of filing. So is a sub-amendment.
+// The amendments to one motion: which of them are rivals, which need others, and what became of
+// each. An amendment is known here by its index, in the order of filing. So is a sub-amendment.
 part proofs/slate
 
 import error
@@ -73,7 +73,7 @@ pub type Slate { pub readonly amendments: List<Amendment>, pub readonly fates: L
   claim @fates.size == @amendments.size
 
   // Two amendments that were declared or ruled incompatible are never both adopted or merged. Nor
-  // is one left waiting for a vote that it can't win. This doesn't call `are_rivals`, since its
+  // is one left waiting for a vote that it can't win. This doesn't call `are_rivals_now`, since its
   // `require` would keep the prover from knowing that a new table of debates is empty.
   // allow(slow-guard): a motion has at most `max_amendments`.
   claim every a in 0..@fates.size, b in 0..@fates.size {
@@ -157,30 +157,32 @@ pub fn Slate.new() -> Slate {
 }
 
 // Whether two amendments are incompatible, by their words as filed.
-pub fn clash(amendments: [Amendment], a: Size, b: Size) -> Bool {
+pub fn are_rivals_as_filed(amendments: [Amendment], a: Size, b: Size) -> Bool {
   require a < amendments.size, b < amendments.size
-  claim result == (a != b and are_incompatible(amendments, a, b))
+  claim result == are_rivals_as_filed_spec(amendments, a, b)
 
-  a != b and (amendments[a].shares_clause_with(amendments[b]) or lists_other(amendments, a, b))
+  a != b
+    and (amendments[a].shares_clause_with(amendments[b]) or either_lists_other(amendments, a, b))
 }
 
-fn lists_other(amendments: [Amendment], a: Size, b: Size) -> Bool {
+// Whether they were declared or ruled incompatible.
+fn either_lists_other(amendments: [Amendment], a: Size, b: Size) -> Bool {
   require a < amendments.size, b < amendments.size
+  claim result == either_lists_other_spec(amendments, a, b)
 
   amendments[a].incompatible_with.has(b) or amendments[b].incompatible_with.has(a)
 }
 
-// They touch the same clause, or the same change of one parent, or one was declared to be
-// incompatible with the other.
-spec fn are_incompatible(amendments: [Amendment], a: Size, b: Size) -> Bool {
+spec fn are_rivals_as_filed_spec(amendments: [Amendment], a: Size, b: Size) -> Bool {
   require a < amendments.size, b < amendments.size
 
-  (amendments[a].amends == amendments[b].amends
-      and any clause in amendments[a].clauses { amendments[b].clauses.has(clause) })
-    or are_declared_apart(amendments, a, b)
+  a != b
+    and (either_lists_other_spec(amendments, a, b)
+      or (amendments[a].amends == amendments[b].amends
+        and any clause in amendments[a].clauses { amendments[b].clauses.has(clause) }))
 }
 
-spec fn are_declared_apart(amendments: [Amendment], a: Size, b: Size) -> Bool {
+spec fn either_lists_other_spec(amendments: [Amendment], a: Size, b: Size) -> Bool {
   require a < amendments.size, b < amendments.size
 
   (any other in amendments[a].incompatible_with { other == b })
@@ -188,12 +190,12 @@ spec fn are_declared_apart(amendments: [Amendment], a: Size, b: Size) -> Bool {
 }
 
 // Whether two amendments are incompatible by their current changes, which contests go by.
-pub fn Slate.are_rivals(self, a: Size, b: Size) -> Bool {
+pub fn Slate.are_rivals_now(self, a: Size, b: Size) -> Bool {
   require a < @fates.size, b < @fates.size
-  claim result == @still_clash(a, b)
+  claim result == @are_rivals_now_spec(a, b)
 
-  if not clash(@amendments, a, b) { return false }
-  if lists_other(@amendments, a, b) { return true }
+  if not are_rivals_as_filed(@amendments, a, b) { return false }
+  if either_lists_other(@amendments, a, b) { return true }
   (freed_from_a, freed_from_b) = (@freed_from(a), @freed_from(b))
   @amendments[a].clauses.any(
     clause => not freed_from_a.has(clause)
@@ -202,11 +204,11 @@ pub fn Slate.are_rivals(self, a: Size, b: Size) -> Bool {
   )
 }
 
-pub spec fn Slate.still_clash(self, a: Size, b: Size) -> Bool {
+pub spec fn Slate.are_rivals_now_spec(self, a: Size, b: Size) -> Bool {
   a != b
     and a < @fates.size
     and b < @fates.size
-    and (are_declared_apart(@amendments, a, b)
+    and (either_lists_other_spec(@amendments, a, b)
       or (@amendments[a].amends == @amendments[b].amends and any clause in @amendments[a].clauses {
         @still_touches(a, clause) and @still_touches(b, clause)
       }))
@@ -336,7 +338,7 @@ pub spec fn Slate.can_take(self, amendment: Amendment) -> Bool {
     and (if amendment.amends is some(parent) {
       @can_be_built_on(parent) and amendment.needs.is_empty()
     })
-    and is_consistent(@amendments + [amendment], index)
+    and could_be_adopted_spec(@amendments + [amendment], index)
 }
 
 // It exists, and is neither a sub-amendment nor out.
@@ -349,29 +351,29 @@ pub spec fn has_added(before: Slate, after: Slate, amendment: Amendment) -> Bool
 }
 
 // No two of the amendments that this one rests on are incompatible.
-spec fn is_consistent(amendments: [Amendment], index: Int) -> Bool {
+spec fn could_be_adopted_spec(amendments: [Amendment], index: Int) -> Bool {
   every a in 0..amendments.size, b in 0..amendments.size {
-    if a != b and rests_on(amendments, index, a) and rests_on(amendments, index, b) {
-      not are_incompatible(amendments, a, b)
+    if rests_on(amendments, index, a) and rests_on(amendments, index, b) {
+      not are_rivals_as_filed_spec(amendments, a, b)
     }
   }
 }
 
 pub spec fn Slate.all_are_adoptable(self) -> Bool {
   every index, fate in @fates {
-    if fate is :filed | :admitted { is_consistent(@amendments, index) }
+    if fate is :filed | :admitted { could_be_adopted_spec(@amendments, index) }
   }
 }
 
 // Whether an amendment and all that it needs, directly or not, could be in the text together.
 fn could_be_adopted(amendments: [Amendment], index: Size) -> Bool {
   proved require index < amendments.size and needs_go_back(amendments)
-  claim result == is_consistent(amendments, index)
+  claim result == could_be_adopted_spec(amendments, index)
 
   together = graph.reachable<Size>([index], each => amendments[each].needs).keys()
   proof found_rest_on(amendments, index, together, together.size)
   proof found_all(amendments, index, together)
-  together.all(a => together.all(b => not clash(amendments, a, b)))
+  together.all(a => together.all(b => not are_rivals_as_filed(amendments, a, b)))
 }
 
 // Makes it as if the later amendment had been filed as incompatible with the earlier.
@@ -385,7 +387,7 @@ pub fn Slate.rule_incompatible(edit self, earlier: Size, later: Size) {
 
   // Whether the ruling is accepted or found needless, the two can't both enter the text.
   claim if (old self).is_for_chair_to_part(earlier, later) {
-    are_apart_for_good(@amendments, earlier, later)
+    are_rivals_for_good_spec(@amendments, earlier, later)
   }
 
   if not (earlier < later < @amendments.size) {
@@ -400,8 +402,7 @@ pub fn Slate.rule_incompatible(edit self, earlier: Size, later: Size) {
     fail error.conflict("one of the amendments is already out", code: "too_late")
   }
 
-  // Sharing a clause isn't enough, since a sub-amendment may yet be filed or taken up to drop it.
-  if lists_other(@amendments, earlier, later) or (@is_sub(later) and @are_rivals(earlier, later)) {
+  if are_rivals_for_good(@amendments, earlier, later) {
     fail error.conflict("the amendments are already incompatible", code: "already_incompatible")
   }
 
@@ -420,7 +421,8 @@ pub fn Slate.rule_incompatible(edit self, earlier: Size, later: Size) {
 }
 
 pub spec fn Slate.can_set_apart(self, earlier: Size, later: Size) -> Bool {
-  @is_for_chair_to_part(earlier, later) and not are_apart_for_good(@amendments, earlier, later)
+  @is_for_chair_to_part(earlier, later)
+    and not are_rivals_for_good_spec(@amendments, earlier, later)
 }
 
 // Each is undecided or might be again, they have the same parent or none, and no undecided
@@ -437,19 +439,27 @@ spec fn Slate.is_for_chair_to_part(self, earlier: Size, later: Size) -> Bool {
     }
 }
 
-// One lists the other, or they're sub-amendments that name the same change. Two that share a clause
-// aren't, since a sub-amendment may drop it.
-spec fn are_apart_for_good(amendments: [Amendment], a: Size, b: Size) -> Bool {
+// One lists the other, or they're sub-amendments that name the same change. Sharing a clause isn't
+// enough, since a sub-amendment may yet be filed or taken up to drop it.
+fn are_rivals_for_good(amendments: [Amendment], a: Size, b: Size) -> Bool {
+  require a < amendments.size, b < amendments.size
+  claim result == are_rivals_for_good_spec(amendments, a, b)
+
+  are_rivals_as_filed(amendments, a, b)
+    and (amendments[a].amends is not none or either_lists_other(amendments, a, b))
+}
+
+spec fn are_rivals_for_good_spec(amendments: [Amendment], a: Size, b: Size) -> Bool {
   a != b
     and a < amendments.size
     and b < amendments.size
-    and (are_declared_apart(amendments, a, b)
-      or (amendments[a].amends is not none and are_incompatible(amendments, a, b)))
+    and (either_lists_other_spec(amendments, a, b)
+      or (amendments[a].amends is not none and are_rivals_as_filed_spec(amendments, a, b)))
 }
 
 // That holds of any slate, and so whatever has been filed, withdrawn or taken up.
-pub proof fn apart_for_good_are_never_both_carried(slate: Slate, a: Size, b: Size) {
-  require are_apart_for_good(slate.amendments, a, b)
+pub proof fn rivals_for_good_are_never_both_carried(slate: Slate, a: Size, b: Size) {
+  require are_rivals_for_good_spec(slate.amendments, a, b)
   claim not (slate.fates[a] is :adopted | :merged and slate.fates[b] is :adopted | :merged)
 }
 
@@ -601,7 +611,7 @@ fn Slate.check_can_stand(self, index: Size) {
   }
 
   for rival, fate in @fates {
-    if fate is :adopted | :merged and @are_rivals(index, rival) {
+    if fate is :adopted | :merged and @are_rivals_now(index, rival) {
       fail cannot_take_up(
         "amendment {number_of(index)} would come back, but is incompatible with amendment {number_of(rival)}, which has been carried"
       )
@@ -652,8 +662,9 @@ spec fn Slate.is_recoverable(self, index: Size) -> Bool {
 
 // It could be adopted with all that it needs, and neither its parent nor a rival has been carried.
 spec fn Slate.can_stand(self, index: Size) -> Bool {
-  is_consistent(@amendments, index) and every other, fate in @fates {
-    not (fate is :adopted | :merged and (@still_clash(index, other) or @parent_is(index, other)))
+  could_be_adopted_spec(@amendments, index) and every other, fate in @fates {
+    not (fate is :adopted | :merged
+      and (@are_rivals_now_spec(index, other) or @parent_is(index, other)))
   }
 }
 
@@ -708,27 +719,27 @@ pub spec fn Slate.is_admitted(self, index: Size) -> Bool {
 }
 
 // Whether all that the amendment needs has been adopted.
-pub fn Slate.is_ready(self, index: Size) -> Bool {
-  claim result == @has_what_it_needs(index)
+pub fn Slate.has_what_it_needs(self, index: Size) -> Bool {
+  claim result == @has_what_it_needs_spec(index)
 
   @amendments[index].needs.all(needed => @fates[needed] is :adopted)
 }
 
-pub spec fn Slate.has_what_it_needs(self, index: Size) -> Bool {
+pub spec fn Slate.has_what_it_needs_spec(self, index: Size) -> Bool {
   index < @fates.size
     and every needed in @amendments[index].needs { @fates.get(needed) == :adopted }
 }
 
 pub spec fn Slate.is_unopposed(self, index: Size) -> Bool {
   index < @fates.size and every other in 0..@fates.size {
-    not (@fates[other].is_undecided() and @still_clash(index, other))
+    not (@fates[other].is_undecided() and @are_rivals_now_spec(index, other))
   }
 }
 
 // Adopts an amendment, or merges a sub-amendment into its parent.
 pub fn Slate.adopt(edit self, index: Size) {
   require index < @fates.size and @fates[index] is :admitted
-  proved require @has_what_it_needs(index) and @is_unopposed(index) and @is_settled(index)
+  proved require @has_what_it_needs_spec(index) and @is_unopposed(index) and @is_settled(index)
 
   @fates[index] = if @is_sub(index) { :merged } else { :adopted }
 }

@@ -1,15 +1,17 @@
 import ./samples { admitted, amending, refusal, touching }
 
-test "amendments clash over a shared clause, or by declaration" {
+test "amendments are rivals over a shared clause, or by declaration" {
   amendments = [
     touching([1]),
     touching([1, 2]),
     touching([2]),
     touching([], incompatible_with: [0]),
   ]
-  expect clash(amendments, 0, 1) and clash(amendments, 2, 1)
-  expect clash(amendments, 0, 3) and clash(amendments, 3, 0)
-  expect not clash(amendments, 0, 2) and not clash(amendments, 1, 3) and not clash(amendments, 1, 1)
+  expect are_rivals_as_filed(amendments, 0, 1) and are_rivals_as_filed(amendments, 2, 1)
+  expect are_rivals_as_filed(amendments, 0, 3) and are_rivals_as_filed(amendments, 3, 0)
+  expect not are_rivals_as_filed(amendments, 0, 2)
+    and not are_rivals_as_filed(amendments, 1, 3)
+    and not are_rivals_as_filed(amendments, 1, 1)
 }
 
 test "a loss brings down the whole chain of those that need it" {
@@ -53,7 +55,7 @@ test "a ruling leaves the slate as if the later amendment had been filed as inco
   expect filing_refusal(slate, touching([4], needs: [0, 2])) == "contradictory_needs"
 }
 
-test "a sub-amendment clashes only with another of the same parent" {
+test "a sub-amendment is a rival only of another of the same parent" {
   amendments = [
     touching([1, 2]),
     touching([3]),
@@ -62,8 +64,10 @@ test "a sub-amendment clashes only with another of the same parent" {
     amending(0, [2], incompatible_with: [2]),
     amending(1, [1]),
   ]
-  expect clash(amendments, 2, 3) and clash(amendments, 3, 4) and clash(amendments, 2, 4)
-  expect not clash(amendments, 0, 2) and not clash(amendments, 2, 5)
+  expect are_rivals_as_filed(amendments, 2, 3)
+    and are_rivals_as_filed(amendments, 3, 4)
+    and are_rivals_as_filed(amendments, 2, 4)
+  expect not are_rivals_as_filed(amendments, 0, 2) and not are_rivals_as_filed(amendments, 2, 5)
 }
 
 test "a sub-amendment needs a parent that's still in, and keeps to its own level" {
@@ -103,13 +107,13 @@ fn overlapping(incompatible_with: [Size] = []) -> Slate {
 
 test "amendments stop being rivals when the clause that they share is dropped, unless declared so" {
   var slate = overlapping(), declared = overlapping([0]), rejected = overlapping()
-  expect slate.are_rivals(0, 1)
+  expect slate.are_rivals_now(0, 1)
   slate.adopt(2)
-  expect not slate.are_rivals(0, 1) and not slate.are_rivals(1, 0)
+  expect not slate.are_rivals_now(0, 1) and not slate.are_rivals_now(1, 0)
   declared.adopt(2)
-  expect declared.are_rivals(0, 1)
+  expect declared.are_rivals_now(0, 1)
   rejected.lose(2, :rejected)
-  expect rejected.are_rivals(0, 1)
+  expect rejected.are_rivals_now(0, 1)
 }
 
 test "a merged sub-amendment stays so when its parent goes out" {

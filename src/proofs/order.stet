@@ -16,7 +16,7 @@ spec fn labels_rivals_alike(slate: Slate, labels: [Int], among: [Size]) -> Bool 
   every a in among, b in among {
     a < slate.fates.size
       and b < slate.fates.size
-      and if clash(slate.amendments, a, b) { labels.get(a) == labels.get(b) }
+      and if are_rivals_as_filed(slate.amendments, a, b) { labels.get(a) == labels.get(b) }
   }
 }
 
