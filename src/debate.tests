@@ -184,19 +184,19 @@ test "an amendment that never had its ruling comes back only while the debate is
 // the shows of hands alone. It asks nothing of the code but the next question.
 type Few = Int where 0 <= it <= 7
 
-// `clauses` has a bit for each of three clauses. The other numbers count only if they name an
-// earlier draft.
-data Draft { clauses: Few, needs: [Few; 2], excludes: Few, is_from_council: Bool }
+// `targets` has a bit for each of three clauses or changes. The other numbers count only if they
+// name an earlier draft.
+data Draft { targets: Few, needs: [Few; 2], excludes: Few, is_from_council: Bool }
 
-fn clauses_in(bits: Int) -> List<Int> {
-  [1, 2, 3].filter(clause => ((bits >> (clause - 1)) & 1) == 1)
+fn targets_in(bits: Int) -> List<Int> {
+  [1, 2, 3].filter(target => ((bits >> (target - 1)) & 1) == 1)
 }
 
 fn Draft.amendment(self, index: Size) -> Amendment {
-  clauses = clauses_in(@clauses)
+  targets = targets_in(@targets)
   needs = @needs.filter(other => other < index).map(other => Size(other))
   excluded: List<Size> = if @excludes < index { [@excludes] } else { [] }
-  Amendment { ..touching(clauses, needs, excluded), is_from_council: @is_from_council }
+  Amendment { ..touching(targets, needs, excluded), is_from_council: @is_from_council }
 }
 
 // Makes a draft a sub-amendment. A parent's changes have the numbers of the clauses that they
@@ -204,7 +204,7 @@ fn Draft.amendment(self, index: Size) -> Amendment {
 data Revision { parent: Few, drops: Few }
 
 type Model {
-  drafts: List<Draft> = [],               // with their current clauses
+  drafts: List<Draft> = [],               // with their current targets
   revisions: Map<Int, Revision> = Map(),  // for those that are sub-amendments
   ruled: Set<(Int, Int)> = Set(),         // incompatible, with the earlier first
   standing: Set<Int> = Set(),
@@ -227,7 +227,7 @@ fn Model.are_declared_rivals(self, a: Int, b: Int) -> Bool {
 fn Model.are_rivals(self, a: Int, b: Int) -> Bool {
   a != b
     and @parent(a) == @parent(b)
-    and ((@drafts[a].clauses & @drafts[b].clauses) != 0 or @are_declared_rivals(a, b))
+    and ((@drafts[a].targets & @drafts[b].targets) != 0 or @are_declared_rivals(a, b))
 }
 
 fn Model.is_ready(self, index: Int) -> Bool {
@@ -367,7 +367,7 @@ fn Model.answer(edit self, question: Question, is_carried: Bool) {
         _ = @standing.swap_remove(index)
         @adopted.add(index)
         if @revisions.get(index) is some(revision) {
-          @drafts[revision.parent].clauses &= ~(revision.drops & @drafts[index].clauses)
+          @drafts[revision.parent].targets &= ~(revision.drops & @drafts[index].targets)
         }
       } else {
         @drop(index)
@@ -439,7 +439,7 @@ fn play(
     (index, parent) = (model.drafts.size, revision.parent % parent_count)
     excludes = if model.parent(drawn.excludes) == parent { drawn.excludes } else { 7 }
     draft = Draft { ..drawn, needs: [7, 7], excludes }
-    frees = clauses_in(draft.clauses & revision.drops & model.drafts[parent].clauses)
+    frees = targets_in(draft.targets & revision.drops & model.drafts[parent].targets)
     debate.rule_on(debate.file(Amendment { ..draft.amendment(index), amends: parent, frees }), true)
     model.drafts.push(draft)
     model.revisions[index] = Revision { ..revision, parent }
@@ -483,7 +483,7 @@ fn Debate.file_all(edit self, drafts: [(Draft, Few?, Bool)]) -> List<Bool> {
   for (draft, parent, has_ruling) in drafts {
     var amendment = draft.amendment(was_admitted.size)
     if parent is some(index) and index < was_admitted.size {
-      amendment = amending(index, amendment.clauses)
+      amendment = amending(index, amendment.targets)
     }
 
     index = @file(amendment) catch _ { continue }

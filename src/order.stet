@@ -50,7 +50,7 @@ pub fn running_order(slate: Slate, rules: Rules, kept: [Size] = []) -> List<List
 
 // Lower comes first. A clause shares its place with what's inserted after it, and is ahead of that.
 fn position_in_text(amendment: Amendment) -> (Int, Bool) {
-  is_insertion = not amendment.clauses.has(amendment.place)
+  is_insertion = not amendment.targets.has(amendment.place)
   (amendment.place, is_insertion)
 }
 

@@ -7,11 +7,11 @@ import ./slate { Amendment, Slate }
 pub const ann = Signature { person_id: "ann", name: "ann", at: Moment.epoch() }
 pub const plain_rules = Rules { ranking: [], first_procedural: :postpone }
 
-pub fn touching(clauses: [Int], needs: [Size] = [], incompatible_with: [Size] = []) -> Amendment {
+pub fn touching(targets: [Int], needs: [Size] = [], incompatible_with: [Size] = []) -> Amendment {
   Amendment {
-    clauses: copy clauses,
-    place: clauses.min() else 0,
-    change_count: clauses.size,
+    targets: copy targets,
+    place: targets.min() else 0,
+    change_count: targets.size,
     needs: copy needs,
     incompatible_with: copy incompatible_with,
   }

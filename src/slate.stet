@@ -13,8 +13,10 @@ pub fn number_of(index: Size) -> Int { index + 1 }
 
 // What the procedure has to know about an amendment. Its words are kept elsewhere.
 pub data Amendment {
-  clauses: List<Int>,  // those that it replaces or strikes, as it was filed
-  place: Int,          // the first place in the text that it changes
+  // The clauses that it replaces or strikes, as it was filed. A sub-amendment's targets are those
+  // of its parent's changes that it rewords or drops.
+  targets: List<Int>,
+  place: Int,  // the first place that it changes, in the text or among its parent's changes
   change_count: Size,
   is_from_council: Bool = false,
 
@@ -22,13 +24,15 @@ pub data Amendment {
   needs: List<Size> = [],
   incompatible_with: List<Size> = [],  // as filed, and then as the chair has ruled
 
-  // A sub-amendment's parent. Its `clauses` and `place` then number the parent's changes.
-  amends: Size? = none,
+  amends: Size? = none,   // a sub-amendment's parent
   frees: List<Int> = [],  // the clauses that its parent no longer touches if it's merged
 }
 
-fn Amendment.shares_clause_with(self, other: Amendment) -> Bool {
-  @amends == other.amends and @clauses.any(clause => other.clauses.has(clause))
+// Saved debates have `targets` under its earlier name.
+pub Amendment is store.Row { targets as "clauses" }
+
+fn Amendment.shares_target_with(self, other: Amendment) -> Bool {
+  @amends == other.amends and @targets.any(target => other.targets.has(target))
 }
 
 pub type Fate =
@@ -39,7 +43,7 @@ pub type Fate =
   | beaten(by: Size)
   | rejected
   | adopted
-  | fallen(needed: Size)
+  | fallen(support: Size)  // with one that it needs, or with its parent
   | merged  // a sub-amendment, into its parent
   | lapsed  // It would have come back in a take-up, when it was too late for its ruling.
 
@@ -82,17 +86,17 @@ pub type Slate { pub readonly amendments: List<Amendment>, pub readonly fates: L
     }
   }
 
-  // The same goes for two that still share a clause. This is tested whenever a slate is saved, and
+  // The same goes for two that still share a target. This is tested whenever a slate is saved, and
   // is only quick because it passes over a freed clause before it looks at the other amendments.
   // allow(slow-guard): as above.
-  claim every a in 0..@fates.size, clause in @amendments[a].clauses {
-    if @fates[a] is :adopted | :merged and not is_freed(@amendments, @fates, a, clause) {
+  claim every a in 0..@fates.size, target in @amendments[a].targets {
+    if @fates[a] is :adopted | :merged and not is_freed(@amendments, @fates, a, target) {
       every b in 0..@fates.size {
         if a != b
             and not @fates[b].is_lost()
             and @amendments[a].amends == @amendments[b].amends
-            and @amendments[b].clauses.has(clause) {
-          is_freed(@amendments, @fates, b, clause)
+            and @amendments[b].targets.has(target) {
+          is_freed(@amendments, @fates, b, target)
         }
       }
     }
@@ -107,10 +111,10 @@ pub type Slate { pub readonly amendments: List<Amendment>, pub readonly fates: L
 
   // It falls for no other reason, except that a sub-amendment falls with its parent.
   claim every a in 0..@fates.size {
-    if @fates[a] is :fallen(needed) {
-      needed < a
-        and (@amendments[a].needs.has(needed) or @amendments[a].amends == needed)
-        and @fates[needed].is_lost()
+    if @fates[a] is :fallen(support) {
+      support < a
+        and (@amendments[a].needs.has(support) or @amendments[a].amends == support)
+        and @fates[support].is_lost()
     }
   }
 
@@ -162,7 +166,7 @@ pub fn are_rivals_as_filed(amendments: [Amendment], a: Size, b: Size) -> Bool {
   claim result == are_rivals_as_filed_spec(amendments, a, b)
 
   a != b
-    and (amendments[a].shares_clause_with(amendments[b]) or either_lists_other(amendments, a, b))
+    and (amendments[a].shares_target_with(amendments[b]) or either_lists_other(amendments, a, b))
 }
 
 // Whether they were declared or ruled incompatible.
@@ -179,7 +183,7 @@ spec fn are_rivals_as_filed_spec(amendments: [Amendment], a: Size, b: Size) -> B
   a != b
     and (either_lists_other_spec(amendments, a, b)
       or (amendments[a].amends == amendments[b].amends
-        and any clause in amendments[a].clauses { amendments[b].clauses.has(clause) }))
+        and any target in amendments[a].targets { amendments[b].targets.has(target) }))
 }
 
 spec fn either_lists_other_spec(amendments: [Amendment], a: Size, b: Size) -> Bool {
@@ -197,10 +201,10 @@ pub fn Slate.are_rivals_now(self, a: Size, b: Size) -> Bool {
   if not are_rivals_as_filed(@amendments, a, b) { return false }
   if either_lists_other(@amendments, a, b) { return true }
   (freed_from_a, freed_from_b) = (@freed_from(a), @freed_from(b))
-  @amendments[a].clauses.any(
-    clause => not freed_from_a.has(clause)
-      and not freed_from_b.has(clause)
-      and @amendments[b].clauses.has(clause)
+  @amendments[a].targets.any(
+    target => not freed_from_a.has(target)
+      and not freed_from_b.has(target)
+      and @amendments[b].targets.has(target)
   )
 }
 
@@ -209,21 +213,21 @@ pub spec fn Slate.are_rivals_now_spec(self, a: Size, b: Size) -> Bool {
     and a < @fates.size
     and b < @fates.size
     and (either_lists_other_spec(@amendments, a, b)
-      or (@amendments[a].amends == @amendments[b].amends and any clause in @amendments[a].clauses {
-        @still_touches(a, clause) and @still_touches(b, clause)
+      or (@amendments[a].amends == @amendments[b].amends and any target in @amendments[a].targets {
+        @still_targets(a, target) and @still_targets(b, target)
       }))
 }
 
-pub spec fn Slate.still_touches(self, index: Size, clause: Int) -> Bool {
+pub spec fn Slate.still_targets(self, index: Size, target: Int) -> Bool {
   index < @fates.size
-    and @amendments[index].clauses.has(clause)
-    and not is_freed(@amendments, @fates, index, clause)
+    and @amendments[index].targets.has(target)
+    and not is_freed(@amendments, @fates, index, target)
 }
 
 // The clauses that the amendment touched as it was filed, and no longer does.
 fn Slate.freed_from(self, parent: Size) -> List<Int> {
-  claim every clause: Int {
-    result.has(clause) == is_freed(@amendments, @fates, parent, clause)
+  claim every target: Int {
+    result.has(target) == is_freed(@amendments, @fates, parent, target)
   }
 
   var freed = List<Int>()
@@ -236,9 +240,9 @@ fn Slate.freed_from(self, parent: Size) -> List<Int> {
 
 // Whether a merged sub-amendment has dropped the parent's change to that clause. Only claims use
 // this.
-fn is_freed(amendments: [Amendment], fates: [Fate], parent: Size, clause: Int) -> Bool {
+fn is_freed(amendments: [Amendment], fates: [Fate], parent: Size, target: Int) -> Bool {
   any index, amendment in amendments {
-    amendment.amends == parent and fates.get(index) == :merged and amendment.frees.has(clause)
+    amendment.amends == parent and fates.get(index) == :merged and amendment.frees.has(target)
   }
 }
 
@@ -492,9 +496,9 @@ pub fn Slate.lose(edit self, index: Size, fate: Fate) {
   for later in 0..@fates.size {
     if not @fates[later].is_undecided() { continue }
     amendment = @amendments[later]
-    needed = (amendment.amends else amendment.needs.first_where(each => @fates[each].is_lost()))
+    support = (amendment.amends else amendment.needs.first_where(each => @fates[each].is_lost()))
       else continue
-    if @fates[needed].is_lost() { @fates[later] = :fallen(needed) }
+    if @fates[support].is_lost() { @fates[later] = :fallen(support) }
   }
 }
 
@@ -582,7 +586,7 @@ fn Slate.fates_with(self, index: Size, admissions: Admissions) -> List<Fate> {
     invariant fates.size == other
 
     fates.push(
-      if other != index and not (fate is :fallen(needed) and not fates[needed].is_lost()) {
+      if other != index and not (fate is :fallen(support) and not fates[support].is_lost()) {
         fate
       } else if first_lost_support(@amendments[other], fates) is some(lost) {
         :fallen(lost)
@@ -679,7 +683,7 @@ pub spec fn only_brings_back(
   after.amendments == before.amendments and every other, was in before.fates {
     if before.would_return(index, admissions, other) {
       after.fates[other] == admissions.fate_on_return(other)
-    } else if was is :fallen(needed) and before.returns_with(index, admissions, needed) {
+    } else if was is :fallen(support) and before.returns_with(index, admissions, support) {
       after.fates[other] is :fallen(_)
     } else {
       after.fates[other] == was

@@ -111,16 +111,16 @@ pub State is saved_state.Stored {
     )
     tx.guard_rule("an amendment's words never change", keeps_words)
 
-    // The proofs about incompatible amendments rest on the clauses that the Slate lists.
-    lists_clauses = proposals.all_changes(before.proposals, ((id, index), _, now) => {
+    // The proofs about incompatible amendments rest on the targets that the Slate lists.
+    lists_targets = proposals.all_changes(before.proposals, ((id, index), _, now) => {
       now is some(proposal)
         and debates.get(id) is some(debate)
         and debate.slate.amendments.get(index) is some(amendment)
-        and are_altered_by(amendment.clauses, proposal.changes)
+        and are_altered_by(amendment.targets, proposal.changes)
         and after.lists_freed(id, amendment, proposal.changes)
     })
 
-    tx.guard_rule("a debate knows which clauses each amendment touches", lists_clauses)
+    tx.guard_rule("a debate knows which clauses each amendment touches", lists_targets)
 
     keeps_history = motions.all_changes(before.motions, (_, was, now) => {
       earlier = was else return true
@@ -236,7 +236,7 @@ pub State is saved_state.Stored {
     if not tx.skips_proof {
       proved require if before.is_valid() { after.is_valid() }
       proved require if before.is_valid() { by_registrar and keeps_text and keeps_words }
-      proved require if before.is_valid() { lists_clauses and comes_with_words }
+      proved require if before.is_valid() { lists_targets and comes_with_words }
       proved require if before.is_valid() { stays_as_filed }
       proved require if before.is_valid() { chair_rules and rulings_bind }
       proved require if before.is_valid() { keeps_history and keeps_minutes and votes_in_order }
@@ -284,14 +284,14 @@ fn State.lists_as_incompatible(self, motion_id: Str, earlier: Size, later: Size)
 
 // Whether these are just the clauses that the changes replace or strike, or for a sub-amendment,
 // the changes that it names.
-pub fn are_altered_by(clauses: [Int], changes: [Change]) -> Bool {
-  clauses.all(number => changes.any(change => change.alters(number)))
+pub fn are_altered_by(targets: [Int], changes: [Change]) -> Bool {
+  targets.all(number => changes.any(change => change.alters(number)))
     and changes.all(change => match change {
-      :replace(replacement) => clauses.has(replacement.clause)
-      :strike(deletion) => clauses.has(deletion.clause)
+      :replace(replacement) => targets.has(replacement.clause)
+      :strike(deletion) => targets.has(deletion.clause)
       :insert(_) => true
-      :reword(rewording) => clauses.has(rewording.change)
-      :drop(omission) => clauses.has(omission.change)
+      :reword(rewording) => targets.has(rewording.change)
+      :drop(omission) => targets.has(omission.change)
     })
 }
 

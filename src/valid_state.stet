@@ -13,7 +13,7 @@ pub spec fn State.is_valid(self) -> Bool {
 
 pub proof fn new_state_is_valid() { claim State {}.is_valid() }
 
-// Each amendment to the motion has words that fit its text, and the Slate lists just the clauses
+// Each amendment to the motion has words that fit its text, and the Slate lists just the targets
 // that those words alter. A sub-amendment's words fit its parent's, and the Slate lists just the
 // clauses that they would free.
 pub spec fn State.has_words(self, motion_id: Text) -> Bool {
@@ -21,7 +21,7 @@ pub spec fn State.has_words(self, motion_id: Text) -> Bool {
   clauses = @texts.row(motion_id) else return false
   every index, amendment in debate.slate.amendments {
     @proposals.row((motion_id, index)) is some(proposal)
-      and are_altered_by(amendment.clauses, proposal.changes)
+      and are_altered_by(amendment.targets, proposal.changes)
       and if amendment.amends is some(parent) {
         @proposals.row((motion_id, parent)) is some(original)
           and can_revise(proposal.changes, original.changes.size)

@@ -6,7 +6,8 @@ import error
 import json { Json }
 import unicode
 
-pub const max_clauses = 200
+pub const max_clauses = 200  // in a motion
+const max_changes = 200      // in an amendment or a sub-amendment
 
 pub type Clause = Text
   where it.size <= 20_000 and not unicode.trim(it).is_empty(), "must be text of up to 20,000 bytes"
@@ -24,7 +25,7 @@ pub data Deletion { clause: ClauseNumber }
 pub data Insertion { after: Gap, text: Clause }
 
 // An amendment's changes are numbered from 1, as they were filed.
-pub type ChangeNumber = Int where 1 <= it <= max_clauses
+pub type ChangeNumber = Int where 1 <= it <= max_changes
 
 pub data Rewording { change: ChangeNumber, text: Clause }
 pub data Omission { change: ChangeNumber }
@@ -40,7 +41,7 @@ pub type Change =
 
 pub Change is Json { tag = :member("action") }
 
-pub type Changes = List<Change> where 1 <= it.size <= max_clauses, "must have 1 to 200 changes"
+pub type Changes = List<Change> where 1 <= it.size <= max_changes, "must have 1 to 200 changes"
 
 fn Change.is_revision(self) -> Bool { self is :reword(_) | :drop(_) }
 
@@ -111,8 +112,8 @@ spec fn inserted_after(changes: [Change], number: Int) -> [Text] {
 }
 
 // The clauses that these changes replace or strike, or the changes that they revise. An insertion
-// touches none.
-pub fn touched_clauses(changes: [Change]) -> List<Int> {
+// has no target.
+pub fn targets_of(changes: [Change]) -> List<Int> {
   claim every number: Int {
     result.count_of(number) == changes.count(change => change.alters(number))
   }
@@ -132,7 +133,7 @@ pub fn check_changes(clauses: [Clause], changes: [Change]) {
     fail error.bad_request("the motion has no clause {change.place()}", code: "no_such_clause")
   }
 
-  if touches_a_clause_twice(changes) {
+  if repeats_a_target(changes) {
     fail error.bad_request("an amendment may change a clause only once", code: "repeated_clause")
   }
 }
@@ -149,24 +150,24 @@ pub fn check_revisions(changes: [Change], revisions: [Change]) {
     fail error.bad_request("the parent has no change {revision.place()}", code: "no_such_change")
   }
 
-  if touches_a_clause_twice(revisions) {
+  if repeats_a_target(revisions) {
     fail error.bad_request("a sub-amendment may name a change only once", code: "repeated_change")
   }
 }
 
-fn touches_a_clause_twice(changes: [Change]) -> Bool {
+fn repeats_a_target(changes: [Change]) -> Bool {
   claim result == not are_apart(changes)
 
-  touched = touched_clauses(changes)
+  targets = targets_of(changes)
   var seen = Set<Int>()
-  for done, clause in touched {
+  for done, target in targets {
     invariant every number: Int {
-      touched[..done].count_of(number) == if seen.has(number) { 1 } else { 0 }
+      targets[..done].count_of(number) == if seen.has(number) { 1 } else { 0 }
     }
 
-    if seen.has(clause) { return true }
+    if seen.has(target) { return true }
 
-    seen.add(clause)
+    seen.add(target)
   }
 
   false
@@ -176,7 +177,7 @@ fn touches_a_clause_twice(changes: [Change]) -> Bool {
 // in `changes`.
 pub fn amended(clauses: [Clause], changes: [Change]) -> List<Text> {
   require changes.all(change => not change.is_revision() and change.place() <= clauses.size)
-  require not touches_a_clause_twice(changes)
+  require not repeats_a_target(changes)
   claim result == with_changes(clauses, changes)
 
   // Both lists are indexed by clause number.

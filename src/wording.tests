@@ -18,7 +18,7 @@ test "each change refers to the clause's number in the submitted motion" {
      \{"action":"replace","clause":3,"text":"THREE"}]
     """)
   expect amended(original, changes) == ["preamble", "first", "second", "two", "THREE"]
-  expect touched_clauses(changes) == [1, 3]
+  expect targets_of(changes) == [1, 3]
 }
 
 test "changes have to fit the motion" {

@@ -94,7 +94,7 @@ spec fn Slate.is_fate_with(
   now = fates.get(other) else return false
   if @would_return(index, admissions, other) {
     now == admissions.fate_on_return(other)
-  } else if was is :fallen(needed) and @returns_with(index, admissions, needed) {
+  } else if was is :fallen(support) and @returns_with(index, admissions, support) {
     now is :fallen(lost)
       and lost < other
       and @depends_on(other, lost)
@@ -124,9 +124,9 @@ pub proof fn withdrawn_can_return(
 
   fallen_return(before, after, index, admissions, before.fates.size)
   all_rest_as_before(before.amendments, after.amendments)
-  prove every parent: Size, clause: Int {
-    is_freed(after.amendments, after.fates, parent, clause)
-      == is_freed(before.amendments, before.fates, parent, clause)
+  prove every parent: Size, target: Int {
+    is_freed(after.amendments, after.fates, parent, target)
+      == is_freed(before.amendments, before.fates, parent, target)
   }
 }
 
@@ -151,7 +151,7 @@ proof fn fallen_return(
   if count > 0 { fallen_return(before, after, index, admissions, count - 1) }
 }
 
-// If all that come back can stand, none that's in shares a clause with one that has been carried.
+// If all that come back can stand, none that's in shares a target with one that has been carried.
 proof fn carried_stay_unopposed(slate: Slate, fates: [Fate]) {
   require fates.size == slate.fates.size
   require every other, fate in fates {
@@ -163,17 +163,17 @@ proof fn carried_stay_unopposed(slate: Slate, fates: [Fate]) {
     if not fate.is_lost() and slate.fates[other].is_lost() { slate.can_stand(other) }
   }
 
-  claim every parent: Size, clause: Int {
-    is_freed(slate.amendments, fates, parent, clause)
-      == is_freed(slate.amendments, slate.fates, parent, clause)
+  claim every parent: Size, target: Int {
+    is_freed(slate.amendments, fates, parent, target)
+      == is_freed(slate.amendments, slate.fates, parent, target)
   }
 
-  claim every a in 0..fates.size, b in 0..fates.size, clause in slate.amendments[b].clauses {
+  claim every a in 0..fates.size, b in 0..fates.size, target in slate.amendments[b].targets {
     if fates[a] is :adopted | :merged
         and a != b
         and not fates[b].is_lost()
         and slate.amendments[a].amends == slate.amendments[b].amends {
-      not (slate.still_touches(a, clause) and slate.still_touches(b, clause))
+      not (slate.still_targets(a, target) and slate.still_targets(b, target))
     }
   }
 }

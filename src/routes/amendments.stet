@@ -12,7 +12,7 @@ import /src/slate { Amendment, cannot_take_up, max_amendments, no_such_amendment
 import /src/room
 import /src/state { are_altered_by, database, State }
 import /src/wording {
-  Change, Changes, check_changes, check_revisions, freed_clauses, revised, touched_clauses,
+  Change, Changes, check_changes, check_revisions, freed_clauses, revised, targets_of,
 }
 import ./paging { Wanted }
 
@@ -69,7 +69,7 @@ pub fn view(state: State, id: Str, debate: Debate, index: Size) -> AmendmentView
     incompatible_with: amendment.incompatible_with.map(number_of),
     status: fate.label(),
     beaten_by: if fate is :beaten(winner) { number_of(winner) } else { none },
-    fell_with: if fate is :fallen(needed) { number_of(needed) } else { none },
+    fell_with: if fate is :fallen(support) { number_of(support) } else { none },
     ruled_by: proposal.ruling?.by.name,
     reason: proposal.ruling?.reason,
     withdrawn_by: proposal.withdrawn?.name,
@@ -114,7 +114,7 @@ data NewAmendment is Json {
 
 // Fails unless the changes fit the motion's text, or for a sub-amendment, its parent's changes.
 fn describe(state: State, id: Str, new: NewAmendment, is_from_council: Bool) -> Amendment {
-  claim if succeeds { are_altered_by(result.clauses, new.changes) }
+  claim if succeeds { are_altered_by(result.targets, new.changes) }
   claim if succeeds { state.lists_freed(id, result, new.changes) }
 
   amends = new.amends.map(index_of)
@@ -128,7 +128,7 @@ fn describe(state: State, id: Str, new: NewAmendment, is_from_council: Bool) -> 
   }
 
   Amendment {
-    clauses: touched_clauses(new.changes),
+    targets: targets_of(new.changes),
     place: new.changes.map(change => change.place()).min() else panic("there is a change"),
     change_count: new.changes.size,
     is_from_council,

@@ -177,14 +177,14 @@ pub proof fn contests_go_by_current_changes(
   require state.has_words(id), state.debates.row(id) == debate
   require index < debate.slate.fates.size, debate.slate.amendments[index].amends is none
   claim current_changes(state, id, debate, index).count(change => change.alters(number))
-    == if debate.slate.still_touches(index, number) { 1 } else { 0 }
+    == if debate.slate.still_targets(index, number) { 1 } else { 0 }
 
   filed = state.words_of(id, index)
   revisions = state.revisions_among(id, debate.slate, index, debate.slate.fates.size)
   prove filed.count(change => change.alters(number))
-    == if debate.slate.amendments[index].clauses.has(number) { 1 } else { 0 }
+    == if debate.slate.amendments[index].targets.has(number) { 1 } else { 0 }
   revised_alters(filed, revisions, filed.size, number)
-  if debate.slate.amendments[index].clauses.has(number) {
+  if debate.slate.amendments[index].targets.has(number) {
     freed_by_merged(state, id, debate, index, debate.slate.fates.size, number)
   }
 }

@@ -8,7 +8,7 @@ proof fn alter_once(state: State, id: Text, debate: Debate, count: Size, number:
   claim adopted_changes(state, id, debate, count).count(change => change.alters(number)) <= 1
   claim if adopted_changes(state, id, debate, count).count(change => change.alters(number)) > 0 {
     any index in 0..count {
-      debate.slate.fates[index] is :adopted and debate.slate.still_touches(index, number)
+      debate.slate.fates[index] is :adopted and debate.slate.still_targets(index, number)
     }
   }
 
@@ -46,7 +46,7 @@ proof fn revise_once(
   claim if revised_times > 0 {
     any index in 0..count {
       debate.slate.is_merged_into(index, parent)
-        and debate.slate.amendments[index].clauses.has(number)
+        and debate.slate.amendments[index].targets.has(number)
     }
   }
 
@@ -58,7 +58,7 @@ proof fn revise_once(
         + if debate.slate.is_merged_into(last, parent) { state.words_of(id, last) } else { [] }
     prove state.words_of(id, last).count(revision => revision.alters(number)) <= 1
     prove if state.words_of(id, last).count(revision => revision.alters(number)) > 0 {
-      debate.slate.amendments[last].clauses.has(number)
+      debate.slate.amendments[last].targets.has(number)
     }
   }
 }
