@@ -1,6 +1,6 @@
 // The amendments to one motion: which of them are rivals, which need others, and what became of
 // each. An amendment is known here by its index, in the order of filing. So is a sub-amendment.
-part proofs/slate
+part slate/rivals, slate/needs, proofs/slate
 
 import error
 import graph
@@ -30,10 +30,6 @@ pub data Amendment {
 
 // Saved debates have `targets` under its earlier name.
 pub Amendment is store.Row { targets as "clauses" }
-
-fn Amendment.shares_target_with(self, other: Amendment) -> Bool {
-  @amends == other.amends and @targets.any(target => other.targets.has(target))
-}
 
 pub type Fate =
   | filed
@@ -160,92 +156,6 @@ pub fn Slate.new() -> Slate {
   Slate { amendments: [], fates: [] }
 }
 
-// Whether two amendments are incompatible, by their words as filed.
-pub fn are_rivals_as_filed(amendments: [Amendment], a: Size, b: Size) -> Bool {
-  require a < amendments.size, b < amendments.size
-  claim result == are_rivals_as_filed_spec(amendments, a, b)
-
-  a != b
-    and (amendments[a].shares_target_with(amendments[b]) or either_lists_other(amendments, a, b))
-}
-
-// Whether they were declared or ruled incompatible.
-fn either_lists_other(amendments: [Amendment], a: Size, b: Size) -> Bool {
-  require a < amendments.size, b < amendments.size
-  claim result == either_lists_other_spec(amendments, a, b)
-
-  amendments[a].incompatible_with.has(b) or amendments[b].incompatible_with.has(a)
-}
-
-spec fn are_rivals_as_filed_spec(amendments: [Amendment], a: Size, b: Size) -> Bool {
-  require a < amendments.size, b < amendments.size
-
-  a != b
-    and (either_lists_other_spec(amendments, a, b)
-      or (amendments[a].amends == amendments[b].amends
-        and any target in amendments[a].targets { amendments[b].targets.has(target) }))
-}
-
-spec fn either_lists_other_spec(amendments: [Amendment], a: Size, b: Size) -> Bool {
-  require a < amendments.size, b < amendments.size
-
-  (any other in amendments[a].incompatible_with { other == b })
-    or (any other in amendments[b].incompatible_with { other == a })
-}
-
-// Whether two amendments are incompatible by their current changes, which contests go by.
-pub fn Slate.are_rivals_now(self, a: Size, b: Size) -> Bool {
-  require a < @fates.size, b < @fates.size
-  claim result == @are_rivals_now_spec(a, b)
-
-  if not are_rivals_as_filed(@amendments, a, b) { return false }
-  if either_lists_other(@amendments, a, b) { return true }
-  (freed_from_a, freed_from_b) = (@freed_from(a), @freed_from(b))
-  @amendments[a].targets.any(
-    target => not freed_from_a.has(target)
-      and not freed_from_b.has(target)
-      and @amendments[b].targets.has(target)
-  )
-}
-
-pub spec fn Slate.are_rivals_now_spec(self, a: Size, b: Size) -> Bool {
-  a != b
-    and a < @fates.size
-    and b < @fates.size
-    and (either_lists_other_spec(@amendments, a, b)
-      or (@amendments[a].amends == @amendments[b].amends and any target in @amendments[a].targets {
-        @still_targets(a, target) and @still_targets(b, target)
-      }))
-}
-
-pub spec fn Slate.still_targets(self, index: Size, target: Int) -> Bool {
-  index < @fates.size
-    and @amendments[index].targets.has(target)
-    and not is_freed(@amendments, @fates, index, target)
-}
-
-// The clauses that the amendment touched as it was filed, and no longer does.
-fn Slate.freed_from(self, parent: Size) -> List<Int> {
-  claim every target: Int {
-    result.has(target) == is_freed(@amendments, @fates, parent, target)
-  }
-
-  var freed = List<Int>()
-  for index, amendment in @amendments {
-    if @is_merged_into(index, parent) { freed.extend(amendment.frees) }
-  }
-
-  freed
-}
-
-// Whether a merged sub-amendment has dropped the parent's change to that clause. Only claims use
-// this.
-fn is_freed(amendments: [Amendment], fates: [Fate], parent: Size, target: Int) -> Bool {
-  any index, amendment in amendments {
-    amendment.amends == parent and fates.get(index) == :merged and amendment.frees.has(target)
-  }
-}
-
 pub fn Slate.is_merged_into(self, index: Size, parent: Size) -> Bool {
   @fates[index] is :merged and @amendments[index].amends == parent
 }
@@ -354,32 +264,6 @@ pub spec fn has_added(before: Slate, after: Slate, amendment: Amendment) -> Bool
   after.amendments == before.amendments + [amendment] and after.fates == before.fates + [:filed]
 }
 
-// No two of the amendments that this one rests on are incompatible.
-spec fn could_be_adopted_spec(amendments: [Amendment], index: Int) -> Bool {
-  every a in 0..amendments.size, b in 0..amendments.size {
-    if rests_on(amendments, index, a) and rests_on(amendments, index, b) {
-      not are_rivals_as_filed_spec(amendments, a, b)
-    }
-  }
-}
-
-pub spec fn Slate.all_are_adoptable(self) -> Bool {
-  every index, fate in @fates {
-    if fate is :filed | :admitted { could_be_adopted_spec(@amendments, index) }
-  }
-}
-
-// Whether an amendment and all that it needs, directly or not, could be in the text together.
-fn could_be_adopted(amendments: [Amendment], index: Size) -> Bool {
-  proved require index < amendments.size and needs_go_back(amendments)
-  claim result == could_be_adopted_spec(amendments, index)
-
-  together = graph.reachable<Size>([index], each => amendments[each].needs).keys()
-  proof found_rest_on(amendments, index, together, together.size)
-  proof found_all(amendments, index, together)
-  together.all(a => together.all(b => not are_rivals_as_filed(amendments, a, b)))
-}
-
 // Makes it as if the later amendment had been filed as incompatible with the earlier.
 pub fn Slate.rule_incompatible(edit self, earlier: Size, later: Size) {
   claim succeeds == (old self).can_set_apart(earlier, later)
@@ -441,30 +325,6 @@ spec fn Slate.is_for_chair_to_part(self, earlier: Size, later: Size) -> Bool {
         and rests_on(@amendments, index, earlier)
         and rests_on(@amendments, index, later))
     }
-}
-
-// One lists the other, or they're sub-amendments that name the same change. Sharing a clause isn't
-// enough, since a sub-amendment may yet be filed or taken up to drop it.
-fn are_rivals_for_good(amendments: [Amendment], a: Size, b: Size) -> Bool {
-  require a < amendments.size, b < amendments.size
-  claim result == are_rivals_for_good_spec(amendments, a, b)
-
-  are_rivals_as_filed(amendments, a, b)
-    and (amendments[a].amends is not none or either_lists_other(amendments, a, b))
-}
-
-spec fn are_rivals_for_good_spec(amendments: [Amendment], a: Size, b: Size) -> Bool {
-  a != b
-    and a < amendments.size
-    and b < amendments.size
-    and (either_lists_other_spec(amendments, a, b)
-      or (amendments[a].amends is not none and are_rivals_as_filed_spec(amendments, a, b)))
-}
-
-// That holds of any slate, and so whatever has been filed, withdrawn or taken up.
-pub proof fn rivals_for_good_are_never_both_carried(slate: Slate, a: Size, b: Size) {
-  require are_rivals_for_good_spec(slate.amendments, a, b)
-  claim not (slate.fates[a] is :adopted | :merged and slate.fates[b] is :adopted | :merged)
 }
 
 // The later amendment lists the earlier as incompatible, and nothing else has changed.
@@ -691,53 +551,12 @@ pub spec fn only_brings_back(
   }
 }
 
-// Whether `a` is `b`, or needs it, directly or through others.
-pub spec fn rests_on(amendments: [Amendment], a: Int, b: Int) -> Bool {
-  decreases a
-
-  a == b
-    or (0 <= a < amendments.size
-      and any needed in amendments[a].needs { needed < a and rests_on(amendments, needed, b) })
-}
-
-// Says of each amendment whether it rests on this one.
-pub fn Slate.resting_on(self, index: Size) -> List<Bool> {
-  claim result.size == @amendments.size
-  claim every other, rests in result { rests == rests_on(@amendments, other, index) }
-
-  // One pass is enough, since an amendment only needs earlier ones.
-  var resting = List<Bool>()
-  for other, amendment in @amendments {
-    resting.push(other == index or amendment.needs.any(needed => resting[needed]))
-  }
-
-  resting
-}
-
 pub spec fn is_same_or_fallen(before: Fate, after: Fate) -> Bool {
   after == before or (before.is_undecided() and after is :fallen(_))
 }
 
 pub spec fn Slate.is_admitted(self, index: Size) -> Bool {
   index < @fates.size and @fates[index] is :admitted
-}
-
-// Whether all that the amendment needs has been adopted.
-pub fn Slate.has_what_it_needs(self, index: Size) -> Bool {
-  claim result == @has_what_it_needs_spec(index)
-
-  @amendments[index].needs.all(needed => @fates[needed] is :adopted)
-}
-
-pub spec fn Slate.has_what_it_needs_spec(self, index: Size) -> Bool {
-  index < @fates.size
-    and every needed in @amendments[index].needs { @fates.get(needed) == :adopted }
-}
-
-pub spec fn Slate.is_unopposed(self, index: Size) -> Bool {
-  index < @fates.size and every other in 0..@fates.size {
-    not (@fates[other].is_undecided() and @are_rivals_now_spec(index, other))
-  }
 }
 
 // Adopts an amendment, or merges a sub-amendment into its parent.
