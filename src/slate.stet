@@ -1,6 +1,6 @@
 // The amendments to one motion: which of them are rivals, which need others, and what became of
 // each. An amendment is known here by its index, in the order of filing. So is a sub-amendment.
-part slate/rivals, slate/needs, proofs/slate
+part slate/rivals, slate/needs, slate/filing, slate/rulings, slate/falls, proofs/slate
 
 import error
 import graph
@@ -60,9 +60,6 @@ pub fn Fate.is_undecided(self) -> Bool { self is :filed | :admitted }
 
 // Whether the amendment is out. A merged one never is, even if its parent is.
 pub fn Fate.is_lost(self) -> Bool { not @is_undecided() and self is not :adopted | :merged }
-
-// A take-up can bring back one that's withdrawn or has fallen.
-fn Fate.may_yet_be_put(self) -> Bool { @is_undecided() or self is :withdrawn | :fallen(_) }
 
 // A debate claims that no step changes such a fate, so any other amendment may yet enter the text.
 pub spec fn is_final(fate: Fate) -> Bool {
@@ -179,199 +176,12 @@ pub spec fn Slate.is_settled(self, parent: Size) -> Bool {
   }
 }
 
-// Adds an amendment, and returns its index.
-pub fn Slate.file(edit self, amendment: Amendment) -> Size {
-  proved require not @fates.has(:adopted) and not @fates.has(:merged)
-  claim succeeds == (old self).can_take(amendment)
-  claim if fails { identical(self, old self) } else { has_added(old self, self, amendment) }
-  claim if succeeds { result == old @amendments.size }
-
-  index = @amendments.size
-  if index >= max_amendments {
-    fail error.conflict("a motion may have {max_amendments} amendments", code: "too_many")
-  }
-
-  if amendment.needs.any(other => other >= index)
-      or amendment.incompatible_with.any(other => other >= index)
-      or (amendment.amends is some(parent) and parent >= index) {
-    fail no_such_amendment()
-  }
-
-  @check_level(amendment)
-  if amendment.needs.any(needed => @fates[needed].is_lost())
-      or (amendment.amends is some(parent) and @fates[parent].is_lost()) {
-    fail error.conflict("it needs an amendment that is already out", code: "needs_lost_amendment")
-  }
-
-  if not could_be_adopted(@amendments + [amendment], index) {
-    fail error.conflict("it can't be adopted with all that it needs", code: "contradictory_needs")
-  }
-
-  @amendments.push(amendment)
-  @fates.push(:filed)
-  proof all_rest_as_before(old @amendments, @amendments)
-  index
-}
-
-pub fn no_such_amendment() -> error.Error {
-  error.bad_request("it refers to an amendment that doesn't exist", code: "no_such_amendment")
-}
-
-fn Slate.check_level(self, amendment: Amendment) {
-  if amendment.amends is some(parent) and @is_sub(parent) {
-    fail error.bad_request("a sub-amendment can't be amended", code: "wrong_level")
-  }
-
-  if amendment.needs.any(needed => amendment.amends is not none or @is_sub(needed)) {
-    fail error.bad_request("a sub-amendment can't need or be needed", code: "wrong_level")
-  }
-
-  for other in amendment.incompatible_with { check_same_parent(amendment, @amendments[other]) }
-}
-
-fn check_same_parent(a: Amendment, b: Amendment) {
-  if a.amends != b.amends {
-    fail error.bad_request(
-      "a sub-amendment can be incompatible only with another of the same parent",
-      code: "wrong_level",
-    )
-  }
-}
-
 pub fn Slate.is_sub(self, index: Size) -> Bool { @amendments[index].amends is not none }
-
-// There's room for it, it refers only to amendments that exist and are at the right level, and it
-// could still be adopted.
-pub spec fn Slate.can_take(self, amendment: Amendment) -> Bool {
-  index = @amendments.size
-  index < 200
-    and (every other in amendment.incompatible_with {
-      other < index and @amendments[other].amends == amendment.amends
-    })
-    and (every needed in amendment.needs { @can_be_built_on(needed) })
-    and (if amendment.amends is some(parent) {
-      @can_be_built_on(parent) and amendment.needs.is_empty()
-    })
-    and could_be_adopted_spec(@amendments + [amendment], index)
-}
-
-// It exists, and is neither a sub-amendment nor out.
-spec fn Slate.can_be_built_on(self, index: Size) -> Bool {
-  index < @fates.size and @amendments[index].amends is none and not @fates[index].is_lost()
-}
-
-pub spec fn has_added(before: Slate, after: Slate, amendment: Amendment) -> Bool {
-  after.amendments == before.amendments + [amendment] and after.fates == before.fates + [:filed]
-}
-
-// Makes it as if the later amendment had been filed as incompatible with the earlier.
-pub fn Slate.rule_incompatible(edit self, earlier: Size, later: Size) {
-  claim succeeds == (old self).can_set_apart(earlier, later)
-  claim if fails {
-    identical(self, old self)
-  } else {
-    has_set_apart(old self, self, earlier, later)
-  }
-
-  // Whether the ruling is accepted or found needless, the two can't both enter the text.
-  claim if (old self).is_for_chair_to_part(earlier, later) {
-    are_rivals_for_good_spec(@amendments, earlier, later)
-  }
-
-  if not (earlier < later < @amendments.size) {
-    fail error.bad_request(
-      "it has to name two different amendments that exist",
-      code: "no_such_amendment",
-    )
-  }
-
-  check_same_parent(@amendments[earlier], @amendments[later])
-  if not @fates[earlier].may_yet_be_put() or not @fates[later].may_yet_be_put() {
-    fail error.conflict("one of the amendments is already out", code: "too_late")
-  }
-
-  if are_rivals_for_good(@amendments, earlier, later) {
-    fail error.conflict("the amendments are already incompatible", code: "already_incompatible")
-  }
-
-  (on_earlier, on_later) = (@resting_on(earlier), @resting_on(later))
-  if any index, fate in @fates {
-    fate.is_undecided() and on_earlier[index] and on_later[index]
-  } {
-    fail error.conflict(
-      "an amendment couldn't then be adopted with all that it needs",
-      code: "contradictory_needs",
-    )
-  }
-
-  @amendments[later].incompatible_with.push(earlier)
-  proof all_rest_as_before(old @amendments, @amendments)
-}
-
-pub spec fn Slate.can_set_apart(self, earlier: Size, later: Size) -> Bool {
-  @is_for_chair_to_part(earlier, later)
-    and not are_rivals_for_good_spec(@amendments, earlier, later)
-}
-
-// Each is undecided or might be again, they have the same parent or none, and no undecided
-// amendment rests on both.
-spec fn Slate.is_for_chair_to_part(self, earlier: Size, later: Size) -> Bool {
-  earlier < later < @amendments.size
-    and @amendments[earlier].amends == @amendments[later].amends
-    and not is_final(@fates[earlier])
-    and not is_final(@fates[later])
-    and every index, fate in @fates {
-      not (fate is :filed | :admitted
-        and rests_on(@amendments, index, earlier)
-        and rests_on(@amendments, index, later))
-    }
-}
-
-// The later amendment lists the earlier as incompatible, and nothing else has changed.
-pub spec fn has_set_apart(before: Slate, after: Slate, earlier: Size, later: Size) -> Bool {
-  before.amendments.get(later) is some(was)
-    and after.amendments.get(later) is some(now)
-    and now.incompatible_with == was.incompatible_with + [earlier]
-    and now == Amendment { ..was, incompatible_with: now.incompatible_with }
-    and after.amendments == before.amendments.with_item_at(later, now)
-    and after.fates == before.fates
-}
 
 pub fn Slate.admit(edit self, index: Size) {
   require index < @fates.size and @fates[index] is :filed
 
   @fates[index] = :admitted
-}
-
-// Puts an amendment out. Those that need it or amend it fall with it, and so on.
-pub fn Slate.lose(edit self, index: Size, fate: Fate) {
-  require index < @fates.size and @fates[index].is_undecided()
-  require fate.is_lost() and fate is not :fallen(_)
-  claim identical(@amendments, old @amendments) and @fates[index] == fate
-  claim only_brings_down(old self, self, index)
-
-  @fates[index] = fate
-
-  // One pass is enough, since an amendment only needs or amends earlier ones.
-  for later in 0..@fates.size {
-    if not @fates[later].is_undecided() { continue }
-    amendment = @amendments[later]
-    support = (amendment.amends else amendment.needs.first_where(each => @fates[each].is_lost()))
-      else continue
-    if @fates[support].is_lost() { @fates[later] = :fallen(support) }
-  }
-}
-
-// Every other amendment is as it was, unless it or its parent rested on this one, and it has
-// fallen.
-pub spec fn only_brings_down(before: Slate, after: Slate, index: Int) -> Bool {
-  after.amendments == before.amendments and every other, was in before.fates {
-    other == index
-      or after.fates[other] == was
-      or (was.is_undecided()
-        and after.fates[other] is :fallen(_)
-        and rests_on(before.amendments, before.amendments[other].amends else other, index))
-  }
 }
 
 // Says of each amendment whether the chair has admitted it, and whether any more can be.
@@ -549,10 +359,6 @@ pub spec fn only_brings_back(
       after.fates[other] == was
     }
   }
-}
-
-pub spec fn is_same_or_fallen(before: Fate, after: Fate) -> Bool {
-  after == before or (before.is_undecided() and after is :fallen(_))
 }
 
 pub spec fn Slate.is_admitted(self, index: Size) -> Bool {
