@@ -330,16 +330,16 @@ pub fn Debate.withdraw(edit self, index: Size) {
 }
 
 // Undoes a withdrawal, unless the business has gone past the amendment or one that comes back too.
-// `was_admitted` says of each amendment whether the chair has admitted it, and `rules` are those of
-// the assembly whose agenda the motion is on.
-pub fn Debate.take_up(edit self, index: Size, was_admitted: List<Bool>, rules: Rules?) {
-  require index < @slate.fates.size and was_admitted.size == @slate.fates.size
+// `rules` are those of the assembly whose agenda the motion is on.
+pub fn Debate.take_up(edit self, index: Size, admissions: Admissions, rules: Rules?) {
+  require index < @slate.fates.size
+  proved require @agrees_with(admissions)
   require @phase is not :voting(_) or rules is not none
-  claim succeeds == (old self).can_take_up(index, was_admitted)
+  claim succeeds == (old self).can_take_up(index, admissions)
   claim if fails {
     identical(self, old self)
   } else {
-    only_brings_back(old @slate, @slate, index, (old self).admissions(was_admitted))
+    only_brings_back(old @slate, @slate, index, admissions)
   }
 
   claim @procedural == old @procedural and @votes == old @votes
@@ -354,7 +354,7 @@ pub fn Debate.take_up(edit self, index: Size, was_admitted: List<Bool>, rules: R
   if @phase is :decided(_) { fail cannot_take_up("the motion has been decided") }
 
   var slate = copy @slate
-  slate.take_up(index, Admissions { was_admitted, are_closed: @phase is not :open })
+  slate.take_up(index, admissions)
   for sub, amendment in slate.amendments {
     if amendment.amends is some(parent)
         and slate.fates[sub].is_undecided()
@@ -372,17 +372,18 @@ pub fn Debate.take_up(edit self, index: Size, was_admitted: List<Bool>, rules: R
   @slate = slate
 }
 
-// The chair rules on amendments only while the debate is open.
-spec fn Debate.admissions(self, was_admitted: List<Bool>) -> Admissions {
-  Admissions { was_admitted, are_closed: @phase is not :open }
+// There's one for each amendment, and the chair rules on those only while the debate is open.
+pub spec fn Debate.agrees_with(self, admissions: Admissions) -> Bool {
+  admissions.was_admitted.size == @slate.fates.size
+    and admissions.are_closed == (@phase is not :open)
 }
 
 // The slate allows it, and none that would come back is too late for its parent.
-pub spec fn Debate.can_take_up(self, index: Size, was_admitted: List<Bool>) -> Bool {
+pub spec fn Debate.can_take_up(self, index: Size, admissions: Admissions) -> Bool {
   @phase is not :decided(_)
-    and @slate.can_take_up(index, @admissions(was_admitted))
+    and @slate.can_take_up(index, admissions)
     and every other, amendment in @slate.amendments {
-      if @slate.returns_with(index, @admissions(was_admitted), other) {
+      if @slate.returns_with(index, admissions, other) {
         not (amendment.amends is some(parent) and @has_put(parent))
       }
     }
@@ -393,22 +394,22 @@ pub spec fn Debate.can_take_up(self, index: Size, was_admitted: List<Bool>) -> B
 pub fn take_up_undoes_withdrawal(
   before: Debate,
   index: Size,
-  was_admitted: List<Bool>,
+  admissions: Admissions,
   rules: Rules,
 ) -> Bool {
   proved require index < before.slate.fates.size and before.slate.all_are_adoptable()
-  proved require was_admitted.size == before.slate.fates.size
+  proved require before.agrees_with(admissions)
   proved require every other, fate in before.slate.fates {
-    if fate.is_undecided() { was_admitted[other] == (fate is :admitted) }
+    if fate.is_undecided() { admissions.was_admitted[other] == (fate is :admitted) }
   }
 
   claim succeeds and result
 
   var debate = copy before
   debate.withdraw(index) catch _ { return true }
-  proof withdrawn_can_return(before.slate, debate.slate, index, before.admissions(was_admitted))
-  prove debate.can_take_up(index, was_admitted)
-  debate.take_up(index, was_admitted, rules)
+  proof withdrawn_can_return(before.slate, debate.slate, index, admissions)
+  prove debate.can_take_up(index, admissions)
+  debate.take_up(index, admissions, rules)
   debate == before
 }
 

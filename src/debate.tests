@@ -132,9 +132,18 @@ test "once a sub-amendment is put, its parent can't be withdrawn, but its other 
   debate.withdraw(3)
 }
 
+fn Debate.restore_with(
+  edit self,
+  index: Size,
+  was_admitted: List<Bool>,
+  rules: Rules = plain_rules,
+) {
+  @take_up(index, Admissions { was_admitted, are_closed: @phase is not :open }, rules)
+}
+
 // For a debate whose amendments have all been admitted.
 fn Debate.restore(edit self, index: Size, rules: Rules = plain_rules) {
-  @take_up(index, List.filled(@slate.fates.size, true), rules)
+  @restore_with(index, List.filled(@slate.fates.size, true), rules)
 }
 
 test "an amendment that was out when the debate closed gets the place that it would have had" {
@@ -167,16 +176,15 @@ test "an amendment that never had its ruling comes back only while the debate is
   debate.withdraw(withdrawn)
   debate.close(plain_rules)
   if withdrawn == 1 {
-    expect refusal(debate, it => it.take_up(1, [true, false], plain_rules))?.code
-      == "cannot_take_up"
+    expect refusal(debate, it => it.restore_with(1, [true, false]))?.code == "cannot_take_up"
   } else {
     var voting = copy debate
-    voting.take_up(0, [true, false], plain_rules)
+    voting.restore_with(0, [true, false])
     expect voting.slate.fates == [:admitted, :lapsed]
   }
 
   debate.put(:procedural(:postpone), true)
-  debate.take_up(withdrawn, [true, false], none)
+  debate.take_up(withdrawn, Admissions { was_admitted: [true, false], are_closed: false }, none)
   expect debate.slate.fates == [:admitted, :filed]
 }
 
@@ -521,11 +529,11 @@ test "an amendment that never had a ruling has no more say in the voting than an
 
   for (choice, is_carried) in turns {
     index = Size(choice % count)
-    code = refusal(debate, it => it.take_up(index, was_admitted, rules))?.code
-    expect code == refusal(excluding, it => it.take_up(index, was_admitted, rules))?.code
+    code = refusal(debate, it => it.restore_with(index, was_admitted, rules))?.code
+    expect code == refusal(excluding, it => it.restore_with(index, was_admitted, rules))?.code
     if code is none {
-      debate.take_up(index, was_admitted, rules)
-      excluding.take_up(index, was_admitted, rules)
+      debate.restore_with(index, was_admitted, rules)
+      excluding.restore_with(index, was_admitted, rules)
     }
 
     question = debate.next_question() else break

@@ -8,9 +8,10 @@ import /src/debate { Debate }
 import /src/incompatibility { Incompatibility }
 import /src/motion { Reason, Title }
 import /src/proposal { Proposal, Ruling, TakeUp }
-import /src/slate { Amendment, cannot_take_up, max_amendments, no_such_amendment, number_of }
+import /src/slate { Amendment, max_amendments, no_such_amendment, number_of }
 import /src/room
 import /src/state { are_altered_by, database, State }
+import /src/take_up
 import /src/wording {
   Change, Changes, check_changes, check_revisions, freed_clauses, revised, targets_of,
 }
@@ -23,7 +24,7 @@ pub fn add_routes(edit router: http.Router<Text>) {
   router.write("POST /motions/:id/amendments", file)
   router.write("POST /motions/:id/amendments/:number/ruling", rule_on)
   router.write("POST /motions/:id/amendments/:number/withdrawal", withdraw)
-  router.write("POST /motions/:id/amendments/:number/take-up", take_up)
+  router.write("POST /motions/:id/amendments/:number/take-up", record_take_up)
   router.write("POST /motions/:id/incompatibilities", rule_incompatible)
 }
 
@@ -188,7 +189,7 @@ fn withdraw(caller: SignedIn<Text>, request: Request, id: Str, number: Number) -
 
 data NewTakeUp is Json { mover: Title }
 
-fn take_up(
+fn record_take_up(
   caller: SignedIn<Text>,
   request: Request,
   id: Str,
@@ -197,28 +198,9 @@ fn take_up(
 ) -> Response {
   room.write(request, caller, (state, tx) => {
     taken_up = TakeUp { mover: new.mover, recorded: access.sign(state, tx, :keep_minutes) }
-    motion = error.found(state.motions.get(id))
-    var debate = state.debate_on(id)
-    index = find(debate, number)
-    if motion.stage is :withdrawn { fail cannot_take_up("the motion has been withdrawn") }
-
-    // A withdrawal or a fall replaces an amendment's fate, but leaves its ruling on record.
-    was_admitted = List.filled_by(
-      debate.slate.fates.size,
-      each => state.proposal(id, each).ruling is not none
-        and debate.slate.fates[each] is not :excluded,
-    )
-    rules = if motion.scheduled_for() is some(assembly_id) {
-      state.assemblies.get(assembly_id)?.rules
-    } else {
-      none
-    }
-
-    debate.take_up(index, was_admitted, rules)
-
-    state.proposals.put((id, index), Proposal { ..state.proposal(id, index), taken_up })
-    state.debates.put(id, debate)
-    http.json_of(200, view(state, id, debate, index))
+    index = find(state.debates.get(id) else fail error.not_found(), number)
+    take_up.record(edit state, id, index, taken_up)
+    http.json_of(200, view(state, id, state.debate_on(id), index))
   })
 }
 
