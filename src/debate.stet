@@ -7,9 +7,8 @@ import ./order { Delay, Rules, is_grouping, is_ranked, running_order }
 import ./person { Signature }
 import ./question { Question, is_next, may_be_put, next_on_substance, puts_only_settled }
 import ./slate {
-  Admissions, Amendment, Fate, Slate, cannot_take_up, withdrawn_can_return, has_added,
-  has_set_apart, is_final, is_same_or_fallen, number_of, only_brings_back, only_brings_down,
-  rests_on,
+  Admissions, Amendment, Fate, Slate, has_added, has_set_apart, is_final, is_same_or_fallen,
+  only_brings_back, only_brings_down, rests_on,
 }
 
 pub data ProceduralMotion { delay: Delay, mover: Text }
@@ -104,7 +103,7 @@ pub type Debate {
   // Nor is it left out of the order of voting, which only a take-up changes once the debate closes.
   // allow(slow-guard): as above.
   claim if @phase is :voting(schedule) { schedule.covers(@slate.fates) }
-  claim every method except [take_up] {
+  claim every method except [take_up_during_voting] {
     if old @phase is :voting(_) and @phase is :voting(_) { @phase == old @phase }
   }
 
@@ -157,7 +156,7 @@ pub type Debate {
   claim every method { follows(old self, self) }
 
   // Only a take-up brings back an amendment that was withdrawn, or has fallen.
-  claim every method except [take_up] {
+  claim every method except [take_up_while_open, take_up_during_voting] {
     every index, fate in old @slate.fates {
       if fate is :withdrawn | :fallen(_) { @slate.fates.get(index) == fate }
     }
@@ -329,47 +328,28 @@ pub fn Debate.withdraw(edit self, index: Size) {
   @slate.lose(index, :withdrawn)
 }
 
-// Undoes a withdrawal, unless the business has gone past the amendment or one that comes back too.
-// `rules` are those of the assembly whose agenda the motion is on.
-pub fn Debate.take_up(edit self, index: Size, admissions: Admissions, rules: Rules?) {
-  require index < @slate.fates.size
-  proved require @agrees_with(admissions)
-  require @phase is not :voting(_) or rules is not none
-  claim succeeds == (old self).can_take_up(index, admissions)
-  claim if fails {
-    identical(self, old self)
-  } else {
-    only_brings_back(old @slate, @slate, index, admissions)
-  }
+// These two undo a withdrawal, once src/take_up.stet has found that the business allows it.
+pub fn Debate.take_up_while_open(edit self, index: Size, admissions: Admissions) {
+  proved require @phase is :open and @agrees_with(admissions) and @can_take_up(index, admissions)
+  claim only_brings_back(old @slate, @slate, index, admissions)
+  claim changes_only_slate(old self, self)
 
+  @slate.take_up(index, admissions)
+}
+
+// `rules` are those of the assembly that's voting.
+pub fn Debate.take_up_during_voting(edit self, index: Size, admissions: Admissions, rules: Rules) {
+  proved require @phase is :voting(_)
+  proved require @agrees_with(admissions) and @can_take_up(index, admissions)
+  claim only_brings_back(old @slate, @slate, index, admissions)
   claim @procedural == old @procedural and @votes == old @votes
-  claim if succeeds and old @phase is :voting(earlier) {
-    @phase is :voting(schedule)
-      and rules is some(given)
-      and schedule.extends(earlier, @slate, given)
-  } else {
-    @phase == old @phase
-  }
+  claim old @phase is :voting(earlier)
+    and @phase is :voting(schedule)
+    and schedule.extends(earlier, @slate, rules)
 
-  if @phase is :decided(_) { fail cannot_take_up("the motion has been decided") }
-
-  var slate = copy @slate
-  slate.take_up(index, admissions)
-  for sub, amendment in slate.amendments {
-    if amendment.amends is some(parent)
-        and slate.fates[sub].is_undecided()
-        and @votes.any(vote => vote.question.is_about(parent)) {
-      fail cannot_take_up(
-        "amendment {number_of(sub)} amends amendment {number_of(parent)}, which has been put to a vote"
-      )
-    }
-  }
-
-  if @phase is :voting(schedule) {
-    @phase = :voting(schedule.extended(slate, rules else panic("an assembly is voting")))
-  }
-
-  @slate = slate
+  :voting(earlier) = @phase else panic("the voting has begun")
+  @slate.take_up(index, admissions)
+  @phase = :voting(earlier.extended(@slate, rules))
 }
 
 // There's one for each amendment, and the chair rules on those only while the debate is open.
@@ -387,30 +367,6 @@ pub spec fn Debate.can_take_up(self, index: Size, admissions: Admissions) -> Boo
         not (amendment.amends is some(parent) and @has_put(parent))
       }
     }
-}
-
-// A mover alone can't keep an amendment from its vote. Straight after any withdrawal it can be
-// taken up, and the debate is then as it was. This is here for its claim, and nothing calls it.
-pub fn take_up_undoes_withdrawal(
-  before: Debate,
-  index: Size,
-  admissions: Admissions,
-  rules: Rules,
-) -> Bool {
-  proved require index < before.slate.fates.size and before.slate.all_are_adoptable()
-  proved require before.agrees_with(admissions)
-  proved require every other, fate in before.slate.fates {
-    if fate.is_undecided() { admissions.was_admitted[other] == (fate is :admitted) }
-  }
-
-  claim succeeds and result
-
-  var debate = copy before
-  debate.withdraw(index) catch _ { return true }
-  proof withdrawn_can_return(before.slate, debate.slate, index, admissions)
-  prove debate.can_take_up(index, admissions)
-  debate.take_up(index, admissions, rules)
-  debate == before
 }
 
 pub fn Debate.move_procedural(edit self, motion: ProceduralMotion) {

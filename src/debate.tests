@@ -1,5 +1,6 @@
 import graph
 import ./samples { amending, ann, plain_rules, refusal, touching }
+import ./take_up { undo_withdrawal }
 
 fn debating(amendments: [Amendment], delays: [Delay] = []) -> Debate {
   var debate = Debate()
@@ -138,7 +139,8 @@ fn Debate.restore_with(
   was_admitted: List<Bool>,
   rules: Rules = plain_rules,
 ) {
-  @take_up(index, Admissions { was_admitted, are_closed: @phase is not :open }, rules)
+  admissions = Admissions { was_admitted, are_closed: @phase is not :open }
+  undo_withdrawal(edit self, index, admissions, () => rules)
 }
 
 // For a debate whose amendments have all been admitted.
@@ -184,7 +186,8 @@ test "an amendment that never had its ruling comes back only while the debate is
   }
 
   debate.put(:procedural(:postpone), true)
-  debate.take_up(withdrawn, Admissions { was_admitted: [true, false], are_closed: false }, none)
+  admissions = Admissions { was_admitted: [true, false], are_closed: false }
+  undo_withdrawal(edit debate, withdrawn, admissions, () => panic("there is no assembly"))
   expect debate.slate.fates == [:admitted, :filed]
 }
 

@@ -28,6 +28,12 @@ pub fn admitted(amendments: [Amendment]) -> Slate {
   slate
 }
 
+// The third amendment would take the first's change to clause 2 out.
+pub fn overlapping(incompatible_with: [Size] = []) -> Slate {
+  dropping = Amendment { ..amending(0, [2]), frees: [2] }
+  admitted([touching([1, 2]), touching([2], [], incompatible_with), dropping])
+}
+
 pub data Refusal { code: Text, message: Text }
 
 // Tries a step on a copy of the value, and returns none if it's accepted. A step that's refused has

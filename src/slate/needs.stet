@@ -23,7 +23,7 @@ pub fn Slate.resting_on(self, index: Size) -> List<Bool> {
 }
 
 // Whether an amendment and all that it needs, directly or not, could be in the text together.
-fn could_be_adopted(amendments: [Amendment], index: Size) -> Bool {
+pub fn could_be_adopted(amendments: [Amendment], index: Size) -> Bool {
   proved require index < amendments.size and needs_go_back(amendments)
   claim result == could_be_adopted_spec(amendments, index)
 

@@ -1,4 +1,4 @@
-// What comes back when a withdrawn amendment is taken up.
+// What comes back when a withdrawn amendment is taken up. src/take_up.stet says whether it may be.
 part of slate
 
 // Says of each amendment whether the chair has admitted it, and whether any more can be.
@@ -6,46 +6,17 @@ pub data Admissions { was_admitted: List<Bool>, are_closed: Bool }
 
 // Brings back a withdrawn amendment, and those that fell with it.
 pub fn Slate.take_up(edit self, index: Size, admissions: Admissions) {
-  require index < @fates.size and admissions.was_admitted.size == @fates.size
-  claim succeeds == (old self).can_take_up(index, admissions)
-  claim if fails {
-    identical(self, old self)
-  } else {
-    only_brings_back(old self, self, index, admissions)
-  }
-
-  if @fates[index] is not :withdrawn {
-    fail cannot_take_up("amendment {number_of(index)} isn't withdrawn")
-  }
-
-  if first_lost_support(@amendments[index], @fates) is some(lost) {
-    fail cannot_take_up(
-      "amendment {number_of(index)} depends on amendment {number_of(lost)}, which is out"
-    )
-  }
-
-  if admissions.are_closed and not admissions.was_admitted[index] {
-    fail cannot_take_up(
-      "amendment {number_of(index)} would come back without a ruling, and the debate is closed"
-    )
-  }
+  proved require admissions.was_admitted.size == @fates.size and @can_take_up(index, admissions)
+  claim only_brings_back(old self, self, index, admissions)
 
   fates = @fates_with(index, admissions)
-  for other, fate in fates {
-    if fate.is_undecided() and @fates[other].is_lost() { @check_can_stand(other) }
-  }
-
   proof carried_stay_unopposed(self, fates)
   @fates = fates
 }
 
-pub fn cannot_take_up(reason: error.Sentence) -> error.Error {
-  error.conflict(reason, code: "cannot_take_up")
-}
-
 // The fates as they would be with the amendment back. One that fell with it stays out if another
 // that it needs has gone out since or lapses now, and has then fallen with that.
-fn Slate.fates_with(self, index: Size, admissions: Admissions) -> List<Fate> {
+pub fn Slate.fates_with(self, index: Size, admissions: Admissions) -> List<Fate> {
   proved require admissions.was_admitted.size == @fates.size and @is_recoverable(index)
   claim result.size == @fates.size
   claim every other in 0..result.size { @is_fate_with(index, admissions, result, other) }
@@ -74,35 +45,9 @@ fn Slate.fates_with(self, index: Size, admissions: Admissions) -> List<Fate> {
 }
 
 // The amendment's parent if that's out, or the first that it needs which is.
-fn first_lost_support(amendment: Amendment, fates: [Fate]) -> Size? {
+pub fn first_lost_support(amendment: Amendment, fates: [Fate]) -> Size? {
   if amendment.amends is some(parent) and fates[parent].is_lost() { return parent }
   amendment.needs.first_where(needed => fates[needed].is_lost())
-}
-
-// Fails if a vote or a ruling has left an amendment that's out with no way into the text.
-fn Slate.check_can_stand(self, index: Size) {
-  proved require index < @fates.size
-  claim succeeds == @can_stand(index)
-
-  if @amendments[index].amends is some(parent) and @fates[parent] is :adopted {
-    fail cannot_take_up(
-      "amendment {number_of(index)} amends amendment {number_of(parent)}, which has been adopted"
-    )
-  }
-
-  for rival, fate in @fates {
-    if fate is :adopted | :merged and @are_rivals_now(index, rival) {
-      fail cannot_take_up(
-        "amendment {number_of(index)} would come back, but is incompatible with amendment {number_of(rival)}, which has been carried"
-      )
-    }
-  }
-
-  if not could_be_adopted(@amendments, index) {
-    fail cannot_take_up(
-      "amendment {number_of(index)} would come back, but couldn't be adopted with all that it needs"
-    )
-  }
 }
 
 // The rest of this file has the terms of the claims. The code above mustn't use them.
@@ -154,7 +99,7 @@ spec fn Slate.is_recoverable(self, index: Size) -> Bool {
 }
 
 // It could be adopted with all that it needs, and neither its parent nor a rival has been carried.
-spec fn Slate.can_stand(self, index: Size) -> Bool {
+pub spec fn Slate.can_stand(self, index: Size) -> Bool {
   could_be_adopted_spec(@amendments, index) and every other, fate in @fates {
     not (fate is :adopted | :merged
       and (@are_rivals_now_spec(index, other) or @parent_is(index, other)))
