@@ -5,6 +5,7 @@ import json { Json }
 import unicode
 import server/store
 import ./person { Signature }
+import ./slate { Slate }
 
 pub type Title = Text
   where it.size <= 400 and not unicode.trim(it).is_empty(), "must be text of up to 400 bytes"
@@ -126,4 +127,17 @@ pub fn Motion.record(edit self, entry: Entry) {
 
   @history.push(entry)
   @stage = stage
+}
+
+// `slate` has the motion's amendments. Its author can't take it from under one that's admitted.
+pub fn Motion.withdraw(edit self, by: Signature, slate: Slate) {
+  claim if fails { self == old self }
+  claim if succeeds { @stage is :withdrawn and not slate.fates.has(:admitted) }
+  claim if succeeds { @history == old @history + [Entry { step: :withdraw, by }] }
+
+  if stage_after(@stage, :withdraw) is not none and slate.fates.has(:admitted) {
+    fail error.conflict("an admitted amendment is waiting for its vote", code: "has_amendments")
+  }
+
+  @record(Entry { step: :withdraw, by })
 }

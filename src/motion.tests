@@ -1,4 +1,4 @@
-import ./samples { ann }
+import ./samples { admitted, ann, refusal, touching }
 
 fn after_steps(steps: [Step]) -> Motion {
   var motion = Motion("Car-free Sundays", ann)
@@ -39,6 +39,14 @@ test "a dismissed appeal and a withdrawal are final" {
   }
 
   expect after_steps([:withdraw, step]) fails error.Error { status: 409, .. }
+}
+
+test "an admitted amendment keeps a motion from being withdrawn, where its stage doesn't" {
+  slate = admitted([touching([1])])
+  (admissible, excluded) = (after_steps([:admit]), after_steps([:exclude]))
+  expect refusal(admissible, it => it.withdraw(ann, Slate())) is none
+  expect refusal(admissible, it => it.withdraw(ann, slate))?.code == "has_amendments"
+  expect refusal(excluded, it => it.withdraw(ann, slate))?.code == "wrong_stage"
 }
 
 const recommendations: List<Step> = [

@@ -105,18 +105,15 @@ fn take_step(
   id: Str,
   action: Action,
   step: Step,
-  reason: Reason?,
+  reason: Reason,
 ) -> Response {
   // These steps are an assembly's, and src/meeting.stet takes them.
   proved require step is not :schedule | :unschedule | :postpone | :send_back | :adopt | :reject
+  proved require step is not :withdraw  // That has a route of its own, below.
 
   room.write(request, caller, (state, tx) => {
     var motion = error.found(state.motions.get(id))
     motion.record(Entry { step, by: access.sign_for(state, tx, action, motion), reason })
-    if step is :withdraw and state.debate_on(id).slate.fates.has(:admitted) {
-      fail error.conflict("an admitted amendment is waiting for its vote", code: "has_amendments")
-    }
-
     state.motions.put(id, motion)
     http.json_of(200, summarize(id, motion))
   })
@@ -154,5 +151,11 @@ fn recommend(caller: SignedIn<Text>, request: Request, id: Str, body: Recommenda
 }
 
 fn withdraw(caller: SignedIn<Text>, request: Request, id: Str) -> Response {
-  take_step(caller, request, id, :speak_for_motion, :withdraw, none)
+  room.write(request, caller, (state, tx) => {
+    var motion = error.found(state.motions.get(id))
+    by = access.sign_for(state, tx, :speak_for_motion, motion)
+    motion.withdraw(by, state.debate_on(id).slate)
+    state.motions.put(id, motion)
+    http.json_of(200, summarize(id, motion))
+  })
 }
