@@ -353,7 +353,7 @@ pub fn Debate.take_up_during_voting(edit self, index: Size, admissions: Admissio
 }
 
 // There's one for each amendment, and the chair rules on those only while the debate is open.
-pub spec fn Debate.agrees_with(self, admissions: Admissions) -> Bool {
+pub fn Debate.agrees_with(self, admissions: Admissions) -> Bool {
   admissions.was_admitted.size == @slate.fates.size
     and admissions.are_closed == (@phase is not :open)
 }

@@ -1,6 +1,6 @@
 import graph
 import ./samples { amending, ann, plain_rules, refusal, touching }
-import ./take_up { undo_withdrawal }
+import ./take_up { undo_during_voting, undo_outside_voting }
 
 fn debating(amendments: [Amendment], delays: [Delay] = []) -> Debate {
   var debate = Debate()
@@ -140,7 +140,11 @@ fn Debate.restore_with(
   rules: Rules = plain_rules,
 ) {
   admissions = Admissions { was_admitted, are_closed: @phase is not :open }
-  undo_withdrawal(edit self, index, admissions, () => rules)
+  if @phase is :voting(_) {
+    undo_during_voting(edit self, index, admissions, rules)
+  } else {
+    undo_outside_voting(edit self, index, admissions)
+  }
 }
 
 // For a debate whose amendments have all been admitted.
@@ -186,8 +190,7 @@ test "an amendment that never had its ruling comes back only while the debate is
   }
 
   debate.put(:procedural(:postpone), true)
-  admissions = Admissions { was_admitted: [true, false], are_closed: false }
-  undo_withdrawal(edit debate, withdrawn, admissions, () => panic("there is no assembly"))
+  debate.restore_with(withdrawn, [true, false])
   expect debate.slate.fates == [:admitted, :filed]
 }
 

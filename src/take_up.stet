@@ -17,15 +17,18 @@ pub fn record(edit state: State, motion_id: Str, index: Size, taken_up: TakeUp) 
 
   var debate = state.debate_on(motion_id)
   admissions = admissions_on_record(state, motion_id, debate)
-  undo_withdrawal(edit debate, index, admissions, () => assembly_rules(state, motion))
+  if debate.phase is :voting(_) {
+    undo_during_voting(edit debate, index, admissions, assembly_rules(state, motion))
+  } else {
+    undo_outside_voting(edit debate, index, admissions)
+  }
+
   state.proposals.put((motion_id, index), Proposal { ..state.proposal(motion_id, index), taken_up })
   state.debates.put(motion_id, debate)
 }
 
 // A withdrawal or a fall replaces an amendment's fate, but leaves its ruling on record.
 fn admissions_on_record(state: State, motion_id: Str, debate: Debate) -> Admissions {
-  claim debate.agrees_with(result)
-
   was_admitted = List.filled_by(
     debate.slate.fates.size,
     index => state.proposal(motion_id, index).ruling is not none
@@ -39,24 +42,26 @@ fn assembly_rules(state: State, motion: Motion) -> Rules {
   state.assemblies.get(assembly_id)?.rules else panic("an assembly is never removed")
 }
 
-// It asks for the rules only during the voting, since before that there may be no assembly.
-pub inline fn undo_withdrawal(
-  edit debate: Debate,
-  index: Size,
-  admissions: Admissions,
-  voting_rules: fn() -> Rules,
-) {
-  require index < debate.slate.fates.size
-  proved require debate.agrees_with(admissions)
+// There may be no assembly yet, and the order of voting isn't fixed.
+pub fn undo_outside_voting(edit debate: Debate, index: Size, admissions: Admissions) {
+  require index < debate.slate.fates.size and debate.agrees_with(admissions)
+  require debate.phase is not :voting(_)
   claim succeeds == (old debate).can_take_up(index, admissions)
   claim if fails { identical(debate, old debate) }
 
   check_debate(debate, index, admissions)
-  if debate.phase is :open {
-    debate.take_up_while_open(index, admissions)
-  } else {
-    debate.take_up_during_voting(index, admissions, voting_rules())
-  }
+  debate.take_up_while_open(index, admissions)
+}
+
+// The assembly's rules give a place to whatever the order of voting lacks.
+pub fn undo_during_voting(edit debate: Debate, index: Size, admissions: Admissions, rules: Rules) {
+  require index < debate.slate.fates.size and debate.agrees_with(admissions)
+  require debate.phase is :voting(_)
+  claim succeeds == (old debate).can_take_up(index, admissions)
+  claim if fails { identical(debate, old debate) }
+
+  check_debate(debate, index, admissions)
+  debate.take_up_during_voting(index, admissions, rules)
 }
 
 // Fails if the business has gone past the amendment, or past one that would come back with it.
@@ -155,6 +160,11 @@ pub fn take_up_undoes_withdrawal(
   debate.withdraw(index) catch _ { return true }
   proof withdrawn_can_return(before.slate, debate.slate, index, admissions)
   prove debate.can_take_up(index, admissions)
-  undo_withdrawal(edit debate, index, admissions, () => rules)
+  if debate.phase is :voting(_) {
+    undo_during_voting(edit debate, index, admissions, rules)
+  } else {
+    undo_outside_voting(edit debate, index, admissions)
+  }
+
   debate == before
 }
