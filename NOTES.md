@@ -23,8 +23,8 @@ There are none.
 
 ## Other rules
 ### People
-- The record is public, including the names of authors, movers and officers. Only the roll is private to the registrar.
-- A person has one role at a time, and can do nothing without one. An author who takes office can still appeal or withdraw their motion, and counts as an officer when room is short.
+- The public record includes the names of authors, movers and officers. Only the roll is private to the registrar.
+- A person has one role at a time. An author who takes office can still appeal or withdraw their motion, and counts as an officer when room is short.
 - Nobody reviews their own motion, or judges an appeal on it or against their own exclusion.
 
 ### Motions and assemblies
@@ -35,12 +35,12 @@ There are none.
 - An assembly closes after its last motion. The chair can adjourn it earlier, except during the voting on a motion. The remaining motions are then free for another agenda, and keep their procedural motions.
 
 ### Amendments
-- Amendments can be filed, and ruled incompatible, from when the motion is found admissible until the debate closes. The debate can't close while one is waiting for its ruling, which can't be appealed.
+- Amendments can be filed, and ruled incompatible, from when the motion is found admissible. The debate can't close while one is waiting for its ruling, which can't be appealed.
 - Whether an amendment could be in the text with all that it needs goes by the words as filed, even if a sub-amendment might drop the clause that's shared.
 - Insertions touch no clause, so they compete only if declared or ruled incompatible. Those at one place appear in the order of filing, and a reworded one keeps its parent's place.
 - A sub-amendment can be filed and admitted while its parent is still waiting for a ruling. Such parents come last in `sub_groups`, in the order of filing.
 - A request that's at the wrong level gets 400 `wrong_level`, even if it also names an amendment that's out.
-- Only an undecided amendment that needs both counts against a ruling of incompatibility. So the chair can rule on a withdrawn amendment and a fallen one that needs it, and the withdrawn one then can't be taken up if the other would come back with it.
+- The chair can rule a withdrawn amendment incompatible with a fallen one that needs it. The withdrawn one then can't be taken up if the other would come back with it.
 - An amendment that's withdrawn and taken up more than once shows the latest of each. One that was withdrawn before the service recorded by whom and when shows neither.
 
 ### Voting
